@@ -1,0 +1,61 @@
+// What's in the closet, and how it's wired. Batteries and machines are known by their positions.
+
+// These ranges are far beyond any closet. They keep the arithmetic on energy from overflowing.
+pub type Watts = Int where 0 <= it <= 1_000_000
+pub type WattHours = Int where 1 <= it <= 1_000_000
+pub type Percent = Int where 0 <= it <= 100
+
+pub type Importance = minor | normal | vital
+
+pub data Battery {
+  name: Text,
+  watt_hours: WattHours,
+  other_watts: Watts = 0,  // drawn by what's never stopped, such as a switch
+  poll: Text = "",
+}
+
+pub data Machine {
+  name: Text,
+  watts: Watts,
+  importance: Importance = :normal,
+  stop_time: Duration,  // This is also its grace period.
+  batteries: List<Size>,
+  // All that it relies on, whether directly or through other machines.
+  needs: List<Size> = [],
+  commands: Commands = Commands {},
+}
+
+pub data Commands { stop: Text = "", force_off: Text = "", start: Text = "" }
+
+pub data Closet {
+  batteries: List<Battery>,
+  // Each machine comes after all that it needs, so one pass in either direction follows every
+  // chain of reliance.
+  machines: List<Machine>,
+  poll_interval: Duration = 5s,
+  // Each machine is budgeted to draw power for this long after its grace period.
+  margin: Duration = 30s,
+  // A battery counts as empty at this charge, since gauges are coarse.
+  empty_at: Percent = 5,
+}
+
+// A battery that hasn't answered for this long is no longer trusted to be on mains power.
+pub fn Closet.silence_limit(self) -> Duration { @poll_interval * 3 }
+
+// Describes wiring that's allowed, but whose effects may surprise its owner.
+pub fn Closet.warnings(self) -> List<Text> {
+  var warnings = List<Text>()
+  for user in @machines {
+    for need in user.needs {
+      needed = @machines[need]
+      if user.batteries.any(battery => not needed.batteries.has(battery)) {
+        warnings.push(
+          "{user.name} has a battery that {needed.name} lacks, so it may be stopped "
+            + "for {needed.name}'s sake while its own supply is healthy"
+        )
+      }
+    }
+  }
+
+  warnings
+}

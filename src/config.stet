@@ -1,0 +1,128 @@
+// Reads the operator's description of the closet, and refuses one that makes no sense.
+import graph
+import json { Json }
+import time
+import ./closet { Battery, Closet, Commands, Importance, Machine, Percent, WattHours, Watts }
+
+type Name = Text
+  where not it.is_blank() and it.char_list().all(c => not c.is_unsafe_to_print()),
+    "must be printable, and not blank"
+
+type ShellLine = Text where not it.is_blank() and not it.has(0), "must be a shell command"
+type Seconds = time.Seconds where 10ms <= it <= 24h, "must be from 0.01 to 86400"
+type BatteryNames = List<Text> where it.size > 0, "must name a battery"
+
+data ClosetFile is Json {
+  batteries: List<BatteryEntry>,
+  machines: List<MachineEntry>,
+  poll_seconds: Seconds = 5s,
+  margin_seconds: Seconds = 30s,
+  empty_at_percent: Percent = 5,
+}
+
+data BatteryEntry is Json {
+  name: Name,
+  watt_hours: WattHours,
+  other_watts: Watts = 0,
+  poll: ShellLine,
+}
+
+data MachineEntry is Json {
+  name: Name,
+  watts: Watts,
+  importance: Importance = :normal,
+  stop_seconds: Seconds,
+  batteries: BatteryNames,
+  needs: List<Text> = [],
+  stop: ShellLine,
+  force_off: ShellLine,
+  start: ShellLine,
+}
+
+pub data Invalid { reason: Text }
+
+pub fn parse(text: [u8]) -> Closet {
+  file = json.decode_strict<ClosetFile>(text) catch e { fail Invalid { reason: "{e}" } }
+  battery_positions = positions_of(file.batteries.map(entry => entry.name), "batteries")
+  closet = Closet {
+    batteries: file.batteries.map(entry => Battery {
+      name: entry.name,
+      watt_hours: entry.watt_hours,
+      other_watts: entry.other_watts,
+      poll: entry.poll,
+    }),
+    machines: wire_up(needs_first(file.machines), battery_positions),
+    poll_interval: file.poll_seconds,
+    margin: file.margin_seconds,
+    empty_at: file.empty_at_percent,
+  }
+
+  // The margin has to cover the time that an outage can go unnoticed.
+  if closet.margin <= closet.silence_limit() {
+    fail Invalid { reason: "margin_seconds must be more than three times poll_seconds" }
+  }
+
+  closet
+}
+
+fn positions_of(names: [Text], kind: Str) -> Map<Text, Size> {
+  var positions = Map<Text, Size>()
+  for position, name in names {
+    if positions.has(name) { fail Invalid { reason: "two {kind} are named {name}" } }
+    positions[name] = position
+  }
+
+  positions
+}
+
+// Returns the positions of these names in order, without repeats.
+fn look_up(names: [Text], positions: Map<Text, Size>, kind: Str, owner: Str) -> List<Size> {
+  var found = List<Size>()
+  for name in names {
+    position = positions.get(name)
+      else fail Invalid { reason: "{owner}: there's no {kind} named {json.quote(name)}" }
+    found.push_unique(position)
+  }
+
+  found.sorted()
+}
+
+fn needs_first(entries: [MachineEntry]) -> List<MachineEntry> {
+  positions = positions_of(entries.map(entry => entry.name), "machines")
+  var needs = graph.Graph.new()
+  for entry in entries {
+    for need in look_up(entry.needs, positions, "machine", entry.name) { needs.add(need) }
+    needs.end_node()
+  }
+
+  order = needs.reverse_toposort() catch cycle {
+    names = cycle.nodes.map(node => entries[node].name).join(", ")
+    fail Invalid { reason: "these machines' needs go in a circle: {names}" }
+  }
+
+  order.map(node => entries[node])
+}
+
+fn wire_up(entries: [MachineEntry], battery_positions: Map<Text, Size>) -> List<Machine> {
+  positions = positions_of(entries.map(entry => entry.name), "machines")
+  var machines = List<Machine>()
+  for entry in entries {
+    var needs = Set<Size>()
+    for need in look_up(entry.needs, positions, "machine", entry.name) {
+      needs.add(need)
+      needs.extend(machines[need].needs)
+    }
+
+    machines.push(Machine {
+      name: entry.name,
+      watts: entry.watts,
+      importance: entry.importance,
+      stop_time: entry.stop_seconds,
+      batteries: look_up(entry.batteries, battery_positions, "battery", entry.name),
+      needs: needs.keys().sorted(),
+      commands: Commands { stop: entry.stop, force_off: entry.force_off, start: entry.start },
+    })
+  }
+
+  machines
+}

@@ -1,0 +1,39 @@
+import ./samples { closet_json }
+
+fn refusal(from: Str, to: Str) -> Text {
+  expect closet_json.contains(from)
+  _ = parse(closet_json.replace(from, to)) catch e { return e.reason }
+  "accepted"
+}
+
+test "machines come after what they need, and know what they need indirectly" {
+  machines = parse(closet_json).machines
+  expect machines.map(machine => machine.name) == ["nas", "db", "web", "build"]
+  expect machines.map(machine => machine.needs) == [[], [0], [0, 1], []]
+  expect machines.map(machine => machine.batteries) == [[0, 1], [0, 1], [0], [1]]
+}
+
+test "a battery that's named twice is still one supply" {
+  closet = parse(closet_json.replace(`["left"]`, `["left", "left"]`))
+  expect closet.machines[2].batteries == [0]
+}
+
+test "wiring that makes no sense is refused" {
+  expect refusal(`"name": "right"`, `"name": "left"`) == "two batteries are named left"
+  expect refusal(`"name": "build"`, `"name": "web"`) == "two machines are named web"
+  expect refusal(`["left"]`, `["lift"]`) == `web: there's no battery named "lift"`
+  expect refusal(`["db"]`, `["bd"]`) == `web: there's no machine named "bd"`
+  expect refusal(`["db"]`, `["web"]`) == "these machines' needs go in a circle: web"
+  expect refusal(`["nas"]`, `["web"]`) == "these machines' needs go in a circle: web, db"
+  expect refusal(`["left"]`, "[]").contains("must name a battery")
+}
+
+test "values that make no sense are refused" {
+  expect refusal(`"watts": 300`, `"watts": -1`).contains("machines[3].watts")
+  expect refusal(`"stop_seconds": 10`, `"stop_seconds": 0`).contains("from 0.01 to 86400")
+  expect refusal(`"stop-web"`, `" "`).contains("must be a shell command")
+  expect refusal(`"name": "web"`, `"name": "a\nb"`).contains("must be printable")
+  expect refusal(`"needs": ["db"]`, `"need": ["db"]`).contains("need")
+  expect refusal(`"machines"`, `"poll_seconds": 10, "machines"`)
+    == "margin_seconds must be more than three times poll_seconds"
+}

@@ -1,0 +1,37 @@
+// These tests run the real main on a simulated machine.
+import server/scenarios { CommandResult, run_command, write_file }
+import ./samples { closet_json }
+
+fn with_tool(scene: fn()) {
+  scenarios.run(main, autostart: false, files: [("closet.json", closet_json)], scene)
+}
+
+test "check accepts a sound closet" with scenarios {
+  with_tool(() => {
+    expect run_command("check closet.json")
+      == CommandResult { stdout: "2 batteries and 4 machines\n" }
+  })
+}
+
+test "check warns of a machine whose supply can outlast its storage's" with scenarios {
+  with_tool(() => {
+    write_file("closet.json", closet_json.replace(`["db"]`, `["build"]`))
+    result = run_command("check closet.json")
+    expect result.exit_code == 0
+    expect result.stderr
+      == "powercut: warning: web has a battery that build lacks, so it may be stopped "
+        + "for build's sake while its own supply is healthy\n"
+  })
+}
+
+test "a missing or mistaken description exits with 2" with scenarios {
+  with_tool(() => {
+    expect run_command("check x")
+      == CommandResult { exit_code: 2, stderr: "powercut: \"x\": no such file or folder\n" }
+    write_file("x", closet_json.replace(`["db"]`, `["bd"]`))
+    expect run_command("check x") == CommandResult {
+      exit_code: 2,
+      stderr: "powercut: x: web: there's no machine named \"bd\"\n",
+    }
+  })
+}
