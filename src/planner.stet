@@ -1,0 +1,150 @@
+// Works backward from the batteries' exhaustion to the last safe moment to stop each machine. A
+// plan holds only for the moment that it's made, and all its times count from then.
+import ./closet { Closet, Machine }
+import ./energy { Supply }
+
+// A machine that's `leaving` has been told to stop. Its grace left is negative once it's overdue.
+pub type Standing = up | leaving(grace_left: Duration) | off
+
+type Planner {
+  closet: read Closet,
+  supplies: [Supply],
+  standings: [Standing],
+  soonest: List<Duration>,
+}
+
+// Returns how long to wait before telling each machine to stop. That's `forever` for one that can
+// stay on, or that isn't up.
+pub fn plan(closet: Closet, supplies: [Supply], standings: [Standing]) -> List<Duration> {
+  planner = Planner { closet, supplies, standings, soonest: soonest_off(closet, standings) }
+
+  // The time by which each machine has to be off. These only move earlier, which only saves
+  // charge, so a machine that has been settled stays safe.
+  var deadlines = List.filled(standings.size, forever)
+  var is_settled = standings.map(standing => standing is :off or is_stuck(closet, standing))
+  while planner.next_to_lose_power(deadlines, is_settled) is some(group) {
+    deadlines = with_deadline(deadlines, group.machines, planner.last_safe(deadlines, group))
+    for machine in group.machines { is_settled[machine] = true }
+  }
+
+  off_times = planner.off_times(deadlines)
+  List.filled_by(standings.size, machine => {
+    if standings[machine] is :up and off_times[machine] < forever {
+      off_times[machine] - closet.machines[machine].stop_time
+    } else {
+      forever
+    }
+  })
+}
+
+// How soon each machine would be off if everything were stopped now, users first.
+pub fn soonest_off(closet: Closet, standings: [Standing]) -> List<Duration> {
+  var users_off = List.filled(standings.size, 0s), times = List.filled(standings.size, 0s)
+  for index, machine in reverse closet.machines {
+    times[index] = match standings[index] {
+      :up => users_off[index] + machine.stop_time
+      :leaving(grace_left) => max(grace_left, 0s)
+      :off => 0s
+    }
+
+    for need in machine.needs { users_off[need] = max(users_off[need], times[index]) }
+  }
+
+  times
+}
+
+// A machine that has outlasted its margin too can't be counted on to go off at all.
+fn is_stuck(closet: Closet, standing: Standing) -> Bool {
+  standing is :leaving(grace_left) and grace_left + closet.margin <= 0s
+}
+
+// When each machine will be off, if each is stopped as late as its own deadline and those of its
+// needs allow. One that it's too late for goes as soon as it can.
+fn Planner.off_times(self, deadlines: [Duration]) -> List<Duration> {
+  var times = List<Duration>()
+  for index, machine in @closet.machines {
+    var latest = deadlines[index]
+    for need in machine.needs {
+      if @standings[need] is :up and times[need] < forever {
+        latest = min(latest, times[need] - @closet.machines[need].stop_time)
+      }
+    }
+
+    times.push(
+      if @standings[index] is :up { max(latest, @soonest[index]) } else { @soonest[index] }
+    )
+  }
+
+  times
+}
+
+// How long each machine is budgeted to draw power.
+fn Planner.draw_times(self, deadlines: [Duration]) -> List<Duration> {
+  off_times = @off_times(deadlines)
+  List.filled_by(off_times.size, machine => match @standings[machine] {
+    :up => min(off_times[machine] + @closet.margin, forever)
+    :leaving(_) if is_stuck(@closet, @standings[machine]) => forever
+    :leaving(grace_left) => grace_left + @closet.margin
+    :off => 0s
+  })
+}
+
+// The battery of a machine's that will last longest.
+fn last_battery(machine: Machine, empty_times: [Duration]) -> Size {
+  machine.batteries.max_by(battery => empty_times[battery]) else panic("a machine has a battery")
+}
+
+// Machines that would all lose power when one battery runs out.
+data Group { machines: List<Size>, blackout: Duration }
+
+// Finds the first battery that would run out under an unsettled machine with no other supply left.
+fn Planner.next_to_lose_power(self, deadlines: [Duration], is_settled: [Bool]) -> Group? {
+  draw_times = @draw_times(deadlines)
+  empty_times = energy.times_to_empty(@closet, @supplies, draw_times)
+  last_batteries = @closet.machines.map(machine => last_battery(machine, empty_times))
+  everyone: List<Size> = List.filled_by(draw_times.size, machine => machine)
+  first = try everyone
+    .filter(machine => not is_settled[machine])
+    .filter(machine => empty_times[last_batteries[machine]] < draw_times[machine])
+    .min_by(machine => empty_times[last_batteries[machine]])
+
+  Group {
+    machines: everyone.filter(machine => {
+      last_batteries[machine] == last_batteries[first]
+        and 0s < draw_times[machine]
+        and not is_stuck(@closet, @standings[machine])
+    }),
+    blackout: empty_times[last_batteries[first]],
+  }
+}
+
+// Searches for the latest deadline at which all of a group keep power until they're off. That's
+// often past the blackout, since those that stop first stretch the charge for the rest. If no
+// deadline is safe, it returns 0s, which gives them the best chance.
+fn Planner.last_safe(self, deadlines: [Duration], group: Group) -> Duration {
+  // With this deadline, nothing would be off any sooner until after the blackout.
+  var too_late = group.blackout + (@soonest.max() else 0s), safe = 0s
+  while too_late - safe > 1ms {
+    middle = safe + (too_late - safe) / 2
+    if @keep_power(group.machines, with_deadline(deadlines, group.machines, middle)) {
+      safe = middle
+    } else {
+      too_late = middle
+    }
+  }
+
+  safe
+}
+
+fn Planner.keep_power(self, machines: [Size], deadlines: [Duration]) -> Bool {
+  draw_times = @draw_times(deadlines)
+  empty_times = energy.times_to_empty(@closet, @supplies, draw_times)
+  machines.all(machine => {
+    draw_times[machine] <= empty_times[last_battery(@closet.machines[machine], empty_times)]
+  })
+}
+
+fn with_deadline(take deadlines: List<Duration>, machines: [Size], by: Duration) -> List<Duration> {
+  for machine in machines { deadlines[machine] = min(deadlines[machine], by) }
+  deadlines
+}

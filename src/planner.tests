@@ -1,0 +1,65 @@
+import ./samples { closet_of, draining, machine, on_mains }
+
+// The plan in whole seconds, or none for a machine that it doesn't stop.
+fn seconds(machines: [Machine], supplies: [Supply], standings: [Standing]? = none) -> List<Int?> {
+  all_up = List.filled(machines.size, Standing.up)
+  plan(closet_of(machines), supplies, standings else all_up)
+    .map(time => if time < forever { some((time + 500ms).seconds()) } else { none })
+}
+
+test "a machine is stopped its stopping time and the margin before its battery runs out" {
+  expect seconds([machine(100, 60s, [0])], [draining(100_000), on_mains(0)]) == [930]
+}
+
+test "a user goes first, which stretches the charge for its storage" {
+  // Together they would last 100 s. The user draws until 92 s, and the storage until 172 s.
+  machines = [machine(100, 80s, [0]), machine(900, 20s, [0], needs: [0])]
+  supplies = [draining(100_000), on_mains(0)]
+  expect seconds(machines, supplies) == [82, 62]
+
+  // A user that's off early leaves all the rest to the storage.
+  expect seconds(machines, supplies, [:up, :off]) == [910, none]
+  expect seconds(machines, supplies, [:up, :leaving(20s)]) == [640, none]
+}
+
+test "a machine with one healthy supply stays on, and still drains the other" {
+  machines = [machine(200, 60s, [0, 1]), machine(100, 60s, [0])]
+  expect seconds(machines, [draining(100_000), on_mains(0)]) == [none, 430]
+}
+
+test "a machine with two batteries runs until the second is nearly empty" {
+  machines = [machine(200, 60s, [0, 1]), machine(100, 60s, [0])]
+  expect seconds(machines, [draining(100_000), draining(300_000)]) == [1680, 430]
+  expect seconds(machines, [draining(0), draining(300_000)]) == [1430, 0]
+}
+
+test "a user makes way for storage whose battery runs out first" {
+  machines = [machine(100, 60s, [0]), machine(100, 20s, [1], needs: [0])]
+  expect seconds(machines, [draining(100_000), draining(300_000)]) == [930, 910]
+  expect seconds(machines, [draining(100_000), on_mains(0)]) == [930, 910]
+  expect seconds(machines, [draining(300_000), draining(100_000)]) == [2930, 970]
+}
+
+test "slow storage takes its user away before the user's own battery would" {
+  machines = [machine(100, 300s, [0]), machine(100, 20s, [1], needs: [0])]
+  expect seconds(machines, [draining(110_000), draining(100_000)]) == [790, 770]
+}
+
+test "a hungry machine leaves enough for a slow one to finish" {
+  machines = [machine(10, 100s, [0]), machine(1000, 10s, [0])]
+  supplies = [draining(31_100), on_mains(0)]
+  expect seconds(machines, supplies) == [0, 10]
+  expect seconds(machines, supplies, [:leaving(100s), :up]) == [none, 10]
+}
+
+test "when it's too late, everything goes as soon as it can, and still in order" {
+  machines = [machine(100, 80s, [0]), machine(900, 20s, [0], needs: [0]), machine(1, 1s, [0])]
+  expect seconds(machines, [draining(20_000), on_mains(0)]) == [20, 0, 0]
+}
+
+test "a machine that couldn't be forced off is expected to keep drawing power" {
+  machines = [machine(100, 20s, [0]), machine(900, 20s, [0])]
+  supplies = [draining(100_000), on_mains(0)]
+  expect seconds(machines, supplies, [:up, :leaving(-9s)]) == [961, none]
+  expect seconds(machines, supplies, [:up, :leaving(-10s)]) == [70, none]
+}
