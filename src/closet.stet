@@ -7,6 +7,8 @@ pub type Percent = Int where 0 <= it <= 100
 
 pub type Importance = minor | normal | vital
 
+pub fn Importance.is_above(self, other: Importance) -> Bool { Int(self) > Int(other) }
+
 pub data Battery {
   name: Text,
   watt_hours: WattHours,
@@ -37,6 +39,22 @@ pub data Closet {
   margin: Duration = 30s,
   // A battery counts as empty at this charge, since gauges are coarse.
   empty_at: Percent = 5,
+  shed_minor_at: Percent = 80,
+  shed_normal_at: Percent = 30,
+}
+
+// How much each machine matters, which is as much as the most important of the counted machines
+// that need it, if that's more than its own importance.
+pub fn Closet.ranks(self, counts: fn(Int) -> Bool) -> List<Importance> {
+  var ranks = @machines.map(machine => machine.importance)
+  for index, user in @machines {
+    if not counts(index) { continue }
+    for need in user.needs {
+      if user.importance.is_above(ranks[need]) { ranks[need] = user.importance }
+    }
+  }
+
+  ranks
 }
 
 // A battery that hasn't answered for this long is no longer trusted to be on mains power.

@@ -18,6 +18,8 @@ data ClosetFile is Json {
   poll_seconds: Seconds = 5s,
   margin_seconds: Seconds = 30s,
   empty_at_percent: Percent = 5,
+  shed_minor_at_percent: Percent = 80,
+  shed_normal_at_percent: Percent = 30,
 }
 
 data BatteryEntry is Json {
@@ -55,11 +57,17 @@ pub fn parse(text: [u8]) -> Closet {
     poll_interval: file.poll_seconds,
     margin: file.margin_seconds,
     empty_at: file.empty_at_percent,
+    shed_minor_at: file.shed_minor_at_percent,
+    shed_normal_at: file.shed_normal_at_percent,
   }
 
   // The margin has to cover the time that an outage can go unnoticed.
   if closet.margin <= closet.silence_limit() {
     fail Invalid { reason: "margin_seconds must be more than three times poll_seconds" }
+  }
+
+  if closet.shed_minor_at < closet.shed_normal_at {
+    fail Invalid { reason: "shed_minor_at_percent can't be below shed_normal_at_percent" }
   }
 
   closet

@@ -36,4 +36,6 @@ test "values that make no sense are refused" {
   expect refusal(`"needs": ["db"]`, `"need": ["db"]`).contains("need")
   expect refusal(`"machines"`, `"poll_seconds": 10, "machines"`)
     == "margin_seconds must be more than three times poll_seconds"
+  expect refusal(`"machines"`, `"shed_minor_at_percent": 29, "machines"`)
+    == "shed_minor_at_percent can't be below shed_normal_at_percent"
 }

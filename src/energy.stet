@@ -1,5 +1,5 @@
 // How the machines drain the batteries.
-import ./closet { Closet, Percent }
+import ./closet { Closet, Machine, Percent }
 
 // In microjoules, so that watts times a Duration's microseconds is exact.
 pub type Energy = Int where it >= 0
@@ -10,6 +10,10 @@ const one_watt_hour = 3_600_000_000
 pub data Supply { is_on_mains: Bool, charge: Energy }
 
 fn Supply.is_live(self) -> Bool { @is_on_mains or @charge > 0 }
+
+pub fn has_healthy_supply(machine: Machine, supplies: [Supply]) -> Bool {
+  machine.batteries.any(battery => supplies[battery].is_on_mains)
+}
 
 // The usable energy in a battery whose gauge shows this percentage.
 pub fn charge_at(closet: Closet, battery: Size, percent: Percent) -> Energy {

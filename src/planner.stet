@@ -1,6 +1,6 @@
 // Works backward from the batteries' exhaustion to the last safe moment to stop each machine. A
 // plan holds only for the moment that it's made, and all its times count from then.
-import ./closet { Closet, Machine }
+import ./closet { Closet, Importance, Machine, Percent }
 import ./energy { Supply }
 
 // A machine that's `leaving` has been told to stop. Its grace left is negative once it's overdue.
@@ -21,6 +21,9 @@ pub fn plan(closet: Closet, supplies: [Supply], standings: [Standing]) -> List<D
   // The time by which each machine has to be off. These only move earlier, which only saves
   // charge, so a machine that has been settled stays safe.
   var deadlines = List.filled(standings.size, forever)
+  planner.shed(edit deadlines, :minor, closet.shed_minor_at)
+  planner.shed(edit deadlines, :normal, closet.shed_normal_at)
+
   var is_settled = standings.map(standing => standing is :off or is_stuck(closet, standing))
   while planner.next_to_lose_power(deadlines, is_settled) is some(group) {
     deadlines = with_deadline(deadlines, group.machines, planner.last_safe(deadlines, group))
@@ -87,6 +90,34 @@ fn Planner.draw_times(self, deadlines: [Duration]) -> List<Duration> {
     :leaving(grace_left) => grace_left + @closet.margin
     :off => 0s
   })
+}
+
+// Has the machines of one rank stop once all their batteries are down to `percent`, wherever that
+// saves charge for a more important machine.
+fn Planner.shed(self, edit deadlines: List<Duration>, rank: Importance, percent: Percent) {
+  ranks = @closet.ranks(machine => @standings[machine] is :up)
+  var is_contested = List.filled(@supplies.size, false)
+  var has_healthy_user = List.filled(ranks.size, false)
+  for index, machine in @closet.machines {
+    if @standings[index] is not :up { continue }
+    if energy.has_healthy_supply(machine, @supplies) {
+      for need in machine.needs { has_healthy_user[need] = true }
+    }
+
+    if ranks[index].is_above(rank) and not energy.has_healthy_supply(machine, @supplies) {
+      for battery in machine.batteries { is_contested[battery] = true }
+    }
+  }
+
+  marks = List.filled_by(@supplies.size, battery => energy.charge_at(@closet, battery, percent))
+  fall_times = energy.times_to_fall(@closet, @supplies, @draw_times(deadlines), marks)
+  for index, machine in @closet.machines {
+    if ranks[index] != rank or has_healthy_user[index] { continue }
+    if machine.batteries.any(battery => is_contested[battery]) {
+      shed_time = fall_times[last_battery(machine, fall_times)]
+      deadlines[index] = min(deadlines[index], shed_time + machine.stop_time)
+    }
+  }
 }
 
 // The battery of a machine's that will last longest.

@@ -63,3 +63,38 @@ test "a machine that couldn't be forced off is expected to keep drawing power" {
   expect seconds(machines, supplies, [:up, :leaving(-9s)]) == [961, none]
   expect seconds(machines, supplies, [:up, :leaving(-10s)]) == [70, none]
 }
+
+test "minor machines go at 80%, and normal ones at 30%, which leaves the rest to vital ones" {
+  machines = [
+    machine(100, 20s, [0], importance: :vital),
+    machine(300, 20s, [0]),
+    machine(600, 20s, [0], importance: :minor),
+  ]
+
+  expect seconds(machines, [draining(360_000), on_mains(0)]) == [1437, 477, 72]
+  expect seconds(machines, [draining(100_000), on_mains(0)]) == [700, 0, 0]
+}
+
+test "a machine isn't shed if nothing more important would gain" {
+  minor = machine(100, 20s, [0], importance: :minor)
+  supplies = [draining(100_000), draining(100_000)]
+  expect seconds([minor, machine(100, 20s, [1])], supplies) == [970, 970]
+  expect seconds([minor, machine(100, 20s, [0])], supplies, [:up, :off]) == [970, none]
+  expect seconds([minor, machine(200, 20s, [0, 1])], [draining(100_000), on_mains(0)])
+    == [470, none]
+}
+
+test "a minor machine with two supplies is shed only when both are low" {
+  machines = [machine(200, 20s, [0, 1], importance: :minor), machine(100, 20s, [0])]
+  expect seconds(machines, [draining(300_000), draining(360_000)])[0] == 720
+  expect seconds(machines, [draining(300_000), on_mains(0)])[0] is none
+}
+
+test "a minor machine isn't shed from under a more important user, or a healthy one" {
+  storage = machine(100, 20s, [0], importance: :minor)
+  supplies = [draining(100_000), on_mains(0)]
+  expect seconds([storage, machine(100, 20s, [0], needs: [0])], supplies) == [480, 460]
+
+  healthy_user = machine(100, 20s, [1], needs: [0], importance: :minor)
+  expect seconds([storage, healthy_user, machine(100, 20s, [0])], supplies) == [470, 450, 470]
+}
