@@ -2,16 +2,29 @@
 import cli
 import io
 import system
-import ./closet { Closet }
+import ./closet { Closet, Percent }
 import ./config
+import ./energy { Supply }
+import ./planner { Standing }
+import ./report
 
 // Stops machines at the last safe moment of a power cut, and brings them back afterward.
 data Options { command: Command }
 
 type Command =
-  | check(closet: cli.File)  // look for mistakes in a closet's description
+  | check(closet: cli.File)         // look for mistakes in a closet's description
+  | plan(closet: cli.File, Outage)  // show what would happen if the power failed now
+
+data Outage {
+  charge: List<Text>,  // start a battery at this charge, and not full
+  mains: List<Text>,   // leave this battery on mains power
+}
 
 Options is cli.Cli { command as "COMMAND" }
+
+Outage is cli.Cli {
+  charge as "--charge BATTERY=PERCENT", mains as "--mains BATTERY"
+}
 
 fn load(file: cli.File) -> Closet {
   closet = config.parse(io.read(file.path())) catch config.Invalid(e) {
@@ -22,12 +35,44 @@ fn load(file: cli.File) -> Closet {
   closet
 }
 
+fn find_battery(closet: Closet, name: Str) -> Size {
+  closet.batteries.find_where(battery => battery.name == name)
+    else fail config.Invalid { reason: "there's no battery named {name}" }
+}
+
+fn parse_percent(digits: Str?) -> Percent? { Percent.of(try (try digits).to_int()) }
+
+fn Outage.supplies(self, closet: Closet) -> List<Supply> {
+  var supplies = List.filled_by(closet.batteries.size, battery => {
+    Supply { is_on_mains: false, charge: energy.charge_at(closet, battery, 100) }
+  })
+
+  for name in @mains { supplies[find_battery(closet, name)].is_on_mains = true }
+  for setting in @charge {
+    (name, digits) = setting.cut_last('=')
+    percent = parse_percent(digits) else fail config.Invalid {
+      reason: "--charge {setting}: expected BATTERY=PERCENT, from 0 to 100",
+    }
+
+    battery = find_battery(closet, name)
+    supplies[battery].charge = energy.charge_at(closet, battery, percent)
+  }
+
+  supplies
+}
+
 fn run(command: Command) {
   match command {
     :check(file) => {
       closet = load(file)
       batteries = closet.batteries.size.with_noun("battery", "batteries")
       Console.print("{batteries} and {closet.machines.size.with_noun("machine", "machines")}")
+    }
+    :plan(file, outage) => {
+      closet = load(file)
+      all_up = List.filled(closet.machines.size, Standing.up)
+      stop_times = planner.plan(closet, outage.supplies(closet), all_up)
+      Console.print(report.timetable(closet, stop_times).trim_end())
     }
   }
 }

@@ -35,3 +35,37 @@ test "a missing or mistaken description exits with 2" with scenarios {
     }
   })
 }
+
+test "plan shows when each machine would be stopped" with scenarios {
+  with_tool(() => {
+    expect run_command("plan closet.json").stdout == """
+      machine  importance  stop at  off by
+      build    minor          2:33    2:43
+      web      normal        15:27   15:47
+      db       normal        20:41   21:41
+      nas      normal        21:41   22:21
+
+      """
+    expect run_command("plan closet.json --mains right --charge left=20").stdout == """
+      machine  importance   stop at  off by
+      web      normal          1:44    2:04
+      nas      normal      stays on       -
+      db       normal      stays on       -
+      build    minor       stays on       -
+
+      """
+  })
+}
+
+test "plan refuses a battery or a charge that can't be" with scenarios {
+  with_tool(() => {
+    expect run_command("plan closet.json --mains top")
+      == CommandResult { exit_code: 2, stderr: "powercut: there's no battery named top\n" }
+    for setting in ["left", "left=", "left=101", "left=-1"] {
+      expect run_command("plan closet.json --charge {setting}") == CommandResult {
+        exit_code: 2,
+        stderr: "powercut: --charge {setting}: expected BATTERY=PERCENT, from 0 to 100\n",
+      }
+    }
+  })
+}

@@ -157,7 +157,7 @@ fn Planner.last_safe(self, deadlines: [Duration], group: Group) -> Duration {
   var too_late = group.blackout + (@soonest.max() else 0s), safe = 0s
   while too_late - safe > 1ms {
     middle = safe + (too_late - safe) / 2
-    if @keep_power(group.machines, with_deadline(deadlines, group.machines, middle)) {
+    if @keep_power(group.machines, with_deadline(copy deadlines, group.machines, middle)) {
       safe = middle
     } else {
       too_late = middle

@@ -1,0 +1,42 @@
+// Puts plans into words.
+import unicode
+import ./closet { Closet }
+
+// A time as a stopwatch shows it, rounded to the second.
+pub fn stopwatch(time: Duration) -> Text {
+  seconds = (time + 500ms).seconds()
+  "{seconds / 60}:{(seconds % 60).zero_pad(2)}"
+}
+
+test stopwatch {
+  0s      => "0:00"
+  59.6s   => "1:00"
+  2h + 5s => "120:05"
+}
+
+fn soonest_first(stop_times: [Duration]) -> List<Int> {
+  List.filled_by(stop_times.size, machine => machine).sorted_by(machine => stop_times[machine])
+}
+
+// A table with a row for each machine.
+pub fn timetable(closet: Closet, stop_times: [Duration]) -> Text {
+  var rows: List<List<Text>> = [["machine", "importance", "stop at", "off by"]]
+  for index in soonest_first(stop_times) {
+    machine = closet.machines[index]
+    time = stop_times[index]
+    rows.push(
+      if time < forever {
+        [
+          machine.name,
+          machine.importance.name,
+          stopwatch(time),
+          stopwatch(time + machine.stop_time),
+        ]
+      } else {
+        [machine.name, machine.importance.name, "stays on", "-"]
+      }
+    )
+  }
+
+  unicode.format_table(rows, [:left, :left, :right, :right])
+}
