@@ -1,0 +1,55 @@
+// What a battery has said, and what to believe about it between its answers.
+import ./closet { Closet, Percent }
+import ./energy { Energy, Supply }
+
+pub data Reading { is_on_mains: Bool, percent: Percent }
+
+// Reads what Network UPS Tools' `upsc` prints, or returns none if that doesn't show the state.
+pub fn parse(output: Str) -> Reading? {
+  flags = (try variable(output, "ups.status")).words().list()
+
+  // These hold whatever the gauge shows: the output is off, or the battery itself says it's low.
+  if flags.has("OFF") or (flags.has("OB") and flags.has("LB")) {
+    return Reading { is_on_mains: false, percent: 0 }
+  }
+
+  if not flags.has("OL") and not flags.has("OB") { return none }
+  charge = try (try variable(output, "battery.charge")).to_float()
+  Reading { is_on_mains: not flags.has("OB"), percent: try Percent.of(try charge.floor().to_int()) }
+}
+
+fn variable(output: Str, name: Str) -> Str? {
+  for line in output.lines() {
+    (key, value) = line.cut(':')
+    if key.trim() == name { return (try value).trim() }
+  }
+
+  none
+}
+
+// Times count from when the watch began.
+pub data Gauge {
+  reading: Reading,
+  heard_at: Duration,
+  // What would be left if the battery had been carrying its load ever since the reading.
+  reckoned: Energy,
+}
+
+pub fn Gauge.new(closet: Closet, battery: Size, reading: Reading, now: Duration) -> Gauge {
+  Gauge { reading, heard_at: now, reckoned: energy.charge_at(closet, battery, reading.percent) }
+}
+
+// What to believe about each battery. One that has never answered has no Gauge.
+pub fn supplies(closet: Closet, gauges: [Gauge?], now: Duration) -> List<Supply> {
+  has_outage = gauges.any(gauge => gauge is some(known) and not known.reading.is_on_mains)
+  List.filled_by(gauges.size, battery => {
+    // This may be a mistake in its command, which shouldn't stop anything. But in an outage, it
+    // may just as well be dead.
+    gauge = gauges[battery] else return Supply { is_on_mains: not has_outage, charge: 0 }
+    if gauge.reading.is_on_mains and now - gauge.heard_at < closet.silence_limit() {
+      Supply { is_on_mains: true, charge: energy.charge_at(closet, battery, gauge.reading.percent) }
+    } else {
+      Supply { is_on_mains: false, charge: gauge.reckoned }
+    }
+  })
+}

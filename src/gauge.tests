@@ -1,0 +1,40 @@
+import ./samples { closet_of, draining, on_mains }
+
+fn says(status: Str, charge: Str) -> (Bool, Percent)? {
+  output = "battery.charge.low: 10\nbattery.charge: {charge}\nups.status: {status}\nups.load: 7\n"
+  parse(output).map(reading => (reading.is_on_mains, reading.percent))
+}
+
+test says {
+  "OL", "100"        => (true, 100)
+  "OL CHRG LB", "8"  => (true, 8)
+  "OB DISCHRG", "57" => (false, 57)
+  "OB", "57.9"       => (false, 57)
+  "OL OB", "57"      => (false, 57)
+  "OB LB", "57"      => (false, 0)
+  "OB LB", ""        => (false, 0)
+  "OL OFF", "100"    => (false, 0)
+  "WAIT", "100"      => none
+  "OB", "101"        => none
+  "OB", "-1"         => none
+  "OB", "nan"        => none
+}
+
+expect parse("") is none
+expect parse("ups.status: OL") is none
+
+fn half_full(is_on_mains: Bool) -> Gauge? {
+  gauge = Gauge(closet_of([]), 0, Reading { is_on_mains, percent: 50 }, 10s)
+  Gauge { ..gauge, reckoned: draining(170_000).charge }
+}
+
+test "a battery that falls silent is taken to have been draining since it last answered" {
+  gauges = [half_full(true), half_full(false)]
+  expect supplies(closet_of([]), gauges, 12.9s) == [on_mains(180_000), draining(170_000)]
+  expect supplies(closet_of([]), gauges, 13s) == [draining(170_000), draining(170_000)]
+}
+
+test "a battery that has never answered is empty, which matters once another reports an outage" {
+  expect supplies(closet_of([]), [none, half_full(true)], 10s)[0] == on_mains(0)
+  expect supplies(closet_of([]), [none, half_full(false)], 10s)[0] == draining(0)
+}
