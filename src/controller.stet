@@ -1,0 +1,125 @@
+// Keeps track of the closet, and turns what it hears into orders. It uses no ports, so the caller
+// tells it the time, which counts from when the watch began.
+import ./closet { Closet }
+import ./energy { Supply }
+import ./gauge { Gauge, Reading }
+import ./planner { Standing }
+import ./rules { Command, Move, Phase, Situation, Status }
+
+// A stop that's this close is sent now. Each new plan may put it off by a sliver, and without this
+// the caller would be woken for every one.
+const close_enough = 10ms
+
+// An order replaces any command that's under way for its machine.
+pub data Order { machine: Size, move: Move }
+
+pub type Controller {
+  pub readonly closet: Closet,
+  pub readonly situation: Situation,
+  pub readonly gauges: List<Gauge?>,
+  // The plan that the last decision was based on.
+  pub readonly stop_times: List<Duration>,
+}
+
+pub fn Controller.new(take closet: Closet) -> Controller {
+  gauges = List<Gauge?>.filled(closet.batteries.size, none)
+  situation = Situation {
+    now: 0s,
+    statuses: closet.machines.map(_ => Status { phase: :running }),
+    supplies: gauge.supplies(closet, gauges, 0s),
+  }
+
+  stop_times = List.filled(closet.machines.size, forever)
+  Controller { closet, situation, gauges, stop_times }
+}
+
+// Call this before passing on whatever happened at that time.
+pub fn Controller.advance_to(edit self, now: Duration) {
+  require now >= @situation.now
+
+  watts = energy.loads(@closet, @situation.supplies, machine => {
+    @situation.statuses[machine].phase is not :off
+  })
+
+  for battery, edit known in @gauges {
+    if edit known is some(gauge) {
+      gauge.reckoned = energy.left_after(gauge.reckoned, watts[battery], now - @situation.now)
+    }
+  }
+
+  @situation.now = now
+  @update_supplies()
+}
+
+pub fn Controller.hear(edit self, battery: Size, reading: Reading) {
+  @gauges[battery] = Gauge(@closet, battery, reading, @situation.now)
+  @update_supplies()
+}
+
+fn Controller.update_supplies(edit self) {
+  @situation.supplies = gauge.supplies(@closet, @gauges, @situation.now)
+}
+
+// Takes the result of the command in a machine's latest order.
+pub fn Controller.finish(edit self, machine: Size, command: Command, succeeded: Bool) {
+  edit status = @situation.statuses[machine]
+  match command {
+    :stop | :force_off if succeeded => status = Status { phase: :off }
+    :stop | :force_off => status.retry_at = @situation.now + @closet.poll_interval
+  }
+}
+
+fn standing(phase: Phase, now: Duration) -> Standing {
+  match phase {
+    :running | :unsure => :up
+    :stopping(deadline) | :forcing(deadline) => :leaving(deadline - now)
+    :off => :off
+  }
+}
+
+// Plans afresh, and returns the orders to carry out now.
+pub fn Controller.decide(edit self) -> List<Order> {
+  standings = @situation.statuses.map(status => standing(status.phase, @situation.now))
+  @stop_times = planner.plan(@closet, @situation.supplies, standings)
+
+  var orders = List<Order>()
+  for machine, time in @stop_times {
+    if rules.shutdown_move(@closet, @situation, machine, time <= close_enough) is some(move) {
+      orders.push(Order { machine, move })
+    }
+  }
+
+  for order in orders { @situation.statuses[order.machine] = @status_after(order) }
+  orders
+}
+
+fn Controller.status_after(self, order: Order) -> Status {
+  // Sending a command again doesn't begin a new grace period.
+  deadline = match @situation.statuses[order.machine].phase {
+    :stopping(earlier) | :forcing(earlier) => earlier
+    else => @situation.now + @closet.machines[order.machine].stop_time
+  }
+
+  match order.move {
+    :send(:stop) => Status { phase: :stopping(deadline), retry_at: forever }
+    :send(:force_off) => Status { phase: :forcing(deadline), retry_at: forever }
+    :spare => Status { phase: :unsure }
+  }
+}
+
+// When to decide again, even if nothing is heard before then.
+pub fn Controller.next_decision(self) -> Duration {
+  now = @situation.now
+  var times: List<Duration> = @stop_times.map(time => now + time)
+  for status in @situation.statuses {
+    times.push(status.retry_at)
+    if status.phase is :stopping(deadline) { times.push(deadline) }
+  }
+
+  var soonest = now + @closet.poll_interval
+  for time in times {
+    if now < time < soonest { soonest = time }
+  }
+
+  soonest
+}

@@ -1,0 +1,64 @@
+// Decides what to do to each machine now. The plan only proposes when to stop one, so these rules
+// hold whatever it says.
+import ./closet { Closet }
+import ./energy { Supply }
+
+// Times count from when the watch began.
+pub type Phase =
+  | running
+  | stopping(deadline: Duration)  // told to stop, and its grace period ends at the deadline
+  | forcing(deadline: Duration)   // past that deadline, and not yet known to be off
+  | off
+  | unsure  // It may be on or off, so it's stopped as if it were on.
+
+// `retry_at` is when its next command may be sent, which is `forever` while one is under way.
+pub data Status { phase: Phase, retry_at: Duration = 0s }
+
+pub data Situation { now: Duration, statuses: List<Status>, supplies: List<Supply> }
+
+pub type Command = stop | force_off
+
+// To spare a machine is to give up its shutdown, because it has power again.
+pub type Move = send(Command) | spare
+
+// A machine is out of danger if it and all that it needs have a healthy supply.
+fn is_out_of_danger(closet: Closet, situation: Situation, machine: Size) -> Bool {
+  energy.has_healthy_supply(closet.machines[machine], situation.supplies)
+    and closet.machines[machine].needs.all(need => {
+      energy.has_healthy_supply(closet.machines[need], situation.supplies)
+    })
+}
+
+fn users_are_done(closet: Closet, situation: Situation, machine: Size) -> Bool {
+  for index, user in closet.machines {
+    is_done = match situation.statuses[index].phase {
+      :off => true
+      :stopping(deadline) | :forcing(deadline) => deadline <= situation.now
+      :running | :unsure => false
+    }
+
+    if not is_done and user.needs.has(machine) { return false }
+  }
+
+  true
+}
+
+// `is_due` says that the plan wants this machine stopped now.
+pub fn shutdown_move(closet: Closet, situation: Situation, machine: Size, is_due: Bool) -> Move? {
+  Status { phase, retry_at } = situation.statuses[machine]
+  can_retry = retry_at <= situation.now
+  wanted: Command = match phase {
+    :running | :unsure if is_due => :stop
+    :stopping(deadline) if deadline <= situation.now => :force_off
+    :stopping(_) if can_retry => :stop
+    :forcing(deadline) if can_retry and deadline <= situation.now => :force_off
+    else => return none
+  }
+
+  if is_out_of_danger(closet, situation, machine) {
+    return if phase is :stopping(_) | :forcing(_) { :spare } else { none }
+  }
+
+  if wanted is :stop and not users_are_done(closet, situation, machine) { return none }
+  :send(wanted)
+}
