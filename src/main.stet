@@ -7,6 +7,7 @@ import ./config
 import ./energy { Supply }
 import ./planner { Standing }
 import ./report
+import ./reserve
 
 // Stops machines at the last safe moment of a power cut, and brings them back afterward.
 data Options { command: Command }
@@ -61,13 +62,17 @@ fn Outage.supplies(self, closet: Closet) -> List<Supply> {
   supplies
 }
 
+fn check(closet: Closet) {
+  batteries = closet.batteries.size.with_noun("battery", "batteries")
+  Console.print("{batteries} and {closet.machines.size.with_noun("machine", "machines")}")
+  for index, needed in reserve.for_shutdown(closet) {
+    Console.print("{closet.batteries[index].name}: {report.restart_level(closet, index, needed)}")
+  }
+}
+
 fn run(command: Command) {
   match command {
-    :check(file) => {
-      closet = load(file)
-      batteries = closet.batteries.size.with_noun("battery", "batteries")
-      Console.print("{batteries} and {closet.machines.size.with_noun("machine", "machines")}")
-    }
+    :check(file) => check(load(file))
     :plan(file, outage) => {
       closet = load(file)
       all_up = List.filled(closet.machines.size, Standing.up)

@@ -8,8 +8,21 @@ fn with_tool(scene: fn()) {
 
 test "check accepts a sound closet" with scenarios {
   with_tool(() => {
-    expect run_command("check closet.json")
-      == CommandResult { stdout: "2 batteries and 4 machines\n" }
+    expect run_command("check closet.json") == CommandResult {
+      stdout: """
+        2 batteries and 4 machines
+        left: a complete shutdown needs 21%
+        right: a complete shutdown needs 22%
+
+        """,
+    }
+  })
+}
+
+test "check points out a battery that's too small" with scenarios {
+  with_tool(() => {
+    write_file("closet.json", closet_json.replace(`"other_watts": 20`, `"other_watts": 2000`))
+    expect run_command("check closet.json").stdout.contains("right: too small")
   })
 }
 

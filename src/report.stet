@@ -1,6 +1,7 @@
 // Puts plans into words.
 import unicode
 import ./closet { Closet }
+import ./reserve { Reserve }
 
 // A time as a stopwatch shows it, rounded to the second.
 pub fn stopwatch(time: Duration) -> Text {
@@ -39,4 +40,12 @@ pub fn timetable(closet: Closet, stop_times: [Duration]) -> Text {
   }
 
   unicode.format_table(rows, [:left, :left, :right, :right])
+}
+
+// Says how much charge a battery needs before anything restarts.
+pub fn restart_level(closet: Closet, battery: Size, needed: Reserve) -> Text {
+  match reserve.as_percent(closet, battery, needed) {
+    some(percent) => "a complete shutdown needs {percent}%"
+    none => "too small for a complete shutdown, so restarts can't count on it"
+  }
 }
