@@ -20,7 +20,8 @@ pub data Machine {
   name: Text,
   watts: Watts,
   importance: Importance = :normal,
-  stop_time: Duration,  // This is also its grace period.
+  stop_time: Duration,        // This is also its grace period.
+  start_time: Duration = 5m,  // A start that takes longer has failed.
   batteries: List<Size>,
   // All that it relies on, whether directly or through other machines.
   needs: List<Size> = [],
@@ -41,6 +42,8 @@ pub data Closet {
   empty_at: Percent = 5,
   shed_minor_at: Percent = 80,
   shed_normal_at: Percent = 30,
+  // Mains power has to have been steady for this long before anything restarts.
+  settle_time: Duration = 1m,
 }
 
 // How much each machine matters, which is as much as the most important of the counted machines

@@ -20,6 +20,7 @@ data ClosetFile is Json {
   empty_at_percent: Percent = 5,
   shed_minor_at_percent: Percent = 80,
   shed_normal_at_percent: Percent = 30,
+  settle_seconds: Seconds = 1m,
 }
 
 data BatteryEntry is Json {
@@ -34,6 +35,7 @@ data MachineEntry is Json {
   watts: Watts,
   importance: Importance = :normal,
   stop_seconds: Seconds,
+  start_seconds: Seconds = 5m,
   batteries: BatteryNames,
   needs: List<Text> = [],
   stop: ShellLine,
@@ -59,6 +61,7 @@ pub fn parse(text: [u8]) -> Closet {
     empty_at: file.empty_at_percent,
     shed_minor_at: file.shed_minor_at_percent,
     shed_normal_at: file.shed_normal_at_percent,
+    settle_time: file.settle_seconds,
   }
 
   // The margin has to cover the time that an outage can go unnoticed.
@@ -126,6 +129,7 @@ fn wire_up(entries: [MachineEntry], battery_positions: Map<Text, Size>) -> List<
       watts: entry.watts,
       importance: entry.importance,
       stop_time: entry.stop_seconds,
+      start_time: entry.start_seconds,
       batteries: look_up(entry.batteries, battery_positions, "battery", entry.name),
       needs: needs.keys().sorted(),
       commands: Commands { stop: entry.stop, force_off: entry.force_off, start: entry.start },

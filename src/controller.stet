@@ -4,11 +4,15 @@ import ./closet { Closet }
 import ./energy { Supply }
 import ./gauge { Gauge, Reading }
 import ./planner { Standing }
+import ./reserve
 import ./rules { Command, Move, Phase, Situation, Status }
 
 // A stop that's this close is sent now. Each new plan may put it off by a sliver, and without this
 // the caller would be woken for every one.
 const close_enough = 10ms
+
+// A machine that failed to start waits this long, which lets the later stages go ahead.
+const start_retry_delay = 30s
 
 // An order replaces any command that's under way for its machine.
 pub data Order { machine: Size, move: Move }
@@ -27,6 +31,8 @@ pub fn Controller.new(take closet: Closet) -> Controller {
     now: 0s,
     statuses: closet.machines.map(_ => Status { phase: :running }),
     supplies: gauge.supplies(closet, gauges, 0s),
+    last_outages: List.filled(closet.batteries.size, 0s),
+    reserves: reserve.for_shutdown(closet),
   }
 
   stop_times = List.filled(closet.machines.size, forever)
@@ -57,6 +63,10 @@ pub fn Controller.hear(edit self, battery: Size, reading: Reading) {
 }
 
 fn Controller.update_supplies(edit self) {
+  for battery, supply in @situation.supplies {
+    if not supply.is_on_mains { @situation.last_outages[battery] = @situation.now }
+  }
+
   @situation.supplies = gauge.supplies(@closet, @gauges, @situation.now)
 }
 
@@ -66,12 +76,14 @@ pub fn Controller.finish(edit self, machine: Size, command: Command, succeeded: 
   match command {
     :stop | :force_off if succeeded => status = Status { phase: :off }
     :stop | :force_off => status.retry_at = @situation.now + @closet.poll_interval
+    :start if succeeded => status = Status { phase: :running }
+    :start => status = Status { phase: :unsure, retry_at: @situation.now + start_retry_delay }
   }
 }
 
 fn standing(phase: Phase, now: Duration) -> Standing {
   match phase {
-    :running | :unsure => :up
+    :running | :starting | :unsure => :up
     :stopping(deadline) | :forcing(deadline) => :leaving(deadline - now)
     :off => :off
   }
@@ -89,21 +101,29 @@ pub fn Controller.decide(edit self) -> List<Order> {
     }
   }
 
+  for machine in rules.next_stage(@closet, @situation) {
+    orders.push(Order { machine, move: :send(:start) })
+  }
+
   for order in orders { @situation.statuses[order.machine] = @status_after(order) }
   orders
 }
 
 fn Controller.status_after(self, order: Order) -> Status {
+  grace_end = @situation.now + @closet.machines[order.machine].stop_time
+
   // Sending a command again doesn't begin a new grace period.
   deadline = match @situation.statuses[order.machine].phase {
     :stopping(earlier) | :forcing(earlier) => earlier
-    else => @situation.now + @closet.machines[order.machine].stop_time
+    else => grace_end
   }
 
   match order.move {
     :send(:stop) => Status { phase: :stopping(deadline), retry_at: forever }
     :send(:force_off) => Status { phase: :forcing(deadline), retry_at: forever }
-    :spare => Status { phase: :unsure }
+    :send(:start) => Status { phase: :starting, retry_at: forever }
+    // It may still be on its way down, and would miss a start that came too soon.
+    :spare => Status { phase: :unsure, retry_at: grace_end }
   }
 }
 

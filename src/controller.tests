@@ -78,3 +78,74 @@ test "batteries that fall silent are reckoned down, and the machines are stopped
   closet.advance_to(closet.next_decision())
   expect closet.decide() == [send(:stop, user)]
 }
+
+// Shows mains power each second until `end`. Expects no orders before then, and returns the last.
+fn Controller.on_mains_until(edit self, end: Duration, percent: Percent) -> List<Order> {
+  while @situation.now + 1s < end {
+    expect @at(@situation.now + 1s, mains(percent), mains(percent)) == []
+  }
+
+  @at(end, mains(percent), mains(percent))
+}
+
+fn all_off(take closet: Controller) -> Controller {
+  _ = closet.dark_at(0s)
+  for edit status in closet.situation.statuses { status = Status { phase: :off } }
+  closet
+}
+
+test "nothing restarts until the charge would cover a shutdown, and then storage goes first" {
+  // A shutdown could take 200 W for 70 s, which is 3.9% of one battery.
+  var closet = all_off(pair())
+  expect closet.on_mains_until(100s, 3) == []
+  expect closet.on_mains_until(101s, 4) == [send(:start, storage)]
+  expect closet.on_mains_until(110s, 4) == []
+  closet.finish(storage, :start, true)
+  expect closet.decide() == [send(:start, user)]
+}
+
+test "a flicker begins the wait for steady power again" {
+  var closet = all_off(pair())
+  expect closet.on_mains_until(50s, 100) == []
+  expect closet.at(51s, battery(100), battery(100)) == []
+  expect closet.on_mains_until(112s, 100) == [send(:start, storage)]
+}
+
+test "a machine that's starting when the power fails again is stopped like any other" {
+  var closet = all_off(pair())
+  expect closet.on_mains_until(61s, 100) == [send(:start, storage)]
+  expect closet.dark_at(62s) == [send(:stop, storage)]
+}
+
+test "stages go by importance, and one that fails to start holds up only its users" {
+  var closet = all_off(Controller(closet_of([
+    machine(10, 1s, [0], importance: :minor),
+    machine(10, 1s, [0], needs: [0], importance: :vital),
+    machine(10, 1s, [0]),
+    machine(10, 1s, [1]),
+    machine(10, 1s, [0], importance: :minor),
+  ])))
+
+  expect closet.on_mains_until(61s, 100) == [send(:start, 0)]
+  closet.finish(0, :start, false)
+  expect closet.decide() == [send(:start, 2), send(:start, 3)]
+  closet.finish(2, :start, true)
+  expect closet.decide() == []
+  closet.finish(3, :start, true)
+  expect closet.decide() == [send(:start, 4)]
+  closet.finish(4, :start, true)
+  expect closet.on_mains_until(91s, 100) == [send(:start, 0)]
+}
+
+test "a battery that stays dead keeps only the machines that have no other off" {
+  var closet = all_off(Controller(closet_of([machine(10, 1s, [0]), machine(10, 1s, [0, 1])])))
+  for second in 1..61 { expect closet.at(second * 1s, battery(0), mains(100)) == [] }
+  expect closet.at(61s, battery(0), mains(100)) == [send(:start, 1)]
+}
+
+test "a machine doesn't restart while one that stayed on is short of charge" {
+  var closet = all_off(Controller(closet_of([machine(10, 1s, [0]), machine(10, 1s, [0, 1])])))
+  closet.situation.statuses[0].phase = :running
+  for second in 1..100 { expect closet.at(second * 1s, mains(0), mains(100)) == [] }
+  expect closet.at(100s, mains(1), mains(100)) == [send(:start, 1)]
+}

@@ -2,6 +2,7 @@
 // hold whatever it says.
 import ./closet { Closet }
 import ./energy { Supply }
+import ./reserve { Reserve }
 
 // Times count from when the watch began.
 pub type Phase =
@@ -9,14 +10,23 @@ pub type Phase =
   | stopping(deadline: Duration)  // told to stop, and its grace period ends at the deadline
   | forcing(deadline: Duration)   // past that deadline, and not yet known to be off
   | off
-  | unsure  // It may be on or off, so it's stopped as if it were on.
+  | starting
+  | unsure  // It may be on or off, so it's stopped as if it were on, and started as if it were off.
 
 // `retry_at` is when its next command may be sent, which is `forever` while one is under way.
 pub data Status { phase: Phase, retry_at: Duration = 0s }
 
-pub data Situation { now: Duration, statuses: List<Status>, supplies: List<Supply> }
+pub data Situation {
+  now: Duration,
+  statuses: List<Status>,
+  supplies: List<Supply>,
+  // For each battery, the latest time at which it wasn't on mains power.
+  last_outages: List<Duration>,
+  // For each battery, what a complete shutdown needs.
+  reserves: List<Reserve>,
+}
 
-pub type Command = stop | force_off
+pub type Command = stop | force_off | start
 
 // To spare a machine is to give up its shutdown, because it has power again.
 pub type Move = send(Command) | spare
@@ -34,7 +44,7 @@ fn users_are_done(closet: Closet, situation: Situation, machine: Size) -> Bool {
     is_done = match situation.statuses[index].phase {
       :off => true
       :stopping(deadline) | :forcing(deadline) => deadline <= situation.now
-      :running | :unsure => false
+      :running | :starting | :unsure => false
     }
 
     if not is_done and user.needs.has(machine) { return false }
@@ -48,7 +58,7 @@ pub fn shutdown_move(closet: Closet, situation: Situation, machine: Size, is_due
   Status { phase, retry_at } = situation.statuses[machine]
   can_retry = retry_at <= situation.now
   wanted: Command = match phase {
-    :running | :unsure if is_due => :stop
+    :running | :starting | :unsure if is_due => :stop
     :stopping(deadline) if deadline <= situation.now => :force_off
     :stopping(_) if can_retry => :stop
     :forcing(deadline) if can_retry and deadline <= situation.now => :force_off
@@ -61,4 +71,43 @@ pub fn shutdown_move(closet: Closet, situation: Situation, machine: Size, is_due
 
   if wanted is :stop and not users_are_done(closet, situation, machine) { return none }
   :send(wanted)
+}
+
+// Whether one of a machine's batteries has steady mains power, and the charge for a shutdown.
+fn is_covered(closet: Closet, situation: Situation, machine: Size) -> Bool {
+  closet.machines[machine].batteries.any(battery => {
+    situation.supplies[battery].is_on_mains
+      and situation.now - situation.last_outages[battery] >= closet.settle_time
+      and situation.supplies[battery].charge >= situation.reserves[battery]
+  })
+}
+
+fn is_ready_to_start(closet: Closet, situation: Situation, machine: Size) -> Bool {
+  Status { phase, retry_at } = situation.statuses[machine]
+  phase is :off | :unsure
+    and retry_at <= situation.now
+    and is_covered(closet, situation, machine)
+    and closet.machines[machine].needs.all(need => situation.statuses[need].phase is :running)
+}
+
+// The machines to start now. A stage is the most important of those that are ready, and it waits
+// for the stage before it.
+pub fn next_stage(closet: Closet, situation: Situation) -> List<Size> {
+  var ready = List<Size>()
+  for machine, status in situation.statuses {
+    match status.phase {
+      :starting => return []
+      // A start can add to any running machine's shutdown, by its load or by being its user.
+      :running | :unsure | :stopping(_) => if not is_covered(closet, situation, machine) {
+        return []
+      }
+      :off | :forcing(_) => {}
+    }
+
+    if is_ready_to_start(closet, situation, machine) { ready.push(machine) }
+  }
+
+  ranks = closet.ranks(_ => true)
+  highest = ready.max_by(machine => Int(ranks[machine])) else return []
+  ready.filter(machine => ranks[machine] == ranks[highest])
 }
