@@ -21,7 +21,7 @@ pub type Controller {
   pub readonly closet: Closet,
   pub readonly situation: Situation,
   pub readonly gauges: List<Gauge?>,
-  // The plan that the last decision was based on.
+  // How long from now until each machine is due to be stopped, or `forever`.
   pub readonly stop_times: List<Duration>,
 }
 
@@ -43,13 +43,18 @@ pub fn Controller.new(take closet: Closet) -> Controller {
 pub fn Controller.advance_to(edit self, now: Duration) {
   require now >= @situation.now
 
+  elapsed = now - @situation.now
+  for edit time in @stop_times {
+    if time < forever { time = max(time - elapsed, 0s) }
+  }
+
   watts = energy.loads(@closet, @situation.supplies, machine => {
     @situation.statuses[machine].phase is not :off
   })
 
   for battery, edit known in @gauges {
     if edit known is some(gauge) {
-      gauge.reckoned = energy.left_after(gauge.reckoned, watts[battery], now - @situation.now)
+      gauge.reckoned = energy.left_after(gauge.reckoned, watts[battery], elapsed)
     }
   }
 
@@ -89,10 +94,21 @@ fn standing(phase: Phase, now: Duration) -> Standing {
   }
 }
 
+fn Controller.replan(edit self) {
+  standings = @situation.statuses.map(status => standing(status.phase, @situation.now))
+  plan = planner.plan(@closet, @situation.supplies, standings)
+
+  // A machine that's on its way down may have been counting on a neighbor with two supplies to
+  // stop as the last plan said. So only a plan that's safe for all may put a stop off.
+  for machine, edit time in @stop_times {
+    is_binding = not plan.is_safe and standings[machine] is :up
+    time = if is_binding { min(time, plan.stop_times[machine]) } else { plan.stop_times[machine] }
+  }
+}
+
 // Plans afresh, and returns the orders to carry out now.
 pub fn Controller.decide(edit self) -> List<Order> {
-  standings = @situation.statuses.map(status => standing(status.phase, @situation.now))
-  @stop_times = planner.plan(@closet, @situation.supplies, standings)
+  @replan()
 
   var orders = List<Order>()
   for machine, time in @stop_times {

@@ -76,8 +76,11 @@ fn run(command: Command) {
     :plan(file, outage) => {
       closet = load(file)
       all_up = List.filled(closet.machines.size, Standing.up)
-      stop_times = planner.plan(closet, outage.supplies(closet), all_up)
-      Console.print(report.timetable(closet, stop_times).trim_end())
+      plan = planner.plan(closet, outage.supplies(closet), all_up)
+      Console.print(report.timetable(closet, plan.stop_times).trim_end())
+      if not plan.is_safe {
+        Console.print("The charge may run out before every machine is off.")
+      }
     }
   }
 }

@@ -67,6 +67,8 @@ test "plan shows when each machine would be stopped" with scenarios {
       build    minor       stays on       -
 
       """
+    expect run_command("plan closet.json --charge left=6").stdout
+      .ends_with("The charge may run out before every machine is off.\n")
   })
 }
 

@@ -13,9 +13,15 @@ type Planner {
   soonest: List<Duration>,
 }
 
-// Returns how long to wait before telling each machine to stop. That's `forever` for one that can
-// stay on, or that isn't up.
-pub fn plan(closet: Closet, supplies: [Supply], standings: [Standing]) -> List<Duration> {
+pub data Plan {
+  // How long to wait before telling each machine to stop. That's `forever` for one that can stay
+  // on, or that isn't up.
+  stop_times: List<Duration>,
+  // False if a machine may lose power before it's off.
+  is_safe: Bool,
+}
+
+pub fn plan(closet: Closet, supplies: [Supply], standings: [Standing]) -> Plan {
   planner = Planner { closet, supplies, standings, soonest: soonest_off(closet, standings) }
 
   // The time by which each machine has to be off. These only move earlier, which only saves
@@ -24,20 +30,22 @@ pub fn plan(closet: Closet, supplies: [Supply], standings: [Standing]) -> List<D
   planner.shed(edit deadlines, :minor, closet.shed_minor_at)
   planner.shed(edit deadlines, :normal, closet.shed_normal_at)
 
-  var is_settled = standings.map(standing => standing is :off or is_stuck(closet, standing))
+  var is_settled = List.filled(standings.size, false)
   while planner.next_to_lose_power(deadlines, is_settled) is some(group) {
     deadlines = with_deadline(deadlines, group.machines, planner.last_safe(deadlines, group))
     for machine in group.machines { is_settled[machine] = true }
   }
 
   off_times = planner.off_times(deadlines)
-  List.filled_by(standings.size, machine => {
+  stop_times = List.filled_by(standings.size, machine => {
     if standings[machine] is :up and off_times[machine] < forever {
       off_times[machine] - closet.machines[machine].stop_time
     } else {
       forever
     }
   })
+
+  Plan { stop_times, is_safe: planner.keep_power(planner.to_save(), deadlines) }
 }
 
 // How soon each machine would be off if everything were stopped now, users first.
@@ -59,6 +67,14 @@ pub fn soonest_off(closet: Closet, standings: [Standing]) -> List<Duration> {
 // A machine that has outlasted its margin too can't be counted on to go off at all.
 fn is_stuck(closet: Closet, standing: Standing) -> Bool {
   standing is :leaving(grace_left) and grace_left + closet.margin <= 0s
+}
+
+// The machines that a plan has to keep power for.
+fn Planner.to_save(self) -> List<Size> {
+  everyone: List<Size> = List.filled_by(@standings.size, machine => machine)
+  everyone.filter(machine => {
+    @standings[machine] is not :off and not is_stuck(@closet, @standings[machine])
+  })
 }
 
 // When each machine will be off, if each is stopped as late as its own deadline and those of its
@@ -133,18 +149,13 @@ fn Planner.next_to_lose_power(self, deadlines: [Duration], is_settled: [Bool]) -
   draw_times = @draw_times(deadlines)
   empty_times = energy.times_to_empty(@closet, @supplies, draw_times)
   last_batteries = @closet.machines.map(machine => last_battery(machine, empty_times))
-  everyone: List<Size> = List.filled_by(draw_times.size, machine => machine)
-  first = try everyone
+  first = try @to_save()
     .filter(machine => not is_settled[machine])
     .filter(machine => empty_times[last_batteries[machine]] < draw_times[machine])
     .min_by(machine => empty_times[last_batteries[machine]])
 
   Group {
-    machines: everyone.filter(machine => {
-      last_batteries[machine] == last_batteries[first]
-        and 0s < draw_times[machine]
-        and not is_stuck(@closet, @standings[machine])
-    }),
+    machines: @to_save().filter(machine => last_batteries[machine] == last_batteries[first]),
     blackout: empty_times[last_batteries[first]],
   }
 }

@@ -3,7 +3,7 @@ import ./samples { closet_of, draining, machine, on_mains }
 // The plan in whole seconds, or none for a machine that it doesn't stop.
 fn seconds(machines: [Machine], supplies: [Supply], standings: [Standing]? = none) -> List<Int?> {
   all_up = List.filled(machines.size, Standing.up)
-  plan(closet_of(machines), supplies, standings else all_up)
+  plan(closet_of(machines), supplies, standings else all_up).stop_times
     .map(time => if time < forever { some((time + 500ms).seconds()) } else { none })
 }
 
@@ -55,6 +55,8 @@ test "a hungry machine leaves enough for a slow one to finish" {
 test "when it's too late, everything goes as soon as it can, and still in order" {
   machines = [machine(100, 80s, [0]), machine(900, 20s, [0], needs: [0]), machine(1, 1s, [0])]
   expect seconds(machines, [draining(20_000), on_mains(0)]) == [20, 0, 0]
+  expect not plan(closet_of(machines), [draining(20_000), on_mains(0)], [:up, :up, :up]).is_safe
+  expect plan(closet_of(machines), [draining(40_000), on_mains(0)], [:up, :up, :up]).is_safe
 }
 
 test "a machine that couldn't be forced off is expected to keep drawing power" {
