@@ -121,7 +121,11 @@ pub fn Controller.decide(edit self) -> List<Order> {
     orders.push(Order { machine, move: :send(:start) })
   }
 
-  for order in orders { @situation.statuses[order.machine] = @status_after(order) }
+  for order in orders {
+    @situation.statuses[order.machine] = @status_after(order)
+    @stop_times[order.machine] = forever
+  }
+
   orders
 }
 

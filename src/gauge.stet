@@ -44,8 +44,10 @@ pub fn supplies(closet: Closet, gauges: [Gauge?], now: Duration) -> List<Supply>
   has_outage = gauges.any(gauge => gauge is some(known) and not known.reading.is_on_mains)
   List.filled_by(gauges.size, battery => {
     // This may be a mistake in its command, which shouldn't stop anything. But in an outage, it
-    // may just as well be dead.
-    gauge = gauges[battery] else return Supply { is_on_mains: not has_outage, charge: 0 }
+    // may just as well be dead, once it has had time to answer.
+    gauge = gauges[battery]
+      else return Supply { is_on_mains: not has_outage or now < closet.silence_limit(), charge: 0 }
+
     if gauge.reading.is_on_mains and now - gauge.heard_at < closet.silence_limit() {
       Supply { is_on_mains: true, charge: energy.charge_at(closet, battery, gauge.reading.percent) }
     } else {

@@ -37,4 +37,5 @@ test "a battery that falls silent is taken to have been draining since it last a
 test "a battery that has never answered is empty, which matters once another reports an outage" {
   expect supplies(closet_of([]), [none, half_full(true)], 10s)[0] == on_mains(0)
   expect supplies(closet_of([]), [none, half_full(false)], 10s)[0] == draining(0)
+  expect supplies(closet_of([]), [none, half_full(false)], 2s)[0] == on_mains(0)
 }

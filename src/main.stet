@@ -1,6 +1,7 @@
 // powercut: stops a closet's machines before their batteries run out, and brings them back.
 import cli
 import io
+import sockets
 import system
 import ./closet { Closet, Percent }
 import ./config
@@ -8,6 +9,7 @@ import ./energy { Supply }
 import ./planner { Standing }
 import ./report
 import ./reserve
+import ./watch
 
 // Stops machines at the last safe moment of a power cut, and brings them back afterward.
 data Options { command: Command }
@@ -15,6 +17,7 @@ data Options { command: Command }
 type Command =
   | check(closet: cli.File)         // look for mistakes in a closet's description
   | plan(closet: cli.File, Outage)  // show what would happen if the power failed now
+  | watch(closet: cli.File)         // poll the batteries, and stop and start machines
 
 data Outage {
   charge: List<Text>,  // start a battery at this charge, and not full
@@ -70,6 +73,11 @@ fn check(closet: Closet) {
   }
 }
 
+fn keep_watch(closet: Closet) {
+  (_, received) = sockets.until_signal([:int, :term, :hup], 5s, () => watch.run(closet))
+  if received is some(signal) { Signals.exit_with_signal(signal) }
+}
+
 fn run(command: Command) {
   match command {
     :check(file) => check(load(file))
@@ -82,6 +90,7 @@ fn run(command: Command) {
         Console.print("The charge may run out before every machine is off.")
       }
     }
+    :watch(file) => keep_watch(load(file))
   }
 }
 

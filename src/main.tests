@@ -1,12 +1,15 @@
 // These tests run the real main on a simulated machine.
-import server/scenarios { CommandResult, run_command, write_file }
+import exec { Script }
+import server/scenarios { CommandResult, HostProcess, run_command, start_command, wait, write_file }
 import ./samples { closet_json }
+
+with scenarios
 
 fn with_tool(scene: fn()) {
   scenarios.run(main, autostart: false, files: [("closet.json", closet_json)], scene)
 }
 
-test "check accepts a sound closet" with scenarios {
+test "check accepts a sound closet" {
   with_tool(() => {
     expect run_command("check closet.json") == CommandResult {
       stdout: """
@@ -19,14 +22,14 @@ test "check accepts a sound closet" with scenarios {
   })
 }
 
-test "check points out a battery that's too small" with scenarios {
+test "check points out a battery that's too small" {
   with_tool(() => {
     write_file("closet.json", closet_json.replace(`"other_watts": 20`, `"other_watts": 2000`))
     expect run_command("check closet.json").stdout.contains("right: too small")
   })
 }
 
-test "check warns of a machine whose supply can outlast its storage's" with scenarios {
+test "check warns of a machine whose supply can outlast its storage's" {
   with_tool(() => {
     write_file("closet.json", closet_json.replace(`["db"]`, `["build"]`))
     result = run_command("check closet.json")
@@ -37,7 +40,7 @@ test "check warns of a machine whose supply can outlast its storage's" with scen
   })
 }
 
-test "a missing or mistaken description exits with 2" with scenarios {
+test "a missing or mistaken description exits with 2" {
   with_tool(() => {
     expect run_command("check x")
       == CommandResult { exit_code: 2, stderr: "powercut: \"x\": no such file or folder\n" }
@@ -49,7 +52,7 @@ test "a missing or mistaken description exits with 2" with scenarios {
   })
 }
 
-test "plan shows when each machine would be stopped" with scenarios {
+test "plan shows when each machine would be stopped" {
   with_tool(() => {
     expect run_command("plan closet.json").stdout == """
       machine  importance  stop at  off by
@@ -72,7 +75,7 @@ test "plan shows when each machine would be stopped" with scenarios {
   })
 }
 
-test "plan refuses a battery or a charge that can't be" with scenarios {
+test "plan refuses a battery or a charge that can't be" {
   with_tool(() => {
     expect run_command("plan closet.json --mains top")
       == CommandResult { exit_code: 2, stderr: "powercut: there's no battery named top\n" }
@@ -82,5 +85,136 @@ test "plan refuses a battery or a charge that can't be" with scenarios {
         stderr: "powercut: --charge {setting}: expected BATTERY=PERCENT, from 0 to 100\n",
       }
     }
+  })
+}
+
+fn script(line: Str, behavior: Script) { Exec.register("sh", behavior, [line]) }
+
+fn set_battery(name: Str, status: Str, percent: Int) {
+  script("poll-{name}", Script {
+    steps: [:stdout("ups.status: {status}\nbattery.charge: {percent}\n")],
+  })
+}
+
+fn set_both(status: Str, percent: Int) {
+  for name in ["left", "right"] { set_battery(name, status, percent) }
+}
+
+// Runs a scene in which the power is on, and each command takes three seconds.
+fn with_closet(scene: fn()) {
+  with_tool(() => {
+    Exec.register("sh", Script { steps: [:sleep(3s)] })
+    set_both("OL", 100)
+    scene()
+  })
+}
+
+fn start_watch() -> HostProcess { start_command("watch closet.json") }
+
+// The commands that have been sent to machines, in order.
+fn commands() -> Text {
+  Exec.calls.map(words => words[2]).filter(line => not line.starts_with("poll-")).join(" ")
+}
+
+// The log, without its times.
+fn log_of(watch: HostProcess) -> List<Text> {
+  watch.stdout().lines().map(line => copy (line.cut(' ').1 else ""))
+}
+
+test "an outage, from the first reading to the last restart" {
+  with_closet(() => {
+    watch = start_watch()
+    wait(12s)
+    set_both("OB", 70)
+    wait(20s)
+    expect commands() == "stop-build"
+
+    set_both("OB LB", 9)
+    wait(30s)
+    set_both("OL CHRG", 20)
+    wait(2m)
+    expect commands() == "stop-build stop-web stop-db stop-nas"
+
+    set_both("OL CHRG", 22)
+    wait(30s)
+    expect log_of(watch) == [
+      "left: on mains at 100% (a complete shutdown needs 21%)",
+      "right: on mains at 100% (a complete shutdown needs 22%)",
+      "left: on battery at 70%",
+      "right: on battery at 70%",
+      "build: stopping",
+      "plan: stop web in 10:19, db in 15:02, nas in 16:02",
+      "build: off",
+      "plan: stop web in 10:16, db in 15:34, nas in 16:34",
+      "web: stopping",
+      "web: off",
+      "db: stopping",
+      "plan: stop nas in 1:00",
+      "db: off",
+      "nas: stopping",
+      "nas: off",
+      "left: on mains at 20% (a complete shutdown needs 21%)",
+      "right: on mains at 20% (a complete shutdown needs 22%)",
+      "nas: starting",
+      "nas: running",
+      "db: starting",
+      "db: running",
+      "web: starting",
+      "web: running",
+      "build: starting",
+      "build: running",
+    ]
+    watch.signal(:term)
+    expect watch.wait_for_exit(5s) == 143
+  })
+}
+
+test "stops run side by side, and one that hangs is forced off before its storage goes" {
+  with_closet(() => {
+    script("stop-web", Script { steps: [:sleep(24h)], ignores_signals: true })
+    set_both("OB LB", 9)
+    watch = start_watch()
+    wait(19s)
+    expect commands() == "stop-web stop-build" and log_of(watch).has("build: off")
+    wait(2s)
+    expect commands() == "stop-web stop-build stop-db force-web"
+    wait(10s)
+    expect log_of(watch).has("web: off") and log_of(watch).has("nas: off")
+    expect not watch.stdout().contains("failed")
+  })
+}
+
+test "a poll that hangs holds up nothing, and its battery is no longer trusted" {
+  with_closet(() => {
+    set_battery("left", "OL", 15)
+    watch = start_watch()
+    wait(2s)
+    script("poll-left", Script { steps: [:sleep(24h)] })
+
+    // 36,000 J lasts 103 s at 350 W, and web needs 50 s of that.
+    wait(49s)
+    expect commands() == ""
+    wait(4s)
+    expect commands() == "stop-web"
+    expect log_of(watch).count(line => line == "left: no reading (took too long): no output") == 1
+  })
+}
+
+test "a poll that has never worked is reported, and stops nothing while the power is on" {
+  with_closet(() => {
+    script("poll-left", Script { code: 1, steps: [:stdout("Error: Unknown UPS\n")] })
+    watch = start_watch()
+    wait(10m)
+    expect commands() == ""
+    expect log_of(watch).has("left: no reading (exit code 1): Error: Unknown UPS")
+  })
+}
+
+test "a log that nobody reads doesn't stop a shutdown" {
+  with_closet(() => {
+    start_watch().close_output()
+    set_both("OB LB", 9)
+    wait(30s)
+    expect commands() == "stop-web stop-build stop-db stop-nas"
   })
 }

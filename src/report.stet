@@ -1,6 +1,7 @@
 // Puts plans into words.
 import unicode
 import ./closet { Closet }
+import ./gauge { Reading }
 import ./reserve { Reserve }
 
 // A time as a stopwatch shows it, rounded to the second.
@@ -48,4 +49,21 @@ pub fn restart_level(closet: Closet, battery: Size, needed: Reserve) -> Text {
     some(percent) => "a complete shutdown needs {percent}%"
     none => "too small for a complete shutdown, so restarts can't count on it"
   }
+}
+
+pub fn battery_news(closet: Closet, battery: Size, reading: Reading, needed: Reserve) -> Text {
+  name = closet.batteries[battery].name
+  if reading.is_on_mains {
+    "{name}: on mains at {reading.percent}% ({restart_level(closet, battery, needed)})"
+  } else {
+    "{name}: on battery at {reading.percent}%"
+  }
+}
+
+// One line for the log, or none if no stop is planned.
+pub fn coming_stops(closet: Closet, stop_times: [Duration]) -> Text? {
+  stops = soonest_first(stop_times)
+    .filter(machine => stop_times[machine] < forever)
+    .map(machine => "{closet.machines[machine].name} in {stopwatch(stop_times[machine])}")
+  if stops.is_empty() { none } else { "plan: stop {stops.join(", ")}" }
 }

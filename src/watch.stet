@@ -1,0 +1,164 @@
+// The event loop. Polls and commands all run side by side as child processes, so one that hangs
+// holds up nothing else.
+import children { Children }
+import exec
+import io
+import printf
+import tasks
+import time
+import ./closet { Closet }
+import ./controller { Controller, Order }
+import ./gauge
+import ./report
+import ./rules { Command }
+import ./shell
+
+// The ticket tells a machine's latest command from an earlier one that's still being stopped.
+type Job = poll(battery: Size) | command(machine: Size, command: Command, ticket: Int)
+
+data Poller { next_at: Duration = 0s, output: List<u8> = [], has_failed: Bool = false }
+
+type Watch {
+  controller: Controller,
+  began: MonotonicTime,
+  jobs: Children<Job>,
+  pollers: List<Poller>,
+  latest_jobs: List<Job?>,  // for each machine
+  tickets: Int = 0,
+  // What the last plan in the log was based on: which batteries were on mains, and which machines
+  // were off.
+  logged_basis: List<Bool> = [],
+}
+
+// Runs until its task is canceled.
+pub fn run(closet: Closet) {
+  var watch = Watch {
+    controller: Controller(closet),
+    began: Clock.monotonic(),
+    jobs: Children<Job>.new(0),
+    pollers: closet.batteries.map(_ => Poller {}),
+    latest_jobs: List<Job?>.filled(closet.machines.size, none),
+  }
+
+  while not tasks.is_canceled() {
+    watch.controller.advance_to(watch.now())
+    while watch.jobs.next() is some(event) { watch.handle(event) }
+    for order in watch.controller.decide() { watch.carry_out(order) }
+    watch.log_new_plan()
+    watch.start_polls()
+    watch.wait()
+  }
+
+  watch.jobs.stop_all()
+}
+
+fn log(message: Str) {
+  line = "{time.format(Clock.now())} {message}\n"
+
+  // A log that's full or stalled mustn't get in the way of a shutdown.
+  tasks.limit_waits(100ms, () => io.write_stdout(line)) catch _ {}
+}
+
+fn Watch.now(self) -> Duration { Clock.monotonic() - @began }
+
+fn Watch.wait(edit self) {
+  var wake_at = @controller.next_decision()
+  for battery, poller in @pollers {
+    if not @jobs.has(:poll(battery)) { wake_at = min(wake_at, poller.next_at) }
+  }
+
+  tasks.limit_waits(max(wake_at - @now(), 0s), () => @jobs.wait())
+}
+
+fn Watch.add_job(edit self, job: Job, take started: exec.StartResult, timeout: Duration) {
+  // A command may leave a process behind that holds its output open, as ssh can.
+  if not @jobs.add(job, started, timeout, exec.StopOptions { read_after: 200ms }) {
+    panic("no job is started while the same one is running")
+  }
+}
+
+fn Watch.start_polls(edit self) {
+  for battery in 0..@pollers.size {
+    if @jobs.has(:poll(battery)) or @now() < @pollers[battery].next_at { continue }
+    @pollers[battery].next_at = @now() + @controller.closet.poll_interval
+    started = shell.start_poll(@controller.closet.batteries[battery].poll)
+    @add_job(:poll(battery), started, @controller.closet.silence_limit())
+  }
+}
+
+fn Watch.carry_out(edit self, order: Order) {
+  machine = copy @controller.closet.machines[order.machine]
+  if @latest_jobs[order.machine].take() is some(earlier) { @jobs.stop(earlier) }
+  :send(command) = order.move else return log("{machine.name}: has power again, so it's left on")
+
+  // A stop needs no time limit, since the end of its grace period brings another order.
+  (line, timeout, news) = match command {
+    :stop => (machine.commands.stop, forever, "stopping")
+    :force_off => (machine.commands.force_off, @controller.closet.margin, "forcing off")
+    :start => (machine.commands.start, machine.start_time, "starting")
+  }
+
+  @tickets += 1
+  job = Job.command(order.machine, command, @tickets)
+  @latest_jobs[order.machine] = job
+  @add_job(job, shell.start_command(line), timeout)
+  log("{machine.name}: {news}")
+}
+
+fn Watch.handle(edit self, event: children.Event<Job>) {
+  match event {
+    :output(:poll(battery), bytes) => @pollers[battery].output.extend(bytes)
+    :exited(:poll(battery), result) => @finish_poll(battery, result.status)
+    :exited(:command(machine, command, ticket), result) => {
+      if @latest_jobs[machine] == Job.command(machine, command, ticket) {
+        @finish_command(machine, command, result.status)
+      }
+    }
+    :output(:command(_, _, _), _) | :error(_, _) | :writable(_) => {}  // These aren't piped.
+  }
+}
+
+fn Watch.finish_poll(edit self, battery: Size, status: exec.ExitStatus) {
+  name = copy @controller.closet.batteries[battery].name
+  output = replace(edit @pollers[battery].output, []).utf8_lossy()
+  failure = shell.failure(status)
+  reading = if failure is none { gauge.parse(output) } else { none }
+  had_failed = replace(edit @pollers[battery].has_failed, reading is none)
+  heard = reading else {
+    last_line = printf.replace_control_chars(output.trim().lines().last() else "no output")
+    if not had_failed {
+      log("{name}: no reading ({failure else "not understood"}): {last_line}")
+    }
+
+    return
+  }
+
+  if had_failed or @controller.gauges[battery]?.reading.is_on_mains != heard.is_on_mains {
+    needed = @controller.situation.reserves[battery]
+    log(report.battery_news(@controller.closet, battery, heard, needed))
+  }
+
+  @controller.hear(battery, heard)
+}
+
+fn Watch.finish_command(edit self, machine: Size, command: Command, status: exec.ExitStatus) {
+  failure = shell.failure(status)
+  @latest_jobs[machine] = none
+  @controller.finish(machine, command, failure is none)
+  news: Text = match failure {
+    some(why) => "{command.name} failed ({why})"
+    none if command is :start => "running"
+    none => "off"
+  }
+
+  log("{@controller.closet.machines[machine].name}: {news}")
+}
+
+// The plan shifts a little with every reading, so it's logged only when its basis changes.
+fn Watch.log_new_plan(edit self) {
+  basis = @controller.situation.supplies.map(supply => supply.is_on_mains)
+    + @controller.situation.statuses.map(status => status.phase is :off)
+  if basis == @logged_basis { return }
+  @logged_basis = basis
+  if report.coming_stops(@controller.closet, @controller.stop_times) is some(stops) { log(stops) }
+}
