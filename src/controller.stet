@@ -1,6 +1,6 @@
 // Keeps track of the closet, and turns what it hears into orders. It uses no ports, so the caller
 // tells it the time, which counts from when the watch began.
-import ./closet { Closet }
+import ./closet { Closet, Machine }
 import ./energy { Supply }
 import ./gauge { Gauge, Reading }
 import ./planner { Standing }
@@ -25,11 +25,15 @@ pub type Controller {
   pub readonly stop_times: List<Duration>,
 }
 
-pub fn Controller.new(take closet: Closet) -> Controller {
+// `stopped` names the machines that an earlier run stopped and didn't bring back. Anything may have
+// happened to them since.
+pub fn Controller.new(take closet: Closet, stopped: [Text] = []) -> Controller {
   gauges = List<Gauge?>.filled(closet.batteries.size, none)
   situation = Situation {
     now: 0s,
-    statuses: closet.machines.map(_ => Status { phase: :running }),
+    statuses: closet.machines.map(machine => {
+      if stopped.has(machine.name) { unsure_of(machine, 0s) } else { Status { phase: :running } }
+    }),
     supplies: gauge.supplies(closet, gauges, 0s),
     last_outages: List.filled(closet.batteries.size, 0s),
     reserves: reserve.for_shutdown(closet),
@@ -37,6 +41,21 @@ pub fn Controller.new(take closet: Closet) -> Controller {
 
   stop_times = List.filled(closet.machines.size, forever)
   Controller { closet, situation, gauges, stop_times }
+}
+
+// It may still be on its way down, and would miss a start that came too soon.
+fn unsure_of(machine: Machine, now: Duration) -> Status {
+  Status { phase: :unsure, retry_at: now + machine.stop_time }
+}
+
+// The names of the machines that are owed a start.
+pub fn Controller.stopped(self) -> List<Text> {
+  var names = List<Text>()
+  for machine, status in @situation.statuses {
+    if status.phase is not :running { names.push(@closet.machines[machine].name) }
+  }
+
+  names
 }
 
 // Call this before passing on whatever happened at that time.
@@ -130,20 +149,19 @@ pub fn Controller.decide(edit self) -> List<Order> {
 }
 
 fn Controller.status_after(self, order: Order) -> Status {
-  grace_end = @situation.now + @closet.machines[order.machine].stop_time
+  machine = @closet.machines[order.machine]
 
   // Sending a command again doesn't begin a new grace period.
   deadline = match @situation.statuses[order.machine].phase {
     :stopping(earlier) | :forcing(earlier) => earlier
-    else => grace_end
+    else => @situation.now + machine.stop_time
   }
 
   match order.move {
     :send(:stop) => Status { phase: :stopping(deadline), retry_at: forever }
     :send(:force_off) => Status { phase: :forcing(deadline), retry_at: forever }
     :send(:start) => Status { phase: :starting, retry_at: forever }
-    // It may still be on its way down, and would miss a start that came too soon.
-    :spare => Status { phase: :unsure, retry_at: grace_end }
+    :spare => unsure_of(machine, @situation.now)
   }
 }
 

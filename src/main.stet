@@ -7,6 +7,7 @@ import ./closet { Closet, Percent }
 import ./config
 import ./energy { Supply }
 import ./planner { Standing }
+import ./record { Record }
 import ./report
 import ./reserve
 import ./watch
@@ -17,14 +18,20 @@ data Options { command: Command }
 type Command =
   | check(closet: cli.File)         // look for mistakes in a closet's description
   | plan(closet: cli.File, Outage)  // show what would happen if the power failed now
-  | watch(closet: cli.File)         // poll the batteries, and stop and start machines
+  | watch(closet: cli.File, State)  // poll the batteries, and stop and start machines
 
 data Outage {
   charge: List<Text>,  // start a battery at this charge, and not full
   mains: List<Text>,   // leave this battery on mains power
 }
 
+data State {
+  state: cli.File,  // where to remember which machines have been stopped
+}
+
 Options is cli.Cli { command as "COMMAND" }
+
+State is cli.Cli { state as "--state FOLDER" }
 
 Outage is cli.Cli {
   charge as "--charge BATTERY=PERCENT", mains as "--mains BATTERY"
@@ -73,8 +80,10 @@ fn check(closet: Closet) {
   }
 }
 
-fn keep_watch(closet: Closet) {
-  (_, received) = sockets.until_signal([:int, :term, :hup], 5s, () => watch.run(closet))
+fn keep_watch(closet: Closet, folder: Path) {
+  (_, received) =
+    sockets.until_signal([:int, :term, :hup], 5s, () => { watch.run(closet, Record.open(folder)) })
+
   if received is some(signal) { Signals.exit_with_signal(signal) }
 }
 
@@ -90,7 +99,7 @@ fn run(command: Command) {
         Console.print("The charge may run out before every machine is off.")
       }
     }
-    :watch(file) => keep_watch(load(file))
+    :watch(file, options) => keep_watch(load(file), options.state.path())
   }
 }
 
@@ -99,6 +108,7 @@ fn main() -> u8 {
   run(options.command) catch e {
     return match e {
       config.Invalid(invalid) => io.report(2, "powercut: {system.unquoted_line(invalid.reason)}")
+      record.Unusable(state) => io.report(2, "powercut: {system.unquoted_line(state.reason)}")
       io.Error(error) => io.report(2, "powercut: {error}")
     }
   }

@@ -1,6 +1,9 @@
 // These tests run the real main on a simulated machine.
 import exec { Script }
-import server/scenarios { CommandResult, HostProcess, run_command, start_command, wait, write_file }
+import server/scenarios {
+  CommandResult, HostProcess, power_loss, read_file, run_command, set_disk_fault, start_command,
+  wait, write_file,
+}
 import ./samples { closet_json }
 
 with scenarios
@@ -109,7 +112,7 @@ fn with_closet(scene: fn()) {
   })
 }
 
-fn start_watch() -> HostProcess { start_command("watch closet.json") }
+fn start_watch() -> HostProcess { start_command("watch closet.json --state state") }
 
 // The commands that have been sent to machines, in order.
 fn commands() -> Text {
@@ -216,5 +219,69 @@ test "a log that nobody reads doesn't stop a shutdown" {
     set_both("OB LB", 9)
     wait(30s)
     expect commands() == "stop-web stop-build stop-db stop-nas"
+  })
+}
+
+test "what was stopped comes back, whenever the planner's own computer goes down" {
+  with_closet(() => {
+    set_both("OB LB", 9)
+    _ = start_watch()
+    wait(each(1s, 4s, 7s, 20s))
+    power_loss()
+
+    set_both("OL", 100)
+    _ = start_watch()
+    wait(3m)
+    for name in ["web", "db", "nas", "build"] {
+      expect commands().count("start-{name}") == commands().count("stop-{name}")
+    }
+
+    expect read_file("state/stopped.json") == `{"stopped":[]}`
+  })
+}
+
+test "a planner that restarts during an outage still stops users before their storage" {
+  with_closet(() => {
+    set_both("OB LB", 9)
+    first = start_watch()
+    wait(1s)
+    first.signal(:kill)
+    wait(1s)
+    _ = start_watch()
+    wait(30s)
+    expect commands() == "stop-web stop-build stop-web stop-build stop-db stop-nas"
+  })
+}
+
+test "a full disk doesn't stop a shutdown, and the record catches up" {
+  with_closet(() => {
+    watch = start_watch()
+    wait(1s)
+    set_disk_fault(:full)
+    set_both("OB LB", 9)
+    wait(30s)
+    expect commands() == "stop-web stop-build stop-db stop-nas"
+    expect log_of(watch).count(line => line.starts_with("can't save")) == 1
+
+    set_disk_fault(:ok)
+    wait(10s)
+    expect read_file("state/stopped.json") == `{"stopped":["nas","db","web","build"]}`
+  })
+}
+
+test "a second copy refuses to start" {
+  with_closet(() => {
+    _ = start_watch()
+    wait(1s)
+    expect run_command("watch closet.json --state state")
+      == CommandResult { exit_code: 2, stderr: "powercut: another powercut is using state\n" }
+  })
+}
+
+test "a damaged record is reported, and not taken for an empty one" {
+  with_closet(() => {
+    write_file("state/stopped.json", "[")
+    result = run_command("watch closet.json --state state")
+    expect result.exit_code == 2 and result.stderr.contains("stopped.json is damaged")
   })
 }

@@ -9,6 +9,7 @@ import time
 import ./closet { Closet }
 import ./controller { Controller, Order }
 import ./gauge
+import ./record { Record }
 import ./report
 import ./rules { Command }
 import ./shell
@@ -20,6 +21,7 @@ data Poller { next_at: Duration = 0s, output: List<u8> = [], has_failed: Bool = 
 
 type Watch {
   controller: Controller,
+  record: Record,
   began: MonotonicTime,
   jobs: Children<Job>,
   pollers: List<Poller>,
@@ -31,9 +33,10 @@ type Watch {
 }
 
 // Runs until its task is canceled.
-pub fn run(closet: Closet) {
+pub fn run(closet: Closet, take record: Record) {
   var watch = Watch {
-    controller: Controller(closet),
+    controller: Controller(closet, record.stopped),
+    record,
     began: Clock.monotonic(),
     jobs: Children<Job>.new(0),
     pollers: closet.batteries.map(_ => Poller {}),
@@ -43,7 +46,9 @@ pub fn run(closet: Closet) {
   while not tasks.is_canceled() {
     watch.controller.advance_to(watch.now())
     while watch.jobs.next() is some(event) { watch.handle(event) }
-    for order in watch.controller.decide() { watch.carry_out(order) }
+    orders = watch.controller.decide()
+    watch.save()  // This comes first, or a crash could leave a machine off and forgotten.
+    for order in orders { watch.carry_out(order) }
     watch.log_new_plan()
     watch.start_polls()
     watch.wait()
@@ -60,6 +65,14 @@ fn log(message: Str) {
 }
 
 fn Watch.now(self) -> Duration { Clock.monotonic() - @began }
+
+// A disk that fails mustn't get in the way of a shutdown either. The next round tries again.
+fn Watch.save(edit self) {
+  was_failing = @record.is_in_doubt
+  @record.update(@controller.stopped()) catch e {
+    if not was_failing { log("can't save which machines are stopped: {e}") }
+  }
+}
 
 fn Watch.wait(edit self) {
   var wake_at = @controller.next_decision()
