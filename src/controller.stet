@@ -48,11 +48,13 @@ fn unsure_of(machine: Machine, now: Duration) -> Status {
   Status { phase: :unsure, retry_at: now + machine.stop_time }
 }
 
-// The names of the machines that are owed a start.
-pub fn Controller.stopped(self) -> List<Text> {
+// The names of the machines that will be owed a start once these orders are carried out.
+pub fn Controller.stopped_after(self, orders: [Order]) -> List<Text> {
   var names = List<Text>()
   for machine, status in @situation.statuses {
-    if status.phase is not :running { names.push(@closet.machines[machine].name) }
+    if status.phase is not :running or orders.any(order => order.machine == machine) {
+      names.push(@closet.machines[machine].name)
+    }
   }
 
   names
@@ -140,15 +142,11 @@ pub fn Controller.decide(edit self) -> List<Order> {
     orders.push(Order { machine, move: :send(:start) })
   }
 
-  for order in orders {
-    @situation.statuses[order.machine] = @status_after(order)
-    @stop_times[order.machine] = forever
-  }
-
   orders
 }
 
-fn Controller.status_after(self, order: Order) -> Status {
+// Call this as each order is carried out, since a grace period counts from then.
+pub fn Controller.begin(edit self, order: Order) {
   machine = @closet.machines[order.machine]
 
   // Sending a command again doesn't begin a new grace period.
@@ -157,7 +155,8 @@ fn Controller.status_after(self, order: Order) -> Status {
     else => @situation.now + machine.stop_time
   }
 
-  match order.move {
+  @stop_times[order.machine] = forever
+  @situation.statuses[order.machine] = match order.move {
     :send(:stop) => Status { phase: :stopping(deadline), retry_at: forever }
     :send(:force_off) => Status { phase: :forcing(deadline), retry_at: forever }
     :send(:start) => Status { phase: :starting, retry_at: forever }

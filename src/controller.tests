@@ -13,12 +13,18 @@ fn mains(percent: Percent) -> Reading { Reading { is_on_mains: true, percent } }
 
 fn battery(percent: Percent) -> Reading { Reading { is_on_mains: false, percent } }
 
+fn Controller.act(edit self) -> List<Order> {
+  orders = @decide()
+  for order in orders { @begin(order) }
+  orders
+}
+
 // Gives both batteries' readings at this time, and returns the orders.
 fn Controller.at(edit self, now: Duration, left: Reading, right: Reading) -> List<Order> {
   @advance_to(now)
   @hear(0, left)
   @hear(1, right)
-  @decide()
+  @act()
 }
 
 fn Controller.dark_at(edit self, now: Duration) -> List<Order> { @at(now, battery(0), battery(0)) }
@@ -30,7 +36,7 @@ test "storage is told to stop as soon as its user is off" {
   expect closet.dark_at(0s) == [send(:stop, user)]
   expect closet.dark_at(5s) == []
   closet.finish(user, :stop, true)
-  expect closet.decide() == [send(:stop, storage)]
+  expect closet.act() == [send(:stop, storage)]
 }
 
 test "a straggler is forced off when its grace period ends, and only then does storage go" {
@@ -74,9 +80,9 @@ test "batteries that fall silent are reckoned down, and the machines are stopped
 
   // 72,000 J covers the user until 340 s, and the storage for 40 s more.
   closet.advance_to(309s)
-  expect closet.decide() == []
+  expect closet.act() == []
   closet.advance_to(closet.next_decision())
-  expect closet.decide() == [send(:stop, user)]
+  expect closet.act() == [send(:stop, user)]
 }
 
 // Shows mains power each second until `end`. Expects no orders before then, and returns the last.
@@ -101,7 +107,7 @@ test "nothing restarts until the charge would cover a shutdown, and then storage
   expect closet.on_mains_until(101s, 4) == [send(:start, storage)]
   expect closet.on_mains_until(110s, 4) == []
   closet.finish(storage, :start, true)
-  expect closet.decide() == [send(:start, user)]
+  expect closet.act() == [send(:start, user)]
 }
 
 test "a flicker begins the wait for steady power again" {
@@ -128,11 +134,11 @@ test "stages go by importance, and one that fails to start holds up only its use
 
   expect closet.on_mains_until(61s, 100) == [send(:start, 0)]
   closet.finish(0, :start, false)
-  expect closet.decide() == [send(:start, 2), send(:start, 3)]
+  expect closet.act() == [send(:start, 2), send(:start, 3)]
   closet.finish(2, :start, true)
-  expect closet.decide() == []
+  expect closet.act() == []
   closet.finish(3, :start, true)
-  expect closet.decide() == [send(:start, 4)]
+  expect closet.act() == [send(:start, 4)]
   closet.finish(4, :start, true)
   expect closet.on_mains_until(91s, 100) == [send(:start, 0)]
 }

@@ -285,3 +285,15 @@ test "a damaged record is reported, and not taken for an empty one" {
     expect result.exit_code == 2 and result.stderr.contains("stopped.json is damaged")
   })
 }
+
+test "a slow save takes nothing from a grace period" {
+  with_closet(() => {
+    script("stop-web", Script { steps: [:sleep(19.5s)] })
+    _ = start_watch()
+    wait(1s)
+    set_disk_fault(:slow(2s))
+    set_both("OB LB", 9)
+    wait(2m)
+    expect commands() == "stop-web stop-build stop-db stop-nas"
+  })
+}

@@ -192,6 +192,7 @@ fn World.looks_healthy(self, machine: Size) -> Bool {
 }
 
 fn World.obey(edit self, order: Order) {
+  @controller.begin(order)
   machine = order.machine
   needs = @closet.machines[machine].needs
   :send(command) = order.move else {

@@ -47,7 +47,7 @@ pub fn run(closet: Closet, take record: Record) {
     watch.controller.advance_to(watch.now())
     while watch.jobs.next() is some(event) { watch.handle(event) }
     orders = watch.controller.decide()
-    watch.save()  // This comes first, or a crash could leave a machine off and forgotten.
+    watch.save(orders)  // This comes first, or a crash could leave a machine off and forgotten.
     for order in orders { watch.carry_out(order) }
     watch.log_new_plan()
     watch.start_polls()
@@ -67,9 +67,9 @@ fn log(message: Str) {
 fn Watch.now(self) -> Duration { Clock.monotonic() - @began }
 
 // A disk that fails mustn't get in the way of a shutdown either. The next round tries again.
-fn Watch.save(edit self) {
+fn Watch.save(edit self, orders: [Order]) {
   was_failing = @record.is_in_doubt
-  @record.update(@controller.stopped()) catch e {
+  @record.update(@controller.stopped_after(orders)) catch e {
     if not was_failing { log("can't save which machines are stopped: {e}") }
   }
 }
@@ -100,6 +100,9 @@ fn Watch.start_polls(edit self) {
 }
 
 fn Watch.carry_out(edit self, order: Order) {
+  @controller.advance_to(@now())
+  @controller.begin(order)
+
   machine = copy @controller.closet.machines[order.machine]
   if @latest_jobs[order.machine].take() is some(earlier) { @jobs.stop(earlier) }
   :send(command) = order.move else return log("{machine.name}: has power again, so it's left on")
