@@ -28,7 +28,7 @@ pub data Machine {
   commands: Commands = Commands {},
 }
 
-pub data Commands { stop: Text = "", force_off: Text = "", start: Text = "" }
+pub data Commands { stop: Text = "", force_off: Text = "", start: Text = "", is_on: Text? = none }
 
 pub data Closet {
   batteries: List<Battery>,

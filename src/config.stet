@@ -41,6 +41,7 @@ data MachineEntry is Json {
   stop: ShellLine,
   force_off: ShellLine,
   start: ShellLine,
+  is_on: ShellLine? = none,
 }
 
 pub data Invalid { reason: Text }
@@ -132,7 +133,12 @@ fn wire_up(entries: [MachineEntry], battery_positions: Map<Text, Size>) -> List<
       start_time: entry.start_seconds,
       batteries: look_up(entry.batteries, battery_positions, "battery", entry.name),
       needs: needs.keys().sorted(),
-      commands: Commands { stop: entry.stop, force_off: entry.force_off, start: entry.start },
+      commands: Commands {
+        stop: entry.stop,
+        force_off: entry.force_off,
+        start: entry.start,
+        is_on: entry.is_on,
+      },
     })
   }
 

@@ -107,6 +107,14 @@ pub fn Controller.finish(edit self, machine: Size, command: Command, succeeded: 
   }
 }
 
+// Takes the news that a machine seems to be on. One that was off may have been switched on by hand,
+// or have booted when its battery came back, and its storage has to wait for it again.
+pub fn Controller.notice_on(edit self, machine: Size) {
+  if @situation.statuses[machine].phase is :off {
+    @situation.statuses[machine] = Status { phase: :unsure }
+  }
+}
+
 fn standing(phase: Phase, now: Duration) -> Standing {
   match phase {
     :running | :starting | :unsure => :up

@@ -297,3 +297,27 @@ test "a slow save takes nothing from a grace period" {
     expect commands() == "stop-web stop-build stop-db stop-nas"
   })
 }
+
+test "a machine that comes on by itself is stopped again before its storage" {
+  with_closet(() => {
+    write_file(
+      "closet.json",
+      closet_json.replace(`"start-web"`, `"start-web", "is_on": "poll-web"`),
+    )
+    script("poll-web", Script { code: 1 })
+    set_battery("left", "OB LB", 9)
+    watch = start_watch()
+    wait(1m)
+    expect commands() == "stop-web"
+
+    set_battery("left", "OL", 9)
+    script("poll-web", Script {})
+    wait(1m)
+    expect commands() == "stop-web" and log_of(watch).has("web: has come on by itself")
+
+    script("poll-web", Script { code: 1 })
+    set_both("OB LB", 9)
+    wait(1m)
+    expect commands() == "stop-web stop-web stop-build stop-db stop-nas"
+  })
+}

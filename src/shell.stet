@@ -12,6 +12,11 @@ pub fn start_command(line: Str) -> exec.StartResult {
   exec.start(exec.any_shell("sh", line), exec.Start { error: :inherit, group: :new_session })
 }
 
+// A probe fails whenever its machine is off, so its complaints aren't worth showing.
+pub fn start_probe(line: Str) -> exec.StartResult {
+  exec.start(exec.any_shell("sh", line), exec.Start { group: :new_session })
+}
+
 // Says what went wrong, or returns none if the command succeeded.
 pub table failure(status: exec.ExitStatus) -> Text? {
   :exited(0)      => none

@@ -14,8 +14,11 @@ import ./report
 import ./rules { Command }
 import ./shell
 
-// The ticket tells a machine's latest command from an earlier one that's still being stopped.
-type Job = poll(battery: Size) | command(machine: Size, command: Command, ticket: Int)
+// The ticket tells a machine's latest job from an earlier one that's still being stopped.
+type Job =
+  | poll(battery: Size)
+  | command(machine: Size, command: Command, ticket: Int)
+  | probe(machine: Size, ticket: Int)
 
 data Poller { next_at: Duration = 0s, output: List<u8> = [], has_failed: Bool = false }
 
@@ -27,6 +30,7 @@ type Watch {
   pollers: List<Poller>,
   latest_jobs: List<Job?>,  // for each machine
   tickets: Int = 0,
+  next_probes_at: Duration = 0s,
   // What the last plan in the log was based on: which batteries were on mains, and which machines
   // were off.
   logged_basis: List<Bool> = [],
@@ -51,6 +55,7 @@ pub fn run(closet: Closet, take record: Record) {
     for order in orders { watch.carry_out(order) }
     watch.log_new_plan()
     watch.start_polls()
+    watch.start_probes()
     watch.wait()
   }
 
@@ -99,6 +104,21 @@ fn Watch.start_polls(edit self) {
   }
 }
 
+// Asks whether the machines that are off have come on by themselves.
+fn Watch.start_probes(edit self) {
+  if @now() < @next_probes_at { return }
+  @next_probes_at = @now() + @controller.closet.poll_interval
+  for machine in 0..@latest_jobs.size {
+    line = @controller.closet.machines[machine].commands.is_on else continue
+    if @controller.situation.statuses[machine].phase is :off and @latest_jobs[machine] is none {
+      started = shell.start_probe(line)
+      @tickets += 1
+      @latest_jobs[machine] = :probe(machine, @tickets)
+      @add_job(:probe(machine, @tickets), started, @controller.closet.silence_limit())
+    }
+  }
+}
+
 fn Watch.carry_out(edit self, order: Order) {
   @controller.advance_to(@now())
   @controller.begin(order)
@@ -124,13 +144,13 @@ fn Watch.carry_out(edit self, order: Order) {
 fn Watch.handle(edit self, event: children.Event<Job>) {
   match event {
     :output(:poll(battery), bytes) => @pollers[battery].output.extend(bytes)
-    :exited(:poll(battery), result) => @finish_poll(battery, result.status)
-    :exited(:command(machine, command, ticket), result) => {
-      if @latest_jobs[machine] == Job.command(machine, command, ticket) {
-        @finish_command(machine, command, result.status)
-      }
+    :exited(job, result) => match job {
+      :poll(battery) => @finish_poll(battery, result.status)
+      :command(machine, _, _) | :probe(machine, _) if @latest_jobs[machine] != job => {}
+      :command(machine, command, _) => @finish_command(machine, command, result.status)
+      :probe(machine, _) => @finish_probe(machine, result.status)
     }
-    :output(:command(_, _, _), _) | :error(_, _) | :writable(_) => {}  // These aren't piped.
+    :output(_, _) | :error(_, _) | :writable(_) => {}  // Nothing else is piped.
   }
 }
 
@@ -168,6 +188,14 @@ fn Watch.finish_command(edit self, machine: Size, command: Command, status: exec
   }
 
   log("{@controller.closet.machines[machine].name}: {news}")
+}
+
+fn Watch.finish_probe(edit self, machine: Size, status: exec.ExitStatus) {
+  @latest_jobs[machine] = none
+  if status is :exited(0) {
+    @controller.notice_on(machine)
+    log("{@controller.closet.machines[machine].name}: has come on by itself")
+  }
 }
 
 // The plan shifts a little with every reading, so it's logged only when its basis changes.
