@@ -4,6 +4,10 @@ import ./closet { Closet, Machine }
 import ./energy { Supply }
 import ./gauge { Gauge, Reading }
 import ./planner { Standing }
+import ./promises {
+  grace_end, has_no_users_left, has_used_its_grace, lists_indirect_needs, may_start, must_stay_on,
+  needs_of,
+}
 import ./reserve
 import ./rules { Command, Move, Phase, Situation, Status }
 
@@ -137,6 +141,45 @@ fn Controller.replan(edit self) {
 
 // Plans afresh, and returns the orders to carry out now.
 pub fn Controller.decide(edit self) -> List<Order> {
+  claim identical(@closet, old @closet) and identical(@situation, old @situation)
+
+  // Storage is never told to stop until its users have stopped or used up their grace period.
+  claim every order in result {
+    if order.move is :send(:stop) { has_no_users_left(@closet, @situation, order.machine) }
+  }
+
+  // A machine with one healthy supply stays on, if all that it needs have one too.
+  claim every order in result {
+    if must_stay_on(@closet, @situation, order.machine) {
+      order.move is not :send(:stop | :force_off)
+    }
+  }
+
+  // Only a straggler is forced off.
+  claim every order in result {
+    if order.move is :send(:force_off) { has_used_its_grace(@situation, order.machine) }
+  }
+
+  // Nothing restarts until the charge would cover another complete shutdown.
+  claim every order in result {
+    if order.move is :send(:start) { may_start(@closet, @situation, order.machine) }
+  }
+
+  // No machine is started while something that it needs is being shut down.
+  claim every order in result {
+    if order.move is :send(:start) and lists_indirect_needs(@closet, order.machine) {
+      every other in result {
+        if needs_of(@closet, order.machine).has(other.machine) {
+          other.move is not :send(:stop | :force_off)
+        }
+      }
+    }
+  } by {
+    prove if order.move is :send(:start) and lists_indirect_needs(@closet, order.machine) {
+      every need in needs_of(@closet, order.machine) { must_stay_on(@closet, @situation, need) }
+    }
+  }
+
   @replan()
 
   var orders = List<Order>()
@@ -155,6 +198,15 @@ pub fn Controller.decide(edit self) -> List<Order> {
 
 // Call this as each order is carried out, since a grace period counts from then.
 pub fn Controller.begin(edit self, order: Order) {
+  // A machine's first stop begins a whole grace period, and no later command moves its end.
+  claim if order.move is :send(:stop | :force_off) {
+    match (old @situation).statuses[order.machine].phase {
+      :stopping(end) | :forcing(end) => grace_end(@situation, order.machine) == end
+      else => grace_end(@situation, order.machine)
+        == @situation.now + @closet.machines[order.machine].stop_time
+    }
+  }
+
   machine = @closet.machines[order.machine]
 
   // Sending a command again doesn't begin a new grace period.

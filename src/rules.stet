@@ -2,6 +2,7 @@
 // hold whatever it says.
 import ./closet { Closet }
 import ./energy { Supply }
+import ./promises { has_no_users_left, has_used_its_grace, is_up, may_start, must_stay_on }
 import ./reserve { Reserve }
 
 // Times count from when the watch began.
@@ -55,6 +56,26 @@ fn users_are_done(closet: Closet, situation: Situation, machine: Size) -> Bool {
 
 // `is_due` says that the plan wants this machine stopped now.
 pub fn shutdown_move(closet: Closet, situation: Situation, machine: Size, is_due: Bool) -> Move? {
+  spec is_in_danger = not must_stay_on(closet, situation, machine)
+  spec is_unused = has_no_users_left(closet, situation, machine)
+  claim if result is some(:send(:stop)) { is_in_danger and is_unused }
+  claim if result is some(:send(:force_off)) {
+    is_in_danger and has_used_its_grace(situation, machine)
+  }
+
+  claim result is not some(:send(:start))
+
+  // Nothing else holds back a stop that's due, or saves a straggler.
+  claim if is_due and is_up(situation, machine) and is_in_danger and is_unused {
+    result is some(:send(:stop))
+  }
+
+  claim if situation.statuses[machine].phase is :stopping(end)
+      and end <= situation.now
+      and is_in_danger {
+    result is some(:send(:force_off))
+  }
+
   Status { phase, retry_at } = situation.statuses[machine]
   can_retry = retry_at <= situation.now
   wanted: Command = match phase {
@@ -93,6 +114,8 @@ fn is_ready_to_start(closet: Closet, situation: Situation, machine: Size) -> Boo
 // The machines to start now. A stage is the most important of those that are ready, and it waits
 // for the stage before it.
 pub fn next_stage(closet: Closet, situation: Situation) -> List<Size> {
+  claim every machine in result { may_start(closet, situation, machine) }
+
   var ready = List<Size>()
   for machine, status in situation.statuses {
     match status.phase {

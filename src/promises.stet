@@ -1,0 +1,72 @@
+// The terms in which the controller's claims are stated. They're written from SPEC.md, and share
+// no code with src/rules.stet, so that one slip can't change both.
+import ./closet { Closet }
+import ./rules { Phase, Situation }
+
+spec fn phase_of(situation: Situation, machine: Int) -> Phase? {
+  situation.statuses.get(machine)?.phase
+}
+
+pub spec fn needs_of(closet: Closet, machine: Int) -> [Size] {
+  if 0 <= machine < closet.machines.size { closet.machines[machine].needs } else { [] }
+}
+
+// src/config.stet makes this true of every machine.
+pub spec fn lists_indirect_needs(closet: Closet, machine: Int) -> Bool {
+  every need in needs_of(closet, machine) {
+    every further in needs_of(closet, need) { needs_of(closet, machine).has(further) }
+  }
+}
+
+spec fn batteries_of(closet: Closet, machine: Int) -> [Size] {
+  if 0 <= machine < closet.machines.size { closet.machines[machine].batteries } else { [] }
+}
+
+pub spec fn is_up(situation: Situation, machine: Int) -> Bool {
+  phase_of(situation, machine) is some(:running | :starting | :unsure)
+}
+
+pub spec fn grace_end(situation: Situation, machine: Int) -> Duration? {
+  if phase_of(situation, machine) is some(:stopping(end) | :forcing(end)) { end } else { none }
+}
+
+pub spec fn has_used_its_grace(situation: Situation, machine: Int) -> Bool {
+  grace_end(situation, machine) is some(end) and end <= situation.now
+}
+
+pub spec fn has_no_users_left(closet: Closet, situation: Situation, storage: Int) -> Bool {
+  every user in 0..closet.machines.size {
+    if closet.machines[user].needs.has(storage) {
+      phase_of(situation, user) is some(:off) or has_used_its_grace(situation, user)
+    }
+  }
+}
+
+spec fn is_healthy(situation: Situation, battery: Int) -> Bool {
+  0 <= battery < situation.supplies.size and situation.supplies[battery].is_on_mains
+}
+
+spec fn is_fed(closet: Closet, situation: Situation, machine: Int) -> Bool {
+  any battery in batteries_of(closet, machine) { is_healthy(situation, battery) }
+}
+
+pub spec fn must_stay_on(closet: Closet, situation: Situation, machine: Int) -> Bool {
+  is_fed(closet, situation, machine)
+    and every need in needs_of(closet, machine) { is_fed(closet, situation, need) }
+}
+
+pub spec fn could_shut_down(closet: Closet, situation: Situation, machine: Int) -> Bool {
+  any battery in batteries_of(closet, machine) {
+    is_healthy(situation, battery)
+      and battery < situation.reserves.size
+      and situation.supplies[battery].charge >= situation.reserves[battery]
+  }
+}
+
+pub spec fn may_start(closet: Closet, situation: Situation, machine: Int) -> Bool {
+  could_shut_down(closet, situation, machine)
+    and (every need in needs_of(closet, machine) { phase_of(situation, need) is some(:running) })
+    and every other in 0..situation.statuses.size {
+      if is_up(situation, other) { could_shut_down(closet, situation, other) }
+    }
+}
