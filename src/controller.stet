@@ -98,6 +98,15 @@ fn Controller.update_supplies(edit self) {
   }
 
   @situation.supplies = gauge.supplies(@closet, @gauges, @situation.now)
+
+  // One whose batteries are all empty may lose power before its turn to stop. If the power then
+  // returns, its users mustn't be started as though it were running.
+  for index, machine in @closet.machines {
+    has_power = machine.batteries.any(battery => @situation.supplies[battery].is_live())
+    if not has_power and @situation.statuses[index].phase is :running {
+      @situation.statuses[index] = Status { phase: :unsure }
+    }
+  }
 }
 
 // Takes the result of the command in a machine's latest order.

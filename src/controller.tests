@@ -151,7 +151,16 @@ test "a battery that stays dead keeps only the machines that have no other off" 
 
 test "a machine doesn't restart while one that stayed on is short of charge" {
   var closet = all_off(Controller(closet_of([machine(10, 1s, [0]), machine(10, 1s, [0, 1])])))
+  _ = closet.at(0s, mains(0), mains(100))
   closet.situation.statuses[0].phase = :running
   for second in 1..100 { expect closet.at(second * 1s, mains(0), mains(100)) == [] }
   expect closet.at(100s, mains(1), mains(100)) == [send(:start, 1)]
+}
+
+test "storage that may have lost power before its turn is started before its user" {
+  var closet = pair()
+  expect closet.dark_at(0s) == [send(:stop, user)]
+  _ = closet.at(1s, mains(100), mains(100))
+  closet.finish(user, :stop, true)
+  expect closet.on_mains_until(61s, 100) == [send(:start, storage)]
 }

@@ -9,7 +9,7 @@ const one_watt_hour = 3_600_000_000
 // A battery's state. Its charge is only what lies above the level that counts as empty.
 pub data Supply { is_on_mains: Bool, charge: Energy }
 
-fn Supply.is_live(self) -> Bool { @is_on_mains or @charge > 0 }
+pub fn Supply.is_live(self) -> Bool { @is_on_mains or @charge > 0 }
 
 pub fn has_healthy_supply(machine: Machine, supplies: [Supply]) -> Bool {
   machine.batteries.any(battery => supplies[battery].is_on_mains)

@@ -224,7 +224,7 @@ test "a log that nobody reads doesn't stop a shutdown" {
 
 test "what was stopped comes back, whenever the planner's own computer goes down" {
   with_closet(() => {
-    set_both("OB LB", 9)
+    set_both("OB", 7)
     _ = start_watch()
     wait(each(1s, 4s, 7s, 20s))
     power_loss()

@@ -100,6 +100,8 @@ type World {
   now: Int = 0,
   starts: Int = 0,
   crashes: Int = 0,
+  // A crash that comes before any poll has shown the outage may never be known to the planner.
+  has_unseen_crash: Bool = false,
 }
 
 fn World.new(design: Design) -> World {
@@ -174,6 +176,7 @@ fn World.flow(edit self) {
     if live.is_empty() {
       @hardware[machine].is_on = false
       @crashes += 1
+      if @looks_healthy(machine) { @has_unseen_crash = true }
     }
   }
 
@@ -220,8 +223,7 @@ fn World.obey(edit self, order: Order) {
     }
     :force_off => expect @grace_is_over(machine)
     :start => {
-      // A crash takes a machine down without the controller's knowing.
-      expect @crashes > 0 or needs.all(need => @hardware[need].is_on)
+      expect @has_unseen_crash or needs.all(need => @hardware[need].is_on)
       @hardware[machine].is_on = true
       @starts += 1
       seconds = 3
@@ -290,7 +292,7 @@ test "orders follow the rules however the power comes and goes" (design: Design,
   var world = World(design)
   for spell in spells { world.run(spell.has_mains, spell.seconds) }
   world.run([true, true], recovery_seconds)
-  expect world.crashes > 0 or world.hardware.all(machine => machine.is_on)
+  expect world.has_unseen_crash or world.hardware.all(machine => machine.is_on)
 }
 
 fn crashes_in_outage(design: Design) -> Int {
