@@ -67,15 +67,15 @@ pub fn Closet.silence_limit(self) -> Duration { @poll_interval * 3 }
 pub fn Closet.warnings(self) -> List<Text> {
   var warnings = List<Text>()
   for user in @machines {
-    for need in user.needs {
-      needed = @machines[need]
-      if user.batteries.any(battery => not needed.batteries.has(battery)) {
-        warnings.push(
-          "{user.name} has a battery that {needed.name} lacks, so it may be stopped "
-            + "for {needed.name}'s sake while its own supply is healthy"
-        )
-      }
-    }
+    weak_link = user.needs.first_where(need => {
+      user.batteries.any(battery => not @machines[need].batteries.has(battery))
+    })
+
+    needed = @machines[weak_link else continue]
+    warnings.push(
+      "{user.name} has a battery that {needed.name} lacks, so it may be stopped "
+        + "for {needed.name}'s sake while its own supply is healthy"
+    )
   }
 
   warnings

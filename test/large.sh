@@ -1,0 +1,38 @@
+#!/bin/sh
+# Runs a whole server room through the built program, $PROGRAM: 300 machines on ten batteries. Every
+# machine needs one of a chain of ten stores, and its stop fails if that store went off first.
+set -eu
+
+awk 'BEGIN {
+  printf "{\"batteries\": ["
+  for (b = 0; b < 10; b++) {
+    printf "%s{\"name\": \"b%d\", \"watt_hours\": %d, ", b ? "," : "", b, 5000 + 100 * b
+    printf "\"poll\": \"echo ups.status: OB LB\"}"
+  }
+  printf "], \"machines\": ["
+  for (m = 0; m < 300; m++) {
+    need = m < 10 ? m - 1 : m % 10
+    printf "%s{\"name\": \"m%d\", \"watts\": %d, ", m ? "," : "", m, 50 + m
+    printf "\"stop_seconds\": %d, \"batteries\": [\"b%d\", \"b%d\"], ", 60 + m % 50, m % 10, m % 7
+    if (m) printf "\"needs\": [\"m%d\"], ", need
+    printf "\"stop\": \"[ ! -e off/%d ] && touch off/%d\", ", need, m
+    printf "\"force_off\": \"false\", \"start\": \"false\"}"
+  }
+  print "]}"
+}' > room.json
+
+"$PROGRAM" check room.json 2> warnings | grep -q '10 batteries and 300 machines'
+test "$(wc -l < warnings)" -lt 300
+test "$("$PROGRAM" plan room.json 2> /dev/null | grep -c '^m[0-9].*:')" = 300
+
+mkdir off
+touch log
+"$PROGRAM" watch room.json --state state > log 2> /dev/null &
+trap 'kill $!' EXIT
+for _ in $(seq 450); do
+  if grep -q ' m0: off' log; then break; fi
+  sleep 0.1
+done
+
+test "$(grep -c ': off$' log)" = 300
+test "$(grep -c 'failed' log)" = 0
