@@ -7,6 +7,9 @@
   exception to rule 2, and a closet that's wired that way gets a warning.
 - **What's a healthy supply?** We take it to be a battery that says it's on mains power.
 - **How long is a grace period?** We take it to be the machine's stopping time.
+- **What if a battery stops answering?** After three polls' time, we take it to have been draining
+  since its last answer. So a cable that's left unplugged will in the end stop that battery's
+  machines, even with the power on. We chose that over missing an outage.
 
 ## Rules that must always hold
 1. My storage is never told to stop until its users have stopped or used up their grace period.
@@ -15,5 +18,29 @@
    is running.
 4. No machine is forced off until it has been told to stop and has had its whole grace period.
 5. If the batteries held enough for a shutdown when the power failed, no machine loses power while
-   it's running.
+   it's running. That relies on the closet's figures being true, and on forcing off to work.
 6. Whatever the planner stopped comes back, even if the planner itself was restarted meanwhile.
+
+## Other rules
+- A battery that says it's off, or on battery and low, counts as empty whatever its gauge shows.
+- A battery that has never answered stops nothing until another reports an outage. Then it counts
+  as empty.
+- A machine with two batteries is shed only when both are down to its level. Storage isn't shed
+  while one of its users has a healthy supply.
+- When it's too late to stop safely, machines go as soon as they can, and users still go first.
+- A stop that fails is sent again after a poll's time, until the grace period ends. So is a failed
+  `force_off`, until it works or the power returns. It gets the margin as its time limit.
+- If the power returns while a machine is stopping, it isn't forced off, and is started later.
+- The reserve for a restart supposes that every machine is on, and counts one with two supplies in
+  full on each. A battery that's too small for that never allows a restart, which `check` reports.
+- A battery that stays dead keeps off only the machines that have no other, and their users.
+- Each stage starts the most important machines whose needs are running, and waits for them all. A
+  start that fails is tried again after 30 seconds, and later stages go ahead meanwhile.
+- Every machine is taken to be running until the planner stops it. So one that was switched off by
+  hand before an outage may be started after it. Take it out of the closet to keep it off.
+- A machine whose state is in doubt is stopped as if it were on, and later started as if it were
+  off. That's one that an earlier run stopped, that failed to start, that `is_on` found on, or whose
+  batteries were all empty.
+- A log or a state file that can't be written doesn't prevent a shutdown. A damaged state file, or
+  another copy that's using the folder, keeps `watch` from starting.
+- Stopping the planner ends its commands, and leaves the machines as they are.
