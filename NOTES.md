@@ -1,15 +1,7 @@
 # Notes
 
 ## Open questions
-- **What if a machine has a healthy supply, but its storage doesn't?** SPEC.md's first two rules
-  then leave only one course, which is to let the storage crash while it's in use. We put the data
-  first: the user is stopped too, just before the storage's last safe moment. It's the one
-  exception to rule 2, and a closet that's wired that way gets a warning.
-- **What's a healthy supply?** We take it to be a battery that says it's on mains power.
-- **How long is a grace period?** We take it to be the machine's stopping time.
-- **What if a battery stops answering?** After three polls' time, we take it to have been draining
-  since its last answer. So a cable that's left unplugged will in the end stop that battery's
-  machines, even with the power on. We chose that over missing an outage.
+None.
 
 ## Rules that must always hold
 1. My storage is never told to stop until its users have stopped or used up their grace period.
@@ -22,6 +14,12 @@
 6. Whatever the planner stopped comes back, even if the planner itself was restarted meanwhile.
 
 ## Other rules
+- A healthy supply is a battery that says it's on mains power.
+- A machine is stopped for its storage's sake even if its own supply is healthy, just before the
+  storage's last safe moment. A closet that's wired that way gets a warning.
+- A machine's grace period is its stopping time.
+- A battery that's silent for three polls' time is taken to have been draining since its last
+  answer. So an unplugged cable will in the end stop its machines, even with the power on.
 - A battery that says it's off, or on battery and low, counts as empty whatever its gauge shows.
 - A battery that has never answered stops nothing until another reports an outage. Then it counts
   as empty.
