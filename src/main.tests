@@ -78,6 +78,108 @@ test "plan shows when each machine would be stopped" {
   })
 }
 
+// A description in which left is a small battery and right a large one. Each machine is given as
+// its name and its other fields, and has commands like those in test/closet.json.
+fn write_uneven_closet(machines: [(Str, Str)]) {
+  entries = machines.map(((name, fields)) => {
+    """
+      \{"name": "{name}", {fields},
+       "stop": "stop-{name}", "force_off": "force-{name}", "start": "start-{name}"}
+      """
+  })
+
+  write_file(
+    "closet.json",
+    """
+      \{"batteries": [\{"name": "left", "watt_hours": 100, "poll": "poll-left"},
+                     \{"name": "right", "watt_hours": 900, "poll": "poll-right"}],
+       "machines": [{entries.join(", ")}]}
+      """,
+  )
+}
+
+fn write_nas_and_build() {
+  write_uneven_closet([
+    ("nas", `"watts": 120, "importance": "vital", "stop_seconds": 300, "batteries": ["left"]`),
+    (
+      "build",
+      `"watts": 800, "importance": "minor", "stop_seconds": 20, "batteries": ["left", "right"]`,
+    ),
+  ])
+}
+
+test "plan stops a neighbor at the last moment that saves a machine on a weak battery" {
+  with_tool(() => {
+    write_nas_and_build()
+    expect run_command("plan closet.json --charge left=40").stdout == """
+      machine  importance  stop at  off by
+      nas      vital          0:00    5:00
+      build    minor          2:46    3:06
+
+      """
+  })
+}
+
+test "plan stops the neighbor at once, and warns, if some of the margin has to go" {
+  with_tool(() => {
+    write_nas_and_build()
+    expect run_command("plan closet.json --charge left=21").stdout == """
+      machine  importance  stop at  off by
+      nas      vital          0:00    5:00
+      build    minor          0:00    0:20
+      The charge may run out before every machine is off.
+
+      """
+  })
+}
+
+test "plan takes even a vital neighbor for a minor machine, and its user first" {
+  with_tool(() => {
+    write_uneven_closet([
+      ("nas", `"watts": 120, "importance": "minor", "stop_seconds": 300, "batteries": ["left"]`),
+      (
+        "db",
+        `"watts": 800, "importance": "vital", "stop_seconds": 20, "batteries": ["left", "right"]`,
+      ),
+      ("web", `"watts": 50, "stop_seconds": 40, "batteries": ["right"], "needs": ["db"]`),
+    ])
+
+    expect run_command("plan closet.json --charge left=40").stdout == """
+      machine  importance  stop at  off by
+      nas      minor          0:00    5:00
+      web      normal         2:06    2:46
+      db       vital          2:46    3:06
+
+      """
+  })
+}
+
+test "plan leaves a neighbor alone if it's too late, it has mains power or there's no need" {
+  with_tool(() => {
+    write_nas_and_build()
+    expect run_command("plan closet.json --charge left=15").stdout == """
+      machine  importance  stop at  off by
+      nas      vital          0:00    5:00
+      build    minor         14:05   14:25
+      The charge may run out before every machine is off.
+
+      """
+    expect run_command("plan closet.json --charge left=40 --mains right").stdout == """
+      machine  importance   stop at  off by
+      nas      vital           0:00    5:00
+      build    minor       stays on       -
+      The charge may run out before every machine is off.
+
+      """
+    expect run_command("plan closet.json --charge left=60").stdout == """
+      machine  importance  stop at  off by
+      nas      vital          0:51    5:51
+      build    minor         16:40   17:00
+
+      """
+  })
+}
+
 test "plan refuses a battery or a charge that can't be" {
   with_tool(() => {
     expect run_command("plan closet.json --mains top")
@@ -319,5 +421,29 @@ test "a machine that comes on by itself is stopped again before its storage" {
     set_both("OB LB", 9)
     wait(1m)
     expect commands() == "stop-web stop-web stop-build stop-db stop-nas"
+  })
+}
+
+test "watch stops a neighbor in time for a machine on a weak battery" {
+  with_closet(() => {
+    write_nas_and_build()
+    script("stop-nas", Script { steps: [:sleep(299s)] })
+    set_battery("left", "OB", 40)
+    set_battery("right", "OB", 100)
+    watch = start_watch()
+
+    // Left delivers 520 W, which is 1% in 6.9 s.
+    for step in 1..=22 {
+      wait(6.9s)
+      set_battery("left", "OB", 40 - step)
+    }
+
+    expect commands() == "stop-nas" and log_of(watch).has("plan: stop build in 2:46")
+    for step in 23..=25 {
+      wait(6.9s)
+      set_battery("left", "OB", 40 - step)
+    }
+
+    expect commands() == "stop-nas stop-build"
   })
 }
