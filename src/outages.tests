@@ -1,7 +1,7 @@
 // Runs the controller against generated closets, a second at a time. The closet has its own
 // physics, and judges each order by what's really on, and not by what the controller believes.
 import random
-import ./closet { Battery, Closet, Importance, Machine }
+import ./closet { Battery, Closet, Importance, Machine, Percent }
 import ./controller { Controller, Order }
 import ./gauge { Reading }
 import ./reserve
@@ -99,7 +99,7 @@ type World {
   polled_mains: [Bool; 2] = [true, true],
   now: Int = 0,
   starts: Int = 0,
-  crashes: Int = 0,
+  crashed: List<Size> = [],
   // A crash that comes before any poll has shown the outage may never be known to the planner.
   has_unseen_crash: Bool = false,
 }
@@ -175,7 +175,7 @@ fn World.flow(edit self) {
     for battery in live { watts[battery] += F64(box.watts) / F64(live.size) }
     if live.is_empty() {
       @hardware[machine].is_on = false
-      @crashes += 1
+      @crashed.push(machine)
       if @looks_healthy(machine) { @has_unseen_crash = true }
     }
   }
@@ -262,14 +262,14 @@ test "no machine loses power while it's on, and all come back" (
   world.run([first_to_fail is :right, first_to_fail is :left], head_start)
   world.run_until_empty([false, false])
   world.run([true, true], recovery_seconds)
-  expect world.crashes == 0
+  expect world.crashed == []
   expect world.hardware.all(machine => machine.is_on)
 }
 
 test "no machine loses power when only one battery runs out" (design: Design, is_left: Bool) {
   var world = World(design)
   world.run_until_empty([not is_left, is_left])
-  expect world.crashes == 0
+  expect world.crashed == []
 }
 
 test "the power can fail again just after any restart" (design: Design, starts: u8) {
@@ -281,7 +281,7 @@ test "the power can fail again just after any restart" (design: Design, starts: 
   }
 
   world.run_until_empty([false, false])
-  expect world.crashes == 0
+  expect world.crashed == []
 }
 
 data Spell { has_mains: [Bool; 2], seconds: Seconds }
@@ -298,7 +298,7 @@ test "orders follow the rules however the power comes and goes" (design: Design,
 fn crashes_in_outage(design: Design) -> Int {
   var world = World(design)
   world.run_until_empty([false, false])
-  world.crashes
+  world.crashed.size
 }
 
 test "no machine loses power in a crowded closet" (seed: u64) {
@@ -330,4 +330,84 @@ test "a new plan doesn't let a machine with two supplies drain one that another 
   ]
 
   expect crashes_in_outage(Design { boxes, left_spare: 1, right_spare: 2 }) == 0
+}
+
+// Gives the batteries these charges, and goes on to just before a poll.
+fn World.at_charge(design: Design, percents: [Percent; 2]) -> World {
+  var world = World(design)
+  world.tick()
+  for battery, percent in percents {
+    world.joules[battery] = world.capacity(battery) * F64(percent) / 100.0
+  }
+
+  world
+}
+
+// The second at which each machine would be off if all that may be stopped were stopped now, users
+// first, and each hung until it was forced off. It's none for one that has to stay on.
+fn World.off_seconds(self, has_mains: [Bool; 2]) -> List<Int?> {
+  machines = @closet.machines
+  is_healthy = machines.map(machine => machine.batteries.any(battery => has_mains[battery]))
+  var grace_ends = List.filled(machines.size, 0)
+  for index in reverse 0..machines.size {
+    for user in index + 1..machines.size {
+      if machines[user].needs.has(index) {
+        grace_ends[index] = max(grace_ends[index], grace_ends[user])
+      }
+    }
+
+    grace_ends[index] += @boxes[index].stop_seconds
+  }
+
+  List.filled_by(machines.size, index => {
+    stays_on = is_healthy[index] and machines[index].needs.all(need => is_healthy[need])
+    if stays_on { none } else { some(grace_ends[index] + 1) }
+  })
+}
+
+// Which machines that would save, worked out with none of the planner's code. So that it never
+// counts on a fraction, shares are rounded up, and a battery that can't last a second is empty.
+fn World.saved_by_stopping_now(self, has_mains: [Bool; 2]) -> List<Bool> {
+  off_seconds = @off_seconds(has_mains)
+  var joules = copy @joules, is_live = [true, true], is_saved = @boxes.map(_ => true), second = 0
+  while off_seconds.any(end => end is some(time) and second < time) {
+    var watts = [5.0, 5.0]
+    for index, box in @boxes {
+      if off_seconds[index] is some(end) and end <= second { continue }
+      live = box.wiring.batteries.filter(battery => is_live[battery])
+      if live.is_empty() { is_saved[index] = false }
+      for battery in live { watts[battery] += F64(box.watts.ceil_div(live.size)) }
+    }
+
+    spent = [0, 1].first_where(battery => {
+      is_live[battery] and not has_mains[battery] and joules[battery] < watts[battery]
+    })
+
+    if spent is some(battery) {
+      is_live[battery] = false
+    } else {
+      for battery in 0..2 { joules[battery] -= watts[battery] }
+      second += 1
+    }
+  }
+
+  is_saved
+}
+
+// The machines that lose power in an outage, though stopping everything at once would save them.
+fn needless_crashes(design: Design, percents: [Percent; 2], failed: Wiring) -> List<Size> {
+  var world = World.at_charge(design, percents)
+  has_mains = [failed is :right, failed is :left]
+  is_savable = world.saved_by_stopping_now(has_mains)
+  world.run_until_empty(has_mains)
+  world.crashed.filter(machine => is_savable[machine])
+}
+
+test "no machine loses power that stopping everything at once would save" (seed: u64) {
+  var rng = random.new(~seed)
+  for weak in 0..60 by 5 {
+    percents: [Percent; 2] = [weak + rng.below(5), 100 - rng.below(101) * rng.below(2)]
+    failed: Wiring = if rng.below(4) == 0 { :left } else { :both }
+    expect needless_crashes(crowded(seed), percents, failed) == []
+  }
 }
