@@ -12,6 +12,9 @@ None.
 5. If the batteries held enough for a shutdown when the power failed, no machine loses power while
    it's running. That relies on the closet's figures being true, and on forcing off to work.
 6. Whatever the planner stopped comes back, even if the planner itself was restarted meanwhile.
+7. No machine loses power while it's running if stopping at once everything that may be stopped
+   would have saved it, however little charge the batteries began with. That's judged by the
+   closet's figures and the batteries' readings.
 
 ## Other rules
 - A healthy supply is a battery that says it's on mains power.
@@ -25,7 +28,17 @@ None.
   as empty.
 - A machine with two batteries is shed only when both are down to its level. Storage isn't shed
   while one of its users has a healthy supply.
-- When it's too late to stop safely, machines go as soon as they can, and users still go first.
+- When it's too late to stop safely, the machines that would lose power when that battery runs out
+  all go as soon as they can, and users still go first.
+- If that doesn't save one of them, other machines that drain its battery go early too, at the last
+  moment that saves it with its margin, and there's no warning. More important ones are taken only
+  if the less important won't do. Those that are taken share one time to be off by.
+- If it can be saved only without some of the margin, all that drain its battery go as soon as they
+  can, and the warning stays. If nothing can save it, nobody goes early for its sake.
+- If its battery's own machines aren't enough, those on a second battery are taken too, where that
+  one's running out would move more load onto the first.
+- A machine that was to stay on is never stopped to save another. One with a healthy supply that was
+  to be stopped for its storage's sake can be.
 - A stop that fails is sent again after a poll's time, until the grace period ends. So is a failed
   `force_off`, until it works or the power returns. It gets the margin as its time limit.
 - If the power returns while a machine is stopping, it isn't forced off, and is started later.

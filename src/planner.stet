@@ -1,5 +1,7 @@
 // Works backward from the batteries' exhaustion to the last safe moment to stop each machine. A
 // plan holds only for the moment that it's made, and all its times count from then.
+part rescue
+
 import ./closet { Closet, Importance, Machine, Percent }
 import ./energy { Supply }
 
@@ -11,6 +13,7 @@ type Planner {
   supplies: [Supply],
   standings: [Standing],
   soonest: List<Duration>,
+  margin: Duration,
 }
 
 pub data Plan {
@@ -22,20 +25,11 @@ pub data Plan {
 }
 
 pub fn plan(closet: Closet, supplies: [Supply], standings: [Standing]) -> Plan {
-  planner = Planner { closet, supplies, standings, soonest: soonest_off(closet, standings) }
+  soonest = soonest_off(closet, standings)
+  planner = Planner { closet, supplies, standings, soonest, margin: closet.margin }
 
-  // The time by which each machine has to be off. These only move earlier, which only saves
-  // charge, so a machine that has been settled stays safe.
-  var deadlines = List.filled(standings.size, forever)
-  planner.shed(edit deadlines, :minor, closet.shed_minor_at)
-  planner.shed(edit deadlines, :normal, closet.shed_normal_at)
-
-  var is_settled = List.filled(standings.size, false)
-  while planner.next_to_lose_power(deadlines, is_settled) is some(group) {
-    deadlines = with_deadline(deadlines, group.machines, planner.last_safe(deadlines, group))
-    for machine in group.machines { is_settled[machine] = true }
-  }
-
+  // The time by which each machine has to be off.
+  deadlines = planner.rescue(planner.settle(List.filled(standings.size, forever)))
   off_times = planner.off_times(deadlines)
   stop_times = List.filled_by(standings.size, machine => {
     if standings[machine] is :up and off_times[machine] < forever {
@@ -46,6 +40,22 @@ pub fn plan(closet: Closet, supplies: [Supply], standings: [Standing]) -> Plan {
   })
 
   Plan { stop_times, is_safe: planner.keep_power(planner.to_save(), deadlines) }
+}
+
+// Sheds machines, and stops each battery's own in time. Deadlines only move earlier, which only
+// saves charge, so a machine that has been settled stays safe.
+fn Planner.settle(self, take deadlines: List<Duration>) -> List<Duration> {
+  @shed(edit deadlines, :minor, @closet.shed_minor_at)
+  @shed(edit deadlines, :normal, @closet.shed_normal_at)
+
+  var is_settled = List.filled(@standings.size, false)
+  while @next_to_lose_power(deadlines, is_settled) is some(group) {
+    last_safe = @last_safe(deadlines, group.machines, group)
+    deadlines = with_deadline(deadlines, group.machines, last_safe)
+    for machine in group.machines { is_settled[machine] = true }
+  }
+
+  deadlines
 }
 
 // How soon each machine would be off if everything were stopped now, users first.
@@ -101,9 +111,9 @@ fn Planner.off_times(self, deadlines: [Duration]) -> List<Duration> {
 fn Planner.draw_times(self, deadlines: [Duration]) -> List<Duration> {
   off_times = @off_times(deadlines)
   List.filled_by(off_times.size, machine => match @standings[machine] {
-    :up => min(off_times[machine] + @closet.margin, forever)
+    :up => min(off_times[machine] + @margin, forever)
     :leaving(_) if is_stuck(@closet, @standings[machine]) => forever
-    :leaving(grace_left) => grace_left + @closet.margin
+    :leaving(grace_left) => grace_left + @margin
     :off => 0s
   })
 }
@@ -160,15 +170,15 @@ fn Planner.next_to_lose_power(self, deadlines: [Duration], is_settled: [Bool]) -
   }
 }
 
-// Searches for the latest deadline at which all of a group keep power until they're off. That's
-// often past the blackout, since those that stop first stretch the charge for the rest. If no
-// deadline is safe, it returns 0s, which gives them the best chance.
-fn Planner.last_safe(self, deadlines: [Duration], group: Group) -> Duration {
+// Searches for the latest deadline for `to_stop` at which all of a group keep power until they're
+// off. That's often past the blackout, since those that stop first stretch the charge for the rest.
+// If no deadline is safe, it returns 0s, which gives them the best chance.
+fn Planner.last_safe(self, deadlines: [Duration], to_stop: [Size], group: Group) -> Duration {
   // With this deadline, nothing would be off any sooner until after the blackout.
   var too_late = group.blackout + (@soonest.max() else 0s), safe = 0s
   while too_late - safe > 1ms {
     middle = safe + (too_late - safe) / 2
-    if @keep_power(group.machines, with_deadline(copy deadlines, group.machines, middle)) {
+    if @keep_power(group.machines, with_deadline(copy deadlines, to_stop, middle)) {
       safe = middle
     } else {
       too_late = middle
@@ -178,12 +188,17 @@ fn Planner.last_safe(self, deadlines: [Duration], group: Group) -> Duration {
   safe
 }
 
-fn Planner.keep_power(self, machines: [Size], deadlines: [Duration]) -> Bool {
+// Those of these machines that would lose power before they're off, or within their margin.
+fn Planner.losing_power(self, machines: [Size], deadlines: [Duration]) -> List<Size> {
   draw_times = @draw_times(deadlines)
   empty_times = energy.times_to_empty(@closet, @supplies, draw_times)
-  machines.all(machine => {
-    draw_times[machine] <= empty_times[last_battery(@closet.machines[machine], empty_times)]
+  machines.filter(machine => {
+    empty_times[last_battery(@closet.machines[machine], empty_times)] < draw_times[machine]
   })
+}
+
+fn Planner.keep_power(self, machines: [Size], deadlines: [Duration]) -> Bool {
+  @losing_power(machines, deadlines).is_empty()
 }
 
 fn with_deadline(take deadlines: List<Duration>, machines: [Size], by: Duration) -> List<Duration> {

@@ -1,3 +1,5 @@
+import random
+import ./closet { Battery }
 import ./samples { closet_of, draining, machine, on_mains }
 
 // The plan in whole seconds, or none for a machine that it doesn't stop.
@@ -99,4 +101,139 @@ test "a minor machine isn't shed from under a more important user, or a healthy 
 
   healthy_user = machine(100, 20s, [1], needs: [0], importance: :minor)
   expect seconds([storage, healthy_user, machine(100, 20s, [0])], supplies) == [470, 450, 470]
+}
+
+// It needs 31,000 J of left, margin and all.
+fn slow_on_left() -> Machine { machine(100, 300s, [0]) }
+
+// It takes 200 W from each battery.
+fn on_both(importance: Importance) -> Machine { machine(400, 20s, [0, 1], importance: importance) }
+
+test "a more important neighbor is taken only if the less important ones won't do" {
+  machines = [slow_on_left(), on_both(:minor), on_both(:normal), on_both(:vital)]
+  right = draining(3_600_000)
+  expect seconds(machines, [draining(175_000), right])[..2] == [some(0), 70]
+  expect seconds(machines, [draining(175_000), right])[2..].all(time => (time else 0) > 3000)
+  expect seconds(machines, [draining(133_000), right])[..3] == [some(0), 70, 70]
+  expect seconds(machines, [draining(133_000), right])[3] is some(time) and time > 3000
+  expect seconds(machines, [draining(91_000), right]) == [0, 70, 70, 70]
+
+  // This is too little for the margin, and then too little without it.
+  expect seconds(machines, [draining(43_000), right]) == [0, 0, 0, 0]
+  expect seconds(machines, [draining(41_000), right])[1..].all(time => (time else 0) > 2000)
+}
+
+test "a minor neighbor that a vital machine needs is spared like a vital one" {
+  user = machine(0, 20s, [1], needs: [1], importance: :vital)
+  machines = [slow_on_left(), on_both(:minor), on_both(:normal), user]
+  times = seconds(machines, [draining(113_000), draining(3_600_000)])
+  expect times[2] == 70 and times[1] is some(time) and time > 3000
+}
+
+test "storage that's too slow to help stays on, and only its user goes early" {
+  machines = [slow_on_left(), machine(200, 400s, [0, 1]), machine(400, 20s, [0, 1], needs: [1])]
+  times = seconds(machines, [draining(82_000), draining(360_000)])
+  expect times[2] == 70 and times[1] is some(time) and time > 1000
+}
+
+test "when the margin can't be had, even a slow neighbor goes at once, since it may be quicker" {
+  machines = [slow_on_left(), machine(200, 400s, [0, 1])]
+  expect seconds(machines, [draining(61_000), draining(360_000)]) == [0, 0]
+}
+
+test "a machine on another battery goes early only if that keeps load off the weak one" {
+  // The second machine takes all its 200 W from left once right runs out.
+  machines = [slow_on_left(), machine(200, 400s, [0, 1]), machine(1000, 10s, [1])]
+  expect seconds(machines, [draining(92_000), draining(71_000)]) == [0, 0, 30]
+  expect seconds(machines, [draining(110_000), draining(71_000)])[2] == 45
+}
+
+test "a neighbor is stopped for a machine that's on its way down, or waiting for its user" {
+  supplies = [draining(51_000), draining(360_000)]
+  expect seconds([slow_on_left(), on_both(:vital)], supplies, [:leaving(300s), :up]) == [none, 70]
+
+  machines = [machine(100, 200s, [0]), machine(0, 100s, [1], needs: [0]), on_both(:vital)]
+  expect seconds(machines, supplies) == [100, 0, 70]
+}
+
+test "a neighbor with mains power is taken only if it was to be stopped for its storage anyway" {
+  batteries = ["left", "middle", "right"].map(name => Battery { name, watt_hours: 100 })
+  supplies = [draining(51_000), draining(360_000), on_mains(0)]
+  needs: List<Size> = if each(true, false) { [0] } else { [] }
+  machines: List<Machine> = [
+    machine(100, 20s, [1]),
+    slow_on_left(),
+    machine(400, 20s, [0, 2], needs),
+  ]
+  times = plan(Closet { ..closet_of(machines), batteries }, supplies, [:up, :up, :up]).stop_times
+  expect if needs.is_empty() { times[2] == forever } else { 69.9s < times[2] <= 70s }
+}
+
+test "a neighbor's early stop stretches the charge for the machines that are left" {
+  // Right gives the neighbor 20,000 J, and has 340,000 J for the rest.
+  machines = [slow_on_left(), on_both(:normal), machine(100, 20s, [1])]
+  expect seconds(machines, [draining(51_000), draining(360_000)]) == [0, 70, 3370]
+}
+
+// Up to seven machines on three batteries, of which the first is low, and the last may have mains.
+fn uneven_closet(seed: u64) -> (Closet, List<Supply>) {
+  var rng = random.new(seed), machines = List<Machine>()
+  for index in 0..2 + rng.below(6) {
+    var needs = List<Size>()
+    if index > 0 and rng.below(3) == 0 {
+      need = rng.below(index)
+      needs = machines[need].needs + [Size(need)]
+    }
+
+    wiring = 1 + rng.below(7)
+    batteries: List<Size> = [0, 1, 2]
+    machines.push(
+      machine(
+        1 + rng.below(900),
+        (1 + rng.below(if rng.below(3) == 0 { 400 } else { 40 })) * 1s,
+        batteries.filter(battery => (wiring >> battery) % 2 == 1),
+        needs,
+        Importance.all[rng.below(3)],
+      )
+    )
+  }
+
+  batteries = ["a", "b", "c"].map(name => Battery { name, watt_hours: 300 })
+  last = if rng.below(4) == 0 { on_mains(0) } else { draining(rng.below(1_080_000)) }
+  supplies: List<Supply> = [draining(rng.below(200_000)), draining(rng.below(600_000)), last]
+  (Closet { ..closet_of(machines), batteries }, supplies)
+}
+
+// The machines that lose power if each draws it until its stop ends, and for `margin` more.
+fn lost(closet: Closet, supplies: [Supply], stop_times: [Duration], margin: Duration) -> List<Int> {
+  draw_times = List.filled_by(stop_times.size, index => {
+    min(stop_times[index] + closet.machines[index].stop_time + margin, forever)
+  })
+
+  empty_times = energy.times_to_empty(closet, supplies, draw_times)
+  List.filled_by(stop_times.size, index => index).filter(index => {
+    closet.machines[index].batteries.all(battery => empty_times[battery] < draw_times[index])
+  })
+}
+
+test "a plan saves just the machines that stopping everything at once would" (seed: u64) {
+  for variation in 0..20 {
+    (closet, supplies) = uneven_closet(seed *% 20 +% u64(variation))
+    all_up = List.filled(closet.machines.size, Standing.up)
+    soonest = soonest_off(closet, all_up)
+    is_healthy = closet.machines.map(machine => energy.has_healthy_supply(machine, supplies))
+    at_once = List.filled_by(all_up.size, index => {
+      machine = closet.machines[index]
+      stays_on = is_healthy[index] and machine.needs.all(need => is_healthy[need])
+      if stays_on { forever } else { soonest[index] - machine.stop_time }
+    })
+
+    Plan { stop_times, is_safe } = plan(closet, supplies, all_up)
+    for margin in [closet.margin, 0s] {
+      expect lost(closet, supplies, stop_times, margin) == lost(closet, supplies, at_once, margin)
+    }
+
+    expect is_safe == lost(closet, supplies, at_once, closet.margin).is_empty()
+    for index, time in stop_times { expect time >= at_once[index] }
+  }
 }

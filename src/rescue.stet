@@ -1,0 +1,135 @@
+// Stops other machines early for one that would lose power even if it went as soon as it can.
+part of planner
+
+// Only brings forward stops that are in the `usual` plan, so a machine that was to stay on does.
+fn Planner.rescue(self, usual: [Duration]) -> List<Duration> {
+  in_danger = @losing_power(@to_save(), usual)
+  if in_danger.is_empty() { return usual }
+
+  off_times = @off_times(usual)
+  stoppable = @to_save().filter(other => @standings[other] is :up and off_times[other] < forever)
+  at_once = with_deadline(copy usual, stoppable, 0s)
+  short_of_margin = @losing_power(in_danger, at_once)
+  hopeless = Planner { ..self, margin: 0s }.losing_power(short_of_margin, at_once)
+
+  var urgent = copy usual
+  barely_savable = short_of_margin.filter(machine => not hopeless.has(machine))
+  for machine in @last_on_each_wiring(barely_savable, usual) {
+    urgent = with_deadline(urgent, @drainers(machine, stoppable, urgent), 0s)
+  }
+
+  var deadlines = copy urgent
+  savable = in_danger.filter(machine => not short_of_margin.has(machine))
+  for machine in @last_on_each_wiring(savable, usual) {
+    if @keep_power([machine], deadlines) { continue }
+    drainers = @least_important_drainers(machine, stoppable, deadlines)
+    group = Group { machines: [machine], blackout: @draw_times(deadlines)[machine] }
+    deadlines = with_deadline(deadlines, drainers, @last_safe(deadlines, drainers, group))
+  }
+
+  deadlines = @without_needless_stops(urgent, deadlines, savable)
+  @settle_the_rest(usual, deadlines, savable + barely_savable)
+}
+
+// Of machines that have the same batteries, saving the last to go off saves them all. This returns
+// those, the latest first.
+fn Planner.last_on_each_wiring(self, machines: [Size], deadlines: [Duration]) -> List<Size> {
+  draw_times = @draw_times(deadlines)
+  var wirings = Set<List<Size>>(), found = List<Size>()
+  for machine in machines.sorted_by(machine => -draw_times[machine]) {
+    if wirings.add(@closet.machines[machine].batteries) { found.push(machine) }
+  }
+
+  found
+}
+
+// The candidates that drain a machine's batteries. If stopping those at once isn't enough, it adds
+// those that drain a battery whose running out would move more load onto the machine's own.
+fn Planner.drainers(self, machine: Size, candidates: [Size], deadlines: [Duration]) -> List<Size> {
+  var batteries = Set.of(@closet.machines[machine].batteries)
+  loop {
+    drainers = candidates.filter(other => @drains(other, batteries))
+    trial = with_deadline(copy deadlines, drainers, 0s)
+    if @keep_power([machine], trial) { return drainers }
+
+    draw_times = @draw_times(trial)
+    empty_times = energy.times_to_empty(@closet, @supplies, draw_times)
+    var wider = copy batteries
+    for index, other in @closet.machines {
+      if not @drains(index, batteries) { continue }
+      overlap = min(draw_times[index], draw_times[machine])
+      wider.extend(other.batteries.filter(battery => empty_times[battery] < overlap))
+    }
+
+    if wider == batteries { return drainers }
+    batteries = wider
+  }
+}
+
+fn Planner.drains(self, machine: Size, batteries: Set<Size>) -> Bool {
+  @closet.machines[machine].watts > 0 and @closet.machines[machine].batteries.any(battery => {
+    batteries.has(battery) and @supplies[battery].is_live()
+  })
+}
+
+// The drainers up to the lowest rank that's enough to save the machine.
+fn Planner.least_important_drainers(
+  self,
+  machine: Size,
+  candidates: [Size],
+  deadlines: [Duration],
+) -> List<Size> {
+  ranks = @closet.ranks(other => @standings[other] is :up)
+  for rank in [Importance.minor, :normal] {
+    lesser = candidates.filter(other => not ranks[other].is_above(rank))
+    drainers = @drainers(machine, lesser, deadlines)
+    if @keep_power([machine], with_deadline(copy deadlines, drainers, 0s)) { return drainers }
+  }
+
+  @drainers(machine, candidates, deadlines)
+}
+
+// Gives each machine its `usual` deadline back if the saved ones can do without its early stop. It
+// may be too slow to help them, or a stop that was made for one may be enough for another.
+fn Planner.without_needless_stops(
+  self,
+  usual: [Duration],
+  rescued: [Duration],
+  saved: [Size],
+) -> List<Duration> {
+  // Off times, taken as deadlines, keep a user's early stop even if its storage's is dropped.
+  var deadlines = @off_times(rescued)
+  usual_off_times = @off_times(usual)
+  ranks = @closet.ranks(machine => @standings[machine] is :up)
+  for machine in @to_save().sorted_by(machine => -Int(ranks[machine])) {
+    early = replace(edit deadlines[machine], usual[machine])
+    if early < usual_off_times[machine] and not @keep_power(saved, deadlines) {
+      deadlines[machine] = early
+    }
+  }
+
+  deadlines
+}
+
+// Early stops stretch the charge for the other machines. This plans afresh those that outlast the
+// saved ones, unless that would put one in danger.
+fn Planner.settle_the_rest(
+  self,
+  usual: [Duration],
+  rescued: [Duration],
+  saved: [Size],
+) -> List<Duration> {
+  usual_off_times = @off_times(usual)
+  off_times = @off_times(rescued)
+  if off_times == usual_off_times { return usual }
+
+  last_saved = saved.map(machine => off_times[machine]).max() else panic("a stop saves a machine")
+  settled = @settle(List.filled_by(off_times.size, machine => {
+    is_free = last_saved < off_times[machine] and off_times[machine] == usual_off_times[machine]
+    if is_free { forever } else { off_times[machine] }
+  }))
+
+  in_danger = @losing_power(@to_save(), rescued)
+  is_no_worse = @losing_power(@to_save(), settled).all(machine => in_danger.has(machine))
+  if is_no_worse { settled } else { rescued }
+}
