@@ -37,6 +37,10 @@ None.
   can, and the warning stays. If nothing can save it, nobody goes early for its sake.
 - If its battery's own machines aren't enough, those on a second battery are taken too, where that
   one's running out would move more load onto the first.
+- `watch` takes no machine for another's sake just because a reading was rounded down, or to win
+  back less than a poll's time of the margin.
+- While a machine is in danger, `watch` puts off no stop that it has planned. So one that was planned
+  to save it still goes ahead if a later reading shows that it's too late.
 - A machine that was to stay on is never stopped to save another. One with a healthy supply that was
   to be stopped for its storage's sake can be.
 - A stop that fails is sent again after a poll's time, until the grace period ends. So is a failed

@@ -73,13 +73,12 @@ pub fn Controller.advance_to(edit self, now: Duration) {
     if time < forever { time = max(time - elapsed, 0s) }
   }
 
-  watts = energy.loads(@closet, @situation.supplies, machine => {
-    @situation.statuses[machine].phase is not :off
-  })
-
+  watts = @loads(@situation.supplies)
+  smoothed_watts = @loads(gauge.smooth(@situation.supplies, @gauges))
   for battery, edit known in @gauges {
     if edit known is some(gauge) {
       gauge.reckoned = energy.left_after(gauge.reckoned, watts[battery], elapsed)
+      gauge.smoothed = energy.left_after(gauge.smoothed, smoothed_watts[battery], elapsed)
     }
   }
 
@@ -87,8 +86,14 @@ pub fn Controller.advance_to(edit self, now: Duration) {
   @update_supplies()
 }
 
+fn Controller.loads(self, supplies: [Supply]) -> List<Int> {
+  energy.loads(@closet, supplies, machine => @situation.statuses[machine].phase is not :off)
+}
+
 pub fn Controller.hear(edit self, battery: Size, reading: Reading) {
-  @gauges[battery] = Gauge(@closet, battery, reading, @situation.now)
+  var latest = Gauge(@closet, battery, reading, @situation.now)
+  if @gauges[battery] is some(earlier) { latest.carry_on_from(earlier, @closet, battery) }
+  @gauges[battery] = latest
   @update_supplies()
 }
 
@@ -138,7 +143,12 @@ fn standing(phase: Phase, now: Duration) -> Standing {
 
 fn Controller.replan(edit self) {
   standings = @situation.statuses.map(status => standing(status.phase, @situation.now))
-  plan = planner.plan(@closet, @situation.supplies, standings)
+  leeway = planner.Leeway {
+    supplies: gauge.smooth(@situation.supplies, @gauges),
+    lateness: @closet.poll_interval,
+  }
+
+  plan = planner.plan(@closet, @situation.supplies, standings, leeway)
 
   // A machine that's on its way down may have been counting on a neighbor with two supplies to
   // stop as the last plan said. So only a plan that's safe for all may put a stop off.

@@ -33,10 +33,19 @@ pub data Gauge {
   heard_at: Duration,
   // What would be left if the battery had been carrying its load ever since the reading.
   reckoned: Energy,
+  // The same, but carried on from earlier readings for as long as the later ones agree with it. So
+  // it doesn't jump about as readings are rounded down.
+  smoothed: Energy,
 }
 
 pub fn Gauge.new(closet: Closet, battery: Size, reading: Reading, now: Duration) -> Gauge {
-  Gauge { reading, heard_at: now, reckoned: energy.charge_at(closet, battery, reading.percent) }
+  charge = energy.charge_at(closet, battery, reading.percent)
+  Gauge { reading, heard_at: now, reckoned: charge, smoothed: charge }
+}
+
+pub fn Gauge.carry_on_from(edit self, earlier: Gauge, closet: Closet, battery: Size) {
+  next_step = energy.charge_at(closet, battery, min(@reading.percent + 1, 100))
+  if @smoothed < earlier.smoothed < next_step { @smoothed = earlier.smoothed }
 }
 
 // What to believe about each battery. One that has never answered has no Gauge.
@@ -53,5 +62,12 @@ pub fn supplies(closet: Closet, gauges: [Gauge?], now: Duration) -> List<Supply>
     } else {
       Supply { is_on_mains: false, charge: gauge.reckoned }
     }
+  })
+}
+
+// These supplies, with the smoothed charge for each battery that has answered.
+pub fn smooth(supplies: [Supply], gauges: [Gauge?]) -> List<Supply> {
+  List.filled_by(supplies.size, battery => {
+    Supply { ..supplies[battery], charge: gauges[battery]?.smoothed else supplies[battery].charge }
   })
 }

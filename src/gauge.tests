@@ -39,3 +39,12 @@ test "a battery that has never answered is empty, which matters once another rep
   expect supplies(closet_of([]), [none, half_full(false)], 10s)[0] == draining(0)
   expect supplies(closet_of([]), [none, half_full(false)], 2s)[0] == on_mains(0)
 }
+
+test "the smoothed charge is carried on only while it lies within what the gauge shows" {
+  closet = closet_of([])
+  for (before, after) in [(179_000, 180_000), (183_000, 183_000), (183_600, 180_000)] {
+    var latest = Gauge(closet, 0, Reading { is_on_mains: false, percent: 50 }, 10s)
+    latest.carry_on_from(Gauge { ..latest, smoothed: draining(before).charge }, closet, 0)
+    expect smooth([draining(180_000)], [latest]) == [draining(after)]
+  }
+}

@@ -411,3 +411,26 @@ test "no machine loses power that stopping everything at once would save" (seed:
     expect needless_crashes(crowded(seed), percents, failed) == []
   }
 }
+
+// On left are a slow machine, and two that also have right, which would last them far longer.
+fn with_vital_neighbor() -> Design {
+  boxes: Boxes = [
+    Box { watts: 300, stop_seconds: 100, wiring: :left },
+    Box { watts: 900, stop_seconds: 20, wiring: :both, importance: :minor },
+    Box { watts: 6, stop_seconds: 40, wiring: :both, importance: :vital },
+    Box { watts: 900, stop_seconds: 100, wiring: :right },
+  ]
+
+  Design { boxes, left_spare: 3, right_spare: 20 }
+}
+
+test "a coarse gauge or a late stop doesn't take a vital neighbor that the plan spared" {
+  var world = World.at_charge(with_vital_neighbor(), [each(44..=70), 100])
+  world.has_mains = [false, false]
+  while world.hardware[0].is_on {
+    world.tick()
+    expect world.hardware[2].is_on and world.hardware[2].told_at is none
+  }
+
+  expect world.crashed == []
+}

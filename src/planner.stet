@@ -24,12 +24,28 @@ pub data Plan {
   is_safe: Bool,
 }
 
-pub fn plan(closet: Closet, supplies: [Supply], standings: [Standing]) -> Plan {
+// A machine that's stopped at its last safe moment has nothing to spare, so a reading that's
+// rounded down or a stop that's a little late makes it look short of its margin. Its neighbors are
+// only taken if it's still short with these supplies, and by more than this lateness.
+pub data Leeway { supplies: List<Supply>, lateness: Duration }
+
+pub fn plan(
+  closet: Closet,
+  supplies: [Supply],
+  standings: [Standing],
+  leeway: Leeway? = none,
+) -> Plan {
   soonest = soonest_off(closet, standings)
   planner = Planner { closet, supplies, standings, soonest, margin: closet.margin }
+  allowed = leeway else Leeway { supplies, lateness: 0s }
+  judge = Planner {
+    ..planner,
+    supplies: allowed.supplies,
+    margin: closet.margin - allowed.lateness,
+  }
 
   // The time by which each machine has to be off.
-  deadlines = planner.rescue(planner.settle(List.filled(standings.size, forever)))
+  deadlines = planner.rescue(planner.settle(List.filled(standings.size, forever)), judge)
   off_times = planner.off_times(deadlines)
   stop_times = List.filled_by(standings.size, machine => {
     if standings[machine] is :up and off_times[machine] < forever {

@@ -2,32 +2,34 @@
 part of planner
 
 // Only brings forward stops that are in the `usual` plan, so a machine that was to stay on does.
-fn Planner.rescue(self, usual: [Duration]) -> List<Duration> {
-  in_danger = @losing_power(@to_save(), usual)
+// The `judge` has the leeway, and decides who's in danger and who goes early, but not when.
+fn Planner.rescue(self, usual: [Duration], judge: Planner) -> List<Duration> {
+  in_danger = judge.losing_power(@to_save(), usual)
   if in_danger.is_empty() { return usual }
 
   off_times = @off_times(usual)
   stoppable = @to_save().filter(other => @standings[other] is :up and off_times[other] < forever)
   at_once = with_deadline(copy usual, stoppable, 0s)
-  short_of_margin = @losing_power(in_danger, at_once)
-  hopeless = Planner { ..self, margin: 0s }.losing_power(short_of_margin, at_once)
+  short_of_margin = judge.losing_power(in_danger, at_once)
+  hopeless = Planner { ..judge, margin: 0s }.losing_power(short_of_margin, at_once)
 
   var urgent = copy usual
   barely_savable = short_of_margin.filter(machine => not hopeless.has(machine))
   for machine in @last_on_each_wiring(barely_savable, usual) {
-    urgent = with_deadline(urgent, @drainers(machine, stoppable, urgent), 0s)
+    urgent = with_deadline(urgent, judge.drainers(machine, stoppable, urgent), 0s)
   }
 
   var deadlines = copy urgent
   savable = in_danger.filter(machine => not short_of_margin.has(machine))
   for machine in @last_on_each_wiring(savable, usual) {
-    if @keep_power([machine], deadlines) { continue }
-    drainers = @least_important_drainers(machine, stoppable, deadlines)
+    if judge.keep_power([machine], deadlines) { continue }
+    drainers = judge.least_important_drainers(machine, stoppable, deadlines)
     group = Group { machines: [machine], blackout: @draw_times(deadlines)[machine] }
     deadlines = with_deadline(deadlines, drainers, @last_safe(deadlines, drainers, group))
   }
 
-  deadlines = @without_needless_stops(urgent, deadlines, savable)
+  strictest = if @keep_power(savable, deadlines) { self } else { judge }
+  deadlines = strictest.without_needless_stops(urgent, deadlines, savable)
   @settle_the_rest(usual, deadlines, savable + barely_savable)
 }
 
