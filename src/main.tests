@@ -447,3 +447,65 @@ test "watch stops a neighbor in time for a machine on a weak battery" {
     expect commands() == "stop-nas stop-build"
   })
 }
+
+// Stops nas and printer in an outage that takes the planner's computer down too. Then the power
+// returns, but left's poll fails.
+fn lose_left_in_an_outage(printer_needs: Str = "[]") {
+  write_uneven_closet([
+    ("nas", `"watts": 120, "stop_seconds": 30, "batteries": ["right"]`),
+    (
+      "printer",
+      `"watts": 50, "stop_seconds": 10, "batteries": ["left"], "needs": ` + printer_needs,
+    ),
+  ])
+
+  set_both("OB LB", 9)
+  _ = start_watch()
+  wait(20s)
+  power_loss()
+  script("poll-left", Script { code: 1 })
+  set_battery("right", "OL", 100)
+}
+
+test "a battery that died while the planner was down keeps only its own machine off" {
+  with_closet(() => {
+    lose_left_in_an_outage()
+    _ = start_watch()
+    wait(59s)
+    expect commands() == "stop-nas stop-printer"
+    wait(10m)
+    expect commands() == "stop-nas stop-printer start-nas"
+    expect read_file("state/stopped.json") == `{"stopped":["printer"]}`
+
+    set_battery("left", "OL", 100)
+    wait(2m)
+    expect commands() == "stop-nas stop-printer start-nas start-printer"
+    expect read_file("state/stopped.json") == `{"stopped":[]}`
+  })
+}
+
+test "another outage still stops a dead battery's machine before its storage" {
+  with_closet(() => {
+    lose_left_in_an_outage(printer_needs: `["nas"]`)
+    _ = start_watch()
+    wait(2m)
+    set_battery("right", "OB LB", 9)
+    wait(1m)
+    set_battery("right", "OL", 100)
+    wait(2m)
+    expect commands() == "stop-printer stop-nas start-nas stop-printer stop-nas start-nas"
+  })
+}
+
+test "a machine that was never stopped holds up restarts while its charge is unknown" {
+  with_closet(() => {
+    lose_left_in_an_outage()
+    write_file("state/stopped.json", `{"stopped":["nas"]}`)
+    _ = start_watch()
+    wait(10m)
+    expect commands() == "stop-nas stop-printer"
+    set_battery("left", "OL", 100)
+    wait(2m)
+    expect commands() == "stop-nas stop-printer start-nas"
+  })
+}
