@@ -97,7 +97,9 @@ type World {
   joules: List<F64>,
   has_mains: [Bool; 2] = [true, true],
   polled_mains: [Bool; 2] = [true, true],
+  answers: [Bool; 2] = [true, true],
   now: Int = 0,
+  began: Int = 0,  // when the planner was last started
   starts: Int = 0,
   crashed: List<Size> = [],
   // A crash that comes before any poll has shown the outage may never be known to the planner.
@@ -127,13 +129,14 @@ fn World.live_supplies(self, machine: Size) -> List<Size> {
 fn World.tick(edit self) {
   wake_time = @controller.next_decision()
   var has_news = @now % 2 == 0
-  @controller.advance_to(@now * 1s)
+  uptime = (@now - @began) * 1s
+  @controller.advance_to(uptime)
   if has_news { @poll() }
   for machine in 0..@boxes.size {
     if @finish_job(machine) { has_news = true }
   }
 
-  if has_news or wake_time <= @now * 1s {
+  if has_news or wake_time <= uptime {
     for order in @controller.decide() { @obey(order) }
   }
 
@@ -144,6 +147,7 @@ fn World.tick(edit self) {
 fn World.poll(edit self) {
   @polled_mains = @has_mains
   for battery in 0..2 {
+    if not @answers[battery] { continue }
     percent = (@joules[battery] * 100.0 / @capacity(battery)).floor().to_int_clamped(0, 100)
     @controller.hear(battery, Reading { is_on_mains: @has_mains[battery], percent })
   }
@@ -433,4 +437,43 @@ test "a coarse gauge or a late stop doesn't take a vital neighbor that the plan 
   }
 
   expect world.crashed == []
+}
+
+// The new planner knows only what the old one saved.
+fn World.restart_planner(edit self) {
+  @controller = Controller(@closet, @controller.stopped_after([]))
+  @began = @now
+  for edit machine in @hardware { machine.job = none }
+}
+
+data Death {
+  after: Seconds,       // how long the outage lasts before both batteries give out
+  still_answers: Bool,  // whether left then says that it's empty, or its poll fails
+  restarts_planner: Bool,
+  later_outage: Seconds,
+}
+
+test "a battery that stays dead keeps off just the machines that have no other, and their users" (
+  seed: u64,
+  death: Death,
+) {
+  var world = World(crowded(seed))
+  world.run([false, false], death.after)
+  world.joules = [0.0, 0.0]
+  world.run([false, false], 3)
+  world.answers[0] = death.still_answers
+  if death.restarts_planner { world.restart_planner() }
+
+  has_right = world.boxes.map(box => box.wiring is not :left)
+  should_run = List.filled_by(has_right.size, machine => {
+    has_right[machine] and world.closet.machines[machine].needs.all(need => has_right[need])
+  })
+
+  // Left's machines may first be stopped once more, one after another.
+  patience = recovery_seconds + world.boxes.sum(box => box.stop_seconds)
+  for outage in [0, death.later_outage] {
+    world.run([false, false], outage)
+    world.run([false, true], patience)
+    expect world.hardware.map(machine => machine.is_on) == should_run
+  }
 }
