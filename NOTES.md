@@ -1,13 +1,17 @@
 # Notes
 
 ## Open questions
-None.
+- **Is a battery dead if it answers, but never regains its charge?** Say that the planner is
+  restarted, and left then goes on saying that it's on mains at 0%. A machine on left that the
+  earlier run stopped may have booted by itself, so rule 3 holds up every restart, while rule 8
+  would let them go ahead. We keep rule 3, and only stop waiting for a battery that hasn't answered.
 
 ## Rules that must always hold
 1. My storage is never told to stop until its users have stopped or used up their grace period.
 2. A machine with one healthy supply stays on, as long as whatever it needs has one too.
 3. Nothing restarts until the charge would cover another complete shutdown, or before what it needs
-   is running.
+   is running. The charge of a machine that an earlier run stopped doesn't count until one of its
+   batteries has answered.
 4. No machine is forced off until it has been told to stop and has had its whole grace period.
 5. If the batteries held enough for a shutdown when the power failed, no machine loses power while
    it's running. That relies on the closet's figures being true, and on forcing off to work.
@@ -15,6 +19,8 @@ None.
 7. No machine loses power while it's running if stopping at once everything that may be stopped
    would have saved it, however little charge the batteries began with. That's judged by the
    closet's figures and the batteries' readings.
+8. A battery that stays dead keeps off only the machines that have no other, and their users, even
+   if the planner was restarted meanwhile.
 
 ## Other rules
 - A healthy supply is a battery that says it's on mains power.
@@ -48,7 +54,8 @@ None.
 - If the power returns while a machine is stopping, it isn't forced off, and is started later.
 - The reserve for a restart supposes that every machine is on, and counts one with two supplies in
   full on each. A battery that's too small for that never allows a restart, which `check` reports.
-- A battery that stays dead keeps off only the machines that have no other, and their users.
+- A machine that was in doubt when an earlier run ended counts as one that it stopped. The new run
+  starts none of them until its stopping time has passed, since it may still be on its way down.
 - Each stage starts the most important machines whose needs are running, and waits for them all. A
   start that fails is tried again after 30 seconds, and later stages go ahead meanwhile.
 - Every machine is taken to be running until the planner stops it. So one that was switched off by

@@ -41,6 +41,8 @@ pub fn Controller.new(take closet: Closet, stopped: [Text] = []) -> Controller {
     supplies: gauge.supplies(closet, gauges, 0s),
     last_outages: List.filled(closet.batteries.size, 0s),
     reserves: reserve.for_shutdown(closet),
+    has_answered: List.filled(closet.batteries.size, false),
+    was_left_off: closet.machines.map(machine => stopped.has(machine.name)),
   }
 
   stop_times = List.filled(closet.machines.size, forever)
@@ -94,6 +96,7 @@ pub fn Controller.hear(edit self, battery: Size, reading: Reading) {
   var latest = Gauge(@closet, battery, reading, @situation.now)
   if @gauges[battery] is some(earlier) { latest.carry_on_from(earlier, @closet, battery) }
   @gauges[battery] = latest
+  @situation.has_answered[battery] = true
   @update_supplies()
 }
 

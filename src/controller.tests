@@ -1,4 +1,4 @@
-import ./closet { Percent }
+import ./closet { Percent, Watts }
 import ./samples { closet_of, machine }
 
 const storage = 0
@@ -163,4 +163,45 @@ test "storage that may have lost power before its turn is started before its use
   _ = closet.at(1s, mains(100), mains(100))
   closet.finish(user, :stop, true)
   expect closet.on_mains_until(61s, 100) == [send(:start, storage)]
+}
+
+// Shows mains power on right each second until `end`, while left is silent, and returns the orders.
+fn Controller.without_left_until(edit self, end: Duration) -> List<Order> {
+  var orders = List<Order>()
+  while @situation.now < end {
+    @advance_to(@situation.now + 1s)
+    @hear(1, mains(100))
+    orders.append(@act())
+  }
+
+  orders
+}
+
+// The first machine is on left and the second on right, and an earlier run stopped both.
+fn restarted(watts_on_left: Watts) -> Controller {
+  Controller(closet_of([machine(watts_on_left, 100s, [0]), machine(10, 1s, [1])]), ["machine"])
+}
+
+test "a machine whose battery hasn't answered isn't started, even if it needs no reserve" {
+  var closet = restarted(0)
+  expect closet.without_left_until(60s) == [send(:start, 1)]
+  closet.finish(1, :start, true)
+  expect closet.without_left_until(200s) == []
+}
+
+test "such a machine holds up nothing while another outage's stop is under way, or given up" {
+  var closet = restarted(10)
+  closet.advance_to(10s)
+  closet.hear(1, battery(100))
+  expect closet.act() == [send(:stop, 0)]
+  expect closet.without_left_until(71s) == [send(:start, 1)]
+  expect closet.without_left_until(110s) == [Order { machine: 0, move: :spare }]
+  closet.finish(1, :start, false)
+  expect closet.without_left_until(140s) == [send(:start, 1)]
+}
+
+test "once its battery has answered, restarts wait for its charge as usual" {
+  var closet = restarted(10)
+  for second in 1..200 { expect closet.at(second * 1s, mains(0), mains(100)) == [] }
+  expect closet.at(200s, mains(1), mains(100)) == [send(:start, 0), send(:start, 1)]
 }

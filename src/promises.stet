@@ -63,10 +63,22 @@ pub spec fn could_shut_down(closet: Closet, situation: Situation, machine: Int) 
   }
 }
 
+// An earlier run stopped it, and none of its batteries has answered since.
+spec fn is_unheard_of(closet: Closet, situation: Situation, machine: Int) -> Bool {
+  situation.was_left_off.get(machine) == true and every battery in batteries_of(closet, machine) {
+    situation.has_answered.get(battery) == false
+  }
+}
+
 pub spec fn may_start(closet: Closet, situation: Situation, machine: Int) -> Bool {
   could_shut_down(closet, situation, machine)
+    and not is_unheard_of(closet, situation, machine)
     and (every need in needs_of(closet, machine) { phase_of(situation, need) is some(:running) })
     and every other in 0..situation.statuses.size {
-      if is_up(situation, other) { could_shut_down(closet, situation, other) }
+      if is_up(situation, other) {
+        could_shut_down(closet, situation, other)
+          or (phase_of(situation, other) is some(:unsure)
+            and is_unheard_of(closet, situation, other))
+      }
     }
 }

@@ -25,6 +25,10 @@ pub data Situation {
   last_outages: List<Duration>,
   // For each battery, what a complete shutdown needs.
   reserves: List<Reserve>,
+  // For each battery, whether it has given a reading since the watch began.
+  has_answered: List<Bool>,
+  // For each machine, whether an earlier run stopped it and didn't bring it back.
+  was_left_off: List<Bool>,
 }
 
 pub type Command = stop | force_off | start
@@ -103,11 +107,18 @@ fn is_covered(closet: Closet, situation: Situation, machine: Size) -> Bool {
   })
 }
 
+// An earlier run stopped it, and its batteries may never answer again, so nothing waits for them.
+fn is_stranded(closet: Closet, situation: Situation, machine: Size) -> Bool {
+  situation.was_left_off[machine]
+    and not closet.machines[machine].batteries.any(battery => situation.has_answered[battery])
+}
+
 fn is_ready_to_start(closet: Closet, situation: Situation, machine: Size) -> Bool {
   Status { phase, retry_at } = situation.statuses[machine]
   phase is :off | :unsure
     and retry_at <= situation.now
     and is_covered(closet, situation, machine)
+    and not is_stranded(closet, situation, machine)
     and closet.machines[machine].needs.all(need => situation.statuses[need].phase is :running)
 }
 
@@ -120,6 +131,7 @@ pub fn next_stage(closet: Closet, situation: Situation) -> List<Size> {
   for machine, status in situation.statuses {
     match status.phase {
       :starting => return []
+      :unsure | :stopping(_) if is_stranded(closet, situation, machine) => {}
       // A start can add to any running machine's shutdown, by its load or by being its user.
       :running | :unsure | :stopping(_) => if not is_covered(closet, situation, machine) {
         return []
