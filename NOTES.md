@@ -56,6 +56,8 @@
   full on each. A battery that's too small for that never allows a restart, which `check` reports.
 - A machine that was in doubt when an earlier run ended counts as one that it stopped. The new run
   starts none of them until its stopping time has passed, since it may still be on its way down.
+- If an earlier run left machines off, the log names each machine none of whose batteries answers,
+  and says what waits for it.
 - Each stage starts the most important machines whose needs are running, and waits for them all. A
   start that fails is tried again after 30 seconds, and later stages go ahead meanwhile.
 - Every machine is taken to be running until the planner stops it. So one that was switched off by

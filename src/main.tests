@@ -470,12 +470,14 @@ fn lose_left_in_an_outage(printer_needs: Str = "[]") {
 test "a battery that died while the planner was down keeps only its own machine off" {
   with_closet(() => {
     lose_left_in_an_outage()
-    _ = start_watch()
+    watch = start_watch()
     wait(59s)
     expect commands() == "stop-nas stop-printer"
     wait(10m)
     expect commands() == "stop-nas stop-printer start-nas"
     expect read_file("state/stopped.json") == `{"stopped":["printer"]}`
+    expect log_of(watch).filter(line => line.contains("unknown"))
+      == ["printer: its charge is unknown, so it and its users wait for its battery to answer"]
 
     set_battery("left", "OL", 100)
     wait(2m)
@@ -501,9 +503,12 @@ test "a machine that was never stopped holds up restarts while its charge is unk
   with_closet(() => {
     lose_left_in_an_outage()
     write_file("state/stopped.json", `{"stopped":["nas"]}`)
-    _ = start_watch()
+    watch = start_watch()
     wait(10m)
     expect commands() == "stop-nas stop-printer"
+    expect log_of(watch)
+      .has("printer: its charge is unknown, so all restarts wait for its battery to answer")
+
     set_battery("left", "OL", 100)
     wait(2m)
     expect commands() == "stop-nas stop-printer start-nas"

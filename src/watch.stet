@@ -164,6 +164,7 @@ fn Watch.finish_poll(edit self, battery: Size, status: exec.ExitStatus) {
     last_line = printf.replace_control_chars(output.trim().lines().last() else "no output")
     if not had_failed {
       log("{name}: no reading ({failure else "not understood"}): {last_line}")
+      @log_unknown_charges(battery)
     }
 
     return
@@ -175,6 +176,22 @@ fn Watch.finish_poll(edit self, battery: Size, status: exec.ExitStatus) {
   }
 
   @controller.hear(battery, heard)
+}
+
+// Says what it means for restarts, if this was a machine's last battery that might have answered.
+fn Watch.log_unknown_charges(self, failed: Size) {
+  situation = @controller.situation
+  if not situation.was_left_off.has(true) { return }
+  for index, machine in @controller.closet.machines {
+    is_unknown = machine.batteries.all(battery => {
+      @pollers[battery].has_failed and not situation.has_answered[battery]
+    })
+
+    if is_unknown and machine.batteries.has(failed) {
+      effect = if situation.was_left_off[index] { "it and its users" } else { "all restarts" }
+      log("{machine.name}: its charge is unknown, so {effect} wait for its battery to answer")
+    }
+  }
 }
 
 fn Watch.finish_command(edit self, machine: Size, command: Command, status: exec.ExitStatus) {
