@@ -45,7 +45,11 @@ pub fn plan(
   }
 
   // The time by which each machine has to be off.
-  deadlines = planner.rescue(planner.settle(List.filled(standings.size, forever)), judge)
+  var shed_deadlines = List.filled(standings.size, forever)
+  planner.shed(edit shed_deadlines, :minor, closet.shed_minor_at)
+  planner.shed(edit shed_deadlines, :normal, closet.shed_normal_at)
+  deadlines = planner.settle_and_rescue(shed_deadlines, judge)
+
   off_times = planner.off_times(deadlines)
   stop_times = List.filled_by(standings.size, machine => {
     if standings[machine] is :up and off_times[machine] < forever {
@@ -58,12 +62,9 @@ pub fn plan(
   Plan { stop_times, is_safe: planner.keep_power(planner.to_save(), deadlines) }
 }
 
-// Sheds machines, and stops each battery's own in time. Deadlines only move earlier, which only
+// Has each battery's last machines off before it runs out. Deadlines only move earlier, which only
 // saves charge, so a machine that has been settled stays safe.
 fn Planner.settle(self, take deadlines: List<Duration>) -> List<Duration> {
-  @shed(edit deadlines, :minor, @closet.shed_minor_at)
-  @shed(edit deadlines, :normal, @closet.shed_normal_at)
-
   var is_settled = List.filled(@standings.size, false)
   while @next_to_lose_power(deadlines, is_settled) is some(group) {
     last_safe = @last_safe(deadlines, group.machines, group)

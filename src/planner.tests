@@ -175,6 +175,17 @@ test "a neighbor's early stop stretches the charge for the machines that are lef
   expect seconds(machines, [draining(51_000), draining(360_000)]) == [0, 70, 3370]
 }
 
+test "a rescue doesn't put off shedding, which would cost a vital machine its time" {
+  machines = [
+    slow_on_left(),
+    on_both(:normal),
+    machine(100, 20s, [1], importance: :minor),
+    machine(100, 20s, [1], importance: :vital),
+  ]
+
+  expect seconds(machines, [draining(51_000), draining(360_000)]) == [0, 70, 177, 3163]
+}
+
 // Up to seven machines on three batteries, of which the first is low, and the last may have mains.
 fn uneven_closet(seed: u64) -> (Closet, List<Supply>) {
   var rng = random.new(seed), machines = List<Machine>()

@@ -3,7 +3,8 @@ part of planner
 
 // Only brings forward stops that are in the `usual` plan, so a machine that was to stay on does.
 // The `judge` has the leeway, and decides who's in danger and who goes early, but not when.
-fn Planner.rescue(self, usual: [Duration], judge: Planner) -> List<Duration> {
+fn Planner.settle_and_rescue(self, shed_deadlines: [Duration], judge: Planner) -> List<Duration> {
+  usual = @settle(shed_deadlines)
   in_danger = judge.losing_power(@to_save(), usual)
   if in_danger.is_empty() { return usual }
 
@@ -30,7 +31,7 @@ fn Planner.rescue(self, usual: [Duration], judge: Planner) -> List<Duration> {
 
   strictest = if @keep_power(savable, deadlines) { self } else { judge }
   deadlines = strictest.without_needless_stops(urgent, deadlines, savable)
-  @settle_the_rest(usual, deadlines, savable + barely_savable)
+  @settle_the_rest(shed_deadlines, usual, deadlines, savable + barely_savable)
 }
 
 // Of machines that have the same batteries, saving the last to go off saves them all. This returns
@@ -117,6 +118,7 @@ fn Planner.without_needless_stops(
 // saved ones, unless that would put one in danger.
 fn Planner.settle_the_rest(
   self,
+  shed_deadlines: [Duration],
   usual: [Duration],
   rescued: [Duration],
   saved: [Size],
@@ -128,7 +130,7 @@ fn Planner.settle_the_rest(
   last_saved = saved.map(machine => off_times[machine]).max() else panic("a stop saves a machine")
   settled = @settle(List.filled_by(off_times.size, machine => {
     is_free = last_saved < off_times[machine] and off_times[machine] == usual_off_times[machine]
-    if is_free { forever } else { off_times[machine] }
+    if is_free { shed_deadlines[machine] } else { off_times[machine] }
   }))
 
   in_danger = @losing_power(@to_save(), rescued)
