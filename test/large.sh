@@ -25,6 +25,10 @@ awk 'BEGIN {
 test "$(wc -l < warnings)" -lt 300
 test "$("$PROGRAM" plan room.json 2> /dev/null | grep -c '^m[0-9].*:')" = 300
 
+# At this charge, b0's own machines are saved only by stopping their neighbors early.
+"$PROGRAM" plan room.json --charge b0=15 > plan 2> /dev/null
+test "$(grep -c 'may run out' plan)" = 0
+
 mkdir off
 touch log
 "$PROGRAM" watch room.json --state state > log 2> /dev/null &
