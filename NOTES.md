@@ -2,9 +2,9 @@
 
 ## Open questions
 - **Is a battery dead if it answers, but never regains its charge?** Say that the planner is
-  restarted, and left then goes on saying that it's on mains at 0%. A machine on left that the
-  earlier run stopped may have booted by itself, so rule 3 holds up every restart, while rule 8
-  would let them go ahead. We keep rule 3, and only stop waiting for a battery that hasn't answered.
+  restarted, and left then goes on saying that it's on mains at 0%, or on battery with charge to
+  spare. A machine on left that the earlier run stopped may have booted by itself, so rule 3 holds
+  up every restart, while rule 8 would let them go ahead. We keep rule 3 for such a battery.
 
 ## Rules that must always hold
 1. My storage is never told to stop until its users have stopped or used up their grace period.
@@ -45,7 +45,7 @@
   one's running out would move more load onto the first.
 - `watch` takes no machine for another's sake just because a reading was rounded down, or to win
   back less than a poll's time of the margin.
-- While a machine is in danger, `watch` puts off no stop that it has planned. So one that was planned
+- While a machine is in danger, `watch` puts off no stop that it has planned. So one that was meant
   to save it still goes ahead if a later reading shows that it's too late.
 - A machine that was to stay on is never stopped to save another. One with a healthy supply that was
   to be stopped for its storage's sake can be.
