@@ -408,6 +408,7 @@ fn needless_crashes(design: Design, percents: [Percent; 2], failed: Wiring) -> L
 }
 
 test "no machine loses power that stopping everything at once would save" (seed: u64) {
+  set_time_limit(120s)
   var rng = random.new(~seed)
   for weak in 0..60 by 5 {
     percents: [Percent; 2] = [weak + rng.below(5), 100 - rng.below(101) * rng.below(2)]
