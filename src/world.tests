@@ -1,0 +1,327 @@
+// Runs the controller against generated closets, a second at a time. The closet has its own
+// physics, and judges each order by what's really on, and not by what the controller believes.
+import random
+import ./closet { Battery, Closet, Importance, Machine, Percent }
+import ./controller { Controller, Order }
+import ./gauge { Reading }
+import ./reserve
+import ./rules { Command }
+
+pub table Wiring | batteries: List<Size> {
+  left           | [0]
+  right          | [1]
+  both           | [0, 1]
+}
+
+pub type Temper = prompt | last_second | hangs | refuses
+pub type Load = Int where 1 <= it <= 900
+pub type StopSeconds = Int where 2 <= it <= 100
+pub type Seconds = Int where 0 <= it <= 120
+pub type SpareWattHours = Int where 0 <= it <= 20
+
+// Bit n of `needs` says that it needs machine n, if that's an earlier one.
+pub data Box {
+  watts: Load,
+  stop_seconds: StopSeconds,
+  wiring: Wiring,
+  importance: Importance = :normal,
+  needs: u8 = 0,
+  temper: Temper = :last_second,
+}
+
+pub type Boxes = List<Box> where 1 <= it.size <= 6
+
+// Each battery is just large enough for a shutdown, plus its spare.
+pub data Design { boxes: Boxes, left_spare: SpareWattHours, right_spare: SpareWattHours }
+
+// Generated values lean toward small ones, so this draws crowded closets with uneven loads.
+pub fn crowded(seed: u64) -> Design {
+  var rng = random.new(seed), boxes = List<Box>()
+  for _ in 0..3 + rng.below(4) {
+    boxes.push(Box {
+      watts: 1 + rng.below(if rng.below(2) == 0 { 30 } else { 900 }),
+      stop_seconds: 2 + rng.below(99),
+      wiring: Wiring.all[rng.below(3)],
+      importance: Importance.all[rng.below(3)],
+      needs: u8(rng.below(256) & rng.below(256)),
+      temper: Temper.all[rng.below(4)],
+    })
+  }
+
+  Design { boxes, left_spare: rng.below(21), right_spare: rng.below(21) }
+}
+
+fn Design.closet(self) -> Closet {
+  var machines = List<Machine>()
+  for index, box in @boxes {
+    var needs = Set<Size>()
+    for need in 0..index {
+      if (box.needs >> need) % 2 == 1 { needs.extend([Size(need)] + machines[need].needs) }
+    }
+
+    machines.push(Machine {
+      name: "{index}",
+      watts: box.watts,
+      importance: box.importance,
+      stop_time: box.stop_seconds * 1s,
+      batteries: box.wiring.batteries,
+      needs: needs.keys(),
+    })
+  }
+
+  var closet = Closet {
+    batteries: ["left", "right"].map(name => Battery { name, watt_hours: 1, other_watts: 5 }),
+    machines,
+    poll_interval: 2s,
+    margin: 7s,
+    empty_at: 0,
+    settle_time: 4s,
+  }
+
+  for battery, needed in reserve.for_shutdown(closet) {
+    spare = [@left_spare, @right_spare][battery]
+    closet.batteries[battery].watt_hours = Int(needed / 3_600_000_000) + 1 + spare
+  }
+
+  closet
+}
+
+pub data Job { command: Command, ends_at: Int }
+pub data Hardware { is_on: Bool = true, told_at: Int? = none, job: Job? = none }
+
+pub data World {
+  boxes: List<Box>,
+  closet: Closet,
+  controller: Controller,
+  hardware: List<Hardware>,
+  joules: List<F64>,
+  has_mains: [Bool; 2] = [true, true],
+  polled_mains: [Bool; 2] = [true, true],
+  answers: [Bool; 2] = [true, true],
+  now: Int = 0,
+  began: Int = 0,  // when the planner was last started
+  starts: Int = 0,
+  crashed: List<Size> = [],
+  // A crash that comes before any poll has shown the outage may never be known to the planner.
+  has_unseen_crash: Bool = false,
+}
+
+pub fn World.new(design: Design) -> World {
+  closet = design.closet()
+  var world = World {
+    boxes: design.boxes,
+    closet,
+    controller: Controller(closet),
+    hardware: design.boxes.map(_ => Hardware {}),
+    joules: closet.batteries.map(battery => F64(battery.watt_hours * 3600)),
+  }
+
+  world.tick()
+  world
+}
+
+fn World.capacity(self, battery: Size) -> F64 { F64(@closet.batteries[battery].watt_hours * 3600) }
+
+fn World.live_supplies(self, machine: Size) -> List<Size> {
+  @boxes[machine].wiring.batteries.filter(battery => @has_mains[battery] or @joules[battery] > 0.0)
+}
+
+pub fn World.tick(edit self) {
+  wake_time = @controller.next_decision()
+  var has_news = @now % 2 == 0
+  uptime = (@now - @began) * 1s
+  @controller.advance_to(uptime)
+  if has_news { @poll() }
+  for machine in 0..@boxes.size {
+    if @finish_job(machine) { has_news = true }
+  }
+
+  if has_news or wake_time <= uptime {
+    for order in @controller.decide() { @obey(order) }
+  }
+
+  @flow()
+  @now += 1
+}
+
+fn World.poll(edit self) {
+  @polled_mains = @has_mains
+  for battery in 0..2 {
+    if not @answers[battery] { continue }
+    percent = (@joules[battery] * 100.0 / @capacity(battery)).floor().to_int_clamped(0, 100)
+    @controller.hear(battery, Reading { is_on_mains: @has_mains[battery], percent })
+  }
+}
+
+fn World.finish_job(edit self, machine: Size) -> Bool {
+  job = @hardware[machine].job else return false
+  if job.ends_at > @now { return false }
+  succeeded = match job.command {
+    :stop => @boxes[machine].temper is not :refuses
+    :force_off => true
+    :start => not @live_supplies(machine).is_empty()
+  }
+
+  @hardware[machine].job = none
+  if succeeded {
+    @hardware[machine] = Hardware { is_on: job.command is :start }
+  }
+
+  @controller.finish(machine, job.command, succeeded)
+  true
+}
+
+fn World.flow(edit self) {
+  var watts = [5.0, 5.0]
+  for machine, box in @boxes {
+    if not @hardware[machine].is_on { continue }
+    live = @live_supplies(machine)
+    for battery in live { watts[battery] += F64(box.watts) / F64(live.size) }
+    if live.is_empty() {
+      @hardware[machine].is_on = false
+      @crashed.push(machine)
+      if @looks_healthy(machine) { @has_unseen_crash = true }
+    }
+  }
+
+  for battery in 0..2 {
+    change = if @has_mains[battery] { @capacity(battery) / 100.0 } else { -watts[battery] }
+    @joules[battery] = (@joules[battery] + change).clamp(0.0, @capacity(battery))
+  }
+}
+
+fn World.grace_is_over(self, machine: Size) -> Bool {
+  @hardware[machine].told_at is some(time) and time + @boxes[machine].stop_seconds <= @now
+}
+
+fn World.looks_healthy(self, machine: Size) -> Bool {
+  @boxes[machine].wiring.batteries.any(battery => @polled_mains[battery])
+}
+
+fn World.obey(edit self, order: Order) {
+  @controller.begin(order)
+  machine = order.machine
+  needs = @closet.machines[machine].needs
+  :send(command) = order.move else {
+    @hardware[machine] = Hardware { is_on: @hardware[machine].is_on }
+    return
+  }
+
+  if command is not :start {
+    expect not @looks_healthy(machine) or needs.any(need => not @looks_healthy(need))
+  }
+
+  var seconds = 1
+  match command {
+    :stop => {
+      for user, its in @closet.machines {
+        if its.needs.has(machine) { expect not @hardware[user].is_on or @grace_is_over(user) }
+      }
+
+      @hardware[machine].told_at = @hardware[machine].told_at else @now
+      seconds = match @boxes[machine].temper {
+        :prompt | :refuses => 1
+        :last_second => @boxes[machine].stop_seconds
+        :hangs => 1_000_000
+      }
+    }
+    :force_off => expect @grace_is_over(machine)
+    :start => {
+      expect @has_unseen_crash or needs.all(need => @hardware[need].is_on)
+      @hardware[machine].is_on = true
+      @starts += 1
+      seconds = 3
+    }
+  }
+
+  @hardware[machine].job = Job { command, ends_at: @now + seconds }
+}
+
+pub fn World.run(edit self, has_mains: [Bool; 2], seconds: Int) {
+  @has_mains = has_mains
+  for _ in 0..seconds { @tick() }
+}
+
+pub fn World.run_until_empty(edit self, has_mains: [Bool; 2]) {
+  @has_mains = has_mains
+  end = @now + 2000  // A tiny load could take hours.
+  while @hardware.any(machine => machine.is_on)
+      and @now < end
+      and [0, 1].any(battery => not has_mains[battery] and @joules[battery] > 0.0) {
+    @tick()
+  }
+
+  @run(has_mains, 10)
+}
+
+// This is long enough for a full charge, any shutdown that's under way, and every stage.
+pub const recovery_seconds = 300
+
+// Gives the batteries these charges, and goes on to just before a poll.
+pub fn World.at_charge(design: Design, percents: [Percent; 2]) -> World {
+  var world = World(design)
+  world.tick()
+  for battery, percent in percents {
+    world.joules[battery] = world.capacity(battery) * F64(percent) / 100.0
+  }
+
+  world
+}
+
+// The second at which each machine would be off if all that may be stopped were stopped now, users
+// first, and each hung until it was forced off. It's none for one that has to stay on.
+fn World.off_seconds(self, has_mains: [Bool; 2]) -> List<Int?> {
+  machines = @closet.machines
+  is_healthy = machines.map(machine => machine.batteries.any(battery => has_mains[battery]))
+  var grace_ends = List.filled(machines.size, 0)
+  for index in reverse 0..machines.size {
+    for user in index + 1..machines.size {
+      if machines[user].needs.has(index) {
+        grace_ends[index] = max(grace_ends[index], grace_ends[user])
+      }
+    }
+
+    grace_ends[index] += @boxes[index].stop_seconds
+  }
+
+  List.filled_by(machines.size, index => {
+    stays_on = is_healthy[index] and machines[index].needs.all(need => is_healthy[need])
+    if stays_on { none } else { some(grace_ends[index] + 1) }
+  })
+}
+
+// Which machines that would save, worked out with none of the planner's code. So that it never
+// counts on a fraction, shares are rounded up, and a battery that can't last a second is empty.
+pub fn World.saved_by_stopping_now(self, has_mains: [Bool; 2]) -> List<Bool> {
+  off_seconds = @off_seconds(has_mains)
+  var joules = copy @joules, is_live = [true, true], is_saved = @boxes.map(_ => true), second = 0
+  while off_seconds.any(end => end is some(time) and second < time) {
+    var watts = [5.0, 5.0]
+    for index, box in @boxes {
+      if off_seconds[index] is some(end) and end <= second { continue }
+      live = box.wiring.batteries.filter(battery => is_live[battery])
+      if live.is_empty() { is_saved[index] = false }
+      for battery in live { watts[battery] += F64(box.watts.ceil_div(live.size)) }
+    }
+
+    spent = [0, 1].first_where(battery => {
+      is_live[battery] and not has_mains[battery] and joules[battery] < watts[battery]
+    })
+
+    if spent is some(battery) {
+      is_live[battery] = false
+    } else {
+      for battery in 0..2 { joules[battery] -= watts[battery] }
+      second += 1
+    }
+  }
+
+  is_saved
+}
+
+// The new planner knows only what the old one saved.
+pub fn World.restart_planner(edit self) {
+  @controller = Controller(@closet, @controller.stopped_after([]))
+  @began = @now
+  for edit machine in @hardware { machine.job = none }
+}
