@@ -1,7 +1,9 @@
 // Takes generated closets through outages. src/world.tests judges each order along the way.
 import random
 import ./closet { Percent }
-import ./world { Box, Boxes, Design, Seconds, Wiring, World, crowded, recovery_seconds }
+import ./world {
+  Box, Boxes, Design, Seconds, Wiring, World, both, crowded, left, recovery_seconds, right,
+}
 
 test "no machine loses power while it's on, and all come back" (
   design: Design,
@@ -9,45 +11,48 @@ test "no machine loses power while it's on, and all come back" (
   head_start: Seconds,
 ) {
   var world = World(design)
-  world.run([first_to_fail is :right, first_to_fail is :left], head_start)
-  world.run_until_empty([false, false])
-  world.run([true, true], recovery_seconds)
+  world.run(world.lit_but(first_to_fail), head_start)
+  world.run_until_empty(world.dark())
+  world.run(world.lit(), recovery_seconds)
   expect world.crashed == []
   expect world.hardware.all(machine => machine.is_on)
 }
 
-test "no machine loses power when only one battery runs out" (design: Design, is_left: Bool) {
+test "no machine loses power when only some batteries run out" (design: Design, failed: Wiring) {
   var world = World(design)
-  world.run_until_empty([not is_left, is_left])
+  world.run_until_empty(world.lit_but(failed))
   expect world.crashed == []
 }
 
 test "the power can fail again just after any restart" (design: Design, starts: u8) {
   var world = World(design)
-  world.run_until_empty([false, false])
+  world.run_until_empty(world.dark())
   stopped = world.hardware.count(machine => not machine.is_on)
   for _ in 0..recovery_seconds {
-    if world.starts <= Int(starts) % max(stopped, 1) { world.run([true, true], 1) }
+    if world.starts <= Int(starts) % max(stopped, 1) { world.run(world.lit(), 1) }
   }
 
-  world.run_until_empty([false, false])
+  world.run_until_empty(world.dark())
   expect world.crashed == []
 }
 
-data Spell { has_mains: [Bool; 2], seconds: Seconds }
+data Spell { has_mains: [Bool; 4], seconds: Seconds }
 type Spells = List<Spell> where it.size <= 8
 
 // Machines may crash here, since an outage can come before the batteries have recovered.
 test "orders follow the rules however the power comes and goes" (design: Design, spells: Spells) {
   var world = World(design)
-  for spell in spells { world.run(spell.has_mains, spell.seconds) }
-  world.run([true, true], recovery_seconds)
+  for spell in spells {
+    world.run(spell.has_mains[..design.spares.size], spell.seconds)
+  }
+
+  world.run(world.lit(), recovery_seconds)
   expect world.has_unseen_crash or world.hardware.all(machine => machine.is_on)
 }
 
 fn crashes_in_outage(design: Design) -> Int {
   var world = World(design)
-  world.run_until_empty([false, false])
+  world.run_until_empty(world.dark())
   world.crashed.size
 }
 
@@ -57,35 +62,35 @@ test "no machine loses power in a crowded closet" (seed: u64) {
 
 test "a new plan doesn't let a machine with two supplies drain one that another is counting on" {
   boxes: Boxes = [
-    Box { watts: 440, stop_seconds: 12, wiring: :both },
-    Box { watts: 4, stop_seconds: 56, wiring: :left },
+    Box { watts: 440, stop_seconds: 12, wiring: both },
+    Box { watts: 4, stop_seconds: 56, wiring: left },
     Box {
       watts: 586,
       stop_seconds: 42,
-      wiring: :both,
+      wiring: both,
       importance: :minor,
       needs: 1,
       temper: :hangs,
     },
-    Box { watts: 21, stop_seconds: 14, wiring: :right, importance: :minor, temper: :prompt },
-    Box { watts: 7, stop_seconds: 27, wiring: :left, importance: :minor, needs: 4, temper: :hangs },
+    Box { watts: 21, stop_seconds: 14, wiring: right, importance: :minor, temper: :prompt },
+    Box { watts: 7, stop_seconds: 27, wiring: left, importance: :minor, needs: 4, temper: :hangs },
     Box {
       watts: 594,
       stop_seconds: 81,
-      wiring: :left,
+      wiring: left,
       importance: :vital,
       needs: 2,
       temper: :hangs,
     },
   ]
 
-  expect crashes_in_outage(Design { boxes, left_spare: 1, right_spare: 2 }) == 0
+  expect crashes_in_outage(Design { boxes, spares: [1, 2] }) == 0
 }
 
 // The machines that lose power in an outage, though stopping everything at once would save them.
-fn needless_crashes(design: Design, percents: [Percent; 2], failed: Wiring) -> List<Size> {
+fn needless_crashes(design: Design, percents: [Percent], failed: Wiring) -> List<Size> {
   var world = World.at_charge(design, percents)
-  has_mains = [failed is :right, failed is :left]
+  has_mains = world.lit_but(failed)
   is_savable = world.saved_by_stopping_now(has_mains)
   world.run_until_empty(has_mains)
   world.crashed.filter(machine => is_savable[machine])
@@ -94,28 +99,31 @@ fn needless_crashes(design: Design, percents: [Percent; 2], failed: Wiring) -> L
 test "no machine loses power that stopping everything at once would save" (seed: u64) {
   set_time_limit(120s)
   var rng = random.new(~seed)
+  design = crowded(seed)
+  all = (1 << design.spares.size) - 1
   for weak in 0..60 by 5 {
-    percents: [Percent; 2] = [weak + rng.below(5), 100 - rng.below(101) * rng.below(2)]
-    failed: Wiring = if rng.below(4) == 0 { :left } else { :both }
-    expect needless_crashes(crowded(seed), percents, failed) == []
+    var percents = design.spares.map(_ => Percent(100 - rng.below(101) * rng.below(2)))
+    percents[0] = weak + rng.below(5)
+    failed: Wiring = if rng.below(4) == 0 { left | rng.below(all) } else { all }
+    expect needless_crashes(design, percents, failed) == []
   }
 }
 
 // On left are a slow machine, and two that also have right, which would last them far longer.
 fn with_vital_neighbor() -> Design {
   boxes: Boxes = [
-    Box { watts: 300, stop_seconds: 100, wiring: :left },
-    Box { watts: 900, stop_seconds: 20, wiring: :both, importance: :minor },
-    Box { watts: 6, stop_seconds: 40, wiring: :both, importance: :vital },
-    Box { watts: 900, stop_seconds: 100, wiring: :right },
+    Box { watts: 300, stop_seconds: 100, wiring: left },
+    Box { watts: 900, stop_seconds: 20, wiring: both, importance: :minor },
+    Box { watts: 6, stop_seconds: 40, wiring: both, importance: :vital },
+    Box { watts: 900, stop_seconds: 100, wiring: right },
   ]
 
-  Design { boxes, left_spare: 3, right_spare: 20 }
+  Design { boxes, spares: [3, 20] }
 }
 
 test "a coarse gauge or a late stop doesn't take a vital neighbor that the plan spared" {
   var world = World.at_charge(with_vital_neighbor(), [each(44..=70), 100])
-  world.has_mains = [false, false]
+  world.has_mains = world.dark()
   while world.hardware[0].is_on {
     world.tick()
     expect world.hardware[2].is_on and world.hardware[2].told_at is none
@@ -125,7 +133,7 @@ test "a coarse gauge or a late stop doesn't take a vital neighbor that the plan 
 }
 
 data Death {
-  after: Seconds,       // how long the outage lasts before both batteries give out
+  after: Seconds,       // how long the outage lasts before all the batteries give out
   still_answers: Bool,  // whether left then says that it's empty, or its poll fails
   restarts_planner: Bool,
   later_outage: Seconds,
@@ -136,22 +144,22 @@ test "a battery that stays dead keeps off just the machines that have no other, 
   death: Death,
 ) {
   var world = World(crowded(seed))
-  world.run([false, false], death.after)
-  world.joules = [0.0, 0.0]
-  world.run([false, false], 3)
+  world.run(world.dark(), death.after)
+  world.joules = world.joules.map(_ => 0.0)
+  world.run(world.dark(), 3)
   world.answers[0] = death.still_answers
   if death.restarts_planner { world.restart_planner() }
 
-  has_right = world.boxes.map(box => box.wiring is not :left)
-  should_run = List.filled_by(has_right.size, machine => {
-    has_right[machine] and world.closet.machines[machine].needs.all(need => has_right[need])
+  has_another = world.boxes.map(box => box.wiring != left)
+  should_run = List.filled_by(has_another.size, machine => {
+    has_another[machine] and world.closet.machines[machine].needs.all(need => has_another[need])
   })
 
   // Left's machines may first be stopped once more, one after another.
   patience = recovery_seconds + world.boxes.sum(box => box.stop_seconds)
   for outage in [0, death.later_outage] {
-    world.run([false, false], outage)
-    world.run([false, true], patience)
+    world.run(world.dark(), outage)
+    world.run(world.lit_but(left), patience)
     expect world.hardware.map(machine => machine.is_on) == should_run
   }
 }

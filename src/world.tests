@@ -7,10 +7,18 @@ import ./gauge { Reading }
 import ./reserve
 import ./rules { Command }
 
-pub table Wiring | batteries: List<Size> {
-  left           | [0]
-  right          | [1]
-  both           | [0, 1]
+// Some of up to four batteries, with a bit for each.
+pub type Wiring = Int where 1 <= it <= 15
+
+pub const left = 1
+pub const right = 2
+pub const both = 3
+
+// Which batteries these are in a closet of `count`. A wiring that's too large wraps around.
+fn picked(wiring: Wiring, count: Int) -> List<Size> {
+  bits = (wiring - 1) % ((1 << count) - 1) + 1
+  batteries: List<Size> = List.filled_by(count, battery => battery)
+  batteries.filter(battery => (bits >> battery) % 2 == 1)
 }
 
 pub type Temper = prompt | last_second | hangs | refuses
@@ -31,24 +39,27 @@ pub data Box {
 
 pub type Boxes = List<Box> where 1 <= it.size <= 6
 
-// Each battery is just large enough for a shutdown, plus its spare.
-pub data Design { boxes: Boxes, left_spare: SpareWattHours, right_spare: SpareWattHours }
+pub type Spares = List<SpareWattHours> where 1 <= it.size <= 4
+
+// There's a battery for each spare, which is just large enough for a shutdown, plus that spare.
+pub data Design { boxes: Boxes, spares: Spares }
 
 // Generated values lean toward small ones, so this draws crowded closets with uneven loads.
 pub fn crowded(seed: u64) -> Design {
   var rng = random.new(seed), boxes = List<Box>()
+  battery_count = [1, 2, 2, 2, 3, 4][rng.below(6)]
   for _ in 0..3 + rng.below(4) {
     boxes.push(Box {
       watts: 1 + rng.below(if rng.below(2) == 0 { 30 } else { 900 }),
       stop_seconds: 2 + rng.below(99),
-      wiring: Wiring.all[rng.below(3)],
+      wiring: 1 + rng.below((1 << battery_count) - 1),
       importance: Importance.all[rng.below(3)],
       needs: u8(rng.below(256) & rng.below(256)),
       temper: Temper.all[rng.below(4)],
     })
   }
 
-  Design { boxes, left_spare: rng.below(21), right_spare: rng.below(21) }
+  Design { boxes, spares: List.filled_by(battery_count, _ => SpareWattHours(rng.below(21))) }
 }
 
 fn Design.closet(self) -> Closet {
@@ -64,13 +75,13 @@ fn Design.closet(self) -> Closet {
       watts: box.watts,
       importance: box.importance,
       stop_time: box.stop_seconds * 1s,
-      batteries: box.wiring.batteries,
+      batteries: picked(box.wiring, @spares.size),
       needs: needs.keys(),
     })
   }
 
   var closet = Closet {
-    batteries: ["left", "right"].map(name => Battery { name, watt_hours: 1, other_watts: 5 }),
+    batteries: @spares.map(_ => Battery { name: "battery", watt_hours: 1, other_watts: 5 }),
     machines,
     poll_interval: 2s,
     margin: 7s,
@@ -79,8 +90,7 @@ fn Design.closet(self) -> Closet {
   }
 
   for battery, needed in reserve.for_shutdown(closet) {
-    spare = [@left_spare, @right_spare][battery]
-    closet.batteries[battery].watt_hours = Int(needed / 3_600_000_000) + 1 + spare
+    closet.batteries[battery].watt_hours = Int(needed / 3_600_000_000) + 1 + @spares[battery]
   }
 
   closet
@@ -95,9 +105,9 @@ pub data World {
   controller: Controller,
   hardware: List<Hardware>,
   joules: List<F64>,
-  has_mains: [Bool; 2] = [true, true],
-  polled_mains: [Bool; 2] = [true, true],
-  answers: [Bool; 2] = [true, true],
+  has_mains: List<Bool>,
+  polled_mains: List<Bool>,
+  answers: List<Bool>,
   now: Int = 0,
   began: Int = 0,  // when the planner was last started
   starts: Int = 0,
@@ -114,16 +124,23 @@ pub fn World.new(design: Design) -> World {
     controller: Controller(closet),
     hardware: design.boxes.map(_ => Hardware {}),
     joules: closet.batteries.map(battery => F64(battery.watt_hours * 3600)),
+    has_mains: closet.batteries.map(_ => true),
+    polled_mains: closet.batteries.map(_ => true),
+    answers: closet.batteries.map(_ => true),
   }
 
   world.tick()
   world
 }
 
+fn World.batteries(self) -> List<Size> { List.filled_by(@joules.size, battery => battery) }
+
 fn World.capacity(self, battery: Size) -> F64 { F64(@closet.batteries[battery].watt_hours * 3600) }
 
+pub fn World.batteries_of(self, machine: Size) -> [Size] { @closet.machines[machine].batteries }
+
 fn World.live_supplies(self, machine: Size) -> List<Size> {
-  @boxes[machine].wiring.batteries.filter(battery => @has_mains[battery] or @joules[battery] > 0.0)
+  @batteries_of(machine).filter(battery => @has_mains[battery] or @joules[battery] > 0.0)
 }
 
 pub fn World.tick(edit self) {
@@ -146,7 +163,7 @@ pub fn World.tick(edit self) {
 
 fn World.poll(edit self) {
   @polled_mains = @has_mains
-  for battery in 0..2 {
+  for battery in 0..@joules.size {
     if not @answers[battery] { continue }
     percent = (@joules[battery] * 100.0 / @capacity(battery)).floor().to_int_clamped(0, 100)
     @controller.hear(battery, Reading { is_on_mains: @has_mains[battery], percent })
@@ -172,7 +189,7 @@ fn World.finish_job(edit self, machine: Size) -> Bool {
 }
 
 fn World.flow(edit self) {
-  var watts = [5.0, 5.0]
+  var watts = @joules.map(_ => 5.0)
   for machine, box in @boxes {
     if not @hardware[machine].is_on { continue }
     live = @live_supplies(machine)
@@ -184,7 +201,7 @@ fn World.flow(edit self) {
     }
   }
 
-  for battery in 0..2 {
+  for battery in 0..@joules.size {
     change = if @has_mains[battery] { @capacity(battery) / 100.0 } else { -watts[battery] }
     @joules[battery] = (@joules[battery] + change).clamp(0.0, @capacity(battery))
   }
@@ -195,7 +212,7 @@ fn World.grace_is_over(self, machine: Size) -> Bool {
 }
 
 fn World.looks_healthy(self, machine: Size) -> Bool {
-  @boxes[machine].wiring.batteries.any(battery => @polled_mains[battery])
+  @batteries_of(machine).any(battery => @polled_mains[battery])
 }
 
 fn World.obey(edit self, order: Order) {
@@ -237,17 +254,26 @@ fn World.obey(edit self, order: Order) {
   @hardware[machine].job = Job { command, ends_at: @now + seconds }
 }
 
-pub fn World.run(edit self, has_mains: [Bool; 2], seconds: Int) {
+// These say which batteries have mains power.
+pub fn World.lit(self) -> List<Bool> { @joules.map(_ => true) }
+
+pub fn World.dark(self) -> List<Bool> { @joules.map(_ => false) }
+
+pub fn World.lit_but(self, failed: Wiring) -> List<Bool> {
+  List.filled_by(@joules.size, battery => not picked(failed, @joules.size).has(battery))
+}
+
+pub fn World.run(edit self, has_mains: [Bool], seconds: Int) {
   @has_mains = has_mains
   for _ in 0..seconds { @tick() }
 }
 
-pub fn World.run_until_empty(edit self, has_mains: [Bool; 2]) {
+pub fn World.run_until_empty(edit self, has_mains: [Bool]) {
   @has_mains = has_mains
   end = @now + 2000  // A tiny load could take hours.
   while @hardware.any(machine => machine.is_on)
       and @now < end
-      and [0, 1].any(battery => not has_mains[battery] and @joules[battery] > 0.0) {
+      and @batteries().any(battery => not has_mains[battery] and @joules[battery] > 0.0) {
     @tick()
   }
 
@@ -258,7 +284,7 @@ pub fn World.run_until_empty(edit self, has_mains: [Bool; 2]) {
 pub const recovery_seconds = 300
 
 // Gives the batteries these charges, and goes on to just before a poll.
-pub fn World.at_charge(design: Design, percents: [Percent; 2]) -> World {
+pub fn World.at_charge(design: Design, percents: [Percent]) -> World {
   var world = World(design)
   world.tick()
   for battery, percent in percents {
@@ -270,7 +296,7 @@ pub fn World.at_charge(design: Design, percents: [Percent; 2]) -> World {
 
 // The second at which each machine would be off if all that may be stopped were stopped now, users
 // first, and each hung until it was forced off. It's none for one that has to stay on.
-fn World.off_seconds(self, has_mains: [Bool; 2]) -> List<Int?> {
+fn World.off_seconds(self, has_mains: [Bool]) -> List<Int?> {
   machines = @closet.machines
   is_healthy = machines.map(machine => machine.batteries.any(battery => has_mains[battery]))
   var grace_ends = List.filled(machines.size, 0)
@@ -292,26 +318,26 @@ fn World.off_seconds(self, has_mains: [Bool; 2]) -> List<Int?> {
 
 // Which machines that would save, worked out with none of the planner's code. So that it never
 // counts on a fraction, shares are rounded up, and a battery that can't last a second is empty.
-pub fn World.saved_by_stopping_now(self, has_mains: [Bool; 2]) -> List<Bool> {
+pub fn World.saved_by_stopping_now(self, has_mains: [Bool]) -> List<Bool> {
   off_seconds = @off_seconds(has_mains)
-  var joules = copy @joules, is_live = [true, true], is_saved = @boxes.map(_ => true), second = 0
+  var joules = copy @joules, is_live = @lit(), is_saved = @boxes.map(_ => true), second = 0
   while off_seconds.any(end => end is some(time) and second < time) {
-    var watts = [5.0, 5.0]
+    var watts = joules.map(_ => 5.0)
     for index, box in @boxes {
       if off_seconds[index] is some(end) and end <= second { continue }
-      live = box.wiring.batteries.filter(battery => is_live[battery])
+      live = @batteries_of(index).filter(battery => is_live[battery])
       if live.is_empty() { is_saved[index] = false }
       for battery in live { watts[battery] += F64(box.watts.ceil_div(live.size)) }
     }
 
-    spent = [0, 1].first_where(battery => {
+    spent = @batteries().first_where(battery => {
       is_live[battery] and not has_mains[battery] and joules[battery] < watts[battery]
     })
 
     if spent is some(battery) {
       is_live[battery] = false
     } else {
-      for battery in 0..2 { joules[battery] -= watts[battery] }
+      for battery in 0..joules.size { joules[battery] -= watts[battery] }
       second += 1
     }
   }
