@@ -4,7 +4,6 @@ import random
 import ./closet { Battery, Closet, Importance, Machine, Percent }
 import ./controller { Controller, Order }
 import ./gauge { Reading }
-import ./reserve
 import ./rules { Command }
 
 // Some of up to four batteries, with a bit for each.
@@ -89,12 +88,50 @@ fn Design.closet(self) -> Closet {
     settle_time: 4s,
   }
 
-  for battery, needed in reserve.for_shutdown(closet) {
-    closet.batteries[battery].watt_hours = Int(needed / 3_600_000_000) + 1 + @spares[battery]
+  for battery, spare in @spares {
+    closet.batteries[battery].watt_hours = reserve_joules(closet, battery) / 3600 + 1 + spare
   }
 
   closet
 }
+
+// The second at which each grace period would end if everything were stopped now, users first.
+fn grace_ends(machines: [Machine]) -> List<Int> {
+  var ends = List.filled(machines.size, 0)
+  for index in reverse 0..machines.size {
+    for user in index + 1..machines.size {
+      if machines[user].needs.has(index) { ends[index] = max(ends[index], ends[user]) }
+    }
+
+    ends[index] += machines[index].stop_time.seconds()
+  }
+
+  ends
+}
+
+// What NOTES.md says that a battery must hold for a restart, with none of the planner's code.
+fn reserve_joules(closet: Closet, battery: Size) -> Int {
+  ends = grace_ends(closet.machines).map(end => end + closet.margin.seconds())
+  var joules = 0, second = 0
+  loop {
+    var watts = Int(closet.batteries[battery].other_watts), is_over = true
+    for index, machine in closet.machines {
+      if not machine.batteries.has(battery) { continue }
+      if second < ends[index] { is_over = false }
+      if second < ends[index] or machine.batteries.size > 1 { watts += machine.watts }
+    }
+
+    if is_over { return joules }
+    joules += watts
+    second += 1
+  }
+}
+
+// How a battery really was when it last answered this run of the planner. It has said the same of
+// its mains power, with no long silence, ever since `steady_since`.
+pub data Answer { at: Int, has_mains: Bool, joules: F64, steady_since: Int }
+
+const silence_seconds = 6
 
 pub data Job { command: Command, ends_at: Int }
 pub data Hardware { is_on: Bool = true, told_at: Int? = none, job: Job? = none }
@@ -106,8 +143,8 @@ pub data World {
   hardware: List<Hardware>,
   joules: List<F64>,
   has_mains: List<Bool>,
-  polled_mains: List<Bool>,
   answers: List<Bool>,
+  last_answers: List<Answer?>,
   now: Int = 0,
   began: Int = 0,  // when the planner was last started
   starts: Int = 0,
@@ -125,8 +162,8 @@ pub fn World.new(design: Design) -> World {
     hardware: design.boxes.map(_ => Hardware {}),
     joules: closet.batteries.map(battery => F64(battery.watt_hours * 3600)),
     has_mains: closet.batteries.map(_ => true),
-    polled_mains: closet.batteries.map(_ => true),
     answers: closet.batteries.map(_ => true),
+    last_answers: List<Answer?>.filled(closet.batteries.size, none),
   }
 
   world.tick()
@@ -162,12 +199,23 @@ pub fn World.tick(edit self) {
 }
 
 fn World.poll(edit self) {
-  @polled_mains = @has_mains
   for battery in 0..@joules.size {
     if not @answers[battery] { continue }
     percent = (@joules[battery] * 100.0 / @capacity(battery)).floor().to_int_clamped(0, 100)
     @controller.hear(battery, Reading { is_on_mains: @has_mains[battery], percent })
+    has_mains = @has_mains[battery]
+    steady_since = match @recent_answer(battery) {
+      some(earlier) if earlier.has_mains == has_mains => earlier.steady_since
+      else => @now
+    }
+
+    @last_answers[battery] = Answer { at: @now, has_mains, joules: @joules[battery], steady_since }
   }
+}
+
+fn World.recent_answer(self, battery: Size) -> Answer? {
+  answer = try @last_answers[battery]
+  if @now - answer.at < silence_seconds { answer } else { none }
 }
 
 fn World.finish_job(edit self, machine: Size) -> Bool {
@@ -212,7 +260,16 @@ fn World.grace_is_over(self, machine: Size) -> Bool {
 }
 
 fn World.looks_healthy(self, machine: Size) -> Bool {
-  @batteries_of(machine).any(battery => @polled_mains[battery])
+  @batteries_of(machine).any(battery => @recent_answer(battery)?.has_mains == true)
+}
+
+fn World.holds_reserve_for(self, machine: Size) -> Bool {
+  @batteries_of(machine).any(battery => {
+    @recent_answer(battery) is some(answer)
+      and answer.has_mains
+      and @now - answer.steady_since >= @closet.settle_time.seconds()
+      and answer.joules >= F64(reserve_joules(@closet, battery))
+  })
 }
 
 fn World.obey(edit self, order: Order) {
@@ -245,6 +302,11 @@ fn World.obey(edit self, order: Order) {
     :force_off => expect @grace_is_over(machine)
     :start => {
       expect @has_unseen_crash or needs.all(need => @hardware[need].is_on)
+      expect @holds_reserve_for(machine)
+      for other, its in @hardware {
+        if its.is_on and not @grace_is_over(other) { expect @holds_reserve_for(other) }
+      }
+
       @hardware[machine].is_on = true
       @starts += 1
       seconds = 3
@@ -299,20 +361,10 @@ pub fn World.at_charge(design: Design, percents: [Percent]) -> World {
 fn World.off_seconds(self, has_mains: [Bool]) -> List<Int?> {
   machines = @closet.machines
   is_healthy = machines.map(machine => machine.batteries.any(battery => has_mains[battery]))
-  var grace_ends = List.filled(machines.size, 0)
-  for index in reverse 0..machines.size {
-    for user in index + 1..machines.size {
-      if machines[user].needs.has(index) {
-        grace_ends[index] = max(grace_ends[index], grace_ends[user])
-      }
-    }
-
-    grace_ends[index] += @boxes[index].stop_seconds
-  }
-
+  ends = grace_ends(machines)
   List.filled_by(machines.size, index => {
     stays_on = is_healthy[index] and machines[index].needs.all(need => is_healthy[need])
-    if stays_on { none } else { some(grace_ends[index] + 1) }
+    if stays_on { none } else { some(ends[index] + 1) }
   })
 }
 
@@ -349,5 +401,6 @@ pub fn World.saved_by_stopping_now(self, has_mains: [Bool]) -> List<Bool> {
 pub fn World.restart_planner(edit self) {
   @controller = Controller(@closet, @controller.stopped_after([]))
   @began = @now
+  for edit answer in @last_answers { answer = none }
   for edit machine in @hardware { machine.job = none }
 }
