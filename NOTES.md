@@ -32,6 +32,7 @@
 - A battery that says it's off, or on battery and low, counts as empty whatever its gauge shows.
 - A battery that has never answered stops nothing until another reports an outage. Then it counts
   as empty.
+- The settling time counts from a battery's first answer, if it has only just begun to answer.
 - A machine with two batteries is shed only when both are down to its level. Storage isn't shed
   while one of its users has a healthy supply.
 - When it's too late to stop safely, the machines that would lose power when that battery runs out

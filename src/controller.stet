@@ -102,7 +102,10 @@ pub fn Controller.hear(edit self, battery: Size, reading: Reading) {
 
 fn Controller.update_supplies(edit self) {
   for battery, supply in @situation.supplies {
-    if not supply.is_on_mains { @situation.last_outages[battery] = @situation.now }
+    // One that has never answered may pass for being on mains, but that isn't steady power.
+    if not supply.is_on_mains or not @situation.has_answered[battery] {
+      @situation.last_outages[battery] = @situation.now
+    }
   }
 
   @situation.supplies = gauge.supplies(@closet, @gauges, @situation.now)

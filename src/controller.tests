@@ -184,7 +184,7 @@ fn restarted(watts_on_left: Watts) -> Controller {
 
 test "a machine whose battery hasn't answered isn't started, even if it needs no reserve" {
   var closet = restarted(0)
-  expect closet.without_left_until(60s) == [send(:start, 1)]
+  expect closet.without_left_until(61s) == [send(:start, 1)]
   closet.finish(1, :start, true)
   expect closet.without_left_until(200s) == []
 }
@@ -204,4 +204,18 @@ test "once its battery has answered, restarts wait for its charge as usual" {
   var closet = restarted(10)
   for second in 1..200 { expect closet.at(second * 1s, mains(0), mains(100)) == [] }
   expect closet.at(200s, mains(1), mains(100)) == [send(:start, 0), send(:start, 1)]
+}
+
+test "a battery that answers for the first time has to show steady power like any other" {
+  var closet = restarted(10)
+  expect closet.without_left_until(61s) == [send(:start, 1)]
+  closet.finish(1, :start, true)
+  expect closet.without_left_until(200s) == []
+  expect closet.on_mains_until(261s, 100) == [send(:start, 0)]
+}
+
+test "a running machine whose charge is unknown holds up restarts, even if it needs no reserve" {
+  machines = [Machine { ..machine(0, 1s, [0]), name: "running" }, machine(10, 1s, [1])]
+  var closet = Controller(closet_of(machines), ["machine"])
+  expect closet.without_left_until(200s) == []
 }

@@ -21,7 +21,7 @@ pub data Situation {
   now: Duration,
   statuses: List<Status>,
   supplies: List<Supply>,
-  // For each battery, the latest time at which it wasn't on mains power.
+  // For each battery, the latest time at which it wasn't known to be on mains power.
   last_outages: List<Duration>,
   // For each battery, what a complete shutdown needs.
   reserves: List<Reserve>,
