@@ -1,6 +1,12 @@
 # Notes
 
 ## Open questions
+- **Should a grace period survive a restart of the planner?** Today it doesn't, and that can break
+  rule 5. If the planner is restarted while a machine's stop hangs or keeps failing, the new run
+  gives it a whole new grace period, which the charge may not cover. It and the machines that
+  wait for it or share its battery can then lose power. Saving the deadline would mend that, but
+  rules 1 and 4 would then rest on the wall clock after a reboot, and on the machine not having
+  booted again meanwhile. We keep rules 1 and 4.
 - **Is a battery dead if it answers, but never regains its charge?** Say that the planner is
   restarted, and left then goes on saying that it's on mains at 0%, or on battery with charge to
   spare. A machine on left that the earlier run stopped may have booted by itself, so rule 3 holds

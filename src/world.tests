@@ -134,7 +134,14 @@ pub data Answer { at: Int, has_mains: Bool, joules: F64, steady_since: Int }
 const silence_seconds = 6
 
 pub data Job { command: Command, ends_at: Int }
-pub data Hardware { is_on: Bool = true, told_at: Int? = none, job: Job? = none }
+
+pub data Hardware {
+  is_on: Bool = true,
+  told_at: Int? = none,
+  // A machine that has begun to stop carries on, even if the command is ended.
+  off_at: Int? = none,
+  job: Job? = none,
+}
 
 pub data World {
   boxes: List<Box>,
@@ -146,7 +153,10 @@ pub data World {
   answers: List<Bool>,
   last_answers: List<Answer?>,
   now: Int = 0,
-  began: Int = 0,  // when the planner was last started
+  began: Int = 0,             // when the planner was last started
+  left_off: List<Text> = [],  // by the planner's last run
+  // Otherwise a machine that's already off is as slow to answer a stop as one that's on.
+  answers_at_once_if_off: Bool = false,
   starts: Int = 0,
   crashed: List<Size> = [],
   // A crash that comes before any poll has shown the outage may never be known to the planner.
@@ -182,16 +192,18 @@ fn World.live_supplies(self, machine: Size) -> List<Size> {
 
 pub fn World.tick(edit self) {
   wake_time = @controller.next_decision()
-  var has_news = @now % 2 == 0
+  var has_news = (@now - @began) % 2 == 0
   uptime = (@now - @began) * 1s
   @controller.advance_to(uptime)
   if has_news { @poll() }
-  for machine in 0..@boxes.size {
-    if @finish_job(machine) { has_news = true }
+  for edit machine in @hardware {
+    if machine.off_at == @now { machine = Hardware { ..machine, is_on: false, off_at: none } }
   }
 
-  if has_news or wake_time <= uptime {
+  has_news = @finish_jobs() or has_news or wake_time <= uptime
+  while has_news {
     for order in @controller.decide() { @obey(order) }
+    has_news = @finish_jobs()
   }
 
   @flow()
@@ -218,11 +230,24 @@ fn World.recent_answer(self, battery: Size) -> Answer? {
   if @now - answer.at < silence_seconds { answer } else { none }
 }
 
+fn World.finish_jobs(edit self) -> Bool {
+  var has_finished = false
+  for machine in 0..@boxes.size {
+    if @finish_job(machine) { has_finished = true }
+  }
+
+  has_finished
+}
+
+fn World.is_plainly_off(self, machine: Size) -> Bool {
+  @answers_at_once_if_off and not @hardware[machine].is_on
+}
+
 fn World.finish_job(edit self, machine: Size) -> Bool {
   job = @hardware[machine].job else return false
   if job.ends_at > @now { return false }
   succeeded = match job.command {
-    :stop => @boxes[machine].temper is not :refuses
+    :stop => @boxes[machine].temper is not :refuses or @is_plainly_off(machine)
     :force_off => true
     :start => not @live_supplies(machine).is_empty()
   }
@@ -255,12 +280,17 @@ fn World.flow(edit self) {
   }
 }
 
-fn World.grace_is_over(self, machine: Size) -> Bool {
+pub fn World.grace_is_over(self, machine: Size) -> Bool {
   @hardware[machine].told_at is some(time) and time + @boxes[machine].stop_seconds <= @now
 }
 
 fn World.looks_healthy(self, machine: Size) -> Bool {
   @batteries_of(machine).any(battery => @recent_answer(battery)?.has_mains == true)
+}
+
+fn World.is_unheard_of(self, machine: Size) -> Bool {
+  @left_off.has(@closet.machines[machine].name)
+    and @batteries_of(machine).all(battery => @last_answers[battery] is none)
 }
 
 fn World.holds_reserve_for(self, machine: Size) -> Bool {
@@ -277,7 +307,7 @@ fn World.obey(edit self, order: Order) {
   machine = order.machine
   needs = @closet.machines[machine].needs
   :send(command) = order.move else {
-    @hardware[machine] = Hardware { is_on: @hardware[machine].is_on }
+    @hardware[machine] = Hardware { ..@hardware[machine], told_at: none, job: none }
     return
   }
 
@@ -298,13 +328,23 @@ fn World.obey(edit self, order: Order) {
         :last_second => @boxes[machine].stop_seconds
         :hangs => 1_000_000
       }
+
+      if @is_plainly_off(machine) { seconds = 0 }
+      if @hardware[machine].is_on and @boxes[machine].temper is :prompt | :last_second {
+        off_at = @hardware[machine].off_at else (@now + seconds)
+        @hardware[machine].off_at = off_at
+        seconds = off_at - @now
+      }
     }
     :force_off => expect @grace_is_over(machine)
     :start => {
       expect @has_unseen_crash or needs.all(need => @hardware[need].is_on)
+      expect @hardware[machine].off_at is none  // It would miss the start.
       expect @holds_reserve_for(machine)
       for other, its in @hardware {
-        if its.is_on and not @grace_is_over(other) { expect @holds_reserve_for(other) }
+        if its.is_on and not @grace_is_over(other) {
+          expect @holds_reserve_for(other) or @is_unheard_of(other)
+        }
       }
 
       @hardware[machine].is_on = true
@@ -359,7 +399,11 @@ pub fn World.at_charge(design: Design, percents: [Percent]) -> World {
 // The second at which each machine would be off if all that may be stopped were stopped now, users
 // first, and each hung until it was forced off. It's none for one that has to stay on.
 fn World.off_seconds(self, has_mains: [Bool]) -> List<Int?> {
-  machines = @closet.machines
+  var machines = copy @closet.machines
+  for index, edit machine in machines {
+    if @is_plainly_off(index) { machine.stop_time = 0s }
+  }
+
   is_healthy = machines.map(machine => machine.batteries.any(battery => has_mains[battery]))
   ends = grace_ends(machines)
   List.filled_by(machines.size, index => {
@@ -399,7 +443,8 @@ pub fn World.saved_by_stopping_now(self, has_mains: [Bool]) -> List<Bool> {
 
 // The new planner knows only what the old one saved.
 pub fn World.restart_planner(edit self) {
-  @controller = Controller(@closet, @controller.stopped_after([]))
+  @left_off = @controller.stopped_after([])
+  @controller = Controller(@closet, @left_off)
   @began = @now
   for edit answer in @last_answers { answer = none }
   for edit machine in @hardware { machine.job = none }
