@@ -98,3 +98,33 @@ test "a planner that's restarted during a restart finishes it, or copes with ano
   world.expect_all_back()
   expect world.crashed == []
 }
+
+test "batteries that fall silent during a shutdown cost no machine its power" (
+  seed: u64,
+  midway: Midway,
+  silent: Wiring,
+) {
+  var world = World(crowded(seed))
+  world.into_shutdown(midway)
+  world.silence(silent)
+  world.run_until_empty(world.dark())
+  world.silence(none)
+  world.expect_all_back()
+  expect world.crashed == []
+}
+
+test "nor do batteries that fall silent during a restart, even if the power then fails unseen" (
+  seed: u64,
+  midway: Midway,
+  silent: Wiring,
+  next_outage: Seconds,
+) {
+  var world = World(crowded(seed))
+  world.into_restart(midway)
+  world.silence(silent)
+  world.run(world.lit(), next_outage)
+  world.run_until_empty(world.dark())
+  world.silence(none)
+  world.expect_all_back()
+  expect world.crashed == []
+}

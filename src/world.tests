@@ -449,3 +449,8 @@ pub fn World.restart_planner(edit self) {
   for edit answer in @last_answers { answer = none }
   for edit machine in @hardware { machine.job = none }
 }
+
+// From now on, just these batteries don't answer.
+pub fn World.silence(edit self, silent: Wiring?) {
+  @answers = if silent is some(wiring) { @lit_but(wiring) } else { @lit() }
+}
