@@ -1,7 +1,10 @@
 // Has things go wrong midway through a shutdown or a restart that could still go well.
+import random
+import ./rules { Command }
 import ./world { Box, Boxes, Design, Seconds, Wiring, World, crowded, left, recovery_seconds }
 
 type Count = Int where 1 <= it <= 6
+type Pick = Int where 0 <= it <= 5
 type Lag = Int where 0 <= it <= 20
 
 // This many seconds after so many machines have been told to stop, or to start.
@@ -127,4 +130,94 @@ test "nor do batteries that fall silent during a restart, even if the power then
   world.silence(none)
   world.expect_all_back()
   expect world.crashed == []
+}
+
+test "machines that boot by themselves are stopped again in time, users first" (
+  seed: u64,
+  booted: List<Pick>,
+) {
+  var world = World(crowded(seed))
+  world.run_until_empty(world.dark())
+
+  // No start works, so the batteries fill up while the machines are still off.
+  for machine in 0..world.boxes.size { world.broken.push((machine, :start)) }
+  world.run(world.lit(), 110)
+  for pick in booted { world.boot(pick % world.boxes.size) }
+  world.run(world.lit(), 2)
+
+  world.run_until_empty(world.dark())
+  world.broken = []
+  world.expect_all_back()
+  expect world.crashed == []
+}
+
+test "a force_off that fails once is sent again, within the margin" (seed: u64) {
+  var world = World(crowded(seed))
+  for machine in 0..world.boxes.size { world.broken.push((machine, :force_off)) }
+  world.mends_after_a_failure = true
+  world.run_until_empty(world.dark())
+  world.expect_all_back()
+  expect world.crashed == []
+}
+
+test "a machine that can't be forced off doesn't keep its storage from stopping" (
+  seed: u64,
+  pick: Pick,
+) {
+  var design = crowded(seed)
+  stuck = pick % design.boxes.size
+
+  // With more of a load, it could use up the charge that the others were counting on.
+  design.boxes[stuck] = Box { ..design.boxes[stuck], watts: 0, temper: :hangs }
+  var world = World(design)
+  world.broken = [(stuck, :force_off)]
+  world.run_until_empty(world.dark())
+  world.expect_all_back()
+  expect world.crashed.filter(machine => machine != stuck) == []
+}
+
+type Mishap =
+  | outage(Wiring?)
+  | silence(Wiring?)
+  | planner_restart
+  | boot(Pick)
+  | breakage(Pick, Command)
+
+fn World.suffer(edit self, mishap: Mishap) {
+  match mishap {
+    :outage(some(failed)) => @has_mains = @lit_but(failed)
+    :outage(none) => @has_mains = @lit()
+    :silence(silent) => @silence(silent)
+    :planner_restart => @restart_planner()
+    :boot(pick) => @boot(pick % @boxes.size)
+    :breakage(pick, command) => @broken.push((pick % @boxes.size, command))
+  }
+}
+
+fn draw_mishap(edit rng: random.Rng) -> Mishap {
+  match rng.below(11) {
+    0..=2 => :outage(1 + rng.below(15))
+    3 | 4 => :outage(none)
+    5 => :silence(1 + rng.below(15))
+    6 => :silence(none)
+    7 => :planner_restart
+    8 | 9 => :boot(rng.below(6))
+    else => :breakage(rng.below(6), Command.all[rng.below(3)])
+  }
+}
+
+// Machines may crash here, but the world still judges every order.
+test "orders follow the rules through any run of mishaps, and all come back" (seed: u64) {
+  var world = World(crowded(seed)), rng = random.new(~seed)
+  world.answers_at_once_if_off = rng.below(2) == 0
+  for _ in 0..30 {
+    world.suffer(draw_mishap(edit rng))
+    for _ in 0..rng.below(if rng.below(2) == 0 { 8 } else { 80 }) { world.tick() }
+  }
+
+  world.silence(none)
+  world.broken = []
+  world.run(world.lit(), recovery_seconds)
+  expect world.controller.stopped_after([]) == []
+  expect world.has_unseen_crash or world.hardware.all(its => its.is_on)
 }

@@ -21,7 +21,7 @@ fn picked(wiring: Wiring, count: Int) -> List<Size> {
 }
 
 pub type Temper = prompt | last_second | hangs | refuses
-pub type Load = Int where 1 <= it <= 900
+pub type Load = Int where 0 <= it <= 900
 pub type StopSeconds = Int where 2 <= it <= 100
 pub type Seconds = Int where 0 <= it <= 120
 pub type SpareWattHours = Int where 0 <= it <= 20
@@ -141,6 +141,7 @@ pub data Hardware {
   // A machine that has begun to stop carries on, even if the command is ended.
   off_at: Int? = none,
   job: Job? = none,
+  booted_at: Int? = none,  // if it came on by itself
 }
 
 pub data World {
@@ -157,6 +158,8 @@ pub data World {
   left_off: List<Text> = [],  // by the planner's last run
   // Otherwise a machine that's already off is as slow to answer a stop as one that's on.
   answers_at_once_if_off: Bool = false,
+  broken: List<(Size, Command)> = [],  // These commands fail, and leave their machines as they are.
+  mends_after_a_failure: Bool = false,
   starts: Int = 0,
   crashed: List<Size> = [],
   // A crash that comes before any poll has shown the outage may never be known to the planner.
@@ -195,7 +198,11 @@ pub fn World.tick(edit self) {
   var has_news = (@now - @began) % 2 == 0
   uptime = (@now - @began) * 1s
   @controller.advance_to(uptime)
-  if has_news { @poll() }
+  if has_news {
+    @poll()
+    @probe()
+  }
+
   for edit machine in @hardware {
     if machine.off_at == @now { machine = Hardware { ..machine, is_on: false, off_at: none } }
   }
@@ -225,6 +232,25 @@ fn World.poll(edit self) {
   }
 }
 
+// Every machine here has an `is_on` command.
+fn World.probe(edit self) {
+  for machine, its in @hardware {
+    if its.is_on { @controller.notice_on(machine) }
+  }
+}
+
+// Has a machine come on by itself, if it has power.
+pub fn World.boot(edit self, machine: Size) {
+  if @hardware[machine].is_on or @live_supplies(machine).is_empty() { return }
+  @hardware[machine].is_on = true
+  @hardware[machine].booted_at = @now
+}
+
+// It's on, and a probe has had time to find that out.
+fn World.is_plainly_on(self, machine: Size) -> Bool {
+  @hardware[machine].is_on and not (@hardware[machine].booted_at is some(time) and @now < time + 2)
+}
+
 fn World.recent_answer(self, battery: Size) -> Answer? {
   answer = try @last_answers[battery]
   if @now - answer.at < silence_seconds { answer } else { none }
@@ -246,12 +272,13 @@ fn World.is_plainly_off(self, machine: Size) -> Bool {
 fn World.finish_job(edit self, machine: Size) -> Bool {
   job = @hardware[machine].job else return false
   if job.ends_at > @now { return false }
-  succeeded = match job.command {
+  succeeded = not @broken.has((machine, job.command)) and match job.command {
     :stop => @boxes[machine].temper is not :refuses or @is_plainly_off(machine)
     :force_off => true
     :start => not @live_supplies(machine).is_empty()
   }
 
+  if @mends_after_a_failure { @broken.retain(fault => fault != (machine, job.command)) }
   @hardware[machine].job = none
   if succeeded {
     @hardware[machine] = Hardware { is_on: job.command is :start }
@@ -270,7 +297,7 @@ fn World.flow(edit self) {
     if live.is_empty() {
       @hardware[machine].is_on = false
       @crashed.push(machine)
-      if @looks_healthy(machine) { @has_unseen_crash = true }
+      if @looks_healthy(machine) or @is_unwatched(machine) { @has_unseen_crash = true }
     }
   }
 
@@ -286,6 +313,12 @@ pub fn World.grace_is_over(self, machine: Size) -> Bool {
 
 fn World.looks_healthy(self, machine: Size) -> Bool {
   @batteries_of(machine).any(battery => @recent_answer(battery)?.has_mains == true)
+}
+
+// One of its batteries has never answered, and the planner has no reason yet to think it's empty.
+fn World.is_unwatched(self, machine: Size) -> Bool {
+  @batteries_of(machine).any(battery => @last_answers[battery] is none)
+    and (@now - @began < silence_seconds or @last_answers.all(answer => answer?.has_mains != false))
 }
 
 fn World.is_unheard_of(self, machine: Size) -> Bool {
@@ -319,7 +352,7 @@ fn World.obey(edit self, order: Order) {
   match command {
     :stop => {
       for user, its in @closet.machines {
-        if its.needs.has(machine) { expect not @hardware[user].is_on or @grace_is_over(user) }
+        if its.needs.has(machine) { expect not @is_plainly_on(user) or @grace_is_over(user) }
       }
 
       @hardware[machine].told_at = @hardware[machine].told_at else @now
@@ -330,7 +363,9 @@ fn World.obey(edit self, order: Order) {
       }
 
       if @is_plainly_off(machine) { seconds = 0 }
-      if @hardware[machine].is_on and @boxes[machine].temper is :prompt | :last_second {
+      is_obeyed =
+        @boxes[machine].temper is :prompt | :last_second and not @broken.has((machine, :stop))
+      if @hardware[machine].is_on and is_obeyed {
         off_at = @hardware[machine].off_at else (@now + seconds)
         @hardware[machine].off_at = off_at
         seconds = off_at - @now
@@ -341,13 +376,13 @@ fn World.obey(edit self, order: Order) {
       expect @has_unseen_crash or needs.all(need => @hardware[need].is_on)
       expect @hardware[machine].off_at is none  // It would miss the start.
       expect @holds_reserve_for(machine)
-      for other, its in @hardware {
-        if its.is_on and not @grace_is_over(other) {
+      for other in 0..@boxes.size {
+        if @is_plainly_on(other) and not @grace_is_over(other) {
           expect @holds_reserve_for(other) or @is_unheard_of(other)
         }
       }
 
-      @hardware[machine].is_on = true
+      if not @broken.has((machine, :start)) { @hardware[machine].is_on = true }
       @starts += 1
       seconds = 3
     }
