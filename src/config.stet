@@ -3,6 +3,7 @@ import graph
 import json { Json }
 import time
 import ./closet { Battery, Closet, Commands, Importance, Machine, Percent, WattHours, Watts }
+import ./promises { needs_are_complete }
 
 type Name = Text
   where not it.is_blank() and it.char_list().all(c => not c.is_unsafe_to_print()),
@@ -46,7 +47,46 @@ data MachineEntry is Json {
 
 pub data Invalid { reason: Text }
 
+// Whether this machine has the entry's name, and needs every machine that the entry names.
+spec fn has_named_needs(machines: [Machine], machine: Machine, entry: MachineEntry) -> Bool {
+  machine.name == entry.name and every name in entry.needs {
+    any need in machine.needs { need < machines.size and machines[need].name == name }
+  }
+}
+
+// Whether it needs nothing but those, and what they need.
+spec fn has_no_other_needs(machines: [Machine], machine: Machine, entry: MachineEntry) -> Bool {
+  every need in machine.needs {
+    any named in machine.needs {
+      named < machines.size
+        and entry.needs.has(machines[named].name)
+        and (need == named or machines[named].needs.has(need))
+    }
+  }
+}
+
+spec fn is_wired_as(machines: [Machine], machine: Machine, entry: MachineEntry) -> Bool {
+  has_named_needs(machines, machine, entry) and has_no_other_needs(machines, machine, entry)
+}
+
+spec fn names_differ(machines: [Machine]) -> Bool {
+  every later in 0..machines.size {
+    every earlier in 0..later { machines[earlier].name != machines[later].name }
+  }
+}
+
 pub fn parse(text: [u8]) -> Closet {
+  claim if succeeds {
+    needs_are_complete(result.machines) and names_differ(result.machines)
+  }
+
+  // No machine in the file is left out, and each needs just what the file says, however indirectly.
+  claim if succeeds {
+    last json.decode_strict<ClosetFile> returned described and every entry in described.machines {
+      any machine in result.machines { is_wired_as(result.machines, machine, entry) }
+    }
+  }
+
   file = json.decode_strict<ClosetFile>(text) catch e { fail Invalid { reason: "{e}" } }
   battery_positions = positions_of(file.batteries.map(entry => entry.name), "batteries")
   closet = Closet {
@@ -78,6 +118,14 @@ pub fn parse(text: [u8]) -> Closet {
 }
 
 fn positions_of(names: [Text], kind: Str) -> Map<Text, Size> {
+  claim if succeeds {
+    every position in 0..names.size { result.get(names[position]) == position }
+  }
+
+  claim if succeeds {
+    every name, position in result { position < names.size and names[position] == name }
+  }
+
   var positions = Map<Text, Size>()
   for position, name in names {
     if positions.has(name) { fail Invalid { reason: "two {kind} are named {name}" } }
@@ -89,6 +137,16 @@ fn positions_of(names: [Text], kind: Str) -> Map<Text, Size> {
 
 // Returns the positions of these names in order, without repeats.
 fn look_up(names: [Text], positions: Map<Text, Size>, kind: Str, owner: Str) -> List<Size> {
+  claim if succeeds {
+    every name in names { positions.get(name) is some(at) and result.has(at) }
+  }
+
+  claim if succeeds {
+    every at in result {
+      any name in names { positions.get(name) == at }
+    }
+  }
+
   var found = List<Size>()
   for name in names {
     position = positions.get(name)
@@ -100,6 +158,10 @@ fn look_up(names: [Text], positions: Map<Text, Size>, kind: Str, owner: Str) -> 
 }
 
 fn needs_first(entries: [MachineEntry]) -> List<MachineEntry> {
+  claim if succeeds {
+    every entry in entries { result.has(entry) }
+  }
+
   positions = positions_of(entries.map(entry => entry.name), "machines")
   var needs = graph.Graph.new()
   for entry in entries {
@@ -115,16 +177,48 @@ fn needs_first(entries: [MachineEntry]) -> List<MachineEntry> {
   order.map(node => entries[node])
 }
 
+fn with_indirect_needs(named: [Size], machines: [Machine]) -> List<Size> {
+  claim every need in named {
+    need < machines.size
+      and result.has(need)
+      and every further in machines[need].needs { result.has(further) }
+  }
+
+  claim every found in result {
+    any need in named { found == need or machines[need].needs.has(found) }
+  }
+
+  var needs = Set<Size>()
+  for need in named {
+    needs.add(need)
+    needs.extend(machines[need].needs)
+  }
+
+  needs.keys().sorted()
+}
+
 fn wire_up(entries: [MachineEntry], battery_positions: Map<Text, Size>) -> List<Machine> {
+  claim if succeeds { needs_are_complete(result) and names_differ(result) }
+  claim if succeeds {
+    result.size == entries.size
+      and every at in 0..entries.size { is_wired_as(result, result[at], entries[at]) }
+  }
+
   positions = positions_of(entries.map(entry => entry.name), "machines")
   var machines = List<Machine>()
-  for entry in entries {
-    var needs = Set<Size>()
-    for need in look_up(entry.needs, positions, "machine", entry.name) {
-      needs.add(need)
-      needs.extend(machines[need].needs)
+  for index, entry in entries {
+    invariant machines.size == index and needs_are_complete(machines)
+    invariant every at in 0..index { is_wired_as(machines, machines[at], entries[at]) }
+
+    named = look_up(entry.needs, positions, "machine", entry.name)
+    needs = with_indirect_needs(named, machines)
+    spec before = machines
+    prove every need in needs { need < index }
+    prove every need in needs {
+      every further in machines[need].needs { needs.has(further) }
     }
 
+    prove every at in named { entry.needs.has(machines[at].name) }
     machines.push(Machine {
       name: entry.name,
       watts: entry.watts,
@@ -132,7 +226,7 @@ fn wire_up(entries: [MachineEntry], battery_positions: Map<Text, Size>) -> List<
       stop_time: entry.stop_seconds,
       start_time: entry.start_seconds,
       batteries: look_up(entry.batteries, battery_positions, "battery", entry.name),
-      needs: needs.keys().sorted(),
+      needs,
       commands: Commands {
         stop: entry.stop,
         force_off: entry.force_off,
@@ -140,6 +234,17 @@ fn wire_up(entries: [MachineEntry], battery_positions: Map<Text, Size>) -> List<
         is_on: entry.is_on,
       },
     })
+
+    prove every at in 0..index { has_named_needs(machines, machines[at], entries[at]) } by {
+      prove has_named_needs(before, before[at], entries[at])
+    }
+
+    prove every at in 0..index { has_no_other_needs(machines, machines[at], entries[at]) } by {
+      prove has_no_other_needs(before, before[at], entries[at])
+    }
+
+    prove has_named_needs(machines, machines[index], entry)
+    prove has_no_other_needs(machines, machines[index], entry)
   }
 
   machines

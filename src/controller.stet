@@ -5,7 +5,7 @@ import ./energy { Supply }
 import ./gauge { Gauge, Reading }
 import ./planner { Standing }
 import ./promises {
-  grace_end, has_no_users_left, has_used_its_grace, lists_indirect_needs, may_start, must_stay_on,
+  grace_end, has_no_users_left, has_used_its_grace, may_start, must_stay_on, needs_are_complete,
   needs_of,
 }
 import ./reserve
@@ -28,10 +28,13 @@ pub type Controller {
   // How long from now until each machine is due to be stopped, or `forever`.
   pub readonly stop_times: List<Duration>,
 }
+  claim needs_are_complete(@closet.machines)
 
 // `stopped` names the machines that an earlier run stopped and didn't bring back. Anything may have
 // happened to them since.
 pub fn Controller.new(take closet: Closet, stopped: [Text] = []) -> Controller {
+  proved require needs_are_complete(closet.machines)
+
   gauges = List<Gauge?>.filled(closet.batteries.size, none)
   situation = Situation {
     now: 0s,
@@ -192,7 +195,7 @@ pub fn Controller.decide(edit self) -> List<Order> {
 
   // No machine is started while something that it needs is being shut down.
   claim every order in result {
-    if order.move is :send(:start) and lists_indirect_needs(@closet, order.machine) {
+    if order.move is :send(:start) {
       every other in result {
         if needs_of(@closet, order.machine).has(other.machine) {
           other.move is not :send(:stop | :force_off)
@@ -200,7 +203,7 @@ pub fn Controller.decide(edit self) -> List<Order> {
       }
     }
   } by {
-    prove if order.move is :send(:start) and lists_indirect_needs(@closet, order.machine) {
+    prove if order.move is :send(:start) {
       every need in needs_of(@closet, order.machine) { must_stay_on(@closet, @situation, need) }
     }
   }

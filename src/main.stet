@@ -7,6 +7,7 @@ import ./closet { Closet, Percent }
 import ./config
 import ./energy { Supply }
 import ./planner { Standing }
+import ./promises { needs_are_complete }
 import ./record { Record }
 import ./report
 import ./reserve
@@ -81,6 +82,8 @@ fn check(closet: Closet) {
 }
 
 fn keep_watch(closet: Closet, folder: Path) {
+  proved require needs_are_complete(closet.machines)
+
   (_, received) =
     sockets.until_signal([:int, :term, :hup], 5s, () => { watch.run(closet, Record.open(folder)) })
 

@@ -1,6 +1,6 @@
 // The terms in which the controller's claims are stated. They're written from SPEC.md, and share
 // no code with src/rules.stet, so that one slip can't change both.
-import ./closet { Closet }
+import ./closet { Closet, Machine }
 import ./rules { Phase, Situation }
 
 spec fn phase_of(situation: Situation, machine: Int) -> Phase? {
@@ -11,10 +11,12 @@ pub spec fn needs_of(closet: Closet, machine: Int) -> [Size] {
   if 0 <= machine < closet.machines.size { closet.machines[machine].needs } else { [] }
 }
 
-// src/config.stet makes this true of every machine.
-pub spec fn lists_indirect_needs(closet: Closet, machine: Int) -> Bool {
-  every need in needs_of(closet, machine) {
-    every further in needs_of(closet, need) { needs_of(closet, machine).has(further) }
+// Each machine comes after all that it needs, and lists whatever those need in turn.
+pub spec fn needs_are_complete(machines: [Machine]) -> Bool {
+  every user in 0..machines.size {
+    every need in machines[user].needs {
+      need < user and every further in machines[need].needs { machines[user].needs.has(further) }
+    }
   }
 }
 

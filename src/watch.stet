@@ -9,6 +9,7 @@ import time
 import ./closet { Closet }
 import ./controller { Controller, Order }
 import ./gauge
+import ./promises { needs_are_complete }
 import ./record { Record }
 import ./report
 import ./rules { Command }
@@ -38,6 +39,8 @@ type Watch {
 
 // Runs until its task is canceled.
 pub fn run(closet: Closet, take record: Record) {
+  proved require needs_are_complete(closet.machines)
+
   var watch = Watch {
     controller: Controller(closet, record.stopped),
     record,
