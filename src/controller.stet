@@ -6,7 +6,7 @@ import ./gauge { Gauge, Reading }
 import ./planner { Standing }
 import ./promises {
   grace_end, has_no_users_left, has_used_its_grace, may_start, must_stay_on, needs_are_complete,
-  needs_of,
+  needs_of, reserves_are_right,
 }
 import ./reserve
 import ./rules { Command, Move, Phase, Situation, Status }
@@ -29,6 +29,7 @@ pub type Controller {
   pub readonly stop_times: List<Duration>,
 }
   claim needs_are_complete(@closet.machines)
+  claim reserves_are_right(@closet, @situation.reserves)
 
 // `stopped` names the machines that an earlier run stopped and didn't bring back. Anything may have
 // happened to them since.

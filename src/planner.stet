@@ -4,6 +4,7 @@ part rescue
 
 import ./closet { Closet, Importance, Machine, Percent }
 import ./energy { Supply }
+import ./shutdown_cost { off_by, wait_for_users }
 
 // A machine that's `leaving` has been told to stop. Its grace left is negative once it's overdue.
 pub type Standing = up | leaving(grace_left: Duration) | off
@@ -77,8 +78,19 @@ fn Planner.settle(self, take deadlines: List<Duration>) -> List<Duration> {
 
 // How soon each machine would be off if everything were stopped now, users first.
 pub fn soonest_off(closet: Closet, standings: [Standing]) -> List<Duration> {
+  spec are_all_up = standings.size == closet.machines.size
+    and every standing in standings { standing is :up }
+  claim result.size == standings.size
+  claim if are_all_up {
+    every machine in 0..closet.machines.size { result[machine] == off_by(closet, machine) }
+  }
+
   var users_off = List.filled(standings.size, 0s), times = List.filled(standings.size, 0s)
   for index, machine in reverse closet.machines {
+    invariant if are_all_up {
+      every other in 0..users_off.size { users_off[other] == wait_for_users(closet, other, index) }
+    }
+
     times[index] = match standings[index] {
       :up => users_off[index] + machine.stop_time
       :leaving(grace_left) => max(grace_left, 0s)

@@ -2,6 +2,7 @@
 // no code with src/rules.stet, so that one slip can't change both.
 import ./closet { Closet, Machine }
 import ./rules { Phase, Situation }
+import ./shutdown_cost { shutdown_energy }
 
 spec fn phase_of(situation: Situation, machine: Int) -> Phase? {
   situation.statuses.get(machine)?.phase
@@ -20,7 +21,7 @@ pub spec fn needs_are_complete(machines: [Machine]) -> Bool {
   }
 }
 
-spec fn batteries_of(closet: Closet, machine: Int) -> [Size] {
+pub spec fn batteries_of(closet: Closet, machine: Int) -> [Size] {
   if 0 <= machine < closet.machines.size { closet.machines[machine].batteries } else { [] }
 }
 
@@ -57,11 +58,15 @@ pub spec fn must_stay_on(closet: Closet, situation: Situation, machine: Int) -> 
     and every need in needs_of(closet, machine) { is_fed(closet, situation, need) }
 }
 
+pub spec fn reserves_are_right(closet: Closet, reserves: [i128]) -> Bool {
+  reserves.size == closet.batteries.size
+    and every battery in 0..reserves.size { reserves[battery] == shutdown_energy(closet, battery) }
+}
+
 pub spec fn could_shut_down(closet: Closet, situation: Situation, machine: Int) -> Bool {
   any battery in batteries_of(closet, machine) {
     is_healthy(situation, battery)
-      and battery < situation.reserves.size
-      and situation.supplies[battery].charge >= situation.reserves[battery]
+      and situation.supplies[battery].charge >= shutdown_energy(closet, battery)
   }
 }
 

@@ -2,7 +2,9 @@
 // hold whatever it says.
 import ./closet { Closet }
 import ./energy { Supply }
-import ./promises { has_no_users_left, has_used_its_grace, is_up, may_start, must_stay_on }
+import ./promises {
+  has_no_users_left, has_used_its_grace, is_up, may_start, must_stay_on, reserves_are_right,
+}
 import ./reserve { Reserve }
 
 // Times count from when the watch began.
@@ -125,6 +127,7 @@ fn is_ready_to_start(closet: Closet, situation: Situation, machine: Size) -> Boo
 // The machines to start now. A stage is the most important of those that are ready, and it waits
 // for the stage before it.
 pub fn next_stage(closet: Closet, situation: Situation) -> List<Size> {
+  proved require reserves_are_right(closet, situation.reserves)
   claim every machine in result { may_start(closet, situation, machine) }
 
   var ready = List<Size>()
