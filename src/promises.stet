@@ -63,29 +63,49 @@ pub spec fn reserves_are_right(closet: Closet, reserves: [i128]) -> Bool {
     and every battery in 0..reserves.size { reserves[battery] == shutdown_energy(closet, battery) }
 }
 
+spec fn is_steady(closet: Closet, situation: Situation, battery: Int) -> Bool {
+  is_healthy(situation, battery)
+    and situation.last_outages.get(battery) is some(time)
+    and situation.now - time >= closet.settle_time
+}
+
 pub spec fn could_shut_down(closet: Closet, situation: Situation, machine: Int) -> Bool {
   any battery in batteries_of(closet, machine) {
-    is_healthy(situation, battery)
+    is_steady(closet, situation, battery)
       and situation.supplies[battery].charge >= shutdown_energy(closet, battery)
   }
 }
 
 // An earlier run stopped it, and none of its batteries has answered since.
-spec fn is_unheard_of(closet: Closet, situation: Situation, machine: Int) -> Bool {
+pub spec fn is_unheard_of(closet: Closet, situation: Situation, machine: Int) -> Bool {
   situation.was_left_off.get(machine) == true and every battery in batteries_of(closet, machine) {
     situation.has_answered.get(battery) == false
   }
 }
 
-pub spec fn may_start(closet: Closet, situation: Situation, machine: Int) -> Bool {
-  could_shut_down(closet, situation, machine)
+// A machine that's being forced off isn't waited for, since on a dead battery that may never work.
+spec fn is_short_of_charge(closet: Closet, situation: Situation, machine: Int) -> Bool {
+  not could_shut_down(closet, situation, machine) and match phase_of(situation, machine) {
+    some(:running | :starting) => true
+    some(:unsure | :stopping(_)) => not is_unheard_of(closet, situation, machine)
+    some(:off | :forcing(_)) | none => false
+  }
+}
+
+pub spec fn holds_up_restarts(closet: Closet, situation: Situation, machine: Int) -> Bool {
+  phase_of(situation, machine) is some(:starting) or is_short_of_charge(closet, situation, machine)
+}
+
+pub spec fn is_ready(closet: Closet, situation: Situation, machine: Int) -> Bool {
+  phase_of(situation, machine) is some(:off | :unsure)
+    and situation.statuses[machine].retry_at <= situation.now
+    and could_shut_down(closet, situation, machine)
     and not is_unheard_of(closet, situation, machine)
-    and (every need in needs_of(closet, machine) { phase_of(situation, need) is some(:running) })
-    and every other in 0..situation.statuses.size {
-      if is_up(situation, other) {
-        could_shut_down(closet, situation, other)
-          or (phase_of(situation, other) is some(:unsure)
-            and is_unheard_of(closet, situation, other))
-      }
-    }
+    and every need in needs_of(closet, machine) { phase_of(situation, need) is some(:running) }
+}
+
+pub spec fn may_start(closet: Closet, situation: Situation, machine: Int) -> Bool {
+  is_ready(closet, situation, machine) and every other in 0..situation.statuses.size {
+    not holds_up_restarts(closet, situation, other)
+  }
 }

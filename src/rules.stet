@@ -3,7 +3,8 @@
 import ./closet { Closet }
 import ./energy { Supply }
 import ./promises {
-  has_no_users_left, has_used_its_grace, is_up, may_start, must_stay_on, reserves_are_right,
+  could_shut_down, has_no_users_left, has_used_its_grace, holds_up_restarts, is_ready,
+  is_unheard_of, is_up, may_start, must_stay_on, reserves_are_right,
 }
 import ./reserve { Reserve }
 
@@ -102,6 +103,9 @@ pub fn shutdown_move(closet: Closet, situation: Situation, machine: Size, is_due
 
 // Whether one of a machine's batteries has steady mains power, and the charge for a shutdown.
 fn is_covered(closet: Closet, situation: Situation, machine: Size) -> Bool {
+  proved require reserves_are_right(closet, situation.reserves)
+  claim result == could_shut_down(closet, situation, machine)
+
   closet.machines[machine].batteries.any(battery => {
     situation.supplies[battery].is_on_mains
       and situation.now - situation.last_outages[battery] >= closet.settle_time
@@ -111,11 +115,16 @@ fn is_covered(closet: Closet, situation: Situation, machine: Size) -> Bool {
 
 // An earlier run stopped it, and its batteries may never answer again, so nothing waits for them.
 fn is_stranded(closet: Closet, situation: Situation, machine: Size) -> Bool {
+  claim result == is_unheard_of(closet, situation, machine)
+
   situation.was_left_off[machine]
     and not closet.machines[machine].batteries.any(battery => situation.has_answered[battery])
 }
 
 fn is_ready_to_start(closet: Closet, situation: Situation, machine: Size) -> Bool {
+  proved require reserves_are_right(closet, situation.reserves)
+  claim result == is_ready(closet, situation, machine)
+
   Status { phase, retry_at } = situation.statuses[machine]
   phase is :off | :unsure
     and retry_at <= situation.now
@@ -132,6 +141,9 @@ pub fn next_stage(closet: Closet, situation: Situation) -> List<Size> {
 
   var ready = List<Size>()
   for machine, status in situation.statuses {
+    invariant every other in 0..machine { not holds_up_restarts(closet, situation, other) }
+    invariant every other in ready { is_ready(closet, situation, other) }
+
     match status.phase {
       :starting => return []
       :unsure | :stopping(_) if is_stranded(closet, situation, machine) => {}
