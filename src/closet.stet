@@ -49,6 +49,21 @@ pub data Closet {
 // How much each machine matters, which is as much as the most important of the counted machines
 // that need it, if that's more than its own importance.
 pub fn Closet.ranks(self, counts: fn(Int) -> Bool) -> List<Importance> {
+  claim result.size == @machines.size
+  claim every index, machine in @machines {
+    Int(result[index]) >= Int(machine.importance)
+      and if counts(index) {
+        every need in machine.needs {
+          need < result.size and Int(result[need]) >= Int(machine.importance)
+        }
+      }
+  }
+
+  claim every index, machine in @machines {
+    result[index] == machine.importance
+      or any user in @machines { user.needs.has(index) and result[index] == user.importance }
+  }
+
   var ranks = @machines.map(machine => machine.importance)
   for index, user in @machines {
     if not counts(index) { continue }

@@ -5,8 +5,8 @@ import ./energy { Supply }
 import ./gauge { Gauge, Reading }
 import ./planner { Standing }
 import ./promises {
-  grace_end, has_no_users_left, has_used_its_grace, may_start, must_stay_on, needs_are_complete,
-  needs_of, reserves_are_right,
+  grace_end, is_owed_a_force, is_owed_a_stop, rank_of, has_no_users_left, has_used_its_grace,
+  may_start, must_stay_on, needs_are_complete, needs_of, reserves_are_right,
 }
 import ./reserve
 import ./rules { Command, Move, Phase, Situation, Status }
@@ -30,6 +30,8 @@ pub type Controller {
 }
   claim needs_are_complete(@closet.machines)
   claim reserves_are_right(@closet, @situation.reserves)
+  claim @stop_times.size == @closet.machines.size
+  claim @situation.statuses.size == @closet.machines.size
 
 // `stopped` names the machines that an earlier run stopped and didn't bring back. Anything may have
 // happened to them since.
@@ -194,6 +196,35 @@ pub fn Controller.decide(edit self) -> List<Order> {
     if order.move is :send(:start) { may_start(@closet, @situation, order.machine) }
   }
 
+  // Nothing else holds back a stop that's due, or saves a straggler.
+  claim every machine in 0..@closet.machines.size {
+    if is_owed_a_stop(@closet, @situation, machine, @stop_times[machine] <= 0s) {
+      result.has(Order { machine, move: :send(:stop) })
+    }
+  }
+
+  claim every machine in 0..@closet.machines.size {
+    if is_owed_a_force(@closet, @situation, machine) {
+      result.has(Order { machine, move: :send(:force_off) })
+    }
+  }
+
+  // A shutdown is given up only for a machine that has power again.
+  claim every order in result {
+    if order.move is :spare { must_stay_on(@closet, @situation, order.machine) }
+  }
+
+  // A machine that may start is started, unless a more important one goes first.
+  claim every machine in 0..@closet.machines.size {
+    if may_start(@closet, @situation, machine) {
+      any order in result {
+        order.move is :send(:start)
+          and (order.machine == machine
+            or rank_of(@closet, order.machine) > rank_of(@closet, machine))
+      }
+    }
+  }
+
   // No machine is started while something that it needs is being shut down.
   claim every order in result {
     if order.move is :send(:start) {
@@ -206,6 +237,8 @@ pub fn Controller.decide(edit self) -> List<Order> {
   } by {
     prove if order.move is :send(:start) {
       every need in needs_of(@closet, order.machine) { must_stay_on(@closet, @situation, need) }
+    } by {
+      promises.needs_stay_on(@closet, @situation, order.machine)
     }
   }
 
@@ -218,9 +251,9 @@ pub fn Controller.decide(edit self) -> List<Order> {
     }
   }
 
-  for machine in rules.next_stage(@closet, @situation) {
-    orders.push(Order { machine, move: :send(:start) })
-  }
+  stage = rules.next_stage(@closet, @situation)
+  for machine in stage { orders.push(Order { machine, move: :send(:start) }) }
+  prove every machine in stage { orders.has(Order { machine, move: :send(:start) }) }
 
   orders
 }

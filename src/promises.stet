@@ -1,10 +1,10 @@
 // The terms in which the controller's claims are stated. They're written from SPEC.md, and share
 // no code with src/rules.stet, so that one slip can't change both.
-import ./closet { Closet, Machine }
+import ./closet { Closet, Importance, Machine }
 import ./rules { Phase, Situation }
 import ./shutdown_cost { shutdown_energy }
 
-spec fn phase_of(situation: Situation, machine: Int) -> Phase? {
+pub spec fn phase_of(situation: Situation, machine: Int) -> Phase? {
   situation.statuses.get(machine)?.phase
 }
 
@@ -63,6 +63,31 @@ pub spec fn reserves_are_right(closet: Closet, reserves: [i128]) -> Bool {
     and every battery in 0..reserves.size { reserves[battery] == shutdown_energy(closet, battery) }
 }
 
+// A machine in danger is owed a stop that's due, or that failed, as soon as its users allow.
+pub spec fn is_owed_a_stop(
+  closet: Closet,
+  situation: Situation,
+  machine: Size,
+  is_due: Bool,
+) -> Bool {
+  is_wanted = match phase_of(situation, machine) {
+    some(:stopping(end)) => situation.statuses[machine].retry_at <= situation.now < end
+    else => is_due and is_up(situation, machine)
+  }
+
+  is_wanted
+    and not must_stay_on(closet, situation, machine)
+    and has_no_users_left(closet, situation, machine)
+}
+
+// A straggler in danger is to be forced off, and again if that failed.
+pub spec fn is_owed_a_force(closet: Closet, situation: Situation, machine: Int) -> Bool {
+  has_used_its_grace(situation, machine)
+    and not must_stay_on(closet, situation, machine)
+    and (phase_of(situation, machine) is some(:stopping(_))
+      or situation.statuses[machine].retry_at <= situation.now)
+}
+
 spec fn is_steady(closet: Closet, situation: Situation, battery: Int) -> Bool {
   is_healthy(situation, battery)
     and situation.last_outages.get(battery) is some(time)
@@ -107,5 +132,33 @@ pub spec fn is_ready(closet: Closet, situation: Situation, machine: Int) -> Bool
 pub spec fn may_start(closet: Closet, situation: Situation, machine: Int) -> Bool {
   is_ready(closet, situation, machine) and every other in 0..situation.statuses.size {
     not holds_up_restarts(closet, situation, other)
+  }
+}
+
+// Whether a machine, or one that needs it, is at least this important.
+pub spec fn matters_as(closet: Closet, machine: Int, level: Importance) -> Bool {
+  any user in 0..closet.machines.size {
+    Int(closet.machines[user].importance) >= Int(level)
+      and (user == machine or any need in needs_of(closet, user) { need == machine })
+  }
+}
+
+pub spec fn rank_of(closet: Closet, machine: Int) -> Int {
+  if matters_as(closet, machine, :vital) {
+    2
+  } else if matters_as(closet, machine, :normal) {
+    1
+  } else {
+    0
+  }
+}
+
+pub proof fn needs_stay_on(closet: Closet, situation: Situation, machine: Int) {
+  require needs_are_complete(closet.machines), may_start(closet, situation, machine)
+  claim every need in needs_of(closet, machine) { must_stay_on(closet, situation, need) }
+
+  prove every need in needs_of(closet, machine) { is_fed(closet, situation, need) } by {
+    prove phase_of(situation, need) is some(:running)
+    prove not holds_up_restarts(closet, situation, need)
   }
 }

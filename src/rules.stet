@@ -1,10 +1,11 @@
 // Decides what to do to each machine now. The plan only proposes when to stop one, so these rules
 // hold whatever it says.
-import ./closet { Closet }
+import ./closet { Closet, Importance }
 import ./energy { Supply }
 import ./promises {
-  could_shut_down, has_no_users_left, has_used_its_grace, holds_up_restarts, is_ready,
-  is_unheard_of, is_up, may_start, must_stay_on, reserves_are_right,
+  could_shut_down, grace_end, is_owed_a_force, is_owed_a_stop, rank_of, has_no_users_left,
+  has_used_its_grace, holds_up_restarts, is_ready, is_unheard_of, may_start, must_stay_on,
+  reserves_are_right,
 }
 import ./reserve { Reserve }
 
@@ -73,14 +74,10 @@ pub fn shutdown_move(closet: Closet, situation: Situation, machine: Size, is_due
   claim result is not some(:send(:start))
 
   // Nothing else holds back a stop that's due, or saves a straggler.
-  claim if is_due and is_up(situation, machine) and is_in_danger and is_unused {
-    result is some(:send(:stop))
-  }
-
-  claim if situation.statuses[machine].phase is :stopping(end)
-      and end <= situation.now
-      and is_in_danger {
-    result is some(:send(:force_off))
+  claim (result is some(:send(:stop))) == is_owed_a_stop(closet, situation, machine, is_due)
+  claim (result is some(:send(:force_off))) == is_owed_a_force(closet, situation, machine)
+  claim if result is some(:spare) {
+    not is_in_danger and grace_end(situation, machine) is not none
   }
 
   Status { phase, retry_at } = situation.statuses[machine]
@@ -133,16 +130,32 @@ fn is_ready_to_start(closet: Closet, situation: Situation, machine: Size) -> Boo
     and closet.machines[machine].needs.all(need => situation.statuses[need].phase is :running)
 }
 
+fn start_ranks(closet: Closet) -> List<Importance> {
+  claim every machine in 0..result.size { Int(result[machine]) == rank_of(closet, machine) }
+
+  closet.ranks(_ => true)
+}
+
 // The machines to start now. A stage is the most important of those that are ready, and it waits
 // for the stage before it.
 pub fn next_stage(closet: Closet, situation: Situation) -> List<Size> {
   proved require reserves_are_right(closet, situation.reserves)
   claim every machine in result { may_start(closet, situation, machine) }
+  claim every machine in 0..situation.statuses.size {
+    if may_start(closet, situation, machine) {
+      any first in result {
+        first == machine or rank_of(closet, first) > rank_of(closet, machine)
+      }
+    }
+  }
 
   var ready = List<Size>()
   for machine, status in situation.statuses {
     invariant every other in 0..machine { not holds_up_restarts(closet, situation, other) }
     invariant every other in ready { is_ready(closet, situation, other) }
+    invariant every other in 0..machine {
+      if is_ready(closet, situation, other) { ready.has(other) }
+    }
 
     match status.phase {
       :starting => return []
@@ -157,7 +170,7 @@ pub fn next_stage(closet: Closet, situation: Situation) -> List<Size> {
     if is_ready_to_start(closet, situation, machine) { ready.push(machine) }
   }
 
-  ranks = closet.ranks(_ => true)
+  ranks = start_ranks(closet)
   highest = ready.max_by(machine => Int(ranks[machine])) else return []
   ready.filter(machine => ranks[machine] == ranks[highest])
 }
