@@ -1,5 +1,6 @@
 // Keeps track of the closet, and turns what it hears into orders. It uses no ports, so the caller
 // tells it the time, which counts from when the watch began.
+import ./beliefs { changes_only, follows_answers, last_answer, only_adds_doubt, tracks_outages }
 import ./closet { Closet, Machine }
 import ./energy { Supply }
 import ./gauge { Gauge, Reading }
@@ -32,11 +33,60 @@ pub type Controller {
   claim reserves_are_right(@closet, @situation.reserves)
   claim @stop_times.size == @closet.machines.size
   claim @situation.statuses.size == @closet.machines.size
+  claim follows_answers(@closet, @gauges, @situation)
+
+  // A battery's settling time can't begin before its first answer.
+  claim every battery, known in @gauges {
+    if known is none { @situation.last_outages.get(battery) == @situation.now }
+  }
+
+  claim every method {
+    identical(@closet, old @closet) and @situation.was_left_off == (old @situation).was_left_off
+  }
+
+  // Only a command's result makes a machine count as off, or as running again.
+  claim every method except [finish] {
+    every machine, status in @situation.statuses {
+      if status.phase is :off | :running {
+        (old @situation).statuses[machine].phase == status.phase
+      }
+    }
+  }
+
+  // Only an order begins a grace period.
+  claim every method except [begin] {
+    every machine in 0..@situation.statuses.size {
+      if grace_end(@situation, machine) is some(end) { grace_end(old @situation, machine) == end }
+    }
+  }
+
+  // Only a reading counts as a battery's answer.
+  claim every method except [hear] {
+    every battery, known in @gauges { last_answer(known) == last_answer((old @gauges)[battery]) }
+  }
+
+  claim every method except [advance_to] { @situation.now == (old @situation).now }
+  claim every method except [advance_to, hear] {
+    @situation.last_outages == (old @situation).last_outages
+  }
 
 // `stopped` names the machines that an earlier run stopped and didn't bring back. Anything may have
 // happened to them since.
 pub fn Controller.new(take closet: Closet, stopped: [Text] = []) -> Controller {
   proved require needs_are_complete(closet.machines)
+  claim identical(result.closet, old closet)
+  claim not result.situation.has_answered.has(true)
+  claim every index, machine in result.closet.machines {
+    result.situation.was_left_off[index] == stopped.has(machine.name)
+  }
+
+  claim every index, status in result.situation.statuses {
+    if result.situation.was_left_off[index] {
+      status.phase is :unsure and status.retry_at == result.closet.machines[index].stop_time
+    } else {
+      status.phase is :running
+    }
+  }
 
   gauges = List<Gauge?>.filled(closet.batteries.size, none)
   situation = Situation {
@@ -75,6 +125,8 @@ pub fn Controller.stopped_after(self, orders: [Order]) -> List<Text> {
 // Call this before passing on whatever happened at that time.
 pub fn Controller.advance_to(edit self, now: Duration) {
   require now >= @situation.now
+  claim @situation.now == now
+  claim tracks_outages(old @situation, @situation) and only_adds_doubt(old @situation, @situation)
 
   elapsed = now - @situation.now
   for edit time in @stop_times {
@@ -91,7 +143,7 @@ pub fn Controller.advance_to(edit self, now: Duration) {
   }
 
   @situation.now = now
-  @update_supplies()
+  update_supplies(edit @situation, @closet, @gauges)
 }
 
 fn Controller.loads(self, supplies: [Supply]) -> List<Int> {
@@ -99,35 +151,54 @@ fn Controller.loads(self, supplies: [Supply]) -> List<Int> {
 }
 
 pub fn Controller.hear(edit self, battery: Size, reading: Reading) {
+  claim last_answer(@gauges[battery]) == (reading, @situation.now)
+  claim every other, known in @gauges { other == battery or known == (old @gauges)[other] }
+  claim tracks_outages(old @situation, @situation) and only_adds_doubt(old @situation, @situation)
+
   var latest = Gauge(@closet, battery, reading, @situation.now)
   if @gauges[battery] is some(earlier) { latest.carry_on_from(earlier, @closet, battery) }
   @gauges[battery] = latest
   @situation.has_answered[battery] = true
-  @update_supplies()
+  update_supplies(edit @situation, @closet, @gauges)
 }
 
-fn Controller.update_supplies(edit self) {
-  for battery, supply in @situation.supplies {
+fn update_supplies(edit situation: Situation, closet: Closet, gauges: [Gauge?]) {
+  for battery, supply in situation.supplies {
     // One that has never answered may pass for being on mains, but that isn't steady power.
-    if not supply.is_on_mains or not @situation.has_answered[battery] {
-      @situation.last_outages[battery] = @situation.now
+    if not supply.is_on_mains or not situation.has_answered[battery] {
+      situation.last_outages[battery] = situation.now
     }
   }
 
-  @situation.supplies = gauge.supplies(@closet, @gauges, @situation.now)
+  situation.supplies = gauge.supplies(closet, gauges, situation.now)
 
   // One whose batteries are all empty may lose power before its turn to stop. If the power then
   // returns, its users mustn't be started as though it were running.
-  for index, machine in @closet.machines {
-    has_power = machine.batteries.any(battery => @situation.supplies[battery].is_live())
-    if not has_power and @situation.statuses[index].phase is :running {
-      @situation.statuses[index] = Status { phase: :unsure }
+  for index, machine in closet.machines {
+    has_power = machine.batteries.any(battery => situation.supplies[battery].is_live())
+    if not has_power and situation.statuses[index].phase is :running {
+      situation.statuses[index] = Status { phase: :unsure }
     }
   }
 }
 
 // Takes the result of the command in a machine's latest order.
 pub fn Controller.finish(edit self, machine: Size, command: Command, succeeded: Bool) {
+  claim changes_only(machine, old @situation, @situation)
+
+  // A stop or a force that fails proves nothing, and a start that fails may have half worked.
+  claim @situation.statuses[machine].phase == match (command, succeeded) {
+    (:stop | :force_off, true) => Phase.off
+    (:stop | :force_off, false) => (old @situation).statuses[machine].phase
+    (:start, true) => Phase.running
+    (:start, false) => Phase.unsure
+  }
+
+  claim if not succeeded {
+    @situation.statuses[machine].retry_at
+      == @situation.now + if command is :start { 30s } else { @closet.poll_interval }
+  }
+
   edit status = @situation.statuses[machine]
   match command {
     :stop | :force_off if succeeded => status = Status { phase: :off }
@@ -140,6 +211,13 @@ pub fn Controller.finish(edit self, machine: Size, command: Command, succeeded: 
 // Takes the news that a machine seems to be on. One that was off may have been switched on by hand,
 // or have booted when its battery came back, and its storage has to wait for it again.
 pub fn Controller.notice_on(edit self, machine: Size) {
+  claim changes_only(machine, old @situation, @situation)
+  claim if (old @situation).statuses[machine].phase is :off {
+    @situation.statuses[machine].phase is :unsure
+  } else {
+    @situation.statuses == (old @situation).statuses
+  }
+
   if @situation.statuses[machine].phase is :off {
     @situation.statuses[machine] = Status { phase: :unsure }
   }
@@ -260,6 +338,12 @@ pub fn Controller.decide(edit self) -> List<Order> {
 
 // Call this as each order is carried out, since a grace period counts from then.
 pub fn Controller.begin(edit self, order: Order) {
+  claim changes_only(order.machine, old @situation, @situation)
+  claim (order.move, @situation.statuses[order.machine].phase) is (:send(:stop), :stopping(_))
+    | (:send(:force_off), :forcing(_))
+    | (:send(:start), :starting)
+    | (:spare, :unsure)
+
   // A machine's first stop begins a whole grace period, and no later command moves its end.
   claim if order.move is :send(:stop | :force_off) {
     match (old @situation).statuses[order.machine].phase {

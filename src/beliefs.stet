@@ -1,0 +1,63 @@
+// The terms for claims about how the controller comes to believe what it does.
+import ./closet { Closet }
+import ./energy { Supply }
+import ./gauge { Gauge, Reading }
+import ./rules { Situation }
+
+// What a battery last said, and when.
+pub spec fn last_answer(gauge: Gauge?) -> (Reading, Duration)? {
+  known = try gauge
+  (known.reading, known.heard_at)
+}
+
+// A battery that has answered is on mains only if it said so within three polls' time, and its
+// charge is then what it said, less what counts as empty. One that hasn't has no charge.
+pub spec fn follows_answer(
+  closet: Closet,
+  battery: Int,
+  gauge: Gauge?,
+  now: Duration,
+  supply: Supply,
+) -> Bool {
+  known = gauge else return supply.charge == 0
+  is_recent = now - known.heard_at < closet.poll_interval * 3
+  microjoules_when_full = (closet.batteries.get(battery)?.watt_hours else 0) * 3600 * 1_000_000
+  usable_percent = max(known.reading.percent - closet.empty_at, 0)
+  supply.is_on_mains == (known.reading.is_on_mains and is_recent)
+    and if supply.is_on_mains {
+      supply.charge * 100 == microjoules_when_full * usable_percent
+    }
+}
+
+pub spec fn follows_answers(closet: Closet, gauges: [Gauge?], situation: Situation) -> Bool {
+  situation.supplies.size == gauges.size
+    and situation.has_answered.size == gauges.size
+    and situation.last_outages.size == gauges.size
+    and every battery in 0..gauges.size {
+      follows_answer(closet, battery, gauges[battery], situation.now, situation.supplies[battery])
+        and situation.has_answered[battery] == (gauges[battery] is not none)
+    }
+}
+
+// The settling time begins again for each battery that wasn't known to be on mains, and no other.
+pub spec fn tracks_outages(before: Situation, after: Situation) -> Bool {
+  every battery, supply in before.supplies {
+    if supply.is_on_mains and before.has_answered.get(battery) == true {
+      after.last_outages.get(battery) == before.last_outages.get(battery)
+    } else {
+      after.last_outages.get(battery) == after.now
+    }
+  }
+}
+
+// No machine's status changes, except that one that was running may come into doubt.
+pub spec fn only_adds_doubt(before: Situation, after: Situation) -> Bool {
+  after.statuses.size == before.statuses.size and every machine, status in after.statuses {
+    status == before.statuses[machine]
+      or (before.statuses[machine].phase is :running and status.phase is :unsure)
+  }
+}
+
+pub spec fn changes_only(machine: Int, before: Situation, after: Situation) -> Bool {
+  every other, status in after.statuses { other == machine or before.statuses.get(other) == status }
+}
