@@ -112,6 +112,13 @@ fn unsure_of(machine: Machine, now: Duration) -> Status {
 
 // The names of the machines that will be owed a start once these orders are carried out.
 pub fn Controller.stopped_after(self, orders: [Order]) -> List<Text> {
+  claim every index, machine in @closet.machines {
+    if @situation.statuses[index].phase is not :running
+        or any order in orders { order.machine == index } {
+      result.has(machine.name)
+    }
+  }
+
   var names = List<Text>()
   for machine, status in @situation.statuses {
     if status.phase is not :running or orders.any(order => order.machine == machine) {

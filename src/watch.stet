@@ -41,6 +41,18 @@ type Watch {
 pub fn run(closet: Closet, take record: Record) {
   proved require needs_are_complete(closet.machines)
 
+  // Each of these has just the one caller, whose claims say when it's called.
+  claim never uses Controller.finish except [Watch.handle]
+  claim never uses Controller.hear except [Watch.handle]
+  claim never uses Controller.begin except [Watch.carry_out]
+  claim never uses shell.start_command except [Watch.carry_out]
+
+  // Only the latest decision's orders are carried out, and only after a try at saving them.
+  claim before Watch.carry_out(_, order) {
+    (last Controller.decide returned decided and decided.has(order))
+      and (last Watch.save(_, saved) returned _ and saved.has(order))
+  }
+
   var watch = Watch {
     controller: Controller(closet, record.stopped),
     record,
@@ -123,6 +135,18 @@ fn Watch.start_probes(edit self) {
 }
 
 fn Watch.carry_out(edit self, order: Order) {
+  claim before Controller.begin(_, begun) { begun == order }
+  claim shell.start_command.calls.size == if order.move is :send(_) { 1 } else { 0 }
+  claim before shell.start_command(sent) {
+    commands = (old @controller).closet.machines[order.machine].commands
+    Controller.begin returned _ and match order.move {
+      :send(:stop) => sent == commands.stop
+      :send(:force_off) => sent == commands.force_off
+      :send(:start) => sent == commands.start
+      :spare => false
+    }
+  }
+
   @controller.advance_to(@now())
   @controller.begin(order)
 
@@ -145,6 +169,20 @@ fn Watch.carry_out(edit self, order: Order) {
 }
 
 fn Watch.handle(edit self, event: children.Event<Job>) {
+  // Only a machine's latest command counts, and it has succeeded only if it exited with 0.
+  claim before Controller.finish(_, machine, command, succeeded) {
+    event is :exited(job, exit)
+      and job is :command(its_machine, its_command, _)
+      and (machine, command) == (its_machine, its_command)
+      and (old @latest_jobs)[machine] == job
+      and succeeded == (exit.status is :exited(0))
+  }
+
+  // A battery has answered only if its own poll exited with 0.
+  claim before Controller.hear(_, battery, _) {
+    event is :exited(:poll(polled), exit) and polled == battery and exit.status is :exited(0)
+  }
+
   match event {
     :output(:poll(battery), bytes) => @pollers[battery].output.extend(bytes)
     :exited(job, result) => match job {
