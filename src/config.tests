@@ -18,6 +18,22 @@ test "a battery that's named twice is still one supply" {
   expect closet.machines[2].batteries == [0]
 }
 
+test "each of the closet's settings is taken from the file" {
+  settings = """
+    "poll_seconds": 2, "margin_seconds": 11, "settle_seconds": 17, "empty_at_percent": 9,
+    "shed_minor_at_percent": 61, "shed_normal_at_percent": 23, "machines"
+    """
+  expect parse(closet_json.replace(`"machines"`, settings)) == Closet {
+    ..parse(closet_json),
+    poll_interval: 2s,
+    margin: 11s,
+    settle_time: 17s,
+    empty_at: 9,
+    shed_minor_at: 61,
+    shed_normal_at: 23,
+  }
+}
+
 test "wiring that makes no sense is refused" {
   expect refusal(`"name": "right"`, `"name": "left"`) == "two batteries are named left"
   expect refusal(`"name": "build"`, `"name": "web"`) == "two machines are named web"

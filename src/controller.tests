@@ -58,6 +58,14 @@ test "commands that fail are sent again, within the same grace period" {
   expect closet.dark_at(21s) == [send(:force_off, user)]
 }
 
+test "the controller asks to be woken for a retry" {
+  var closet = pair()
+  _ = closet.dark_at(0s)
+  closet.finish(user, :stop, false)
+  _ = closet.dark_at(0.5s)
+  expect closet.next_decision() == 1s
+}
+
 test "one healthy supply is enough, even if it has no charge" {
   var closet = pair()
   expect closet.at(0s, battery(0), mains(0)) == []
@@ -121,6 +129,13 @@ test "a machine that's starting when the power fails again is stopped like any o
   var closet = all_off(pair())
   expect closet.on_mains_until(61s, 100) == [send(:start, storage)]
   expect closet.dark_at(62s) == [send(:stop, storage)]
+}
+
+test "a machine whose shutdown was given up gets its stopping time again before it's started" {
+  var closet = Controller(closet_of([machine(10, 100s, [0])]))
+  expect closet.dark_at(0s) == [send(:stop, 0)]
+  expect closet.on_mains_until(100s, 100) == [Order { machine: 0, move: :spare }]
+  expect closet.on_mains_until(200s, 100) == [send(:start, 0)]
 }
 
 test "stages go by importance, and one that fails to start holds up only its users" {

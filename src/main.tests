@@ -289,6 +289,44 @@ test "stops run side by side, and one that hangs is forced off before its storag
   })
 }
 
+test "a force_off that hangs is ended after the margin, and sent again until it works" {
+  with_closet(() => {
+    for line in ["stop-web", "force-web"] { script(line, Script { steps: [:sleep(24h)] }) }
+    set_both("OB LB", 9)
+    watch = start_watch()
+    wait(54s)
+    expect commands() == "stop-web stop-build stop-db force-web stop-nas"
+
+    script("force-web", Script { code: 1 })
+    wait(2s)
+    expect commands().count("force-web") == 2 and not log_of(watch).has("web: off")
+
+    script("force-web", Script {})
+    wait(1m)
+    expect commands().count("force-web") == 3 and log_of(watch).has("web: off")
+  })
+}
+
+test "a start that hangs holds up later stages only for its time limit, and is tried again" {
+  with_closet(() => {
+    write_file(
+      "closet.json",
+      closet_json.replace(`"start-nas"`, `"start-nas", "start_seconds": 20`),
+    )
+    write_file("state/stopped.json", `{"stopped":["nas","db","build"]}`)
+    script("start-nas", Script { steps: [:sleep(24h)] })
+    _ = start_watch()
+    wait(79s)
+    expect commands() == "start-nas"
+
+    script("start-nas", Script {})
+    wait(30s)
+    expect commands() == "start-nas start-build"
+    wait(2s)
+    expect commands() == "start-nas start-build start-nas start-db"
+  })
+}
+
 test "a poll that hangs holds up nothing, and its battery is no longer trusted" {
   with_closet(() => {
     set_battery("left", "OL", 15)
