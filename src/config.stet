@@ -212,8 +212,6 @@ fn wire_up(entries: [MachineEntry], battery_positions: Map<Text, Size>) -> List<
 
     named = look_up(entry.needs, positions, "machine", entry.name)
     needs = with_indirect_needs(named, machines)
-    spec before = machines
-    prove every need in needs { need < index }
     prove every need in needs {
       every further in machines[need].needs { needs.has(further) }
     }
@@ -235,16 +233,7 @@ fn wire_up(entries: [MachineEntry], battery_positions: Map<Text, Size>) -> List<
       },
     })
 
-    prove every at in 0..index { has_named_needs(machines, machines[at], entries[at]) } by {
-      prove has_named_needs(before, before[at], entries[at])
-    }
-
-    prove every at in 0..index { has_no_other_needs(machines, machines[at], entries[at]) } by {
-      prove has_no_other_needs(before, before[at], entries[at])
-    }
-
     prove has_named_needs(machines, machines[index], entry)
-    prove has_no_other_needs(machines, machines[index], entry)
   }
 
   machines

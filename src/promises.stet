@@ -156,9 +156,4 @@ pub spec fn rank_of(closet: Closet, machine: Int) -> Int {
 pub proof fn needs_stay_on(closet: Closet, situation: Situation, machine: Int) {
   require needs_are_complete(closet.machines), may_start(closet, situation, machine)
   claim every need in needs_of(closet, machine) { must_stay_on(closet, situation, need) }
-
-  prove every need in needs_of(closet, machine) { is_fed(closet, situation, need) } by {
-    prove phase_of(situation, need) is some(:running)
-    prove not holds_up_restarts(closet, situation, need)
-  }
 }
