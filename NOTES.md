@@ -61,6 +61,8 @@
 - If the power returns while a machine is stopping, it isn't forced off, and is started later.
 - The reserve for a restart supposes that every machine is on, and counts one with two supplies in
   full on each. A battery that's too small for that never allows a restart, which `check` reports.
+- Restarts wait for the charge of a machine that's still stopping, but not of one that's being
+  forced off, since on a dead battery that may never work.
 - A machine that was in doubt when an earlier run ended counts as one that it stopped. The new run
   starts none of them until its stopping time has passed, since it may still be on its way down.
 - If an earlier run left machines off, the log names each machine none of whose batteries answers,
