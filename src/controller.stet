@@ -6,8 +6,8 @@ import ./energy { Supply }
 import ./gauge { Gauge, Reading }
 import ./planner { Standing }
 import ./promises {
-  grace_end, is_owed_a_force, is_owed_a_stop, rank_of, has_no_users_left, has_used_its_grace,
-  may_start, must_stay_on, needs_are_complete, needs_of, reserves_are_right,
+  grace_end, has_no_users_left, has_used_its_grace, is_owed_a_force, is_owed_a_stop, may_start,
+  must_stay_on, needs_are_complete, needs_of, rank_of, reserves_are_right,
 }
 import ./reserve
 import ./rules { Command, Move, Phase, Situation, Status }

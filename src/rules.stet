@@ -3,8 +3,8 @@
 import ./closet { Closet, Importance }
 import ./energy { Supply }
 import ./promises {
-  could_shut_down, grace_end, is_owed_a_force, is_owed_a_stop, rank_of, has_no_users_left,
-  has_used_its_grace, holds_up_restarts, is_ready, is_unheard_of, may_start, must_stay_on,
+  could_shut_down, grace_end, has_no_users_left, has_used_its_grace, holds_up_restarts,
+  is_owed_a_force, is_owed_a_stop, is_ready, is_unheard_of, may_start, must_stay_on, rank_of,
   reserves_are_right,
 }
 import ./reserve { Reserve }

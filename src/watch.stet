@@ -40,6 +40,7 @@ type Watch {
 // Runs until its task is canceled.
 pub fn run(closet: Closet, take record: Record) {
   proved require needs_are_complete(closet.machines)
+  claim before Controller.new(_, names) { names == (old record).stopped }
 
   // Each of these has just the one caller, whose claims say when it's called.
   claim never uses Controller.finish except [Watch.handle]
@@ -145,6 +146,20 @@ fn Watch.carry_out(edit self, order: Order) {
       :send(:start) => sent == commands.start
       :spare => false
     }
+  }
+
+  // That command becomes the machine's latest, so no earlier one's result can pass for its own.
+  claim before Watch.add_job(_, added, _, _) {
+    order.move is :send(ordered)
+      and added is :command(its_machine, its_command, ticket)
+      and (its_machine, its_command) == (order.machine, ordered)
+      and ticket > old @tickets
+  }
+
+  claim match order.move {
+    :send(_) =>
+      last Watch.add_job(_, added, _, _) returned _ and @latest_jobs[order.machine] == added
+    :spare => @latest_jobs[order.machine] is none
   }
 
   @controller.advance_to(@now())
