@@ -327,6 +327,24 @@ test "a start that hangs holds up later stages only for its time limit, and is t
   })
 }
 
+test "two machines whose starts keep hanging don't keep a less important one off" {
+  with_closet(() => {
+    rest = `"watts": 50, "stop_seconds": 10, "batteries": ["right"]`
+    write_uneven_closet([
+      ("db", `"importance": "vital", ` + rest),
+      ("web", rest),
+      ("build", `"importance": "minor", ` + rest),
+    ])
+
+    write_file("state/stopped.json", `{"stopped":["db","web","build"]}`)
+    for line in ["start-db", "start-web"] { script(line, Script { steps: [:sleep(24h)] }) }
+    _ = start_watch()
+    wait(12m)
+    expect commands().count("start-build") == 1
+    expect read_file("state/stopped.json") == `{"stopped":["db","web"]}`
+  })
+}
+
 test "a poll that hangs holds up nothing, and its battery is no longer trusted" {
   with_closet(() => {
     set_battery("left", "OL", 15)
