@@ -176,6 +176,40 @@ test "a machine that can't be forced off doesn't keep its storage from stopping"
   expect world.crashed.filter(machine => machine != stuck) == []
 }
 
+test "starts that fail, however slowly, keep off just their own machines and their users" (
+  seed: u64,
+) {
+  var design = crowded(seed), rng = random.new(~seed)
+
+  // With fewer needs, more machines compete for each stage.
+  for edit box in design.boxes {
+    if rng.below(3) > 0 { box.needs = 0 }
+  }
+
+  var world = World(design)
+  world.run(world.dark(), 1)
+  world.joules = world.joules.map(_ => 0.0)
+  world.run(world.dark(), world.boxes.sum(box => box.stop_seconds + 5))
+
+  // Some machines never start, and some only at their second try.
+  var is_sound = world.boxes.map(_ => true)
+  for machine in 0..world.boxes.size {
+    world.start_seconds[machine] = 1 + rng.below(90)
+    if rng.below(3) > 0 { world.broken.push((machine, :start)) }
+    if world.broken.has((machine, :start)) and rng.below(3) > 0 { is_sound[machine] = false }
+  }
+
+  world.run(world.lit(), recovery_seconds)
+  world.broken.retain(((machine, _)) => not is_sound[machine])
+
+  // That's time for the stage that's under way, the wait for a retry, and a stage for each machine.
+  world.run(world.lit(), 90 + 30 + 90 * world.boxes.size)
+  for index, machine in world.closet.machines {
+    should_run = is_sound[index] and machine.needs.all(need => is_sound[need])
+    expect world.hardware[index].is_on == should_run
+  }
+}
+
 type Mishap =
   | outage(Wiring?)
   | silence(Wiring?)

@@ -160,6 +160,7 @@ pub data World {
   answers_at_once_if_off: Bool = false,
   broken: List<(Size, Command)> = [],  // These commands fail, and leave their machines as they are.
   mends_after_a_failure: Bool = false,
+  start_seconds: List<Int>,  // how long each machine's start takes to work, or to fail
   starts: Int = 0,
   crashed: List<Size> = [],
   // A crash that comes before any poll has shown the outage may never be known to the planner.
@@ -177,6 +178,7 @@ pub fn World.new(design: Design) -> World {
     has_mains: closet.batteries.map(_ => true),
     answers: closet.batteries.map(_ => true),
     last_answers: List<Answer?>.filled(closet.batteries.size, none),
+    start_seconds: design.boxes.map(_ => 3),
   }
 
   world.tick()
@@ -384,7 +386,7 @@ fn World.obey(edit self, order: Order) {
 
       if not @broken.has((machine, :start)) { @hardware[machine].is_on = true }
       @starts += 1
-      seconds = 3
+      seconds = @start_seconds[machine]
     }
   }
 
