@@ -68,7 +68,8 @@
 - If an earlier run left machines off, the log names each machine none of whose batteries answers,
   and says what waits for it.
 - Each stage starts the most important machines whose needs are running, and waits for them all. A
-  start that fails is tried again after 30 seconds, and later stages go ahead meanwhile.
+  start that fails is tried again after 30 seconds, with whichever stage comes next. Later stages go
+  ahead meanwhile.
 - Every machine is taken to be running until the planner stops it. So one that was switched off by
   hand before an outage may be started after it. Take it out of the closet to keep it off.
 - A machine whose state is in doubt is stopped as if it were on, and later started as if it were

@@ -6,8 +6,8 @@ import ./energy { Supply }
 import ./gauge { Gauge, Reading }
 import ./planner { Standing }
 import ./promises {
-  grace_end, has_no_users_left, has_used_its_grace, is_owed_a_force, is_owed_a_stop, may_start,
-  must_stay_on, needs_are_complete, needs_of, rank_of, reserves_are_right,
+  grace_end, has_no_users_left, has_used_its_grace, is_owed_a_force, is_owed_a_stop, may_go_before,
+  may_start, must_stay_on, needs_are_complete, needs_of, reserves_are_right,
 }
 import ./reserve
 import ./rules { Command, Move, Phase, Situation, Status }
@@ -16,7 +16,7 @@ import ./rules { Command, Move, Phase, Situation, Status }
 // the caller would be woken for every one.
 const close_enough = 10ms
 
-// A machine that failed to start waits this long, which lets the later stages go ahead.
+// A machine that failed to start waits at least this long.
 const start_retry_delay = 30s
 
 // An order replaces any command that's under way for its machine.
@@ -206,12 +206,20 @@ pub fn Controller.finish(edit self, machine: Size, command: Command, succeeded: 
       == @situation.now + if command is :start { 30s } else { @closet.poll_interval }
   }
 
+  claim if command is :start {
+    @situation.statuses[machine].has_failed_to_start == not succeeded
+  }
+
   edit status = @situation.statuses[machine]
   match command {
     :stop | :force_off if succeeded => status = Status { phase: :off }
     :stop | :force_off => status.retry_at = @situation.now + @closet.poll_interval
     :start if succeeded => status = Status { phase: :running }
-    :start => status = Status { phase: :unsure, retry_at: @situation.now + start_retry_delay }
+    :start => status = Status {
+      phase: :unsure,
+      retry_at: @situation.now + start_retry_delay,
+      has_failed_to_start: true,
+    }
   }
 }
 
@@ -299,13 +307,13 @@ pub fn Controller.decide(edit self) -> List<Order> {
     if order.move is :spare { must_stay_on(@closet, @situation, order.machine) }
   }
 
-  // A machine that may start is started, unless a more important one goes first.
+  // A machine that may start is started, unless a more important one gets its first try.
   claim every machine in 0..@closet.machines.size {
     if may_start(@closet, @situation, machine) {
       any order in result {
         order.move is :send(:start)
           and (order.machine == machine
-            or rank_of(@closet, order.machine) > rank_of(@closet, machine))
+            or may_go_before(@closet, @situation, order.machine, machine))
       }
     }
   }

@@ -153,6 +153,13 @@ pub spec fn rank_of(closet: Closet, machine: Int) -> Int {
   }
 }
 
+// A start may be put off only for a more important machine's, and only if neither is a retry.
+pub spec fn may_go_before(closet: Closet, situation: Situation, first: Int, later: Int) -> Bool {
+  rank_of(closet, first) > rank_of(closet, later)
+    and situation.statuses.get(first)?.has_failed_to_start == false
+    and situation.statuses.get(later)?.has_failed_to_start == false
+}
+
 pub proof fn needs_stay_on(closet: Closet, situation: Situation, machine: Int) {
   require needs_are_complete(closet.machines), may_start(closet, situation, machine)
   claim every need in needs_of(closet, machine) { must_stay_on(closet, situation, need) }

@@ -4,8 +4,8 @@ import ./closet { Closet, Importance }
 import ./energy { Supply }
 import ./promises {
   could_shut_down, grace_end, has_no_users_left, has_used_its_grace, holds_up_restarts,
-  is_owed_a_force, is_owed_a_stop, is_ready, is_unheard_of, may_start, must_stay_on, rank_of,
-  reserves_are_right,
+  is_owed_a_force, is_owed_a_stop, is_ready, is_unheard_of, may_go_before, may_start, must_stay_on,
+  rank_of, reserves_are_right,
 }
 import ./reserve { Reserve }
 
@@ -19,7 +19,7 @@ pub type Phase =
   | unsure  // It may be on or off, so it's stopped as if it were on, and started as if it were off.
 
 // `retry_at` is when its next command may be sent, which is `forever` while one is under way.
-pub data Status { phase: Phase, retry_at: Duration = 0s }
+pub data Status { phase: Phase, retry_at: Duration = 0s, has_failed_to_start: Bool = false }
 
 pub data Situation {
   now: Duration,
@@ -80,7 +80,7 @@ pub fn shutdown_move(closet: Closet, situation: Situation, machine: Size, is_due
     not is_in_danger and grace_end(situation, machine) is not none
   }
 
-  Status { phase, retry_at } = situation.statuses[machine]
+  Status { phase, retry_at, .. } = situation.statuses[machine]
   can_retry = retry_at <= situation.now
   wanted: Command = match phase {
     :running | :starting | :unsure if is_due => :stop
@@ -122,7 +122,7 @@ fn is_ready_to_start(closet: Closet, situation: Situation, machine: Size) -> Boo
   proved require reserves_are_right(closet, situation.reserves)
   claim result == is_ready(closet, situation, machine)
 
-  Status { phase, retry_at } = situation.statuses[machine]
+  Status { phase, retry_at, .. } = situation.statuses[machine]
   phase is :off | :unsure
     and retry_at <= situation.now
     and is_covered(closet, situation, machine)
@@ -137,14 +137,15 @@ fn start_ranks(closet: Closet) -> List<Importance> {
 }
 
 // The machines to start now. A stage is the most important of those that are ready, and it waits
-// for the stage before it.
+// for the stage before it. One that has failed to start joins the next stage whatever its rank, or
+// two that kept failing could take turns and leave none for the rest.
 pub fn next_stage(closet: Closet, situation: Situation) -> List<Size> {
   proved require reserves_are_right(closet, situation.reserves)
   claim every machine in result { may_start(closet, situation, machine) }
   claim every machine in 0..situation.statuses.size {
     if may_start(closet, situation, machine) {
       any first in result {
-        first == machine or rank_of(closet, first) > rank_of(closet, machine)
+        first == machine or may_go_before(closet, situation, first, machine)
       }
     }
   }
@@ -171,6 +172,9 @@ pub fn next_stage(closet: Closet, situation: Situation) -> List<Size> {
   }
 
   ranks = start_ranks(closet)
-  highest = ready.max_by(machine => Int(ranks[machine])) else return []
-  ready.filter(machine => ranks[machine] == ranks[highest])
+  untried = ready.filter(machine => not situation.statuses[machine].has_failed_to_start)
+  highest = untried.max_by(machine => Int(ranks[machine])) else return ready
+  ready.filter(machine => {
+    situation.statuses[machine].has_failed_to_start or ranks[machine] == ranks[highest]
+  })
 }
