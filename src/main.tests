@@ -398,6 +398,24 @@ test "what was stopped comes back, whenever the planner's own computer goes down
   })
 }
 
+test "storage that may have lost power while the planner was down is started before its user" {
+  with_closet(() => {
+    set_battery("left", "OB LB", 9)
+    set_battery("right", "OB", 100)
+    _ = start_watch()
+    wait(10s)
+    expect commands() == "stop-web"
+
+    // The planner's own computer is on left, so nobody stops db and nas before right runs out.
+    power_loss()
+    set_both("OL", 100)
+    _ = start_watch()
+    wait(3m)
+    expect commands() == "stop-web start-nas start-db start-web"
+    expect read_file("state/stopped.json") == `{"stopped":[]}`
+  })
+}
+
 test "a planner that restarts during an outage still stops users before their storage" {
   with_closet(() => {
     set_both("OB LB", 9)
