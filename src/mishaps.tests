@@ -102,6 +102,26 @@ test "a planner that's restarted during a restart finishes it, or copes with ano
   expect world.crashed == []
 }
 
+test "whatever is lost while the planner is down, nothing is started before what it needs" (
+  seed: u64,
+  midway: Midway,
+  is_restarted_again: Bool,
+) {
+  var world = World(crowded(seed)), rng = random.new(~seed)
+  world.into_shutdown(midway)
+  world.run_without_planner(world.dark(), rng.below(1000))
+  stopped = copy world.left_off
+  if is_restarted_again {
+    world.run(world.lit(), rng.below(100))
+    world.restart_planner()
+  }
+
+  world.run(world.lit(), recovery_seconds)
+  for index, machine in world.closet.machines {
+    if stopped.has(machine.name) { expect world.hardware[index].is_on }
+  }
+}
+
 test "batteries that fall silent during a shutdown cost no machine its power" (
   seed: u64,
   midway: Midway,

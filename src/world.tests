@@ -205,10 +205,7 @@ pub fn World.tick(edit self) {
     @probe()
   }
 
-  for edit machine in @hardware {
-    if machine.off_at == @now { machine = Hardware { ..machine, is_on: false, off_at: none } }
-  }
-
+  @finish_stopping()
   has_news = @finish_jobs() or has_news or wake_time <= uptime
   while has_news {
     for order in @controller.decide() { @obey(order) }
@@ -217,6 +214,12 @@ pub fn World.tick(edit self) {
 
   @flow()
   @now += 1
+}
+
+fn World.finish_stopping(edit self) {
+  for edit machine in @hardware {
+    if machine.off_at == @now { machine = Hardware { ..machine, is_on: false, off_at: none } }
+  }
 }
 
 fn World.poll(edit self) {
@@ -485,6 +488,21 @@ pub fn World.restart_planner(edit self) {
   @began = @now
   for edit answer in @last_answers { answer = none }
   for edit machine in @hardware { machine.job = none }
+}
+
+// The planner's computer is down for this long. The next run knows that it has missed something, so
+// a crash meanwhile doesn't excuse its orders.
+pub fn World.run_without_planner(edit self, has_mains: [Bool], seconds: Int) {
+  had_unseen_crash = @has_unseen_crash
+  @has_mains = has_mains
+  for _ in 0..seconds {
+    @finish_stopping()
+    @flow()
+    @now += 1
+  }
+
+  @has_unseen_crash = had_unseen_crash
+  @restart_planner()
 }
 
 // From now on, just these batteries don't answer.
