@@ -75,6 +75,8 @@
 - A machine whose state is in doubt is stopped as if it were on, and later started as if it were
   off. That's one that an earlier run stopped, that failed to start, that `is_on` found on, or whose
   batteries were all empty.
+- All that's needed by a machine that an earlier run left off is in doubt too, since it may have lost
+  power while the planner was down. It still counts as never stopped.
 - A log or a state file that can't be written doesn't prevent a shutdown. A damaged state file, or
   another copy that's using the folder, keeps `watch` from starting.
 - Stopping the planner ends its commands, and leaves the machines as they are.

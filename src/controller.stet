@@ -44,10 +44,11 @@ pub type Controller {
     identical(@closet, old @closet) and @situation.was_left_off == (old @situation).was_left_off
   }
 
-  // Only a command's result makes a machine count as off, or as running again.
+  // Only a command's result makes a machine count as off, or as running again. None that has had an
+  // order goes back to counting as never stopped.
   claim every method except [finish] {
     every machine, status in @situation.statuses {
-      if status.phase is :off | :running {
+      if status.phase is :off | :running | :unwatched {
         (old @situation).statuses[machine].phase == status.phase
       }
     }
@@ -71,7 +72,7 @@ pub type Controller {
   }
 
 // `stopped` names the machines that an earlier run stopped and didn't bring back. Anything may have
-// happened to them since.
+// happened to them since, and to what they need, since the outage went on with nobody watching.
 pub fn Controller.new(take closet: Closet, stopped: [Text] = []) -> Controller {
   proved require needs_are_complete(closet.machines)
   claim identical(result.closet, old closet)
@@ -83,6 +84,10 @@ pub fn Controller.new(take closet: Closet, stopped: [Text] = []) -> Controller {
   claim every index, status in result.situation.statuses {
     if result.situation.was_left_off[index] {
       status.phase is :unsure and status.retry_at == result.closet.machines[index].stop_time
+    } else if any user in result.closet.machines {
+      stopped.has(user.name) and any need in user.needs { need == index }
+    } {
+      status.phase is :unwatched
     } else {
       status.phase is :running
     }
@@ -91,9 +96,7 @@ pub fn Controller.new(take closet: Closet, stopped: [Text] = []) -> Controller {
   gauges = List<Gauge?>.filled(closet.batteries.size, none)
   situation = Situation {
     now: 0s,
-    statuses: closet.machines.map(machine => {
-      if stopped.has(machine.name) { unsure_of(machine, 0s) } else { Status { phase: :running } }
-    }),
+    statuses: List.filled_by(closet.machines.size, index => first_status(closet, index, stopped)),
     supplies: gauge.supplies(closet, gauges, 0s),
     last_outages: List.filled(closet.batteries.size, 0s),
     reserves: reserve.for_shutdown(closet),
@@ -105,15 +108,24 @@ pub fn Controller.new(take closet: Closet, stopped: [Text] = []) -> Controller {
   Controller { closet, situation, gauges, stop_times }
 }
 
+fn first_status(closet: Closet, index: Size, stopped: [Text]) -> Status {
+  machine = closet.machines[index]
+  if stopped.has(machine.name) { return unsure_of(machine, 0s) }
+  is_needed = closet.machines.any(user => user.needs.has(index) and stopped.has(user.name))
+  Status { phase: if is_needed { :unwatched } else { :running } }
+}
+
 // It may still be on its way down, and would miss a start that came too soon.
 fn unsure_of(machine: Machine, now: Duration) -> Status {
   Status { phase: :unsure, retry_at: now + machine.stop_time }
 }
 
-// The names of the machines that will be owed a start once these orders are carried out.
+// The names of the machines that will be owed a start once these orders are carried out. One that's
+// unwatched is left out, or the next run would take it for stopped, and not wait for its charge.
+// That run doubts it anyway, since its user can't leave this list before it has been started.
 pub fn Controller.stopped_after(self, orders: [Order]) -> List<Text> {
   claim every index, machine in @closet.machines {
-    if @situation.statuses[index].phase is not :running
+    if @situation.statuses[index].phase is not (:running | :unwatched)
         or any order in orders { order.machine == index } {
       result.has(machine.name)
     }
@@ -121,7 +133,8 @@ pub fn Controller.stopped_after(self, orders: [Order]) -> List<Text> {
 
   var names = List<Text>()
   for machine, status in @situation.statuses {
-    if status.phase is not :running or orders.any(order => order.machine == machine) {
+    if status.phase is not (:running | :unwatched)
+        or orders.any(order => order.machine == machine) {
       names.push(@closet.machines[machine].name)
     }
   }
@@ -240,7 +253,7 @@ pub fn Controller.notice_on(edit self, machine: Size) {
 
 fn standing(phase: Phase, now: Duration) -> Standing {
   match phase {
-    :running | :starting | :unsure => :up
+    :running | :starting | :unsure | :unwatched => :up
     :stopping(deadline) | :forcing(deadline) => :leaving(deadline - now)
     :off => :off
   }

@@ -390,9 +390,10 @@ test "what was stopped comes back, whenever the planner's own computer goes down
     set_both("OL", 100)
     _ = start_watch()
     wait(3m)
-    for name in ["web", "db", "nas", "build"] {
-      expect commands().count("start-{name}") == commands().count("stop-{name}")
-    }
+    for name in ["web", "build"] { expect commands().count("stop-{name}") == 1 }
+
+    // web needs db and nas, so they're started even if their turn to stop hadn't come.
+    for name in ["web", "db", "nas", "build"] { expect commands().count("start-{name}") == 1 }
 
     expect read_file("state/stopped.json") == `{"stopped":[]}`
   })
@@ -570,6 +571,17 @@ test "another outage still stops a dead battery's machine before its storage" {
     set_battery("right", "OL", 100)
     wait(2m)
     expect commands() == "stop-printer stop-nas start-nas stop-printer stop-nas start-nas"
+  })
+}
+
+test "storage that was never stopped isn't saved as stopped while its charge is unknown" {
+  with_closet(() => {
+    script("poll-left", Script { code: 1 })
+    script("poll-right", Script { code: 1 })
+    write_file("state/stopped.json", `{"stopped":["web"]}`)
+    _ = start_watch()
+    wait(10m)
+    expect commands() == "" and read_file("state/stopped.json") == `{"stopped":["web"]}`
   })
 }
 

@@ -26,7 +26,7 @@ pub spec fn batteries_of(closet: Closet, machine: Int) -> [Size] {
 }
 
 pub spec fn is_up(situation: Situation, machine: Int) -> Bool {
-  phase_of(situation, machine) is some(:running | :starting | :unsure)
+  phase_of(situation, machine) is some(:running | :starting | :unsure | :unwatched)
 }
 
 pub spec fn grace_end(situation: Situation, machine: Int) -> Duration? {
@@ -111,7 +111,7 @@ pub spec fn is_unheard_of(closet: Closet, situation: Situation, machine: Int) ->
 // A machine that's being forced off isn't waited for, since on a dead battery that may never work.
 spec fn is_short_of_charge(closet: Closet, situation: Situation, machine: Int) -> Bool {
   not could_shut_down(closet, situation, machine) and match phase_of(situation, machine) {
-    some(:running | :starting) => true
+    some(:running | :starting | :unwatched) => true
     some(:unsure | :stopping(_)) => not is_unheard_of(closet, situation, machine)
     some(:off | :forcing(_)) | none => false
   }
@@ -122,7 +122,7 @@ pub spec fn holds_up_restarts(closet: Closet, situation: Situation, machine: Int
 }
 
 pub spec fn is_ready(closet: Closet, situation: Situation, machine: Int) -> Bool {
-  phase_of(situation, machine) is some(:off | :unsure)
+  phase_of(situation, machine) is some(:off | :unsure | :unwatched)
     and situation.statuses[machine].retry_at <= situation.now
     and could_shut_down(closet, situation, machine)
     and not is_unheard_of(closet, situation, machine)

@@ -17,6 +17,7 @@ pub type Phase =
   | off
   | starting
   | unsure  // It may be on or off, so it's stopped as if it were on, and started as if it were off.
+  | unwatched  // The same, but no run has stopped it. It may have lost power between two runs.
 
 // `retry_at` is when its next command may be sent, which is `forever` while one is under way.
 pub data Status { phase: Phase, retry_at: Duration = 0s, has_failed_to_start: Bool = false }
@@ -53,7 +54,7 @@ fn users_are_done(closet: Closet, situation: Situation, machine: Size) -> Bool {
     is_done = match situation.statuses[index].phase {
       :off => true
       :stopping(deadline) | :forcing(deadline) => deadline <= situation.now
-      :running | :starting | :unsure => false
+      :running | :starting | :unsure | :unwatched => false
     }
 
     if not is_done and user.needs.has(machine) { return false }
@@ -83,7 +84,7 @@ pub fn shutdown_move(closet: Closet, situation: Situation, machine: Size, is_due
   Status { phase, retry_at, .. } = situation.statuses[machine]
   can_retry = retry_at <= situation.now
   wanted: Command = match phase {
-    :running | :starting | :unsure if is_due => :stop
+    :running | :starting | :unsure | :unwatched if is_due => :stop
     :stopping(deadline) if deadline <= situation.now => :force_off
     :stopping(_) if can_retry => :stop
     :forcing(deadline) if can_retry and deadline <= situation.now => :force_off
@@ -123,7 +124,7 @@ fn is_ready_to_start(closet: Closet, situation: Situation, machine: Size) -> Boo
   claim result == is_ready(closet, situation, machine)
 
   Status { phase, retry_at, .. } = situation.statuses[machine]
-  phase is :off | :unsure
+  phase is :off | :unsure | :unwatched
     and retry_at <= situation.now
     and is_covered(closet, situation, machine)
     and not is_stranded(closet, situation, machine)
@@ -162,8 +163,8 @@ pub fn next_stage(closet: Closet, situation: Situation) -> List<Size> {
       :starting => return []
       :unsure | :stopping(_) if is_stranded(closet, situation, machine) => {}
       // A start can add to any running machine's shutdown, by its load or by being its user.
-      :running | :unsure | :stopping(_) => if not is_covered(closet, situation, machine) {
-        return []
+      :running | :unsure | :unwatched | :stopping(_) => {
+        if not is_covered(closet, situation, machine) { return [] }
       }
       :off | :forcing(_) => {}
     }
