@@ -42,6 +42,14 @@ pub fn run(closet: Closet, take record: Record) {
   proved require needs_are_complete(closet.machines)
   claim before Controller.new(_, names) { names == (old record).stopped }
 
+  // Neither this loop nor its commands can be held up by whoever reads the log.
+  claim never uses Stdout
+  claim never uses Stderr
+  claim never uses Log
+  claim before exec.start(_, options) {
+    options.output is not :inherit and options.error is not :inherit
+  }
+
   // Each of these has just the one caller, whose claims say when it's called.
   claim never uses Controller.finish except [Watch.handle]
   claim never uses Controller.hear except [Watch.handle]
