@@ -6,6 +6,7 @@ import system
 import ./closet { Closet, Percent }
 import ./config
 import ./energy { Supply }
+import ./logbook
 import ./planner { Standing }
 import ./promises { needs_are_complete }
 import ./record { Record }
@@ -39,12 +40,13 @@ Outage is cli.Cli {
 }
 
 fn load(file: cli.File) -> Closet {
-  closet = config.parse(io.read(file.path())) catch config.Invalid(e) {
+  config.parse(io.read(file.path())) catch config.Invalid(e) {
     fail config.Invalid { reason: "{file}: {e.reason}" }
   }
+}
 
-  for warning in closet.warnings() { io.print_error("powercut: warning: {warning}") }
-  closet
+fn warn_of(closet: Closet, print: fn(Str)) {
+  for warning in closet.warnings() { print("powercut: warning: {warning}") }
 }
 
 fn find_battery(closet: Closet, name: Str) -> Size {
@@ -74,6 +76,7 @@ fn Outage.supplies(self, closet: Closet) -> List<Supply> {
 }
 
 fn check(closet: Closet) {
+  warn_of(closet, io.print_error)
   batteries = closet.batteries.size.with_noun("battery", "batteries")
   Console.print("{batteries} and {closet.machines.size.with_noun("machine", "machines")}")
   for index, needed in reserve.for_shutdown(closet) {
@@ -84,8 +87,10 @@ fn check(closet: Closet) {
 fn keep_watch(closet: Closet, folder: Path) {
   proved require needs_are_complete(closet.machines)
 
-  (_, received) =
-    sockets.until_signal([:int, :term, :hup], 5s, () => { watch.run(closet, Record.open(folder)) })
+  warn_of(closet, logbook.complain)
+  (_, received) = sockets.until_signal([:int, :term, :hup], 5s, () => {
+    logbook.keep(errors => watch.run(closet, Record.open(folder), errors))
+  })
 
   if received is some(signal) { Signals.exit_with_signal(signal) }
 }
@@ -95,6 +100,7 @@ fn run(command: Command) {
     :check(file) => check(load(file))
     :plan(file, outage) => {
       closet = load(file)
+      warn_of(closet, io.print_error)
       all_up = List.filled(closet.machines.size, Standing.up)
       plan = planner.plan(closet, outage.supplies(closet), all_up)
       Console.print(report.timetable(closet, plan.stop_times).trim_end())
@@ -112,6 +118,7 @@ fn main() -> u8 {
     return match e {
       config.Invalid(invalid) => io.report(2, "powercut: {system.unquoted_line(invalid.reason)}")
       record.Unusable(state) => io.report(2, "powercut: {system.unquoted_line(state.reason)}")
+      logbook.NoPipe(pipe) => io.report(2, "powercut: can't make a pipe: {pipe.reason}")
       io.Error(error) => io.report(2, "powercut: {error}")
     }
   }

@@ -1,5 +1,6 @@
 // Starts the operator's shell lines. Nothing but the closet's description ever reaches a shell.
 import exec
+import net
 
 // Each gets a session of its own, so that stopping it stops what it started, and so that ssh fails
 // where it would have asked for a password.
@@ -8,8 +9,14 @@ pub fn start_poll(line: Str) -> exec.StartResult {
   exec.start(exec.any_shell("sh", line), options)
 }
 
-pub fn start_command(line: Str) -> exec.StartResult {
-  exec.start(exec.any_shell("sh", line), exec.Start { error: :inherit, group: :new_session })
+pub fn start_command(line: Str, errors: net.ConnId) -> exec.StartResult {
+  options = exec.Start {
+    error: :conn(errors),
+    input_permit: exec.any_input(),  // It can only write to that pipe.
+    group: :new_session,
+  }
+
+  exec.start(exec.any_shell("sh", line), options)
 }
 
 // A probe fails whenever its machine is off, so its complaints aren't worth showing.

@@ -2,13 +2,13 @@
 // holds up nothing else.
 import children { Children }
 import exec
-import io
+import net
 import printf
 import tasks
-import time
 import ./closet { Closet }
 import ./controller { Controller, Order }
 import ./gauge
+import ./logbook { log }
 import ./promises { needs_are_complete }
 import ./record { Record }
 import ./report
@@ -26,6 +26,7 @@ data Poller { next_at: Duration = 0s, output: List<u8> = [], has_failed: Bool = 
 type Watch {
   controller: Controller,
   record: Record,
+  errors: net.ConnId,  // for commands to use as their standard error
   began: MonotonicTime,
   jobs: Children<Job>,
   pollers: List<Poller>,
@@ -38,7 +39,7 @@ type Watch {
 }
 
 // Runs until its task is canceled.
-pub fn run(closet: Closet, take record: Record) {
+pub fn run(closet: Closet, take record: Record, errors: net.ConnId) {
   proved require needs_are_complete(closet.machines)
   claim before Controller.new(_, names) { names == (old record).stopped }
 
@@ -65,6 +66,7 @@ pub fn run(closet: Closet, take record: Record) {
   var watch = Watch {
     controller: Controller(closet, record.stopped),
     record,
+    errors,
     began: Clock.monotonic(),
     jobs: Children<Job>.new(0),
     pollers: closet.batteries.map(_ => Poller {}),
@@ -86,16 +88,9 @@ pub fn run(closet: Closet, take record: Record) {
   watch.jobs.stop_all()
 }
 
-fn log(message: Str) {
-  line = "{time.format(Clock.now())} {message}\n"
-
-  // A log that's full or stalled mustn't get in the way of a shutdown.
-  tasks.limit_waits(100ms, () => io.write_stdout(line)) catch _ {}
-}
-
 fn Watch.now(self) -> Duration { Clock.monotonic() - @began }
 
-// A disk that fails mustn't get in the way of a shutdown either. The next round tries again.
+// A disk that fails mustn't get in the way of a shutdown. The next round tries again.
 fn Watch.save(edit self, orders: [Order]) {
   was_failing = @record.is_in_doubt
   @record.update(@controller.stopped_after(orders)) catch e {
@@ -146,7 +141,7 @@ fn Watch.start_probes(edit self) {
 fn Watch.carry_out(edit self, order: Order) {
   claim before Controller.begin(_, begun) { begun == order }
   claim shell.start_command.calls.size == if order.move is :send(_) { 1 } else { 0 }
-  claim before shell.start_command(sent) {
+  claim before shell.start_command(sent, _) {
     commands = (old @controller).closet.machines[order.machine].commands
     Controller.begin returned _ and match order.move {
       :send(:stop) => sent == commands.stop
@@ -187,7 +182,7 @@ fn Watch.carry_out(edit self, order: Order) {
   @tickets += 1
   job = Job.command(order.machine, command, @tickets)
   @latest_jobs[order.machine] = job
-  @add_job(job, shell.start_command(line), timeout)
+  @add_job(job, shell.start_command(line, @errors), timeout)
   log("{machine.name}: {news}")
 }
 

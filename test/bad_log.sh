@@ -15,7 +15,7 @@ awk 'BEGIN {
     name = m ? "m" m : "nas"
     printf "%s{\"name\": \"%s\", \"watts\": 50, \"stop_seconds\": 60, ", m ? "," : "", name
     printf "\"batteries\": [\"b%d\"], \"needs\": [%s], ", m % 2, m ? "\"nas\"" : ""
-    printf "\"stop\": \"printf %%20000s %s >&2 && touch off/%s\", ", name, name
+    printf "\"stop\": \"printf %%5000s complaint >&2 && touch off/%s\", ", name
     printf "\"force_off\": \"false\", \"start\": \"false\"}"
   }
   print "]}"
@@ -37,7 +37,14 @@ expect_shutdown() {
   mkdir off
 }
 
+# When all is well, nothing is lost, even if both streams go to one file.
 mkdir off
+"$PROGRAM" watch closet.json --state state > log 2>&1 &
+expect_shutdown "a file"
+test "$(grep -c 'powercut: warning: ' log)" = 50
+test "$(grep -c ': stopping$' log)" = 101
+test "$(grep -o 'complaint' log | wc -l)" = 101
+
 mkfifo pipe
 exec 3<> pipe 4> pipe
 dd if=/dev/zero of=pipe bs=4096 oflag=nonblock 2> /dev/null || true  # This ends when it's full.
