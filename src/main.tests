@@ -446,6 +446,21 @@ test "a full disk doesn't stop a shutdown, and the record catches up" {
   })
 }
 
+test "a disk that hangs doesn't stop a shutdown either, and the record catches up" {
+  with_closet(() => {
+    _ = start_watch()
+    wait(1s)
+    set_disk_fault(:stalled("state"))
+    set_both("OB LB", 9)
+    wait(30s)
+    expect commands() == "stop-web stop-build stop-db stop-nas"
+
+    set_disk_fault(:ok)
+    wait(1s)
+    expect read_file("state/stopped.json") == `{"stopped":["nas","db","web","build"]}`
+  })
+}
+
 test "a second copy refuses to start" {
   with_closet(() => {
     _ = start_watch()
