@@ -43,7 +43,8 @@ pub fn run(closet: Closet, take record: Record, errors: net.ConnId) {
   proved require needs_are_complete(closet.machines)
   claim before Controller.new(_, names) { names == (old record).stopped }
 
-  // Neither this loop nor its commands can be held up by whoever reads the log.
+  // Neither this loop nor its commands can be held up by the disk, or by whoever reads the log.
+  claim never uses files except [exec.start]
   claim never uses Stdout
   claim never uses Stderr
   claim never uses Log
