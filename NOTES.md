@@ -79,6 +79,8 @@
   power while the planner was down. It still counts as never stopped.
 - A log or a state file that can't be written doesn't prevent a shutdown. A damaged state file, or
   another copy that's using the folder, keeps `watch` from starting.
+- A stop waits for the state file for at most a second, or a poll's time if that's less. After a
+  slower save, nothing waits until one has been quick. A crash just then can forget a machine.
 - `watch` passes on what commands print to standard error. If the reader of that or of the log
   stalls, a megabyte is kept for it, and the rest is dropped.
 - Stopping the planner ends its commands, and leaves the machines as they are.

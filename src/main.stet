@@ -3,6 +3,7 @@ import cli
 import io
 import sockets
 import system
+import tasks
 import ./closet { Closet, Percent }
 import ./config
 import ./energy { Supply }
@@ -89,7 +90,10 @@ fn keep_watch(closet: Closet, folder: Path) {
 
   warn_of(closet, logbook.complain)
   (_, received) = sockets.until_signal([:int, :term, :hup], 5s, () => {
-    logbook.keep(errors => watch.run(closet, Record.open(folder), errors))
+    logbook.keep(errors => {
+      state = Record.open(folder)
+      tasks.cancel_when(() => watch.run(closet, state, errors), () => state.keep_saving(closet))
+    })
   })
 
   if received is some(signal) { Signals.exit_with_signal(signal) }

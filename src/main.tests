@@ -461,6 +461,55 @@ test "a disk that hangs doesn't stop a shutdown either, and the record catches u
   })
 }
 
+test "a disk that hangs delays a shutdown only once, however many stops there are" {
+  with_closet(() => {
+    for name in ["web", "db", "nas", "build"] {
+      script("stop-{name}", Script { steps: [:sleep(9s)] })
+    }
+
+    watch = start_watch()
+    wait(1s)
+    set_disk_fault(:stalled("state"))
+    set_both("OB LB", 9)
+
+    // The next poll is at 5 s, and then come one wait for the disk and two stops.
+    wait(23.5s)
+    expect commands() == "stop-web stop-build stop-db stop-nas"
+    expect log_of(watch).count(line => line.starts_with("the disk is slow")) == 1
+    set_disk_fault(:ok)
+  })
+}
+
+test "a planner that's stopped while the disk hangs still saves the latest list" {
+  with_closet(() => {
+    watch = start_watch()
+    wait(1s)
+    set_disk_fault(:stalled("state"))
+    set_both("OB LB", 9)
+    wait(30s)
+    watch.signal(:term)
+    wait(1s)
+    set_disk_fault(:ok)
+    expect watch.wait_for_exit(2s) == 143
+    expect read_file("state/stopped.json") == `{"stopped":["nas","db","web","build"]}`
+  })
+}
+
+test "a stop waits until a disk that's briefly busy has saved it" {
+  with_closet(() => {
+    _ = start_watch()
+    wait(1s)
+    set_disk_fault(:stalled("state"))
+    set_both("OB LB", 9)
+    wait(4.7s)
+    expect commands() == ""
+    set_disk_fault(:ok)
+    wait(0.2s)
+    expect commands().starts_with("stop-web")
+    expect read_file("state/stopped.json") is some(saved) and saved.contains("web")
+  })
+}
+
 test "a second copy refuses to start" {
   with_closet(() => {
     _ = start_watch()

@@ -1,7 +1,11 @@
 // Remembers which machines are owed a start, since the planner's own computer may well go down in
 // the same outage.
+import cores
 import io
 import json { Json }
+import tasks
+import ./closet { Closet }
+import ./logbook { log }
 
 data Saved { stopped: List<Text> }
 
@@ -9,8 +13,7 @@ Saved is Json { is_saved = true }
 
 pub type Record {
   file: Path,
-  pub readonly stopped: List<Text>,
-  pub readonly is_in_doubt: Bool = false,
+  pub readonly stopped: List<Text>,  // as the last run left it
   _lock: io.Lock,
 }
 
@@ -35,13 +38,71 @@ pub fn Record.open(folder: Path) -> Record {
   Record { file, stopped: saved.stopped, _lock: lock }
 }
 
-// Saves the names, unless they're what's saved already.
-pub fn Record.update(edit self, take stopped: List<Text>) {
-  if stopped == @stopped and not @is_in_doubt { return }
+const changed = tasks.Notify.new()
 
-  // A save that fails may have left either list on the disk.
-  @is_in_doubt = true
-  io.save(@file, json.encode(Saved { stopped }))
-  @stopped = stopped
-  @is_in_doubt = false
+// What passes between `update` and the task that does the saving.
+type Requests { latest: List<Text>? = none, is_saving: Bool = false, is_slow: Bool = false }
+
+shared port Saves = Requests { ask, has_request, begin, finish, is_worth_a_wait, note_slow }
+
+default Saves = Requests {}
+
+fn Requests.ask(edit self, take stopped: List<Text>) {
+  @latest = stopped
+  @is_saving = true
+  changed.wake_all()
+}
+
+fn Requests.has_request(self) -> Bool { @latest is not none }
+
+fn Requests.begin(edit self) -> List<Text>? { @latest.take() }
+
+fn Requests.finish(edit self, was_slow: Bool) {
+  @is_saving = @has_request()
+  @is_slow = was_slow
+  changed.wake_all()
+}
+
+fn Requests.is_worth_a_wait(self) -> Bool { @is_saving and not @is_slow }
+
+fn Requests.note_slow(edit self) { @is_slow = true }
+
+// So that a slow disk takes little of the margin, this is the longest that a save is waited for.
+fn patience(closet: Closet) -> Duration { min(closet.poll_interval, 1s) }
+
+// Has `keep_saving` save these names. It waits for that only briefly, and after a slow save, not at
+// all until one has been quick, or the delays would add up along a chain of needs.
+pub fn update(closet: Closet, take stopped: List<Text>) {
+  Saves.ask(stopped)
+  is_in_time = changed.wait_until(patience(closet), () => not Saves.is_worth_a_wait())
+  if not is_in_time and not tasks.is_canceled() {
+    Saves.note_slow()
+    log("the disk is slow, so commands won't wait until the stopped machines are saved")
+  }
+}
+
+// Saves each update, and tries again if that fails. Once it's canceled, it makes one last try.
+pub fn Record.keep_saving(self, closet: Closet) {
+  var unsaved: List<Text>? = none, is_last = false
+  while not is_last {
+    was_failing = unsaved is not none
+    pause = if was_failing { closet.poll_interval } else { forever }
+    _ = changed.wait_until(pause, () => Saves.has_request())
+    is_last = tasks.is_canceled()
+    stopped = Saves.begin() else copy unsaved else continue
+    unsaved = none
+    began = Clock.monotonic()
+    save(@file, Saved { stopped }) catch e {
+      if not was_failing { log("can't save which machines are stopped: {e}") }
+      unsaved = stopped
+    }
+
+    Saves.finish(Clock.monotonic() - began >= patience(closet))
+  }
+}
+
+// Other threads make the calls, since one that hung here would hold up every task.
+fn save(file: Path, saved: Saved) {
+  contents = json.encode(saved)
+  tasks.uncanceled(forever, () => cores.without_blocking(() => io.save(file, contents)))
 }

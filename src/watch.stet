@@ -25,8 +25,8 @@ data Poller { next_at: Duration = 0s, output: List<u8> = [], has_failed: Bool = 
 
 type Watch {
   controller: Controller,
-  record: Record,
-  errors: net.ConnId,  // for commands to use as their standard error
+  stopped: List<Text>,  // as it was last sent to be saved
+  errors: net.ConnId,   // for commands to use as their standard error
   began: MonotonicTime,
   jobs: Children<Job>,
   pollers: List<Poller>,
@@ -39,9 +39,9 @@ type Watch {
 }
 
 // Runs until its task is canceled.
-pub fn run(closet: Closet, take record: Record, errors: net.ConnId) {
+pub fn run(closet: Closet, earlier: Record, errors: net.ConnId) {
   proved require needs_are_complete(closet.machines)
-  claim before Controller.new(_, names) { names == (old record).stopped }
+  claim before Controller.new(_, names) { names == earlier.stopped }
 
   // Neither this loop nor its commands can be held up by the disk, or by whoever reads the log.
   claim never uses files except [exec.start]
@@ -65,8 +65,8 @@ pub fn run(closet: Closet, take record: Record, errors: net.ConnId) {
   }
 
   var watch = Watch {
-    controller: Controller(closet, record.stopped),
-    record,
+    controller: Controller(closet, earlier.stopped),
+    stopped: earlier.stopped,
     errors,
     began: Clock.monotonic(),
     jobs: Children<Job>.new(0),
@@ -91,12 +91,11 @@ pub fn run(closet: Closet, take record: Record, errors: net.ConnId) {
 
 fn Watch.now(self) -> Duration { Clock.monotonic() - @began }
 
-// A disk that fails mustn't get in the way of a shutdown. The next round tries again.
 fn Watch.save(edit self, orders: [Order]) {
-  was_failing = @record.is_in_doubt
-  @record.update(@controller.stopped_after(orders)) catch e {
-    if not was_failing { log("can't save which machines are stopped: {e}") }
-  }
+  stopped = @controller.stopped_after(orders)
+  if stopped == @stopped { return }
+  @stopped = stopped
+  record.update(@controller.closet, stopped)
 }
 
 fn Watch.wait(edit self) {
