@@ -1,16 +1,27 @@
 # Notes
 
 ## Open questions
+- **Should the plan count the planner's own computer?** Today it doesn't know which battery feeds
+  that, and may plan stops for long after that battery has run out. Nobody then sends them, which
+  breaks rules 5 and 7. In README.md's closet with left at 10%, left is empty within half an hour,
+  and nas is due at 159 minutes. The closet could name the planner's batteries, but then machines
+  would stop for its sake, even with charge to spare. For now README.md says how to power it.
+- **Should a machine that crashed unseen be started?** One can lose power while the planner is down,
+  or before any battery has answered it. It's started only if a machine that the planner stopped
+  needs it. Starting every machine after such a gap would bring the others back too, along with any
+  that were switched off on purpose.
 - **Should a grace period survive a restart of the planner?** Today it doesn't, and that can break
   rule 5. If the planner is restarted while a machine's stop hangs or keeps failing, the new run
   gives it a whole new grace period, which the charge may not cover. It and the machines that
-  wait for it or share its battery can then lose power. Saving the deadline would mend that, but
-  rules 1 and 4 would then rest on the wall clock after a reboot, and on the machine not having
-  booted again meanwhile. We keep rules 1 and 4.
+  wait for it or share its battery can then lose power. So can they, more rarely, if `stop` is slow
+  to answer for a machine that's already off. Saving the deadline would mend the first, but rules 1
+  and 4 would then rest on the wall clock after a reboot, and on the machine not having booted again
+  meanwhile. We keep rules 1 and 4.
 - **Is a battery dead if it answers, but never regains its charge?** Say that the planner is
   restarted, and left then goes on saying that it's on mains at 0%, or on battery with charge to
   spare. A machine on left that the earlier run stopped may have booted by itself, so rule 3 holds
-  up every restart, while rule 8 would let them go ahead. We keep rule 3 for such a battery.
+  up every restart, while rule 8 would let them go ahead. It's the same with no restart, if left is
+  on mains at 0% and its machine's stop and force both failed. We keep rule 3 for such a battery.
 
 ## Rules that must always hold
 1. My storage is never told to stop until its users have stopped or used up their grace period.
@@ -75,8 +86,8 @@
 - A machine whose state is in doubt is stopped as if it were on, and later started as if it were
   off. That's one that an earlier run stopped, that failed to start, that `is_on` found on, or whose
   batteries were all empty.
-- All that's needed by a machine that an earlier run left off is in doubt too, since it may have lost
-  power while the planner was down. It still counts as never stopped.
+- All that's needed by a machine that an earlier run left off is in doubt too, since it may have
+  lost power while the planner was down. It still counts as never stopped.
 - A log or a state file that can't be written doesn't prevent a shutdown. A damaged state file, or
   another copy that's using the folder, keeps `watch` from starting.
 - A stop waits for the state file for at most a second, or a poll's time if that's less. After a
