@@ -60,8 +60,15 @@ pub fn keep<E>(work: fn(net.ConnId) fails E) {
         () => collect(from_commands),
       )
     },
-  )
+  ) catch e {
+    flush(stderr)
+    fail e
+  }
 
+  flush(stderr)
+}
+
+fn flush(stderr: net.ConnId?) {
   tasks.uncanceled(1s, () => {
     for stream in Stream.all {
       while Waiting.next(stream) is some(piece) { write(stream, piece, stderr) }

@@ -30,7 +30,7 @@ expect_shutdown() {
   done
 
   off=$(ls off | wc -l)
-  [ "$off" = 101 ] || { echo "$1: only $off of 101 machines went off"; kill -KILL $watcher; exit 1; }
+  [ "$off" = 101 ] || { echo "$1: only $off of 101 went off"; kill -KILL $watcher; exit 1; }
   kill $watcher
   wait $watcher 2> /dev/null || true
   rm -r off state
@@ -44,6 +44,13 @@ expect_shutdown "a file"
 test "$(grep -c 'powercut: warning: ' log)" = 50
 test "$(grep -c ': stopping$' log)" = 101
 test "$(grep -o 'complaint' log | wc -l)" = 101
+
+# Nor are the warnings lost if it can't start.
+mkdir damaged
+echo [ > damaged/stopped.json
+"$PROGRAM" watch closet.json --state damaged 2> log || test $? = 2
+test "$(grep -c 'powercut: warning: ' log)" = 50
+tail -n 1 log | grep -q 'is damaged'
 
 mkfifo pipe
 exec 3<> pipe 4> pipe
