@@ -35,6 +35,8 @@ pub data Closet {
   // Each machine comes after all that it needs, so one pass in either direction follows every
   // chain of reliance.
   machines: List<Machine>,
+  // Those that feed the planner's computer and network. With none, it's taken to outlast them all.
+  planner_batteries: List<Size> = [],
   poll_interval: Duration = 5s,
   // Each machine is budgeted to draw power for this long after its grace period.
   margin: Duration = 30s,

@@ -16,6 +16,7 @@ type BatteryNames = List<Text> where it.size > 0, "must name a battery"
 data ClosetFile is Json {
   batteries: List<BatteryEntry>,
   machines: List<MachineEntry>,
+  planner_batteries: BatteryNames? = none,
   poll_seconds: Seconds = 5s,
   margin_seconds: Seconds = 30s,
   empty_at_percent: Percent = 5,
@@ -97,6 +98,10 @@ pub fn parse(text: [u8]) -> Closet {
       poll: entry.poll,
     }),
     machines: wire_up(needs_first(file.machines), battery_positions),
+    planner_batteries: match file.planner_batteries {
+      some(names) => look_up(names, battery_positions, "battery", "planner_batteries")
+      none => []
+    },
     poll_interval: file.poll_seconds,
     margin: file.margin_seconds,
     empty_at: file.empty_at_percent,
@@ -112,6 +117,16 @@ pub fn parse(text: [u8]) -> Closet {
 
   if closet.shed_minor_at < closet.shed_normal_at {
     fail Invalid { reason: "shed_minor_at_percent can't be below shed_normal_at_percent" }
+  }
+
+  // A battery that the planner seemed to draw nothing from would seem to last for ever.
+  for battery in closet.planner_batteries {
+    Battery { name, other_watts, .. } = closet.batteries[battery]
+    if other_watts == 0 {
+      fail Invalid {
+        reason: "planner_batteries: {name} feeds the planner, so it needs other_watts",
+      }
+    }
   }
 
   closet

@@ -55,3 +55,16 @@ test "values that make no sense are refused" {
   expect refusal(`"machines"`, `"shed_minor_at_percent": 29, "machines"`)
     == "shed_minor_at_percent can't be below shed_normal_at_percent"
 }
+
+test "the planner's batteries are taken from the file, and each has to be one that it draws on" {
+  named = closet_json.replace(`"machines"`, `"planner_batteries": ["right", "right"], "machines"`)
+  expect parse(named) == Closet { ..parse(closet_json), planner_batteries: [1] }
+  expect parse(closet_json).planner_batteries == []
+
+  expect refusal(`"machines"`, `"planner_batteries": [], "machines"`)
+    .contains("must name a battery")
+  expect refusal(`"machines"`, `"planner_batteries": ["top"], "machines"`)
+    == `planner_batteries: there's no battery named "top"`
+  expect refusal(`"machines"`, `"planner_batteries": ["right", "left"], "machines"`)
+    == "planner_batteries: left feeds the planner, so it needs other_watts"
+}
