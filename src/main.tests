@@ -81,6 +81,16 @@ test "plan shows when each machine would be stopped" {
 // A description in which left is a small battery and right a large one. Each machine is given as
 // its name and its other fields, and has commands like those in test/closet.json.
 fn write_uneven_closet(machines: [(Str, Str)]) {
+  write_closet(
+    """
+      "batteries": [\{"name": "left", "watt_hours": 100, "poll": "poll-left"},
+                    \{"name": "right", "watt_hours": 900, "poll": "poll-right"}]
+      """,
+    machines,
+  )
+}
+
+fn write_closet(settings: Str, machines: [(Str, Str)]) {
   entries = machines.map(((name, fields)) => {
     """
       \{"name": "{name}", {fields},
@@ -88,14 +98,7 @@ fn write_uneven_closet(machines: [(Str, Str)]) {
       """
   })
 
-  write_file(
-    "closet.json",
-    """
-      \{"batteries": [\{"name": "left", "watt_hours": 100, "poll": "poll-left"},
-                     \{"name": "right", "watt_hours": 900, "poll": "poll-right"}],
-       "machines": [{entries.join(", ")}]}
-      """,
-  )
+  write_file("closet.json", "\{{settings}, \"machines\": [{entries.join(", ")}]}")
 }
 
 fn write_nas_and_build() {
@@ -662,5 +665,174 @@ test "a machine that was never stopped holds up restarts while its charge is unk
     set_battery("left", "OL", 100)
     wait(2m)
     expect commands() == "stop-nas stop-printer start-nas"
+  })
+}
+
+// The same uneven batteries, but the planner draws 30 W from left.
+fn write_planner_on_left(machines: [(Str, Str)]) {
+  write_closet(
+    """
+      "planner_batteries": ["left"],
+      "batteries": [\{"name": "left", "watt_hours": 100, "other_watts": 30, "poll": "poll-left"},
+                    \{"name": "right", "watt_hours": 900, "poll": "poll-right"}]
+      """,
+    machines,
+  )
+}
+
+const slow_nas = `"watts": 120, "importance": "vital", "stop_seconds": 300, "batteries": ["right"]`
+
+test "plan has README's storage off before the planner's battery is empty" {
+  with_tool(() => {
+    write_closet(
+      """
+        "planner_batteries": ["left"],
+        "batteries": [\{"name": "left", "watt_hours": 400, "other_watts": 25, "poll": "true"},
+                      \{"name": "right", "watt_hours": 400, "poll": "true"}]
+        """,
+      [
+        ("nas", `"watts": 120, "stop_seconds": 90, "batteries": ["left", "right"]`),
+        (
+          "build",
+          `"watts": 300, "importance": "minor", "stop_seconds": 30, "batteries": ["right"], `
+            + `"needs": ["nas"]`,
+        ),
+      ],
+    )
+
+    expect run_command("plan closet.json").stdout == """
+      machine  importance  stop at  off by
+      build    minor         13:20   13:50
+      nas      normal       266:14  267:44
+
+      """
+  })
+}
+
+test "the planner lasts until the last of its batteries is empty" {
+  with_tool(() => {
+    write_closet(
+      """
+        "planner_batteries": ["left", "spare"],
+        "batteries": [\{"name": "left", "watt_hours": 100, "other_watts": 30, "poll": "true"},
+                      \{"name": "spare", "watt_hours": 200, "other_watts": 30, "poll": "true"},
+                      \{"name": "right", "watt_hours": 900, "poll": "true"}]
+        """,
+      [("nas", slow_nas)],
+    )
+
+    expect run_command("plan closet.json").stdout == """
+      machine  importance  stop at  off by
+      nas      vital        374:30  379:30
+
+      """
+  })
+}
+
+test "plan sheds a minor machine from the planner's battery, for a vital one on another" {
+  with_tool(() => {
+    write_planner_on_left([
+      ("nas", slow_nas),
+      ("build", `"watts": 150, "importance": "minor", "stop_seconds": 20, "batteries": ["left"]`),
+    ])
+
+    expect run_command("plan closet.json").stdout == """
+      machine  importance  stop at  off by
+      build    minor          6:40    7:00
+      nas      vital        147:00  152:00
+
+      """
+  })
+}
+
+test "plan leaves the planner enough to see a slow machine off" {
+  with_tool(() => {
+    write_planner_on_left([
+      ("nas", slow_nas),
+      ("db", `"watts": 150, "importance": "vital", "stop_seconds": 20, "batteries": ["left"]`),
+    ])
+
+    expect run_command("plan closet.json --charge left=20").stdout == """
+      machine  importance  stop at  off by
+      nas      vital          0:00    5:00
+      db       vital          4:04    4:24
+
+      """
+  })
+}
+
+test "plan warns if the planner can't last, but not for a machine that has mains power" {
+  with_tool(() => {
+    write_planner_on_left([
+      ("nas", slow_nas),
+      ("web", `"watts": 50, "stop_seconds": 40, "batteries": ["right"], "needs": ["nas"]`),
+    ])
+
+    expect run_command("plan closet.json --charge left=6").stdout == """
+      machine  importance  stop at  off by
+      web      normal         0:00    0:40
+      nas      vital          0:40    5:40
+      The charge may run out before every machine is off.
+
+      """
+    write_planner_on_left([("nas", slow_nas)])
+    expect run_command("plan closet.json --charge left=6 --mains right").stdout == """
+      machine  importance   stop at  off by
+      nas      vital       stays on       -
+
+      """
+  })
+}
+
+test "check has the planner's reserve last until the closet's last machine is off" {
+  with_tool(() => {
+    write_planner_on_left([
+      ("nas", slow_nas),
+      ("web", `"watts": 50, "stop_seconds": 40, "batteries": ["left", "right"], "needs": ["nas"]`),
+    ])
+
+    expect run_command("check closet.json").stdout == """
+      2 batteries and 2 machines
+      left: a complete shutdown needs 14%
+      right: a complete shutdown needs 7%
+
+      """
+  })
+}
+
+test "check refuses a planner's battery that has no other_watts" {
+  with_tool(() => {
+    write_file(
+      "closet.json",
+      closet_json.replace(`"machines"`, `"planner_batteries": ["left"], "machines"`),
+    )
+    expect run_command("check closet.json") == CommandResult {
+      exit_code: 2,
+      stderr: "powercut: closet.json: planner_batteries: left feeds the planner, "
+        + "so it needs other_watts\n",
+    }
+  })
+}
+
+test "watch stops a machine for the planner's sake, and waits for its charge to start it" {
+  with_closet(() => {
+    write_planner_on_left([("nas", slow_nas)])
+    set_battery("left", "OB", 7)
+    set_battery("right", "OB", 100)
+    _ = start_watch()
+    wait(10s)
+    expect commands() == "stop-nas"
+
+    // The planner needs 30 W for 330 s, which is 2.75% of left.
+    set_battery("right", "OL", 100)
+    for (status, percent) in [("OB", 100), ("OL", 7)] {
+      set_battery("left", status, percent)
+      wait(10m)
+      expect commands() == "stop-nas"
+    }
+
+    set_battery("left", "OL", 8)
+    wait(10s)
+    expect commands() == "stop-nas start-nas"
   })
 }
