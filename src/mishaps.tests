@@ -260,9 +260,17 @@ fn draw_mishap(edit rng: random.Rng) -> Mishap {
   }
 }
 
-// Machines may crash here, but the world still judges every order.
 test "orders follow the rules through any run of mishaps, and all come back" (seed: u64) {
-  var world = World(crowded(seed)), rng = random.new(~seed)
+  go_through_mishaps(seed, none)
+}
+
+test "so they do if the planner goes down with its own batteries" (seed: u64, planner: Wiring) {
+  go_through_mishaps(seed, planner)
+}
+
+// Machines may crash here, but the world still judges every order.
+fn go_through_mishaps(seed: u64, planner: Wiring?) {
+  var world = World(crowded(seed), planner), rng = random.new(~seed)
   world.answers_at_once_if_off = rng.below(2) == 0
   for _ in 0..30 {
     world.suffer(draw_mishap(edit rng))

@@ -24,8 +24,31 @@ test "no machine loses power when only some batteries run out" (design: Design, 
   expect world.crashed == []
 }
 
+test "all that must stop are off before the planner's own batteries run out, and all come back" (
+  seed: u64,
+  planner: Wiring,
+  failed: Wiring?,
+) {
+  var world = World(crowded(seed), planner)
+  world.run_until_empty(if failed is some(wiring) { world.lit_but(wiring) } else { world.dark() })
+  world.run(world.lit(), recovery_seconds)
+  expect world.abandoned == [] and world.crashed == []
+  expect world.hardware.all(machine => machine.is_on)
+}
+
 test "the power can fail again just after any restart" (design: Design, starts: u8) {
-  var world = World(design)
+  expect_to_survive_a_second_outage(World(design), starts)
+}
+
+test "the planner's own batteries can see that second shutdown through" (
+  seed: u64,
+  planner: Wiring,
+  starts: u8,
+) {
+  expect_to_survive_a_second_outage(World(crowded(seed), planner), starts)
+}
+
+fn expect_to_survive_a_second_outage(take world: World, starts: u8) {
   world.run_until_empty(world.dark())
   stopped = world.hardware.count(machine => not machine.is_on)
   for _ in 0..recovery_seconds {
@@ -33,7 +56,7 @@ test "the power can fail again just after any restart" (design: Design, starts: 
   }
 
   world.run_until_empty(world.dark())
-  expect world.crashed == []
+  expect world.abandoned == [] and world.crashed == []
 }
 
 data Spell { has_mains: [Bool; 4], seconds: Seconds }
@@ -87,17 +110,26 @@ test "a new plan doesn't let a machine with two supplies drain one that another 
   expect crashes_in_outage(Design { boxes, spares: [1, 2] }) == 0
 }
 
-// The machines that lose power in an outage, though stopping everything at once would save them.
-fn needless_crashes(design: Design, percents: [Percent], failed: Wiring) -> List<Size> {
-  var world = World.at_charge(design, percents)
+// The machines that lose their power or their planner in an outage, though stopping everything at
+// once would save them.
+fn needless_losses(take world: World, failed: Wiring) -> List<Size> {
   has_mains = world.lit_but(failed)
   is_savable = world.saved_by_stopping_now(has_mains)
   world.run_until_empty(has_mains)
-  world.crashed.filter(machine => is_savable[machine])
+  (world.crashed + world.abandoned).filter(machine => is_savable[machine])
 }
 
 test "no machine loses power that stopping everything at once would save" (seed: u64) {
   set_time_limit(120s)
+  expect_no_needless_losses(seed, none)
+}
+
+test "nor is one left running when the planner's batteries give out" (seed: u64, planner: Wiring) {
+  set_time_limit(120s)
+  expect_no_needless_losses(seed, planner)
+}
+
+fn expect_no_needless_losses(seed: u64, planner: Wiring?) {
   var rng = random.new(~seed)
   design = crowded(seed)
   all = (1 << design.spares.size) - 1
@@ -105,7 +137,7 @@ test "no machine loses power that stopping everything at once would save" (seed:
     var percents = design.spares.map(_ => Percent(100 - rng.below(101) * rng.below(2)))
     percents[0] = weak + rng.below(5)
     failed: Wiring = if rng.below(4) == 0 { left | rng.below(all) } else { all }
-    expect needless_crashes(design, percents, failed) == []
+    expect needless_losses(World.at_charge(design, percents, planner), failed) == []
   }
 }
 

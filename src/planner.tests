@@ -215,7 +215,8 @@ fn uneven_closet(seed: u64) -> (Closet, List<Supply>) {
   (Closet { ..closet_of(machines), batteries }, supplies)
 }
 
-// The machines that lose power if each draws it until its stop ends, and for `margin` more.
+// The machines that lose power if each draws it until its stop ends, and for `margin` more. So do
+// those that have to stop, and outlast the planner.
 fn lost(closet: Closet, supplies: [Supply], stop_times: [Duration], margin: Duration) -> List<Int> {
   draw_times = List.filled_by(stop_times.size, index => {
     min(stop_times[index] + closet.machines[index].stop_time + margin, forever)
@@ -223,20 +224,40 @@ fn lost(closet: Closet, supplies: [Supply], stop_times: [Duration], margin: Dura
 
   empty_times = energy.times_to_empty(closet, supplies, draw_times)
   List.filled_by(stop_times.size, index => index).filter(index => {
-    closet.machines[index].batteries.all(battery => empty_times[battery] < draw_times[index])
+    is_too_late = empty_times.map(time => time < draw_times[index])
+    outlasts_planner = closet.planner_batteries.size > 0
+      and closet.planner_batteries.all(battery => is_too_late[battery])
+    closet.machines[index].batteries.all(battery => is_too_late[battery])
+      or (outlasts_planner and not stays_on(closet, supplies, index))
   })
 }
 
+fn stays_on(closet: Closet, supplies: [Supply], machine: Size) -> Bool {
+  ([machine] + closet.machines[machine].needs).all(
+    each => energy.has_healthy_supply(closet.machines[each], supplies)
+  )
+}
+
 test "a plan saves just the machines that stopping everything at once would" (seed: u64) {
+  expect_to_save_all_it_can(seed, [])
+}
+
+test "it does so whichever batteries feed the planner" (seed: u64) {
+  batteries: List<Size> = [0, 1, 2]
+  wiring = 1 + Int(seed % 7)
+  expect_to_save_all_it_can(seed, batteries.filter(battery => (wiring >> battery) % 2 == 1))
+}
+
+fn expect_to_save_all_it_can(seed: u64, planner_batteries: [Size]) {
   for variation in 0..20 {
-    (closet, supplies) = uneven_closet(seed *% 20 +% u64(variation))
+    (uneven, supplies) = uneven_closet(seed *% 20 +% u64(variation))
+    var closet = Closet { ..uneven, planner_batteries }
+    for battery in planner_batteries { closet.batteries[battery].other_watts = 30 }
     all_up = List.filled(closet.machines.size, Standing.up)
     soonest = soonest_off(closet, all_up)
-    is_healthy = closet.machines.map(machine => energy.has_healthy_supply(machine, supplies))
     at_once = List.filled_by(all_up.size, index => {
-      machine = closet.machines[index]
-      stays_on = is_healthy[index] and machine.needs.all(need => is_healthy[need])
-      if stays_on { forever } else { soonest[index] - machine.stop_time }
+      if stays_on(closet, supplies, index) { return forever }
+      soonest[index] - closet.machines[index].stop_time
     })
 
     Plan { stop_times, is_safe } = plan(closet, supplies, all_up)

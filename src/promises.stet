@@ -94,11 +94,20 @@ spec fn is_steady(closet: Closet, situation: Situation, battery: Int) -> Bool {
     and situation.now - time >= closet.settle_time
 }
 
-pub spec fn could_shut_down(closet: Closet, situation: Situation, machine: Int) -> Bool {
-  any battery in batteries_of(closet, machine) {
+pub spec fn has_reserve(closet: Closet, situation: Situation, batteries: [Size]) -> Bool {
+  any battery in batteries {
     is_steady(closet, situation, battery)
       and situation.supplies[battery].charge >= shutdown_energy(closet, battery)
   }
+}
+
+pub spec fn could_shut_down(closet: Closet, situation: Situation, machine: Int) -> Bool {
+  has_reserve(closet, situation, batteries_of(closet, machine))
+}
+
+// A shutdown isn't complete unless the planner is there to finish it.
+pub spec fn planner_could_finish(closet: Closet, situation: Situation) -> Bool {
+  closet.planner_batteries.size == 0 or has_reserve(closet, situation, closet.planner_batteries)
 }
 
 // An earlier run stopped it, and none of its batteries has answered since.
@@ -130,9 +139,11 @@ pub spec fn is_ready(closet: Closet, situation: Situation, machine: Int) -> Bool
 }
 
 pub spec fn may_start(closet: Closet, situation: Situation, machine: Int) -> Bool {
-  is_ready(closet, situation, machine) and every other in 0..situation.statuses.size {
-    not holds_up_restarts(closet, situation, other)
-  }
+  is_ready(closet, situation, machine)
+    and planner_could_finish(closet, situation)
+    and every other in 0..situation.statuses.size {
+      not holds_up_restarts(closet, situation, other)
+    }
 }
 
 // Whether a machine, or one that needs it, is at least this important.

@@ -29,19 +29,37 @@ pub spec fn all_off_by(closet: Closet, battery: Int, count: Int) -> Duration {
   if draws_on(closet, count - 1, battery) { max(others, off_by(closet, count - 1)) } else { others }
 }
 
+// When the closet's first `count` machines would all be off, whatever their batteries.
+pub spec fn closet_off_by(closet: Closet, count: Int) -> Duration {
+  if count <= 0 {
+    0s
+  } else {
+    max(closet_off_by(closet, count - 1), off_by(closet, count - 1))
+  }
+}
+
+// How long a battery is needed: for its own machines, or for them all if it feeds the planner.
+pub spec fn needed_until(closet: Closet, battery: Int) -> Duration {
+  if any its in closet.planner_batteries { its == battery } {
+    closet_off_by(closet, closet.machines.size)
+  } else {
+    all_off_by(closet, battery, closet.machines.size)
+  }
+}
+
 // The microjoules that a load uses until this time, and for the margin after it.
 pub spec fn use_until(closet: Closet, watts: Int, time: Duration) -> Int {
   watts * (time + closet.margin).micros()
 }
 
 // What a machine may take from a battery in that shutdown. One with two supplies counts in full on
-// each, until that battery's last machine is off.
+// each, for as long as that battery is needed.
 pub spec fn share_of(closet: Closet, battery: Int, machine: Int) -> Int {
   if not draws_on(closet, machine, battery) { return 0 }
   time = if batteries_of(closet, machine).size == 1 {
     off_by(closet, machine)
   } else {
-    all_off_by(closet, battery, closet.machines.size)
+    needed_until(closet, battery)
   }
 
   use_until(closet, closet.machines[machine].watts, time)
@@ -49,7 +67,7 @@ pub spec fn share_of(closet: Closet, battery: Int, machine: Int) -> Int {
 
 pub spec fn shutdown_energy(closet: Closet, battery: Int) -> Int {
   other_watts = closet.batteries.get(battery)?.other_watts else 0
-  use_until(closet, other_watts, all_off_by(closet, battery, closet.machines.size))
+  use_until(closet, other_watts, needed_until(closet, battery))
     + range_list(0, closet.machines.size).sum(machine => share_of(closet, battery, machine))
 }
 
@@ -76,6 +94,22 @@ pub proof fn no_machine_is_left_short(closet: Closet, battery: Size, machine: Si
     >= use_until(closet, closet.machines[machine].watts, off_by(closet, machine))
 
   lasts_for_each_machine(closet, battery, machine, closet.machines.size)
+  lasts_for_the_closet(closet, machine, closet.machines.size)
+}
+
+// Nor would the planner go down before any machine is off, whichever batteries that one has.
+pub proof fn planner_outlasts_each_machine(closet: Closet, battery: Size, machine: Size) {
+  require closet.planner_batteries.has(battery), machine < closet.machines.size
+  claim needed_until(closet, battery) >= off_by(closet, machine)
+
+  lasts_for_the_closet(closet, machine, closet.machines.size)
+}
+
+proof fn lasts_for_the_closet(closet: Closet, machine: Size, count: Int) {
+  require machine < count
+  claim closet_off_by(closet, count) >= off_by(closet, machine)
+
+  if machine < count - 1 { lasts_for_the_closet(closet, machine, count - 1) }
 }
 
 proof fn lasts_for_each_machine(closet: Closet, battery: Size, machine: Size, count: Int) {

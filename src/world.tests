@@ -61,7 +61,7 @@ pub fn crowded(seed: u64) -> Design {
   Design { boxes, spares: List.filled_by(battery_count, _ => SpareWattHours(rng.below(21))) }
 }
 
-fn Design.closet(self) -> Closet {
+fn Design.closet(self, planner: Wiring?) -> Closet {
   var machines = List<Machine>()
   for index, box in @boxes {
     var needs = Set<Size>()
@@ -82,6 +82,7 @@ fn Design.closet(self) -> Closet {
   var closet = Closet {
     batteries: @spares.map(_ => Battery { name: "battery", watt_hours: 1, other_watts: 5 }),
     machines,
+    planner_batteries: if planner is some(wiring) { picked(wiring, @spares.size) } else { [] },
     poll_interval: 2s,
     margin: 7s,
     empty_at: 0,
@@ -116,6 +117,7 @@ fn reserve_joules(closet: Closet, battery: Size) -> Int {
   loop {
     var watts = Int(closet.batteries[battery].other_watts), is_over = true
     for index, machine in closet.machines {
+      if second < ends[index] and closet.planner_batteries.has(battery) { is_over = false }
       if not machine.batteries.has(battery) { continue }
       if second < ends[index] { is_over = false }
       if second < ends[index] or machine.batteries.size > 1 { watts += machine.watts }
@@ -165,10 +167,14 @@ pub data World {
   crashed: List<Size> = [],
   // A crash that comes before any poll has shown the outage may never be known to the planner.
   has_unseen_crash: Bool = false,
+  is_planner_down: Bool = false,
+  // These were on, and had to be stopped, when the planner's own batteries ran out.
+  abandoned: List<Size> = [],
 }
 
-pub fn World.new(design: Design) -> World {
-  closet = design.closet()
+// With no wiring of its own, the planner's computer never runs out of power.
+pub fn World.new(design: Design, planner: Wiring? = none) -> World {
+  closet = design.closet(planner)
   var world = World {
     boxes: design.boxes,
     closet,
@@ -195,7 +201,43 @@ fn World.live_supplies(self, machine: Size) -> List<Size> {
   @batteries_of(machine).filter(battery => @has_mains[battery] or @joules[battery] > 0.0)
 }
 
+fn World.may_stay_on(self, machine: Size, has_mains: [Bool]) -> Bool {
+  ([machine] + @closet.machines[machine].needs).all(each => {
+    @batteries_of(each).any(battery => has_mains[battery])
+  })
+}
+
+fn World.feeds_planner(self, is_live: fn(Size) -> Bool) -> Bool {
+  @closet.planner_batteries.is_empty() or @closet.planner_batteries.any(is_live)
+}
+
 pub fn World.tick(edit self) {
+  if @feeds_planner(battery => @has_mains[battery] or @joules[battery] > 0.0) {
+    if @is_planner_down { @restart_planner() }
+    return @tick_with_planner()
+  }
+
+  if not @is_planner_down {
+    for machine in 0..@boxes.size {
+      if @hardware[machine].is_on and not @may_stay_on(machine, @has_mains) {
+        @abandoned.push(machine)
+      }
+    }
+  }
+
+  crashes = @crashed.size
+  @tick_without_planner()
+  if @crashed.size > crashes { @has_unseen_crash = true }
+}
+
+fn World.tick_without_planner(edit self) {
+  @is_planner_down = true
+  @finish_stopping()
+  @flow()
+  @now += 1
+}
+
+fn World.tick_with_planner(edit self) {
   wake_time = @controller.next_decision()
   var has_news = (@now - @began) % 2 == 0
   uptime = (@now - @began) * 1s
@@ -331,13 +373,15 @@ fn World.is_unheard_of(self, machine: Size) -> Bool {
     and @batteries_of(machine).all(battery => @last_answers[battery] is none)
 }
 
+fn World.holds_reserve(self, battery: Size) -> Bool {
+  @recent_answer(battery) is some(answer)
+    and answer.has_mains
+    and @now - answer.steady_since >= @closet.settle_time.seconds()
+    and answer.joules >= F64(reserve_joules(@closet, battery))
+}
+
 fn World.holds_reserve_for(self, machine: Size) -> Bool {
-  @batteries_of(machine).any(battery => {
-    @recent_answer(battery) is some(answer)
-      and answer.has_mains
-      and @now - answer.steady_since >= @closet.settle_time.seconds()
-      and answer.joules >= F64(reserve_joules(@closet, battery))
-  })
+  @batteries_of(machine).any(battery => @holds_reserve(battery))
 }
 
 fn World.obey(edit self, order: Order) {
@@ -380,7 +424,7 @@ fn World.obey(edit self, order: Order) {
     :start => {
       expect @has_unseen_crash or needs.all(need => @hardware[need].is_on)
       expect @hardware[machine].off_at is none  // It would miss the start.
-      expect @holds_reserve_for(machine)
+      expect @holds_reserve_for(machine) and @feeds_planner(battery => @holds_reserve(battery))
       for other in 0..@boxes.size {
         if @is_plainly_on(other) and not @grace_is_over(other) {
           expect @holds_reserve_for(other) or @is_unheard_of(other)
@@ -426,8 +470,8 @@ pub fn World.run_until_empty(edit self, has_mains: [Bool]) {
 pub const recovery_seconds = 300
 
 // Gives the batteries these charges, and goes on to just before a poll.
-pub fn World.at_charge(design: Design, percents: [Percent]) -> World {
-  var world = World(design)
+pub fn World.at_charge(design: Design, percents: [Percent], planner: Wiring? = none) -> World {
+  var world = World(design, planner)
   world.tick()
   for battery, percent in percents {
     world.joules[battery] = world.capacity(battery) * F64(percent) / 100.0
@@ -444,11 +488,9 @@ fn World.off_seconds(self, has_mains: [Bool]) -> List<Int?> {
     if @is_plainly_off(index) { machine.stop_time = 0s }
   }
 
-  is_healthy = machines.map(machine => machine.batteries.any(battery => has_mains[battery]))
   ends = grace_ends(machines)
   List.filled_by(machines.size, index => {
-    stays_on = is_healthy[index] and machines[index].needs.all(need => is_healthy[need])
-    if stays_on { none } else { some(ends[index] + 1) }
+    if @may_stay_on(index, has_mains) { none } else { some(ends[index] + 1) }
   })
 }
 
@@ -462,7 +504,8 @@ pub fn World.saved_by_stopping_now(self, has_mains: [Bool]) -> List<Bool> {
     for index, box in @boxes {
       if off_seconds[index] is some(end) and end <= second { continue }
       live = @batteries_of(index).filter(battery => is_live[battery])
-      if live.is_empty() { is_saved[index] = false }
+      is_abandoned = off_seconds[index] is not none and not @feeds_planner(each => is_live[each])
+      if live.is_empty() or is_abandoned { is_saved[index] = false }
       for battery in live { watts[battery] += F64(box.watts.ceil_div(live.size)) }
     }
 
@@ -486,6 +529,7 @@ pub fn World.restart_planner(edit self) {
   @left_off = @controller.stopped_after([])
   @controller = Controller(@closet, @left_off)
   @began = @now
+  @is_planner_down = false
   for edit answer in @last_answers { answer = none }
   for edit machine in @hardware { machine.job = none }
 }
@@ -495,12 +539,7 @@ pub fn World.restart_planner(edit self) {
 pub fn World.run_without_planner(edit self, has_mains: [Bool], seconds: Int) {
   had_unseen_crash = @has_unseen_crash
   @has_mains = has_mains
-  for _ in 0..seconds {
-    @finish_stopping()
-    @flow()
-    @now += 1
-  }
-
+  for _ in 0..seconds { @tick_without_planner() }
   @has_unseen_crash = had_unseen_crash
   @restart_planner()
 }
