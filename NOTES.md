@@ -1,11 +1,11 @@
 # Notes
 
 ## Open questions
-- **Should the plan count the planner's own computer?** Today it doesn't know which battery feeds
-  that, and may plan stops for long after that battery has run out. Nobody then sends them, which
-  breaks rules 5 and 7. In README.md's closet with left at 10%, left is empty within half an hour,
-  and nas is due at 159 minutes. The closet could name the planner's batteries, but then machines
-  would stop for its sake, even with charge to spare. For now README.md says how to power it.
+- **Should others go early for a machine that the planner can't outlast?** Say that its stop takes
+  longer than the planner's batteries can last, and its own battery is low too. It counts as losing
+  power when the planner does, so nothing can save it, and nobody goes early for its sake. Yet its
+  stop might have finished unwatched, had its neighbors left it the charge. We judge rule 7 by how
+  it counts.
 - **Should a machine that crashed unseen be started?** One can lose power while the planner is down,
   or before any battery has answered it. It's started only if a machine that the planner stopped
   needs it. Starting every machine after such a gap would bring the others back too, along with any
@@ -35,9 +35,13 @@
 6. Whatever the planner stopped comes back, even if the planner itself was restarted meanwhile.
 7. No machine loses power while it's running if stopping at once everything that may be stopped
    would have saved it, however little charge the batteries began with. That's judged by the
-   closet's figures and the batteries' readings.
+   closet's figures and the batteries' readings. A machine that must stop counts as losing power
+   when the planner's batteries run out, at the latest.
 8. A battery that stays dead keeps off only the machines that have no other, and their users, even
-   if the planner was restarted meanwhile.
+   if the planner was restarted meanwhile. But nothing restarts until one of the planner's batteries
+   has settled on mains and holds its reserve.
+9. If the batteries held enough, every machine that must stop is off before the planner's own
+   batteries run out. One must stop if it has no healthy supply, or needs one that has none.
 
 ## Other rules
 - A healthy supply is a battery that says it's on mains power.
@@ -52,6 +56,9 @@
 - The settling time counts from a battery's first answer, if it has only just begun to answer.
 - A machine with two batteries is shed only when both are down to its level. Storage isn't shed
   while one of its users has a healthy supply.
+- Unless one of the planner's batteries is on mains, each machine with no healthy supply counts as
+  sharing them. So less important machines that draw on them are shed for its sake, when their own
+  batteries are down to their level. One that doesn't draw on them isn't, since that saves nothing.
 - When it's too late to stop safely, the machines that would lose power when that battery runs out
   all go as soon as they can, and users still go first.
 - If that doesn't save one of them, other machines that drain its battery go early too, at the last
@@ -59,6 +66,7 @@
   if the less important won't do. Those that are taken share one time to be off by.
 - If it can be saved only without some of the margin, all that drain its battery go as soon as they
   can, and the warning stays. If nothing can save it, nobody goes early for its sake.
+- For those two rules, its battery is whichever is too low for it: its own, the planner's or both.
 - If its battery's own machines aren't enough, those on a second battery are taken too, where that
   one's running out would move more load onto the first.
 - `watch` takes no machine for another's sake just because a reading was rounded down, or to win

@@ -2,7 +2,7 @@
 // plan holds only for the moment that it's made, and all its times count from then.
 part rescue
 
-import ./closet { Closet, Importance, Machine, Percent }
+import ./closet { Closet, Importance, Percent }
 import ./energy { Supply }
 import ./shutdown_cost { off_by, wait_for_users }
 
@@ -14,6 +14,8 @@ type Planner {
   supplies: [Supply],
   standings: [Standing],
   soonest: List<Duration>,
+  // For each machine, whether it has to be off before the planner's own batteries run out.
+  needs_planner: List<Bool>,
   margin: Duration,
 }
 
@@ -37,7 +39,13 @@ pub fn plan(
   leeway: Leeway? = none,
 ) -> Plan {
   soonest = soonest_off(closet, standings)
-  planner = Planner { closet, supplies, standings, soonest, margin: closet.margin }
+  is_healthy = closet.machines.map(machine => energy.has_healthy_supply(machine, supplies))
+  needs_planner = List.filled_by(standings.size, machine => {
+    not closet.planner_batteries.is_empty()
+      and not (is_healthy[machine] and closet.machines[machine].needs.all(need => is_healthy[need]))
+  })
+
+  planner = Planner { closet, supplies, standings, soonest, needs_planner, margin: closet.margin }
   allowed = leeway else Leeway { supplies, lateness: 0s }
   judge = Planner {
     ..planner,
@@ -153,6 +161,7 @@ fn Planner.shed(self, edit deadlines: List<Duration>, rank: Importance, percent:
   ranks = @closet.ranks(machine => @standings[machine] is :up)
   var is_contested = List.filled(@supplies.size, false)
   var has_healthy_user = List.filled(ranks.size, false)
+  is_planner_draining = @closet.planner_batteries.all(battery => not @supplies[battery].is_on_mains)
   for index, machine in @closet.machines {
     if @standings[index] is not :up { continue }
     if energy.has_healthy_supply(machine, @supplies) {
@@ -161,6 +170,9 @@ fn Planner.shed(self, edit deadlines: List<Duration>, rank: Importance, percent:
 
     if ranks[index].is_above(rank) and not energy.has_healthy_supply(machine, @supplies) {
       for battery in machine.batteries { is_contested[battery] = true }
+      if is_planner_draining {
+        for battery in @closet.planner_batteries { is_contested[battery] = true }
+      }
     }
   }
 
@@ -169,33 +181,42 @@ fn Planner.shed(self, edit deadlines: List<Duration>, rank: Importance, percent:
   for index, machine in @closet.machines {
     if ranks[index] != rank or has_healthy_user[index] { continue }
     if machine.batteries.any(battery => is_contested[battery]) {
-      shed_time = fall_times[last_battery(machine, fall_times)]
+      shed_time = fall_times[last_battery(machine.batteries, fall_times)]
       deadlines[index] = min(deadlines[index], shed_time + machine.stop_time)
     }
   }
 }
 
-// The battery of a machine's that will last longest.
-fn last_battery(machine: Machine, empty_times: [Duration]) -> Size {
-  machine.batteries.max_by(battery => empty_times[battery]) else panic("a machine has a battery")
+// The one of these batteries that will last longest.
+fn last_battery(batteries: [Size], empty_times: [Duration]) -> Size {
+  batteries.max_by(battery => empty_times[battery]) else panic("there's always a battery")
+}
+
+// A machine counts as losing power when this battery runs out. It's the last of its own, or the
+// last of the planner's if that's sooner, since nobody could stop it or force it off after that.
+fn Planner.limiting_battery(self, machine: Size, empty_times: [Duration]) -> Size {
+  own = last_battery(@closet.machines[machine].batteries, empty_times)
+  if not @needs_planner[machine] { return own }
+  planners = last_battery(@closet.planner_batteries, empty_times)
+  if empty_times[planners] < empty_times[own] { planners } else { own }
 }
 
 // Machines that would all lose power when one battery runs out.
 data Group { machines: List<Size>, blackout: Duration }
 
-// Finds the first battery that would run out under an unsettled machine with no other supply left.
+// Finds the first battery whose running out would cost an unsettled machine its power.
 fn Planner.next_to_lose_power(self, deadlines: [Duration], is_settled: [Bool]) -> Group? {
   draw_times = @draw_times(deadlines)
   empty_times = energy.times_to_empty(@closet, @supplies, draw_times)
-  last_batteries = @closet.machines.map(machine => last_battery(machine, empty_times))
+  limits = List.filled_by(draw_times.size, machine => @limiting_battery(machine, empty_times))
   first = try @to_save()
     .filter(machine => not is_settled[machine])
-    .filter(machine => empty_times[last_batteries[machine]] < draw_times[machine])
-    .min_by(machine => empty_times[last_batteries[machine]])
+    .filter(machine => empty_times[limits[machine]] < draw_times[machine])
+    .min_by(machine => empty_times[limits[machine]])
 
   Group {
-    machines: @to_save().filter(machine => last_batteries[machine] == last_batteries[first]),
-    blackout: empty_times[last_batteries[first]],
+    machines: @to_save().filter(machine => limits[machine] == limits[first]),
+    blackout: empty_times[limits[first]],
   }
 }
 
@@ -222,7 +243,7 @@ fn Planner.losing_power(self, machines: [Size], deadlines: [Duration]) -> List<S
   draw_times = @draw_times(deadlines)
   empty_times = energy.times_to_empty(@closet, @supplies, draw_times)
   machines.filter(machine => {
-    empty_times[last_battery(@closet.machines[machine], empty_times)] < draw_times[machine]
+    empty_times[@limiting_battery(machine, empty_times)] < draw_times[machine]
   })
 }
 

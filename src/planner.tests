@@ -1,12 +1,15 @@
 import random
-import ./closet { Battery }
+import ./closet { Battery, Machine }
 import ./samples { closet_of, draining, machine, on_mains }
 
 // The plan in whole seconds, or none for a machine that it doesn't stop.
 fn seconds(machines: [Machine], supplies: [Supply], standings: [Standing]? = none) -> List<Int?> {
   all_up = List.filled(machines.size, Standing.up)
-  plan(closet_of(machines), supplies, standings else all_up).stop_times
-    .map(time => if time < forever { some((time + 500ms).seconds()) } else { none })
+  in_seconds(plan(closet_of(machines), supplies, standings else all_up))
+}
+
+fn in_seconds(made: Plan) -> List<Int?> {
+  made.stop_times.map(time => if time < forever { some((time + 500ms).seconds()) } else { none })
 }
 
 test "a machine is stopped its stopping time and the margin before its battery runs out" {
@@ -184,6 +187,33 @@ test "a rescue doesn't put off shedding, which would cost a vital machine its ti
   ]
 
   expect seconds(machines, [draining(51_000), draining(360_000)]) == [0, 70, 177, 3163]
+}
+
+// The planner draws 100 W from the first of three batteries.
+fn with_planner(machines: [Machine], supplies: [Supply], planner: [Size] = [0]) -> List<Int?> {
+  var closet = Closet { ..closet_of(machines), planner_batteries: planner }
+  closet.batteries.push(Battery { name: "third", watt_hours: 100 })
+  closet.batteries[0].other_watts = 100
+  in_seconds(plan(closet, supplies, machines.map(_ => Standing.up)))
+}
+
+test "a machine is shed for the planner's sake only from its batteries, and if none has mains" {
+  vital = machine(100, 20s, [1], importance: :vital)
+  minor = machine(100, 20s, [0], importance: :minor)
+  full = draining(360_000)
+  expect with_planner([vital, minor], [full, full, full]) == [3180, 360]
+  expect with_planner([vital, minor], [full, full, on_mains(0)], [0, 2]) == [3570, 1770]
+  expect with_planner([vital, minor], [full, on_mains(0), full]) == [none, 1770]
+  expect with_planner([vital, Machine { ..minor, batteries: [2] }], [full, full, full])
+    == [3570, 3570]
+}
+
+test "a rescue takes machines from the planner's battery only if that one is too low" {
+  // The slow one needs 31,000 J of its battery and of the planner's. The others take 400 W of each.
+  machines = [machine(100, 300s, [1]), machine(800, 20s, [1, 2]), machine(400, 20s, [0])]
+  full = draining(360_000)
+  expect with_planner(machines, [full, draining(41_000), full]) == [0, 0, 690]
+  expect with_planner(machines, [draining(71_000), draining(71_000), full]) == [0, 70, 70]
 }
 
 // Up to seven machines on three batteries, of which the first is low, and the last may have mains.

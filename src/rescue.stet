@@ -46,10 +46,27 @@ fn Planner.last_on_each_wiring(self, machines: [Size], deadlines: [Duration]) ->
   found
 }
 
-// The candidates that drain a machine's batteries. If stopping those at once isn't enough, it adds
-// those that drain a battery whose running out would move more load onto the machine's own.
+// The batteries that are too low for a machine in danger: its own, the planner's or both.
+fn Planner.weak_batteries(self, machine: Size, deadlines: [Duration]) -> Set<Size> {
+  own = @closet.machines[machine].batteries
+  if not @needs_planner[machine] { return Set.of(own) }
+
+  draw_times = @draw_times(deadlines)
+  empty_times = energy.times_to_empty(@closet, @supplies, draw_times)
+  var weak = Set<Size>()
+  for batteries in [own[..], @closet.planner_batteries[..]] {
+    if batteries.all(battery => empty_times[battery] < draw_times[machine]) {
+      weak.extend(batteries)
+    }
+  }
+
+  weak
+}
+
+// The candidates that drain a machine's weak batteries. If stopping those at once isn't enough, it
+// adds those that drain a battery whose running out would move more load onto the weak ones.
 fn Planner.drainers(self, machine: Size, candidates: [Size], deadlines: [Duration]) -> List<Size> {
-  var batteries = Set.of(@closet.machines[machine].batteries)
+  var batteries = @weak_batteries(machine, deadlines)
   loop {
     drainers = candidates.filter(other => @drains(other, batteries))
     trial = with_deadline(copy deadlines, drainers, 0s)

@@ -3,7 +3,7 @@ import ./closet { Closet, Percent }
 import ./energy
 import ./planner { Standing }
 import ./promises { reserves_are_right }
-import ./shutdown_cost { all_off_by, off_by, share_of, shutdown_energy, use_until }
+import ./shutdown_cost { all_off_by, closet_off_by, off_by, share_of, shutdown_energy, use_until }
 
 // In microjoules. A long chain of large machines can need more than an Int holds.
 pub type Reserve = i128
@@ -25,11 +25,20 @@ fn for_battery(closet: Closet, battery: Size, off_times: [Duration]) -> Reserve 
 
   claim result == shutdown_energy(closet, battery)
 
+  // The planner has to see every machine off, whichever batteries that one has.
+  feeds_planner = closet.planner_batteries.has(battery)
   var last_off = 0s
   for index, machine in closet.machines {
-    invariant last_off == all_off_by(closet, battery, index)
+    invariant last_off
+      == if feeds_planner {
+        closet_off_by(closet, index)
+      } else {
+        all_off_by(closet, battery, index)
+      }
 
-    if machine.batteries.has(battery) { last_off = max(last_off, off_times[index]) }
+    if feeds_planner or machine.batteries.has(battery) {
+      last_off = max(last_off, off_times[index])
+    }
   }
 
   var total = used(closet.batteries[battery].other_watts, last_off + closet.margin)

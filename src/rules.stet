@@ -3,9 +3,9 @@
 import ./closet { Closet, Importance }
 import ./energy { Supply }
 import ./promises {
-  could_shut_down, grace_end, has_no_users_left, has_used_its_grace, holds_up_restarts,
-  is_owed_a_force, is_owed_a_stop, is_ready, is_unheard_of, may_go_before, may_start, must_stay_on,
-  rank_of, reserves_are_right,
+  grace_end, has_no_users_left, has_reserve, has_used_its_grace, holds_up_restarts, is_owed_a_force,
+  is_owed_a_stop, is_ready, is_unheard_of, may_go_before, may_start, must_stay_on, rank_of,
+  reserves_are_right,
 }
 import ./reserve { Reserve }
 
@@ -99,12 +99,12 @@ pub fn shutdown_move(closet: Closet, situation: Situation, machine: Size, is_due
   :send(wanted)
 }
 
-// Whether one of a machine's batteries has steady mains power, and the charge for a shutdown.
-fn is_covered(closet: Closet, situation: Situation, machine: Size) -> Bool {
+// Whether one of these batteries has steady mains power, and the charge for a shutdown.
+fn is_covered(closet: Closet, situation: Situation, batteries: [Size]) -> Bool {
   proved require reserves_are_right(closet, situation.reserves)
-  claim result == could_shut_down(closet, situation, machine)
+  claim result == has_reserve(closet, situation, batteries)
 
-  closet.machines[machine].batteries.any(battery => {
+  batteries.any(battery => {
     situation.supplies[battery].is_on_mains
       and situation.now - situation.last_outages[battery] >= closet.settle_time
       and situation.supplies[battery].charge >= situation.reserves[battery]
@@ -126,7 +126,7 @@ fn is_ready_to_start(closet: Closet, situation: Situation, machine: Size) -> Boo
   Status { phase, retry_at, .. } = situation.statuses[machine]
   phase is :off | :unsure | :unwatched
     and retry_at <= situation.now
-    and is_covered(closet, situation, machine)
+    and is_covered(closet, situation, closet.machines[machine].batteries)
     and not is_stranded(closet, situation, machine)
     and closet.machines[machine].needs.all(need => situation.statuses[need].phase is :running)
 }
@@ -151,6 +151,11 @@ pub fn next_stage(closet: Closet, situation: Situation) -> List<Size> {
     }
   }
 
+  if closet.planner_batteries.size > 0
+      and not is_covered(closet, situation, closet.planner_batteries) {
+    return []
+  }
+
   var ready = List<Size>()
   for machine, status in situation.statuses {
     invariant every other in 0..machine { not holds_up_restarts(closet, situation, other) }
@@ -164,7 +169,7 @@ pub fn next_stage(closet: Closet, situation: Situation) -> List<Size> {
       :unsure | :stopping(_) if is_stranded(closet, situation, machine) => {}
       // A start can add to any running machine's shutdown, by its load or by being its user.
       :running | :unsure | :unwatched | :stopping(_) => {
-        if not is_covered(closet, situation, machine) { return [] }
+        if not is_covered(closet, situation, closet.machines[machine].batteries) { return [] }
       }
       :off | :forcing(_) => {}
     }
