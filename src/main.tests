@@ -836,3 +836,69 @@ test "watch stops a machine for the planner's sake, and waits for its charge to 
     expect commands() == "stop-nas start-nas"
   })
 }
+
+// An outage that sheds build. Then right fails early, and takes the planner and dns with it.
+fn crash_unseen_after_shedding() {
+  on_right = `"watts": 50, "stop_seconds": 10, "batteries": ["right"]`
+  write_uneven_closet([
+    ("nas", on_right),
+    ("dns", `"importance": "vital", ` + on_right),
+    ("build", `"importance": "minor", "needs": ["nas"], ` + on_right),
+  ])
+
+  set_both("OB", 70)
+  _ = start_watch()
+  wait(10s)
+  expect commands() == "stop-build"
+  power_loss()
+  set_both("OL", 100)
+}
+
+test "a machine that crashed while the planner was down comes back, though nothing needs it" {
+  with_closet(() => {
+    crash_unseen_after_shedding()
+    _ = start_watch()
+    wait(3m)
+    expect commands() == "stop-build start-dns start-nas start-build"
+  })
+}
+
+test "all come back if the planner went down in an outage, though it had stopped nothing" {
+  with_closet(() => {
+    set_battery("left", "OB", 100)
+    _ = start_watch()
+    wait(1s)
+    power_loss()
+
+    // The doubt outlasts runs that see only mains power, and that end before the stages begin.
+    set_both("OL", 100)
+    for _ in 0..each(0, 2) {
+      _ = start_watch()
+      wait(30s)
+      power_loss()
+    }
+
+    _ = start_watch()
+    wait(3m)
+    expect commands() == "start-nas start-db start-web start-build"
+
+    power_loss()
+    _ = start_watch()
+    wait(3m)
+    expect commands() == "start-nas start-db start-web start-build"
+  })
+}
+
+test "a restart starts nothing if the planner saw no outage, or saw it end" {
+  with_closet(() => {
+    set_both(each("OL", "OB"), 100)
+    _ = start_watch()
+    wait(1s)
+    set_both("OL", 100)
+    wait(5s)
+    power_loss()
+    _ = start_watch()
+    wait(10m)
+    expect commands() == ""
+  })
+}
