@@ -102,7 +102,7 @@ test "a planner that's restarted during a restart finishes it, or copes with ano
   expect world.crashed == []
 }
 
-test "whatever is lost while the planner is down, nothing is started before what it needs" (
+test "whatever is lost while the planner is down comes back, and not before what it needs" (
   seed: u64,
   midway: Midway,
   is_restarted_again: Bool,
@@ -110,16 +110,37 @@ test "whatever is lost while the planner is down, nothing is started before what
   var world = World(crowded(seed)), rng = random.new(~seed)
   world.into_shutdown(midway)
   world.run_without_planner(world.dark(), rng.below(1000))
-  stopped = copy world.left_off
   if is_restarted_again {
     world.run(world.lit(), rng.below(100))
     world.restart_planner()
   }
 
-  world.run(world.lit(), recovery_seconds)
-  for index, machine in world.closet.machines {
-    if stopped.has(machine.name) { expect world.hardware[index].is_on }
+  world.expect_all_back()
+}
+
+test "it does if the planner only saw the outage begin, however often it's then restarted" (
+  seed: u64,
+  failed: Wiring,
+  watched: Lag,
+  runs: List<Lag>,
+) {
+  var world = World(crowded(seed))
+  world.run(world.lit_but(failed), 2 + watched)
+  world.joules = world.joules.map(_ => 0.0)
+  world.run_without_planner(world.dark(), 2)
+  world.joules = world.closet.batteries.map(battery => F64(battery.watt_hours * 3600))
+  for seconds in runs {
+    world.run(world.lit(), seconds)
+    world.restart_planner()
   }
+
+  world.expect_all_back()
+
+  // Then the doubt is over.
+  starts = world.starts
+  world.restart_planner()
+  world.run(world.lit(), recovery_seconds)
+  expect world.starts == starts
 }
 
 test "batteries that fall silent during a shutdown cost no machine its power" (

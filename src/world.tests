@@ -225,9 +225,12 @@ pub fn World.tick(edit self) {
     }
   }
 
+  // A crash is excused only if the planner never saw this outage.
+  had_unseen_crash = @has_unseen_crash
   crashes = @crashed.size
   @tick_without_planner()
-  if @crashed.size > crashes { @has_unseen_crash = true }
+  saw_outage = @last_answers.any(answer => answer?.has_mains == false)
+  @has_unseen_crash = had_unseen_crash or (@crashed.size > crashes and not saw_outage)
 }
 
 fn World.tick_without_planner(edit self) {
