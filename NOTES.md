@@ -6,10 +6,6 @@
   power when the planner does, so nothing can save it, and nobody goes early for its sake. Yet its
   stop might have finished unwatched, had its neighbors left it the charge. We judge rule 7 by how
   it counts.
-- **Should a machine that crashed unseen be started?** One can lose power while the planner is down,
-  or before any battery has answered it. It's started only if a machine that the planner stopped
-  needs it. Starting every machine after such a gap would bring the others back too, along with any
-  that were switched off on purpose.
 - **Should a grace period survive a restart of the planner?** Today it doesn't, and that can break
   rule 5. If the planner is restarted while a machine's stop hangs or keeps failing, the new run
   gives it a whole new grace period, which the charge may not cover. It and the machines that
@@ -42,6 +38,7 @@
    has settled on mains and holds its reserve.
 9. If the batteries held enough, every machine that must stop is off before the planner's own
    batteries run out. One must stop if it has no healthy supply, or needs one that has none.
+10. Whatever crashed while the planner was down comes back, if the planner saw that outage begin.
 
 ## Other rules
 - A healthy supply is a battery that says it's on mains power.
@@ -82,10 +79,11 @@
   full on each. A battery that's too small for that never allows a restart, which `check` reports.
 - Restarts wait for the charge of a machine that's still stopping, but not of one that's being
   forced off, since on a dead battery that may never work.
-- A machine that was in doubt when an earlier run ended counts as one that it stopped. The new run
-  starts none of them until its stopping time has passed, since it may still be on its way down.
-- If an earlier run left machines off, the log names each machine none of whose batteries answers,
-  and says what waits for it.
+- A machine whose batteries were all empty counts to later runs as one that was stopped, even if its
+  turn hadn't come. A new run starts no stopped machine until its stopping time has passed, since it
+  may still be on its way down.
+- If machines are owed a start when `watch` begins, the log names each machine none of whose
+  batteries answers, and says what waits for it.
 - Each stage starts the most important machines whose needs are running, and waits for them all. A
   start that fails is tried again after 30 seconds, with whichever stage comes next. Later stages go
   ahead meanwhile.
@@ -94,8 +92,10 @@
 - A machine whose state is in doubt is stopped as if it were on, and later started as if it were
   off. That's one that an earlier run stopped, that failed to start, that `is_on` found on, or whose
   batteries were all empty.
-- All that's needed by a machine that an earlier run left off is in doubt too, since it may have
-  lost power while the planner was down. It still counts as never stopped.
+- Every machine is in doubt if the last run left any off, or ended in an outage. One that wasn't
+  stopped still counts as never stopped, even if its start fails. It stays in doubt through further
+  restarts until its start has worked, and each of those puts what it needs in doubt again too. Any
+  other restart starts nothing.
 - A log or a state file that can't be written doesn't prevent a shutdown. A damaged state file, or
   another copy that's using the folder, keeps `watch` from starting.
 - A stop waits for the state file for at most a second, or a poll's time if that's less. After a

@@ -2,7 +2,8 @@
 import ./closet { Closet }
 import ./energy { Supply }
 import ./gauge { Gauge, Reading }
-import ./rules { Situation }
+import ./handover { Handover }
+import ./rules { Situation, Status }
 
 // What a battery last said, and when.
 pub spec fn last_answer(gauge: Gauge?) -> (Reading, Duration)? {
@@ -50,14 +51,30 @@ pub spec fn tracks_outages(before: Situation, after: Situation) -> Bool {
   }
 }
 
-// No machine's status changes, except that one that was running may come into doubt.
+// No machine's status changes, except that one that was never stopped may come to count as stopped.
 pub spec fn only_adds_doubt(before: Situation, after: Situation) -> Bool {
   after.statuses.size == before.statuses.size and every machine, status in after.statuses {
     status == before.statuses[machine]
-      or (before.statuses[machine].phase is :running and status.phase is :unsure)
+      or (before.statuses[machine].phase is :running | :unwatched
+        and status == Status { ..before.statuses[machine], phase: :unsure })
   }
 }
 
 pub spec fn changes_only(machine: Int, before: Situation, after: Situation) -> Bool {
   every other, status in after.statuses { other == machine or before.statuses.get(other) == status }
+}
+
+// It hasn't been brought back since it was told to stop, or since its batteries were all empty.
+pub spec fn counts_as_stopped(status: Status) -> Bool {
+  status.phase is :stopping(_) | :forcing(_) | :off | :unsure
+    or (status.phase is :starting and status.was_told_to_stop)
+}
+
+// Every machine is in doubt if the last run left any off, or ended in an outage. Otherwise just
+// those are that were still in doubt then, and all that they need.
+pub spec fn is_doubted(closet: Closet, earlier: Handover, machine: Int) -> Bool {
+  earlier.stopped.size > 0 or earlier.saw_outage or any index, other in closet.machines {
+    earlier.in_doubt.has(other.name)
+      and (index == machine or any need in other.needs { need == machine })
+  }
 }

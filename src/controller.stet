@@ -1,9 +1,13 @@
 // Keeps track of the closet, and turns what it hears into orders. It uses no ports, so the caller
 // tells it the time, which counts from when the watch began.
-import ./beliefs { changes_only, follows_answers, last_answer, only_adds_doubt, tracks_outages }
+import ./beliefs {
+  changes_only, counts_as_stopped, follows_answers, is_doubted, last_answer, only_adds_doubt,
+  tracks_outages,
+}
 import ./closet { Closet, Machine }
 import ./energy { Supply }
 import ./gauge { Gauge, Reading }
+import ./handover { Handover }
 import ./planner { Standing }
 import ./promises {
   grace_end, has_no_users_left, has_used_its_grace, is_owed_a_force, is_owed_a_stop, may_go_before,
@@ -71,75 +75,91 @@ pub type Controller {
     @situation.last_outages == (old @situation).last_outages
   }
 
-// `stopped` names the machines that an earlier run stopped and didn't bring back. Anything may have
-// happened to them since, and to what they need, since the outage went on with nobody watching.
-pub fn Controller.new(take closet: Closet, stopped: [Text] = []) -> Controller {
+// If the `earlier` run ended in an outage, anything may have happened since, with nobody watching.
+pub fn Controller.new(take closet: Closet, earlier: Handover = Handover {}) -> Controller {
   proved require needs_are_complete(closet.machines)
   claim identical(result.closet, old closet)
   claim not result.situation.has_answered.has(true)
   claim every index, machine in result.closet.machines {
-    result.situation.was_left_off[index] == stopped.has(machine.name)
+    result.situation.was_left_off[index] == earlier.stopped.has(machine.name)
   }
 
   claim every index, status in result.situation.statuses {
-    if result.situation.was_left_off[index] {
-      status.phase is :unsure and status.retry_at == result.closet.machines[index].stop_time
-    } else if any user in result.closet.machines {
-      stopped.has(user.name) and any need in user.needs { need == index }
-    } {
-      status.phase is :unwatched
-    } else {
-      status.phase is :running
-    }
+    status.was_told_to_stop == result.situation.was_left_off[index]
+      and if result.situation.was_left_off[index] {
+        status.phase is :unsure and status.retry_at == result.closet.machines[index].stop_time
+      } else if is_doubted(result.closet, earlier, index) {
+        status.phase is :unwatched
+      } else {
+        status.phase is :running
+      }
   }
 
   gauges = List<Gauge?>.filled(closet.batteries.size, none)
   situation = Situation {
     now: 0s,
-    statuses: List.filled_by(closet.machines.size, index => first_status(closet, index, stopped)),
+    statuses: List.filled_by(closet.machines.size, index => first_status(closet, index, earlier)),
     supplies: gauge.supplies(closet, gauges, 0s),
     last_outages: List.filled(closet.batteries.size, 0s),
     reserves: reserve.for_shutdown(closet),
     has_answered: List.filled(closet.batteries.size, false),
-    was_left_off: closet.machines.map(machine => stopped.has(machine.name)),
+    was_left_off: closet.machines.map(machine => earlier.stopped.has(machine.name)),
   }
 
   stop_times = List.filled(closet.machines.size, forever)
   Controller { closet, situation, gauges, stop_times }
 }
 
-fn first_status(closet: Closet, index: Size, stopped: [Text]) -> Status {
+fn first_status(closet: Closet, index: Size, earlier: Handover) -> Status {
   machine = closet.machines[index]
-  if stopped.has(machine.name) { return unsure_of(machine, 0s) }
-  is_needed = closet.machines.any(user => user.needs.has(index) and stopped.has(user.name))
-  Status { phase: if is_needed { :unwatched } else { :running } }
+  if earlier.stopped.has(machine.name) { return unsure_of(machine, 0s) }
+  is_in_doubt = earlier.saw_outage
+    or not earlier.stopped.is_empty()
+    or earlier.in_doubt.has(machine.name)
+    or closet.machines.any(user => user.needs.has(index) and earlier.in_doubt.has(user.name))
+  Status { phase: if is_in_doubt { :unwatched } else { :running } }
 }
 
 // It may still be on its way down, and would miss a start that came too soon.
 fn unsure_of(machine: Machine, now: Duration) -> Status {
-  Status { phase: :unsure, retry_at: now + machine.stop_time }
+  Status { phase: :unsure, retry_at: now + machine.stop_time, was_told_to_stop: true }
 }
 
-// The names of the machines that will be owed a start once these orders are carried out. One that's
-// unwatched is left out, or the next run would take it for stopped, and not wait for its charge.
-// That run doubts it anyway, since its user can't leave this list before it has been started.
-pub fn Controller.stopped_after(self, orders: [Order]) -> List<Text> {
+// What the next run has to know, if this one ends as these orders are carried out. A machine that
+// was never stopped is kept apart, or that run wouldn't wait for its charge.
+pub fn Controller.handover(self, orders: [Order] = []) -> Handover {
   claim every index, machine in @closet.machines {
-    if @situation.statuses[index].phase is not (:running | :unwatched)
-        or any order in orders { order.machine == index } {
-      result.has(machine.name)
+    if counts_as_stopped(@situation.statuses[index])
+        or orders.has(Order { machine: index, move: :send(:stop) }) {
+      result.stopped.has(machine.name)
+    } else if @situation.statuses[index].phase is not :running {
+      result.in_doubt.has(machine.name)
     }
   }
 
-  var names = List<Text>()
+  claim result.saw_outage == any known in @gauges { known?.reading.is_on_mains == false }
+
+  // When all is well, the next run has nothing to start.
+  claim if orders.is_empty() and every status in @situation.statuses { status.phase is :running } {
+    result.stopped.is_empty() and result.in_doubt.is_empty()
+  }
+
+  var stopped = List<Text>(), in_doubt = List<Text>()
   for machine, status in @situation.statuses {
-    if status.phase is not (:running | :unwatched)
-        or orders.any(order => order.machine == machine) {
-      names.push(@closet.machines[machine].name)
+    is_stopped = match status.phase {
+      :running | :unwatched => false
+      :starting => status.was_told_to_stop
+      :stopping(_) | :forcing(_) | :off | :unsure => true
+    }
+
+    if is_stopped or orders.has(Order { machine, move: :send(:stop) }) {
+      stopped.push(@closet.machines[machine].name)
+    } else if status.phase is not :running {
+      in_doubt.push(@closet.machines[machine].name)
     }
   }
 
-  names
+  Handover { stopped, in_doubt, saw_outage: gauge.has_outage(@gauges) }
 }
 
 // Call this before passing on whatever happened at that time.
@@ -196,8 +216,8 @@ fn update_supplies(edit situation: Situation, closet: Closet, gauges: [Gauge?]) 
   // returns, its users mustn't be started as though it were running.
   for index, machine in closet.machines {
     has_power = machine.batteries.any(battery => situation.supplies[battery].is_live())
-    if not has_power and situation.statuses[index].phase is :running {
-      situation.statuses[index] = Status { phase: :unsure }
+    if not has_power and situation.statuses[index].phase is :running | :unwatched {
+      situation.statuses[index].phase = :unsure
     }
   }
 }
@@ -211,7 +231,8 @@ pub fn Controller.finish(edit self, machine: Size, command: Command, succeeded: 
     (:stop | :force_off, true) => Phase.off
     (:stop | :force_off, false) => (old @situation).statuses[machine].phase
     (:start, true) => Phase.running
-    (:start, false) => Phase.unsure
+    (:start, false) if (old @situation).statuses[machine].was_told_to_stop => Phase.unsure
+    (:start, false) => Phase.unwatched
   }
 
   claim if not succeeded {
@@ -225,11 +246,12 @@ pub fn Controller.finish(edit self, machine: Size, command: Command, succeeded: 
 
   edit status = @situation.statuses[machine]
   match command {
-    :stop | :force_off if succeeded => status = Status { phase: :off }
+    :stop | :force_off if succeeded => status = Status { phase: :off, was_told_to_stop: true }
     :stop | :force_off => status.retry_at = @situation.now + @closet.poll_interval
     :start if succeeded => status = Status { phase: :running }
     :start => status = Status {
-      phase: :unsure,
+      ..status,
+      phase: if status.was_told_to_stop { :unsure } else { :unwatched },
       retry_at: @situation.now + start_retry_delay,
       has_failed_to_start: true,
     }
@@ -246,9 +268,7 @@ pub fn Controller.notice_on(edit self, machine: Size) {
     @situation.statuses == (old @situation).statuses
   }
 
-  if @situation.statuses[machine].phase is :off {
-    @situation.statuses[machine] = Status { phase: :unsure }
-  }
+  if @situation.statuses[machine].phase is :off { @situation.statuses[machine].phase = :unsure }
 }
 
 fn standing(phase: Phase, now: Duration) -> Standing {
@@ -390,10 +410,12 @@ pub fn Controller.begin(edit self, order: Order) {
   }
 
   @stop_times[order.machine] = forever
+  was_told_to_stop =
+    order.move is not :send(:start) or @situation.statuses[order.machine].was_told_to_stop
   @situation.statuses[order.machine] = match order.move {
-    :send(:stop) => Status { phase: :stopping(deadline), retry_at: forever }
-    :send(:force_off) => Status { phase: :forcing(deadline), retry_at: forever }
-    :send(:start) => Status { phase: :starting, retry_at: forever }
+    :send(:stop) => Status { phase: :stopping(deadline), retry_at: forever, was_told_to_stop }
+    :send(:force_off) => Status { phase: :forcing(deadline), retry_at: forever, was_told_to_stop }
+    :send(:start) => Status { phase: :starting, retry_at: forever, was_told_to_stop }
     :spare => unsure_of(machine, @situation.now)
   }
 }

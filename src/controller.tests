@@ -194,7 +194,9 @@ fn Controller.without_left_until(edit self, end: Duration) -> List<Order> {
 
 // The first machine is on left and the second on right, and an earlier run stopped both.
 fn restarted(watts_on_left: Watts) -> Controller {
-  Controller(closet_of([machine(watts_on_left, 100s, [0]), machine(10, 1s, [1])]), ["machine"])
+  Controller(closet_of([machine(watts_on_left, 100s, [0]), machine(10, 1s, [1])]), Handover {
+    stopped: ["machine"],
+  })
 }
 
 test "a machine whose battery hasn't answered isn't started, even if it needs no reserve" {
@@ -231,6 +233,41 @@ test "a battery that answers for the first time has to show steady power like an
 
 test "a running machine whose charge is unknown holds up restarts, even if it needs no reserve" {
   machines = [Machine { ..machine(0, 1s, [0]), name: "running" }, machine(10, 1s, [1])]
-  var closet = Controller(closet_of(machines), ["machine"])
+  var closet = Controller(closet_of(machines), Handover { stopped: ["machine"] })
   expect closet.without_left_until(200s) == []
+}
+
+// The first machine is storage for the second, and the third stands alone.
+fn after(earlier: Handover) -> Controller {
+  machines = [
+    Machine { ..machine(10, 1s, [0]), name: "nas" },
+    Machine { ..machine(10, 1s, [0], needs: [0]), name: "web" },
+    Machine { ..machine(10, 1s, [1]), name: "dns" },
+  ]
+
+  Controller(closet_of(machines), earlier)
+}
+
+test "a machine in doubt counts as never stopped until its start works, and then is done with" {
+  var closet = after(Handover { saw_outage: true })
+  expect closet.on_mains_until(61s, 100) == [send(:start, 0), send(:start, 2)]
+  expect closet.handover() == Handover { in_doubt: ["nas", "web", "dns"] }
+  for machine in [0, 2] { closet.finish(machine, :start, true) }
+  expect closet.act() == [send(:start, 1)]
+  closet.finish(1, :start, false)
+  expect closet.handover() == Handover { in_doubt: ["web"] }
+
+  // Its storage may have gone down unseen, so that's started first.
+  var next = after(closet.handover())
+  expect next.on_mains_until(61s, 100) == [send(:start, 0)]
+}
+
+test "one in doubt counts as stopped once its batteries are empty, so that a dead one isn't awaited" {
+  var closet = after(Handover { saw_outage: true })
+  expect closet.at(0s, battery(0), mains(100)) == [send(:stop, 1)]
+  expect closet.handover()
+    == Handover { stopped: ["nas", "web"], in_doubt: ["dns"], saw_outage: true }
+
+  var next = after(closet.handover())
+  expect next.without_left_until(61s) == [send(:start, 2)]
 }

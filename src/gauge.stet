@@ -48,14 +48,19 @@ pub fn Gauge.carry_on_from(edit self, earlier: Gauge, closet: Closet, battery: S
   if @smoothed < earlier.smoothed < next_step { @smoothed = earlier.smoothed }
 }
 
+// Whether any battery's latest answer said that it wasn't on mains.
+pub fn has_outage(gauges: [Gauge?]) -> Bool {
+  gauges.any(gauge => gauge is some(known) and not known.reading.is_on_mains)
+}
+
 // What to believe about each battery. One that has never answered has no Gauge.
 pub fn supplies(closet: Closet, gauges: [Gauge?], now: Duration) -> List<Supply> {
-  has_outage = gauges.any(gauge => gauge is some(known) and not known.reading.is_on_mains)
+  is_outage = has_outage(gauges)
   List.filled_by(gauges.size, battery => {
     // This may be a mistake in its command, which shouldn't stop anything. But in an outage, it
     // may just as well be dead, once it has had time to answer.
     gauge = gauges[battery]
-      else return Supply { is_on_mains: not has_outage or now < closet.silence_limit(), charge: 0 }
+      else return Supply { is_on_mains: not is_outage or now < closet.silence_limit(), charge: 0 }
 
     if gauge.reading.is_on_mains and now - gauge.heard_at < closet.silence_limit() {
       Supply { is_on_mains: true, charge: energy.charge_at(closet, battery, gauge.reading.percent) }

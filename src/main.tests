@@ -415,7 +415,7 @@ test "storage that may have lost power while the planner was down is started bef
     set_both("OL", 100)
     _ = start_watch()
     wait(3m)
-    expect commands() == "stop-web start-nas start-db start-web"
+    expect commands() == "stop-web start-nas start-db start-web start-build"
     expect read_file("state/stopped.json") == `{"stopped":[]}`
   })
 }
@@ -433,6 +433,8 @@ test "a planner that restarts during an outage still stops users before their st
   })
 }
 
+const all_stopped = `{"stopped":["nas","db","web","build"],"saw_outage":true}`
+
 test "a full disk doesn't stop a shutdown, and the record catches up" {
   with_closet(() => {
     watch = start_watch()
@@ -445,7 +447,7 @@ test "a full disk doesn't stop a shutdown, and the record catches up" {
 
     set_disk_fault(:ok)
     wait(10s)
-    expect read_file("state/stopped.json") == `{"stopped":["nas","db","web","build"]}`
+    expect read_file("state/stopped.json") == all_stopped
   })
 }
 
@@ -460,7 +462,7 @@ test "a disk that hangs doesn't stop a shutdown either, and the record catches u
 
     set_disk_fault(:ok)
     wait(1s)
-    expect read_file("state/stopped.json") == `{"stopped":["nas","db","web","build"]}`
+    expect read_file("state/stopped.json") == all_stopped
   })
 }
 
@@ -494,7 +496,7 @@ test "a planner that's stopped while the disk hangs still saves the latest list"
     wait(1s)
     set_disk_fault(:ok)
     expect watch.wait_for_exit(2s) == 143
-    expect read_file("state/stopped.json") == `{"stopped":["nas","db","web","build"]}`
+    expect read_file("state/stopped.json") == all_stopped
   })
 }
 
@@ -648,7 +650,8 @@ test "storage that was never stopped isn't saved as stopped while its charge is 
     write_file("state/stopped.json", `{"stopped":["web"]}`)
     _ = start_watch()
     wait(10m)
-    expect commands() == "" and read_file("state/stopped.json") == `{"stopped":["web"]}`
+    expect commands() == ""
+    expect read_file("state/stopped.json") == `{"stopped":["web"],"in_doubt":["nas","db","build"]}`
   })
 }
 
@@ -664,7 +667,7 @@ test "a machine that was never stopped holds up restarts while its charge is unk
 
     set_battery("left", "OL", 100)
     wait(2m)
-    expect commands() == "stop-nas stop-printer start-nas"
+    expect commands() == "stop-nas stop-printer start-nas start-printer"
   })
 }
 

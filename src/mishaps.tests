@@ -1,5 +1,6 @@
 // Has things go wrong midway through a shutdown or a restart that could still go well.
 import random
+import ./handover { Handover }
 import ./rules { Command }
 import ./world { Box, Boxes, Design, Seconds, Wiring, World, crowded, left, recovery_seconds }
 
@@ -33,7 +34,7 @@ fn World.into_restart(edit self, midway: Midway) {
 
 fn World.expect_all_back(edit self) {
   @run(@lit(), recovery_seconds)
-  expect @hardware.all(its => its.is_on) and @controller.stopped_after([]) == []
+  expect @hardware.all(its => its.is_on) and @controller.handover() == Handover {}
 }
 
 // Whether a machine has been told to stop, and will have to be forced off.
@@ -301,6 +302,6 @@ fn go_through_mishaps(seed: u64, planner: Wiring?) {
   world.silence(none)
   world.broken = []
   world.run(world.lit(), recovery_seconds)
-  expect world.controller.stopped_after([]) == []
+  expect world.controller.handover() == Handover {}
   expect world.has_unseen_crash or world.hardware.all(its => its.is_on)
 }

@@ -5,15 +5,19 @@ import io
 import json { Json }
 import tasks
 import ./closet { Closet }
+import ./handover { Handover }
 import ./logbook { log }
 
-data Saved { stopped: List<Text> }
+data Saved { stopped: List<Text>, in_doubt: List<Text> = [], saw_outage: Bool = false }
 
-Saved is Json { is_saved = true }
+Saved is Json {
+  is_saved = true
+  omits_defaults = true
+}
 
 pub type Record {
   file: Path,
-  pub readonly stopped: List<Text>,  // as the last run left it
+  pub readonly handover: Handover,  // as the last run left it
   _lock: io.Lock,
 }
 
@@ -28,34 +32,35 @@ pub fn Record.open(folder: Path) -> Record {
 
   file: Path = "{folder}/stopped.json"
   contents = io.read(file) catch io.Error { reason: :missing, .. } {
-    return Record { file, stopped: [], _lock: lock }
+    return Record { file, handover: Handover {}, _lock: lock }
   }
 
   saved = json.decode<Saved>(contents) catch e {
     fail Unusable { reason: "{file.display()} is damaged: {e}" }
   }
 
-  Record { file, stopped: saved.stopped, _lock: lock }
+  Saved { stopped, in_doubt, saw_outage } = saved
+  Record { file, handover: Handover { stopped, in_doubt, saw_outage }, _lock: lock }
 }
 
 const changed = tasks.Notify.new()
 
 // What passes between `update` and the task that does the saving.
-type Requests { latest: List<Text>? = none, is_saving: Bool = false, is_slow: Bool = false }
+type Requests { latest: Handover? = none, is_saving: Bool = false, is_slow: Bool = false }
 
 shared port Saves = Requests { ask, has_request, begin, finish, is_worth_a_wait, note_slow }
 
 default Saves = Requests {}
 
-fn Requests.ask(edit self, take stopped: List<Text>) {
-  @latest = stopped
+fn Requests.ask(edit self, take handover: Handover) {
+  @latest = handover
   @is_saving = true
   changed.wake_all()
 }
 
 fn Requests.has_request(self) -> Bool { @latest is not none }
 
-fn Requests.begin(edit self) -> List<Text>? { @latest.take() }
+fn Requests.begin(edit self) -> Handover? { @latest.take() }
 
 fn Requests.finish(edit self, was_slow: Bool) {
   @is_saving = @has_request()
@@ -70,10 +75,12 @@ fn Requests.note_slow(edit self) { @is_slow = true }
 // So that a slow disk takes little of the margin, this is the longest that a save is waited for.
 fn patience(closet: Closet) -> Duration { min(closet.poll_interval, 1s) }
 
-// Has `keep_saving` save these names. It waits for that only briefly, and after a slow save, not at
+// Has `keep_saving` save this.
+pub fn update(take handover: Handover) { Saves.ask(handover) }
+
+// Waits for the latest update to be saved, but only briefly. After a slow save, it doesn't wait at
 // all until one has been quick, or the delays would add up along a chain of needs.
-pub fn update(closet: Closet, take stopped: List<Text>) {
-  Saves.ask(stopped)
+pub fn wait_for_save(closet: Closet) {
   is_in_time = changed.wait_until(patience(closet), () => not Saves.is_worth_a_wait())
   if not is_in_time and not tasks.is_canceled() {
     Saves.note_slow()
@@ -83,18 +90,18 @@ pub fn update(closet: Closet, take stopped: List<Text>) {
 
 // Saves each update, and tries again if that fails. Once it's canceled, it makes one last try.
 pub fn Record.keep_saving(self, closet: Closet) {
-  var unsaved: List<Text>? = none, is_last = false
+  var unsaved: Handover? = none, is_last = false
   while not is_last {
     was_failing = unsaved is not none
     pause = if was_failing { closet.poll_interval } else { forever }
     _ = changed.wait_until(pause, () => Saves.has_request())
     is_last = tasks.is_canceled()
-    stopped = Saves.begin() else copy unsaved else continue
+    handover = Saves.begin() else copy unsaved else continue
     unsaved = none
     began = Clock.monotonic()
-    save(@file, Saved { stopped }) catch e {
+    @save(handover) catch e {
       if not was_failing { log("can't save which machines are stopped: {e}") }
-      unsaved = stopped
+      unsaved = handover
     }
 
     Saves.finish(Clock.monotonic() - began >= patience(closet))
@@ -102,7 +109,8 @@ pub fn Record.keep_saving(self, closet: Closet) {
 }
 
 // Other threads make the calls, since one that hung here would hold up every task.
-fn save(file: Path, saved: Saved) {
-  contents = json.encode(saved)
-  tasks.uncanceled(forever, () => cores.without_blocking(() => io.save(file, contents)))
+fn Record.save(self, handover: Handover) {
+  Handover { stopped, in_doubt, saw_outage } = handover
+  contents = json.encode(Saved { stopped, in_doubt, saw_outage })
+  tasks.uncanceled(forever, () => cores.without_blocking(() => io.save(@file, contents)))
 }

@@ -19,8 +19,14 @@ pub type Phase =
   | unsure  // It may be on or off, so it's stopped as if it were on, and started as if it were off.
   | unwatched  // The same, but no run has stopped it. It may have lost power between two runs.
 
-// `retry_at` is when its next command may be sent, which is `forever` while one is under way.
-pub data Status { phase: Phase, retry_at: Duration = 0s, has_failed_to_start: Bool = false }
+pub data Status {
+  phase: Phase,
+  // When its next command may be sent, which is `forever` while one is under way.
+  retry_at: Duration = 0s,
+  has_failed_to_start: Bool = false,
+  // By this run or an earlier one, and no start has worked since.
+  was_told_to_stop: Bool = false,
+}
 
 pub data Situation {
   now: Duration,

@@ -8,6 +8,7 @@ import tasks
 import ./closet { Closet }
 import ./controller { Controller, Order }
 import ./gauge
+import ./handover { Handover }
 import ./logbook { log }
 import ./promises { needs_are_complete }
 import ./record { Record }
@@ -25,8 +26,8 @@ data Poller { next_at: Duration = 0s, output: List<u8> = [], has_failed: Bool = 
 
 type Watch {
   controller: Controller,
-  stopped: List<Text>,  // as it was last sent to be saved
-  errors: net.ConnId,   // for commands to use as their standard error
+  handover: Handover,  // as it was last sent to be saved
+  errors: net.ConnId,  // for commands to use as their standard error
   began: MonotonicTime,
   jobs: Children<Job>,
   pollers: List<Poller>,
@@ -41,7 +42,7 @@ type Watch {
 // Runs until its task is canceled.
 pub fn run(closet: Closet, earlier: Record, errors: net.ConnId) {
   proved require needs_are_complete(closet.machines)
-  claim before Controller.new(_, names) { names == earlier.stopped }
+  claim before Controller.new(_, given) { given == earlier.handover }
 
   // Neither this loop nor its commands can be held up by the disk, or by whoever reads the log.
   claim never uses files except [exec.start]
@@ -65,8 +66,8 @@ pub fn run(closet: Closet, earlier: Record, errors: net.ConnId) {
   }
 
   var watch = Watch {
-    controller: Controller(closet, earlier.stopped),
-    stopped: earlier.stopped,
+    controller: Controller(closet, earlier.handover),
+    handover: earlier.handover,
     errors,
     began: Clock.monotonic(),
     jobs: Children<Job>.new(0),
@@ -91,11 +92,14 @@ pub fn run(closet: Closet, earlier: Record, errors: net.ConnId) {
 
 fn Watch.now(self) -> Duration { Clock.monotonic() - @began }
 
+// Only a change to the stopped machines is worth holding up an order for.
 fn Watch.save(edit self, orders: [Order]) {
-  stopped = @controller.stopped_after(orders)
-  if stopped == @stopped { return }
-  @stopped = stopped
-  record.update(@controller.closet, stopped)
+  handover = @controller.handover(orders)
+  if handover == @handover { return }
+  is_urgent = handover.stopped != @handover.stopped
+  @handover = handover
+  record.update(handover)
+  if is_urgent { record.wait_for_save(@controller.closet) }
 }
 
 fn Watch.wait(edit self) {
@@ -240,7 +244,7 @@ fn Watch.finish_poll(edit self, battery: Size, status: exec.ExitStatus) {
 // Says what it means for restarts, if this was a machine's last battery that might have answered.
 fn Watch.log_unknown_charges(self, failed: Size) {
   situation = @controller.situation
-  if not situation.was_left_off.has(true) { return }
+  if @handover.stopped.is_empty() and @handover.in_doubt.is_empty() { return }
   for index, machine in @controller.closet.machines {
     is_unknown = machine.batteries.all(battery => {
       @pollers[battery].has_failed and not situation.has_answered[battery]

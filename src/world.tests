@@ -529,8 +529,9 @@ pub fn World.saved_by_stopping_now(self, has_mains: [Bool]) -> List<Bool> {
 
 // The new planner knows only what the old one saved.
 pub fn World.restart_planner(edit self) {
-  @left_off = @controller.stopped_after([])
-  @controller = Controller(@closet, @left_off)
+  handover = @controller.handover()
+  @left_off = handover.stopped
+  @controller = Controller(@closet, handover)
   @began = @now
   @is_planner_down = false
   for edit answer in @last_answers { answer = none }
