@@ -1,8 +1,8 @@
 // These tests run the real main on a simulated machine.
 import exec { Script }
 import server/scenarios {
-  CommandResult, HostProcess, power_loss, read_file, run_command, set_disk_fault, start_command,
-  wait, write_file,
+  CommandResult, HostProcess, move_clock, power_loss, read_file, remove_file, run_command,
+  set_disk_fault, start_command, wait, write_file,
 }
 import ./samples { closet_json }
 
@@ -903,5 +903,93 @@ test "a restart starts nothing if the planner saw no outage, or saw it end" {
     _ = start_watch()
     wait(10m)
     expect commands() == ""
+  })
+}
+
+fn set_boot(id: Str) { write_file("/proc/sys/kernel/random/boot_id", "{id}\n") }
+
+// nas is told to stop at once, and hangs. It has 8 seconds, and the margin is 30.
+fn begin_hanging_stop() -> HostProcess {
+  write_uneven_closet([("nas", `"watts": 120, "stop_seconds": 8, "batteries": ["left"]`)])
+  script("stop-nas", Script { steps: [:sleep(24h)] })
+  set_boot("first")
+  set_both("OB LB", 9)
+  start_watch()
+}
+
+// Expects these commands just before this long from now, and a force just after.
+fn expect_force_in(time: Duration, before: Str) {
+  wait(time - 0.1s)
+  expect commands() == before
+  wait(0.2s)
+  expect commands() == "{before} force-nas"
+}
+
+test "a restart doesn't give a second grace period, whatever the clock is set to" {
+  with_closet(() => {
+    first = begin_hanging_stop()
+    wait(6s)
+    first.signal(each(:term, :kill))
+    move_clock(each(0s, 1h, -1h, 1s))
+    wait(0.5s)
+    _ = start_watch()
+    expect_force_in(1.5s, "stop-nas stop-nas")
+  })
+}
+
+test "nor do several restarts" {
+  with_closet(() => {
+    var watch = begin_hanging_stop()
+    for _ in 0..2 {
+      wait(2s)
+      watch.signal(:kill)
+      wait(1s)
+      watch = start_watch()
+    }
+
+    expect_force_in(2s, "stop-nas stop-nas stop-nas")
+  })
+}
+
+test "a straggler is forced off at once if its grace period ended within the margin" {
+  with_closet(() => {
+    first = begin_hanging_stop()
+    wait(6s)
+    first.signal(:kill)
+    wait(each(2.1s, 31.9s))
+    _ = start_watch()
+    wait(0.1s)
+    expect commands() == "stop-nas force-nas"
+  })
+}
+
+test "a machine gets a new grace period after a longer gap, or a reboot that can't be ruled out" {
+  with_closet(() => {
+    first = begin_hanging_stop()
+    wait(6s)
+    first.signal(:kill)
+    match each("gap", "reboot", "no boot id", "old state") {
+      "gap" => wait(31.1s)
+      "reboot" => set_boot("second")
+      "no boot id" => remove_file("/proc/sys/kernel/random/boot_id")
+      else => write_file("state/stopped.json", `{"stopped":["nas"]}`)
+    }
+
+    wait(1s)
+    _ = start_watch()
+    expect_force_in(8s, "stop-nas stop-nas")
+  })
+}
+
+test "a straggler isn't forced off by a new run if the power is back" {
+  with_closet(() => {
+    first = begin_hanging_stop()
+    wait(6s)
+    first.signal(:kill)
+    set_both("OL", 100)
+    wait(each(1s, 5s))
+    _ = start_watch()
+    wait(2m)
+    expect commands() == "stop-nas start-nas"
   })
 }
