@@ -42,7 +42,52 @@ fn World.has_straggler(self) -> Bool {
   @hardware.any(its => its.is_on and its.told_at is not none and its.off_at is none)
 }
 
-test "a planner that's restarted during a shutdown finishes it" (seed: u64, midway: Midway) {
+test "a planner that's restarted during a shutdown finishes it, however often" (
+  seed: u64,
+  midway: Midway,
+  runs: List<Lag>,
+) {
+  var world = World(crowded(seed))
+  world.answers_at_once_if_off = true
+  world.into_shutdown(midway)
+  world.restart_planner()
+  for seconds in runs {
+    world.run(world.dark(), seconds)
+    world.restart_planner()
+  }
+
+  world.run_until_empty(world.dark())
+  expect world.crashed == []
+  world.expect_all_back()
+}
+
+// The world judges that no force comes early.
+test "no restart puts off a force, though the batteries are slow to answer the new run" (
+  seed: u64,
+  midway: Midway,
+  silence: Pick,
+) {
+  var world = World(crowded(seed))
+  world.into_shutdown(midway)
+  told = world.hardware.map(its => its.told_at)
+  world.restart_planner()
+  world.answers = world.dark()
+  world.run(world.dark(), silence)
+  world.silence(none)
+
+  // The next poll comes within two seconds, and a force takes one.
+  world.run(world.dark(), 3)
+  for _ in 0..100 {
+    world.run(world.dark(), 1)
+    for machine, box in world.boxes {
+      if told[machine] is some(time) and time + box.stop_seconds + 1 < world.now {
+        expect not world.hardware[machine].is_on
+      }
+    }
+  }
+}
+
+test "one whose computer reboots during a shutdown saves what it can" (seed: u64, midway: Midway) {
   var world = World(crowded(seed))
   world.answers_at_once_if_off = true
   world.into_shutdown(midway)
@@ -54,14 +99,14 @@ test "a planner that's restarted during a shutdown finishes it" (seed: u64, midw
     world.boxes.map(_ => true)
   }
 
-  world.restart_planner()
+  world.reboot_planner()
   world.run_until_empty(world.dark())
   expect world.crashed.filter(machine => must_be_saved[machine]) == []
   world.expect_all_back()
 }
 
-// Rule 5 gives way to rules 1 and 4 here. It's an open question in NOTES.md.
-test "a restarted planner gives a straggler a new grace period, even at its storage's cost" {
+// Rule 5 gives way to rules 1 and 4 here, as README.md says.
+test "only a reboot gives a straggler a new grace period, even at its storage's cost" {
   boxes: Boxes = [
     Box { watts: 100, stop_seconds: 10, wiring: left },
     Box { watts: 100, stop_seconds: 60, wiring: left, needs: 1, temper: :hangs },
@@ -69,10 +114,10 @@ test "a restarted planner gives a straggler a new grace period, even at its stor
 
   var world = World(Design { boxes, spares: [1] })
   world.into_shutdown(Midway { machines: 1, lag: 10 })
-  is_restarted = each(false, true)
-  if is_restarted { world.restart_planner() }
+  is_rebooted = each(false, true)
+  if is_rebooted { world.reboot_planner() } else { world.restart_planner() }
   world.run_until_empty(world.dark())
-  expect world.crashed.has(0) == is_restarted
+  expect world.crashed.has(0) == is_rebooted
 }
 
 test "a planner that's restarted as the power returns brings back what's still stopping" (
@@ -256,6 +301,7 @@ type Mishap =
   | outage(Wiring?)
   | silence(Wiring?)
   | planner_restart
+  | planner_reboot
   | boot(Pick)
   | breakage(Pick, Command)
 
@@ -265,19 +311,21 @@ fn World.suffer(edit self, mishap: Mishap) {
     :outage(none) => @has_mains = @lit()
     :silence(silent) => @silence(silent)
     :planner_restart => @restart_planner()
+    :planner_reboot => @reboot_planner()
     :boot(pick) => @boot(pick % @boxes.size)
     :breakage(pick, command) => @broken.push((pick % @boxes.size, command))
   }
 }
 
 fn draw_mishap(edit rng: random.Rng) -> Mishap {
-  match rng.below(11) {
+  match rng.below(12) {
     0..=2 => :outage(1 + rng.below(15))
     3 | 4 => :outage(none)
     5 => :silence(1 + rng.below(15))
     6 => :silence(none)
     7 => :planner_restart
-    8 | 9 => :boot(rng.below(6))
+    8 => :planner_reboot
+    9 | 10 => :boot(rng.below(6))
     else => :breakage(rng.below(6), Command.all[rng.below(3)])
   }
 }

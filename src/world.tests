@@ -213,7 +213,7 @@ fn World.feeds_planner(self, is_live: fn(Size) -> Bool) -> Bool {
 
 pub fn World.tick(edit self) {
   if @feeds_planner(battery => @has_mains[battery] or @joules[battery] > 0.0) {
-    if @is_planner_down { @restart_planner() }
+    if @is_planner_down { @reboot_planner() }
     return @tick_with_planner()
   }
 
@@ -538,6 +538,9 @@ pub fn World.restart_planner(edit self) {
   for edit machine in @hardware { machine.job = none }
 }
 
+// The same, but its computer has gone down too.
+pub fn World.reboot_planner(edit self) { @restart_planner() }
+
 // The planner's computer is down for this long. The next run knows that it has missed something, so
 // a crash meanwhile doesn't excuse its orders.
 pub fn World.run_without_planner(edit self, has_mains: [Bool], seconds: Int) {
@@ -545,7 +548,7 @@ pub fn World.run_without_planner(edit self, has_mains: [Bool], seconds: Int) {
   @has_mains = has_mains
   for _ in 0..seconds { @tick_without_planner() }
   @has_unseen_crash = had_unseen_crash
-  @restart_planner()
+  @reboot_planner()
 }
 
 // From now on, just these batteries don't answer.
