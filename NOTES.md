@@ -6,13 +6,6 @@
   power when the planner does, so nothing can save it, and nobody goes early for its sake. Yet its
   stop might have finished unwatched, had its neighbors left it the charge. We judge rule 7 by how
   it counts.
-- **Should a grace period survive a restart of the planner?** Today it doesn't, and that can break
-  rule 5. If the planner is restarted while a machine's stop hangs or keeps failing, the new run
-  gives it a whole new grace period, which the charge may not cover. It and the machines that
-  wait for it or share its battery can then lose power. So can they, more rarely, if `stop` is slow
-  to answer for a machine that's already off. Saving the deadline would mend the first, but rules 1
-  and 4 would then rest on the wall clock after a reboot, and on the machine not having booted again
-  meanwhile. We keep rules 1 and 4.
 - **Is a battery dead if it answers, but never regains its charge?** Say that the planner is
   restarted, and left then goes on saying that it's on mains at 0%, or on battery with charge to
   spare. A machine on left that the earlier run stopped may have booted by itself, so rule 3 holds
@@ -26,8 +19,10 @@
    is running. The charge of a machine that an earlier run stopped doesn't count until one of its
    batteries has answered.
 4. No machine is forced off until it has been told to stop and has had its whole grace period.
+   Setting the clock never shortens one.
 5. If the batteries held enough for a shutdown when the power failed, no machine loses power while
-   it's running. That relies on the closet's figures being true, and on forcing off to work.
+   it's running. That relies on the closet's figures being true, and on forcing off to work. It
+   gives way to rules 1 and 4 where a restart of the planner brings a new grace period.
 6. Whatever the planner stopped comes back, even if the planner itself was restarted meanwhile.
 7. No machine loses power while it's running if stopping at once everything that may be stopped
    would have saved it, however little charge the batteries began with. That's judged by the
@@ -74,6 +69,13 @@
   to be stopped for its storage's sake can be.
 - A stop that fails is sent again after a poll's time, until the grace period ends. So is a failed
   `force_off`, until it works or the power returns. It gets the margin as its time limit.
+- A new run stops the users that the last one saw off once more, at once, before it sends their
+  storage's stop again. The storage's force doesn't wait for them. If its time has passed, just the
+  force is sent.
+- A new run sends nothing for a grace period that it took up until a battery has shown the outage.
+  It gives that period up if they answer on mains, or are silent until the margin after its end.
+- A grace period is saved just after its stop is sent. If that save is lost, a restart gives a new
+  one.
 - If the power returns while a machine is stopping, it isn't forced off, and is started later.
 - The reserve for a restart supposes that every machine is on, and counts one with two supplies in
   full on each. A battery that's too small for that never allows a restart, which `check` reports.

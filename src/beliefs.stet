@@ -1,8 +1,8 @@
 // The terms for claims about how the controller comes to believe what it does.
-import ./closet { Closet }
+import ./closet { Closet, Machine }
 import ./energy { Supply }
 import ./gauge { Gauge, Reading }
-import ./handover { Handover }
+import ./handover { Grace, Handover }
 import ./rules { Situation, Status }
 
 // What a battery last said, and when.
@@ -77,4 +77,9 @@ pub spec fn is_doubted(closet: Closet, earlier: Handover, machine: Int) -> Bool 
     earlier.in_doubt.has(other.name)
       and (index == machine or any need in other.needs { need == machine })
   }
+}
+
+// It's this machine's, and this run began no later than the margin after its end.
+pub spec fn is_resumable(closet: Closet, machine: Machine, grace: Grace) -> Bool {
+  grace.machine == machine.name and -grace.ends_at <= closet.margin
 }

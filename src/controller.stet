@@ -1,13 +1,13 @@
 // Keeps track of the closet, and turns what it hears into orders. It uses no ports, so the caller
 // tells it the time, which counts from when the watch began.
 import ./beliefs {
-  changes_only, counts_as_stopped, follows_answers, is_doubted, last_answer, only_adds_doubt,
-  tracks_outages,
+  changes_only, counts_as_stopped, follows_answers, is_doubted, is_resumable, last_answer,
+  only_adds_doubt, tracks_outages,
 }
 import ./closet { Closet, Machine }
 import ./energy { Supply }
 import ./gauge { Gauge, Reading }
-import ./handover { Handover }
+import ./handover { Grace, Handover }
 import ./planner { Standing }
 import ./promises {
   grace_end, has_no_users_left, has_used_its_grace, is_owed_a_force, is_owed_a_stop, may_go_before,
@@ -58,7 +58,7 @@ pub type Controller {
     }
   }
 
-  // Only an order begins a grace period.
+  // Once a run has begun, only an order begins a grace period.
   claim every method except [begin] {
     every machine in 0..@situation.statuses.size {
       if grace_end(@situation, machine) is some(end) { grace_end(old @situation, machine) == end }
@@ -87,7 +87,14 @@ pub fn Controller.new(take closet: Closet, earlier: Handover = Handover {}) -> C
   claim every index, status in result.situation.statuses {
     status.was_told_to_stop == result.situation.was_left_off[index]
       and if result.situation.was_left_off[index] {
-        status.phase is :unsure and status.retry_at == result.closet.machines[index].stop_time
+        machine = result.closet.machines[index]
+        if any grace in earlier.graces { is_resumable(result.closet, machine, grace) } {
+          status.retry_at == 0s and any grace in earlier.graces {
+            is_resumable(result.closet, machine, grace) and status.phase == :stopping(grace.ends_at)
+          }
+        } else {
+          status.phase is :unsure and status.retry_at == machine.stop_time
+        }
       } else if is_doubted(result.closet, earlier, index) {
         status.phase is :unwatched
       } else {
@@ -112,7 +119,15 @@ pub fn Controller.new(take closet: Closet, earlier: Handover = Handover {}) -> C
 
 fn first_status(closet: Closet, index: Size, earlier: Handover) -> Status {
   machine = closet.machines[index]
-  if earlier.stopped.has(machine.name) { return unsure_of(machine, 0s) }
+  if earlier.stopped.has(machine.name) {
+    // After a longer gap, it may have gone off and come on again.
+    grace = earlier.graces.first_where(grace => {
+      grace.machine == machine.name and grace.ends_at + closet.margin >= 0s
+    }) else return unsure_of(machine, 0s)
+
+    return Status { phase: :stopping(grace.ends_at), was_told_to_stop: true, is_resumed: true }
+  }
+
   is_in_doubt = earlier.saw_outage
     or not earlier.stopped.is_empty()
     or earlier.in_doubt.has(machine.name)
@@ -139,13 +154,27 @@ pub fn Controller.handover(self, orders: [Order] = []) -> Handover {
 
   claim result.saw_outage == any known in @gauges { known?.reading.is_on_mains == false }
 
+  // It has just the grace periods that have really begun, and so none for these orders.
+  claim every index, machine in @closet.machines {
+    if grace_end(@situation, index) is some(end) {
+      result.graces.has(Grace { machine: machine.name, ends_at: end })
+    }
+  }
+
+  claim every grace in result.graces {
+    any index, machine in @closet.machines {
+      grace.machine == machine.name and grace_end(@situation, index) == grace.ends_at
+    }
+  }
+
   // When all is well, the next run has nothing to start.
   claim if orders.is_empty() and every status in @situation.statuses { status.phase is :running } {
     result.stopped.is_empty() and result.in_doubt.is_empty()
   }
 
-  var stopped = List<Text>(), in_doubt = List<Text>()
+  var stopped = List<Text>(), in_doubt = List<Text>(), graces = List<Grace>()
   for machine, status in @situation.statuses {
+    name = @closet.machines[machine].name
     is_stopped = match status.phase {
       :running | :unwatched => false
       :starting => status.was_told_to_stop
@@ -153,13 +182,17 @@ pub fn Controller.handover(self, orders: [Order] = []) -> Handover {
     }
 
     if is_stopped or orders.has(Order { machine, move: :send(:stop) }) {
-      stopped.push(@closet.machines[machine].name)
+      stopped.push(name)
     } else if status.phase is not :running {
-      in_doubt.push(@closet.machines[machine].name)
+      in_doubt.push(name)
+    }
+
+    if status.phase is :stopping(ends_at) | :forcing(ends_at) {
+      graces.push(Grace { machine: name, ends_at })
     }
   }
 
-  Handover { stopped, in_doubt, saw_outage: gauge.has_outage(@gauges) }
+  Handover { stopped, in_doubt, saw_outage: gauge.has_outage(@gauges), graces }
 }
 
 // Call this before passing on whatever happened at that time.
@@ -293,6 +326,9 @@ fn Controller.replan(edit self) {
   for machine, edit time in @stop_times {
     is_binding = not plan.is_safe and standings[machine] is :up
     time = if is_binding { min(time, plan.stop_times[machine]) } else { plan.stop_times[machine] }
+    if standings[machine] is :up and rules.delays_a_resumed_stop(@closet, @situation, machine) {
+      time = 0s
+    }
   }
 }
 

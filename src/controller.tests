@@ -265,9 +265,43 @@ test "a machine in doubt counts as never stopped until its start works, and then
 test "one in doubt counts as stopped once its batteries are empty, so that a dead one isn't awaited" {
   var closet = after(Handover { saw_outage: true })
   expect closet.at(0s, battery(0), mains(100)) == [send(:stop, 1)]
-  expect closet.handover()
-    == Handover { stopped: ["nas", "web"], in_doubt: ["dns"], saw_outage: true }
+  expect closet.handover() == Handover {
+    stopped: ["nas", "web"],
+    in_doubt: ["dns"],
+    saw_outage: true,
+    graces: [Grace { machine: "web", ends_at: 1s }],
+  }
 
   var next = after(closet.handover())
-  expect next.without_left_until(61s) == [send(:start, 2)]
+  expect next.without_left_until(61s) == [Order { machine: 1, move: :spare }, send(:start, 2)]
+}
+
+// An earlier run saw web off, and told nas to stop.
+fn resumed(ends_at: Duration) -> Controller {
+  after(Handover { stopped: ["nas", "web"], graces: [Grace { machine: "nas", ends_at }] })
+}
+
+test "storage's stop is sent again as soon as its user is off again, however much charge there is" {
+  var closet = resumed(0.9s)
+  expect closet.act() == []
+  expect closet.at(0.1s, battery(100), mains(100)) == [send(:stop, 1)]
+  closet.finish(1, :stop, true)
+  expect closet.act() == [send(:stop, 0)]
+  expect closet.at(0.899s, battery(100), mains(100)) == []
+  expect closet.at(0.9s, battery(100), mains(100)) == [send(:force_off, 0)]
+}
+
+test "a grace period outlasts a silent battery only until the margin after its end" {
+  var closet = resumed(0.9s)
+  expect closet.without_left_until(10s) == []
+  if each(true, false) {
+    expect closet.at(10.8s, battery(100), mains(100)) == [send(:force_off, 0)]
+  } else {
+    expect closet.without_left_until(11s) == [Order { machine: 0, move: :spare }]
+  }
+}
+
+test "a grace period that ended just the margin ago is kept, and no earlier one" {
+  expect resumed(-10s).situation.statuses[0].phase == :stopping(-10s)
+  expect resumed(-10s - 1us).situation.statuses[0].phase == :unsure
 }

@@ -4,11 +4,22 @@ import cores
 import io
 import json { Json }
 import tasks
+import time
+import unix
 import ./closet { Closet }
-import ./handover { Handover }
+import ./handover { Grace, Handover }
 import ./logbook { log }
 
-data Saved { stopped: List<Text>, in_doubt: List<Text> = [], saw_outage: Bool = false }
+data Saved {
+  stopped: List<Text>,
+  in_doubt: List<Text> = [],
+  saw_outage: Bool = false,
+  graces: SavedGraces? = none,
+}
+
+// These times count from one boot of the computer, so setting its clock doesn't move them.
+data SavedGraces { boot_id: Text, ends: List<SavedEnd> }
+data SavedEnd { machine: Text, since_boot: time.Seconds }
 
 Saved is Json {
   is_saved = true
@@ -17,7 +28,8 @@ Saved is Json {
 
 pub type Record {
   file: Path,
-  pub readonly handover: Handover,  // as the last run left it
+  boot_id: Text?,
+  pub readonly handover: Handover,  // as the last run left it, with times that count from now
   _lock: io.Lock,
 }
 
@@ -31,16 +43,45 @@ pub fn Record.open(folder: Path) -> Record {
   }
 
   file: Path = "{folder}/stopped.json"
+  boot_id = read_boot_id()
   contents = io.read(file) catch io.Error { reason: :missing, .. } {
-    return Record { file, handover: Handover {}, _lock: lock }
+    return Record { file, boot_id, handover: Handover {}, _lock: lock }
   }
 
   saved = json.decode<Saved>(contents) catch e {
     fail Unusable { reason: "{file.display()} is damaged: {e}" }
   }
 
-  Saved { stopped, in_doubt, saw_outage } = saved
-  Record { file, handover: Handover { stopped, in_doubt, saw_outage }, _lock: lock }
+  Record { file, boot_id, handover: saved.handover(boot_id).shifted(-since_boot()), _lock: lock }
+}
+
+// Linux makes a new one at each boot. Without it, any restart may have been a reboot.
+fn read_boot_id() -> Text? {
+  id = io.read_text("/proc/sys/kernel/random/boot_id") catch _ { return none }
+  copy id.trim()
+}
+
+fn since_boot() -> Duration { Process.read_clock(:since_boot) / 1000 * 1us }
+
+fn Saved.handover(self, boot_id: Text?) -> Handover {
+  graces: List<Grace> = match @graces {
+    some(saved) if saved.boot_id == boot_id =>
+      saved.ends.map(end => Grace { machine: end.machine, ends_at: end.since_boot })
+    else => []
+  }
+
+  Handover { stopped: @stopped, in_doubt: @in_doubt, saw_outage: @saw_outage, graces }
+}
+
+fn Saved.of(handover: Handover, boot_id: Text?) -> Saved {
+  Handover { stopped, in_doubt, saw_outage, graces } = handover
+  var saved = Saved { stopped, in_doubt, saw_outage }
+  if boot_id is some(id) and not graces.is_empty() {
+    ends = graces.map(grace => SavedEnd { machine: grace.machine, since_boot: grace.ends_at })
+    saved.graces = SavedGraces { boot_id: id, ends }
+  }
+
+  saved
 }
 
 const changed = tasks.Notify.new()
@@ -75,8 +116,8 @@ fn Requests.note_slow(edit self) { @is_slow = true }
 // So that a slow disk takes little of the margin, this is the longest that a save is waited for.
 fn patience(closet: Closet) -> Duration { min(closet.poll_interval, 1s) }
 
-// Has `keep_saving` save this.
-pub fn update(take handover: Handover) { Saves.ask(handover) }
+// Has `keep_saving` save this. Its times are by the run's own clock, which now shows `now`.
+pub fn update(handover: Handover, now: Duration) { Saves.ask(handover.shifted(since_boot() - now)) }
 
 // Waits for the latest update to be saved, but only briefly. After a slow save, it doesn't wait at
 // all until one has been quick, or the delays would add up along a chain of needs.
@@ -110,7 +151,6 @@ pub fn Record.keep_saving(self, closet: Closet) {
 
 // Other threads make the calls, since one that hung here would hold up every task.
 fn Record.save(self, handover: Handover) {
-  Handover { stopped, in_doubt, saw_outage } = handover
-  contents = json.encode(Saved { stopped, in_doubt, saw_outage })
+  contents = json.encode(Saved.of(handover, @boot_id))
   tasks.uncanceled(forever, () => cores.without_blocking(() => io.save(@file, contents)))
 }

@@ -26,6 +26,8 @@ pub data Status {
   has_failed_to_start: Bool = false,
   // By this run or an earlier one, and no start has worked since.
   was_told_to_stop: Bool = false,
+  // Its grace period began in an earlier run, and this one hasn't given it an order yet.
+  is_resumed: Bool = false,
 }
 
 pub data Situation {
@@ -69,6 +71,28 @@ fn users_are_done(closet: Closet, situation: Situation, machine: Size) -> Bool {
   true
 }
 
+// A new run doubts the users that the last one saw off. They have to be stopped again at once, or
+// their storage's stop couldn't be sent again before its grace period ends.
+pub fn delays_a_resumed_stop(closet: Closet, situation: Situation, user: Size) -> Bool {
+  closet.machines[user].needs.any(need => {
+    situation.statuses[need] is Status { phase: :stopping(deadline), is_resumed: true, .. }
+      and situation.now < deadline
+      and not is_out_of_danger(closet, situation, need)
+  })
+}
+
+// A battery passes for being on mains until it has answered, which is no reason to give up a
+// resumed grace period. But one that's kept for too long could force off a machine that came back.
+fn awaits_an_answer(closet: Closet, situation: Situation, machine: Size) -> Bool {
+  situation.statuses[machine] is Status { phase: :stopping(deadline), is_resumed: true, .. }
+    and situation.now < max(deadline, 0s) + closet.margin
+    and not ([machine] + closet.machines[machine].needs).all(each => {
+      closet.machines[each].batteries.any(battery => {
+        situation.supplies[battery].is_on_mains and situation.has_answered[battery]
+      })
+    })
+}
+
 // `is_due` says that the plan wants this machine stopped now.
 pub fn shutdown_move(closet: Closet, situation: Situation, machine: Size, is_due: Bool) -> Move? {
   spec is_in_danger = not must_stay_on(closet, situation, machine)
@@ -98,6 +122,7 @@ pub fn shutdown_move(closet: Closet, situation: Situation, machine: Size, is_due
   }
 
   if is_out_of_danger(closet, situation, machine) {
+    if awaits_an_answer(closet, situation, machine) { return none }
     return if phase is :stopping(_) | :forcing(_) { :spare } else { none }
   }
 

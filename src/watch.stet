@@ -81,6 +81,7 @@ pub fn run(closet: Closet, earlier: Record, errors: net.ConnId) {
     orders = watch.controller.decide()
     watch.save(orders)  // This comes first, or a crash could leave a machine off and forgotten.
     for order in orders { watch.carry_out(order) }
+    watch.save([])  // A grace period is saved only once its stop has really been sent.
     watch.log_new_plan()
     watch.start_polls()
     watch.start_probes()
@@ -98,7 +99,7 @@ fn Watch.save(edit self, orders: [Order]) {
   if handover == @handover { return }
   is_urgent = handover.stopped != @handover.stopped
   @handover = handover
-  record.update(handover)
+  record.update(handover, @now())
   if is_urgent { record.wait_for_save(@controller.closet) }
 }
 

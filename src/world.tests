@@ -4,6 +4,7 @@ import random
 import ./closet { Battery, Closet, Importance, Machine, Percent }
 import ./controller { Controller, Order }
 import ./gauge { Reading }
+import ./handover { Handover }
 import ./rules { Command }
 
 // Some of up to four batteries, with a bit for each.
@@ -529,7 +530,15 @@ pub fn World.saved_by_stopping_now(self, has_mains: [Bool]) -> List<Bool> {
 
 // The new planner knows only what the old one saved.
 pub fn World.restart_planner(edit self) {
-  handover = @controller.handover()
+  @begin_run(@controller.handover().shifted((@began - @now) * 1s))
+}
+
+// After a reboot, it can't tell when the saved grace periods end.
+pub fn World.reboot_planner(edit self) {
+  @begin_run(Handover { ..@controller.handover(), graces: [] })
+}
+
+fn World.begin_run(edit self, handover: Handover) {
   @left_off = handover.stopped
   @controller = Controller(@closet, handover)
   @began = @now
@@ -537,9 +546,6 @@ pub fn World.restart_planner(edit self) {
   for edit answer in @last_answers { answer = none }
   for edit machine in @hardware { machine.job = none }
 }
-
-// The same, but its computer has gone down too.
-pub fn World.reboot_planner(edit self) { @restart_planner() }
 
 // The planner's computer is down for this long. The next run knows that it has missed something, so
 // a crash meanwhile doesn't excuse its orders.
