@@ -993,3 +993,96 @@ test "a straggler isn't forced off by a new run if the power is back" {
     expect commands() == "stop-nas start-nas"
   })
 }
+
+fn write_nas_and_printer() {
+  write_uneven_closet([
+    ("nas", `"watts": 120, "stop_seconds": 30, "batteries": ["right"]`),
+    ("printer", `"watts": 50, "stop_seconds": 10, "batteries": ["left"], "is_on": "poll-printer"`),
+  ])
+}
+
+// An earlier run stopped these machines. Now left is on mains, but never charges.
+fn watch_worn_left(stopped: Str, is_on: Script) -> HostProcess {
+  write_nas_and_printer()
+  write_file("state/stopped.json", "\{\"stopped\": {stopped}}")
+  set_battery("left", "OL RB", 0)
+  script("poll-printer", is_on)
+  start_watch()
+}
+
+test "a worn battery keeps off just its own machine, if is_on says that it's off" {
+  with_closet(() => {
+    _ = watch_worn_left(`["nas", "printer"]`, Script { code: 1 })
+    wait(10m)
+    expect commands() == "start-nas"
+
+    // It's still in doubt, so another outage stops it, and it starts only with its own reserve.
+    set_battery("left", "OB LB", 0)
+    wait(1m)
+    set_battery("left", "OL", 100)
+    wait(2m)
+    expect commands() == "start-nas stop-printer start-printer"
+  })
+}
+
+test "with any other answer the reserve still wins, and only the latest answer counts" {
+  with_closet(() => {
+    _ = watch_worn_left(`["nas", "printer"]`, Script { code: 1 })
+    wait(30s)
+    script(
+      "poll-printer",
+      each(Script {}, Script { code: 2 }, Script { code: 1, steps: [:sleep(24h)] }),
+    )
+    wait(10m)
+    expect commands() == ""
+
+    script("poll-printer", Script { code: 1 })
+    wait(21s)
+    expect commands() == "start-nas"
+  })
+}
+
+test "a machine that was never told to stop holds up restarts, whatever is_on says" {
+  with_closet(() => {
+    _ = watch_worn_left(`["nas"]`, Script { code: 1 })
+    wait(10m)
+    expect commands() == ""
+  })
+}
+
+test "one that this run told to stop holds up nothing once it's off, though its stop hangs" {
+  with_closet(() => {
+    write_nas_and_printer()
+    write_file(
+      "closet.json",
+      (read_file("closet.json") else "").replace(`"stop_seconds": 10`, `"stop_seconds": 600`),
+    )
+    script("stop-printer", Script { steps: [:sleep(24h)] })
+    script("poll-printer", Script {})
+    set_both("OB LB", 9)
+    _ = start_watch()
+    wait(10s)
+    set_battery("left", "OL RB", 0)
+    set_battery("right", "OL", 100)
+    wait(2m)
+    expect commands() == "stop-nas stop-printer"
+
+    script("poll-printer", Script { code: 1 })
+    wait(6s)
+    expect commands() == "stop-nas stop-printer start-nas"
+  })
+}
+
+test "an is_on that was asked before a stop finished doesn't pass for the machine coming back" {
+  with_closet(() => {
+    write_nas_and_printer()
+    script("stop-printer", Script { steps: [:sleep(7s)] })
+    script("poll-printer", Script { steps: [:sleep(8s)] })
+    set_both("OB LB", 9)
+    watch = start_watch()
+    wait(6s)
+    script("poll-printer", Script { code: 1 })
+    wait(1m)
+    expect commands() == "stop-nas stop-printer" and not watch.stdout().contains("by itself")
+  })
+}
