@@ -297,6 +297,37 @@ test "starts that fail, however slowly, keep off just their own machines and the
   }
 }
 
+test "a battery that never charges keeps off just the machines that have no other, and their users" (
+  seed: u64,
+  stuck: List<Pick>,
+  restart: Bool?,
+) {
+  var world = World(crowded(seed))
+  for pick in stuck {
+    for command in [Command.stop, :force_off] {
+      world.broken.push((pick % world.boxes.size, command))
+    }
+  }
+
+  // Every machine loses its power, and is told to stop.
+  world.run(world.dark(), 1)
+  world.joules = world.joules.map(_ => 0.0)
+  world.run(world.dark(), world.boxes.sum(box => box.stop_seconds + 5))
+  world.worn = [0]
+  match restart {
+    some(true) => world.restart_planner()
+    some(false) => world.reboot_planner()
+    none => {}
+  }
+
+  world.run(world.lit(), recovery_seconds)
+  has_another = world.boxes.map(box => box.wiring != left)
+  for index, machine in world.closet.machines {
+    should_run = has_another[index] and machine.needs.all(need => has_another[need])
+    expect world.hardware[index].is_on == should_run
+  }
+}
+
 type Mishap =
   | outage(Wiring?)
   | silence(Wiring?)
@@ -304,6 +335,7 @@ type Mishap =
   | planner_reboot
   | boot(Pick)
   | breakage(Pick, Command)
+  | wear(Pick)
 
 fn World.suffer(edit self, mishap: Mishap) {
   match mishap {
@@ -314,11 +346,12 @@ fn World.suffer(edit self, mishap: Mishap) {
     :planner_reboot => @reboot_planner()
     :boot(pick) => @boot(pick % @boxes.size)
     :breakage(pick, command) => @broken.push((pick % @boxes.size, command))
+    :wear(pick) => @worn = [pick % @joules.size]
   }
 }
 
 fn draw_mishap(edit rng: random.Rng) -> Mishap {
-  match rng.below(12) {
+  match rng.below(13) {
     0..=2 => :outage(1 + rng.below(15))
     3 | 4 => :outage(none)
     5 => :silence(1 + rng.below(15))
@@ -326,6 +359,7 @@ fn draw_mishap(edit rng: random.Rng) -> Mishap {
     7 => :planner_restart
     8 => :planner_reboot
     9 | 10 => :boot(rng.below(6))
+    11 => :wear(rng.below(6))
     else => :breakage(rng.below(6), Command.all[rng.below(3)])
   }
 }
@@ -349,6 +383,7 @@ fn go_through_mishaps(seed: u64, planner: Wiring?) {
 
   world.silence(none)
   world.broken = []
+  world.worn = []
   world.run(world.lit(), recovery_seconds)
   expect world.controller.handover() == Handover {}
   expect world.has_unseen_crash or world.hardware.all(its => its.is_on)

@@ -154,6 +154,7 @@ pub data World {
   hardware: List<Hardware>,
   joules: List<F64>,
   has_mains: List<Bool>,
+  worn: List<Size> = [],  // These batteries never charge.
   answers: List<Bool>,
   last_answers: List<Answer?>,
   now: Int = 0,
@@ -353,6 +354,7 @@ fn World.flow(edit self) {
   }
 
   for battery in 0..@joules.size {
+    if @has_mains[battery] and @worn.has(battery) { continue }
     change = if @has_mains[battery] { @capacity(battery) / 100.0 } else { -watts[battery] }
     @joules[battery] = (@joules[battery] + change).clamp(0.0, @capacity(battery))
   }
