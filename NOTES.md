@@ -6,18 +6,14 @@
   power when the planner does, so nothing can save it, and nobody goes early for its sake. Yet its
   stop might have finished unwatched, had its neighbors left it the charge. We judge rule 7 by how
   it counts.
-- **Is a battery dead if it answers, but never regains its charge?** Say that the planner is
-  restarted, and left then goes on saying that it's on mains at 0%, or on battery with charge to
-  spare. A machine on left that the earlier run stopped may have booted by itself, so rule 3 holds
-  up every restart, while rule 8 would let them go ahead. It's the same with no restart, if left is
-  on mains at 0% and its machine's stop and force both failed. We keep rule 3 for such a battery.
 
 ## Rules that must always hold
 1. My storage is never told to stop until its users have stopped or used up their grace period.
 2. A machine with one healthy supply stays on, as long as whatever it needs has one too.
 3. Nothing restarts until the charge would cover another complete shutdown, or before what it needs
    is running. The charge of a machine that an earlier run stopped doesn't count until one of its
-   batteries has answered.
+   batteries has answered. Nor does that of one that was told to stop, while its latest `is_on`
+   exited with 1. Without that answer, this rule outranks rule 8 for a battery that answers.
 4. No machine is forced off until it has been told to stop and has had its whole grace period.
    Setting the clock never shortens one.
 5. If the batteries held enough for a shutdown when the power failed, no machine loses power while
@@ -81,6 +77,8 @@
   full on each. A battery that's too small for that never allows a restart, which `check` reports.
 - Restarts wait for the charge of a machine that's still stopping, but not of one that's being
   forced off, since on a dead battery that may never work.
+- A machine's `is_on` is asked at every poll, from when it's told to stop until it's started. Any
+  answer but 1, or none within three polls' time, takes back an earlier 1, and so does a start.
 - A machine whose batteries were all empty counts to later runs as one that was stopped, even if its
   turn hadn't come. A new run starts no stopped machine until its stopping time has passed, since it
   may still be on its way down.

@@ -26,6 +26,9 @@ const start_retry_delay = 30s
 // An order replaces any command that's under way for its machine.
 pub data Order { machine: Size, move: Move }
 
+// What a machine's `is_on` said.
+pub type Sighting = on | off | unclear
+
 pub type Controller {
   pub readonly closet: Closet,
   pub readonly situation: Situation,
@@ -65,6 +68,19 @@ pub type Controller {
     }
   }
 
+  // Only an order makes a machine count as told to stop, and only its `is_on` as seen to be off.
+  claim every method except [begin] {
+    every machine, status in @situation.statuses {
+      if status.was_told_to_stop { (old @situation).statuses[machine].was_told_to_stop }
+    }
+  }
+
+  claim every method except [notice] {
+    every machine, status in @situation.statuses {
+      if status.is_seen_off { (old @situation).statuses[machine].is_seen_off }
+    }
+  }
+
   // Only a reading counts as a battery's answer.
   claim every method except [hear] {
     every battery, known in @gauges { last_answer(known) == last_answer((old @gauges)[battery]) }
@@ -85,7 +101,8 @@ pub fn Controller.new(take closet: Closet, earlier: Handover = Handover {}) -> C
   }
 
   claim every index, status in result.situation.statuses {
-    status.was_told_to_stop == result.situation.was_left_off[index]
+    not status.is_seen_off
+      and status.was_told_to_stop == result.situation.was_left_off[index]
       and if result.situation.was_left_off[index] {
         machine = result.closet.machines[index]
         if any grace in earlier.graces { is_resumable(result.closet, machine, grace) } {
@@ -279,7 +296,9 @@ pub fn Controller.finish(edit self, machine: Size, command: Command, succeeded: 
 
   edit status = @situation.statuses[machine]
   match command {
-    :stop | :force_off if succeeded => status = Status { phase: :off, was_told_to_stop: true }
+    :stop | :force_off if succeeded => {
+      status = Status { phase: :off, was_told_to_stop: status.was_told_to_stop }
+    }
     :stop | :force_off => status.retry_at = @situation.now + @closet.poll_interval
     :start if succeeded => status = Status { phase: :running }
     :start => status = Status {
@@ -291,17 +310,26 @@ pub fn Controller.finish(edit self, machine: Size, command: Command, succeeded: 
   }
 }
 
-// Takes the news that a machine seems to be on. One that was off may have been switched on by hand,
-// or have booted when its battery came back, and its storage has to wait for it again.
-pub fn Controller.notice_on(edit self, machine: Size) {
+// Whether there's anything to learn from a machine's `is_on`.
+pub fn Controller.is_worth_a_probe(self, machine: Size) -> Bool {
+  status = @situation.statuses[machine]
+  status.was_told_to_stop and status.phase is not :starting
+}
+
+// Takes the answer of a machine's `is_on`. One that was off may have been switched on by hand, or
+// have booted when its battery came back, and its storage has to wait for it again.
+pub fn Controller.notice(edit self, machine: Size, sighting: Sighting) {
+  spec before = (old @situation).statuses[machine]
   claim changes_only(machine, old @situation, @situation)
-  claim if (old @situation).statuses[machine].phase is :off {
-    @situation.statuses[machine].phase is :unsure
-  } else {
-    @situation.statuses == (old @situation).statuses
+  claim @situation.statuses[machine] == Status {
+    ..before,
+    phase: if before.phase is :off and sighting is :on { :unsure } else { before.phase },
+    is_seen_off: sighting is :off,
   }
 
-  if @situation.statuses[machine].phase is :off { @situation.statuses[machine].phase = :unsure }
+  edit status = @situation.statuses[machine]
+  status.is_seen_off = sighting is :off
+  if status.phase is :off and sighting is :on { status.phase = :unsure }
 }
 
 fn standing(phase: Phase, now: Duration) -> Standing {
@@ -437,22 +465,35 @@ pub fn Controller.begin(edit self, order: Order) {
     }
   }
 
+  // A start doesn't count as a stop, and may undo what `is_on` last saw.
+  claim if order.move is :send(:start) {
+    not @situation.statuses[order.machine].is_seen_off
+      and @situation.statuses[order.machine].was_told_to_stop
+        == (old @situation).statuses[order.machine].was_told_to_stop
+  }
+
   machine = @closet.machines[order.machine]
+  Status { phase, was_told_to_stop, is_seen_off, .. } = @situation.statuses[order.machine]
 
   // Sending a command again doesn't begin a new grace period.
-  deadline = match @situation.statuses[order.machine].phase {
+  deadline = match phase {
     :stopping(earlier) | :forcing(earlier) => earlier
     else => @situation.now + machine.stop_time
   }
 
+  told = Status {
+    phase: :stopping(deadline),
+    retry_at: forever,
+    was_told_to_stop: true,
+    is_seen_off,
+  }
+
   @stop_times[order.machine] = forever
-  was_told_to_stop =
-    order.move is not :send(:start) or @situation.statuses[order.machine].was_told_to_stop
   @situation.statuses[order.machine] = match order.move {
-    :send(:stop) => Status { phase: :stopping(deadline), retry_at: forever, was_told_to_stop }
-    :send(:force_off) => Status { phase: :forcing(deadline), retry_at: forever, was_told_to_stop }
+    :send(:stop) => told
+    :send(:force_off) => Status { ..told, phase: :forcing(deadline) }
     :send(:start) => Status { phase: :starting, retry_at: forever, was_told_to_stop }
-    :spare => unsure_of(machine, @situation.now)
+    :spare => Status { ..unsure_of(machine, @situation.now), is_seen_off }
   }
 }
 

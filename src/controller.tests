@@ -104,7 +104,10 @@ fn Controller.on_mains_until(edit self, end: Duration, percent: Percent) -> List
 
 fn all_off(take closet: Controller) -> Controller {
   _ = closet.dark_at(0s)
-  for edit status in closet.situation.statuses { status = Status { phase: :off } }
+  for edit status in closet.situation.statuses {
+    status = Status { phase: :off, was_told_to_stop: true }
+  }
+
   closet
 }
 
@@ -221,6 +224,17 @@ test "once its battery has answered, restarts wait for its charge as usual" {
   var closet = restarted(10)
   for second in 1..200 { expect closet.at(second * 1s, mains(0), mains(100)) == [] }
   expect closet.at(200s, mains(1), mains(100)) == [send(:start, 0), send(:start, 1)]
+}
+
+test "a machine's start may have half worked, so what is_on said before it no longer counts" {
+  var closet = restarted(10)
+  closet.notice(0, :off)
+  closet.situation.statuses[1].retry_at = 101s
+  expect closet.on_mains_until(100s, 100) == [send(:start, 0)]
+  closet.finish(0, :start, false)
+  expect closet.at(101s, mains(0), mains(100)) == []
+  closet.notice(0, :off)
+  expect closet.act() == [send(:start, 1)]
 }
 
 test "a battery that answers for the first time has to show steady power like any other" {

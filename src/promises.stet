@@ -117,11 +117,17 @@ pub spec fn is_unheard_of(closet: Closet, situation: Situation, machine: Int) ->
   }
 }
 
+// It was told to stop, by this run or an earlier one, and its latest `is_on` said that it's off.
+spec fn is_shown_to_be_off(situation: Situation, machine: Int) -> Bool {
+  situation.statuses.get(machine) is some(status) and status.was_told_to_stop and status.is_seen_off
+}
+
 // A machine that's being forced off isn't waited for, since on a dead battery that may never work.
 spec fn is_short_of_charge(closet: Closet, situation: Situation, machine: Int) -> Bool {
   not could_shut_down(closet, situation, machine) and match phase_of(situation, machine) {
     some(:running | :starting | :unwatched) => true
-    some(:unsure | :stopping(_)) => not is_unheard_of(closet, situation, machine)
+    some(:unsure | :stopping(_)) =>
+      not is_unheard_of(closet, situation, machine) and not is_shown_to_be_off(situation, machine)
     some(:off | :forcing(_)) | none => false
   }
 }

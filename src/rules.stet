@@ -26,6 +26,8 @@ pub data Status {
   has_failed_to_start: Bool = false,
   // By this run or an earlier one, and no start has worked since.
   was_told_to_stop: Bool = false,
+  // Its latest `is_on` said that it's off, and it has had no start since.
+  is_seen_off: Bool = false,
   // Its grace period began in an earlier run, and this one hasn't given it an order yet.
   is_resumed: Bool = false,
 }
@@ -150,6 +152,18 @@ fn is_stranded(closet: Closet, situation: Situation, machine: Size) -> Bool {
     and not closet.machines[machine].batteries.any(battery => situation.has_answered[battery])
 }
 
+// Whether nothing may restart unless this machine has the charge for a shutdown.
+fn needs_cover(closet: Closet, situation: Situation, machine: Size) -> Bool {
+  status = situation.statuses[machine]
+  match status.phase {
+    // A start can add to any running machine's shutdown, by its load or by being its user.
+    :running | :starting | :unwatched => true
+    :unsure | :stopping(_) => not is_stranded(closet, situation, machine)
+      and not (status.was_told_to_stop and status.is_seen_off)
+    :off | :forcing(_) => false
+  }
+}
+
 fn is_ready_to_start(closet: Closet, situation: Situation, machine: Size) -> Bool {
   proved require reserves_are_right(closet, situation.reserves)
   claim result == is_ready(closet, situation, machine)
@@ -195,14 +209,10 @@ pub fn next_stage(closet: Closet, situation: Situation) -> List<Size> {
       if is_ready(closet, situation, other) { ready.has(other) }
     }
 
-    match status.phase {
-      :starting => return []
-      :unsure | :stopping(_) if is_stranded(closet, situation, machine) => {}
-      // A start can add to any running machine's shutdown, by its load or by being its user.
-      :running | :unsure | :unwatched | :stopping(_) => {
-        if not is_covered(closet, situation, closet.machines[machine].batteries) { return [] }
-      }
-      :off | :forcing(_) => {}
+    if status.phase is :starting { return [] }
+    if needs_cover(closet, situation, machine)
+        and not is_covered(closet, situation, closet.machines[machine].batteries) {
+      return []
     }
 
     if is_ready_to_start(closet, situation, machine) { ready.push(machine) }

@@ -6,7 +6,7 @@ import net
 import printf
 import tasks
 import ./closet { Closet }
-import ./controller { Controller, Order }
+import ./controller { Controller, Order, Sighting }
 import ./gauge
 import ./handover { Handover }
 import ./logbook { log }
@@ -16,7 +16,8 @@ import ./report
 import ./rules { Command }
 import ./shell
 
-// The ticket tells a machine's latest job from an earlier one that's still being stopped.
+// The ticket tells a machine's latest command or probe from an earlier one that's still being
+// stopped.
 type Job =
   | poll(battery: Size)
   | command(machine: Size, command: Command, ticket: Int)
@@ -31,7 +32,8 @@ type Watch {
   began: MonotonicTime,
   jobs: Children<Job>,
   pollers: List<Poller>,
-  latest_jobs: List<Job?>,  // for each machine
+  latest_jobs: List<Job?>,  // each machine's command
+  probes: List<Job?>,       // and its `is_on`, which may run alongside
   tickets: Int = 0,
   next_probes_at: Duration = 0s,
   // What the last plan in the log was based on: which batteries were on mains, and which machines
@@ -56,6 +58,7 @@ pub fn run(closet: Closet, earlier: Record, errors: net.ConnId) {
   // Each of these has just the one caller, whose claims say when it's called.
   claim never uses Controller.finish except [Watch.handle]
   claim never uses Controller.hear except [Watch.handle]
+  claim never uses Controller.notice except [Watch.handle]
   claim never uses Controller.begin except [Watch.carry_out]
   claim never uses shell.start_command except [Watch.carry_out]
 
@@ -73,6 +76,7 @@ pub fn run(closet: Closet, earlier: Record, errors: net.ConnId) {
     jobs: Children<Job>.new(0),
     pollers: closet.batteries.map(_ => Poller {}),
     latest_jobs: List<Job?>.filled(closet.machines.size, none),
+    probes: List<Job?>.filled(closet.machines.size, none),
   }
 
   while not tasks.is_canceled() {
@@ -128,19 +132,24 @@ fn Watch.start_polls(edit self) {
   }
 }
 
-// Asks whether the machines that are off have come on by themselves.
+// Asks whether the machines that were told to stop are off, or have come on by themselves.
 fn Watch.start_probes(edit self) {
   if @now() < @next_probes_at { return }
   @next_probes_at = @now() + @controller.closet.poll_interval
-  for machine in 0..@latest_jobs.size {
+  for machine in 0..@probes.size {
     line = @controller.closet.machines[machine].commands.is_on else continue
-    if @controller.situation.statuses[machine].phase is :off and @latest_jobs[machine] is none {
+    if @controller.is_worth_a_probe(machine) and @probes[machine] is none {
       started = shell.start_probe(line)
       @tickets += 1
-      @latest_jobs[machine] = :probe(machine, @tickets)
+      @probes[machine] = :probe(machine, @tickets)
       @add_job(:probe(machine, @tickets), started, @controller.closet.silence_limit())
     }
   }
+}
+
+// Its answer would be about the time before the machine went off, or was started.
+fn Watch.drop_probe(edit self, machine: Size) {
+  if @probes[machine].take() is some(probe) { @jobs.stop(probe) }
 }
 
 fn Watch.carry_out(edit self, order: Order) {
@@ -175,6 +184,7 @@ fn Watch.carry_out(edit self, order: Order) {
 
   machine = copy @controller.closet.machines[order.machine]
   if @latest_jobs[order.machine].take() is some(earlier) { @jobs.stop(earlier) }
+  if order.move is :send(:start) { @drop_probe(order.machine) }
   :send(command) = order.move else return log("{machine.name}: has power again, so it's left on")
 
   // A stop needs no time limit, since the end of its grace period brings another order.
@@ -206,11 +216,22 @@ fn Watch.handle(edit self, event: children.Event<Job>) {
     event is :exited(:poll(polled), exit) and polled == battery and exit.status is :exited(0)
   }
 
+  // A machine is seen to be off only if its own latest `is_on` exited with 1, and on only with 0.
+  claim before Controller.notice(_, machine, sighting) {
+    event is :exited(job, exit)
+      and job is :probe(probed, _)
+      and probed == machine
+      and (old @probes)[machine] == job
+      and (sighting is :off) == (exit.status is :exited(1))
+      and (sighting is :on) == (exit.status is :exited(0))
+  }
+
   match event {
     :output(:poll(battery), bytes) => @pollers[battery].output.extend(bytes)
     :exited(job, result) => match job {
       :poll(battery) => @finish_poll(battery, result.status)
-      :command(machine, _, _) | :probe(machine, _) if @latest_jobs[machine] != job => {}
+      :command(machine, _, _) if @latest_jobs[machine] != job => {}
+      :probe(machine, _) if @probes[machine] != job => {}
       :command(machine, command, _) => @finish_command(machine, command, result.status)
       :probe(machine, _) => @finish_probe(machine, result.status)
     }
@@ -261,6 +282,7 @@ fn Watch.log_unknown_charges(self, failed: Size) {
 fn Watch.finish_command(edit self, machine: Size, command: Command, status: exec.ExitStatus) {
   failure = shell.failure(status)
   @latest_jobs[machine] = none
+  if failure is none { @drop_probe(machine) }
   @controller.finish(machine, command, failure is none)
   news: Text = match failure {
     some(why) => "{command.name} failed ({why})"
@@ -272,11 +294,18 @@ fn Watch.finish_command(edit self, machine: Size, command: Command, status: exec
 }
 
 fn Watch.finish_probe(edit self, machine: Size, status: exec.ExitStatus) {
-  @latest_jobs[machine] = none
-  if status is :exited(0) {
-    @controller.notice_on(machine)
+  @probes[machine] = none
+  sighting: Sighting = match status {
+    :exited(0) => :on
+    :exited(1) => :off
+    else => :unclear
+  }
+
+  if sighting is :on and @controller.situation.statuses[machine].phase is :off {
     log("{@controller.closet.machines[machine].name}: has come on by itself")
   }
+
+  @controller.notice(machine, sighting)
 }
 
 // The plan shifts a little with every reading, so it's logged only when its basis changes.

@@ -287,7 +287,9 @@ fn World.poll(edit self) {
 // Every machine here has an `is_on` command.
 fn World.probe(edit self) {
   for machine, its in @hardware {
-    if its.is_on { @controller.notice_on(machine) }
+    if @controller.is_worth_a_probe(machine) {
+      @controller.notice(machine, if its.is_on { :on } else { :off })
+    }
   }
 }
 
