@@ -84,6 +84,10 @@
   may still be on its way down.
 - If machines are owed a start when `watch` begins, the log names each machine none of whose
   batteries answers, and says what waits for it.
+- Restarts count as waiting for charge once some machine that's owed a start has settled mains. The
+  log then names the planner and each machine that holds up a start, its own or all, for want of a
+  battery that's on mains with its reserve. It names one again only for a new wait, or if that one
+  comes to hold up all.
 - Each stage starts the most important machines whose needs are running, and waits for them all. A
   start that fails is tried again after 30 seconds, with whichever stage comes next. Later stages go
   ahead meanwhile.

@@ -263,6 +263,8 @@ test "an outage, from the first reading to the last restart" {
       "nas: off",
       "left: on mains at 20% (a complete shutdown needs 21%)",
       "right: on mains at 20% (a complete shutdown needs 22%)",
+      "some restarts wait for charge: nas on left or right, db on left or right, web on left, "
+        + "build on right",
       "nas: starting",
       "nas: running",
       "db: starting",
@@ -1084,5 +1086,69 @@ test "an is_on that was asked before a stop finished doesn't pass for the machin
     script("poll-printer", Script { code: 1 })
     wait(1m)
     expect commands() == "stop-nas stop-printer" and not watch.stdout().contains("by itself")
+  })
+}
+
+fn waits_in(watch: HostProcess) -> List<Text> {
+  log_of(watch).filter(line => line.contains("wait for charge"))
+}
+
+test "the log says once whose charge the restarts wait for, and again for the next wait" {
+  with_closet(() => {
+    watch = watch_worn_left(`["nas", "printer"]`, Script { code: 2 })
+    wait(10m)
+    expect waits_in(watch) == ["all restarts wait for charge: printer on left"]
+
+    // Now only printer's own start waits, as it did all along.
+    script("poll-printer", Script { code: 1 })
+    wait(10m)
+    expect commands() == "start-nas" and waits_in(watch).size == 1
+
+    set_both("OB LB", 0)
+    wait(10m)
+    expect waits_in(watch).size == 1
+    set_both("OL", 0)
+    wait(10m)
+    expect waits_in(watch)[1..] == ["some restarts wait for charge: nas on right, printer on left"]
+
+    script("poll-printer", Script {})
+    wait(10m)
+    expect waits_in(watch)[2..] == ["all restarts wait for charge: printer on left"]
+  })
+}
+
+test "the log names the planner if it's short, whatever its battery says" {
+  with_closet(() => {
+    write_planner_on_left([("nas", slow_nas)])
+    write_file("state/stopped.json", `{"stopped":["nas"]}`)
+    match each("worn", "dead", "silent") {
+      "worn" => set_battery("left", "OL RB", 0)
+      "dead" => set_battery("left", "OFF", 0)
+      else => script("poll-left", Script { code: 1 })
+    }
+
+    watch = start_watch()
+    wait(10m)
+    expect commands() == ""
+    expect waits_in(watch) == ["all restarts wait for charge: the planner on left"]
+  })
+}
+
+test "the log names no wait for a battery that only has to settle" {
+  with_closet(() => {
+    watch = watch_worn_left(`["nas", "printer"]`, Script { code: 2 })
+    set_battery("left", "OB", 100)
+    wait(30s)
+    set_battery("left", "OL", 100)
+    wait(10m)
+    expect commands() == "start-nas start-printer" and waits_in(watch) == []
+  })
+}
+
+test "nor does it if no machine is owed a start" {
+  with_closet(() => {
+    watch = watch_worn_left("[]", Script { code: 2 })
+    wait(10m)
+    expect commands() == "" and waits_in(watch) == []
   })
 }

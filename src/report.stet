@@ -3,6 +3,7 @@ import unicode
 import ./closet { Closet }
 import ./gauge { Reading }
 import ./reserve { Reserve }
+import ./shortage { Shortage }
 
 // A time as a stopwatch shows it, rounded to the second.
 pub fn stopwatch(time: Duration) -> Text {
@@ -66,4 +67,26 @@ pub fn coming_stops(closet: Closet, stop_times: [Duration]) -> Text? {
     .filter(machine => stop_times[machine] < forever)
     .map(machine => "{closet.machines[machine].name} in {stopwatch(stop_times[machine])}")
   if stops.is_empty() { none } else { "plan: stop {stops.join(", ")}" }
+}
+
+// A line for the shortages that hold up all restarts, and one for the others, if there are any.
+pub fn charge_waits(closet: Closet, shortages: [Shortage]) -> List<Text> {
+  var lines = List<Text>()
+  for (holds_up_all, who) in [(true, "all restarts"), (false, "some restarts")] {
+    short = shortages.filter(each => each.holds_up_all == holds_up_all)
+    if short.is_empty() { continue }
+    names = short.map(each => with_batteries(closet, each.machine))
+    lines.push("{who} wait for charge: {names.join(", ")}")
+  }
+
+  lines
+}
+
+fn with_batteries(closet: Closet, machine: Size?) -> Text {
+  (name, batteries): (Str, [Size]) = match machine {
+    some(index) => (closet.machines[index].name, closet.machines[index].batteries)
+    none => ("the planner", closet.planner_batteries)
+  }
+
+  "{name} on {batteries.map(battery => closet.batteries[battery].name).join(" or ")}"
 }

@@ -132,14 +132,18 @@ pub fn shutdown_move(closet: Closet, situation: Situation, machine: Size, is_due
   :send(wanted)
 }
 
+pub fn is_settled(closet: Closet, situation: Situation, battery: Size) -> Bool {
+  situation.supplies[battery].is_on_mains
+    and situation.now - situation.last_outages[battery] >= closet.settle_time
+}
+
 // Whether one of these batteries has steady mains power, and the charge for a shutdown.
 fn is_covered(closet: Closet, situation: Situation, batteries: [Size]) -> Bool {
   proved require reserves_are_right(closet, situation.reserves)
   claim result == has_reserve(closet, situation, batteries)
 
   batteries.any(battery => {
-    situation.supplies[battery].is_on_mains
-      and situation.now - situation.last_outages[battery] >= closet.settle_time
+    is_settled(closet, situation, battery)
       and situation.supplies[battery].charge >= situation.reserves[battery]
   })
 }
@@ -153,7 +157,7 @@ fn is_stranded(closet: Closet, situation: Situation, machine: Size) -> Bool {
 }
 
 // Whether nothing may restart unless this machine has the charge for a shutdown.
-fn needs_cover(closet: Closet, situation: Situation, machine: Size) -> Bool {
+pub fn needs_cover(closet: Closet, situation: Situation, machine: Size) -> Bool {
   status = situation.statuses[machine]
   match status.phase {
     // A start can add to any running machine's shutdown, by its load or by being its user.

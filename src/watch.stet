@@ -15,6 +15,7 @@ import ./record { Record }
 import ./report
 import ./rules { Command }
 import ./shell
+import ./shortage { Shortage }
 
 // The ticket tells a machine's latest command or probe from an earlier one that's still being
 // stopped.
@@ -39,6 +40,7 @@ type Watch {
   // What the last plan in the log was based on: which batteries were on mains, and which machines
   // were off.
   logged_basis: List<Bool> = [],
+  shortages: Set<Shortage> = Set(),  // at the last decision
 }
 
 // Runs until its task is canceled.
@@ -87,6 +89,7 @@ pub fn run(closet: Closet, earlier: Record, errors: net.ConnId) {
     for order in orders { watch.carry_out(order) }
     watch.save([])  // A grace period is saved only once its stop has really been sent.
     watch.log_new_plan()
+    watch.log_new_waits()
     watch.start_polls()
     watch.start_probes()
     watch.wait()
@@ -315,4 +318,11 @@ fn Watch.log_new_plan(edit self) {
   if basis == @logged_basis { return }
   @logged_basis = basis
   if report.coming_stops(@controller.closet, @controller.stop_times) is some(stops) { log(stops) }
+}
+
+fn Watch.log_new_waits(edit self) {
+  current = shortage.find_all(@controller.closet, @controller.situation)
+  begun = current.filter(each => each.is_new(@shortages))
+  @shortages = Set.of(current)
+  for line in report.charge_waits(@controller.closet, begun) { log(line) }
 }
