@@ -129,6 +129,11 @@ test "nor is one left running when the planner's batteries give out" (seed: u64,
   expect_no_needless_losses(seed, planner)
 }
 
+test "a force that ends just as the planner's battery is empty has saved its machine" {
+  // Left has 2,376 J, which lasts exactly until the second machine is off.
+  expect needless_losses(World.at_charge(crowded(1053), [6, 63], left), both) == []
+}
+
 fn expect_no_needless_losses(seed: u64, planner: Wiring?) {
   var rng = random.new(~seed)
   design = crowded(seed)

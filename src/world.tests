@@ -220,6 +220,9 @@ pub fn World.tick(edit self) {
   }
 
   if not @is_planner_down {
+    // It lasted the whole of the second that has just ended.
+    @finish_stopping()
+    _ = @finish_jobs()
     for machine in 0..@boxes.size {
       if @hardware[machine].is_on and not @may_stay_on(machine, @has_mains) {
         @abandoned.push(machine)
