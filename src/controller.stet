@@ -294,6 +294,14 @@ pub fn Controller.finish(edit self, machine: Size, command: Command, succeeded: 
     @situation.statuses[machine].has_failed_to_start == not succeeded
   }
 
+  // It counts as told to stop until a start works, and a failure leaves what `is_on` saw.
+  claim @situation.statuses[machine].was_told_to_stop
+    == ((old @situation).statuses[machine].was_told_to_stop
+      and not (command is :start and succeeded))
+  claim if not succeeded {
+    @situation.statuses[machine].is_seen_off == (old @situation).statuses[machine].is_seen_off
+  }
+
   edit status = @situation.statuses[machine]
   match command {
     :stop | :force_off if succeeded => {
@@ -465,12 +473,12 @@ pub fn Controller.begin(edit self, order: Order) {
     }
   }
 
-  // A start doesn't count as a stop, and may undo what `is_on` last saw.
-  claim if order.move is :send(:start) {
-    not @situation.statuses[order.machine].is_seen_off
-      and @situation.statuses[order.machine].was_told_to_stop
-        == (old @situation).statuses[order.machine].was_told_to_stop
-  }
+  // A start doesn't count as a stop, and it's the only order that undoes what `is_on` last saw.
+  claim @situation.statuses[order.machine].was_told_to_stop
+    == (order.move is not :send(:start)
+      or (old @situation).statuses[order.machine].was_told_to_stop)
+  claim @situation.statuses[order.machine].is_seen_off
+    == (order.move is not :send(:start) and (old @situation).statuses[order.machine].is_seen_off)
 
   machine = @closet.machines[order.machine]
   Status { phase, was_told_to_stop, is_seen_off, .. } = @situation.statuses[order.machine]

@@ -29,6 +29,12 @@ test "$("$PROGRAM" plan room.json 2> /dev/null | grep -c '^m[0-9].*:')" = 300
 "$PROGRAM" plan room.json --charge b0=15 > plan 2> /dev/null
 test "$(grep -c 'may run out' plan)" = 0
 
+# If b0 feeds the planner, it has to outlast the whole room.
+sed 's/"name": "b0",/& "other_watts": 30,/; s/^{/{"planner_batteries": ["b0"], /' room.json > fed.json
+"$PROGRAM" plan fed.json --charge b0=30 > plan 2> /dev/null
+test "$(grep -c '^m[0-9].*:' plan)" = 300
+test "$(grep -c 'may run out' plan)" = 0
+
 mkdir off
 touch log
 "$PROGRAM" watch room.json --state state > log 2> /dev/null &
