@@ -6,6 +6,9 @@
   power when the planner does, so nothing can save it, and nobody goes early for its sake. Yet its
   stop might have finished unwatched, had its neighbors left it the charge. We judge rule 7 by how
   it counts.
+- **Should a machine that was seen off keep its old grace period too?** A new run doubts it, and
+  stops it again with a new one, since none was under way. If `stop` is slow for a machine that's
+  already off, its storage waits that long, which can break rule 5. We keep rules 1 and 4.
 
 ## Rules that must always hold
 1. My storage is never told to stop until its users have stopped or used up their grace period.
@@ -71,7 +74,7 @@
 - A new run sends nothing for a grace period that it took up until a battery has shown the outage.
   It gives that period up if they answer on mains, or are silent until the margin after its end.
 - A grace period is saved just after its stop is sent. If that save is lost, a restart gives a new
-  one.
+  one. If every save since then is lost, it can take up one that had ended with the machine off.
 - If the power returns while a machine is stopping, it isn't forced off, and is started later.
 - The reserve for a restart supposes that every machine is on, and counts one with two supplies in
   full on each. A battery that's too small for that never allows a restart, which `check` reports.

@@ -1,5 +1,5 @@
-// Remembers which machines are owed a start, since the planner's own computer may well go down in
-// the same outage.
+// Saves what the next run has to know, since the planner's own computer may well go down in the
+// same outage.
 import cores
 import io
 import json { Json }
