@@ -209,6 +209,8 @@ pub fn next_stage(closet: Closet, situation: Situation) -> List<Size> {
   for machine, status in situation.statuses {
     invariant every other in 0..machine { not holds_up_restarts(closet, situation, other) }
     invariant every other in ready { is_ready(closet, situation, other) }
+
+    // None that's ready is passed over.
     invariant every other in 0..machine {
       if is_ready(closet, situation, other) { ready.has(other) }
     }

@@ -102,6 +102,7 @@ pub proof fn planner_outlasts_each_machine(closet: Closet, battery: Size, machin
   require closet.planner_batteries.has(battery), machine < closet.machines.size
   claim needed_until(closet, battery) >= off_by(closet, machine)
 
+  // Such a battery is needed until the whole closet is off.
   lasts_for_the_closet(closet, machine, closet.machines.size)
 }
 
