@@ -1,14 +1,13 @@
 # Notes
 
 ## Open questions
-- **Should others go early for a machine that the planner can't outlast?** Say that its stop takes
-  longer than the planner's batteries can last, and its own battery is low too. It counts as losing
-  power when the planner does, so nothing can save it, and nobody goes early for its sake. Yet its
-  stop might have finished unwatched, had its neighbors left it the charge. We judge rule 7 by how
-  it counts.
-- **Should a machine that was seen off keep its old grace period too?** A new run doubts it, and
-  stops it again with a new one, since none was under way. If `stop` is slow for a machine that's
-  already off, its storage waits that long, which can break rule 5. We keep rules 1 and 4.
+- **Should a machine that `is_on` shows to be off still count in a measurement?** We count it until
+  its stop or force has worked, as the plan does, since `ping` fails well before a machine is off.
+  Counting too much can only hide wear, but counting too little would lower the figure for good.
+- **Should `watch` ever raise a figure?** It doesn't, as asked. So one bad discharge, such as a gauge
+  that drops ten points between two polls, can leave a battery too small for its reserve, and its
+  machines off, until `measure` or `forget` is run. Even a sound battery settles a little low, since
+  each end of a measurement can be seen up to a poll late.
 
 ## Rules that must always hold
 1. My storage is never told to stop until its users have stopped or used up their grace period.
@@ -22,17 +21,22 @@
 5. If the batteries held enough for a shutdown when the power failed, no machine loses power while
    it's running. That relies on the closet's figures being true, and on forcing off to work. It
    gives way to rules 1 and 4 where a restart of the planner brings a new grace period.
-6. Whatever the planner stopped comes back, even if the planner itself was restarted meanwhile.
+6. Whatever the planner stopped comes back, even if the planner itself was restarted meanwhile. That
+   gives way to rule 3 where a battery proves too small for its reserve.
 7. No machine loses power while it's running if stopping at once everything that may be stopped
    would have saved it, however little charge the batteries began with. That's judged by the
-   closet's figures and the batteries' readings. A machine that must stop counts as losing power
-   when the planner's batteries run out, at the latest.
+   closet's figures, and the batteries' readings and measurements. A machine that must stop counts
+   as losing power when the planner's batteries run out, at the latest.
 8. A battery that stays dead keeps off only the machines that have no other, and their users, even
    if the planner was restarted meanwhile. But nothing restarts until one of the planner's batteries
    has settled on mains and holds its reserve.
 9. If the batteries held enough, every machine that must stop is off before the planner's own
    batteries run out. One must stop if it has no healthy supply, or needs one that has none.
 10. Whatever crashed while the planner was down comes back, if the planner saw that outage begin.
+11. No plan by `watch`, and no restart, counts on more than a battery's `watt_hours` or its figure,
+    even after the planner restarts.
+12. A worn battery whose figure is true crashes nothing that the right `watt_hours` would have saved.
+13. Saving or dropping a figure never loses anything else that the state folder remembers.
 
 ## Other rules
 - A healthy supply is a battery that says it's on mains power.
@@ -57,7 +61,9 @@
   if the less important won't do. Those that are taken share one time to be off by.
 - If it can be saved only without some of the margin, all that drain its battery go as soon as they
   can, and the warning stays. If nothing can save it, nobody goes early for its sake.
-- For those two rules, its battery is whichever is too low for it: its own, the planner's or both.
+- Nor does anybody for a machine whose stop takes longer than the planner's batteries can last,
+  though that stop might have finished unwatched.
+- For those rules, its battery is whichever is too low for it: its own, the planner's or both.
 - If its battery's own machines aren't enough, those on a second battery are taken too, where that
   one's running out would move more load onto the first.
 - `watch` takes no machine for another's sake just because a reading was rounded down, or to win
@@ -71,6 +77,8 @@
 - A new run stops the users that the last one saw off once more, at once, before it sends their
   storage's stop again. The storage's force doesn't wait for them. If its time has passed, just the
   force is sent.
+- Those users get a new grace period. So if `stop` is slow for a machine that's already off, its
+  storage waits that long, which can break rule 5.
 - A new run sends nothing for a grace period that it took up until a battery has shown the outage.
   It gives that period up if they answer on mains, or are silent until the margin after its end.
 - A grace period is saved just after its stop is sent. If that save is lost, a restart gives a new
@@ -110,3 +118,14 @@
 - `watch` passes on what commands print to standard error. If the reader of that or of the log
   stalls, a megabyte is kept for it, and the rest is dropped.
 - Stopping the planner ends its commands, and leaves the machines as they are.
+- In a measurement, a machine may be on until its stop or its force has worked. Its watts are shared
+  exactly among its live batteries, and one whose latest answer is recent and not empty is live.
+- A figure above `watt_hours` is saved and shown like any other, and adds nothing to what's held.
+- The state folder keeps the figure of a battery that has left the closet, or isn't measured.
+  `forget` works on one that isn't measured.
+- `watch` saves a figure without waiting for the disk, so a crash just then can lose that measurement.
+- A discharge that never lowered what its battery holds isn't logged. Stopping `watch` with a signal
+  that it can catch logs the end of one that did.
+- A recorded test yields no measurement if its battery feeds nothing. Its lines have to be sound even
+  after the reading that counts as empty, and a line's number counts blank lines.
+- `watch` can't start in the moment that `measure` or `forget` is using its folder.
