@@ -5,6 +5,10 @@ pub type Watts = Int where 0 <= it <= 1_000_000
 pub type WattHours = Int where 1 <= it <= 1_000_000
 pub type Percent = Int where 0 <= it <= 100
 
+// The watt-hours that a battery was measured to hold.
+pub type Figure = Decimal(1) where it >= 0.1
+pub type Figures = Map<Text, Figure>  // by battery name
+
 pub type Importance = minor | normal | vital
 
 pub fn Importance.is_above(self, other: Importance) -> Bool { Int(self) > Int(other) }
@@ -14,6 +18,14 @@ pub data Battery {
   watt_hours: WattHours,
   other_watts: Watts = 0,  // drawn by what's never stopped, such as a switch
   poll: Text = "",
+  may_measure: Bool = true,
+  figure: Figure? = none,
+}
+
+// The watt-hours that it's taken to hold when full.
+pub fn Battery.capacity(self) -> Figure {
+  listed = Figure.units(@watt_hours * 10)
+  min(listed, @figure else listed)
 }
 
 pub data Machine {
@@ -46,6 +58,14 @@ pub data Closet {
   shed_normal_at: Percent = 30,
   // Mains power has to have been steady for this long before anything restarts.
   settle_time: Duration = 1m,
+}
+
+pub fn Closet.with_figures(take self, figures: Figures) -> Closet {
+  for edit battery in @batteries {
+    battery.figure = if battery.may_measure { figures.get(battery.name) } else { none }
+  }
+
+  self
 }
 
 // How much each machine matters, which is as much as the most important of the counted machines

@@ -30,6 +30,7 @@ data BatteryEntry is Json {
   watt_hours: WattHours,
   other_watts: Watts = 0,
   poll: ShellLine,
+  measure: Bool = true,
 }
 
 data MachineEntry is Json {
@@ -96,6 +97,7 @@ pub fn parse(text: [u8]) -> Closet {
       watt_hours: entry.watt_hours,
       other_watts: entry.other_watts,
       poll: entry.poll,
+      may_measure: entry.measure,
     }),
     machines: wire_up(needs_first(file.machines), battery_positions),
     planner_batteries: match file.planner_batteries {

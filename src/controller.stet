@@ -4,7 +4,7 @@ import ./beliefs {
   changes_only, counts_as_stopped, follows_answers, is_doubted, is_resumable, last_answer,
   only_adds_doubt, tracks_outages,
 }
-import ./closet { Closet, Machine }
+import ./closet { Closet, Figures, Machine }
 import ./energy { Supply }
 import ./gauge { Gauge, Reading }
 import ./handover { Grace, Handover }
@@ -35,6 +35,8 @@ pub type Controller {
   pub readonly gauges: List<Gauge?>,
   // How long from now until each machine is due to be stopped, or `forever`.
   pub readonly stop_times: List<Duration>,
+  // These include the figures of batteries that have left the closet, or aren't measured.
+  pub readonly figures: Figures,
 }
   claim needs_are_complete(@closet.machines)
   claim reserves_are_right(@closet, @situation.reserves)
@@ -92,9 +94,9 @@ pub type Controller {
   }
 
 // If the `earlier` run ended in an outage, anything may have happened since, with nobody watching.
-pub fn Controller.new(take closet: Closet, earlier: Handover = Handover {}) -> Controller {
-  proved require needs_are_complete(closet.machines)
-  claim identical(result.closet, old closet)
+pub fn Controller.new(take described: Closet, earlier: Handover = Handover {}) -> Controller {
+  proved require needs_are_complete(described.machines)
+  claim identical(result.closet, (old described).with_figures(earlier.figures))
   claim not result.situation.has_answered.has(true)
   claim every index, machine in result.closet.machines {
     result.situation.was_left_off[index] == earlier.stopped.has(machine.name)
@@ -119,6 +121,7 @@ pub fn Controller.new(take closet: Closet, earlier: Handover = Handover {}) -> C
       }
   }
 
+  closet = described.with_figures(earlier.figures)
   gauges = List<Gauge?>.filled(closet.batteries.size, none)
   situation = Situation {
     now: 0s,
@@ -131,7 +134,7 @@ pub fn Controller.new(take closet: Closet, earlier: Handover = Handover {}) -> C
   }
 
   stop_times = List.filled(closet.machines.size, forever)
-  Controller { closet, situation, gauges, stop_times }
+  Controller { closet, situation, gauges, stop_times, figures: earlier.figures }
 }
 
 fn first_status(closet: Closet, index: Size, earlier: Handover) -> Status {
@@ -209,7 +212,7 @@ pub fn Controller.handover(self, orders: [Order] = []) -> Handover {
     }
   }
 
-  Handover { stopped, in_doubt, saw_outage: gauge.has_outage(@gauges), graces }
+  Handover { stopped, in_doubt, saw_outage: gauge.has_outage(@gauges), graces, figures: @figures }
 }
 
 // Call this before passing on whatever happened at that time.

@@ -4,7 +4,7 @@ import ./closet { Closet, Machine, Percent }
 // In microjoules, so that watts times a Duration's microseconds is exact.
 pub type Energy = Int where it >= 0
 
-const one_watt_hour = 3_600_000_000
+pub const tenth_of_a_watt_hour = 360_000_000
 
 // A battery's state. Its charge is only what lies above the level that counts as empty.
 pub data Supply { is_on_mains: Bool, charge: Energy }
@@ -17,7 +17,8 @@ pub fn has_healthy_supply(machine: Machine, supplies: [Supply]) -> Bool {
 
 // The usable energy in a battery whose gauge shows this percentage.
 pub fn charge_at(closet: Closet, battery: Size, percent: Percent) -> Energy {
-  closet.batteries[battery].watt_hours * (one_watt_hour / 100) * max(percent - closet.empty_at, 0)
+  one_percent = closet.batteries[battery].capacity().units * (tenth_of_a_watt_hour / 100)
+  one_percent * max(percent - closet.empty_at, 0)
 }
 
 // The watts that each battery delivers. A machine draws evenly from those of its supplies that are

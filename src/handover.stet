@@ -1,10 +1,13 @@
-// What one run of the planner leaves for the next. Machines are known by their names, since the
-// closet may be edited in between.
+// What one run of the planner leaves for the next. Machines and batteries are known by their names,
+// since the closet may be edited in between.
+import ./closet { Figures }
+
 pub data Handover {
   stopped: List<Text> = [],   // and not brought back
   in_doubt: List<Text> = [],  // never stopped, but still owed a start
   saw_outage: Bool = false,   // A battery's latest answer said that it wasn't on mains.
   graces: List<Grace> = [],   // of the machines that were told to stop, and aren't known to be off
+  figures: Figures = Map(),
 }
 
 pub data Grace { machine: Text, ends_at: Duration }

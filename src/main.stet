@@ -4,7 +4,7 @@ import io
 import sockets
 import system
 import tasks
-import ./closet { Closet, Percent }
+import ./closet { Battery, Closet, Percent }
 import ./config
 import ./energy { Supply }
 import ./logbook
@@ -19,31 +19,44 @@ import ./watch
 data Options { command: Command }
 
 type Command =
-  | check(closet: cli.File)         // look for mistakes in a closet's description
-  | plan(closet: cli.File, Outage)  // show what would happen if the power failed now
-  | watch(closet: cli.File, State)  // poll the batteries, and stop and start machines
+  | check(closet: cli.File, Measured)  // look for mistakes in a closet's description
+  | plan(closet: cli.File, Outage)     // show what would happen if the power failed now
+  | watch(closet: cli.File, State)     // poll the batteries, and stop and start machines
+
+data Measured {
+  state: cli.File?,  // use the batteries' figures in this state folder
+}
 
 data Outage {
   charge: List<Text>,  // start a battery at this charge, and not full
   mains: List<Text>,   // leave this battery on mains power
+  state: cli.File?,    // use the batteries' figures in this state folder
 }
 
 data State {
-  state: cli.File,  // where to remember which machines have been stopped
+  state: cli.File,  // where to remember which machines have been stopped, and what batteries hold
 }
 
 Options is cli.Cli { command as "COMMAND" }
 
 State is cli.Cli { state as "--state FOLDER" }
 
+Measured is cli.Cli { state as "--state FOLDER" }
+
 Outage is cli.Cli {
-  charge as "--charge BATTERY=PERCENT", mains as "--mains BATTERY"
+  charge as "--charge BATTERY=PERCENT", mains as "--mains BATTERY", state as "--state FOLDER"
 }
 
 fn load(file: cli.File) -> Closet {
   config.parse(io.read(file.path())) catch config.Invalid(e) {
     fail config.Invalid { reason: "{file}: {e.reason}" }
   }
+}
+
+fn load_measured(file: cli.File, state: cli.File?) -> Closet {
+  closet = load(file)
+  folder = state else return closet
+  closet.with_figures(record.read_figures(folder.path()))
 }
 
 fn warn_of(closet: Closet, print: fn(Str)) {
@@ -81,7 +94,9 @@ fn check(closet: Closet) {
   batteries = closet.batteries.size.with_noun("battery", "batteries")
   Console.print("{batteries} and {closet.machines.size.with_noun("machine", "machines")}")
   for index, needed in reserve.for_shutdown(closet) {
-    Console.print("{closet.batteries[index].name}: {report.restart_level(closet, index, needed)}")
+    Battery { name, figure, .. } = closet.batteries[index]
+    note: Text = if figure is some(held) { " ({report.measured_at(held)})" } else { "" }
+    Console.print("{name}: {report.restart_level(closet, index, needed)}{note}")
   }
 }
 
@@ -101,9 +116,9 @@ fn keep_watch(closet: Closet, folder: Path) {
 
 fn run(command: Command) {
   match command {
-    :check(file) => check(load(file))
+    :check(file, options) => check(load_measured(file, options.state))
     :plan(file, outage) => {
-      closet = load(file)
+      closet = load_measured(file, outage.state)
       warn_of(closet, io.print_error)
       all_up = List.filled(closet.machines.size, Standing.up)
       plan = planner.plan(closet, outage.supplies(closet), all_up)

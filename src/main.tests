@@ -1152,3 +1152,131 @@ test "nor does it if no machine is owed a start" {
     expect commands() == "" and waits_in(watch) == []
   })
 }
+
+// The closet of the ticket that asked for measuring. With all on, left supplies 180 W.
+fn write_worn_closet(left: Str = `"watt_hours": 400`) {
+  write_closet(
+    """
+      "batteries": [\{"name": "left", {left}, "other_watts": 20, "poll": "poll-left"},
+                    \{"name": "right", "watt_hours": 400, "poll": "poll-right"}]
+      """,
+    [
+      ("nas", `"watts": 100, "importance": "vital", "stop_seconds": 300, "batteries": ["left"]`),
+      (
+        "build",
+        `"watts": 120, "importance": "minor", "stop_seconds": 30, "batteries": ["left", "right"], `
+          + `"needs": ["nas"]`,
+      ),
+    ],
+  )
+}
+
+const unmeasured = `"watt_hours": 400, "measure": false`
+
+fn write_figure(figure: Str, stopped: Str = "[]") {
+  write_file("state/stopped.json", "\{\"stopped\":{stopped},\"figures\":\{\"left\":{figure}}}")
+}
+
+// What `check --state` says of left.
+fn left_needs() -> Text {
+  result = run_command("check closet.json --state state")
+  expect result.exit_code == 0
+  copy result.stdout.lines()[1].trim_prefix("left: ").trim_prefix("a complete shutdown needs ")
+}
+
+fn refusal(message: Str) -> CommandResult {
+  CommandResult { exit_code: 2, stderr: "powercut: {message}\n" }
+}
+
+test "check and plan use the lesser of a battery's figure and its watt_hours, given --state" {
+  with_tool(() => {
+    write_worn_closet(`"watt_hours": 200`)
+    if_listed_right = run_command("plan closet.json --charge left=50")
+    write_worn_closet()
+    as_listed = run_command("plan closet.json --charge left=50")
+    expect as_listed != if_listed_right
+
+    write_figure("200.0")
+    expect left_needs() == "17% (measured at 200.0 Wh)"
+    expect run_command("plan closet.json --charge left=50 --state state") == if_listed_right
+    expect run_command("plan closet.json --charge left=50") == as_listed
+    expect not run_command("check closet.json").stdout.contains("measured")
+
+    write_figure("900.5")
+    expect left_needs() == "11% (measured at 900.5 Wh)"
+    expect run_command("plan closet.json --charge left=50 --state state") == as_listed
+
+    write_figure("0.1")
+    expect left_needs()
+      == "too small for a complete shutdown, so restarts can't count on it (measured at 0.1 Wh)"
+  })
+}
+
+test "a battery that's never measured is taken at its word, and so is one in an old state folder" {
+  with_tool(() => {
+    write_worn_closet(unmeasured)
+    write_figure("200.0")
+    expect left_needs() == "11%"
+
+    write_worn_closet()
+    write_file("state/stopped.json", `{"stopped":["nas"]}`)
+    expect left_needs() == "11%"
+  })
+}
+
+test "check and plan refuse a state folder that's missing or damaged" {
+  with_tool(() => {
+    command = each("check", "plan") + " closet.json --state state"
+    expect run_command(command) == refusal("there's no folder state")
+    for figure in ["0.0", "-1", "200.05", "null", "["] {
+      write_figure(figure)
+      result = run_command(command)
+      expect result.exit_code == 2 and result.stdout == "" and result.stderr.contains("is damaged")
+    }
+  })
+}
+
+test "a restart waits for the reserve by the saved figure, which check can read meanwhile" {
+  with_closet(() => {
+    write_worn_closet()
+    write_figure("200.0", stopped: `["nas"]`)
+    set_battery("left", "OL", 16)
+    watch = start_watch()
+    wait(10m)
+    expect commands() == "" and left_needs() == "17% (measured at 200.0 Wh)"
+    expect log_of(watch).has("left: on mains at 16% (a complete shutdown needs 17%)")
+
+    set_battery("left", "OL", 17)
+    wait(20s)
+    expect commands() == "start-nas start-build"
+    expect read_file("state/stopped.json") == `{"stopped":[],"figures":{"left":200.0}}`
+  })
+}
+
+test "a silent battery is reckoned by its saved figure" {
+  with_closet(() => {
+    write_worn_closet()
+    write_figure("200.0")
+    _ = start_watch()
+    wait(1s)
+    script("poll-left", Script { code: 1 })
+
+    // The ticket's plan has build go at 59:00.
+    wait(58m + 58s)
+    expect commands() == ""
+    wait(2s)
+    expect commands() == "stop-build"
+  })
+}
+
+test "watch keeps the figures that it has no use for" {
+  with_closet(() => {
+    write_worn_closet(unmeasured)
+    figures = `"figures":{"left":1.0,"gone":55.5}}`
+    write_file("state/stopped.json", `{"stopped":["nas"],` + figures)
+    _ = start_watch()
+    wait(10m)
+    expect commands() == "start-nas start-build"
+    expect read_file("state/stopped.json") == `{"stopped":[],` + figures
+  })
+}

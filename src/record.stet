@@ -6,7 +6,7 @@ import json { Json }
 import tasks
 import time
 import unix
-import ./closet { Closet }
+import ./closet { Closet, Figures }
 import ./handover { Grace, Handover }
 import ./logbook { log }
 
@@ -15,6 +15,7 @@ data Saved {
   in_doubt: List<Text> = [],
   saw_outage: Bool = false,
   graces: SavedGraces? = none,
+  figures: Figures = Map(),
 }
 
 // These times count from one boot of the computer, so setting its clock doesn't move them.
@@ -38,21 +39,35 @@ pub data Unusable { reason: Text }
 // Takes the folder for this process alone, and reads what the last one left there.
 pub fn Record.open(folder: Path) -> Record {
   io.make_folders(folder)
-  lock = io.lock("{folder}/lock", 0s) catch io.Error { reason: :busy, .. } {
+  lock = lock_folder(folder)
+  boot_id = read_boot_id()
+  handover = load(folder).handover(boot_id).shifted(-since_boot())
+  Record { file: state_file(folder), boot_id, handover, _lock: lock }
+}
+
+// This needs no lock, since a save replaces the whole file at once.
+pub fn read_figures(folder: Path) -> Figures {
+  if io.stat(folder) is none {
+    fail Unusable { reason: "there's no folder {folder.display()}" }
+  }
+
+  load(folder).figures
+}
+
+fn lock_folder(folder: Path) -> io.Lock {
+  io.lock("{folder}/lock", 0s) catch io.Error { reason: :busy, .. } {
     fail Unusable { reason: "another powercut is using {folder.display()}" }
   }
+}
 
-  file: Path = "{folder}/stopped.json"
-  boot_id = read_boot_id()
-  contents = io.read(file) catch io.Error { reason: :missing, .. } {
-    return Record { file, boot_id, handover: Handover {}, _lock: lock }
-  }
+fn state_file(folder: Path) -> Path { "{folder}/stopped.json" }
 
-  saved = json.decode<Saved>(contents) catch e {
+fn load(folder: Path) -> Saved {
+  file = state_file(folder)
+  contents = io.read(file) catch io.Error { reason: :missing, .. } { return Saved { stopped: [] } }
+  json.decode<Saved>(contents) catch e {
     fail Unusable { reason: "{file.display()} is damaged: {e}" }
   }
-
-  Record { file, boot_id, handover: saved.handover(boot_id).shifted(-since_boot()), _lock: lock }
 }
 
 // Linux makes a new one at each boot. Without it, any restart may have been a reboot.
@@ -70,12 +85,18 @@ fn Saved.handover(self, boot_id: Text?) -> Handover {
     else => []
   }
 
-  Handover { stopped: @stopped, in_doubt: @in_doubt, saw_outage: @saw_outage, graces }
+  Handover {
+    stopped: @stopped,
+    in_doubt: @in_doubt,
+    saw_outage: @saw_outage,
+    graces,
+    figures: @figures,
+  }
 }
 
 fn Saved.of(handover: Handover, boot_id: Text?) -> Saved {
-  Handover { stopped, in_doubt, saw_outage, graces } = handover
-  var saved = Saved { stopped, in_doubt, saw_outage }
+  Handover { stopped, in_doubt, saw_outage, graces, figures } = handover
+  var saved = Saved { stopped, in_doubt, saw_outage, figures }
   if boot_id is some(id) and not graces.is_empty() {
     ends = graces.map(grace => SavedEnd { machine: grace.machine, since_boot: grace.ends_at })
     saved.graces = SavedGraces { boot_id: id, ends }

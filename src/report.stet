@@ -1,6 +1,6 @@
 // Puts plans into words.
 import unicode
-import ./closet { Closet }
+import ./closet { Closet, Figure }
 import ./gauge { Reading }
 import ./reserve { Reserve }
 import ./shortage { Shortage }
@@ -51,6 +51,8 @@ pub fn restart_level(closet: Closet, battery: Size, needed: Reserve) -> Text {
     none => "too small for a complete shutdown, so restarts can't count on it"
   }
 }
+
+pub fn measured_at(figure: Figure) -> Text { "measured at {figure} Wh" }
 
 pub fn battery_news(closet: Closet, battery: Size, reading: Reading, needed: Reserve) -> Text {
   name = closet.batteries[battery].name
