@@ -11,6 +11,7 @@ import ./logbook
 import ./planner { Standing }
 import ./promises { needs_are_complete }
 import ./record { Record }
+import ./recording
 import ./report
 import ./reserve
 import ./watch
@@ -22,6 +23,8 @@ type Command =
   | check(closet: cli.File, Measured)  // look for mistakes in a closet's description
   | plan(closet: cli.File, Outage)     // show what would happen if the power failed now
   | watch(closet: cli.File, State)     // poll the batteries, and stop and start machines
+  // measure a battery from a recorded test
+  | measure(closet: cli.File, battery: Text, readings: cli.File, State)
 
 data Measured {
   state: cli.File?,  // use the batteries' figures in this state folder
@@ -100,6 +103,18 @@ fn check(closet: Closet) {
   }
 }
 
+fn measure(closet: Closet, name: Str, readings: Path, folder: Path) {
+  battery = find_battery(closet, name)
+  if not closet.batteries[battery].may_measure {
+    fail config.Invalid { reason: "{name} is never measured, since its measure is false" }
+  }
+
+  figure = recording.measure(closet, battery, readings)
+  io.make_folders(folder)
+  record.set_figure(folder, name, figure)
+  Console.print("{name}: {report.measured_at(figure)}")
+}
+
 fn keep_watch(closet: Closet, folder: Path) {
   proved require needs_are_complete(closet.machines)
 
@@ -128,6 +143,8 @@ fn run(command: Command) {
       }
     }
     :watch(file, options) => keep_watch(load(file), options.state.path())
+    :measure(file, name, readings, options) =>
+      measure(load(file), name, readings.path(), options.state.path())
   }
 }
 

@@ -6,7 +6,7 @@ import json { Json }
 import tasks
 import time
 import unix
-import ./closet { Closet, Figures }
+import ./closet { Closet, Figure, Figures }
 import ./handover { Grace, Handover }
 import ./logbook { log }
 
@@ -52,6 +52,17 @@ pub fn read_figures(folder: Path) -> Figures {
   }
 
   load(folder).figures
+}
+
+// Replaces one battery's figure, unless `watch` is using the folder.
+pub fn set_figure(folder: Path, battery: Str, figure: Figure) {
+  _ = read_figures(folder)  // A folder that's refused isn't even given a lock file.
+  _lock = lock_folder(folder)
+
+  // This doesn't go through a Handover, which would move the grace periods, or drop them.
+  var saved = load(folder)
+  saved.figures[battery] = figure
+  io.save(state_file(folder), json.encode(saved))
 }
 
 fn lock_folder(folder: Path) -> io.Lock {
