@@ -23,8 +23,10 @@ type Command =
   | check(closet: cli.File, Measured)  // look for mistakes in a closet's description
   | plan(closet: cli.File, Outage)     // show what would happen if the power failed now
   | watch(closet: cli.File, State)     // poll the batteries, and stop and start machines
-  // measure a battery from a recorded test
+  // work out what a battery holds from a recorded test
   | measure(closet: cli.File, battery: Text, readings: cli.File, State)
+  // drop what a battery was measured to hold, once it's replaced
+  | forget(closet: cli.File, battery: Text, State)
 
 data Measured {
   state: cli.File?,  // use the batteries' figures in this state folder
@@ -145,6 +147,10 @@ fn run(command: Command) {
     :watch(file, options) => keep_watch(load(file), options.state.path())
     :measure(file, name, readings, options) =>
       measure(load(file), name, readings.path(), options.state.path())
+    :forget(file, name, options) => {
+      _ = find_battery(load(file), name)
+      record.set_figure(options.state.path(), name, none)
+    }
   }
 }
 

@@ -1401,3 +1401,65 @@ test "two batteries that are measured at once both get their figures" {
     )
   })
 }
+
+const forget_left = "forget closet.json left --state state"
+
+test "forget drops a figure, if there is one, and prints nothing" {
+  with_tool(() => {
+    write_worn_closet()
+    expect measure_from(better_test).exit_code == 0
+    for _ in 0..2 {
+      expect run_command(forget_left) == CommandResult {}
+      expect run_command("check closet.json --state state").stdout == """
+        2 batteries and 2 machines
+        left: a complete shutdown needs 11%
+        right: a complete shutdown needs 6%
+
+        """
+    }
+  })
+}
+
+test "forget keeps all else that the folder remembers, whatever fails" {
+  with_tool(() => {
+    write_worn_closet(unmeasured)
+    write_file("state/stopped.json", full_state(`"left":3.0,"gone":1.5,"right":7.0`))
+    write_file("state/lock", "")
+    check_all_or_nothing(forget_left)
+    expect read_file("state/stopped.json") == full_state(`"gone":1.5,"right":7.0`)
+  })
+}
+
+test "forget refuses an unknown battery, and a folder that's missing, damaged or in use" {
+  with_closet(() => {
+    write_worn_closet()
+    for _ in 0..2 {
+      expect run_command(forget_left) == refusal("there's no folder state")
+    }
+
+    write_file("state/stopped.json", "[")
+    expect run_command(forget_left).exit_code == 2 and read_file("state/stopped.json") == "["
+
+    write_figure("300.0")
+    expect run_command(forget_left.replace("left", "top"))
+      == refusal("there's no battery named top")
+    _ = start_watch()
+    wait(1s)
+    expect run_command(forget_left) == refusal("another powercut is using state")
+    expect left_needs().ends_with("(measured at 300.0 Wh)")
+  })
+}
+
+test "a figure that's dropped while another is measured stays dropped" {
+  with_tool(() => {
+    write_worn_closet()
+    write_figure("300.0")
+    write_file("test.txt", worn_test)
+    check_concurrent(
+      measure_left.replace("left", "right"),
+      forget_left,
+      reads: ["check closet.json --state state"],
+      busy: ["another powercut"],
+    )
+  })
+}

@@ -54,14 +54,19 @@ pub fn read_figures(folder: Path) -> Figures {
   load(folder).figures
 }
 
-// Replaces one battery's figure, unless `watch` is using the folder.
-pub fn set_figure(folder: Path, battery: Str, figure: Figure) {
+// Replaces or drops one battery's figure, unless `watch` is using the folder.
+pub fn set_figure(folder: Path, battery: Str, figure: Figure?) {
   _ = read_figures(folder)  // A folder that's refused isn't even given a lock file.
   _lock = lock_folder(folder)
 
   // This doesn't go through a Handover, which would move the grace periods, or drop them.
   var saved = load(folder)
-  saved.figures[battery] = figure
+  match figure {
+    some(measured) => saved.figures[battery] = measured
+    none => saved.figures.retain((name, _) => name != battery)
+  }
+
+  // Even if nothing has changed, since an earlier try may not have reached the disk.
   io.save(state_file(folder), json.encode(saved))
 }
 
