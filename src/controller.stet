@@ -8,6 +8,7 @@ import ./closet { Closet, Figures, Machine }
 import ./energy { Supply }
 import ./gauge { Gauge, Reading }
 import ./handover { Grace, Handover }
+import ./meter { Meter }
 import ./planner { Standing }
 import ./promises {
   grace_end, has_no_users_left, has_used_its_grace, is_owed_a_force, is_owed_a_stop, may_go_before,
@@ -33,6 +34,7 @@ pub type Controller {
   pub readonly closet: Closet,
   pub readonly situation: Situation,
   pub readonly gauges: List<Gauge?>,
+  pub readonly meters: List<Meter?>,
   // How long from now until each machine is due to be stopped, or `forever`.
   pub readonly stop_times: List<Duration>,
   // These include the figures of batteries that have left the closet, or aren't measured.
@@ -134,7 +136,8 @@ pub fn Controller.new(take described: Closet, earlier: Handover = Handover {}) -
   }
 
   stop_times = List.filled(closet.machines.size, forever)
-  Controller { closet, situation, gauges, stop_times, figures: earlier.figures }
+  meters = List<Meter?>.filled(closet.batteries.size, none)
+  Controller { closet, situation, gauges, meters, stop_times, figures: earlier.figures }
 }
 
 fn first_status(closet: Closet, index: Size, earlier: Handover) -> Status {
@@ -226,6 +229,10 @@ pub fn Controller.advance_to(edit self, now: Duration) {
     if time < forever { time = max(time - elapsed, 0s) }
   }
 
+  meter.advance(edit @meters, @closet, @gauges, @situation.supplies, elapsed, now, machine => {
+    @situation.statuses[machine].phase is not :off
+  })
+
   watts = @loads(@situation.supplies)
   smoothed_watts = @loads(gauge.smooth(@situation.supplies, @gauges))
   for battery, edit known in @gauges {
@@ -248,8 +255,15 @@ pub fn Controller.hear(edit self, battery: Size, reading: Reading) {
   claim every other, known in @gauges { other == battery or known == (old @gauges)[other] }
   claim tracks_outages(old @situation, @situation) and only_adds_doubt(old @situation, @situation)
 
+  edit its = @closet.batteries[battery]
+  held = its.capacity()
+  if meter.hear(edit @meters[battery], its, reading, @closet.empty_at) is some(figure) {
+    its.figure = figure
+    @figures[its.name] = figure
+  }
+
   var latest = Gauge(@closet, battery, reading, @situation.now)
-  if @gauges[battery] is some(earlier) { latest.carry_on_from(earlier, @closet, battery) }
+  if @gauges[battery] is some(earlier) { latest.carry_on_from(earlier, held, @closet, battery) }
   @gauges[battery] = latest
   @situation.has_answered[battery] = true
   update_supplies(edit @situation, @closet, @gauges)

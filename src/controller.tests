@@ -1,4 +1,4 @@
-import ./closet { Percent, Watts }
+import ./closet { Figure, Percent, Watts }
 import ./samples { closet_of, machine }
 
 const storage = 0
@@ -318,4 +318,128 @@ test "a grace period outlasts a silent battery only until the margin after its e
 test "a grace period that ended just the margin ago is kept, and no earlier one" {
   expect resumed(-10s).situation.statuses[0].phase == :stopping(-10s)
   expect resumed(-10s - 1us).situation.statuses[0].phase == :unsure
+}
+
+// One machine draws 360 W from left, which is a watt-hour in ten seconds. Left is listed at 100 Wh.
+fn metered(figure: Figure? = none) -> Controller {
+  var earlier = Handover {}
+  if figure is some(saved) { earlier.figures["left"] = saved }
+  Controller(closet_of([machine(360, 1s, [0, 1])]), earlier)
+}
+
+// Left gives this reading at once and each second, until just before this many have passed. Right
+// is empty.
+fn Controller.show(edit self, reading: Reading, seconds: Int = 1) {
+  for _ in 0..seconds {
+    @hear(0, reading)
+    @hear(1, battery(0))
+    @advance_to(@situation.now + 1s)
+  }
+}
+
+fn Controller.figure(self) -> Figure? { @handover().figures.get("left") }
+
+// Begins measuring at 90%.
+fn Controller.sag(edit self) {
+  @show(battery(100), 7)
+  @show(battery(90), 50)
+}
+
+test "watch measures from the first drop, at each new low that's ten points below it" {
+  var closet = metered()
+  closet.sag()
+  closet.show(battery(81), 10)
+  expect closet.figure() is none
+  closet.show(battery(80), 10)
+  expect closet.figure() == 60.0 and closet.situation.supplies[0].charge == 172_440_000_000
+  closet.show(battery(82), 10)
+  closet.show(battery(80), 200)
+  expect closet.figure() == 60.0
+
+  // The latest stands, though no more than its watt_hours are counted on.
+  closet.show(battery(70))
+  expect closet.figure() == 140.0 and closet.closet.batteries[0].capacity() == 100.0
+}
+
+test "a discharge can take back its own measurement, but can't raise the figure that it began with" {
+  var closet = metered(70.0)
+  closet.sag()
+  closet.show(battery(80), 80)
+  expect closet.figure() == 50.0
+  closet.show(battery(70), 200)
+  expect closet.figure() == 65.0
+  closet.show(battery(60), 1)
+  expect closet.figure() == 70.0
+  closet.show(battery(30), 1)
+  expect closet.figure() == 55.1
+
+  closet.show(mains(100))
+  closet.sag()
+  closet.show(battery(89), 500)
+  closet.show(battery(80))
+  expect closet.figure() == 55.1
+}
+
+test "a discharge is broken by mains, an empty reading, silence, a restart or feeding nothing" {
+  var closet = metered()
+  closet.sag()
+  interruption = each("brief silence", "mains", "empty", "silence", "restart", "no load")
+  match interruption {
+    "brief silence" => closet.advance_to(closet.situation.now + 2s - 1us)
+    "mains" => closet.show(mains(90))
+    "empty" => closet.show(battery(0))
+    "silence" => closet.advance_to(closet.situation.now + 2s)
+    "restart" => closet = Controller(closet.closet, closet.handover())
+    else => {
+      closet.finish(0, :stop, true)
+      closet.show(battery(90))
+      closet.finish(0, :start, true)
+    }
+  }
+
+  closet.show(battery(80))
+  expect closet.figure() == if interruption == "brief silence" { some(51.9) } else { none }
+}
+
+test "the energy is other_watts, and an exact share of each machine until it's known to be off" {
+  var described = closet_of([machine(101, 100s, [0, 1]), machine(500, 1s, [1])])
+  described.batteries[0].other_watts = 10
+  var closet = Controller(described)
+  for second in 0..=301 {
+    left = battery(if second == 0 { 100 } else if second < 301 { 99 } else { 89 })
+    closet.advance_to(second * 1s)
+    closet.hear(0, left)
+    closet.hear(1, if second <= 100 { mains(100) } else { battery(0) })
+    if second == 151 { closet.begin(send(:stop, 0)) }
+    if second == 201 { closet.finish(0, :stop, true) }
+  }
+
+  // That's 60.5 W, 111 W and 10 W for 100 seconds each, which is 5.04 Wh.
+  expect closet.figure() == 50.4
+}
+
+test "a battery that's reckoned empty between its answers is still measured with its load" {
+  var closet = metered()
+  closet.show(battery(100))
+  closet.hear(0, battery(99))
+  closet.hear(0, battery(89))
+  expect closet.figure() == 0.1
+  for _ in 0..100 {
+    closet.advance_to(closet.situation.now + 1s)
+    expect closet.situation.supplies[0].charge == 0
+    closet.advance_to(closet.situation.now + 1s)
+    closet.hear(0, battery(89))
+  }
+
+  closet.show(battery(79))
+  expect closet.figure() == 100.0
+}
+
+test "a battery that's never measured gets no figure" {
+  var described = metered().closet
+  described.batteries[0].may_measure = false
+  var closet = Controller(described)
+  closet.sag()
+  closet.show(battery(80))
+  expect closet.figure() is none and closet.closet.batteries[0].capacity() == 100.0
 }

@@ -1,5 +1,5 @@
 // What a battery has said, and what to believe about it between its answers.
-import ./closet { Closet, Percent }
+import ./closet { Closet, Figure, Percent }
 import ./energy { Energy, Supply }
 
 pub data Reading { is_on_mains: Bool, percent: Percent }
@@ -43,9 +43,11 @@ pub fn Gauge.new(closet: Closet, battery: Size, reading: Reading, now: Duration)
   Gauge { reading, heard_at: now, reckoned: charge, smoothed: charge }
 }
 
-pub fn Gauge.carry_on_from(edit self, earlier: Gauge, closet: Closet, battery: Size) {
+// The `earlier` gauge took the battery to hold `held`, which a measurement may have changed since.
+pub fn Gauge.carry_on_from(edit self, earlier: Gauge, held: Figure, closet: Closet, battery: Size) {
+  carried = i128(earlier.smoothed) * closet.batteries[battery].capacity().units / held.units
   next_step = energy.charge_at(closet, battery, min(@reading.percent + 1, 100))
-  if @smoothed < earlier.smoothed < next_step { @smoothed = earlier.smoothed }
+  if @smoothed < carried < next_step { @smoothed = Int(carried) }
 }
 
 // Whether any battery's latest answer said that it wasn't on mains.

@@ -44,7 +44,14 @@ test "the smoothed charge is carried on only while it lies within what the gauge
   closet = closet_of([])
   for (before, after) in [(179_000, 180_000), (183_000, 183_000), (183_600, 180_000)] {
     var latest = Gauge(closet, 0, Reading { is_on_mains: false, percent: 50 }, 10s)
-    latest.carry_on_from(Gauge { ..latest, smoothed: draining(before).charge }, closet, 0)
+    latest.carry_on_from(Gauge { ..latest, smoothed: draining(before).charge }, 100.0, closet, 0)
     expect smooth([draining(180_000)], [latest]) == [draining(after)]
   }
+}
+
+test "a new figure leaves the smoothed charge just as far between two of the gauge's steps" {
+  closet = closet_of([]).with_figures(Map.of_pairs([("left", 50.0)]))
+  var latest = Gauge(closet, 0, Reading { is_on_mains: false, percent: 50 }, 10s)
+  latest.carry_on_from(Gauge { ..latest, smoothed: draining(183_000).charge }, 100.0, closet, 0)
+  expect smooth([draining(90_000)], [latest]) == [draining(91_500)]
 }

@@ -1463,3 +1463,34 @@ test "a figure that's dropped while another is measured stays dropped" {
     )
   })
 }
+
+// Left really holds 200 Wh, so at 180 W its gauge falls a point in 40 seconds.
+fn drain_left(from: Int, to: Int) {
+  for percent in reverse to..=from {
+    set_battery("left", "OB", percent)
+    wait(40s)
+  }
+}
+
+test "watch measures a worn battery, and stops its machines in time even if it restarts" {
+  with_closet(() => {
+    write_worn_closet()
+    _ = start_watch()
+    wait(2s)
+    drain_left(100, 89)
+    expect left_needs() == "17% (measured at 200.0 Wh)"
+
+    if each(false, true) {
+      power_loss()
+      _ = start_watch()
+    }
+
+    // Above the 5 points that count as empty, stopping both takes 6.5, and nas alone takes 5.5.
+    drain_left(88, 13)
+    expect commands() == ""
+    drain_left(12, 11)
+    expect commands() == "stop-build"
+    drain_left(10, 10)
+    expect commands() == "stop-build stop-nas"
+  })
+}

@@ -28,13 +28,19 @@ fn World.into_restart(edit self, midway: Midway) {
     if @starts < wanted { @run(@lit(), 1) }
   }
 
-  expect @starts >= wanted
+  expect @starts >= wanted or @has_proved_too_small()
   @run(@lit(), midway.lag % 5)  // A start takes only three seconds.
+}
+
+// Apart from what the batteries were measured to hold.
+fn World.has_nothing_to_hand_over(self) -> Bool {
+  Handover { ..@controller.handover(), figures: Map() } == Handover {}
 }
 
 fn World.expect_all_back(edit self) {
   @run(@lit(), recovery_seconds)
-  expect @hardware.all(its => its.is_on) and @controller.handover() == Handover {}
+  if @has_proved_too_small() { return }
+  expect @hardware.all(its => its.is_on) and @has_nothing_to_hand_over()
 }
 
 // Whether a machine has been told to stop, and will have to be forced off.
@@ -183,6 +189,7 @@ test "it does if the planner only saw the outage begin, however often it's then 
   world.expect_all_back()
 
   // Then the doubt is over.
+  if world.has_proved_too_small() { return }
   starts = world.starts
   world.restart_planner()
   world.run(world.lit(), recovery_seconds)
@@ -385,6 +392,7 @@ fn go_through_mishaps(seed: u64, planner: Wiring?) {
   world.broken = []
   world.worn = []
   world.run(world.lit(), recovery_seconds)
-  expect world.controller.handover() == Handover {}
+  if world.has_proved_too_small() { return }
+  expect world.has_nothing_to_hand_over()
   expect world.has_unseen_crash or world.hardware.all(its => its.is_on)
 }

@@ -42,7 +42,7 @@ pub type Boxes = List<Box> where 1 <= it.size <= 6
 pub type Spares = List<SpareWattHours> where 1 <= it.size <= 4
 
 // There's a battery for each spare, which is just large enough for a shutdown, plus that spare.
-pub data Design { boxes: Boxes, spares: Spares }
+pub data Design { boxes: Boxes, spares: Spares, is_measured: Bool = true }
 
 // Generated values lean toward small ones, so this draws crowded closets with uneven loads.
 pub fn crowded(seed: u64) -> Design {
@@ -59,7 +59,8 @@ pub fn crowded(seed: u64) -> Design {
     })
   }
 
-  Design { boxes, spares: List.filled_by(battery_count, _ => SpareWattHours(rng.below(21))) }
+  spares = List.filled_by(battery_count, _ => SpareWattHours(rng.below(21)))
+  Design { boxes, spares, is_measured: rng.below(2) == 0 }
 }
 
 fn Design.closet(self, planner: Wiring?) -> Closet {
@@ -81,7 +82,9 @@ fn Design.closet(self, planner: Wiring?) -> Closet {
   }
 
   var closet = Closet {
-    batteries: @spares.map(_ => Battery { name: "battery", watt_hours: 1, other_watts: 5 }),
+    batteries: List.filled_by(@spares.size, battery => {
+      Battery { name: "{battery}", watt_hours: 1, other_watts: 5, may_measure: @is_measured }
+    }),
     machines,
     planner_batteries: if planner is some(wiring) { picked(wiring, @spares.size) } else { [] },
     poll_interval: 2s,
@@ -132,7 +135,7 @@ fn reserve_joules(closet: Closet, battery: Size) -> Int {
 
 // How a battery really was when it last answered this run of the planner. It has said the same of
 // its mains power, with no long silence, ever since `steady_since`.
-pub data Answer { at: Int, has_mains: Bool, joules: F64, steady_since: Int }
+pub data Answer { at: Int, has_mains: Bool, joules: F64, percent: Percent, steady_since: Int }
 
 const silence_seconds = 6
 
@@ -283,7 +286,13 @@ fn World.poll(edit self) {
       else => @now
     }
 
-    @last_answers[battery] = Answer { at: @now, has_mains, joules: @joules[battery], steady_since }
+    @last_answers[battery] = Answer {
+      at: @now,
+      has_mains,
+      joules: @joules[battery],
+      percent,
+      steady_since,
+    }
   }
 }
 
@@ -384,11 +393,24 @@ fn World.is_unheard_of(self, machine: Size) -> Bool {
     and @batteries_of(machine).all(battery => @last_answers[battery] is none)
 }
 
+// Whether this much of a battery's figure, if it has one, would fall short of its reserve.
+fn World.is_short_by_its_figure(self, battery: Size, percent: Percent) -> Bool {
+  @controller.figures.get("{battery}") is some(figure)
+    and figure.units * 360 * percent < reserve_joules(@closet, battery) * 100
+}
+
+// A coarse gauge can measure a battery a little low, and these have little to spare. Restarts can't
+// count on it then.
+pub fn World.has_proved_too_small(self) -> Bool {
+  @batteries().any(battery => @is_short_by_its_figure(battery, 100))
+}
+
 fn World.holds_reserve(self, battery: Size) -> Bool {
   @recent_answer(battery) is some(answer)
     and answer.has_mains
     and @now - answer.steady_since >= @closet.settle_time.seconds()
     and answer.joules >= F64(reserve_joules(@closet, battery))
+    and not @is_short_by_its_figure(battery, answer.percent)
 }
 
 fn World.holds_reserve_for(self, machine: Size) -> Bool {
