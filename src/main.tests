@@ -1494,3 +1494,71 @@ test "watch measures a worn battery, and stops its machines in time even if it r
     expect commands() == "stop-build stop-nas"
   })
 }
+
+fn figures_in(watch: HostProcess) -> List<Text> {
+  log_of(watch).filter(line => line.contains("measured"))
+}
+
+test "the log gives a figure when a discharge first lowers it, and however that discharge ends" {
+  with_closet(() => {
+    write_worn_closet()
+    watch = start_watch()
+    wait(2s)
+    drain_left(100, 89)
+    wait(200s)
+    drain_left(88, 79)
+    first = "left: measured at 200.0 Wh so far (a complete shutdown needs 17%)"
+    expect figures_in(watch) == [first]
+
+    match each("mains", "empty", "silence", "signal") {
+      "mains" => set_battery("left", "OL", 79)
+      "empty" => set_battery("left", "OB", 5)
+      "silence" => script("poll-left", Script { code: 1 })
+      else => watch.signal(:term)
+    }
+
+    wait(20s)
+    expect figures_in(watch) == [
+      first,
+      "left: measured at 250.0 Wh now that its discharge has ended (a complete shutdown needs 15%)",
+    ]
+    expect left_needs() == "15% (measured at 250.0 Wh)"
+  })
+}
+
+test "a measurement that lowers nothing is saved, but not logged" {
+  with_closet(() => {
+    if each(true, false) {
+      write_worn_closet(`"watt_hours": 200`)
+    } else {
+      write_worn_closet()
+      write_figure("200.0")
+    }
+
+    watch = start_watch()
+    wait(2s)
+    drain_left(100, 80)
+    set_battery("left", "OL", 80)
+    wait(20s)
+    expect figures_in(watch) == [] and left_needs() == "17% (measured at 200.0 Wh)"
+  })
+}
+
+test "a disk that hangs as a figure is saved holds up nothing, and the figure catches up" {
+  with_closet(() => {
+    write_worn_closet()
+    watch = start_watch()
+    wait(2s)
+    drain_left(100, 90)
+    set_disk_fault(:stalled("state"))
+    drain_left(89, 89)
+    expect figures_in(watch).size == 1 and not watch.stdout().contains("the disk is slow")
+    drain_left(88, 10)
+    expect commands() == "stop-build stop-nas"
+
+    set_disk_fault(:ok)
+    wait(1s)
+    expect read_file("state/stopped.json") is some(saved)
+      and saved.starts_with(`{"stopped":["nas","build"],"saw_outage":true,"figures":{"left":199.`)
+  })
+}

@@ -7,7 +7,8 @@ import ./gauge { Gauge, Reading }
 // A battery has one only while it's in a discharge.
 pub data Meter {
   discharge: Discharge,
-  ceiling: Figure?,  // its figure when the discharge began
+  ceiling: Figure?,           // its figure when the discharge began
+  has_lowered: Bool = false,  // what the battery holds
 }
 
 // Takes a battery's answer, and returns its new figure if that gives a measurement.
@@ -24,7 +25,9 @@ pub fn hear(edit meter: Meter?, battery: Battery, reading: Reading, empty_at: Pe
 
   // A light load flatters a battery, so no discharge may raise its figure.
   measured = try running.discharge.hear(reading.percent)
-  min(measured, running.ceiling else measured)
+  figure = min(measured, running.ceiling else measured)
+  if figure < battery.capacity() { running.has_lowered = true }
+  figure
 }
 
 // Adds what the batteries have supplied in the time up to `now`, and ends each discharge whose

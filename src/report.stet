@@ -54,6 +54,13 @@ pub fn restart_level(closet: Closet, battery: Size, needed: Reserve) -> Text {
 
 pub fn measured_at(figure: Figure) -> Text { "measured at {figure} Wh" }
 
+pub fn figure_news(closet: Closet, battery: Size, needed: Reserve, is_final: Bool) -> Text {
+  measured = closet.batteries[battery]
+  figure = measured.figure else panic("only a battery that has been measured has this news")
+  when = if is_final { "now that its discharge has ended" } else { "so far" }
+  "{measured.name}: {measured_at(figure)} {when} ({restart_level(closet, battery, needed)})"
+}
+
 pub fn battery_news(closet: Closet, battery: Size, reading: Reading, needed: Reserve) -> Text {
   name = closet.batteries[battery].name
   if reading.is_on_mains {

@@ -24,7 +24,12 @@ type Job =
   | command(machine: Size, command: Command, ticket: Int)
   | probe(machine: Size, ticket: Int)
 
-data Poller { next_at: Duration = 0s, output: List<u8> = [], has_failed: Bool = false }
+data Poller {
+  next_at: Duration = 0s,
+  output: List<u8> = [],
+  has_failed: Bool = false,
+  owes_a_figure: Bool = false,  // to the log, once its battery's discharge has ended
+}
 
 type Watch {
   controller: Controller,
@@ -84,6 +89,7 @@ pub fn run(closet: Closet, earlier: Record, errors: net.ConnId) {
   while not tasks.is_canceled() {
     watch.controller.advance_to(watch.now())
     while watch.jobs.next() is some(event) { watch.handle(event) }
+    watch.log_figures()
     orders = watch.controller.decide()
     watch.save(orders)  // This comes first, or a crash could leave a machine off and forgotten.
     for order in orders { watch.carry_out(order) }
@@ -95,6 +101,7 @@ pub fn run(closet: Closet, earlier: Record, errors: net.ConnId) {
     watch.wait()
   }
 
+  watch.log_figures(is_ending: true)
   watch.jobs.stop_all()
 }
 
@@ -309,6 +316,17 @@ fn Watch.finish_probe(edit self, machine: Size, status: exec.ExitStatus) {
   }
 
   @controller.notice(machine, sighting)
+}
+
+// A figure shifts with every point, so it's logged only when a discharge first lowers what its
+// battery holds, and when that discharge ends, as each does with the watch.
+fn Watch.log_figures(edit self, is_ending: Bool = false) {
+  for battery, edit poller in @pollers {
+    has_lowered = not is_ending and @controller.meters[battery]?.has_lowered == true
+    if replace(edit poller.owes_a_figure, has_lowered) == has_lowered { continue }
+    needed = @controller.situation.reserves[battery]
+    log(report.figure_news(@controller.closet, battery, needed, is_final: not has_lowered))
+  }
 }
 
 // The plan shifts a little with every reading, so it's logged only when its basis changes.
