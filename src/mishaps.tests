@@ -2,7 +2,9 @@
 import random
 import ./handover { Handover }
 import ./rules { Command }
-import ./world { Box, Boxes, Design, Seconds, Wiring, World, crowded, left, recovery_seconds }
+import ./world {
+  Box, Boxes, Design, Overstatement, Seconds, Wiring, World, crowded, left, recovery_seconds,
+}
 
 type Count = Int where 1 <= it <= 6
 type Pick = Int where 0 <= it <= 5
@@ -395,4 +397,25 @@ fn go_through_mishaps(seed: u64, planner: Wiring?) {
   if world.has_proved_too_small() { return }
   expect world.has_nothing_to_hand_over()
   expect world.has_unseen_crash or world.hardware.all(its => its.is_on)
+}
+
+test "worn batteries with true figures fare just as if they were listed right, through any mishaps" (
+  seed: u64,
+  planner: Wiring?,
+  listed: Overstatement,
+) {
+  var worn = World(Design { ..crowded(seed), is_measured: true }, planner), rng = random.new(~seed)
+  var listed_right = copy worn
+  worn.overstate(listed, has_true_figures: true)
+  listed_right.overstate(100, has_true_figures: false)
+  for _ in 0..20 {
+    mishap = draw_mishap(edit rng)
+    worn.suffer(mishap)
+    listed_right.suffer(mishap)
+    for _ in 0..rng.below(80) {
+      worn.tick()
+      listed_right.tick()
+      expect worn.hardware == listed_right.hardware and worn.crashed == listed_right.crashed
+    }
+  }
 }

@@ -2,7 +2,8 @@
 import random
 import ./closet { Percent }
 import ./world {
-  Box, Boxes, Design, Seconds, Wiring, World, both, crowded, left, recovery_seconds, right,
+  Box, Boxes, Design, Overstatement, Seconds, Wiring, World, both, crowded, left, recovery_seconds,
+  right,
 }
 
 test "no machine loses power while it's on, and all come back" (
@@ -201,4 +202,50 @@ test "a battery that stays dead keeps off just the machines that have no other, 
     if world.has_proved_too_small() { return }
     expect world.hardware.map(machine => machine.is_on) == should_run
   }
+}
+
+test "a worn battery whose figure is true crashes nothing that's saved with no measuring at all" (
+  seed: u64,
+  planner: Wiring?,
+  listed: Overstatement,
+) {
+  var rng = random.new(~seed)
+  design = crowded(seed)
+  percents = design.spares.map(_ => Percent(100 - rng.below(101) * rng.below(2)))
+  var listed_right = World.at_charge(Design { ..design, is_measured: false }, percents, planner)
+  var worn = World.at_charge(Design { ..design, is_measured: true }, percents, planner)
+  listed_right.overstate(100, has_true_figures: false)
+  worn.overstate(listed, has_true_figures: true)
+  listed_right.run_until_empty(listed_right.dark())
+  worn.run_until_empty(worn.dark())
+  expect worn.crashed.filter(machine => not listed_right.crashed.has(machine)) == []
+}
+
+// Each end of a fall of ten points or more is read to within one.
+test "a battery's figure is within a tenth of what it really holds" (
+  seed: u64,
+  listed: Overstatement,
+) {
+  design = crowded(seed)
+  var world = World(Design { boxes: design.boxes, spares: design.spares[..1] })
+  world.overstate(listed, has_true_figures: false)
+  world.has_mains = world.dark()
+  tenths = world.closet.batteries[0].watt_hours * 10
+  while world.joules[0] > 0.0 and world.now < 2000 {
+    world.tick()
+    if world.controller.figures.get("0") is some(figure) {
+      expect tenths * 9 / 10 <= figure.units <= tenths * 11 / 10
+    }
+  }
+
+  expect world.joules[0] > 0.0 or world.controller.figures.has("0")
+}
+
+test "a worn battery crashes its slow machine, unless it's measured" {
+  is_measured = each(true, false)
+  boxes: Boxes = [Box { watts: 100, stop_seconds: 100, wiring: left }]
+  var world = World(Design { boxes, spares: [20], is_measured })
+  world.overstate(each(125, 200), has_true_figures: false)
+  world.run_until_empty(world.dark())
+  expect world.crashed.is_empty() == is_measured
 }

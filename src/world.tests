@@ -1,7 +1,7 @@
 // Runs the controller against generated closets, a second at a time. The closet has its own
 // physics, and judges each order by what's really on, and not by what the controller believes.
 import random
-import ./closet { Battery, Closet, Importance, Machine, Percent }
+import ./closet { Battery, Closet, Figure, Importance, Machine, Percent }
 import ./controller { Controller, Order }
 import ./gauge { Reading }
 import ./handover { Handover }
@@ -153,6 +153,7 @@ pub data Hardware {
 pub data World {
   boxes: List<Box>,
   closet: Closet,
+  described: Closet,  // to the planner
   controller: Controller,
   hardware: List<Hardware>,
   joules: List<F64>,
@@ -183,6 +184,7 @@ pub fn World.new(design: Design, planner: Wiring? = none) -> World {
   var world = World {
     boxes: design.boxes,
     closet,
+    described: closet,
     controller: Controller(closet),
     hardware: design.boxes.map(_ => Hardware {}),
     joules: closet.batteries.map(battery => F64(battery.watt_hours * 3600)),
@@ -567,9 +569,25 @@ pub fn World.reboot_planner(edit self) {
   @begin_run(Handover { ..@controller.handover(), graces: [] })
 }
 
+pub type Overstatement = Int where 100 <= it <= 1000
+
+// Restarts the planner, with each battery listed at this percentage of what it really holds.
+pub fn World.overstate(edit self, percent: Overstatement, has_true_figures: Bool) {
+  var handover = Handover {}
+  for edit battery in @described.batteries {
+    if has_true_figures {
+      handover.figures[battery.name] = Figure.units(battery.watt_hours * 10)
+    }
+
+    battery.watt_hours = battery.watt_hours * percent / 100
+  }
+
+  @begin_run(handover)
+}
+
 fn World.begin_run(edit self, handover: Handover) {
   @left_off = handover.stopped
-  @controller = Controller(@closet, handover)
+  @controller = Controller(@described, handover)
   @began = @now
   @is_planner_down = false
   for edit answer in @last_answers { answer = none }
