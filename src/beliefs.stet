@@ -1,5 +1,5 @@
 // The terms for claims about how the controller comes to believe what it does.
-import ./closet { Closet, Machine }
+import ./closet { Battery, Closet, Figures, Machine }
 import ./energy { Supply }
 import ./gauge { Gauge, Reading }
 import ./handover { Grace, Handover }
@@ -11,8 +11,47 @@ pub spec fn last_answer(gauge: Gauge?) -> (Reading, Duration)? {
   (known.reading, known.heard_at)
 }
 
+// The lesser of a battery's `watt_hours` and its figure.
+pub spec fn microjoules_when_full(closet: Closet, battery: Int) -> Int {
+  its = closet.batteries.get(battery) else return 0
+  listed = its.watt_hours * 3600 * 1_000_000
+  if its.figure is some(figure) { min(listed, figure.units * 360 * 1_000_000) } else { listed }
+}
+
+// Each battery has the figure that's under its name, unless it's never measured.
+pub spec fn has_its_figures(closet: Closet, figures: Figures) -> Bool {
+  every battery in closet.batteries {
+    battery.figure == if battery.may_measure { figures.get(battery.name) } else { none }
+  }
+}
+
+pub spec fn battery_names_differ(batteries: [Battery]) -> Bool {
+  every later in 0..batteries.size {
+    every earlier in 0..later { batteries[earlier].name != batteries[later].name }
+  }
+}
+
+pub spec fn differs_only_in_figures(before: Closet, after: Closet) -> Bool {
+  identical(after, Closet { ..before, batteries: after.batteries })
+    and after.batteries.size == before.batteries.size
+    and every at, battery in after.batteries {
+      battery == Battery { ..before.batteries[at], figure: battery.figure }
+    }
+}
+
+// No more than the battery holds at this reading of its gauge, less what counts as empty.
+pub spec fn is_within(closet: Closet, battery: Int, charge: Int, percent: Int) -> Bool {
+  charge * 100 <= microjoules_when_full(closet, battery) * max(percent - closet.empty_at, 0)
+}
+
+// Whether none of these supplies has more charge than its battery could hold.
+pub spec fn are_possible(closet: Closet, supplies: [Supply]) -> Bool {
+  every battery, supply in supplies { is_within(closet, battery, supply.charge, 100) }
+}
+
 // A battery that has answered is on mains only if it said so within three polls' time, and its
-// charge is then what it said, less what counts as empty. One that hasn't has no charge.
+// charge is then what it said, less what counts as empty. Otherwise it's no more than that. One
+// that hasn't answered has no charge.
 pub spec fn follows_answer(
   closet: Closet,
   battery: Int,
@@ -22,11 +61,13 @@ pub spec fn follows_answer(
 ) -> Bool {
   known = gauge else return supply.charge == 0
   is_recent = now - known.heard_at < closet.poll_interval * 3
-  microjoules_when_full = (closet.batteries.get(battery)?.watt_hours else 0) * 3600 * 1_000_000
   usable_percent = max(known.reading.percent - closet.empty_at, 0)
   supply.is_on_mains == (known.reading.is_on_mains and is_recent)
+    and is_within(closet, battery, supply.charge, known.reading.percent)
+    and is_within(closet, battery, known.reckoned, known.reading.percent)
+    and is_within(closet, battery, known.smoothed, 100)
     and if supply.is_on_mains {
-      supply.charge * 100 == microjoules_when_full * usable_percent
+      supply.charge * 100 == microjoules_when_full(closet, battery) * usable_percent
     }
 }
 

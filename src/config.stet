@@ -2,6 +2,7 @@
 import graph
 import json { Json }
 import time
+import ./beliefs { battery_names_differ }
 import ./closet { Battery, Closet, Commands, Importance, Machine, Percent, WattHours, Watts }
 import ./promises { needs_are_complete }
 
@@ -81,6 +82,8 @@ pub fn parse(text: [u8]) -> Closet {
   claim if succeeds {
     needs_are_complete(result.machines) and names_differ(result.machines)
   }
+
+  claim if succeeds { battery_names_differ(result.batteries) }
 
   // No machine in the file is left out, and each needs just what the file says, however indirectly.
   claim if succeeds {

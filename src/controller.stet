@@ -1,8 +1,9 @@
 // Keeps track of the closet, and turns what it hears into orders. It uses no ports, so the caller
 // tells it the time, which counts from when the watch began.
 import ./beliefs {
-  changes_only, counts_as_stopped, follows_answers, is_doubted, is_resumable, last_answer,
-  only_adds_doubt, tracks_outages,
+  are_possible, battery_names_differ, changes_only, counts_as_stopped, differs_only_in_figures,
+  follows_answers, has_its_figures, is_doubted, is_resumable, last_answer, only_adds_doubt,
+  tracks_outages,
 }
 import ./closet { Closet, Figures, Machine }
 import ./energy { Supply }
@@ -45,6 +46,8 @@ pub type Controller {
   claim @stop_times.size == @closet.machines.size
   claim @situation.statuses.size == @closet.machines.size
   claim follows_answers(@closet, @gauges, @situation)
+  claim battery_names_differ(@closet.batteries) and has_its_figures(@closet, @figures)
+  claim @gauges.size == @closet.batteries.size and @meters.size == @gauges.size
 
   // A battery's settling time can't begin before its first answer.
   claim every battery, known in @gauges {
@@ -52,7 +55,21 @@ pub type Controller {
   }
 
   claim every method {
-    identical(@closet, old @closet) and @situation.was_left_off == (old @situation).was_left_off
+    differs_only_in_figures(old @closet, @closet)
+      and @situation.was_left_off == (old @situation).was_left_off
+  }
+
+  // Only a reading changes a figure, or begins a discharge.
+  claim every method except [hear] {
+    identical(@closet, old @closet) and identical(@figures, old @figures)
+  }
+
+  claim every method except [hear] {
+    every battery, known in @meters {
+      if known is some(running) {
+        (old @meters)[battery] is some(before) and running.ceiling == before.ceiling
+      }
+    }
   }
 
   // Only a command's result makes a machine count as off, or as running again. None that has had an
@@ -98,7 +115,10 @@ pub type Controller {
 // If the `earlier` run ended in an outage, anything may have happened since, with nobody watching.
 pub fn Controller.new(take described: Closet, earlier: Handover = Handover {}) -> Controller {
   proved require needs_are_complete(described.machines)
-  claim identical(result.closet, (old described).with_figures(earlier.figures))
+  proved require battery_names_differ(described.batteries)
+  claim differs_only_in_figures(old described, result.closet)
+  claim identical(result.figures, earlier.figures)
+  claim every known in result.meters { known is none }
   claim not result.situation.has_answered.has(true)
   claim every index, machine in result.closet.machines {
     result.situation.was_left_off[index] == earlier.stopped.has(machine.name)
@@ -175,6 +195,7 @@ pub fn Controller.handover(self, orders: [Order] = []) -> Handover {
     }
   }
 
+  claim identical(result.figures, @figures)
   claim result.saw_outage == any known in @gauges { known?.reading.is_on_mains == false }
 
   // It has just the grace periods that have really begun, and so none for these orders.
@@ -254,6 +275,26 @@ pub fn Controller.hear(edit self, battery: Size, reading: Reading) {
   claim last_answer(@gauges[battery]) == (reading, @situation.now)
   claim every other, known in @gauges { other == battery or known == (old @gauges)[other] }
   claim tracks_outages(old @situation, @situation) and only_adds_doubt(old @situation, @situation)
+
+  // No other figure is touched, and none is dropped.
+  spec before = (old @closet).batteries[battery]
+  claim every name: Text {
+    (name == before.name and before.may_measure) or @figures.get(name) == (old @figures).get(name)
+  }
+
+  claim if (old @figures).has(before.name) { @figures.has(before.name) }
+
+  // A figure changes only within a discharge, and never to more than it was when that began.
+  claim if @meters[battery] is some(running) {
+    running.ceiling
+      == if (old @meters)[battery] is some(earlier) { earlier.ceiling } else { before.figure }
+  }
+
+  claim every other, known in @meters { other == battery or known == (old @meters)[other] }
+  claim @closet.batteries[battery].figure == before.figure
+    or ((old @meters)[battery] is some(earlier)
+      and @closet.batteries[battery].figure is some(figure)
+      and figure <= (earlier.ceiling else figure))
 
   edit its = @closet.batteries[battery]
   held = its.capacity()
@@ -366,6 +407,13 @@ fn standing(phase: Phase, now: Duration) -> Standing {
 }
 
 fn Controller.replan(edit self) {
+  // No plan counts on more than a battery's `watt_hours` or its figure.
+  claim before planner.plan(closet, supplies, _, leeway) {
+    identical(closet, old @closet)
+      and are_possible(closet, supplies)
+      and if leeway is some(allowed) { are_possible(closet, allowed.supplies) }
+  }
+
   standings = @situation.statuses.map(status => standing(status.phase, @situation.now))
   leeway = planner.Leeway {
     supplies: gauge.smooth(@situation.supplies, @gauges),

@@ -47,6 +47,19 @@ pub fn Discharge.supply(edit self, load: Load, time: Duration) {
 
 // Takes a later reading, and returns the measurement that it gives, if any.
 pub fn Discharge.hear(edit self, percent: Percent) -> Figure? {
+  claim @lowest == min(old @lowest, percent) and @supplied == old @supplied
+  claim @beginning
+    == if old @beginning is none and percent < old @lowest { some(percent) } else { old @beginning }
+  claim (result is not none)
+    == (percent < old @lowest and old @beginning is some(began) and began - percent >= 10)
+
+  // It's the energy times 100 over the points fallen, rounded down to a tenth, and at least that.
+  claim if result is some(figure) and @beginning is some(began) {
+    per_tenth = (began - percent) * parts_per_watt * 360 * 1_000_000
+    @supplied * 100 < (figure.units + 1) * per_tenth
+      and (figure == 0.1 or figure.units * per_tenth <= @supplied * 100)
+  }
+
   if percent >= @lowest { return none }
   @lowest = percent
   beginning = @beginning else percent

@@ -4,6 +4,7 @@ import io
 import sockets
 import system
 import tasks
+import ./beliefs { battery_names_differ }
 import ./closet { Battery, Closet, Percent }
 import ./config
 import ./energy { Supply }
@@ -119,6 +120,7 @@ fn measure(closet: Closet, name: Str, readings: Path, folder: Path) {
 
 fn keep_watch(closet: Closet, folder: Path) {
   proved require needs_are_complete(closet.machines)
+  proved require battery_names_differ(closet.batteries)
 
   warn_of(closet, logbook.complain)
   (_, received) = sockets.until_signal([:int, :term, :hup], 5s, () => {

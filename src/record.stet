@@ -56,6 +56,19 @@ pub fn read_figures(folder: Path) -> Figures {
 
 // Replaces or drops one battery's figure, unless `watch` is using the folder.
 pub fn set_figure(folder: Path, battery: Str, figure: Figure?) {
+  claim never uses files except [files.read, lock_folder, store]
+  claim if succeeds { store returned _ }
+
+  // What's written differs from what was last read in just that figure.
+  claim before store(_, saved) {
+    lock_folder returned _
+      and last load returned was
+      and identical(saved, Saved { ..was, figures: saved.figures })
+      and every name: Text {
+        saved.figures.get(name) == if name == battery { figure } else { was.figures.get(name) }
+      }
+  }
+
   _ = read_figures(folder)  // A folder that's refused isn't even given a lock file.
   _lock = lock_folder(folder)
 
@@ -67,7 +80,7 @@ pub fn set_figure(folder: Path, battery: Str, figure: Figure?) {
   }
 
   // Even if nothing has changed, since an earlier try may not have reached the disk.
-  io.save(state_file(folder), json.encode(saved))
+  store(folder, saved)
 }
 
 fn lock_folder(folder: Path) -> io.Lock {
@@ -85,6 +98,8 @@ fn load(folder: Path) -> Saved {
     fail Unusable { reason: "{file.display()} is damaged: {e}" }
   }
 }
+
+fn store(folder: Path, saved: Saved) { io.save(state_file(folder), json.encode(saved)) }
 
 // Linux makes a new one at each boot. Without it, any restart may have been a reboot.
 fn read_boot_id() -> Text? {

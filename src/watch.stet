@@ -5,6 +5,7 @@ import exec
 import net
 import printf
 import tasks
+import ./beliefs { battery_names_differ }
 import ./closet { Closet }
 import ./controller { Controller, Order, Sighting }
 import ./gauge
@@ -51,6 +52,7 @@ type Watch {
 // Runs until its task is canceled.
 pub fn run(closet: Closet, earlier: Record, errors: net.ConnId) {
   proved require needs_are_complete(closet.machines)
+  proved require battery_names_differ(closet.batteries)
   claim before Controller.new(_, given) { given == earlier.handover }
 
   // Neither this loop nor its commands can be held up by the disk, or by whoever reads the log.
