@@ -128,4 +128,5 @@
   that it can catch logs the end of one that did.
 - A recorded test yields no measurement if its battery feeds nothing. Its lines have to be sound even
   after the reading that counts as empty, and a line's number counts blank lines.
+- A recorded test that spans thousands of years is refused, at the line that makes it too long.
 - `watch` can't start in the moment that `measure` or `forget` is using its folder.
