@@ -4,10 +4,10 @@
 - **Should a machine that `is_on` shows to be off still count in a measurement?** We count it until
   its stop or force has worked, as the plan does, since `ping` fails well before a machine is off.
   Counting too much can only hide wear, but counting too little would lower the figure for good.
-- **Should `watch` ever raise a figure?** It doesn't, as asked. So one bad discharge, such as a gauge
-  that drops ten points between two polls, can leave a battery too small for its reserve, and its
-  machines off, until `measure` or `forget` is run. Even a sound battery settles a little low, since
-  each end of a measurement can be seen up to a poll late.
+- **Should `watch` ever raise a figure?** It doesn't, as asked. So one bad discharge, such as a
+  gauge that drops ten points between two polls, can leave a battery too small for its reserve, and
+  its machines off, until `measure` or `forget` is run. Even a sound battery settles a little low,
+  since each end of a measurement can be seen up to a poll late.
 
 ## Rules that must always hold
 1. My storage is never told to stop until its users have stopped or used up their grace period.
@@ -35,7 +35,8 @@
 10. Whatever crashed while the planner was down comes back, if the planner saw that outage begin.
 11. No plan by `watch`, and no restart, counts on more than a battery's `watt_hours` or its figure,
     even after the planner restarts.
-12. A worn battery whose figure is true crashes nothing that the right `watt_hours` would have saved.
+12. A worn battery whose figure is true crashes nothing that the right `watt_hours` would have
+    saved.
 13. Saving or dropping a figure never loses anything else that the state folder remembers.
 
 ## Other rules
@@ -123,10 +124,11 @@
 - A figure above `watt_hours` is saved and shown like any other, and adds nothing to what's held.
 - The state folder keeps the figure of a battery that has left the closet, or isn't measured.
   `forget` works on one that isn't measured.
-- `watch` saves a figure without waiting for the disk, so a crash just then can lose that measurement.
+- `watch` saves a figure without waiting for the disk, so a crash just then can lose that
+  measurement.
 - A discharge that never lowered what its battery holds isn't logged. Stopping `watch` with a signal
   that it can catch logs the end of one that did.
-- A recorded test yields no measurement if its battery feeds nothing. Its lines have to be sound even
-  after the reading that counts as empty, and a line's number counts blank lines.
+- A recorded test yields no measurement if its battery feeds nothing. Its lines have to be sound
+  even after the reading that counts as empty, and a line's number counts blank lines.
 - A recorded test that spans thousands of years is refused, at the line that makes it too long.
 - `watch` can't start in the moment that `measure` or `forget` is using its folder.
