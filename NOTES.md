@@ -1,13 +1,13 @@
 # Notes
 
 ## Open questions
-- **Should a machine that `is_on` shows to be off still count in a measurement?** We count it until
-  its stop or force has worked, as the plan does, since `ping` fails well before a machine is off.
-  Counting too much can only hide wear, but counting too little would lower the figure for good.
-- **Should `watch` ever raise a figure?** It doesn't, as asked. So one bad discharge, such as a
-  gauge that drops ten points between two polls, can leave a battery too small for its reserve, and
-  its machines off, until `measure` or `forget` is run. Even a sound battery settles a little low,
-  since each end of a measurement can be seen up to a poll late.
+- **Should a level stop a machine whose other battery is on mains?** The ticket says "any one of its
+  batteries", but rule 2 outranks it, so the machine stays on and goes on draining the low one.
+- **Should storage go at its level if a user has a healthy supply?** It does, and that user goes
+  first, since rule 2 doesn't protect it. Shedding would leave both on.
+- **Should others count on a level that a machine with two batteries hasn't reached yet?** They do,
+  as asked, and as they count on shedding. If just its other battery then gets mains back, it stays
+  on by rule 2, and a slow neighbor that waited for the saving can be left short.
 
 ## Rules that must always hold
 1. My storage is never told to stop until its users have stopped or used up their grace period.
@@ -38,6 +38,9 @@
 12. A worn battery whose figure is true crashes nothing that the right `watt_hours` would have
     saved.
 13. Saving or dropping a figure never loses anything else that the state folder remembers.
+14. Setting a level (`stop_at_percent`) never costs a machine its power. That gives way to rule 2
+    where mains returns to just some batteries, and keeps on a machine that was to go at its level.
+15. A machine that was stopped at its level comes back like any other.
 
 ## Other rules
 - A healthy supply is a battery that says it's on mains power.
@@ -52,6 +55,13 @@
 - The settling time counts from a battery's first answer, if it has only just begun to answer.
 - A machine with two batteries is shed only when both are down to its level. Storage isn't shed
   while one of its users has a healthy supply.
+- A level gives way to rule 2, and only a battery that isn't on mains can be down to one. A machine
+  with a healthy supply does go at its level on another battery, if something it needs has none.
+- Storage is told to stop at its level, so its users go before that, even those with a healthy
+  supply. If it's already down to its level, they go at once and it follows.
+- A level counts for a silent battery too, by what it's reckoned to have left.
+- Shedding is planned for the sake of the machines that are up now. So `plan` can show one that
+  `watch` then drops, because the more important machine has gone at its level first.
 - Unless one of the planner's batteries is on mains, each machine with no healthy supply counts as
   sharing them. So less important machines that draw on them are shed for its sake, when their own
   batteries are down to their level. One that doesn't draw on them isn't, since that saves nothing.
@@ -119,8 +129,10 @@
 - `watch` passes on what commands print to standard error. If the reader of that or of the log
   stalls, a megabyte is kept for it, and the rest is dropped.
 - Stopping the planner ends its commands, and leaves the machines as they are.
-- In a measurement, a machine may be on until its stop or its force has worked. Its watts are shared
-  exactly among its live batteries, and one whose latest answer is recent and not empty is live.
+- In a measurement, a machine may be on until its stop or its force has worked, whatever its
+  `is_on` says. Its watts are shared exactly among its live batteries, and one whose latest answer
+  is recent and not empty is live.
+- `watch` never raises a figure, even one that a bad discharge has left too low for its reserve.
 - A figure above `watt_hours` is saved and shown like any other, and adds nothing to what's held.
 - The state folder keeps the figure of a battery that has left the closet, or isn't measured.
   `forget` works on one that isn't measured.
