@@ -37,6 +37,7 @@ pub data Machine {
   batteries: List<Size>,
   // All that it relies on, whether directly or through other machines.
   needs: List<Size> = [],
+  level: Percent? = none,  // It goes once any one of its batteries is down to this charge.
   commands: Commands = Commands {},
 }
 

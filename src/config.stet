@@ -42,6 +42,7 @@ data MachineEntry is Json {
   start_seconds: Seconds = 5m,
   batteries: BatteryNames,
   needs: List<Text> = [],
+  stop_at_percent: Percent?? = none,  // A null is `some(none)`.
   stop: ShellLine,
   force_off: ShellLine,
   start: ShellLine,
@@ -217,6 +218,12 @@ fn with_indirect_needs(named: [Size], machines: [Machine]) -> List<Size> {
   needs.keys().sorted()
 }
 
+fn level_of(entry: MachineEntry) -> Percent? {
+  level = (try entry.stop_at_percent)
+    else fail Invalid { reason: "{entry.name}: stop_at_percent must be 0 to 100, and not null" }
+  level
+}
+
 fn wire_up(entries: [MachineEntry], battery_positions: Map<Text, Size>) -> List<Machine> {
   claim if succeeds { needs_are_complete(result) and names_differ(result) }
   claim if succeeds {
@@ -245,6 +252,7 @@ fn wire_up(entries: [MachineEntry], battery_positions: Map<Text, Size>) -> List<
       start_time: entry.start_seconds,
       batteries: look_up(entry.batteries, battery_positions, "battery", entry.name),
       needs,
+      level: level_of(entry),
       commands: Commands {
         stop: entry.stop,
         force_off: entry.force_off,

@@ -68,3 +68,16 @@ test "the planner's batteries are taken from the file, and each has to be one th
   expect refusal(`"machines"`, `"planner_batteries": ["right", "left"], "machines"`)
     == "planner_batteries: left feeds the planner, so it needs other_watts"
 }
+
+test "a machine's level is a whole number from 0 to 100, if it has one" {
+  level = each(0, 40, 100)
+  closet =
+    parse(closet_json.replace(`"watts": 300`, "\"watts\": 300, \"stop_at_percent\": {level}"))
+  expect closet.machines.map(machine => machine.level) == [none, none, none, level]
+}
+
+test "any other level is refused by its field's name" {
+  level = each("-1", "101", "50.5", "1e99", `"50"`, "true", "null", "[50]")
+  expect refusal(`"watts": 300`, "\"watts\": 300, \"stop_at_percent\": {level}")
+    .contains("stop_at_percent")
+}

@@ -1562,3 +1562,34 @@ test "a disk that hangs as a figure is saved holds up nothing, and the figure ca
       and saved.starts_with(`{"stopped":["nas","build"],"saw_outage":true,"figures":{"left":199.`)
   })
 }
+
+// The closet of the ticket that asked for levels. Without one, build runs to 19:12, and nas to
+// 5:54.
+fn write_build_with_level(level: Int) {
+  write_uneven_closet([
+    ("nas", `"watts": 100, "importance": "vital", "stop_seconds": 300, "batteries": ["left"]`),
+    (
+      "build",
+      `"watts": 800, "importance": "minor", "stop_seconds": 20, "batteries": ["left", "right"], `
+        + "\"stop_at_percent\": {level}",
+    ),
+  ])
+}
+
+test "a level changes nothing that check prints, unless it's out of range" {
+  with_tool(() => {
+    write_build_with_level(80)
+    expect run_command("check closet.json") == CommandResult {
+      stdout: """
+        2 batteries and 2 machines
+        left: a complete shutdown needs 88%
+        right: a complete shutdown needs 7%
+
+        """,
+    }
+
+    write_build_with_level(101)
+    expect run_command("check closet.json")
+      == refusal(`closet.json: "machines[1].stop_at_percent": must be 0 to 100`)
+  })
+}
