@@ -1593,3 +1593,83 @@ test "a level changes nothing that check prints, unless it's out of range" {
       == refusal(`closet.json: "machines[1].stop_at_percent": must be 0 to 100`)
   })
 }
+
+test "plan stops a machine at its level, which leaves the charge to its neighbor" {
+  with_tool(() => {
+    write_build_with_level(80)
+    expect run_command("plan closet.json").stdout == """
+      machine  importance  stop at  off by
+      build    minor          2:24    2:44
+      nas      vital         38:34   43:34
+
+      """
+    expect run_command("plan closet.json --charge right=60").stdout == """
+      machine  importance  stop at  off by
+      build    minor          0:00    0:20
+      nas      vital         48:10   53:10
+
+      """
+  })
+}
+
+// The rows of the plan for these machines, on one battery of 400 Wh.
+fn plan_on_left(other_watts: Int, machines: [(Str, Str)], options: Str = "") -> List<Text> {
+  write_closet(
+    """
+      "batteries": [\{"name": "left", "watt_hours": 400, "other_watts": {other_watts}, "poll": "x"}]
+      """,
+    machines,
+  )
+
+  run_command("plan closet.json {options}").stdout.lines()[1..].map(row => copy row)
+}
+
+const lone_nas = `"watts": 95, "importance": "vital", "stop_seconds": 300, "batteries": ["left"]`
+
+test "plan stops a lone vital machine at its level, unless its last safe moment comes sooner" {
+  with_tool(() => {
+    expect plan_on_left(25, [("nas", `"stop_at_percent": 50, ` + lone_nas)])
+      == ["nas      vital        100:00  105:00"]
+    expect plan_on_left(25, [("nas", `"stop_at_percent": 6, ` + lone_nas)])
+      == ["nas      vital        184:30  189:30"]
+  })
+}
+
+test "a level is a share of what the battery was measured to hold" {
+  with_tool(() => {
+    write_figure("200.0")
+    expect plan_on_left(25, [("nas", `"stop_at_percent": 50, ` + lone_nas)], "--state state")
+      == ["nas      vital         50:00   55:00"]
+  })
+}
+
+test "plan has one level put off the next" {
+  with_tool(() => {
+    rows = plan_on_left(0, [
+      ("web", `"watts": 60, "stop_seconds": 30, "batteries": ["left"], "stop_at_percent": 50`),
+      ("dns", `"watts": 20, "stop_seconds": 10, "batteries": ["left"]`),
+      ("build", `"watts": 240, "stop_seconds": 30, "batteries": ["left"], "stop_at_percent": 75`),
+    ])
+
+    expect rows == [
+      "build    normal        18:45   19:15",
+      "web      normal        90:45   91:15",
+      "dns      normal       627:05  627:15",
+    ]
+  })
+}
+
+test "plan sheds a machine before its level, if that comes sooner" {
+  with_tool(() => {
+    rows = plan_on_left(0, [
+      ("nas", `"watts": 100, "importance": "vital", "stop_seconds": 300, "batteries": ["left"]`),
+      (
+        "build",
+        `"watts": 300, "importance": "minor", "stop_seconds": 20, "batteries": ["left"], `
+          + `"stop_at_percent": 40`,
+      ),
+    ])
+
+    expect rows == ["build    minor         12:00   12:20", "nas      vital        184:00  189:00"]
+  })
+}

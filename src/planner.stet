@@ -1,9 +1,9 @@
 // Works backward from the batteries' exhaustion to the last safe moment to stop each machine. A
 // plan holds only for the moment that it's made, and all its times count from then.
-part rescue
+part levels, rescue
 
 import ./closet { Closet, Importance, Percent }
-import ./energy { Supply }
+import ./energy { Energy, Supply }
 import ./shutdown_cost { off_by, wait_for_users }
 
 // A machine that's `leaving` has been told to stop. Its grace left is negative once it's overdue.
@@ -40,11 +40,11 @@ pub fn plan(
 ) -> Plan {
   soonest = soonest_off(closet, standings)
   is_healthy = closet.machines.map(machine => energy.has_healthy_supply(machine, supplies))
-  needs_planner = List.filled_by(standings.size, machine => {
-    not closet.planner_batteries.is_empty()
-      and not (is_healthy[machine] and closet.machines[machine].needs.all(need => is_healthy[need]))
+  stays_on = List.filled_by(standings.size, machine => {
+    is_healthy[machine] and closet.machines[machine].needs.all(need => is_healthy[need])
   })
 
+  needs_planner = stays_on.map(stays => not stays and not closet.planner_batteries.is_empty())
   planner = Planner { closet, supplies, standings, soonest, needs_planner, margin: closet.margin }
   allowed = leeway else Leeway { supplies, lateness: 0s }
   judge = Planner {
@@ -53,11 +53,16 @@ pub fn plan(
     margin: closet.margin - allowed.lateness,
   }
 
+  // A level gives way to a healthy supply, so no plan may count on that machine's stop.
+  with_levels = planner.to_save().filter(machine => {
+    closet.machines[machine].level is not none
+      and standings[machine] is :up
+      and not stays_on[machine]
+  })
+
   // The time by which each machine has to be off.
-  var shed_deadlines = List.filled(standings.size, forever)
-  planner.shed(edit shed_deadlines, :minor, closet.shed_minor_at)
-  planner.shed(edit shed_deadlines, :normal, closet.shed_normal_at)
-  deadlines = planner.settle_and_rescue(shed_deadlines, judge)
+  at_levels = planner.level_deadlines(with_levels, List.filled(standings.size, forever))
+  deadlines = planner.shed_and_settle(at_levels, judge)
 
   off_times = planner.off_times(deadlines)
   stop_times = List.filled_by(standings.size, machine => {
@@ -69,6 +74,13 @@ pub fn plan(
   })
 
   Plan { stop_times, is_safe: planner.keep_power(planner.to_save(), deadlines) }
+}
+
+// Brings these deadlines forward for shedding, last safe moments and rescues.
+fn Planner.shed_and_settle(self, take deadlines: List<Duration>, judge: Planner) -> List<Duration> {
+  @shed(edit deadlines, :minor, @closet.shed_minor_at)
+  @shed(edit deadlines, :normal, @closet.shed_normal_at)
+  @settle_and_rescue(deadlines, judge)
 }
 
 // Has each battery's last machines off before it runs out. Deadlines only move earlier, which only

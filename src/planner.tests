@@ -216,6 +216,73 @@ test "a rescue takes machines from the planner's battery only if that one is too
   expect with_planner(machines, [draining(71_000), draining(71_000), full]) == [0, 70, 70]
 }
 
+fn Machine.at_level(self, level: Percent) -> Machine { Machine { ..self, level } }
+
+test "a machine goes when any one of its batteries is down to its level, or at once if one is" {
+  machines = [machine(200, 20s, [0, 1], importance: each(Importance.all)).at_level(50)]
+  full = draining(360_000)
+  expect seconds(machines, [full, full]) == [1800]
+  expect seconds(machines, [full, draining(190_000)]) == [100]
+  expect seconds(machines, [draining(180_000), full]) == [0]
+  expect seconds([machines[0].at_level(100)], [full, full]) == [0]
+}
+
+test "a battery that counts as empty is down to every level" {
+  machines = [machine(200, 20s, [0, 1]).at_level(each(0, 4, 5))]
+  closet = Closet { ..closet_of(machines), empty_at: 5 }
+  expect in_seconds(plan(closet, [draining(0), draining(300_000)], [:up])) == [0]
+  expect in_seconds(plan(closet, [draining(10_000), draining(300_000)], [:up])) == [100]
+}
+
+test "a level gives way to a healthy supply, and no neighbor counts on that stop" {
+  machines = [machine(200, 60s, [0, 1]).at_level(each(10, 100)), machine(100, 60s, [0])]
+  expect seconds(machines, [draining(100_000), on_mains(0)]) == [none, 430]
+  expect seconds(machines, [on_mains(0), on_mains(0)]) == [none, none]
+}
+
+test "it doesn't if the machine's storage has none, though a battery on mains is down to no level" {
+  storage = machine(100, 60s, [0])
+  supplies = [draining(200_000), on_mains(0)]
+  expect seconds([storage, machine(200, 20s, [0, 1], [0]).at_level(50)], supplies) == [1800, 100]
+  expect seconds([storage, machine(200, 20s, [1], [0]).at_level(50)], supplies) == [1930, 1910]
+}
+
+test "storage is told to stop at its level, so its users go before that, even on mains" {
+  machines = [machine(100, 60s, [0]).at_level(50), machine(100, 20s, [1], needs: [0])]
+  expect seconds(machines, [draining(360_000), on_mains(0)]) == [1800, 1780]
+  expect seconds(machines, [draining(100_000), on_mains(0)]) == [20, 0]
+  expect seconds(machines, [draining(100_000), on_mains(0)], [:up, :leaving(5s)]) == [5, none]
+}
+
+test "the charge that those users save puts the level off" {
+  // The last one draws until 90 s before the level, so 500 W for 432 s is 36,000 J too much.
+  machines = [
+    machine(100, 60s, [0]).at_level(50),
+    machine(0, 100s, [0], needs: [0]),
+    machine(400, 20s, [0], needs: [0, 1]),
+  ]
+
+  expect seconds(machines, [draining(360_000), on_mains(0)]) == [432, 332, 312]
+}
+
+test "a stop at a level puts off shedding, and can make a rescue needless" {
+  machines = [
+    machine(100, 20s, [0], importance: :vital),
+    machine(100, 20s, [0], importance: :minor),
+    machine(800, 10s, [0]).at_level(90),
+  ]
+
+  expect seconds(machines, [draining(360_000), on_mains(0)])[1..] == [some(136), 36]
+
+  supplies = [draining(51_000), draining(360_000)]
+  expect seconds([slow_on_left(), on_both(:normal).at_level(100)], supplies) == [140, 0]
+}
+
+test "a rescue that comes before a machine's level still takes it" {
+  supplies = [draining(51_000), draining(360_000)]
+  expect seconds([slow_on_left(), on_both(:normal).at_level(2)], supplies) == [0, 70]
+}
+
 // Up to seven machines on three batteries, of which the first is low, and the last may have mains.
 fn uneven_closet(seed: u64) -> (Closet, List<Supply>) {
   var rng = random.new(seed), machines = List<Machine>()

@@ -1,0 +1,87 @@
+// Stops a machine that has a level once any one of its batteries is down to it.
+part of planner
+
+fn Planner.level_of(self, machine: Size) -> Percent {
+  @closet.machines[machine].level else panic("only machines with levels wait for one")
+}
+
+// The deadline that each of the `waiting` machines gets from its level, if all machines are also to
+// be off by `others`. They're taken in turn, since each stop puts off the levels that come after
+// it.
+fn Planner.level_deadlines(self, take waiting: List<Size>, others: [Duration]) -> List<Duration> {
+  var deadlines = copy others, at_levels = List.filled(others.size, forever)
+  while @next_at_level(waiting, deadlines) is some((first, soonest)) {
+    is_alike = @closet.machines.map(machine => {
+      machine.level == @level_of(first) and machine.batteries == @closet.machines[first].batteries
+    })
+
+    alike = waiting.filter(machine => is_alike[machine])
+    time = @stop_time_at_level(alike, soonest, deadlines)
+    deadlines = @with_stops_at(deadlines, alike, time)
+    at_levels = @with_stops_at(at_levels, alike, time)
+    waiting.retain(machine => not is_alike[machine])
+  }
+
+  at_levels
+}
+
+// Which of these machines comes to its level first, and when.
+fn Planner.next_at_level(self, waiting: [Size], deadlines: [Duration]) -> (Size, Duration)? {
+  if waiting.is_empty() { return none }
+  firsts = List.filled_by(@supplies.size, battery => {
+    waiting
+      .filter(machine => @closet.machines[machine].batteries.has(battery))
+      .max_by(machine => @level_of(machine))
+  })
+
+  marks: List<Energy> = List.filled_by(firsts.size, battery => match firsts[battery] {
+    some(machine) => energy.charge_at(@closet, battery, @level_of(machine))
+    none => 0
+  })
+
+  var next: (Size, Duration)? = none
+  for battery, time in energy.times_to_fall(@closet, @supplies, @draw_times(deadlines), marks) {
+    if firsts[battery] is some(machine) and time < (next?.1 else forever) { next = (machine, time) }
+  }
+
+  next
+}
+
+// When to stop machines that have the same batteries and level, which is at `soonest` if nothing
+// else changes. But their users have to go before them, and that can put the level off.
+fn Planner.stop_time_at_level(
+  self,
+  alike: [Size],
+  soonest: Duration,
+  deadlines: [Duration],
+) -> Duration {
+  if @is_at_level_by(alike, soonest, deadlines) { return soonest }
+
+  // With this stop, no user would be off any sooner until after the level.
+  var too_soon = soonest, in_time = soonest + (@soonest.max() else 0s)
+  while in_time - too_soon > 1ms {
+    middle = too_soon + (in_time - too_soon) / 2
+    if @is_at_level_by(alike, middle, deadlines) { in_time = middle } else { too_soon = middle }
+  }
+
+  in_time
+}
+
+// Whether they would be down to their level at `time`, if that's when they're told to stop.
+fn Planner.is_at_level_by(self, alike: [Size], time: Duration, deadlines: [Duration]) -> Bool {
+  stopped = @with_stops_at(copy deadlines, alike, time)
+  @next_at_level(alike, stopped) is some((_, reached)) and reached <= time
+}
+
+fn Planner.with_stops_at(
+  self,
+  take deadlines: List<Duration>,
+  machines: [Size],
+  time: Duration,
+) -> List<Duration> {
+  for machine in machines {
+    deadlines[machine] = min(deadlines[machine], time + @closet.machines[machine].stop_time)
+  }
+
+  deadlines
+}
