@@ -1,13 +1,46 @@
 // Stops a machine that has a level once any one of its batteries is down to it.
 part of planner
 
+const max_rounds = 30
+const settled_within = 10ms
+
+// Every machine's deadline. A stop at a level puts off the other stops, and those put off the
+// levels, so each is planned from the other until they agree. Last safe moments and rescues come
+// last in each round, so every round's plan is safe. A rescue can make the rounds go in a circle,
+// and then this returns the last plan with no stop past its level. The first is always one.
+fn Planner.settle_with_levels(self, with_levels: [Size], judge: Planner) -> List<Duration> {
+  var at_levels = @level_deadlines(with_levels, List.filled(@standings.size, forever))
+  var deadlines = @shed_and_settle(at_levels, judge)
+  var in_time = copy deadlines
+  for _ in 0..max_rounds {
+    off_times = @off_times(deadlines)
+    others = List.filled_by(off_times.size, machine => {
+      if off_times[machine] < at_levels[machine] { off_times[machine] } else { forever }
+    })
+
+    revised = @level_deadlines(with_levels, others)
+    delays = with_levels.map(machine => {
+      min(revised[machine], others[machine]) - min(at_levels[machine], others[machine])
+    })
+
+    if delays.all(delay => delay >= -settled_within) {
+      in_time = deadlines
+      if delays.all(delay => delay <= settled_within) { break }
+    }
+
+    at_levels = revised
+    deadlines = @shed_and_settle(at_levels, judge)
+  }
+
+  in_time
+}
+
 fn Planner.level_of(self, machine: Size) -> Percent {
   @closet.machines[machine].level else panic("only machines with levels wait for one")
 }
 
 // The deadline that each of the `waiting` machines gets from its level, if all machines are also to
-// be off by `others`. They're taken in turn, since each stop puts off the levels that come after
-// it.
+// be off by `others`. They're taken in turn, since each stop puts off the later levels.
 fn Planner.level_deadlines(self, take waiting: List<Size>, others: [Duration]) -> List<Duration> {
   var deadlines = copy others, at_levels = List.filled(others.size, forever)
   while @next_at_level(waiting, deadlines) is some((first, soonest)) {

@@ -61,8 +61,7 @@ pub fn plan(
   })
 
   // The time by which each machine has to be off.
-  at_levels = planner.level_deadlines(with_levels, List.filled(standings.size, forever))
-  deadlines = planner.shed_and_settle(at_levels, judge)
+  deadlines = planner.settle_with_levels(with_levels, judge)
 
   off_times = planner.off_times(deadlines)
   stop_times = List.filled_by(standings.size, machine => {

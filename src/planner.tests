@@ -283,6 +283,59 @@ test "a rescue that comes before a machine's level still takes it" {
   expect seconds([slow_on_left(), on_both(:normal).at_level(2)], supplies) == [0, 70]
 }
 
+test "shedding puts off a level, which puts off the next shedding" {
+  machines = [
+    machine(100, 20s, [0], importance: :vital),
+    machine(100, 20s, [0]),
+    machine(200, 20s, [0], importance: :vital).at_level(50),
+    machine(600, 20s, [0], importance: :minor),
+  ]
+
+  expect seconds(machines, [draining(360_000), on_mains(0)])[1..] == [some(627), 297, 72]
+}
+
+test "so does another machine's last safe moment, or a stop for its rescue" {
+  // The user draws 400 W of right until 940 s, and the last machine has the other 164,000 J.
+  batteries = ["left", "right"].map(name => Battery { name, watt_hours: 300 })
+  machines = [
+    machine(100, 60s, [0]),
+    machine(400, 20s, [1], needs: [0]),
+    machine(100, 20s, [1]).at_level(50),
+  ]
+
+  closet = Closet { ..closet_of(machines), batteries }
+  expect in_seconds(plan(closet, [draining(100_000), draining(1_080_000)], [:up, :up, :up]))
+    == [930, 910, 1640]
+
+  // Right gives the neighbor 20,000 J, and has 160,000 J more above the level.
+  rescued = [slow_on_left(), on_both(:normal), machine(100, 20s, [1]).at_level(50)]
+  expect seconds(rescued, [draining(51_000), draining(360_000)]) == [0, 70, 1600]
+}
+
+test "a level and the last safe moment that it puts off agree, though each moves the other" {
+  // The last machine leaves 33,000 J at its level, so the storage has until 330 s after that. Its
+  // user is off 400 s sooner, and has drawn 100 W until 70 s before the level.
+  machines = [
+    machine(100, 400s, [0]),
+    machine(100, 20s, [0], needs: [0]),
+    machine(100, 20s, [0]).at_level(10),
+  ]
+
+  expect seconds(machines, [draining(353_000), on_mains(0)]) == [1000, 980, 1080]
+}
+
+test "users that go ahead of their storage's level put off an earlier level too" {
+  // The third draws until 190 s before the first one's level, which is 100 s after the last one's.
+  machines = [
+    machine(160, 60s, [0]).at_level(45),
+    machine(0, 200s, [0], needs: [0]),
+    machine(100, 20s, [0], needs: [0, 1]),
+    machine(100, 10s, [0]).at_level(50),
+  ]
+
+  expect seconds(machines, [draining(351_000), on_mains(0)]) == [600, 400, 380, 500]
+}
+
 // Up to seven machines on three batteries, of which the first is low, and the last may have mains.
 fn uneven_closet(seed: u64) -> (Closet, List<Supply>) {
   var rng = random.new(seed), machines = List<Machine>()
@@ -312,6 +365,21 @@ fn uneven_closet(seed: u64) -> (Closet, List<Supply>) {
   (Closet { ..closet_of(machines), batteries }, supplies)
 }
 
+// About half of the machines have levels, and half of the closets begin with full batteries.
+fn closet_with_levels(seed: u64) -> (Closet, List<Supply>) {
+  (uneven, supplies) = uneven_closet(seed)
+  var closet = uneven, rng = random.new(~seed)
+  is_full = rng.below(2) == 0
+  for edit machine in closet.machines {
+    if rng.below(2) == 0 {
+      machine.level = rng.below(if is_full { 101 } else { 40 })
+    }
+  }
+
+  full = supplies.map(supply => Supply { ..supply, charge: draining(1_080_000).charge })
+  (closet, if is_full { full } else { supplies })
+}
+
 // The machines that lose power if each draws it until its stop ends, and for `margin` more. So do
 // those that have to stop, and outlast the planner.
 fn lost(closet: Closet, supplies: [Supply], stop_times: [Duration], margin: Duration) -> List<Int> {
@@ -336,18 +404,30 @@ fn stays_on(closet: Closet, supplies: [Supply], machine: Size) -> Bool {
 }
 
 test "a plan saves just the machines that stopping everything at once would" (seed: u64) {
-  expect_to_save_all_it_can(seed, [])
+  expect_to_save_all_it_can(seed, [], uneven_closet)
 }
 
 test "it does so whichever batteries feed the planner" (seed: u64) {
   batteries: List<Size> = [0, 1, 2]
   wiring = 1 + Int(seed % 7)
-  expect_to_save_all_it_can(seed, batteries.filter(battery => (wiring >> battery) % 2 == 1))
+  planner_batteries = batteries.filter(battery => (wiring >> battery) % 2 == 1)
+  expect_to_save_all_it_can(seed, planner_batteries, uneven_closet)
 }
 
-fn expect_to_save_all_it_can(seed: u64, planner_batteries: [Size]) {
+test "it does so whatever levels the machines have" (seed: u64) {
+  batteries: List<Size> = [0, 1, 2]
+  wiring = Int(seed % 8)
+  planner_batteries = batteries.filter(battery => (wiring >> battery) % 2 == 1)
+  expect_to_save_all_it_can(seed, planner_batteries, closet_with_levels)
+}
+
+fn expect_to_save_all_it_can(
+  seed: u64,
+  planner_batteries: [Size],
+  draw: fn(u64) -> (Closet, List<Supply>),
+) {
   for variation in 0..20 {
-    (uneven, supplies) = uneven_closet(seed *% 20 +% u64(variation))
+    (uneven, supplies) = draw(seed *% 20 +% u64(variation))
     var closet = Closet { ..uneven, planner_batteries }
     for battery in planner_batteries { closet.batteries[battery].other_watts = 30 }
     all_up = List.filled(closet.machines.size, Standing.up)
@@ -364,5 +444,33 @@ fn expect_to_save_all_it_can(seed: u64, planner_batteries: [Size]) {
 
     expect is_safe == lost(closet, supplies, at_once, closet.margin).is_empty()
     for index, time in stop_times { expect time >= at_once[index] }
+  }
+}
+
+test "no plan keeps a machine past its level, unless its users or a healthy supply do" (seed: u64) {
+  for variation in 0..20 { expect_no_stop_past_a_level(seed *% 20 +% u64(variation)) }
+}
+
+fn expect_no_stop_past_a_level(seed: u64) {
+  (closet, supplies) = closet_with_levels(seed)
+  all_up = List.filled(closet.machines.size, Standing.up)
+  soonest = soonest_off(closet, all_up)
+  stop_times = plan(closet, supplies, all_up).stop_times
+  draw_times = List.filled_by(stop_times.size, index => {
+    min(stop_times[index] + closet.machines[index].stop_time + closet.margin, forever)
+  })
+
+  // Levels are planned to within 10 ms, in which no closet here draws 100 J.
+  with_slack = supplies.map(supply => Supply { ..supply, charge: supply.charge + 100_000_000 })
+  for index, machine in closet.machines {
+    level = machine.level else continue
+    if stays_on(closet, supplies, index)
+        or stop_times[index] + machine.stop_time == soonest[index] {
+      continue
+    }
+
+    marks = supplies.map(_ => draining(level * 10_800).charge)
+    fall_times = energy.times_to_fall(closet, with_slack, draw_times, marks)
+    for battery in machine.batteries { expect stop_times[index] <= fall_times[battery] }
   }
 }
