@@ -26,14 +26,19 @@ pub fn charge_at(closet: Closet, battery: Size, percent: Percent) -> Energy {
 pub fn loads(closet: Closet, supplies: [Supply], is_drawing: fn(Int) -> Bool) -> List<Int> {
   var watts: List<Int> = closet.batteries.map(battery => Int(battery.other_watts))
   for index, machine in closet.machines {
-    if not is_drawing(index) { continue }
-    live_count = machine.batteries.count(battery => supplies[battery].is_live())
-    for battery in machine.batteries {
-      if supplies[battery].is_live() { watts[battery] += machine.watts.ceil_div(live_count) }
+    if is_drawing(index) {
+      for_each_share(machine, supplies, (battery, share) => watts[battery] += share)
     }
   }
 
   watts
+}
+
+fn for_each_share(machine: Machine, supplies: [Supply], handle: fn(Size, Int)) {
+  live_count = machine.batteries.count(battery => supplies[battery].is_live())
+  for battery in machine.batteries {
+    if supplies[battery].is_live() { handle(battery, machine.watts.ceil_div(live_count)) }
+  }
 }
 
 fn time_to_use(charge: Energy, watts: Int) -> Duration {
@@ -53,13 +58,16 @@ pub fn times_to_fall(
   marks: [Energy],
 ) -> List<Duration> {
   var supplies = copy supplies_now, times = List.filled(marks.size, forever), elapsed = 0s
+  var watts = loads(closet, supplies, machine => draw_times[machine] > 0s)
+  var going_off = List.filled_by(draw_times.size, machine => machine)
+  going_off.retain(machine => 0s < draw_times[machine] < forever)
+  going_off.sort_by_int(machine => -draw_times[machine].micros())  // The next to go is last.
   loop {
-    watts = loads(closet, supplies, machine => draw_times[machine] > elapsed)
-
     // The loads are steady until a machine goes off or a battery runs out.
-    var steady_for = forever
-    for time in draw_times {
-      if elapsed < time < forever { steady_for = min(steady_for, time - elapsed) }
+    var steady_for = if going_off.last() is some(next) {
+      draw_times[next] - elapsed
+    } else {
+      forever
     }
 
     for battery, supply in supplies {
@@ -76,10 +84,20 @@ pub fn times_to_fall(
 
     if steady_for == forever { return times }
     elapsed += steady_for
+    var has_run_out = false
     for battery, edit supply in supplies {
-      if not supply.is_on_mains {
-        supply.charge = left_after(supply.charge, watts[battery], steady_for)
-      }
+      if supply.is_on_mains or supply.charge == 0 { continue }
+      supply.charge = left_after(supply.charge, watts[battery], steady_for)
+      if supply.charge == 0 { has_run_out = true }
+    }
+
+    while going_off.last() is some(next) and draw_times[next] <= elapsed {
+      for_each_share(closet.machines[next], supplies, (battery, share) => watts[battery] -= share)
+      _ = going_off.pop()
+    }
+
+    if has_run_out {
+      watts = loads(closet, supplies, machine => draw_times[machine] > elapsed)
     }
   }
 }

@@ -1,3 +1,4 @@
+import random
 import ./samples { closet_of, draining, machine, on_mains }
 
 test "the charge below the empty level isn't usable" {
@@ -32,4 +33,62 @@ test "a battery that's past its mark still runs out, and so loads the other" {
   mark = draining(2000).charge
   expect times_to_fall(closet, [draining(1000), draining(5000)], [forever], [mark, mark])
     == [0s, 20s]
+}
+
+// It works out every load afresh at each step.
+fn plain_times_to_fall(
+  closet: Closet,
+  supplies_now: [Supply],
+  draw_times: [Duration],
+  marks: [Energy],
+) -> List<Duration> {
+  var supplies = copy supplies_now, times = List.filled(marks.size, forever), elapsed = 0s
+  loop {
+    watts = loads(closet, supplies, machine => draw_times[machine] > elapsed)
+
+    // The loads are steady until a machine goes off or a battery runs out.
+    var steady_for = forever
+    for time in draw_times {
+      if elapsed < time < forever { steady_for = min(steady_for, time - elapsed) }
+    }
+
+    for battery, supply in supplies {
+      if supply.is_on_mains { continue }
+      if supply.charge > marks[battery] {
+        steady_for = min(steady_for, time_to_use(supply.charge - marks[battery], watts[battery]))
+      } else {
+        times[battery] = min(times[battery], elapsed)
+        if supply.charge > 0 {
+          steady_for = min(steady_for, time_to_use(supply.charge, watts[battery]))
+        }
+      }
+    }
+
+    if steady_for == forever { return times }
+    elapsed += steady_for
+    for battery, edit supply in supplies {
+      if not supply.is_on_mains {
+        supply.charge = left_after(supply.charge, watts[battery], steady_for)
+      }
+    }
+  }
+}
+
+test "the forecast is the same as a plain one's" (seed: u64) {
+  var rng = random.new(seed)
+  wirings: List<List<Size>> = [[0], [1], [0, 1]]
+  var closet = closet_of(
+    List.filled_by(rng.below(12), _ => machine(rng.below(900), 1s, wirings[rng.below(3)]))
+  )
+  closet.batteries[0].other_watts = rng.below(3)
+  draw_times =
+    closet.machines.map(_ => if rng.below(5) == 0 { forever } else { (rng.below(12) - 1) * 20s })
+  supplies = closet.batteries.map(_ => Supply {
+    ..draining(rng.below(20) * 18_000),
+    is_on_mains: rng.below(5) == 0,
+  })
+
+  marks = closet.batteries.map(_ => draining(rng.below(4) * 36_000).charge)
+  expect times_to_fall(closet, supplies, draw_times, marks)
+    == plain_times_to_fall(closet, supplies, draw_times, marks)
 }
