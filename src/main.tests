@@ -1673,3 +1673,53 @@ test "plan sheds a machine before its level, if that comes sooner" {
     expect rows == ["build    minor         12:00   12:20", "nas      vital        184:00  189:00"]
   })
 }
+
+test "watch stops a machine at its level, forces it off, and starts it while still below that level" {
+  with_closet(() => {
+    write_build_with_level(95)
+    script("stop-build", Script { steps: [:sleep(24h)] })
+    watch = start_watch()
+
+    // Left delivers 500 W, which is 1% in 7.2 s.
+    for percent in reverse 96..=100 {
+      set_battery("left", "OB", percent)
+      set_battery("right", "OB", 100)
+      wait(7.2s)
+    }
+
+    expect commands() == ""
+      and log_of(watch).any(line => line.starts_with("plan: stop build in 0:"))
+    set_battery("left", "OB", 95)
+    wait(5s)
+    expect commands() == "stop-build"
+    wait(18s)
+    expect commands() == "stop-build"
+    wait(2s)
+    expect commands() == "stop-build force-build"
+
+    set_both("OL CHRG", 88)
+    wait(2m)
+    expect commands() == "stop-build force-build start-build"
+    expect read_file("state/stopped.json") == `{"stopped":[]}`
+  })
+}
+
+test "watch keeps a machine on below its level while its other battery is on mains" {
+  with_closet(() => {
+    write_build_with_level(95)
+    set_battery("left", "OB", 90)
+    watch = start_watch()
+    wait(1m)
+    expect commands() == "" and not watch.stdout().contains("build in")
+
+    set_battery("right", "OB", 100)
+    wait(6s)
+    expect commands() == "stop-build"
+
+    // It comes back on right alone, and stays, though left is down to every level.
+    set_battery("right", "OL", 100)
+    set_battery("left", "OB LB", 9)
+    wait(5m)
+    expect commands() == "stop-build stop-nas start-build"
+  })
+}

@@ -69,6 +69,22 @@ test "a planner that's restarted during a shutdown finishes it, however often" (
   world.expect_all_back()
 }
 
+test "no level costs a machine its power if the planner is restarted, or batteries fall silent" (
+  seed: u64,
+  midway: Midway,
+  silent: Wiring?,
+) {
+  var world = World(crowded(seed).with_levels(seed))
+  world.answers_at_once_if_off = true
+  world.into_shutdown(midway)
+  if silent is none { world.restart_planner() }
+  world.silence(silent)
+  world.run_until_empty(world.dark())
+  world.silence(none)
+  world.expect_all_back()
+  expect world.crashed == []
+}
+
 // The world judges that no force comes early.
 test "no restart puts off a force, though the batteries are slow to answer the new run" (
   seed: u64,
@@ -374,16 +390,20 @@ fn draw_mishap(edit rng: random.Rng) -> Mishap {
 }
 
 test "orders follow the rules through any run of mishaps, and all come back" (seed: u64) {
-  go_through_mishaps(seed, none)
+  go_through_mishaps(crowded(seed), seed, none)
 }
 
 test "so they do if the planner goes down with its own batteries" (seed: u64, planner: Wiring) {
-  go_through_mishaps(seed, planner)
+  go_through_mishaps(crowded(seed), seed, planner)
+}
+
+test "and if machines have levels" (seed: u64, planner: Wiring?) {
+  go_through_mishaps(crowded(seed).with_levels(seed), seed, planner)
 }
 
 // Machines may crash here, but the world still judges every order.
-fn go_through_mishaps(seed: u64, planner: Wiring?) {
-  var world = World(crowded(seed), planner), rng = random.new(~seed)
+fn go_through_mishaps(design: Design, seed: u64, planner: Wiring?) {
+  var world = World(design, planner), rng = random.new(~seed)
   world.answers_at_once_if_off = rng.below(2) == 0
   for _ in 0..30 {
     world.suffer(draw_mishap(edit rng))

@@ -123,12 +123,12 @@ fn needless_losses(take world: World, failed: Wiring) -> List<Size> {
 
 test "no machine loses power that stopping everything at once would save" (seed: u64) {
   set_time_limit(120s)
-  expect_no_needless_losses(seed, none)
+  expect_no_needless_losses(crowded(seed), seed, none)
 }
 
 test "nor is one left running when the planner's batteries give out" (seed: u64, planner: Wiring) {
   set_time_limit(120s)
-  expect_no_needless_losses(seed, planner)
+  expect_no_needless_losses(crowded(seed), seed, planner)
 }
 
 test "a force that ends just as the planner's battery is empty has saved its machine" {
@@ -136,9 +136,8 @@ test "a force that ends just as the planner's battery is empty has saved its mac
   expect needless_losses(World.at_charge(crowded(1053), [6, 63], left), both) == []
 }
 
-fn expect_no_needless_losses(seed: u64, planner: Wiring?) {
+fn expect_no_needless_losses(design: Design, seed: u64, planner: Wiring?) {
   var rng = random.new(~seed)
-  design = crowded(seed)
   all = (1 << design.spares.size) - 1
   for weak in 0..60 by 5 {
     var percents = design.spares.map(_ => Percent(100 - rng.below(101) * rng.below(2)))
@@ -248,4 +247,28 @@ test "a worn battery crashes its slow machine, unless it's measured" {
   world.overstate(each(125, 200), has_true_figures: false)
   world.run_until_empty(world.dark())
   expect world.crashed.is_empty() == is_measured
+}
+
+test "no level costs a machine its power or its planner, and all come back" (
+  seed: u64,
+  planner: Wiring?,
+  failed: Wiring?,
+) {
+  var world = World(crowded(seed).with_levels(seed), planner)
+  world.run_until_empty(if failed is some(wiring) { world.lit_but(wiring) } else { world.dark() })
+  world.run(world.lit(), recovery_seconds)
+  expect world.abandoned == [] and world.crashed == []
+  expect world.has_proved_too_small() or world.hardware.all(machine => machine.is_on)
+}
+
+test "nor does one from a low charge, if stopping everything at once would save the machine" (
+  seed: u64,
+  planner: Wiring?,
+) {
+  set_time_limit(120s)
+  expect_no_needless_losses(crowded(seed).with_levels(seed), seed, planner)
+}
+
+test "nor in a second outage, which begins below the levels" (seed: u64, starts: u8) {
+  expect_to_survive_a_second_outage(World(crowded(seed).with_levels(seed)), starts)
 }

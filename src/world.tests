@@ -35,6 +35,7 @@ pub data Box {
   importance: Importance = :normal,
   needs: u8 = 0,
   temper: Temper = :last_second,
+  level: Percent? = none,
 }
 
 pub type Boxes = List<Box> where 1 <= it.size <= 6
@@ -63,6 +64,16 @@ pub fn crowded(seed: u64) -> Design {
   Design { boxes, spares, is_measured: rng.below(2) == 0 }
 }
 
+// Gives about half of the machines a level.
+pub fn Design.with_levels(take self, seed: u64) -> Design {
+  var rng = random.new(seed +% 1)
+  for edit box in @boxes {
+    if rng.below(2) == 0 { box.level = rng.below(101) }
+  }
+
+  self
+}
+
 fn Design.closet(self, planner: Wiring?) -> Closet {
   var machines = List<Machine>()
   for index, box in @boxes {
@@ -78,6 +89,7 @@ fn Design.closet(self, planner: Wiring?) -> Closet {
       stop_time: box.stop_seconds * 1s,
       batteries: picked(box.wiring, @spares.size),
       needs: needs.keys(),
+      level: box.level,
     })
   }
 
@@ -267,8 +279,27 @@ fn World.tick_with_planner(edit self) {
     has_news = @finish_jobs()
   }
 
+  for machine in 0..@boxes.size { expect not @outstays_its_level(machine) }
   @flow()
   @now += 1
+}
+
+// Its level has been seen, and nothing excuses it, but neither it nor a user is on its way down.
+fn World.outstays_its_level(self, machine: Size) -> Bool {
+  level = @boxes[machine].level else return false
+  is_low = @batteries_of(machine).any(battery => {
+    @recent_answer(battery) is some(answer) and not answer.has_mains and answer.percent <= level
+  })
+
+  is_fed = ([machine] + @closet.machines[machine].needs).all(each => {
+    @looks_healthy(each) or @is_unwatched(each)
+  })
+
+  is_under_way = @hardware[machine].told_at is not none or any user in 0..@boxes.size {
+    @closet.machines[user].needs.has(machine) and @hardware[user].told_at is not none
+  }
+
+  is_low and not is_fed and @is_plainly_on(machine) and not is_under_way
 }
 
 fn World.finish_stopping(edit self) {
