@@ -81,6 +81,16 @@ pub spec fn follows_answers(closet: Closet, gauges: [Gauge?], situation: Situati
     }
 }
 
+// One of its batteries last said that it's off mains, and either empty or down to its level.
+pub spec fn shows_its_level(closet: Closet, gauges: [Gauge?], machine: Machine) -> Bool {
+  machine.level is some(level) and any battery in machine.batteries {
+    battery < gauges.size
+      and gauges[battery] is some(known)
+      and not known.reading.is_on_mains
+      and (known.reading.percent <= level or known.reading.percent <= closet.empty_at)
+  }
+}
+
 // The settling time begins again for each battery that wasn't known to be on mains, and no other.
 pub spec fn tracks_outages(before: Situation, after: Situation) -> Bool {
   every battery, supply in before.supplies {

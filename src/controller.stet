@@ -3,7 +3,7 @@
 import ./beliefs {
   are_possible, battery_names_differ, changes_only, counts_as_stopped, differs_only_in_figures,
   follows_answers, has_its_figures, is_doubted, is_resumable, last_answer, only_adds_doubt,
-  tracks_outages,
+  shows_its_level, tracks_outages,
 }
 import ./closet { Closet, Figures, Machine }
 import ./energy { Supply }
@@ -472,6 +472,13 @@ pub fn Controller.decide(edit self) -> List<Order> {
     }
   }
 
+  // A stop is due once a gauge shows the machine's level.
+  claim every index, machine in @closet.machines {
+    if is_owed_a_stop(@closet, @situation, index, shows_its_level(@closet, @gauges, machine)) {
+      result.has(Order { machine: index, move: :send(:stop) })
+    }
+  }
+
   // A shutdown is given up only for a machine that has power again.
   claim every order in result {
     if order.move is :spare { must_stay_on(@closet, @situation, order.machine) }
@@ -509,7 +516,8 @@ pub fn Controller.decide(edit self) -> List<Order> {
 
   var orders = List<Order>()
   for machine, time in @stop_times {
-    if rules.shutdown_move(@closet, @situation, machine, time <= close_enough) is some(move) {
+    is_due = time <= close_enough or rules.is_down_to_its_level(@closet, @situation, machine)
+    if rules.shutdown_move(@closet, @situation, machine, is_due) is some(move) {
       orders.push(Order { machine, move })
     }
   }

@@ -95,7 +95,16 @@ fn awaits_an_answer(closet: Closet, situation: Situation, machine: Size) -> Bool
     })
 }
 
-// `is_due` says that the plan wants this machine stopped now.
+// A machine that's already down to its level is due, whatever the plan says.
+pub fn is_down_to_its_level(closet: Closet, situation: Situation, machine: Size) -> Bool {
+  level = closet.machines[machine].level else return false
+  closet.machines[machine].batteries.any(battery => {
+    supply = situation.supplies[battery]
+    not supply.is_on_mains and supply.charge <= energy.charge_at(closet, battery, level)
+  })
+}
+
+// `is_due` says that the plan or its level wants this machine stopped now.
 pub fn shutdown_move(closet: Closet, situation: Situation, machine: Size, is_due: Bool) -> Move? {
   spec is_in_danger = not must_stay_on(closet, situation, machine)
   spec is_unused = has_no_users_left(closet, situation, machine)
