@@ -35,6 +35,16 @@ sed 's/"name": "b0",/& "other_watts": 30,/; s/^{/{"planner_batteries": ["b0"], /
 test "$(grep -c '^m[0-9].*:' plan)" = 300
 test "$(grep -c 'may run out' plan)" = 0
 
+# Every machine that isn't a store gets a level, and just the four at 100% go at once.
+awk '{
+  for (m = 10; m < 300; m++) sub("\"name\": \"m" m "\",", "& \"stop_at_percent\": " 30 + m % 71 ",")
+  print
+}' room.json > levels.json
+"$PROGRAM" plan levels.json > plan 2> /dev/null
+test "$(grep -c '^m[0-9].*:' plan)" = 300
+test "$(grep -c 'may run out' plan)" = 0
+test "$(awk '$3 == "0:00" { print $1 }' plan | sort | tr '\n' ' ')" = 'm141 m212 m283 m70 '
+
 mkdir off
 touch log
 "$PROGRAM" watch room.json --state state > log 2> /dev/null &
