@@ -55,18 +55,39 @@ test "a planner that's restarted during a shutdown finishes it, however often" (
   midway: Midway,
   runs: List<Lag>,
 ) {
-  var world = World(crowded(seed))
+  _ = restart_during_shutdown(seed, midway, runs)
+}
+
+// Rule 5 relies on forcing off to work, as README.md says.
+test "restarts that keep cutting a force short can use up the margin, but all still come back" {
+  expect restart_during_shutdown(1, Midway { machines: 4, lag: 1 }, List.filled(159, 1)) == [0]
+}
+
+// Returns the machines that crashed.
+fn restart_during_shutdown(seed: u64, midway: Midway, runs: [Lag]) -> List<Size> {
+  var world = World(crowded(seed)), has_cut_a_last_force = false
   world.answers_at_once_if_off = true
   world.into_shutdown(midway)
   world.restart_planner()
   for seconds in runs {
     world.run(world.dark(), seconds)
+    if world.is_forcing_past_the_margin() { has_cut_a_last_force = true }
     world.restart_planner()
   }
 
   world.run_until_empty(world.dark())
-  expect world.crashed == []
+  expect has_cut_a_last_force or world.crashed == []
+  crashed = world.crashed
   world.expect_all_back()
+  crashed
+}
+
+fn World.is_forcing_past_the_margin(self) -> Bool {
+  any machine, its in @hardware {
+    its.job?.command == :force_off
+      and its.told_at is some(time)
+      and time + @boxes[machine].stop_seconds + @closet.margin.seconds() <= @now
+  }
 }
 
 test "no level costs a machine its power if the planner is restarted, or batteries fall silent" (
