@@ -18,11 +18,13 @@ fn Planner.settle_with_levels(self, with_levels: [Size], judge: Planner) -> List
       if off_times[machine] < at_levels[machine] { off_times[machine] } else { forever }
     })
 
-    revised = @level_deadlines(with_levels, others)
-    delays = with_levels.map(machine => {
-      min(revised[machine], others[machine]) - min(at_levels[machine], others[machine])
-    })
+    // A level that comes after its machine's stop is left out, or it could put that stop off.
+    var revised = @level_deadlines(with_levels, others)
+    for machine, edit deadline in revised {
+      if others[machine] < deadline { deadline = forever }
+    }
 
+    delays = with_levels.map(machine => revised[machine] - at_levels[machine])
     if delays.all(delay => delay >= -settled_within) {
       in_time = deadlines
       if delays.all(delay => delay <= settled_within) { break }

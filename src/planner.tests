@@ -336,6 +336,17 @@ test "users that go ahead of their storage's level put off an earlier level too"
   expect seconds(machines, [draining(351_000), on_mains(0)]) == [600, 400, 380, 500]
 }
 
+test "a level doesn't put off its own machine's shedding, by the users that would go ahead of it" {
+  machines = [
+    machine(100, 20s, [0], importance: :minor).at_level(each(70..80)),
+    machine(0, 60s, [0], needs: [0], importance: :minor),
+    machine(400, 20s, [0], needs: [0, 1], importance: :minor),
+    machine(100, 20s, [0]),
+  ]
+
+  expect seconds(machines, [draining(360_000), on_mains(0)])[..3] == [some(120), 60, 40]
+}
+
 // Up to seven machines on three batteries, of which the first is low, and the last may have mains.
 fn uneven_closet(seed: u64) -> (Closet, List<Supply>) {
   var rng = random.new(seed), machines = List<Machine>()
