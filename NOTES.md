@@ -59,6 +59,9 @@
   with a healthy supply does go at its level on another battery, if something it needs has none.
 - Storage is told to stop at its level, so its users go before that, even those with a healthy
   supply. If it's already down to its level, they go at once and it follows.
+- Rarely, a level and the other stops keep moving each other. The plan then has that stop early.
+- A rescue counts on the stops at levels. So a level can change who's taken for one, and may spare
+  its own machine.
 - A level counts for a silent battery too, by what it's reckoned to have left.
 - Shedding is planned for the sake of the machines that are up now. So `plan` can show one that
   `watch` then drops, because the more important machine has gone at its level first.
