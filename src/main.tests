@@ -4,6 +4,7 @@ import server/scenarios {
   CommandResult, HostProcess, check_all_or_nothing, check_concurrent, move_clock, power_loss,
   read_file, remove_file, run_command, set_disk_fault, start_command, wait, write_file,
 }
+import ./closet { Closet }
 import ./samples { closet_json }
 
 with scenarios
@@ -1721,5 +1722,127 @@ test "watch keeps a machine on below its level while its other battery is on mai
     set_battery("left", "OB LB", 9)
     wait(5m)
     expect commands() == "stop-build stop-nas start-build"
+  })
+}
+
+// Drains the batteries of closet.json by its own figures, from full, and shows that to the polls.
+// Its machines are off once they're forced, or 90% of their stopping time after they're told.
+data Rig {
+  closet: Closet,
+  joules: List<F64>,
+  has_mains: List<Bool>,
+  is_silent: List<Bool>,
+  told_at: Map<Text, Duration> = Map(),
+  off: List<Text> = [],
+  crashed: List<Text> = [],
+  now: Duration = 0s,
+}
+
+fn Rig.new() -> Rig {
+  closet = config.parse((read_file("closet.json") else "").bytes)
+  for machine in closet.machines {
+    script("stop-{machine.name}", Script { steps: [:sleep(machine.stop_time * 9 / 10)] })
+    script("force-{machine.name}", Script {})
+  }
+
+  rig = Rig {
+    closet,
+    joules: closet.batteries.map(battery => F64(battery.watt_hours * 3600)),
+    has_mains: closet.batteries.map(_ => true),
+    is_silent: closet.batteries.map(_ => false),
+  }
+
+  rig.show_batteries()
+  rig
+}
+
+fn Rig.show_batteries(self) {
+  for index, battery in @closet.batteries {
+    if @is_silent[index] {
+      script("poll-{battery.name}", Script {})
+    } else {
+      percent = (@joules[index] / F64(battery.watt_hours * 36)).floor().to_int_clamped(0, 100)
+      set_battery(battery.name, if @has_mains[index] { "OL" } else { "OB" }, percent)
+    }
+  }
+}
+
+fn Rig.run_until(edit self, end: Duration) {
+  step = @closet.poll_interval / 5
+  while @now < end {
+    @show_batteries()
+    wait(step)
+    @now += step
+    @obey()
+    @drain(step.float_seconds())
+  }
+}
+
+fn Rig.obey(edit self) {
+  sent = commands()
+  for machine in @closet.machines {
+    name = machine.name
+    if sent.contains("stop-{name}") and not @told_at.has(name) { @told_at[name] = @now }
+    has_stopped = @told_at.get(name) is some(time) and time + machine.stop_time * 9 / 10 <= @now
+    if has_stopped or sent.contains("force-{name}") { @off.push_unique(name) }
+  }
+}
+
+fn Rig.drain(edit self, seconds: F64) {
+  for machine in @closet.machines {
+    if @off.has(machine.name) or @crashed.has(machine.name) { continue }
+    live = machine.batteries.filter(battery => @has_mains[battery] or @joules[battery] > 0.0)
+    if live.is_empty() { @crashed.push(machine.name) }
+    for battery in live {
+      if not @has_mains[battery] {
+        @joules[battery] -= F64(machine.watts) * seconds / F64(live.size)
+      }
+    }
+  }
+}
+
+// At ten times the usual speed, app and nas draw 400 W from these batteries of 5 Wh. Mains fails
+// after a second.
+fn small_outage(batteries: [Str]) -> (Rig, HostProcess) {
+  entries =
+    batteries.map(name => "\{\"name\": \"{name}\", \"watt_hours\": 5, \"poll\": \"poll-{name}\"}")
+  names = batteries.map(name => "\"{name}\"").join(", ")
+  both = "\"importance\": \"vital\", \"batteries\": [{names}], "
+  write_closet(
+    "\"poll_seconds\": 0.5, \"margin_seconds\": 3, \"batteries\": [{entries.join(", ")}]",
+    [
+      ("nas", both + `"watts": 100, "stop_seconds": 9`),
+      ("app", both + `"watts": 300, "stop_seconds": 12, "needs": ["nas"]`),
+    ],
+  )
+
+  var rig = Rig()
+  watch = start_watch()
+  rig.run_until(1s)
+  rig.has_mains = rig.has_mains.map(_ => false)
+  (rig, watch)
+}
+
+// Left cuts out and falls silent, a second into the outage.
+fn outage_without_left() -> Rig {
+  var rig = small_outage(["left", "right"]).0
+  rig.run_until(2s)
+  rig.joules[0] = 0.0
+  rig.is_silent[0] = true
+  rig.run_until(60s)
+  rig
+}
+
+test "machines whose other battery fails silently are off before the one that answers is empty" {
+  with_closet(() => {
+    rig = outage_without_left()
+    expect rig.crashed == [] and commands() == "stop-app stop-nas"
+  })
+}
+
+test "the battery that answers isn't measured by a load that the silent one may not share" {
+  with_closet(() => {
+    _ = outage_without_left()
+    expect not run_command("check closet.json --state state").stdout.contains("measured")
   })
 }
