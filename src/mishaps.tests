@@ -4,6 +4,7 @@ import ./handover { Handover }
 import ./rules { Command }
 import ./world {
   Box, Boxes, Design, Overstatement, Seconds, Wiring, World, crowded, left, recovery_seconds,
+  silence_seconds,
 }
 
 type Count = Int where 1 <= it <= 6
@@ -263,6 +264,51 @@ test "nor do batteries that fall silent during a restart, even if the power then
   world.silence(none)
   world.expect_all_back()
   expect world.crashed == []
+}
+
+test "a battery that fails silently costs no machine its power, if the others could save it" (
+  seed: u64,
+  planner: Wiring?,
+  battery: Pick,
+  after: Seconds,
+) {
+  design = crowded(seed)
+  if design.spares.size == 1 { return }
+  var world = World(if seed % 2 == 0 { design } else { design.with_levels(seed) }, planner)
+  world.run(world.dark(), after)
+  world.joules[battery % design.spares.size] = 0.0
+  world.answers[battery % design.spares.size] = false
+
+  // That's as soon as the silence can be noticed.
+  world.run(world.dark(), silence_seconds)
+  lost = world.crashed + world.abandoned
+  is_savable = world.saved_by_stopping_now(world.dark())
+  world.run_until_empty(world.dark())
+  expect (world.crashed + world.abandoned).all(each => lost.has(each) or not is_savable[each])
+}
+
+test "a battery whose partner falls silent gets a true figure or none" (
+  seed: u64,
+  after: Seconds,
+  is_dead: Bool,
+  restarts_planner: Bool,
+) {
+  design = crowded(seed)
+  var world = World(Design { boxes: design.boxes, spares: [design.spares[0], design.spares[0]] })
+  world.run(world.dark(), after)
+
+  // A partner that's nearly empty hands over its load between two polls.
+  if world.last_answers.any(answer => answer?.percent == 0) { return }
+  world.silence(left)
+  if is_dead { world.joules[0] = 0.0 }
+  if restarts_planner { world.restart_planner() }
+  tenths = world.closet.batteries[1].watt_hours * 10
+  while world.joules[1] > 0.0 and world.now < 2000 {
+    world.run(world.dark(), 1)
+    if world.controller.figures.get("1") is some(figure) {
+      expect tenths * 9 / 10 <= figure.units <= tenths * 11 / 10
+    }
+  }
 }
 
 test "machines that boot by themselves are stopped again in time, users first" (

@@ -149,7 +149,7 @@ fn reserve_joules(closet: Closet, battery: Size) -> Int {
 // its mains power, with no long silence, ever since `steady_since`.
 pub data Answer { at: Int, has_mains: Bool, joules: F64, percent: Percent, steady_since: Int }
 
-const silence_seconds = 6
+pub const silence_seconds = 6
 
 pub data Job { command: Command, ends_at: Int }
 
