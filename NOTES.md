@@ -41,6 +41,7 @@
 14. Setting a level (`stop_at_percent`) never costs a machine its power. That gives way to rule 2
     where mains returns to just some batteries, and keeps on a machine that was to go at its level.
 15. A machine that was stopped at its level comes back like any other.
+16. No machine loses power because one of its batteries fails, while another still holds enough.
 
 ## Other rules
 - A healthy supply is a battery that says it's on mains power.
@@ -49,6 +50,9 @@
 - A machine's grace period is its stopping time.
 - A battery that's silent for three polls' time is taken to have been draining since its last
   answer. So an unplugged cable will in the end stop its machines, even with the power on.
+- A silent battery keeps its share of a machine that also counts in full on one that answers, for
+  the sake of its other machines. Shedding still waits for it, by what it's reckoned to have left.
+- The planner too counts on a silent battery only if it has none that answers.
 - A battery that says it's off, or on battery and low, counts as empty whatever its gauge shows.
 - A battery that has never answered stops nothing until another reports an outage. Then it counts
   as empty.
@@ -120,7 +124,7 @@
   hand before an outage may be started after it. Take it out of the closet to keep it off.
 - A machine whose state is in doubt is stopped as if it were on, and later started as if it were
   off. That's one that an earlier run stopped, that failed to start, that `is_on` found on, or whose
-  batteries were all empty.
+  batteries were all empty. A silent one doesn't count for that if another of them answers.
 - Every machine is in doubt if the last run left any off, or ended in an outage. One that wasn't
   stopped still counts as never stopped, even if its start fails. It stays in doubt through further
   restarts until its start has worked, and each of those puts what it needs in doubt again too. Any
@@ -135,6 +139,9 @@
 - In a measurement, a machine may be on until its stop or its force has worked, whatever its
   `is_on` says. Its watts are shared exactly among its live batteries, and one whose latest answer
   is recent and not empty is live.
+- A battery isn't measured while one that shares any of its machines is silent, or has never
+  answered, unless that one's last answer showed it empty. So a measurement counts only once those
+  have answered again, usually a poll later, and is dropped if its discharge ends first.
 - `watch` never raises a figure, even one that a bad discharge has left too low for its reserve.
 - A figure above `watt_hours` is saved and shown like any other, and adds nothing to what's held.
 - The state folder keeps the figure of a battery that has left the closet, or isn't measured.

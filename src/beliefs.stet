@@ -51,7 +51,7 @@ pub spec fn are_possible(closet: Closet, supplies: [Supply]) -> Bool {
 
 // A battery that has answered is on mains only if it said so within three polls' time, and its
 // charge is then what it said, less what counts as empty. Otherwise it's no more than that. One
-// that hasn't answered has no charge.
+// that hasn't answered has no charge. None with no recent answer is depended on off mains.
 pub spec fn follows_answer(
   closet: Closet,
   battery: Int,
@@ -59,10 +59,11 @@ pub spec fn follows_answer(
   now: Duration,
   supply: Supply,
 ) -> Bool {
-  known = gauge else return supply.charge == 0
+  known = gauge else return supply.charge == 0 and supply.is_silent == not supply.is_on_mains
   is_recent = now - known.heard_at < closet.poll_interval * 3
   usable_percent = max(known.reading.percent - closet.empty_at, 0)
   supply.is_on_mains == (known.reading.is_on_mains and is_recent)
+    and supply.is_silent == not is_recent
     and is_within(closet, battery, supply.charge, known.reading.percent)
     and is_within(closet, battery, known.reckoned, known.reading.percent)
     and is_within(closet, battery, known.smoothed, 100)

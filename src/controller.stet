@@ -296,14 +296,17 @@ pub fn Controller.hear(edit self, battery: Size, reading: Reading) {
       and @closet.batteries[battery].figure is some(figure)
       and figure <= (earlier.ceiling else figure))
 
+  now = @situation.now
+  known_until = meter.load_known_until(@closet, @gauges, battery, now)
   edit its = @closet.batteries[battery]
   held = its.capacity()
-  if meter.hear(edit @meters[battery], its, reading, @closet.empty_at) is some(figure) {
+  if meter.hear(edit @meters[battery], its, reading, @closet.empty_at, now, known_until)
+      is some(figure) {
     its.figure = figure
     @figures[its.name] = figure
   }
 
-  var latest = Gauge(@closet, battery, reading, @situation.now)
+  var latest = Gauge(@closet, battery, reading, now)
   if @gauges[battery] is some(earlier) { latest.carry_on_from(earlier, held, @closet, battery) }
   @gauges[battery] = latest
   @situation.has_answered[battery] = true
@@ -320,10 +323,11 @@ fn update_supplies(edit situation: Situation, closet: Closet, gauges: [Gauge?]) 
 
   situation.supplies = gauge.supplies(closet, gauges, situation.now)
 
-  // One whose batteries are all empty may lose power before its turn to stop. If the power then
-  // returns, its users mustn't be started as though it were running.
+  // One whose dependable batteries are all empty may lose power before its turn to stop. If the
+  // power then returns, its users mustn't be started as though it were running.
   for index, machine in closet.machines {
-    has_power = machine.batteries.any(battery => situation.supplies[battery].is_live())
+    batteries = energy.dependable(machine.batteries, situation.supplies)
+    has_power = batteries.any(battery => situation.supplies[battery].is_live())
     if not has_power and situation.statuses[index].phase is :running | :unwatched {
       situation.statuses[index].phase = :unsure
     }

@@ -183,6 +183,17 @@ test "storage that may have lost power before its turn is started before its use
   expect closet.on_mains_until(61s, 100) == [send(:start, storage)]
 }
 
+test "so is storage that may have had only a silent battery left" {
+  var closet = pair()
+  _ = closet.at(0s, battery(100), battery(100))
+  closet.advance_to(3s)
+  closet.hear(1, battery(0))
+  expect closet.act() == [send(:stop, user)]
+  _ = closet.at(4s, mains(100), mains(100))
+  closet.finish(user, :stop, true)
+  expect closet.on_mains_until(64s, 100) == [send(:start, storage)]
+}
+
 // Shows mains power on right each second until `end`, while left is silent, and returns the orders.
 fn Controller.without_left_until(edit self, end: Duration) -> List<Order> {
   var orders = List<Order>()
@@ -432,6 +443,28 @@ test "a battery that's reckoned empty between its answers is still measured with
   }
 
   closet.show(battery(79))
+  expect closet.figure() == 100.0
+}
+
+test "a measurement waits until the battery that shares its load has answered again" {
+  var closet = metered()
+  for second in 0..=201 {
+    left = battery(if second == 0 { 100 } else if second < 201 { 99 } else { 89 })
+    _ = closet.at(second * 1s, left, mains(100))
+  }
+
+  // Left answered first, so right's answer confirms it for left's next reading.
+  expect closet.figure() is none
+  closet.advance_to(202s)
+  closet.hear(0, battery(79))
+  expect closet.figure() == 100.0
+
+  // Right may have died just after that answer.
+  for second in 203..300 {
+    closet.advance_to(second * 1s)
+    closet.hear(0, battery(max(280 - second, 1)))
+  }
+
   expect closet.figure() == 100.0
 }
 

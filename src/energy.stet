@@ -7,12 +7,22 @@ pub type Energy = Int where it >= 0
 pub const tenth_of_a_watt_hour = 360_000_000
 
 // A battery's state. Its charge is only what lies above the level that counts as empty.
-pub data Supply { is_on_mains: Bool, charge: Energy }
+pub data Supply {
+  is_on_mains: Bool,
+  charge: Energy,
+  is_silent: Bool = false,  // so it may be dead, whatever it's reckoned to have left
+}
 
 pub fn Supply.is_live(self) -> Bool { @is_on_mains or @charge > 0 }
 
 pub fn has_healthy_supply(machine: Machine, supplies: [Supply]) -> Bool {
   machine.batteries.any(battery => supplies[battery].is_on_mains)
+}
+
+// Those of these batteries that answer, or all of them if none does.
+pub fn dependable(batteries: [Size], supplies: [Supply]) -> List<Size> {
+  answering = batteries.filter(battery => not supplies[battery].is_silent)
+  if answering.is_empty() { copy batteries } else { answering }
 }
 
 // The usable energy in a battery whose gauge shows this percentage.
@@ -22,7 +32,8 @@ pub fn charge_at(closet: Closet, battery: Size, percent: Percent) -> Energy {
 }
 
 // The watts that each battery delivers. A machine draws evenly from those of its supplies that are
-// live, so when one runs out, the others take on its share.
+// live, so when one runs out, the others take on its share. A silent one may be dead or just
+// unplugged, so it keeps its share, but those that answer count as supplying that too.
 pub fn loads(closet: Closet, supplies: [Supply], is_drawing: fn(Int) -> Bool) -> List<Int> {
   var watts: List<Int> = closet.batteries.map(battery => Int(battery.other_watts))
   for index, machine in closet.machines {
@@ -36,8 +47,14 @@ pub fn loads(closet: Closet, supplies: [Supply], is_drawing: fn(Int) -> Bool) ->
 
 fn for_each_share(machine: Machine, supplies: [Supply], handle: fn(Size, Int)) {
   live_count = machine.batteries.count(battery => supplies[battery].is_live())
+  answering_count = machine.batteries.count(battery => {
+    supplies[battery].is_live() and not supplies[battery].is_silent
+  })
+
   for battery in machine.batteries {
-    if supplies[battery].is_live() { handle(battery, machine.watts.ceil_div(live_count)) }
+    if not supplies[battery].is_live() { continue }
+    sharers = if supplies[battery].is_silent { live_count } else { answering_count }
+    handle(battery, machine.watts.ceil_div(sharers))
   }
 }
 

@@ -1,4 +1,4 @@
-import ./samples { closet_of, draining, on_mains }
+import ./samples { closet_of, draining, on_mains, silent }
 
 fn says(status: Str, charge: Str) -> (Bool, Percent)? {
   output = "battery.charge.low: 10\nbattery.charge: {charge}\nups.status: {status}\nups.load: 7\n"
@@ -31,12 +31,12 @@ fn half_full(is_on_mains: Bool) -> Gauge? {
 test "a battery that falls silent is taken to have been draining since it last answered" {
   gauges = [half_full(true), half_full(false)]
   expect supplies(closet_of([]), gauges, 12.9s) == [on_mains(180_000), draining(170_000)]
-  expect supplies(closet_of([]), gauges, 13s) == [draining(170_000), draining(170_000)]
+  expect supplies(closet_of([]), gauges, 13s) == [silent(170_000), silent(170_000)]
 }
 
 test "a battery that has never answered is empty, which matters once another reports an outage" {
   expect supplies(closet_of([]), [none, half_full(true)], 10s)[0] == on_mains(0)
-  expect supplies(closet_of([]), [none, half_full(false)], 10s)[0] == draining(0)
+  expect supplies(closet_of([]), [none, half_full(false)], 10s)[0] == silent(0)
   expect supplies(closet_of([]), [none, half_full(false)], 2s)[0] == on_mains(0)
 }
 

@@ -9,10 +9,45 @@ pub data Meter {
   discharge: Discharge,
   ceiling: Figure?,           // its figure when the discharge began
   has_lowered: Bool = false,  // what the battery holds
+  // Measurements that wait until the battery's load is known up to the time that they were taken.
+  unconfirmed: List<(Duration, Figure)> = [],
 }
 
-// Takes a battery's answer, and returns its new figure if that gives a measurement.
-pub fn hear(edit meter: Meter?, battery: Battery, reading: Reading, empty_at: Percent) -> Figure? {
+// How far a battery's load is known. One that shares a machine with it may have died just after its
+// latest answer, unless that already showed it empty.
+pub fn load_known_until(
+  closet: Closet,
+  gauges: [Gauge?],
+  battery: Size,
+  now: Duration,
+) -> Duration {
+  var until = now
+  for machine in closet.machines {
+    if not machine.batteries.has(battery) { continue }
+    for partner in machine.batteries {
+      is_empty = gauges[partner] is some(known) and shows_empty(known.reading, closet.empty_at)
+      if partner != battery and not is_empty {
+        until = min(until, gauges[partner]?.heard_at else 0s)
+      }
+    }
+  }
+
+  until
+}
+
+fn shows_empty(reading: Reading, empty_at: Percent) -> Bool {
+  not reading.is_on_mains and reading.percent <= empty_at
+}
+
+// Takes a battery's answer, and returns its new figure if that gives or confirms a measurement.
+pub fn hear(
+  edit meter: Meter?,
+  battery: Battery,
+  reading: Reading,
+  empty_at: Percent,
+  now: Duration,
+  known_until: Duration,
+) -> Figure? {
   if not battery.may_measure or reading.is_on_mains or reading.percent <= empty_at {
     meter = none
     return none
@@ -23,16 +58,22 @@ pub fn hear(edit meter: Meter?, battery: Battery, reading: Reading, empty_at: Pe
     return none
   }
 
+  if running.discharge.hear(reading.percent) is some(taken) {
+    running.unconfirmed.push((now, taken))
+  }
+
+  (_, measured) = try running.unconfirmed.last_where(((time, _)) => time <= known_until)
+  running.unconfirmed.retain(((time, _)) => time > known_until)
+
   // A light load flatters a battery, so no discharge may raise its figure.
-  measured = try running.discharge.hear(reading.percent)
   figure = min(measured, running.ceiling else measured)
   if figure < battery.capacity() { running.has_lowered = true }
   figure
 }
 
 // Adds what the batteries have supplied in the time up to `now`, and ends each discharge whose
-// battery has fallen silent, or feeds nothing. The `supplies` are as they were when that time
-// began.
+// battery has fallen silent, feeds nothing, or shares a machine with a silent one. The `supplies`
+// are as they were when that time began.
 pub fn advance(
   edit meters: [Meter?],
   closet: Closet,
@@ -54,7 +95,8 @@ pub fn advance(
 
   loads = discharge.loads(closet, is_live, may_be_on)
   for battery, edit meter in meters {
-    if recent[battery] is none or loads[battery] == 0 { meter = none }
+    is_load_unknown = now - load_known_until(closet, gauges, battery, now) >= closet.silence_limit()
+    if recent[battery] is none or loads[battery] == 0 or is_load_unknown { meter = none }
     if edit meter is some(running) { running.discharge.supply(loads[battery], elapsed) }
   }
 }

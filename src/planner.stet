@@ -14,6 +14,9 @@ type Planner {
   supplies: [Supply],
   standings: [Standing],
   soonest: List<Duration>,
+  // The batteries that each machine counts on, and those that the planner's computer does.
+  own_batteries: List<List<Size>>,
+  planner_batteries: List<Size>,
   // For each machine, whether it has to be off before the planner's own batteries run out.
   needs_planner: List<Bool>,
   margin: Duration,
@@ -45,7 +48,17 @@ pub fn plan(
   })
 
   needs_planner = stays_on.map(stays => not stays and not closet.planner_batteries.is_empty())
-  planner = Planner { closet, supplies, standings, soonest, needs_planner, margin: closet.margin }
+  planner = Planner {
+    closet,
+    supplies,
+    standings,
+    soonest,
+    own_batteries: closet.machines.map(machine => energy.dependable(machine.batteries, supplies)),
+    planner_batteries: energy.dependable(closet.planner_batteries, supplies),
+    needs_planner,
+    margin: closet.margin,
+  }
+
   allowed = leeway else Leeway { supplies, lateness: 0s }
   judge = Planner {
     ..planner,
@@ -206,9 +219,9 @@ fn last_battery(batteries: [Size], empty_times: [Duration]) -> Size {
 // A machine counts as losing power when this battery runs out. It's the last of its own, or the
 // last of the planner's if that's sooner, since nobody could stop it or force it off after that.
 fn Planner.limiting_battery(self, machine: Size, empty_times: [Duration]) -> Size {
-  own = last_battery(@closet.machines[machine].batteries, empty_times)
+  own = last_battery(@own_batteries[machine], empty_times)
   if not @needs_planner[machine] { return own }
-  planners = last_battery(@closet.planner_batteries, empty_times)
+  planners = last_battery(@planner_batteries, empty_times)
   if empty_times[planners] < empty_times[own] { planners } else { own }
 }
 

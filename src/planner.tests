@@ -1,6 +1,6 @@
 import random
 import ./closet { Battery, Machine }
-import ./samples { closet_of, draining, machine, on_mains }
+import ./samples { closet_of, draining, machine, on_mains, silent }
 
 // The plan in whole seconds, or none for a machine that it doesn't stop.
 fn seconds(machines: [Machine], supplies: [Supply], standings: [Standing]? = none) -> List<Int?> {
@@ -36,6 +36,14 @@ test "a machine with two batteries runs until the second is nearly empty" {
   machines = [machine(200, 60s, [0, 1]), machine(100, 60s, [0])]
   expect seconds(machines, [draining(100_000), draining(300_000)]) == [1680, 430]
   expect seconds(machines, [draining(0), draining(300_000)]) == [1430, 0]
+}
+
+test "it counts in full on the one that answers, and still drains a silent one for its neighbors" {
+  machines = [machine(200, 60s, [0, 1]), machine(100, 60s, [0])]
+  expect seconds(machines, [silent(100_000), draining(300_000)]) == [1430, 430]
+  expect seconds(machines[..1], [silent(300_000), draining(0)]) == [0]
+  expect seconds(machines[..1], [silent(300_000), on_mains(0)]) == [none]
+  expect seconds(machines[..1], [silent(100_000), silent(300_000)]) == [1930]
 }
 
 test "a user makes way for storage whose battery runs out first" {
@@ -206,6 +214,13 @@ test "a machine is shed for the planner's sake only from its batteries, and if n
   expect with_planner([vital, minor], [full, on_mains(0), full]) == [none, 1770]
   expect with_planner([vital, Machine { ..minor, batteries: [2] }], [full, full, full])
     == [3570, 3570]
+}
+
+test "the planner counts on a silent battery only if it has none that answers" {
+  machines = [machine(100, 20s, [1])]
+  full = draining(360_000)
+  expect with_planner(machines, [draining(100_000), full, full], [0, 2]) == [3570]
+  expect with_planner(machines, [draining(100_000), full, silent(360_000)], [0, 2]) == [970]
 }
 
 test "a rescue takes machines from the planner's battery only if that one is too low" {

@@ -31,4 +31,6 @@ pub fn draining(joules: Size) -> Supply {
   Supply { is_on_mains: false, charge: joules * 1_000_000 }
 }
 
+pub fn silent(joules: Size) -> Supply { Supply { ..draining(joules), is_silent: true } }
+
 pub fn on_mains(joules: Size) -> Supply { Supply { is_on_mains: true, charge: joules * 1_000_000 } }
