@@ -1732,6 +1732,7 @@ data Rig {
   joules: List<F64>,
   has_mains: List<Bool>,
   is_silent: List<Bool>,
+  ignore_stops: List<Text> = [],
   told_at: Map<Text, Duration> = Map(),
   off: List<Text> = [],
   crashed: List<Text> = [],
@@ -1783,7 +1784,9 @@ fn Rig.obey(edit self) {
   for machine in @closet.machines {
     name = machine.name
     if sent.contains("stop-{name}") and not @told_at.has(name) { @told_at[name] = @now }
-    has_stopped = @told_at.get(name) is some(time) and time + machine.stop_time * 9 / 10 <= @now
+    has_stopped = not @ignore_stops.has(name)
+      and @told_at.get(name) is some(time)
+      and time + machine.stop_time * 9 / 10 <= @now
     if has_stopped or sent.contains("force-{name}") { @off.push_unique(name) }
   }
 }
@@ -1844,5 +1847,33 @@ test "the battery that answers isn't measured by a load that the silent one may 
   with_closet(() => {
     _ = outage_without_left()
     expect not run_command("check closet.json --state state").stdout.contains("measured")
+  })
+}
+
+// Mains returns for a while, and app never obeys its stop, which is first sent at 26.4 s.
+fn flicker(stop: Script, from: Duration, to: Duration) -> Rig {
+  var rig = small_outage(["ups"]).0
+  script("stop-app", stop)
+  rig.ignore_stops = ["app"]
+  rig.run_until(from)
+  rig.has_mains = [true]
+  rig.run_until(to)
+  expect not commands().contains("force")
+  rig.has_mains = [false]
+  rig.run_until(60s)
+  rig
+}
+
+test "a flicker of mains doesn't give a stop that hangs a second grace period" {
+  with_closet(() => {
+    expect flicker(Script { steps: [:sleep(24h)] }, 37.7s, 38.7s).crashed == []
+    expect commands() == "stop-app stop-nas force-app"
+  })
+}
+
+test "nor one that keeps failing" {
+  with_closet(() => {
+    rig = flicker(Script { code: 255 }, 35.5s, 36.7s)
+    expect rig.crashed == [] and commands().ends_with("stop-app stop-nas force-app")
   })
 }
