@@ -236,6 +236,29 @@ test "it does if the planner only saw the outage begin, however often it's then 
   expect world.starts == starts
 }
 
+test "no machine loses power however mains flickers during a shutdown" (
+  seed: u64,
+  midway: Midway,
+  planner: Wiring?,
+) {
+  design = crowded(seed)
+  var world = World(if seed % 2 == 0 { design } else { design.with_levels(seed) }, planner)
+  var rng = random.new(~seed)
+  world.into_shutdown(midway)
+
+  // Otherwise these batteries would charge fast enough to make up for a mistake.
+  world.worn = List.filled_by(design.spares.size, battery => battery)
+  for _ in 0..rng.below(20) {
+    world.run(world.lit(), 1 + rng.below(if rng.below(4) == 0 { 60 } else { 4 }))
+    world.run(world.dark(), 2 + rng.below(20))
+  }
+
+  world.run_until_empty(world.dark())
+  expect world.crashed == [] and world.abandoned == []
+  world.worn = []
+  world.expect_all_back()
+}
+
 test "batteries that fall silent during a shutdown cost no machine its power" (
   seed: u64,
   midway: Midway,

@@ -156,6 +156,7 @@ pub data Job { command: Command, ends_at: Int }
 pub data Hardware {
   is_on: Bool = true,
   told_at: Int? = none,
+  spared_told_at: Int? = none,  // when it was told, if that shutdown has been given up
   // A machine that has begun to stop carries on, even if the command is ended.
   off_at: Int? = none,
   job: Job? = none,
@@ -411,6 +412,13 @@ pub fn World.grace_is_over(self, machine: Size) -> Bool {
   @hardware[machine].told_at is some(time) and time + @boxes[machine].stop_seconds <= @now
 }
 
+// It has had a whole grace period since it was last started, even if it was then spared.
+fn World.has_had_its_grace(self, machine: Size) -> Bool {
+  @hardware[machine].first_told_at() is some(time) and time + @boxes[machine].stop_seconds <= @now
+}
+
+fn Hardware.first_told_at(self) -> Int? { @told_at else @spared_told_at }
+
 fn World.looks_healthy(self, machine: Size) -> Bool {
   @batteries_of(machine).any(battery => @recent_answer(battery)?.has_mains == true)
 }
@@ -455,7 +463,8 @@ fn World.obey(edit self, order: Order) {
   machine = order.machine
   needs = @closet.machines[machine].needs
   :send(command) = order.move else {
-    @hardware[machine] = Hardware { ..@hardware[machine], told_at: none, job: none }
+    spared_told_at = @hardware[machine].first_told_at()
+    @hardware[machine] = Hardware { ..@hardware[machine], told_at: none, spared_told_at, job: none }
     return
   }
 
@@ -467,10 +476,10 @@ fn World.obey(edit self, order: Order) {
   match command {
     :stop => {
       for user, its in @closet.machines {
-        if its.needs.has(machine) { expect not @is_plainly_on(user) or @grace_is_over(user) }
+        if its.needs.has(machine) { expect not @is_plainly_on(user) or @has_had_its_grace(user) }
       }
 
-      @hardware[machine].told_at = @hardware[machine].told_at else @now
+      @hardware[machine].told_at = @hardware[machine].first_told_at() else @now
       seconds = match @boxes[machine].temper {
         :prompt | :refuses => 1
         :last_second => @boxes[machine].stop_seconds
@@ -486,7 +495,10 @@ fn World.obey(edit self, order: Order) {
         seconds = off_at - @now
       }
     }
-    :force_off => expect @grace_is_over(machine)
+    :force_off => {
+      expect @has_had_its_grace(machine)
+      @hardware[machine].told_at = @hardware[machine].first_told_at()
+    }
     :start => {
       expect @has_unseen_crash or needs.all(need => @hardware[need].is_on)
       expect @hardware[machine].off_at is none  // It would miss the start.
@@ -498,6 +510,7 @@ fn World.obey(edit self, order: Order) {
       }
 
       if not @broken.has((machine, :start)) { @hardware[machine].is_on = true }
+      @hardware[machine].spared_told_at = none
       @starts += 1
       seconds = @start_seconds[machine]
     }
