@@ -16,11 +16,12 @@
    is running. The charge of a machine that an earlier run stopped doesn't count until one of its
    batteries has answered. Nor does that of one that was told to stop, while its latest `is_on`
    exited with 1. Without that answer, this rule outranks rule 8 for a battery that answers.
-4. No machine is forced off until it has been told to stop and has had its whole grace period.
-   Setting the clock never shortens one.
+4. No machine is forced off until it has been told to stop and has had its whole grace period, or
+   while it and all that it needs have a healthy supply. Setting the clock never shortens one.
 5. If the batteries held enough for a shutdown when the power failed, no machine loses power while
-   it's running. That relies on the closet's figures being true, and on forcing off to work. It
-   gives way to rules 1 and 4 where a restart of the planner brings a new grace period.
+   it's running, even if mains flickers. That relies on the closet's figures being true, and on
+   forcing off to work. It gives way to rules 1 and 4 where a restart of the planner brings a new
+   grace period.
 6. Whatever the planner stopped comes back, even if the planner itself was restarted meanwhile. That
    gives way to rule 3 where a battery proves too small for its reserve.
 7. No machine loses power while it's running if stopping at once everything that may be stopped
@@ -98,10 +99,14 @@
 - Those users get a new grace period. So if `stop` is slow for a machine that's already off, its
   storage waits that long, which can break rule 5.
 - A new run sends nothing for a grace period that it took up until a battery has shown the outage.
-  It gives that period up if they answer on mains, or are silent until the margin after its end.
+  It gives that shutdown up if they answer on mains, or are silent until the margin after its end.
 - A grace period is saved just after its stop is sent. If that save is lost, a restart gives a new
   one. If every save since then is lost, it can take up one that had ended with the machine off.
-- If the power returns while a machine is stopping, it isn't forced off, and is started later.
+- A shutdown that was given up goes on once a battery answers that the power is out again, however
+  much charge there is. If they only fall silent, it goes on when the machine is due. Either way it
+  waits for any user that has come on since.
+- Its grace period stops counting when its `start` is sent, even if that fails, or when its `is_on`
+  says off and then on.
 - The reserve for a restart supposes that every machine is on, and counts one with two supplies in
   full on each. A battery that's too small for that never allows a restart, which `check` reports.
 - Restarts wait for the charge of a machine that's still stopping, but not of one that's being

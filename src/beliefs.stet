@@ -118,7 +118,7 @@ pub spec fn changes_only(machine: Int, before: Situation, after: Situation) -> B
 
 // It hasn't been brought back since it was told to stop, or since its batteries were all empty.
 pub spec fn counts_as_stopped(status: Status) -> Bool {
-  status.phase is :stopping(_) | :forcing(_) | :off | :unsure
+  status.phase is :stopping(_) | :forcing(_) | :spared(_) | :off | :unsure
     or (status.phase is :starting and status.was_told_to_stop)
 }
 

@@ -12,8 +12,9 @@ import ./handover { Grace, Handover }
 import ./meter { Meter }
 import ./planner { Standing }
 import ./promises {
-  grace_end, has_no_users_left, has_used_its_grace, is_owed_a_force, is_owed_a_stop, may_go_before,
-  may_start, must_stay_on, needs_are_complete, needs_of, reserves_are_right,
+  grace_end, has_no_users_left, has_used_its_grace, is_back_in_an_outage, is_owed_a_force,
+  is_owed_a_stop, may_go_before, may_start, must_stay_on, needs_are_complete, needs_of,
+  reserves_are_right,
 }
 import ./reserve
 import ./rules { Command, Move, Phase, Situation, Status }
@@ -166,7 +167,7 @@ fn first_status(closet: Closet, index: Size, earlier: Handover) -> Status {
     // After a longer gap, it may have gone off and come on again.
     grace = earlier.graces.first_where(grace => {
       grace.machine == machine.name and grace.ends_at + closet.margin >= 0s
-    }) else return unsure_of(machine, 0s)
+    }) else return maybe_stopping(:unsure, machine, 0s)
 
     return Status { phase: :stopping(grace.ends_at), was_told_to_stop: true, is_resumed: true }
   }
@@ -179,8 +180,8 @@ fn first_status(closet: Closet, index: Size, earlier: Handover) -> Status {
 }
 
 // It may still be on its way down, and would miss a start that came too soon.
-fn unsure_of(machine: Machine, now: Duration) -> Status {
-  Status { phase: :unsure, retry_at: now + machine.stop_time, was_told_to_stop: true }
+fn maybe_stopping(phase: Phase, machine: Machine, now: Duration) -> Status {
+  Status { phase, retry_at: now + machine.stop_time, was_told_to_stop: true }
 }
 
 // What the next run has to know, if this one ends as these orders are carried out. A machine that
@@ -222,7 +223,7 @@ pub fn Controller.handover(self, orders: [Order] = []) -> Handover {
     is_stopped = match status.phase {
       :running | :unwatched => false
       :starting => status.was_told_to_stop
-      :stopping(_) | :forcing(_) | :off | :unsure => true
+      :stopping(_) | :forcing(_) | :spared(_) | :off | :unsure => true
     }
 
     if is_stopped or orders.has(Order { machine, move: :send(:stop) }) {
@@ -231,7 +232,7 @@ pub fn Controller.handover(self, orders: [Order] = []) -> Handover {
       in_doubt.push(name)
     }
 
-    if status.phase is :stopping(ends_at) | :forcing(ends_at) {
+    if status.phase is :stopping(ends_at) | :forcing(ends_at) | :spared(ends_at) {
       graces.push(Grace { machine: name, ends_at })
     }
   }
@@ -387,24 +388,33 @@ pub fn Controller.is_worth_a_probe(self, machine: Size) -> Bool {
 }
 
 // Takes the answer of a machine's `is_on`. One that was off may have been switched on by hand, or
-// have booted when its battery came back, and its storage has to wait for it again.
+// have booted when its battery came back, and its storage has to wait for it again. That
+// counts as a start, so an earlier grace period is done with.
 pub fn Controller.notice(edit self, machine: Size, sighting: Sighting) {
   spec before = (old @situation).statuses[machine]
+  spec was_off = before.phase is :off or (before.phase is :spared(_) and before.is_seen_off)
   claim changes_only(machine, old @situation, @situation)
   claim @situation.statuses[machine] == Status {
     ..before,
-    phase: if before.phase is :off and sighting is :on { :unsure } else { before.phase },
+    phase: if was_off and sighting is :on { :unsure } else { before.phase },
     is_seen_off: sighting is :off,
   }
 
   edit status = @situation.statuses[machine]
+  if sighting is :on
+      and (status.phase is :off or (status.phase is :spared(_) and status.is_seen_off)) {
+    status.phase = :unsure
+  }
+
   status.is_seen_off = sighting is :off
-  if status.phase is :off and sighting is :on { status.phase = :unsure }
 }
 
-fn standing(phase: Phase, now: Duration) -> Standing {
-  match phase {
-    :running | :starting | :unsure | :unwatched => :up
+fn Controller.standing(self, machine: Size) -> Standing {
+  now = @situation.now
+  match @situation.statuses[machine].phase {
+    :spared(deadline) if rules.resumes_its_shutdown(@closet, @situation, machine) =>
+      :leaving(max(deadline - now, 0s))
+    :running | :starting | :unsure | :unwatched | :spared(_) => :up
     :stopping(deadline) | :forcing(deadline) => :leaving(deadline - now)
     :off => :off
   }
@@ -418,7 +428,7 @@ fn Controller.replan(edit self) {
       and if leeway is some(allowed) { are_possible(closet, allowed.supplies) }
   }
 
-  standings = @situation.statuses.map(status => standing(status.phase, @situation.now))
+  standings = List.filled_by(@stop_times.size, machine => @standing(machine))
   leeway = planner.Leeway {
     supplies: gauge.smooth(@situation.supplies, @gauges),
     lateness: @closet.poll_interval,
@@ -471,8 +481,20 @@ pub fn Controller.decide(edit self) -> List<Order> {
   }
 
   claim every machine in 0..@closet.machines.size {
-    if is_owed_a_force(@closet, @situation, machine) {
+    if is_owed_a_force(@closet, @situation, machine, @stop_times[machine] <= 0s) {
       result.has(Order { machine, move: :send(:force_off) })
+    }
+  }
+
+  // A shutdown that was given up goes on when the outage does.
+  claim every machine in 0..@closet.machines.size {
+    if is_back_in_an_outage(@closet, @situation, machine)
+        and has_no_users_left(@closet, @situation, machine) {
+      if has_used_its_grace(@situation, machine) {
+        result.has(Order { machine, move: :send(:force_off) })
+      } else {
+        result.has(Order { machine, move: :send(:stop) })
+      }
     }
   }
 
@@ -520,7 +542,9 @@ pub fn Controller.decide(edit self) -> List<Order> {
 
   var orders = List<Order>()
   for machine, time in @stop_times {
-    is_due = time <= close_enough or rules.is_down_to_its_level(@closet, @situation, machine)
+    is_due = time <= close_enough
+      or rules.is_down_to_its_level(@closet, @situation, machine)
+      or rules.resumes_its_shutdown(@closet, @situation, machine)
     if rules.shutdown_move(@closet, @situation, machine, is_due) is some(move) {
       orders.push(Order { machine, move })
     }
@@ -539,12 +563,13 @@ pub fn Controller.begin(edit self, order: Order) {
   claim (order.move, @situation.statuses[order.machine].phase) is (:send(:stop), :stopping(_))
     | (:send(:force_off), :forcing(_))
     | (:send(:start), :starting)
-    | (:spare, :unsure)
+    | (:spare, :spared(_))
 
-  // A machine's first stop begins a whole grace period, and no later command moves its end.
-  claim if order.move is :send(:stop | :force_off) {
+  // A machine's first stop begins a whole grace period, and only a start brings another.
+  claim if order.move is not :send(:start) {
     match (old @situation).statuses[order.machine].phase {
       :stopping(end) | :forcing(end) => grace_end(@situation, order.machine) == end
+      :spared(end) => grace_end(@situation, order.machine) == max(end, @situation.now)
       else => grace_end(@situation, order.machine)
         == @situation.now + @closet.machines[order.machine].stop_time
     }
@@ -560,9 +585,11 @@ pub fn Controller.begin(edit self, order: Order) {
   machine = @closet.machines[order.machine]
   Status { phase, was_told_to_stop, is_seen_off, .. } = @situation.statuses[order.machine]
 
-  // Sending a command again doesn't begin a new grace period.
+  // Sending a command again doesn't begin a new grace period. One that ran out while the machine
+  // was spared ends now, so that its force has the usual margin.
   deadline = match phase {
     :stopping(earlier) | :forcing(earlier) => earlier
+    :spared(earlier) => max(earlier, @situation.now)
     else => @situation.now + machine.stop_time
   }
 
@@ -578,7 +605,7 @@ pub fn Controller.begin(edit self, order: Order) {
     :send(:stop) => told
     :send(:force_off) => Status { ..told, phase: :forcing(deadline) }
     :send(:start) => Status { phase: :starting, retry_at: forever, was_told_to_stop }
-    :spare => Status { ..unsure_of(machine, @situation.now), is_seen_off }
+    :spare => Status { ..maybe_stopping(:spared(deadline), machine, @situation.now), is_seen_off }
   }
 }
 

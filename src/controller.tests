@@ -6,7 +6,10 @@ const user = 1
 
 // Storage that takes 40 s to stop, and a user that takes 20 s. Both have two supplies.
 fn pair() -> Controller {
-  Controller(closet_of([machine(100, 40s, [0, 1]), machine(100, 20s, [0, 1], needs: [storage])]))
+  Controller(closet_of([
+    Machine { ..machine(100, 40s, [0, 1]), name: "storage" },
+    Machine { ..machine(100, 20s, [0, 1], needs: [storage]), name: "user" },
+  ]))
 }
 
 fn mains(percent: Percent) -> Reading { Reading { is_on_mains: true, percent } }
@@ -77,9 +80,58 @@ test "a straggler isn't forced off once the power is back, and its storage stays
   expect closet.at(10s, mains(0), battery(0)) == []
   expect closet.at(20s, mains(0), battery(0)) == [Order { machine: user, move: :spare }]
 
-  // It may still be running, so the next outage gives it a new grace period.
-  expect closet.dark_at(21s) == [send(:stop, user)]
-  expect closet.dark_at(40s) == []
+  // It has had its grace period, however much charge the next outage finds.
+  expect closet.at(21s, battery(100), battery(100)) == [send(:force_off, user)]
+}
+
+// The user is told to stop at once. That fails, and mains is back before it's sent again.
+fn spared_user() -> Controller {
+  var closet = pair()
+  _ = closet.dark_at(0s)
+  closet.finish(user, :stop, false)
+  expect closet.at(1s, mains(100), mains(100)) == [Order { machine: user, move: :spare }]
+  closet
+}
+
+test "a shutdown that was given up goes on within the same grace period, even in a new run" {
+  var closet = spared_user()
+  if each(false, true) { closet = Controller(closet.closet, closet.handover()) }
+  expect closet.at(5s, battery(100), battery(100)) == [send(:stop, user)]
+  expect closet.at(19.999s, battery(100), battery(100)) == []
+  expect closet.at(20s, battery(100), battery(100)) == [send(:force_off, user)]
+}
+
+test "a machine gets a new grace period once it has been started, or has come on by itself" {
+  var closet = spared_user()
+  if each(true, false) {
+    closet.situation.statuses[storage].phase = :running
+    expect closet.on_mains_until(61s, 100) == [send(:start, user)]
+  } else {
+    for sighting in [Sighting.off, :on] { closet.notice(user, sighting) }
+  }
+
+  expect closet.dark_at(62s) == [send(:stop, user)]
+  expect closet.dark_at(81.999s) == []
+}
+
+test "batteries that only fall silent don't force a spared machine off until it's due" {
+  var closet = spared_user()
+  closet.advance_to(30s)
+  expect closet.act() == []
+  closet.advance_to(30s + closet.stop_times[user])
+  expect closet.act() == [send(:force_off, user)]
+}
+
+test "storage that was spared isn't forced off under a user that has come on since" {
+  var closet = pair()
+  _ = closet.dark_at(0s)
+  closet.finish(user, :stop, true)
+  expect closet.act() == [send(:stop, storage)]
+  expect closet.at(40s, mains(0), mains(0)) == [Order { machine: storage, move: :spare }]
+  closet.notice(user, :on)
+  expect closet.dark_at(41s) == [send(:stop, user)]
+  closet.finish(user, :stop, true)
+  expect closet.act() == [send(:force_off, storage)]
 }
 
 test "batteries that fall silent are reckoned down, and the machines are stopped in time" {

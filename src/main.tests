@@ -1867,13 +1867,13 @@ fn flicker(stop: Script, from: Duration, to: Duration) -> Rig {
 test "a flicker of mains doesn't give a stop that hangs a second grace period" {
   with_closet(() => {
     expect flicker(Script { steps: [:sleep(24h)] }, 37.7s, 38.7s).crashed == []
-    expect commands() == "stop-app stop-nas force-app"
+    expect commands() == "stop-app force-app stop-nas"
   })
 }
 
 test "nor one that keeps failing" {
   with_closet(() => {
     rig = flicker(Script { code: 255 }, 35.5s, 36.7s)
-    expect rig.crashed == [] and commands().ends_with("stop-app stop-nas force-app")
+    expect rig.crashed == [] and commands().ends_with("stop-app force-app stop-nas")
   })
 }

@@ -30,7 +30,10 @@ pub spec fn is_up(situation: Situation, machine: Int) -> Bool {
 }
 
 pub spec fn grace_end(situation: Situation, machine: Int) -> Duration? {
-  if phase_of(situation, machine) is some(:stopping(end) | :forcing(end)) { end } else { none }
+  match phase_of(situation, machine) {
+    some(:stopping(end) | :forcing(end) | :spared(end)) => end
+    else => none
+  }
 }
 
 pub spec fn has_used_its_grace(situation: Situation, machine: Int) -> Bool {
@@ -58,6 +61,20 @@ pub spec fn must_stay_on(closet: Closet, situation: Situation, machine: Int) -> 
     and every need in needs_of(closet, machine) { is_fed(closet, situation, need) }
 }
 
+// It has no healthy supply, and it's not just that its batteries are silent.
+spec fn has_lost_mains(closet: Closet, situation: Situation, machine: Int) -> Bool {
+  not is_fed(closet, situation, machine) and any battery in batteries_of(closet, machine) {
+    situation.supplies.get(battery)?.is_silent == false
+  }
+}
+
+// It was spared, and now it or something that it needs has lost mains again.
+pub spec fn is_back_in_an_outage(closet: Closet, situation: Situation, machine: Int) -> Bool {
+  phase_of(situation, machine) is some(:spared(_))
+    and (has_lost_mains(closet, situation, machine)
+      or any need in needs_of(closet, machine) { has_lost_mains(closet, situation, need) })
+}
+
 pub spec fn reserves_are_right(closet: Closet, reserves: [i128]) -> Bool {
   reserves.size == closet.batteries.size
     and every battery in 0..reserves.size { reserves[battery] == shutdown_energy(closet, battery) }
@@ -72,6 +89,7 @@ pub spec fn is_owed_a_stop(
 ) -> Bool {
   is_wanted = match phase_of(situation, machine) {
     some(:stopping(end)) => situation.statuses[machine].retry_at <= situation.now < end
+    some(:spared(end)) => is_due and situation.now < end
     else => is_due and is_up(situation, machine)
   }
 
@@ -80,12 +98,21 @@ pub spec fn is_owed_a_stop(
     and has_no_users_left(closet, situation, machine)
 }
 
-// A straggler in danger is to be forced off, and again if that failed.
-pub spec fn is_owed_a_force(closet: Closet, situation: Situation, machine: Int) -> Bool {
+// A straggler in danger is to be forced off, and again if that failed. One that was spared has to
+// be due, and waits for its users.
+pub spec fn is_owed_a_force(
+  closet: Closet,
+  situation: Situation,
+  machine: Int,
+  is_due: Bool,
+) -> Bool {
   has_used_its_grace(situation, machine)
     and not must_stay_on(closet, situation, machine)
-    and (phase_of(situation, machine) is some(:stopping(_))
-      or situation.statuses[machine].retry_at <= situation.now)
+    and match phase_of(situation, machine) {
+      some(:stopping(_)) => true
+      some(:spared(_)) => is_due and has_no_users_left(closet, situation, machine)
+      else => situation.statuses[machine].retry_at <= situation.now
+    }
 }
 
 spec fn is_steady(closet: Closet, situation: Situation, battery: Int) -> Bool {
@@ -126,7 +153,7 @@ spec fn is_shown_to_be_off(situation: Situation, machine: Int) -> Bool {
 spec fn is_short_of_charge(closet: Closet, situation: Situation, machine: Int) -> Bool {
   not could_shut_down(closet, situation, machine) and match phase_of(situation, machine) {
     some(:running | :starting | :unwatched) => true
-    some(:unsure | :stopping(_)) =>
+    some(:unsure | :spared(_) | :stopping(_)) =>
       not is_unheard_of(closet, situation, machine) and not is_shown_to_be_off(situation, machine)
     some(:off | :forcing(_)) | none => false
   }
@@ -137,7 +164,7 @@ pub spec fn holds_up_restarts(closet: Closet, situation: Situation, machine: Int
 }
 
 pub spec fn is_ready(closet: Closet, situation: Situation, machine: Int) -> Bool {
-  phase_of(situation, machine) is some(:off | :unsure | :unwatched)
+  phase_of(situation, machine) is some(:off | :unsure | :unwatched | :spared(_))
     and situation.statuses[machine].retry_at <= situation.now
     and could_shut_down(closet, situation, machine)
     and not is_unheard_of(closet, situation, machine)

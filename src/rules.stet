@@ -1,6 +1,6 @@
 // Decides what to do to each machine now. The plan only proposes when to stop one, so these rules
 // hold whatever it says.
-import ./closet { Closet, Importance }
+import ./closet { Closet, Importance, Machine }
 import ./energy { Supply }
 import ./promises {
   grace_end, has_no_users_left, has_reserve, has_used_its_grace, holds_up_restarts, is_owed_a_force,
@@ -18,6 +18,8 @@ pub type Phase =
   | starting
   | unsure  // It may be on or off, so it's stopped as if it were on, and started as if it were off.
   | unwatched  // The same, but no run has stopped it. It may have lost power between two runs.
+  // The same, since its shutdown was given up. Its grace period counts until it's started again.
+  | spared(deadline: Duration)
 
 pub data Status {
   phase: Phase,
@@ -63,7 +65,7 @@ fn users_are_done(closet: Closet, situation: Situation, machine: Size) -> Bool {
   for index, user in closet.machines {
     is_done = match situation.statuses[index].phase {
       :off => true
-      :stopping(deadline) | :forcing(deadline) => deadline <= situation.now
+      :stopping(deadline) | :forcing(deadline) | :spared(deadline) => deadline <= situation.now
       :running | :starting | :unsure | :unwatched => false
     }
 
@@ -104,7 +106,23 @@ pub fn is_down_to_its_level(closet: Closet, situation: Situation, machine: Size)
   })
 }
 
-// `is_due` says that the plan or its level wants this machine stopped now.
+// A shutdown that was given up goes on once a battery says that the power is out again. Silence
+// isn't enough to force off a machine that has charge to spare.
+pub fn resumes_its_shutdown(closet: Closet, situation: Situation, machine: Size) -> Bool {
+  situation.statuses[machine].phase is :spared(_)
+    and users_are_done(closet, situation, machine)
+    and (reports_an_outage(closet.machines[machine], situation.supplies)
+      or closet.machines[machine].needs.any(need => {
+        reports_an_outage(closet.machines[need], situation.supplies)
+      }))
+}
+
+fn reports_an_outage(machine: Machine, supplies: [Supply]) -> Bool {
+  not energy.has_healthy_supply(machine, supplies)
+    and machine.batteries.any(battery => not supplies[battery].is_silent)
+}
+
+// `is_due` says that the plan, its level or an earlier shutdown wants this machine stopped now.
 pub fn shutdown_move(closet: Closet, situation: Situation, machine: Size, is_due: Bool) -> Move? {
   spec is_in_danger = not must_stay_on(closet, situation, machine)
   spec is_unused = has_no_users_left(closet, situation, machine)
@@ -117,7 +135,7 @@ pub fn shutdown_move(closet: Closet, situation: Situation, machine: Size, is_due
 
   // Nothing else holds back a stop that's due, or saves a straggler.
   claim (result is some(:send(:stop))) == is_owed_a_stop(closet, situation, machine, is_due)
-  claim (result is some(:send(:force_off))) == is_owed_a_force(closet, situation, machine)
+  claim (result is some(:send(:force_off))) == is_owed_a_force(closet, situation, machine, is_due)
   claim if result is some(:spare) {
     not is_in_danger and grace_end(situation, machine) is not none
   }
@@ -126,6 +144,7 @@ pub fn shutdown_move(closet: Closet, situation: Situation, machine: Size, is_due
   can_retry = retry_at <= situation.now
   wanted: Command = match phase {
     :running | :starting | :unsure | :unwatched if is_due => :stop
+    :spared(deadline) if is_due => if deadline <= situation.now { :force_off } else { :stop }
     :stopping(deadline) if deadline <= situation.now => :force_off
     :stopping(_) if can_retry => :stop
     :forcing(deadline) if can_retry and deadline <= situation.now => :force_off
@@ -137,7 +156,11 @@ pub fn shutdown_move(closet: Closet, situation: Situation, machine: Size, is_due
     return if phase is :stopping(_) | :forcing(_) { :spare } else { none }
   }
 
-  if wanted is :stop and not users_are_done(closet, situation, machine) { return none }
+  // A user may have come on since its storage was spared.
+  if (wanted is :stop or phase is :spared(_)) and not users_are_done(closet, situation, machine) {
+    return none
+  }
+
   :send(wanted)
 }
 
@@ -171,7 +194,7 @@ pub fn needs_cover(closet: Closet, situation: Situation, machine: Size) -> Bool 
   match status.phase {
     // A start can add to any running machine's shutdown, by its load or by being its user.
     :running | :starting | :unwatched => true
-    :unsure | :stopping(_) => not is_stranded(closet, situation, machine)
+    :unsure | :spared(_) | :stopping(_) => not is_stranded(closet, situation, machine)
       and not (status.was_told_to_stop and status.is_seen_off)
     :off | :forcing(_) => false
   }
@@ -182,7 +205,7 @@ fn is_ready_to_start(closet: Closet, situation: Situation, machine: Size) -> Boo
   claim result == is_ready(closet, situation, machine)
 
   Status { phase, retry_at, .. } = situation.statuses[machine]
-  phase is :off | :unsure | :unwatched
+  phase is :off | :unsure | :unwatched | :spared(_)
     and retry_at <= situation.now
     and is_covered(closet, situation, closet.machines[machine].batteries)
     and not is_stranded(closet, situation, machine)
