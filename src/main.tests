@@ -1877,3 +1877,83 @@ test "nor one that keeps failing" {
     expect rig.crashed == [] and commands().ends_with("stop-app force-app stop-nas")
   })
 }
+
+// nas has only left. build is shed from both batteries when right, of this size, is down to 80%.
+fn write_shed_build(right_watt_hours: Int) {
+  write_closet(
+    """
+      "batteries": [\{"name": "left", "watt_hours": 40, "poll": "poll-left"},
+                    \{"name": "right", "watt_hours": {right_watt_hours}, "poll": "poll-right"}]
+      """,
+    [
+      ("nas", `"watts": 50, "importance": "vital", "stop_seconds": 240, "batteries": ["left"]`),
+      (
+        "build",
+        `"watts": 400, "importance": "minor", "stop_seconds": 30, "batteries": ["left", "right"]`,
+      ),
+    ],
+  )
+}
+
+fn planned_rows(options: Str = "") -> List<Text> {
+  result = run_command("plan closet.json {options}")
+  expect result.exit_code == 0 and result.stdout.starts_with("machine  importance  stop at  off by")
+  result.stdout.lines()[1..].map(row => copy row)
+}
+
+test "plan waits for shedding that mains could call off only if that's over in time" {
+  with_tool(() => {
+    write_shed_build(120)
+    expect planned_rows()
+      == ["nas      vital          4:37    8:37", "build    minor          7:12    7:42"]
+    write_shed_build(50)
+    expect planned_rows()
+      == ["build    minor          3:00    3:30", "nas      vital         25:06   29:06"]
+  })
+}
+
+test "so it does for a level" {
+  with_tool(() => {
+    write_build_with_level(30)
+    expect planned_rows()
+      == ["nas      vital          5:54   10:54", "build    minor          8:24    8:44"]
+    write_build_with_level(45)
+    expect planned_rows()
+      == ["nas      vital          5:54   10:54", "build    minor          6:36    6:56"]
+    write_build_with_level(60)
+    expect planned_rows()
+      == ["build    minor          4:48    5:08", "nas      vital         28:58   33:58"]
+  })
+}
+
+test "plan always waits for a level that no return of mains could call off" {
+  with_tool(() => {
+    vital_on_left = `"importance": "vital", "batteries": ["left"], `
+    write_uneven_closet([
+      ("nas", vital_on_left + `"watts": 100, "stop_seconds": 300`),
+      ("build", vital_on_left + `"watts": 400, "stop_seconds": 20, "stop_at_percent": 30`),
+    ])
+
+    expect planned_rows()
+      == ["build    vital          8:24    8:44", "nas      vital         14:34   19:34"]
+  })
+}
+
+test "nas is off in time though mains returns to just right, and keeps build on" {
+  with_closet(() => {
+    is_shed = each(true, false)
+    if is_shed { write_shed_build(120) } else { write_build_with_level(30) }
+    var rig = Rig()
+    rig.has_mains = [false, false]
+    rig.show_batteries()
+    _ = start_watch()
+    rig.run_until(6m + 30s)
+    rig.has_mains = [false, true]
+    rig.run_until(15m)
+    expect rig.crashed == [] and commands() == "stop-nas"
+
+    // A gauge that's rounded down makes it up to a point early.
+    due = if is_shed { 4m + 37s } else { 5m + 54s }
+    expect rig.told_at.get("nas") is some(time) and due - 8s <= time <= due + 1s
+  })
+}
