@@ -25,6 +25,46 @@ test "no machine loses power when only some batteries run out" (design: Design, 
   expect world.crashed == []
 }
 
+// A slow machine that nothing needs has just one battery, so it has much to gain by others' stops.
+fn with_slow_loner(seed: u64) -> Design {
+  var design = crowded(seed)
+  if design.spares.size == 1 { design.spares.push(20) }
+  for edit box in design.boxes {
+    box.needs &= ~1
+    box.stop_seconds = 2 + box.stop_seconds / 5
+    if box.wiring == left { box.wiring = both }
+  }
+
+  design.boxes[0] = Box { watts: design.boxes[0].watts / 8, stop_seconds: 100, wiring: left }
+  design
+}
+
+test "no machine loses power or its planner, whenever mains returns to just some batteries" (
+  seed: u64,
+  planner: Wiring?,
+) {
+  set_time_limit(120s)
+  design = with_slow_loner(seed)
+  var world = World(if seed % 4 == 0 { design } else { design.with_levels(seed) }, planner)
+  var rng = random.new(~seed)
+  while world.now < 2000 and world.hardware.any(machine => machine.is_on) {
+    before = copy world
+    world.run(world.dark(), 3)
+
+    // The worst time for it is just before a machine would have gone.
+    if world.is_further_than(before) {
+      var relieved = copy before
+      relieved.run_until_empty(relieved.lit_but(1 + rng.below((1 << design.spares.size) - 2)))
+      expect relieved.crashed == [] and relieved.abandoned == []
+    }
+  }
+}
+
+// Whether a machine has been told to stop since then, or has gone off.
+fn World.is_further_than(self, earlier: World) -> Bool {
+  any machine, its in @hardware { its.told_at != earlier.hardware[machine].told_at }
+}
+
 test "all that must stop are off before the planner's own batteries run out, and all come back" (
   seed: u64,
   planner: Wiring,

@@ -1,5 +1,6 @@
 import random
 import ./closet { Battery, Machine }
+import ./reserve
 import ./samples { closet_of, draining, machine, on_mains, silent }
 
 // The plan in whole seconds, or none for a machine that it doesn't stop.
@@ -498,5 +499,91 @@ fn expect_no_stop_past_a_level(seed: u64) {
     marks = supplies.map(_ => draining(level * 10_800).charge)
     fall_times = energy.times_to_fall(closet, with_slack, draw_times, marks)
     for battery in machine.batteries { expect stop_times[index] <= fall_times[battery] }
+  }
+}
+
+// A closet with levels, whose batteries are full, and hold from one to three times their reserves.
+fn closet_with_enough(seed: u64) -> (Closet, List<Supply>) {
+  var closet = closet_with_levels(seed).0, rng = random.new(seed +% 1)
+  if rng.below(2) == 0 { closet.planner_batteries = [rng.below(3)] }
+  for battery in closet.planner_batteries { closet.batteries[battery].other_watts = 30 }
+  for battery, needed in reserve.for_shutdown(closet) {
+    closet.batteries[battery].watt_hours =
+      1 + Int(needed * (100 + rng.below(200)) / 360_000_000_000)
+  }
+
+  (closet, closet.batteries.map(battery => draining(battery.watt_hours * 3600)))
+}
+
+// What the batteries have left at `time`.
+fn supplies_at(
+  closet: Closet,
+  supplies: [Supply],
+  draw_times: [Duration],
+  time: Duration,
+) -> List<Supply> {
+  var left = copy supplies, elapsed = 0s
+  for change in (
+    draw_times + energy.times_to_empty(closet, supplies, draw_times) + [time]
+  ).sorted() {
+    if change > time { break }
+    watts = energy.loads(closet, left, machine => draw_times[machine] > elapsed)
+    for battery, edit supply in left {
+      supply.charge = energy.left_after(supply.charge, watts[battery], change - elapsed)
+    }
+
+    elapsed = change
+  }
+
+  left
+}
+
+// The machines that lose their power or their margin if mains returns to these batteries at `time`,
+// though all that still may be stopped then go as soon as they can.
+fn lost_after_return(
+  closet: Closet,
+  supplies: [Supply],
+  stop_times: [Duration],
+  lit: [Size],
+  time: Duration,
+) -> List<Int> {
+  off_times = List.filled_by(stop_times.size, at => stop_times[at] + closet.machines[at].stop_time)
+  var later = supplies_at(closet, supplies, off_times.map(off => off + closet.margin), time)
+  for battery in lit { later[battery].is_on_mains = true }
+  standings = List.filled_by(stop_times.size, at => {
+    if off_times[at] < time {
+      Standing.off
+    } else if stop_times[at] < time {
+      Standing.leaving(off_times[at] - time)
+    } else {
+      Standing.up
+    }
+  })
+
+  soonest = soonest_off(closet, standings)
+  at_once = List.filled_by(stop_times.size, at => {
+    if off_times[at] < time { return stop_times[at] - time }
+    if stays_on(closet, later, at) { forever } else { soonest[at] - closet.machines[at].stop_time }
+  })
+
+  // Plans are worked out to within a few milliseconds.
+  lost(closet, later, at_once, closet.margin - 50ms).filter(at => off_times[at] >= time)
+}
+
+test "a plan leaves time to save every machine, wherever mains returns just before one is off" (
+  seed: u64,
+) {
+  for variation in 0..20 {
+    (closet, supplies) = closet_with_enough(seed *% 20 +% u64(variation))
+    stop_times = plan(closet, supplies, closet.machines.map(_ => Standing.up)).stop_times
+    some_batteries: List<List<Size>> = [[0], [1], [2], [0, 1], [0, 2], [1, 2]]
+    for lit in some_batteries {
+      for index, machine in closet.machines {
+        time = stop_times[index] + machine.stop_time
+        if time < forever {
+          expect lost_after_return(closet, supplies, stop_times, lit, time) == []
+        }
+      }
+    }
   }
 }
