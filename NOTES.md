@@ -1,13 +1,7 @@
 # Notes
 
 ## Open questions
-- **Should a level stop a machine whose other battery is on mains?** The ticket says "any one of its
-  batteries", but rule 2 outranks it, so the machine stays on and goes on draining the low one.
-- **Should storage go at its level if a user has a healthy supply?** It does, and that user goes
-  first, since rule 2 doesn't protect it. Shedding would leave both on.
-- **Should others count on a level that a machine with two batteries hasn't reached yet?** They do,
-  as asked, and as they count on shedding. If just its other battery then gets mains back, it stays
-  on by rule 2, and a slow neighbor that waited for the saving can be left short.
+None.
 
 ## Rules that must always hold
 1. My storage is never told to stop until its users have stopped or used up their grace period.
@@ -19,9 +13,9 @@
 4. No machine is forced off until it has been told to stop and has had its whole grace period, or
    while it and all that it needs have a healthy supply. Setting the clock never shortens one.
 5. If the batteries held enough for a shutdown when the power failed, no machine loses power while
-   it's running, even if mains flickers. That relies on the closet's figures being true, and on
-   forcing off to work. It gives way to rules 1 and 4 where a restart of the planner brings a new
-   grace period.
+   it's running, even if mains flickers, or returns to only some of them. That relies on the
+   closet's figures being true, and on forcing off to work. It gives way to rules 1 and 4 where a
+   restart of the planner brings a new grace period.
 6. Whatever the planner stopped comes back, even if the planner itself was restarted meanwhile. That
    gives way to rule 3 where a battery proves too small for its reserve.
 7. No machine loses power while it's running if stopping at once everything that may be stopped
@@ -39,8 +33,7 @@
 12. A worn battery whose figure is true crashes nothing that the right `watt_hours` would have
     saved.
 13. Saving or dropping a figure never loses anything else that the state folder remembers.
-14. Setting a level (`stop_at_percent`) never costs a machine its power. That gives way to rule 2
-    where mains returns to just some batteries, and keeps on a machine that was to go at its level.
+14. Setting a level (`stop_at_percent`) never costs a machine its power.
 15. A machine that was stopped at its level comes back like any other.
 16. No machine loses power because one of its batteries fails, while another still holds enough.
 
@@ -64,6 +57,13 @@
   with a healthy supply does go at its level on another battery, if something it needs has none.
 - Storage is told to stop at its level, so its users go before that, even those with a healthy
   supply. If it's already down to its level, they go at once and it follows.
+- A stop that mains could call off is any but a rescue: for a level, shedding, storage, the planner's
+  batteries or the machine's own. So is one that's under way, since it may hang and not be forced.
+- The time at which a neighbor would otherwise be told to stop is its time in the plan for that
+  return, if mains came just before the machine was off. A neighbor's users count as neighbors, and
+  so does any machine that must stop, if the machine drains the planner's batteries.
+- `watch` lets a neighbor wait all the same, if that takes less than a poll's time of its margin, or
+  only looks late because a reading was rounded down.
 - Rarely, a level and the other stops keep moving each other. The plan then has that stop early.
 - A rescue counts on the stops at levels. So a level can change who's taken for one, and may spare
   its own machine.

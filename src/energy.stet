@@ -11,6 +11,12 @@ pub data Supply {
   is_on_mains: Bool,
   charge: Energy,
   is_silent: Bool = false,  // so it may be dead, whatever it's reckoned to have left
+  // For a forecast in which mains is still to return, how long it drains before that.
+  mains_in: Duration = 0s,
+}
+
+pub fn Supply.regaining_mains(self, time: Duration) -> Supply {
+  Supply { ..self, is_on_mains: true, mains_in: time }
 }
 
 pub fn Supply.is_live(self) -> Bool { @is_on_mains or @charge > 0 }
@@ -21,7 +27,8 @@ pub fn has_healthy_supply(machine: Machine, supplies: [Supply]) -> Bool {
 
 // Those of these batteries that answer, or all of them if none does.
 pub fn dependable(batteries: [Size], supplies: [Supply]) -> List<Size> {
-  answering = batteries.filter(battery => not supplies[battery].is_silent)
+  answering =
+    batteries.filter(battery => supplies[battery].is_on_mains or not supplies[battery].is_silent)
   if answering.is_empty() { copy batteries } else { answering }
 }
 
@@ -67,7 +74,7 @@ pub fn left_after(charge: Energy, watts: Int, time: Duration) -> Energy {
 }
 
 // Predicts how long each battery takes to fall to its mark, if each machine draws power for the
-// time in `draw_times`. It's `forever` for a battery that never gets there.
+// time in `draw_times`. It's `forever` for a battery that never gets there, or gets mains back.
 pub fn times_to_fall(
   closet: Closet,
   supplies_now: [Supply],
@@ -75,46 +82,63 @@ pub fn times_to_fall(
   marks: [Energy],
 ) -> List<Duration> {
   var supplies = copy supplies_now, times = List.filled(marks.size, forever), elapsed = 0s
+  for edit supply in supplies {
+    if supply.mains_in > 0s { supply.is_on_mains = false }
+  }
+
   var watts = loads(closet, supplies, machine => draw_times[machine] > 0s)
   var going_off = List.filled_by(draw_times.size, machine => machine)
   going_off.retain(machine => 0s < draw_times[machine] < forever)
   going_off.sort_by_int(machine => -draw_times[machine].micros())  // The next to go is last.
   loop {
-    // The loads are steady until a machine goes off or a battery runs out.
-    var steady_for = if going_off.last() is some(next) {
-      draw_times[next] - elapsed
-    } else {
-      forever
-    }
-
+    // No battery can get to its mark, run out or get mains back sooner than at these loads, since
+    // they only fall until one does.
+    var step = forever
     for battery, supply in supplies {
       if supply.is_on_mains { continue }
+      if supply.mains_in > 0s { step = min(step, supply.mains_in - elapsed) }
       if supply.charge > marks[battery] {
-        steady_for = min(steady_for, time_to_use(supply.charge - marks[battery], watts[battery]))
+        step = min(step, time_to_use(supply.charge - marks[battery], watts[battery]))
       } else {
         times[battery] = min(times[battery], elapsed)
-        if supply.charge > 0 {
-          steady_for = min(steady_for, time_to_use(supply.charge, watts[battery]))
-        }
+        if supply.charge > 0 { step = min(step, time_to_use(supply.charge, watts[battery])) }
       }
     }
 
-    if steady_for == forever { return times }
-    elapsed += steady_for
-    var has_run_out = false
-    for battery, edit supply in supplies {
-      if supply.is_on_mains or supply.charge == 0 { continue }
-      supply.charge = left_after(supply.charge, watts[battery], steady_for)
-      if supply.charge == 0 { has_run_out = true }
-    }
+    if step == forever { return times }
 
-    while going_off.last() is some(next) and draw_times[next] <= elapsed {
-      for_each_share(closet.machines[next], supplies, (battery, share) => watts[battery] -= share)
+    // The machines that go off within this step take their part first.
+    before = copy supplies
+    while going_off.last() is some(next) and draw_times[next] <= elapsed + step {
+      for_each_share(closet.machines[next], before, (battery, share) => {
+        watts[battery] -= share
+        edit charge = supplies[battery].charge
+        charge = left_after(charge, share, draw_times[next] - elapsed)
+      })
+
       _ = going_off.pop()
     }
 
-    if has_run_out {
-      watts = loads(closet, supplies, machine => draw_times[machine] > elapsed)
+    elapsed += step
+    var changed = List<Size>()
+    for battery, edit supply in supplies {
+      if supply.mains_in > 0s and supply.mains_in <= elapsed {
+        supply = Supply { is_on_mains: true, charge: supply.charge }
+        times[battery] = forever
+        changed.push(battery)
+      } else if not supply.is_on_mains and before[battery].charge > 0 {
+        supply.charge = left_after(supply.charge, watts[battery], step)
+        if supply.charge == 0 { changed.push(battery) }
+      }
+    }
+
+    // The machines on those batteries share their loads out afresh.
+    if changed.is_empty() { continue }
+    for index, machine in closet.machines {
+      if draw_times[index] > elapsed and machine.batteries.any(battery => changed.has(battery)) {
+        for_each_share(machine, before, (battery, share) => watts[battery] -= share)
+        for_each_share(machine, supplies, (battery, share) => watts[battery] += share)
+      }
     }
   }
 }

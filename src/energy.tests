@@ -1,5 +1,5 @@
 import random
-import ./samples { closet_of, draining, machine, on_mains }
+import ./samples { closet_of, draining, machine, on_mains, silent }
 
 test "the charge below the empty level isn't usable" {
   closet = Closet { ..closet_of([]), empty_at: 5 }
@@ -33,6 +33,17 @@ test "a battery that's past its mark still runs out, and so loads the other" {
   mark = draining(2000).charge
   expect times_to_fall(closet, [draining(1000), draining(5000)], [forever], [mark, mark])
     == [0s, 20s]
+}
+
+test "a battery that's to get mains back drains until then, and takes its share again after" {
+  closet = closet_of([machine(200, 1s, [0, 1])])
+  left = draining(10_000)
+  expect times_to_empty(closet, [left, draining(1000).regaining_mains(5s)], [forever])
+    == [100s, forever]
+  expect times_to_empty(closet, [left, draining(1000).regaining_mains(30s)], [forever])
+    == [80s, forever]
+  expect times_to_empty(closet, [left, silent(9000).regaining_mains(30s)], [forever])
+    == [70s, forever]
 }
 
 // It works out every load afresh at each step.
@@ -86,6 +97,7 @@ test "the forecast is the same as a plain one's" (seed: u64) {
   supplies = closet.batteries.map(_ => Supply {
     ..draining(rng.below(20) * 18_000),
     is_on_mains: rng.below(5) == 0,
+    is_silent: rng.below(5) == 0,
   })
 
   marks = closet.batteries.map(_ => draining(rng.below(4) * 36_000).charge)

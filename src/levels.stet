@@ -4,13 +4,15 @@ part of planner
 const max_rounds = 30
 const settled_within = 10ms
 
-// Every machine's deadline. A stop at a level puts off the other stops, and those put off the
-// levels, so each is planned from the other until they agree. Last safe moments and rescues come
-// last in each round, so every round's plan is safe. A rescue can make the rounds go in a circle,
-// and then this returns the last plan with no stop past its level. The first is always one.
-fn Planner.settle_with_levels(self, with_levels: [Size], judge: Planner) -> List<Duration> {
-  var at_levels = @level_deadlines(with_levels, List.filled(@standings.size, forever))
-  var deadlines = @shed_and_settle(at_levels, judge)
+// Every machine's deadline, within its limit. A stop at a level puts off the other stops, and those
+// put off the levels, so each is planned from the other until they agree. Last safe moments and
+// rescues come last in each round, so every round's plan is safe. A rescue can make the rounds go
+// in a circle, and then this returns the last plan with no stop past its level. The first is always
+// one.
+fn Planner.settle_with_levels(self, limits: [Duration], judge: Planner) -> List<Duration> {
+  with_levels = @with_levels()
+  var at_levels = @level_deadlines(with_levels, limits)
+  var deadlines = @shed_and_settle(earliest(limits, at_levels), judge)
   var in_time = copy deadlines
   for _ in 0..max_rounds {
     off_times = @off_times(deadlines)
@@ -31,10 +33,19 @@ fn Planner.settle_with_levels(self, with_levels: [Size], judge: Planner) -> List
     }
 
     at_levels = revised
-    deadlines = @shed_and_settle(at_levels, judge)
+    deadlines = @shed_and_settle(earliest(limits, at_levels), judge)
   }
 
   in_time
+}
+
+// A level gives way to a healthy supply, so no plan may count on that machine's stop.
+fn Planner.with_levels(self) -> List<Size> {
+  @to_save().filter(machine => {
+    @closet.machines[machine].level is not none
+      and @standings[machine] is :up
+      and not @stays_on[machine]
+  })
 }
 
 fn Planner.level_of(self, machine: Size) -> Percent {

@@ -1943,6 +1943,10 @@ test "nas is off in time though mains returns to just right, and keeps build on"
   with_closet(() => {
     is_shed = each(true, false)
     if is_shed { write_shed_build(120) } else { write_build_with_level(30) }
+
+    // A coarse measurement would move the stop by a few seconds more.
+    described = read_file("closet.json") else ""
+    write_file("closet.json", described.replace(`"poll":`, `"measure": false, "poll":`))
     var rig = Rig()
     rig.has_mains = [false, false]
     rig.show_batteries()

@@ -210,6 +210,20 @@ test "a coarse gauge or a late stop doesn't take a vital neighbor that the plan 
   expect world.crashed == []
 }
 
+test "nor one that waits for a saving, while a slow machine has had to go without it" {
+  boxes: Boxes = [
+    Box { watts: 100, stop_seconds: 100, wiring: left },
+    Box { watts: 4, stop_seconds: 2, wiring: left },
+    Box { watts: 400, stop_seconds: 2, wiring: both, level: each(20, 25) },
+  ]
+
+  var world = World(Design { boxes, spares: [each(2..=6), 20], is_measured: false })
+  world.has_mains = world.dark()
+  while world.hardware[2].is_on { world.tick() }
+  expect world.hardware[0].told_at is not none and world.hardware[1].told_at is none
+  expect world.hardware[1].is_on
+}
+
 data Death {
   after: Seconds,       // how long the outage lasts before all the batteries give out
   still_answers: Bool,  // whether left then says that it's empty, or its poll fails

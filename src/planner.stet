@@ -1,6 +1,6 @@
 // Works backward from the batteries' exhaustion to the last safe moment to stop each machine. A
 // plan holds only for the moment that it's made, and all its times count from then.
-part levels, rescue
+part levels, rescue, returns
 
 import ./closet { Closet, Importance, Percent }
 import ./energy { Energy, Supply }
@@ -11,14 +11,13 @@ pub type Standing = up | leaving(grace_left: Duration) | off
 
 type Planner {
   closet: read Closet,
-  supplies: [Supply],
-  standings: [Standing],
+  supplies: List<Supply>,
+  standings: List<Standing>,
   soonest: List<Duration>,
+  stays_on: List<Bool>,
   // The batteries that each machine counts on, and those that the planner's computer does.
   own_batteries: List<List<Size>>,
   planner_batteries: List<Size>,
-  // For each machine, whether it has to be off before the planner's own batteries run out.
-  needs_planner: List<Bool>,
   margin: Duration,
 }
 
@@ -41,40 +40,12 @@ pub fn plan(
   standings: [Standing],
   leeway: Leeway? = none,
 ) -> Plan {
-  soonest = soonest_off(closet, standings)
-  is_healthy = closet.machines.map(machine => energy.has_healthy_supply(machine, supplies))
-  stays_on = List.filled_by(standings.size, machine => {
-    is_healthy[machine] and closet.machines[machine].needs.all(need => is_healthy[need])
-  })
-
-  needs_planner = stays_on.map(stays => not stays and not closet.planner_batteries.is_empty())
-  planner = Planner {
-    closet,
-    supplies,
-    standings,
-    soonest,
-    own_batteries: closet.machines.map(machine => energy.dependable(machine.batteries, supplies)),
-    planner_batteries: energy.dependable(closet.planner_batteries, supplies),
-    needs_planner,
-    margin: closet.margin,
-  }
-
+  planner = Planner(closet, supplies, standings, closet.margin)
   allowed = leeway else Leeway { supplies, lateness: 0s }
-  judge = Planner {
-    ..planner,
-    supplies: allowed.supplies,
-    margin: closet.margin - allowed.lateness,
-  }
-
-  // A level gives way to a healthy supply, so no plan may count on that machine's stop.
-  with_levels = planner.to_save().filter(machine => {
-    closet.machines[machine].level is not none
-      and standings[machine] is :up
-      and not stays_on[machine]
-  })
+  judge = Planner(closet, allowed.supplies, standings, closet.margin - allowed.lateness)
 
   // The time by which each machine has to be off.
-  deadlines = planner.settle_with_levels(with_levels, judge)
+  deadlines = planner.settle_for_returns(judge)
 
   off_times = planner.off_times(deadlines)
   stop_times = List.filled_by(standings.size, machine => {
@@ -88,11 +59,46 @@ pub fn plan(
   Plan { stop_times, is_safe: planner.keep_power(planner.to_save(), deadlines) }
 }
 
+fn Planner.new(
+  closet: Closet,
+  take supplies: List<Supply>,
+  take standings: List<Standing>,
+  margin: Duration,
+) -> Planner {
+  Planner {
+    closet,
+    soonest: soonest_off(closet, standings),
+    stays_on: staying_on(closet, supplies),
+    own_batteries: closet.machines.map(machine => energy.dependable(machine.batteries, supplies)),
+    planner_batteries: energy.dependable(closet.planner_batteries, supplies),
+    supplies,
+    standings,
+    margin,
+  }
+}
+
+// For each machine, whether it and all that it needs have a healthy supply.
+fn staying_on(closet: Closet, supplies: [Supply]) -> List<Bool> {
+  is_healthy = closet.machines.map(machine => energy.has_healthy_supply(machine, supplies))
+  List.filled_by(is_healthy.size, machine => {
+    is_healthy[machine] and closet.machines[machine].needs.all(need => is_healthy[need])
+  })
+}
+
+// Whether a machine has to be off before the planner's own batteries run out.
+fn Planner.needs_planner(self, machine: Size) -> Bool {
+  not @stays_on[machine] and not @planner_batteries.is_empty()
+}
+
 // Brings these deadlines forward for shedding, last safe moments and rescues.
 fn Planner.shed_and_settle(self, take deadlines: List<Duration>, judge: Planner) -> List<Duration> {
+  @settle_and_rescue(@with_shedding(deadlines), judge)
+}
+
+fn Planner.with_shedding(self, take deadlines: List<Duration>) -> List<Duration> {
   @shed(edit deadlines, :minor, @closet.shed_minor_at)
   @shed(edit deadlines, :normal, @closet.shed_normal_at)
-  @settle_and_rescue(deadlines, judge)
+  deadlines
 }
 
 // Has each battery's last machines off before it runs out. Deadlines only move earlier, which only
@@ -220,7 +226,7 @@ fn last_battery(batteries: [Size], empty_times: [Duration]) -> Size {
 // last of the planner's if that's sooner, since nobody could stop it or force it off after that.
 fn Planner.limiting_battery(self, machine: Size, empty_times: [Duration]) -> Size {
   own = last_battery(@own_batteries[machine], empty_times)
-  if not @needs_planner[machine] { return own }
+  if not @needs_planner(machine) { return own }
   planners = last_battery(@planner_batteries, empty_times)
   if empty_times[planners] < empty_times[own] { planners } else { own }
 }
@@ -278,4 +284,8 @@ fn Planner.keep_power(self, machines: [Size], deadlines: [Duration]) -> Bool {
 fn with_deadline(take deadlines: List<Duration>, machines: [Size], by: Duration) -> List<Duration> {
   for machine in machines { deadlines[machine] = min(deadlines[machine], by) }
   deadlines
+}
+
+fn earliest(these: [Duration], those: [Duration]) -> List<Duration> {
+  List.filled_by(these.size, machine => min(these[machine], those[machine]))
 }

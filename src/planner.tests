@@ -291,7 +291,10 @@ test "a stop at a level puts off shedding, and can make a rescue needless" {
   expect seconds(machines, [draining(360_000), on_mains(0)])[1..] == [some(136), 36]
 
   supplies = [draining(51_000), draining(360_000)]
-  expect seconds([slow_on_left(), on_both(:normal).at_level(100)], supplies) == [140, 0]
+  expect seconds([slow_on_left(), machine(200, 20s, [0]).at_level(100)], supplies) == [140, 0]
+
+  // The slow one can't wait for a stop that right's mains would call off.
+  expect seconds([slow_on_left(), on_both(:normal).at_level(100)], supplies) == [0, 0]
 }
 
 test "a rescue that comes before a machine's level still takes it" {
@@ -361,6 +364,54 @@ test "a level doesn't put off its own machine's shedding, by the users that woul
   ]
 
   expect seconds(machines, [draining(360_000), on_mains(0)])[..3] == [some(120), 60, 40]
+}
+
+test "a neighbor waits for a stop that mains could call off only if that's over by its own" {
+  // With the other left on, the slow one is told at 890 s. That one takes 120 s to reach its level.
+  supplies = [draining(360_000), draining(360_000)]
+  for (stop_time, slow_at) in [(770s, 1490), (771s, 890)] {
+    machines = [slow_on_left(), machine(400, stop_time, [0, 1]).at_level(90)]
+    expect seconds(machines, supplies) == [some(slow_at), 120]
+  }
+}
+
+test "that goes for a machine that's already stopping, since it may hang and then be spared" {
+  machines = [slow_on_left(), on_both(:normal)]
+  for right in [draining(360_000), on_mains(0)] {
+    expect seconds(machines, [draining(99_000), right], [:up, :leaving(20s)]) == [620, none]
+    expect seconds(machines, [draining(98_700), right], [:up, :leaving(20s)]) == [19, none]
+  }
+}
+
+test "a stop can't be called off if the machine's storage has only the neighbor's battery" {
+  machines = [machine(0, 1s, [0]), slow_on_left(), machine(400, 20s, [0, 1], [0]).at_level(20)]
+  expect seconds(machines, [draining(360_000), draining(360_000)])[1..] == [some(1310), 960]
+}
+
+test "a quick neighbor still waits, and gains by a slow one that can't" {
+  // Left would last 1,000 s. The others then take 100,000 J and 156,000 J of it.
+  machines = [slow_on_left(), machine(60, 10s, [0]), on_both(:normal).at_level(25)]
+  expect seconds(machines, [draining(360_000), draining(360_000)]) == [690, 1713, 750]
+}
+
+test "a machine doesn't wait for a stop that would spare the planner's battery either" {
+  // The planner's battery lasts 1,200 s with the other left on.
+  machines = [machine(100, 300s, [1]), machine(400, 20s, [0, 2]).at_level(20)]
+  full = draining(360_000)
+  expect with_planner(machines, [full, full, full]) == [890, 960]
+}
+
+test "a closet with too many batteries to combine still allows for mains returning to the others" {
+  batteries = List.filled_by(each(6, 7, 20), at => Battery { name: "{at}", watt_hours: 100 })
+  closet = Closet { ..closet_of([slow_on_left(), on_both(:normal).at_level(20)]), batteries }
+  expect in_seconds(plan(closet, batteries.map(_ => draining(360_000)), [:up, :up])) == [890, 960]
+}
+
+test "so does one with too many machines to take their stops one by one" {
+  machines = [slow_on_left()]
+    + List.filled(each(40, 80), machine(0, 20s, [0, 1]))
+    + [machine(200, 20s, [0, 1]).at_level(20), machine(200, 20s, [0, 1]).at_level(15)]
+  expect seconds(machines, [draining(360_000), draining(360_000)])[0] == 890
 }
 
 // Up to seven machines on three batteries, of which the first is low, and the last may have mains.

@@ -49,7 +49,7 @@ fn Planner.last_on_each_wiring(self, machines: [Size], deadlines: [Duration]) ->
 // The batteries that are too low for a machine in danger: its own, the planner's or both.
 fn Planner.weak_batteries(self, machine: Size, deadlines: [Duration]) -> Set<Size> {
   own = @own_batteries[machine]
-  if not @needs_planner[machine] { return Set.of(own) }
+  if not @needs_planner(machine) { return Set.of(own) }
 
   draw_times = @draw_times(deadlines)
   empty_times = energy.times_to_empty(@closet, @supplies, draw_times)

@@ -1,0 +1,155 @@
+// Allows for mains returning to just some batteries. That keeps on machines that were to be
+// stopped, and they go on draining the others. So a stop that such a return would need, and that
+// can't wait until the return is seen, is made anyway.
+part of planner
+
+// With more batteries than this off mains, there are too many choices to try them all.
+const most_to_combine = 6
+
+// With more machines than this, it takes too long to plan for a return before each one's stop. The
+// first return that's in doubt is then taken together with all the later ones.
+const most_to_time_exactly = 50
+
+// Every machine's deadline. Each round finds the stops that have to come forward, and the next
+// plans the others afresh around them. The finding comes last, so every round's plan is safe.
+fn Planner.settle_for_returns(self, judge: Planner) -> List<Duration> {
+  var limits = List.filled(@standings.size, forever), deadlines = copy limits
+  is_exact = @standings.size <= most_to_time_exactly
+  rounds = if is_exact { 8 } else { 2 }
+  for _ in 0..rounds {
+    planned = @settle_with_levels(limits, judge)
+    deadlines = copy planned
+    lost = judge.losing_power(@to_save(), planned)
+    for dark in @dark_choices() {
+      var times = @return_times(dark, deadlines)
+      while judge.first_in_doubt(dark, times, deadlines, lost) is some(first) {
+        last = if is_exact { first } else { times[times.size - 1] }
+        @allow_for(dark, first, last, edit deadlines)
+        times.retain(time => time > last)
+      }
+    }
+
+    if deadlines == planned { break }
+    for machine, deadline in deadlines {
+      if deadline < planned[machine] { limits[machine] = deadline }
+    }
+  }
+
+  deadlines
+}
+
+// The sets of batteries that might stay off mains while the others get it back.
+fn Planner.dark_choices(self) -> List<List<Size>> {
+  batteries: List<Size> = List.filled_by(@supplies.size, battery => battery)
+  dark = batteries.filter(battery => not @supplies[battery].is_on_mains)
+  if dark.size <= most_to_combine {
+    var subsets: List<List<Size>> = [[]]
+    for battery in dark { subsets += subsets.map(subset => subset + [battery]) }
+    return subsets
+  }
+
+  var choices = Set.of(dark.map(lit => dark.filter(battery => battery != lit)) + [copy dark])
+  for machine in @closet.machines {
+    choices.add(dark.filter(battery => machine.batteries.has(battery)))
+    choices.add(dark.filter(battery => {
+      machine.batteries.has(battery) or @closet.planner_batteries.has(battery)
+    }))
+  }
+
+  choices.keys()
+}
+
+// The supplies if all but the `dark` batteries get mains back at `time`.
+fn Planner.lit_but(self, dark: [Size], time: Duration) -> List<Supply> {
+  List.filled_by(@supplies.size, battery => {
+    supply = @supplies[battery]
+    if supply.is_on_mains or dark.has(battery) { supply } else { supply.regaining_mains(time) }
+  })
+}
+
+// The worst times for that return, in order. They're just before a machine would be off that the
+// return keeps on, and that drains a dark battery.
+fn Planner.return_times(self, dark: [Size], deadlines: [Duration]) -> List<Duration> {
+  is_kept = staying_on(@closet, @lit_but(dark, 0s))
+  dark_set = Set.of(dark)
+  var times = List<Duration>()
+  for machine, time in @off_times(deadlines) {
+    if 0s < time < forever and is_kept[machine] and @drains(machine, dark_set) { times.push(time) }
+  }
+
+  times.sort()
+  times.dedup()
+  times
+}
+
+// The first of these times at which that return might need a stop before it. Like a rescue, this
+// leaves it to a judge's leeway. Most returns are harmless, so it rules out many times at once.
+fn Planner.first_in_doubt(
+  self,
+  dark: [Size],
+  times: [Duration],
+  deadlines: [Duration],
+  lost: [Size],
+) -> Duration? {
+  last = try times.last()
+  (relieved, fixed) = @after_return(dark, times[0], last, deadlines)
+  if relieved.can_wait_until(last, fixed, lost) { return none }
+  if times.size == 1 { return last }
+  @first_in_doubt(dark, times[..times.size / 2], deadlines, lost)
+    else @first_in_doubt(dark, times[times.size / 2..], deadlines, lost)
+}
+
+// Plans for a return between these two times, with no rescue, and brings forward each stop that
+// would have to come before it.
+fn Planner.allow_for(
+  self,
+  dark: [Size],
+  first: Duration,
+  last: Duration,
+  edit deadlines: List<Duration>,
+) {
+  (relieved, fixed) = @after_return(dark, first, last, deadlines)
+  waiting = relieved.with_levels().filter(machine => fixed[machine] == forever)
+  at_levels = relieved.level_deadlines(waiting, fixed)
+  needed = relieved.off_times(relieved.settle(relieved.with_shedding(earliest(fixed, at_levels))))
+  off_times = @off_times(deadlines)
+  for machine, off_time in needed {
+    if_told_then = last + @closet.machines[machine].stop_time
+    if off_time + settled_within < min(off_times[machine], if_told_then) {
+      deadlines[machine] = off_time
+    }
+  }
+}
+
+// A planner for a return between these two times, and the deadlines of the stops that come before
+// it. It keeps on the machines that the first time would, and drains the batteries until the last.
+fn Planner.after_return(
+  self,
+  dark: [Size],
+  first: Duration,
+  last: Duration,
+  deadlines: [Duration],
+) -> (Planner, List<Duration>) {
+  supplies = @lit_but(dark, last)
+  stays_on = staying_on(@closet, supplies)
+  var standings = copy @standings, fixed = @off_times(deadlines)
+  for machine, edit off_time in fixed {
+    // Even one that has been told to stop may hang, and then isn't forced.
+    if stays_on[machine] and off_time >= first {
+      standings[machine] = :up
+      off_time = forever
+    } else if off_time - @closet.machines[machine].stop_time >= last {
+      off_time = forever
+    }
+  }
+
+  (Planner(@closet, supplies, standings, @margin), fixed)
+}
+
+// Whether the machines that have no deadline yet could share one that stops none before `time`.
+fn Planner.can_wait_until(self, time: Duration, deadlines: [Duration], lost: [Size]) -> Bool {
+  waiting = @to_save().filter(machine => deadlines[machine] == forever and not @stays_on[machine])
+  longest = waiting.map(machine => @soonest[machine]).max() else 0s
+  trial = with_deadline(copy deadlines, waiting, time + longest)
+  @losing_power(@to_save(), trial).all(machine => lost.has(machine))
+}
