@@ -1961,3 +1961,28 @@ test "nas is off in time though mains returns to just right, and keeps build on"
     expect rig.told_at.get("nas") is some(time) and due - 8s <= time <= due + 1s
   })
 }
+
+test "a run that begins in an outage stops the machines of a battery that stays silent" {
+  with_closet(() => {
+    (begun, first) = small_outage(["ups"])
+    var rig = begun, watch = first
+    rig.run_until(6s)
+    rig.is_silent = [true]
+
+    // A second restart mustn't forget the outage, though the run between heard nothing of it.
+    restarts: List<Duration> = if each(false, true) { [8s, 9s] } else { [9s] }
+    for time in restarts {
+      rig.run_until(time)
+      watch.signal(:term)
+      expect watch.wait_for_exit(1s) == 143
+      watch = start_watch()
+    }
+
+    rig.run_until(10.4s)
+    expect commands() == ""
+    rig.run_until(11s)
+    expect commands() == "stop-app"
+    rig.run_until(60s)
+    expect rig.crashed == [] and commands() == "stop-app stop-nas"
+  })
+}
