@@ -133,6 +133,38 @@ test "no restart puts off a force, though the batteries are slow to answer the n
   }
 }
 
+test "batteries that are silent to new runs in an outage have their machines stopped at once" (
+  seed: u64,
+  after: Seconds,
+  silent: Wiring,
+  runs: List<Pick>,
+) {
+  var world = World(crowded(seed))
+  world.run(world.dark(), 2 + after)
+  world.silence(silent)
+  for seconds in runs {
+    world.restart_planner()
+    world.run(world.dark(), seconds)
+  }
+
+  if seed % 2 == 0 { world.restart_planner() } else { world.reboot_planner() }
+  world.run(world.dark(), silence_seconds)
+  must_be_saved = world.saved_by_stopping_now(world.dark())
+  off_seconds = world.off_seconds(world.dark())
+  lost = copy world.crashed
+  for second in 1..=world.boxes.sum(box => box.stop_seconds) + 2 {
+    world.run(world.dark(), 1)
+    for machine, its in world.hardware {
+      is_unheard = world.batteries_of(machine).all(battery => not world.answers[battery])
+      if is_unheard and off_seconds[machine] == second - 1 { expect not its.is_on }
+    }
+  }
+
+  if not world.answers.has(true) {
+    expect world.crashed.all(machine => lost.has(machine) or not must_be_saved[machine])
+  }
+}
+
 test "one whose computer reboots during a shutdown saves what it can" (seed: u64, midway: Midway) {
   var world = World(crowded(seed))
   world.answers_at_once_if_off = true

@@ -561,7 +561,7 @@ pub fn World.at_charge(design: Design, percents: [Percent], planner: Wiring? = n
 
 // The second at which each machine would be off if all that may be stopped were stopped now, users
 // first, and each hung until it was forced off. It's none for one that has to stay on.
-fn World.off_seconds(self, has_mains: [Bool]) -> List<Int?> {
+pub fn World.off_seconds(self, has_mains: [Bool]) -> List<Int?> {
   var machines = copy @closet.machines
   for index, edit machine in machines {
     if @is_plainly_off(index) { machine.stop_time = 0s }
