@@ -48,8 +48,10 @@ None.
   the sake of its other machines. Shedding still waits for it, by what it's reckoned to have left.
 - The planner too counts on a silent battery only if it has none that answers.
 - A battery that says it's off, or on battery and low, counts as empty whatever its gauge shows.
-- A battery that has never answered stops nothing until another reports an outage. Then it counts
-  as empty.
+- A battery that has never answered stops nothing until another reports an outage, unless the last
+  run ended in one. Then it counts as empty.
+- A run that began in an outage also ends in one, until every battery has answered it. So a battery
+  that stays dead has its machines stopped once more by each new run, and all others put in doubt.
 - The settling time counts from a battery's first answer, if it has only just begun to answer.
 - A machine with two batteries is shed only when both are down to its level. Storage isn't shed
   while one of its users has a healthy supply.
@@ -98,8 +100,9 @@ None.
   force is sent.
 - Those users get a new grace period. So if `stop` is slow for a machine that's already off, its
   storage waits that long, which can break rule 5.
-- A new run sends nothing for a grace period that it took up until a battery has shown the outage.
-  It gives that shutdown up if they answer on mains, or are silent until the margin after its end.
+- A new run sends nothing for a grace period that it took up until a battery has shown the outage,
+  or counts as empty. It gives that shutdown up if they answer on mains, or are only silent until
+  the margin after its end.
 - A grace period is saved just after its stop is sent. If that save is lost, a restart gives a new
   one. If every save since then is lost, it can take up one that had ended with the machine off.
 - A shutdown that was given up goes on once a battery answers that the power is out again, however

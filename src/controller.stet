@@ -55,9 +55,17 @@ pub type Controller {
     if known is none { @situation.last_outages.get(battery) == @situation.now }
   }
 
+  // After an outage that the last run saw, three polls' silence makes a battery count as empty.
+  claim if @situation.began_in_outage and @situation.now >= @closet.poll_interval * 3 {
+    every battery, known in @gauges {
+      if known is none { not @situation.supplies[battery].is_on_mains }
+    }
+  }
+
   claim every method {
     differs_only_in_figures(old @closet, @closet)
       and @situation.was_left_off == (old @situation).was_left_off
+      and @situation.began_in_outage == (old @situation).began_in_outage
   }
 
   // Only a reading changes a figure, or begins a discharge.
@@ -121,6 +129,7 @@ pub fn Controller.new(take described: Closet, earlier: Handover = Handover {}) -
   claim identical(result.figures, earlier.figures)
   claim every known in result.meters { known is none }
   claim not result.situation.has_answered.has(true)
+  claim result.situation.began_in_outage == earlier.saw_outage
   claim every index, machine in result.closet.machines {
     result.situation.was_left_off[index] == earlier.stopped.has(machine.name)
   }
@@ -149,11 +158,12 @@ pub fn Controller.new(take described: Closet, earlier: Handover = Handover {}) -
   situation = Situation {
     now: 0s,
     statuses: List.filled_by(closet.machines.size, index => first_status(closet, index, earlier)),
-    supplies: gauge.supplies(closet, gauges, 0s),
+    supplies: gauge.supplies(closet, gauges, 0s, earlier.saw_outage),
     last_outages: List.filled(closet.batteries.size, 0s),
     reserves: reserve.for_shutdown(closet),
     has_answered: List.filled(closet.batteries.size, false),
     was_left_off: closet.machines.map(machine => earlier.stopped.has(machine.name)),
+    began_in_outage: earlier.saw_outage,
   }
 
   stop_times = List.filled(closet.machines.size, forever)
@@ -197,7 +207,9 @@ pub fn Controller.handover(self, orders: [Order] = []) -> Handover {
   }
 
   claim identical(result.figures, @figures)
-  claim result.saw_outage == any known in @gauges { known?.reading.is_on_mains == false }
+  claim result.saw_outage == any known in @gauges {
+    known?.reading.is_on_mains == false or (known is none and @situation.began_in_outage)
+  }
 
   // It has just the grace periods that have really begun, and so none for these orders.
   claim every index, machine in @closet.machines {
@@ -237,7 +249,8 @@ pub fn Controller.handover(self, orders: [Order] = []) -> Handover {
     }
   }
 
-  Handover { stopped, in_doubt, saw_outage: gauge.has_outage(@gauges), graces, figures: @figures }
+  saw_outage = gauge.has_outage(@gauges, @situation.began_in_outage)
+  Handover { stopped, in_doubt, saw_outage, graces, figures: @figures }
 }
 
 // Call this before passing on whatever happened at that time.
@@ -322,7 +335,7 @@ fn update_supplies(edit situation: Situation, closet: Closet, gauges: [Gauge?]) 
     }
   }
 
-  situation.supplies = gauge.supplies(closet, gauges, situation.now)
+  situation.supplies = gauge.supplies(closet, gauges, situation.now, situation.began_in_outage)
 
   // One whose dependable batteries are all empty may lose power before its turn to stop. If the
   // power then returns, its users mustn't be started as though it were running.

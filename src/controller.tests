@@ -350,7 +350,8 @@ test "one in doubt counts as stopped once its batteries are empty, so that a dea
   }
 
   var next = after(closet.handover())
-  expect next.without_left_until(61s) == [Order { machine: 1, move: :spare }, send(:start, 2)]
+  expect next.without_left_until(61s)
+    == [send(:stop, 0), send(:force_off, 1), send(:force_off, 0), send(:start, 2)]
 }
 
 // An earlier run saw web off, and told nas to stop.

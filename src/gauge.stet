@@ -50,14 +50,24 @@ pub fn Gauge.carry_on_from(edit self, earlier: Gauge, held: Figure, closet: Clos
   if @smoothed < carried < next_step { @smoothed = Int(carried) }
 }
 
-// Whether any battery's latest answer said that it wasn't on mains.
-pub fn has_outage(gauges: [Gauge?]) -> Bool {
-  gauges.any(gauge => gauge is some(known) and not known.reading.is_on_mains)
+// Whether any battery's latest answer said that it wasn't on mains. If this run began in an outage,
+// that goes for each one that hasn't answered it.
+pub fn has_outage(gauges: [Gauge?], began_in_outage: Bool) -> Bool {
+  gauges.any(gauge => if gauge is some(known) {
+    not known.reading.is_on_mains
+  } else {
+    began_in_outage
+  })
 }
 
 // What to believe about each battery. One that has never answered has no Gauge.
-pub fn supplies(closet: Closet, gauges: [Gauge?], now: Duration) -> List<Supply> {
-  is_outage = has_outage(gauges)
+pub fn supplies(
+  closet: Closet,
+  gauges: [Gauge?],
+  now: Duration,
+  began_in_outage: Bool,
+) -> List<Supply> {
+  is_outage = has_outage(gauges, began_in_outage)
   List.filled_by(gauges.size, battery => {
     // This may be a mistake in its command, which shouldn't stop anything. But in an outage, it
     // may just as well be dead, once it has had time to answer.

@@ -5,7 +5,7 @@ import ./closet { Figures }
 pub data Handover {
   stopped: List<Text> = [],   // and not brought back
   in_doubt: List<Text> = [],  // never stopped, but still owed a start
-  saw_outage: Bool = false,   // A battery's latest answer said that it wasn't on mains.
+  saw_outage: Bool = false,   // A battery's latest answer, in any run, may have shown an outage.
   graces: List<Grace> = [],   // of the machines that were told to stop, and aren't known to be off
   figures: Figures = Map(),
 }

@@ -619,16 +619,18 @@ test "a battery that died while the planner was down keeps only its own machine 
     lose_left_in_an_outage()
     watch = start_watch()
     wait(59s)
-    expect commands() == "stop-nas stop-printer"
+
+    // The last run ended in an outage, so left counts as empty.
+    expect commands() == "stop-nas stop-printer stop-printer"
     wait(10m)
-    expect commands() == "stop-nas stop-printer start-nas"
-    expect read_file("state/stopped.json") == `{"stopped":["printer"]}`
+    expect commands() == "stop-nas stop-printer stop-printer start-nas"
+    expect read_file("state/stopped.json") == `{"stopped":["printer"],"saw_outage":true}`
     expect log_of(watch).filter(line => line.contains("unknown"))
       == ["printer: its charge is unknown, so it and its users wait for its battery to answer"]
 
     set_battery("left", "OL", 100)
     wait(2m)
-    expect commands() == "stop-nas stop-printer start-nas start-printer"
+    expect commands() == "stop-nas stop-printer stop-printer start-nas start-printer"
     expect read_file("state/stopped.json") == `{"stopped":[]}`
   })
 }
@@ -636,6 +638,9 @@ test "a battery that died while the planner was down keeps only its own machine 
 test "another outage still stops a dead battery's machine before its storage" {
   with_closet(() => {
     lose_left_in_an_outage(printer_needs: `["nas"]`)
+
+    // As if the last run had seen the power return. Otherwise this one would stop printer at once.
+    write_file("state/stopped.json", `{"stopped":["nas","printer"]}`)
     _ = start_watch()
     wait(2m)
     set_battery("right", "OB LB", 9)

@@ -46,6 +46,7 @@ pub data Situation {
   has_answered: List<Bool>,
   // For each machine, whether an earlier run stopped it and didn't bring it back.
   was_left_off: List<Bool>,
+  began_in_outage: Bool,  // which is how the last run ended
 }
 
 pub type Command = stop | force_off | start
