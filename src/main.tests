@@ -1991,3 +1991,27 @@ test "a run that begins in an outage stops the machines of a battery that stays 
     expect rig.crashed == [] and commands() == "stop-app stop-nas"
   })
 }
+
+test "two failed polls don't bring a battery that's on mains down to a machine's level" {
+  with_closet(() => {
+    write_uneven_closet([
+      ("nas", `"watts": 100, "stop_seconds": 30, "batteries": ["left"], "stop_at_percent": 80`),
+    ])
+
+    set_battery("left", "OL", 50)
+    _ = start_watch()
+    wait(1s)
+    script("poll-left", Script { code: 1 })
+    wait(10s)
+
+    // Left's next answer takes a moment, and right's comes first.
+    for (name, delay) in [("left", 1s), ("right", 0.5s)] {
+      script("poll-{name}", Script {
+        steps: [:sleep(delay), :stdout("ups.status: OL\nbattery.charge: 50\n")],
+      })
+    }
+
+    wait(10m)
+    expect commands() == ""
+  })
+}
