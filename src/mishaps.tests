@@ -1,5 +1,6 @@
 // Has things go wrong midway through a shutdown or a restart that could still go well.
 import random
+import ./closet { Percent }
 import ./handover { Handover }
 import ./rules { Command }
 import ./world {
@@ -105,6 +106,27 @@ test "no level costs a machine its power if the planner is restarted, or batteri
   world.silence(none)
   world.expect_all_back()
   expect world.crashed == []
+}
+
+test "levels change nothing while no battery has shown an outage, whichever fall silent" (
+  seed: u64,
+  silent: Wiring,
+) {
+  var rng = random.new(~seed)
+  design = crowded(seed)
+  percents = design.spares.map(_ => Percent(rng.below(101)))
+  var plain = World.at_charge(design, percents)
+  var with_levels = World.at_charge(design.with_levels(seed), percents)
+  for _ in 0..20 {
+    silence = if rng.below(2) == 0 { some(silent) } else { none }
+    plain.silence(silence)
+    with_levels.silence(silence)
+    for _ in 0..rng.below(30) {
+      plain.tick()
+      with_levels.tick()
+      expect with_levels.hardware == plain.hardware
+    }
+  }
 }
 
 // The world judges that no force comes early.
