@@ -1,7 +1,15 @@
 # Notes
 
 ## Open questions
-None.
+- **Should shedding too wait until a silent battery has shown an outage?** The ticket says that only
+  of levels. So two failed polls can still shed a minor machine from a battery that's on mains at
+  50%.
+- **Does a level count for a battery that hasn't answered this run, and so counts as empty?** It
+  doesn't, since the state folder doesn't say what each battery last answered. A machine that has
+  another battery runs on that one.
+- **Does a grace period outlast a restart of `watch` that comes long after its end?** It doesn't,
+  though the machine hasn't been started again. The older rule stands, that a new run takes one up
+  only until the margin after its end.
 
 ## Rules that must always hold
 1. My storage is never told to stop until its users have stopped or used up their grace period.
@@ -69,7 +77,7 @@ None.
 - Rarely, a level and the other stops keep moving each other. The plan then has that stop early.
 - A rescue counts on the stops at levels. So a level can change who's taken for one, and may spare
   its own machine.
-- A level counts for a silent battery too, by what it's reckoned to have left.
+- Where a level counts for a silent battery, it goes by what that's reckoned to have left.
 - Shedding is planned for the sake of the machines that are up now. So `plan` can show one that
   `watch` then drops, because the more important machine has gone at its level first.
 - Unless one of the planner's batteries is on mains, each machine with no healthy supply counts as

@@ -59,11 +59,15 @@ pub spec fn follows_answer(
   now: Duration,
   supply: Supply,
 ) -> Bool {
-  known = gauge else return supply.charge == 0 and supply.is_silent == not supply.is_on_mains
+  known = gauge
+    else return supply.charge == 0
+      and supply.is_silent == not supply.is_on_mains
+      and supply.is_outage_assumed == not supply.is_on_mains
   is_recent = now - known.heard_at < closet.poll_interval * 3
   usable_percent = max(known.reading.percent - closet.empty_at, 0)
   supply.is_on_mains == (known.reading.is_on_mains and is_recent)
     and supply.is_silent == not is_recent
+    and supply.is_outage_assumed == (known.reading.is_on_mains and not is_recent)
     and is_within(closet, battery, supply.charge, known.reading.percent)
     and is_within(closet, battery, known.reckoned, known.reading.percent)
     and is_within(closet, battery, known.smoothed, 100)

@@ -145,6 +145,14 @@ test "batteries that fall silent are reckoned down, and the machines are stopped
   expect closet.act() == [send(:stop, user)]
 }
 
+test "a level counts for a silent battery only if its last answer showed an outage" {
+  var closet = Controller(closet_of([Machine { ..machine(360, 1s, [0]), level: 80 }]))
+  was_on_mains = each(true, false)
+  _ = closet.at(0s, Reading { is_on_mains: was_on_mains, percent: 81 }, mains(100))
+  closet.advance_to(10s)
+  expect closet.act() == if was_on_mains { [] } else { [send(:stop, 0)] }
+}
+
 // Shows mains power each second until `end`. Expects no orders before then, and returns the last.
 fn Controller.on_mains_until(edit self, end: Duration, percent: Percent) -> List<Order> {
   while @situation.now + 1s < end {

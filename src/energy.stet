@@ -10,7 +10,8 @@ pub const tenth_of_a_watt_hour = 360_000_000
 pub data Supply {
   is_on_mains: Bool,
   charge: Energy,
-  is_silent: Bool = false,  // so it may be dead, whatever it's reckoned to have left
+  is_silent: Bool = false,          // so it may be dead, whatever it's reckoned to have left
+  is_outage_assumed: Bool = false,  // from that silence, since its last answer didn't show one
   // For a forecast in which mains is still to return, how long it drains before that.
   mains_in: Duration = 0s,
 }
@@ -20,6 +21,8 @@ pub fn Supply.regaining_mains(self, time: Duration) -> Supply {
 }
 
 pub fn Supply.is_live(self) -> Bool { @is_on_mains or @charge > 0 }
+
+pub fn Supply.has_shown_outage(self) -> Bool { not @is_on_mains and not @is_outage_assumed }
 
 pub fn has_healthy_supply(machine: Machine, supplies: [Supply]) -> Bool {
   machine.batteries.any(battery => supplies[battery].is_on_mains)

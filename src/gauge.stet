@@ -72,15 +72,21 @@ pub fn supplies(
     // This may be a mistake in its command, which shouldn't stop anything. But in an outage, it
     // may just as well be dead, once it has had time to answer.
     gauge = gauges[battery] else {
-      is_given_up = is_outage and now >= closet.silence_limit()
-      return Supply { is_on_mains: not is_given_up, charge: 0, is_silent: is_given_up }
+      is_silent = is_outage and now >= closet.silence_limit()
+      return Supply {
+        is_on_mains: not is_silent,
+        charge: 0,
+        is_silent,
+        is_outage_assumed: is_silent,
+      }
     }
 
     is_silent = now - gauge.heard_at >= closet.silence_limit()
     if gauge.reading.is_on_mains and not is_silent {
       Supply { is_on_mains: true, charge: energy.charge_at(closet, battery, gauge.reading.percent) }
     } else {
-      Supply { is_on_mains: false, charge: gauge.reckoned, is_silent }
+      is_outage_assumed = gauge.reading.is_on_mains
+      Supply { is_on_mains: false, charge: gauge.reckoned, is_silent, is_outage_assumed }
     }
   })
 }

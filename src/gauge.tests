@@ -23,6 +23,8 @@ test says {
 expect parse("") is none
 expect parse("ups.status: OL") is none
 
+fn assumed(joules: Size) -> Supply { Supply { ..silent(joules), is_outage_assumed: true } }
+
 fn half_full(is_on_mains: Bool) -> Gauge? {
   gauge = Gauge(closet_of([]), 0, Reading { is_on_mains, percent: 50 }, 10s)
   Gauge { ..gauge, reckoned: draining(170_000).charge }
@@ -31,19 +33,19 @@ fn half_full(is_on_mains: Bool) -> Gauge? {
 test "a battery that falls silent is taken to have been draining since it last answered" {
   gauges = [half_full(true), half_full(false)]
   expect supplies(closet_of([]), gauges, 12.9s, false) == [on_mains(180_000), draining(170_000)]
-  expect supplies(closet_of([]), gauges, 13s, false) == [silent(170_000), silent(170_000)]
+  expect supplies(closet_of([]), gauges, 13s, false) == [assumed(170_000), silent(170_000)]
 }
 
 test "a battery that has never answered is empty, which matters once another reports an outage" {
   expect supplies(closet_of([]), [none, half_full(true)], 10s, false)[0] == on_mains(0)
-  expect supplies(closet_of([]), [none, half_full(false)], 10s, false)[0] == silent(0)
+  expect supplies(closet_of([]), [none, half_full(false)], 10s, false)[0] == assumed(0)
   expect supplies(closet_of([]), [none, half_full(false)], 2s, false)[0] == on_mains(0)
 }
 
 test "so it does after three polls if the last run ended in an outage, whatever the others say" {
   gauges = [none, each(none, half_full(true))]
   expect supplies(closet_of([]), gauges, 2.9s, true)[0] == on_mains(0)
-  expect supplies(closet_of([]), gauges, 3s, true)[0] == silent(0)
+  expect supplies(closet_of([]), gauges, 3s, true)[0] == assumed(0)
 }
 
 test "the smoothed charge is carried on only while it lies within what the gauge shows" {

@@ -75,6 +75,7 @@ fn Planner.level_deadlines(self, take waiting: List<Size>, others: [Duration]) -
 fn Planner.next_at_level(self, waiting: [Size], deadlines: [Duration]) -> (Size, Duration)? {
   if waiting.is_empty() { return none }
   firsts = List.filled_by(@supplies.size, battery => {
+    if not @supplies[battery].has_shown_outage() { return none }
     waiting
       .filter(machine => @closet.machines[machine].batteries.has(battery))
       .max_by(machine => @level_of(machine))

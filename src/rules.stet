@@ -103,7 +103,7 @@ pub fn is_down_to_its_level(closet: Closet, situation: Situation, machine: Size)
   level = closet.machines[machine].level else return false
   closet.machines[machine].batteries.any(battery => {
     supply = situation.supplies[battery]
-    not supply.is_on_mains and supply.charge <= energy.charge_at(closet, battery, level)
+    supply.has_shown_outage() and supply.charge <= energy.charge_at(closet, battery, level)
   })
 }
 
