@@ -1797,6 +1797,10 @@ fn Rig.obey(edit self) {
 }
 
 fn Rig.drain(edit self, seconds: F64) {
+  for index, battery in @closet.batteries {
+    if not @has_mains[index] { @joules[index] -= F64(battery.other_watts) * seconds }
+  }
+
   for machine in @closet.machines {
     if @off.has(machine.name) or @crashed.has(machine.name) { continue }
     live = machine.batteries.filter(battery => @has_mains[battery] or @joules[battery] > 0.0)
@@ -2013,5 +2017,49 @@ test "two failed polls don't bring a battery that's on mains down to a machine's
 
     wait(10m)
     expect commands() == ""
+  })
+}
+
+// build has to go early if the planner, on left, is to see nas off.
+fn write_planner_and_dns() {
+  vital = `"importance": "vital", `
+  write_closet(
+    """
+      "planner_batteries": ["left"],
+      "batteries": [\{"name": "left", "watt_hours": 100, "other_watts": 25, "poll": "poll-left",
+                     "measure": false},
+                    \{"name": "right", "watt_hours": 900, "poll": "poll-right"}]
+      """,
+    [
+      ("nas", vital + `"watts": 100, "stop_seconds": 600, "batteries": ["right"]`),
+      ("dns", vital + `"watts": 10, "stop_seconds": 10, "batteries": ["right"]`),
+      ("build", vital + `"watts": 375, "stop_seconds": 10, "batteries": ["left"]`),
+    ],
+  )
+}
+
+test "plan doesn't stop a machine early for the planner's battery if it draws nothing from that" {
+  with_tool(() => {
+    write_planner_and_dns()
+    expect planned_rows("--charge left=20") == [
+      "nas      vital          0:00   10:00",
+      "build    vital          1:02    1:12",
+      "dns      vital          9:50   10:00",
+    ]
+  })
+}
+
+test "nor does watch, though a reading that's rounded down makes nas look short" {
+  with_closet(() => {
+    write_planner_and_dns()
+    var rig = Rig()
+    rig.joules[0] = F64(20 * 3600 + 900 * each(0..4))
+    rig.has_mains = [false, false]
+    rig.show_batteries()
+    _ = start_watch()
+    rig.run_until(9m + 50s)
+    expect commands() == "stop-nas stop-build"
+    while rig.joules[0] > 0.0 { rig.run_until(rig.now + 1s) }
+    expect rig.off.size == 3 and rig.crashed == []
   })
 }
