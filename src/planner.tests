@@ -525,6 +525,35 @@ fn expect_to_save_all_it_can(
   }
 }
 
+// Each machine here has one battery and the same importance, so only lack of charge stops any.
+test "a machine that doesn't drain the planner's battery lasts as long as the slowest, if it can" (
+  seed: u64,
+) {
+  for variation in 0..20 {
+    (uneven, supplies) = uneven_closet(seed *% 20 +% u64(variation))
+    var closet = Closet { ..uneven, planner_batteries: [0] }
+    closet.batteries[0].other_watts = 30
+    for index, edit machine in closet.machines {
+      machine.batteries = [machine.batteries[index % machine.batteries.size]]
+      machine.importance = :normal
+    }
+
+    all_up = List.filled(closet.machines.size, Standing.up)
+    Plan { stop_times, is_safe } = plan(closet, supplies, all_up)
+    soonest = soonest_off(closet, all_up)
+    for index, machine in closet.machines {
+      if not is_safe or machine.batteries == [0] or not machine.needs.is_empty() { continue }
+      var later = copy stop_times
+      later[index] += 5s
+      outlasts_the_slowest = every other, time in soonest {
+        stays_on(closet, supplies, other) or time <= later[index] + machine.stop_time
+      }
+
+      expect outlasts_the_slowest or lost(closet, supplies, later, closet.margin) != []
+    }
+  }
+}
+
 test "no plan keeps a machine past its level, unless its users or a healthy supply do" (seed: u64) {
   for variation in 0..20 { expect_no_stop_past_a_level(seed *% 20 +% u64(variation)) }
 }
