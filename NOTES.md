@@ -83,8 +83,11 @@
 - Unless one of the planner's batteries is on mains, each machine with no healthy supply counts as
   sharing them. So less important machines that draw on them are shed for its sake, when their own
   batteries are down to their level. One that doesn't draw on them isn't, since that saves nothing.
+- Where machines on the planner's battery go early so that it can see a slow one off, those that
+  aren't on it last as long as the slowest, if their own batteries allow and no machine is short.
 - When it's too late to stop safely, the machines that would lose power when that battery runs out
-  all go as soon as they can, and users still go first.
+  all go as soon as they can, and users still go first. For the planner's battery, that includes
+  those that aren't on it.
 - If that doesn't save one of them, other machines that drain its battery go early too, at the last
   moment that saves it with its margin, and there's no warning. More important ones are taken only
   if the less important won't do. Those that are taken share one time to be off by.

@@ -92,7 +92,8 @@ fn Planner.needs_planner(self, machine: Size) -> Bool {
 
 // Brings these deadlines forward for shedding, last safe moments and rescues.
 fn Planner.shed_and_settle(self, take deadlines: List<Duration>, judge: Planner) -> List<Duration> {
-  @settle_and_rescue(@with_shedding(deadlines), judge)
+  shed = @with_shedding(deadlines)
+  @sparing_bystanders(shed, @settle_and_rescue(shed, judge), judge)
 }
 
 fn Planner.with_shedding(self, take deadlines: List<Duration>) -> List<Duration> {
@@ -109,6 +110,42 @@ fn Planner.settle(self, take deadlines: List<Duration>) -> List<Duration> {
     last_safe = @last_safe(deadlines, group.machines, group)
     deadlines = with_deadline(deadlines, group.machines, last_safe)
     for machine in group.machines { is_settled[machine] = true }
+  }
+
+  deadlines
+}
+
+// Machines share an early deadline when the planner's batteries are low for a slow one, but that's
+// no help from a bystander, which isn't on them. So unless it's too late for some machine, this
+// lets bystanders last until the slowest is off, as far as their `usual` deadlines and charge
+// allow.
+fn Planner.sparing_bystanders(
+  self,
+  usual: [Duration],
+  settled: [Duration],
+  judge: Planner,
+) -> List<Duration> {
+  watched = @to_save().filter(machine => @needs_planner(machine))
+  slowest = watched.map(machine => @soonest[machine]).max() else return copy settled
+  if not judge.keep_power(@to_save(), settled) { return copy settled }
+
+  // Off times, taken as deadlines, keep a user's early stop even if its storage's is put off.
+  var deadlines = @off_times(settled)
+  short = @losing_power(@to_save(), deadlines)
+  safe = @to_save().filter(machine => not short.has(machine))
+  bystanders = watched.filter(machine => {
+    deadlines[machine] < min(usual[machine], slowest)
+      and not short.has(machine)
+      and not @closet.machines[machine].batteries.any(battery => @planner_batteries.has(battery))
+  })
+
+  for _, alike in bystanders.group_by(machine => @closet.machines[machine].batteries) {
+    latest = latest_safe(slowest, time => {
+      trial = put_off(copy deadlines, alike, time, usual)
+      @keep_power(safe, trial) and (short.is_empty() or judge.keep_power(short, trial))
+    })
+
+    deadlines = @off_times(put_off(deadlines, alike, latest, usual))
   }
 
   deadlines
@@ -255,14 +292,18 @@ fn Planner.next_to_lose_power(self, deadlines: [Duration], is_settled: [Bool]) -
 // If no deadline is safe, it returns 0s, which gives them the best chance.
 fn Planner.last_safe(self, deadlines: [Duration], to_stop: [Size], group: Group) -> Duration {
   // With this deadline, nothing would be off any sooner until after the blackout.
-  var too_late = group.blackout + (@soonest.max() else 0s), safe = 0s
+  too_late = group.blackout + (@soonest.max() else 0s)
+  latest_safe(too_late, time => {
+    @keep_power(group.machines, with_deadline(copy deadlines, to_stop, time))
+  })
+}
+
+// The latest safe time before this limit, to within a millisecond, or 0s if there's none.
+fn latest_safe(limit: Duration, is_safe: fn(Duration) -> Bool) -> Duration {
+  var safe = 0s, too_late = limit
   while too_late - safe > 1ms {
     middle = safe + (too_late - safe) / 2
-    if @keep_power(group.machines, with_deadline(copy deadlines, to_stop, middle)) {
-      safe = middle
-    } else {
-      too_late = middle
-    }
+    if is_safe(middle) { safe = middle } else { too_late = middle }
   }
 
   safe
@@ -283,6 +324,19 @@ fn Planner.keep_power(self, machines: [Size], deadlines: [Duration]) -> Bool {
 
 fn with_deadline(take deadlines: List<Duration>, machines: [Size], by: Duration) -> List<Duration> {
   for machine in machines { deadlines[machine] = min(deadlines[machine], by) }
+  deadlines
+}
+
+fn put_off(
+  take deadlines: List<Duration>,
+  machines: [Size],
+  until: Duration,
+  limits: [Duration],
+) -> List<Duration> {
+  for machine in machines {
+    deadlines[machine] = max(deadlines[machine], min(until, limits[machine]))
+  }
+
   deadlines
 }
 

@@ -232,6 +232,29 @@ test "a rescue takes machines from the planner's battery only if that one is too
   expect with_planner(machines, [draining(71_000), draining(71_000), full]) == [0, 70, 70]
 }
 
+test "machines that aren't on the planner's battery each last as long as their own allows" {
+  // The slow one needs 31,000 J of the planner's battery, which leaves the next one 40,000 J.
+  machines = [
+    machine(100, 300s, [1]),
+    machine(400, 20s, [0]),
+    machine(10, 20s, [1]),
+    machine(100, 20s, [2]),
+  ]
+
+  full = draining(360_000)
+  expect with_planner(machines, [draining(71_000), full, full]) == [0, 70, 280, 280]
+  expect with_planner(machines, [draining(71_000), full, draining(20_000)]) == [0, 70, 280, 170]
+
+  // When it's too late, all still go as soon as they can.
+  expect with_planner(machines, [draining(40_000), full, full]) == [0, 0, 0, 0]
+}
+
+test "so does storage whose user has to go early" {
+  machines = [machine(100, 300s, [1]), machine(10, 20s, [2]), machine(400, 20s, [0], needs: [1])]
+  full = draining(360_000)
+  expect with_planner(machines, [draining(71_000), full, full]) == [0, 280, 70]
+}
+
 fn Machine.at_level(self, level: Percent) -> Machine { Machine { ..self, level } }
 
 test "a machine goes when any one of its batteries is down to its level, or at once if one is" {
@@ -653,6 +676,14 @@ fn lost_after_return(
 test "a plan leaves time to save every machine, wherever mains returns just before one is off" (
   seed: u64,
 ) {
+  expect_time_after_returns(seed)
+}
+
+test "a few milliseconds of a hungry machine can be much of a slow one's margin" {
+  expect_time_after_returns(25987069520)
+}
+
+fn expect_time_after_returns(seed: u64) {
   for variation in 0..20 {
     (closet, supplies) = closet_with_enough(seed *% 20 +% u64(variation))
     stop_times = plan(closet, supplies, closet.machines.map(_ => Standing.up)).stop_times

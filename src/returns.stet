@@ -24,15 +24,15 @@ fn Planner.settle_for_returns(self, judge: Planner) -> List<Duration> {
       var times = @return_times(dark, deadlines)
       while judge.first_in_doubt(dark, times, deadlines, lost) is some(first) {
         last = if is_exact { first } else { times[times.size - 1] }
-        @allow_for(dark, first, last, edit deadlines)
+        @allow_for(dark, first, last, edit deadlines, judge)
         times.retain(time => time > last)
       }
     }
 
-    if deadlines == planned { break }
-    for machine, deadline in deadlines {
-      if deadline < planned[machine] { limits[machine] = deadline }
-    }
+    off_times = @off_times(planned)
+    moved = @to_save().filter(machine => deadlines[machine] + settled_within < off_times[machine])
+    if moved.is_empty() { break }
+    for machine in moved { limits[machine] = deadlines[machine] }
   }
 
   deadlines
@@ -107,16 +107,17 @@ fn Planner.allow_for(
   first: Duration,
   last: Duration,
   edit deadlines: List<Duration>,
+  judge: Planner,
 ) {
   (relieved, fixed) = @after_return(dark, first, last, deadlines)
+  (its_judge, _) = judge.after_return(dark, first, last, deadlines)
   waiting = relieved.with_levels().filter(machine => fixed[machine] == forever)
   at_levels = relieved.level_deadlines(waiting, fixed)
-  needed = relieved.off_times(relieved.settle(relieved.with_shedding(earliest(fixed, at_levels))))
-  off_times = @off_times(deadlines)
+  shed = relieved.with_shedding(earliest(fixed, at_levels))
+  needed = relieved.off_times(relieved.sparing_bystanders(shed, relieved.settle(shed), its_judge))
   for machine, off_time in needed {
-    if_told_then = last + @closet.machines[machine].stop_time
-    if off_time + settled_within < min(off_times[machine], if_told_then) {
-      deadlines[machine] = off_time
+    if off_time + settled_within < last + @closet.machines[machine].stop_time {
+      deadlines[machine] = min(deadlines[machine], off_time)
     }
   }
 }
