@@ -76,7 +76,7 @@
   only looks late because a reading was rounded down.
 - Rarely, a level and the other stops keep moving each other. The plan then has that stop early.
 - A rescue counts on the stops at levels. So a level can change who's taken for one, and may spare
-  its own machine.
+  its own machine. If mains could call that stop off, it spares only those that could go after it.
 - Where a level counts for a silent battery, it goes by what that's reckoned to have left.
 - Shedding is planned for the sake of the machines that are up now. So `plan` can show one that
   `watch` then drops, because the more important machine has gone at its level first.

@@ -424,6 +424,18 @@ test "a machine doesn't wait for a stop that would spare the planner's battery e
   expect with_planner(machines, [full, full, full]) == [890, 960]
 }
 
+test "a level that mains could call off doesn't spare a machine that a rescue needs sooner" {
+  // Left has 78,000 J for the slow one's neighbors, and the vital one could draw 62,000 J of that.
+  batteries = ["left", "middle", "right"].map(name => Battery { name, watt_hours: 100 })
+  supplies = [draining(109_000), draining(360_000), draining(360_000)]
+  vital = machine(400, 20s, [0, 2], importance: :vital)
+  for neighbor in [vital, vital.at_level(10)] {
+    machines = [slow_on_left(), machine(400, 20s, [0, 1]), neighbor]
+    made = plan(Closet { ..closet_of(machines), batteries }, supplies, [:up, :up, :up])
+    expect in_seconds(made)[..2] == [some(0), 50]
+  }
+}
+
 test "a closet with too many batteries to combine still allows for mains returning to the others" {
   batteries = List.filled_by(each(6, 7, 20), at => Battery { name: "{at}", watt_hours: 100 })
   closet = Closet { ..closet_of([slow_on_left(), on_both(:normal).at_level(20)]), batteries }

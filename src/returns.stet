@@ -99,8 +99,9 @@ fn Planner.first_in_doubt(
     else @first_in_doubt(dark, times[times.size / 2..], deadlines, lost)
 }
 
-// Plans for a return between these two times, with no rescue, and brings forward each stop that
-// would have to come before it.
+// Plans for a return between these two times, and brings forward each stop that would have to come
+// before it. A rescue isn't doubled in case it's called off. But a level mustn't cost any machine
+// its power, so the rescue that would make up for one is planned.
 fn Planner.allow_for(
   self,
   dark: [Size],
@@ -114,8 +115,19 @@ fn Planner.allow_for(
   waiting = relieved.with_levels().filter(machine => fixed[machine] == forever)
   at_levels = relieved.level_deadlines(waiting, fixed)
   shed = relieved.with_shedding(earliest(fixed, at_levels))
-  needed = relieved.off_times(relieved.sparing_bystanders(shed, relieved.settle(shed), its_judge))
-  for machine, off_time in needed {
+  calls_off_a_level = @with_levels().any(machine => {
+    relieved.stays_on[machine] and fixed[machine] == forever and @drains(machine, Set.of(dark))
+  })
+
+  settled = if calls_off_a_level {
+    relieved.settle_and_rescue(shed, its_judge)
+  } else {
+    relieved.settle(shed)
+  }
+
+  for machine, off_time in relieved.off_times(
+    relieved.sparing_bystanders(shed, settled, its_judge)
+  ) {
     if off_time + settled_within < last + @closet.machines[machine].stop_time {
       deadlines[machine] = min(deadlines[machine], off_time)
     }
