@@ -67,8 +67,8 @@
   with a healthy supply does go at its level on another battery, if something it needs has none.
 - Storage is told to stop at its level, so its users go before that, even those with a healthy
   supply. If it's already down to its level, they go at once and it follows.
-- A stop that mains could call off is any but a rescue: for a level, shedding, storage, the planner's
-  batteries or the machine's own. So is one that's under way, since it may hang and not be forced.
+- A return of mains can call off a stop that's planned for any reason, and not just for a level or
+  shedding. It can even call off one that's under way, which may hang and then isn't forced.
 - The time at which a neighbor would otherwise be told to stop is its time in the plan for that
   return, if mains came just before the machine was off. A neighbor's users count as neighbors, and
   so does any machine that must stop, if the machine drains the planner's batteries.
@@ -148,13 +148,13 @@
   stopped still counts as never stopped, even if its start fails. It stays in doubt through further
   restarts until its start has worked, and each of those puts what it needs in doubt again too. Any
   other restart starts nothing.
-- A log or a state file that can't be written doesn't prevent a shutdown. A damaged state file, or
-  another copy that's using the folder, keeps `watch` from starting.
+- A log or a state file that can't be written doesn't prevent a shutdown once `watch` is running. A
+  damaged state file, or another copy that's using the folder, keeps `watch` from starting.
 - A stop waits for the state file for at most a second, or a poll's time if that's less. After a
   slower save, nothing waits until one has been quick. A crash just then can forget a machine.
 - `watch` passes on what commands print to standard error. If the reader of that or of the log
   stalls, a megabyte is kept for it, and the rest is dropped.
-- Stopping the planner ends its commands, and leaves the machines as they are.
+- Stopping the planner ends its commands' process groups, and leaves the machines as they are.
 - In a measurement, a machine may be on until its stop or its force has worked, whatever its
   `is_on` says. Its watts are shared exactly among its live batteries, and one whose latest answer
   is recent and not empty is live.
