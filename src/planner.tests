@@ -691,6 +691,22 @@ test "a plan leaves time to save every machine, wherever mains returns just befo
   expect_time_after_returns(seed)
 }
 
+test "so does one that has too many machines or batteries to try every return" (seed: u64) {
+  set_time_limit(120s)
+  (small, supplies) = closet_with_enough(seed)
+  var closet = copy small
+  if seed % 2 == 0 {
+    closet.machines += List.filled(50, machine(0, 1s, [0, 1, 2]))
+  }
+
+  if seed % 3 > 0 {
+    closet.batteries += List.filled(4, Battery { name: "spare", watt_hours: 1 })
+  }
+
+  spares = List.filled(closet.batteries.size - 3, draining(3600))
+  expect_time_after_each_return(closet, supplies + spares, small.machines.size)
+}
+
 test "a few milliseconds of a hungry machine can be much of a slow one's margin" {
   expect_time_after_returns(25987069520)
 }
@@ -698,14 +714,19 @@ test "a few milliseconds of a hungry machine can be much of a slow one's margin"
 fn expect_time_after_returns(seed: u64) {
   for variation in 0..20 {
     (closet, supplies) = closet_with_enough(seed *% 20 +% u64(variation))
-    stop_times = plan(closet, supplies, closet.machines.map(_ => Standing.up)).stop_times
-    some_batteries: List<List<Size>> = [[0], [1], [2], [0, 1], [0, 2], [1, 2]]
-    for lit in some_batteries {
-      for index, machine in closet.machines {
-        time = stop_times[index] + machine.stop_time
-        if time < forever {
-          expect lost_after_return(closet, supplies, stop_times, lit, time) == []
-        }
+    expect_time_after_each_return(closet, supplies, closet.machines.size)
+  }
+}
+
+// Mains returns to some of the first three batteries, before each of the first machines is off.
+fn expect_time_after_each_return(closet: Closet, supplies: [Supply], machine_count: Size) {
+  stop_times = plan(closet, supplies, closet.machines.map(_ => Standing.up)).stop_times
+  some_batteries: List<List<Size>> = [[0], [1], [2], [0, 1], [0, 2], [1, 2]]
+  for lit in some_batteries {
+    for index, machine in closet.machines[..machine_count] {
+      time = stop_times[index] + machine.stop_time
+      if time < forever {
+        expect lost_after_return(closet, supplies, stop_times, lit, time) == []
       }
     }
   }

@@ -45,6 +45,29 @@ test "$(grep -c '^m[0-9].*:' plan)" = 300
 test "$(grep -c 'may run out' plan)" = 0
 test "$(awk '$3 == "0:00" { print $1 }' plan | sort | tr '\n' ' ')" = 'm141 m212 m283 m70 '
 
+# Here each pair of batteries has a slow machine on the first, and 28 with levels on both. Those come
+# too late for the slow one, which has to go as if they stayed on.
+awk 'BEGIN {
+  commands = "\"stop\": \"true\", \"force_off\": \"true\", \"start\": \"true\""
+  printf "{\"batteries\": ["
+  for (b = 0; b < 20; b++) {
+    printf "%s{\"name\": \"b%d\", \"watt_hours\": 1000, \"poll\": \"true\"}", b ? "," : "", b
+  }
+  printf "], \"machines\": ["
+  for (p = 0; p < 10; p++) {
+    printf "%s{\"name\": \"slow%d\", \"watts\": 100, \"stop_seconds\": 900, ", p ? "," : "", p
+    printf "\"batteries\": [\"b%d\"], %s}", 2 * p, commands
+    for (m = 0; m < 28; m++) {
+      printf ",{\"name\": \"m%d_%d\", \"watts\": 100, \"stop_seconds\": 20, ", p, m
+      printf "\"stop_at_percent\": %d, \"batteries\": [\"b%d\", \"b%d\"], ", 10 + m, 2 * p, 2 * p + 1
+      printf "%s}", commands
+    }
+  }
+  print "]}"
+}' > pairs.json
+"$PROGRAM" plan pairs.json > plan
+test "$(grep -c '^slow.* 22:30  *37:30$' plan)" = 10
+
 mkdir off
 touch log
 "$PROGRAM" watch room.json --state state > log 2> /dev/null &
