@@ -51,7 +51,8 @@ pub spec fn are_possible(closet: Closet, supplies: [Supply]) -> Bool {
 
 // A battery that has answered is on mains only if it said so within three polls' time, and its
 // charge is then what it said, less what counts as empty. Otherwise it's no more than that. One
-// that hasn't answered has no charge. None with no recent answer is depended on off mains.
+// that hasn't answered has no charge. One that's off mains with no recent answer is silent, and its
+// outage is only assumed unless its last answer showed it.
 pub spec fn follows_answer(
   closet: Closet,
   battery: Int,

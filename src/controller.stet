@@ -401,8 +401,8 @@ pub fn Controller.is_worth_a_probe(self, machine: Size) -> Bool {
 }
 
 // Takes the answer of a machine's `is_on`. One that was off may have been switched on by hand, or
-// have booted when its battery came back, and its storage has to wait for it again. That
-// counts as a start, so an earlier grace period is done with.
+// have booted when its battery came back, and its storage has to wait for it again. That counts as
+// a start, so an earlier grace period is done with.
 pub fn Controller.notice(edit self, machine: Size, sighting: Sighting) {
   spec before = (old @situation).statuses[machine]
   spec was_off = before.phase is :off or (before.phase is :spared(_) and before.is_seen_off)
