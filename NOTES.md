@@ -1,49 +1,35 @@
 # Notes
 
-## Open questions
-- **Should shedding too wait until a silent battery has shown an outage?** The ticket says that only
-  of levels. So two failed polls can still shed a minor machine from a battery that's on mains at
-  50%.
-- **Does a level count for a battery that hasn't answered this run, and so counts as empty?** It
-  doesn't, since the state folder doesn't say what each battery last answered. A machine that has
-  another battery runs on that one.
-- **Does a grace period outlast a restart of `watch` that comes long after its end?** It doesn't,
-  though the machine hasn't been started again. The older rule stands, that a new run takes one up
-  only until the margin after its end.
-
 ## Rules that must always hold
-1. My storage is never told to stop until its users have stopped or used up their grace period.
+1. Storage is never told to stop until its users have stopped or used up their grace period.
 2. A machine with one healthy supply stays on, as long as whatever it needs has one too.
 3. Nothing restarts until the charge would cover another complete shutdown, or before what it needs
    is running. The charge of a machine that an earlier run stopped doesn't count until one of its
    batteries has answered. Nor does that of one that was told to stop, while its latest `is_on`
-   exited with 1. Without that answer, this rule outranks rule 8 for a battery that answers.
+   exited with 1. Without that answer, this rule outranks rule 7 for a battery that answers.
 4. No machine is forced off until it has been told to stop and has had its whole grace period, or
    while it and all that it needs have a healthy supply. Setting the clock never shortens one.
-5. If the batteries held enough for a shutdown when the power failed, no machine loses power while
-   it's running, even if mains flickers, or returns to only some of them. That relies on the
-   closet's figures being true, and on forcing off to work. It gives way to rules 1 and 4 where a
-   restart of the planner brings a new grace period.
-6. Whatever the planner stopped comes back, even if the planner itself was restarted meanwhile. That
-   gives way to rule 3 where a battery proves too small for its reserve.
-7. No machine loses power while it's running if stopping at once everything that may be stopped
-   would have saved it, however little charge the batteries began with. That's judged by the
-   closet's figures, and the batteries' readings and measurements. A machine that must stop counts
-   as losing power when the planner's batteries run out, at the latest.
-8. A battery that stays dead keeps off only the machines that have no other, and their users, even
+5. No machine loses power while it's running, if the batteries held enough for a shutdown when the
+   power failed. However little they held, none does that would have been saved by stopping at once
+   everything that may be stopped.
+   - A machine must stop if it has no healthy supply, or needs one that has none. It then counts as
+     losing power when the planner's batteries run out, at the latest.
+   - Batteries that held enough still do if mains flickers or returns to only some of them, or if
+     one of a machine's batteries fails while another holds enough.
+   - Setting a level (`stop_at_percent`) never costs a machine its power. A worn battery whose figure
+     is true crashes nothing that the right `watt_hours` would have saved.
+   - This is judged by the closet's figures and the batteries' readings and measurements, and relies
+     on forcing off to work. It gives way to rules 1 and 4 where a restart of the planner brings a
+     new grace period.
+6. Whatever the planner stopped comes back, whether at its level or for any other reason, and even if
+   the planner was restarted meanwhile. So does whatever crashed while the planner was down, if it
+   saw that outage begin. This gives way to rule 3 where a battery proves too small for its reserve.
+7. A battery that stays dead keeps off only the machines that have no other, and their users, even
    if the planner was restarted meanwhile. But nothing restarts until one of the planner's batteries
    has settled on mains and holds its reserve.
-9. If the batteries held enough, every machine that must stop is off before the planner's own
-   batteries run out. One must stop if it has no healthy supply, or needs one that has none.
-10. Whatever crashed while the planner was down comes back, if the planner saw that outage begin.
-11. No plan by `watch`, and no restart, counts on more than a battery's `watt_hours` or its figure,
-    even after the planner restarts.
-12. A worn battery whose figure is true crashes nothing that the right `watt_hours` would have
-    saved.
-13. Saving or dropping a figure never loses anything else that the state folder remembers.
-14. Setting a level (`stop_at_percent`) never costs a machine its power.
-15. A machine that was stopped at its level comes back like any other.
-16. No machine loses power because one of its batteries fails, while another still holds enough.
+8. No plan by `watch`, and no restart, counts on more than a battery's `watt_hours` or its figure,
+   even after the planner restarts.
+9. Saving or dropping a figure never loses anything else that the state folder remembers.
 
 ## Other rules
 - A healthy supply is a battery that says it's on mains power.
@@ -78,6 +64,8 @@
 - A rescue counts on the stops at levels. So a level can change who's taken for one, and may spare
   its own machine. If mains could call that stop off, it spares only those that could go after it.
 - Where a level counts for a silent battery, it goes by what that's reckoned to have left.
+- A battery that hasn't answered this run is down to no level, even while it counts as empty.
+- Shedding, unlike a level, counts a battery that fell silent on mains as draining.
 - Shedding is planned for the sake of the machines that are up now. So `plan` can show one that
   `watch` then drops, because the more important machine has gone at its level first.
 - Unless one of the planner's batteries is on mains, each machine with no healthy supply counts as
@@ -119,8 +107,8 @@
 - A shutdown that was given up goes on once a battery answers that the power is out again, however
   much charge there is. If they only fall silent, it goes on when the machine is due. Either way it
   waits for any user that has come on since.
-- Its grace period stops counting when its `start` is sent, even if that fails, or when its `is_on`
-  says off and then on.
+- Its grace period stops counting when its `start` is sent, even if that fails, when its `is_on` says
+  off and then on, or when a new run begins more than the margin after its end.
 - The reserve for a restart supposes that every machine is on, and counts one with two supplies in
   full on each. A battery that's too small for that never allows a restart, which `check` reports.
 - Restarts wait for the charge of a machine that's still stopping, but not of one that's being
