@@ -3,7 +3,8 @@ import ./closet { Battery, Closet, Figures, Machine }
 import ./energy { Supply }
 import ./gauge { Gauge, Reading }
 import ./handover { Grace, Handover }
-import ./rules { Situation, Status }
+import ./rules { Situation }
+import ./status { Status }
 
 // What a battery last said, and when.
 pub spec fn last_answer(gauge: Gauge?) -> (Reading, Duration)? {
@@ -112,8 +113,10 @@ pub spec fn tracks_outages(before: Situation, after: Situation) -> Bool {
 pub spec fn only_adds_doubt(before: Situation, after: Situation) -> Bool {
   after.statuses.size == before.statuses.size and every machine, status in after.statuses {
     status == before.statuses[machine]
-      or (before.statuses[machine].phase is :running | :unwatched
-        and status == Status { ..before.statuses[machine], phase: :unsure })
+      or (before.statuses[machine]
+          is Status { phase: :running | :in_doubt(none), history: :untouched, .. }
+        and status
+          == Status { ..before.statuses[machine], phase: :in_doubt(none), history: :drained })
   }
 }
 
@@ -121,10 +124,12 @@ pub spec fn changes_only(machine: Int, before: Situation, after: Situation) -> B
   every other, status in after.statuses { other == machine or before.statuses.get(other) == status }
 }
 
+pub spec fn was_told_to_stop(status: Status) -> Bool { status.history is :told_to_stop | :left_off }
+
 // It hasn't been brought back since it was told to stop, or since its batteries were all empty.
 pub spec fn counts_as_stopped(status: Status) -> Bool {
-  status.phase is :stopping(_) | :forcing(_) | :spared(_) | :off | :unsure
-    or (status.phase is :starting and status.was_told_to_stop)
+  status.phase is :stopping(_) | :forcing(_) | :in_doubt(some(_)) | :off
+    or status.history is not :untouched
 }
 
 // Every machine is in doubt if the last run left any off, or ended in an outage. Otherwise just
@@ -137,6 +142,6 @@ pub spec fn is_doubted(closet: Closet, earlier: Handover, machine: Int) -> Bool 
 }
 
 // It's this machine's, and this run began no later than the margin after its end.
-pub spec fn is_resumable(closet: Closet, machine: Machine, grace: Grace) -> Bool {
+pub spec fn is_inheritable(closet: Closet, machine: Machine, grace: Grace) -> Bool {
   grace.machine == machine.name and -grace.ends_at <= closet.margin
 }

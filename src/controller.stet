@@ -2,8 +2,8 @@
 // tells it the time, which counts from when the watch began.
 import ./beliefs {
   are_possible, battery_names_differ, changes_only, counts_as_stopped, differs_only_in_figures,
-  follows_answers, has_its_figures, is_doubted, is_resumable, last_answer, only_adds_doubt,
-  shows_its_level, tracks_outages,
+  follows_answers, has_its_figures, is_doubted, is_inheritable, last_answer, only_adds_doubt,
+  shows_its_level, tracks_outages, was_told_to_stop,
 }
 import ./closet { Closet, Figures, Machine }
 import ./energy { Supply }
@@ -17,20 +17,15 @@ import ./promises {
   reserves_are_right,
 }
 import ./reserve
-import ./rules { Command, Move, Phase, Situation, Status }
+import ./rules { Situation }
+import ./status { Command, History, Move, Phase, Sighting, Status }
 
 // A stop that's this close is sent now. Each new plan may put it off by a sliver, and without this
 // the caller would be woken for every one.
 const close_enough = 10ms
 
-// A machine that failed to start waits at least this long.
-const start_retry_delay = 30s
-
 // An order replaces any command that's under way for its machine.
 pub data Order { machine: Size, move: Move }
-
-// What a machine's `is_on` said.
-pub type Sighting = on | off | unclear
 
 pub type Controller {
   pub readonly closet: Closet,
@@ -50,6 +45,10 @@ pub type Controller {
   claim battery_names_differ(@closet.batteries) and has_its_figures(@closet, @figures)
   claim @gauges.size == @closet.batteries.size and @meters.size == @gauges.size
 
+  claim every status in @situation.statuses {
+    if status.phase is :running { status.history is :untouched }
+  }
+
   // A battery's settling time can't begin before its first answer.
   claim every battery, known in @gauges {
     if known is none { @situation.last_outages.get(battery) == @situation.now }
@@ -64,7 +63,6 @@ pub type Controller {
 
   claim every method {
     differs_only_in_figures(old @closet, @closet)
-      and @situation.was_left_off == (old @situation).was_left_off
       and @situation.began_in_outage == (old @situation).began_in_outage
   }
 
@@ -81,13 +79,24 @@ pub type Controller {
     }
   }
 
-  // Only a command's result makes a machine count as off, or as running again. None that has had an
-  // order goes back to counting as never stopped.
+  // Only a command's result makes a machine count as off, or as running again.
   claim every method except [finish] {
     every machine, status in @situation.statuses {
-      if status.phase is :off | :running | :unwatched {
+      if status.phase is :off | :running {
         (old @situation).statuses[machine].phase == status.phase
       }
+    }
+  }
+
+  // Until it's started, none goes back to counting as never stopped. Nor does anything else change
+  // which ones an earlier run left off.
+  claim every method except [finish] {
+    every machine, status in @situation.statuses {
+      before = (old @situation).statuses[machine]
+      (status.history is :left_off) == (before.history is :left_off)
+        and if status.history is :untouched and status.phase is not :starting {
+          before.history is :untouched
+        }
     }
   }
 
@@ -101,7 +110,7 @@ pub type Controller {
   // Only an order makes a machine count as told to stop, and only its `is_on` as seen to be off.
   claim every method except [begin] {
     every machine, status in @situation.statuses {
-      if status.was_told_to_stop { (old @situation).statuses[machine].was_told_to_stop }
+      if was_told_to_stop(status) { was_told_to_stop((old @situation).statuses[machine]) }
     }
   }
 
@@ -130,26 +139,23 @@ pub fn Controller.new(take described: Closet, earlier: Handover = Handover {}) -
   claim every known in result.meters { known is none }
   claim not result.situation.has_answered.has(true)
   claim result.situation.began_in_outage == earlier.saw_outage
-  claim every index, machine in result.closet.machines {
-    result.situation.was_left_off[index] == earlier.stopped.has(machine.name)
-  }
-
   claim every index, status in result.situation.statuses {
+    machine = result.closet.machines[index]
     not status.is_seen_off
-      and status.was_told_to_stop == result.situation.was_left_off[index]
-      and if result.situation.was_left_off[index] {
-        machine = result.closet.machines[index]
-        if any grace in earlier.graces { is_resumable(result.closet, machine, grace) } {
-          status.retry_at == 0s and any grace in earlier.graces {
-            is_resumable(result.closet, machine, grace) and status.phase == :stopping(grace.ends_at)
+      and if earlier.stopped.has(machine.name) {
+        status.history is :left_off
+          and if any grace in earlier.graces { is_inheritable(result.closet, machine, grace) } {
+            status.retry_at == 0s and any grace in earlier.graces {
+              is_inheritable(result.closet, machine, grace)
+                and status.phase == :stopping(grace.ends_at)
+            }
+          } else {
+            status.phase is :in_doubt(none) and status.retry_at == machine.stop_time
           }
-        } else {
-          status.phase is :unsure and status.retry_at == machine.stop_time
-        }
       } else if is_doubted(result.closet, earlier, index) {
-        status.phase is :unwatched
+        status.history is :untouched and status.phase is :in_doubt(none)
       } else {
-        status.phase is :running
+        status.history is :untouched and status.phase is :running
       }
   }
 
@@ -162,7 +168,6 @@ pub fn Controller.new(take described: Closet, earlier: Handover = Handover {}) -
     last_outages: List.filled(closet.batteries.size, 0s),
     reserves: reserve.for_shutdown(closet),
     has_answered: List.filled(closet.batteries.size, false),
-    was_left_off: closet.machines.map(machine => earlier.stopped.has(machine.name)),
     began_in_outage: earlier.saw_outage,
   }
 
@@ -177,21 +182,16 @@ fn first_status(closet: Closet, index: Size, earlier: Handover) -> Status {
     // After a longer gap, it may have gone off and come on again.
     grace = earlier.graces.first_where(grace => {
       grace.machine == machine.name and grace.ends_at + closet.margin >= 0s
-    }) else return maybe_stopping(:unsure, machine, 0s)
+    })
 
-    return Status { phase: :stopping(grace.ends_at), was_told_to_stop: true, is_resumed: true }
+    return Status.inherited(machine, grace?.ends_at)
   }
 
   is_in_doubt = earlier.saw_outage
     or not earlier.stopped.is_empty()
     or earlier.in_doubt.has(machine.name)
     or closet.machines.any(user => user.needs.has(index) and earlier.in_doubt.has(user.name))
-  Status { phase: if is_in_doubt { :unwatched } else { :running } }
-}
-
-// It may still be on its way down, and would miss a start that came too soon.
-fn maybe_stopping(phase: Phase, machine: Machine, now: Duration) -> Status {
-  Status { phase, retry_at: now + machine.stop_time, was_told_to_stop: true }
+  Status { phase: if is_in_doubt { :in_doubt(none) } else { :running } }
 }
 
 // What the next run has to know, if this one ends as these orders are carried out. A machine that
@@ -232,21 +232,13 @@ pub fn Controller.handover(self, orders: [Order] = []) -> Handover {
   var stopped = List<Text>(), in_doubt = List<Text>(), graces = List<Grace>()
   for machine, status in @situation.statuses {
     name = @closet.machines[machine].name
-    is_stopped = match status.phase {
-      :running | :unwatched => false
-      :starting => status.was_told_to_stop
-      :stopping(_) | :forcing(_) | :spared(_) | :off | :unsure => true
-    }
-
-    if is_stopped or orders.has(Order { machine, move: :send(:stop) }) {
+    if status.counts_as_stopped() or orders.has(Order { machine, move: :send(:stop) }) {
       stopped.push(name)
     } else if status.phase is not :running {
       in_doubt.push(name)
     }
 
-    if status.phase is :stopping(ends_at) | :forcing(ends_at) | :spared(ends_at) {
-      graces.push(Grace { machine: name, ends_at })
-    }
+    if status.grace_end() is some(ends_at) { graces.push(Grace { machine: name, ends_at }) }
   }
 
   saw_outage = gauge.has_outage(@gauges, @situation.began_in_outage)
@@ -337,13 +329,11 @@ fn update_supplies(edit situation: Situation, closet: Closet, gauges: [Gauge?]) 
 
   situation.supplies = gauge.supplies(closet, gauges, situation.now, situation.began_in_outage)
 
-  // One whose dependable batteries are all empty may lose power before its turn to stop. If the
-  // power then returns, its users mustn't be started as though it were running.
   for index, machine in closet.machines {
     batteries = energy.dependable(machine.batteries, situation.supplies)
     has_power = batteries.any(battery => situation.supplies[battery].is_live())
-    if not has_power and situation.statuses[index].phase is :running | :unwatched {
-      situation.statuses[index].phase = :unsure
+    if not has_power {
+      situation.statuses[index] = situation.statuses[index].after_draining()
     }
   }
 }
@@ -357,8 +347,7 @@ pub fn Controller.finish(edit self, machine: Size, command: Command, succeeded: 
     (:stop | :force_off, true) => Phase.off
     (:stop | :force_off, false) => (old @situation).statuses[machine].phase
     (:start, true) => Phase.running
-    (:start, false) if (old @situation).statuses[machine].was_told_to_stop => Phase.unsure
-    (:start, false) => Phase.unwatched
+    (:start, false) => Phase.in_doubt(none)
   }
 
   claim if not succeeded {
@@ -371,65 +360,53 @@ pub fn Controller.finish(edit self, machine: Size, command: Command, succeeded: 
   }
 
   // It counts as told to stop until a start works, and a failure leaves what `is_on` saw.
-  claim @situation.statuses[machine].was_told_to_stop
-    == ((old @situation).statuses[machine].was_told_to_stop
-      and not (command is :start and succeeded))
+  claim @situation.statuses[machine].history
+    == if command is :start and succeeded {
+      History.untouched
+    } else {
+      (old @situation).statuses[machine].history
+    }
+
   claim if not succeeded {
     @situation.statuses[machine].is_seen_off == (old @situation).statuses[machine].is_seen_off
   }
 
   edit status = @situation.statuses[machine]
-  match command {
-    :stop | :force_off if succeeded => {
-      status = Status { phase: :off, was_told_to_stop: status.was_told_to_stop }
-    }
-    :stop | :force_off => status.retry_at = @situation.now + @closet.poll_interval
-    :start if succeeded => status = Status { phase: :running }
-    :start => status = Status {
-      ..status,
-      phase: if status.was_told_to_stop { :unsure } else { :unwatched },
-      retry_at: @situation.now + start_retry_delay,
-      has_failed_to_start: true,
-    }
+  status = if succeeded {
+    status.after_success(command)
+  } else {
+    status.after_failure(command, @situation.now, @closet.poll_interval)
   }
 }
 
 // Whether there's anything to learn from a machine's `is_on`.
 pub fn Controller.is_worth_a_probe(self, machine: Size) -> Bool {
   status = @situation.statuses[machine]
-  status.was_told_to_stop and status.phase is not :starting
+  status.was_told_to_stop() and status.phase is not :starting
 }
 
-// Takes the answer of a machine's `is_on`. One that was off may have been switched on by hand, or
-// have booted when its battery came back, and its storage has to wait for it again. That counts as
-// a start, so an earlier grace period is done with.
+// Takes the answer of a machine's `is_on`.
 pub fn Controller.notice(edit self, machine: Size, sighting: Sighting) {
   spec before = (old @situation).statuses[machine]
-  spec was_off = before.phase is :off or (before.phase is :spared(_) and before.is_seen_off)
+  spec was_off = before.phase is :off or (before.phase is :in_doubt(some(_)) and before.is_seen_off)
   claim changes_only(machine, old @situation, @situation)
   claim @situation.statuses[machine] == Status {
     ..before,
-    phase: if was_off and sighting is :on { :unsure } else { before.phase },
+    phase: if was_off and sighting is :on { :in_doubt(none) } else { before.phase },
     is_seen_off: sighting is :off,
   }
 
-  edit status = @situation.statuses[machine]
-  if sighting is :on
-      and (status.phase is :off or (status.phase is :spared(_) and status.is_seen_off)) {
-    status.phase = :unsure
-  }
-
-  status.is_seen_off = sighting is :off
+  @situation.statuses[machine] = @situation.statuses[machine].after_sighting(sighting)
 }
 
 fn Controller.standing(self, machine: Size) -> Standing {
-  now = @situation.now
-  match @situation.statuses[machine].phase {
-    :spared(deadline) if rules.resumes_its_shutdown(@closet, @situation, machine) =>
-      :leaving(max(deadline - now, 0s))
-    :running | :starting | :unsure | :unwatched | :spared(_) => :up
-    :stopping(deadline) | :forcing(deadline) => :leaving(deadline - now)
-    :off => :off
+  status = @situation.statuses[machine]
+  if status.is_going_down() or rules.resumes_its_shutdown(@closet, @situation, machine) {
+    :leaving(status.grace_end_from(@situation.now, @closet.machines[machine]) - @situation.now)
+  } else if status.phase is :off {
+    :off
+  } else {
+    :up
   }
 }
 
@@ -454,7 +431,7 @@ fn Controller.replan(edit self) {
   for machine, edit time in @stop_times {
     is_binding = not plan.is_safe and standings[machine] is :up
     time = if is_binding { min(time, plan.stop_times[machine]) } else { plan.stop_times[machine] }
-    if standings[machine] is :up and rules.delays_a_resumed_stop(@closet, @situation, machine) {
+    if standings[machine] is :up and rules.delays_an_inherited_stop(@closet, @situation, machine) {
       time = 0s
     }
   }
@@ -576,50 +553,35 @@ pub fn Controller.begin(edit self, order: Order) {
   claim (order.move, @situation.statuses[order.machine].phase) is (:send(:stop), :stopping(_))
     | (:send(:force_off), :forcing(_))
     | (:send(:start), :starting)
-    | (:spare, :spared(_))
+    | (:spare, :in_doubt(some(_)))
 
   // A machine's first stop begins a whole grace period, and only a start brings another.
   claim if order.move is not :send(:start) {
     match (old @situation).statuses[order.machine].phase {
       :stopping(end) | :forcing(end) => grace_end(@situation, order.machine) == end
-      :spared(end) => grace_end(@situation, order.machine) == max(end, @situation.now)
+      :in_doubt(some(end)) => grace_end(@situation, order.machine) == max(end, @situation.now)
       else => grace_end(@situation, order.machine)
         == @situation.now + @closet.machines[order.machine].stop_time
     }
   }
 
   // A start doesn't count as a stop, and it's the only order that undoes what `is_on` last saw.
-  claim @situation.statuses[order.machine].was_told_to_stop
-    == (order.move is not :send(:start)
-      or (old @situation).statuses[order.machine].was_told_to_stop)
+  spec before = (old @situation).statuses[order.machine]
+  claim @situation.statuses[order.machine].history
+    == if was_told_to_stop(before) {
+      before.history
+    } else if order.move is :send(:start) {
+      History.untouched
+    } else {
+      History.told_to_stop
+    }
+
   claim @situation.statuses[order.machine].is_seen_off
-    == (order.move is not :send(:start) and (old @situation).statuses[order.machine].is_seen_off)
+    == (order.move is not :send(:start) and before.is_seen_off)
 
-  machine = @closet.machines[order.machine]
-  Status { phase, was_told_to_stop, is_seen_off, .. } = @situation.statuses[order.machine]
-
-  // Sending a command again doesn't begin a new grace period. One that ran out while the machine
-  // was spared ends now, so that its force has the usual margin.
-  deadline = match phase {
-    :stopping(earlier) | :forcing(earlier) => earlier
-    :spared(earlier) => max(earlier, @situation.now)
-    else => @situation.now + machine.stop_time
-  }
-
-  told = Status {
-    phase: :stopping(deadline),
-    retry_at: forever,
-    was_told_to_stop: true,
-    is_seen_off,
-  }
-
+  edit status = @situation.statuses[order.machine]
+  status = status.after_order(order.move, @closet.machines[order.machine], @situation.now)
   @stop_times[order.machine] = forever
-  @situation.statuses[order.machine] = match order.move {
-    :send(:stop) => told
-    :send(:force_off) => Status { ..told, phase: :forcing(deadline) }
-    :send(:start) => Status { phase: :starting, retry_at: forever, was_told_to_stop }
-    :spare => Status { ..maybe_stopping(:spared(deadline), machine, @situation.now), is_seen_off }
-  }
 }
 
 // When to decide again, even if nothing is heard before then.
@@ -628,7 +590,7 @@ pub fn Controller.next_decision(self) -> Duration {
   var times: List<Duration> = @stop_times.map(time => now + time)
   for status in @situation.statuses {
     times.push(status.retry_at)
-    if status.phase is :stopping(deadline) { times.push(deadline) }
+    if status.phase is :stopping(end) { times.push(end) }
   }
 
   var soonest = now + @closet.poll_interval

@@ -104,7 +104,7 @@ test "a shutdown that was given up goes on within the same grace period, even in
 test "a machine gets a new grace period once it has been started, or has come on by itself" {
   var closet = spared_user()
   if each(true, false) {
-    closet.situation.statuses[storage].phase = :running
+    closet.situation.statuses[storage] = Status { phase: :running }
     expect closet.on_mains_until(61s, 100) == [send(:start, user)]
   } else {
     for sighting in [Sighting.off, :on] { closet.notice(user, sighting) }
@@ -165,7 +165,7 @@ fn Controller.on_mains_until(edit self, end: Duration, percent: Percent) -> List
 fn all_off(take closet: Controller) -> Controller {
   _ = closet.dark_at(0s)
   for edit status in closet.situation.statuses {
-    status = Status { phase: :off, was_told_to_stop: true }
+    status = Status { phase: :off, history: :told_to_stop }
   }
 
   closet
@@ -230,7 +230,7 @@ test "a battery that stays dead keeps only the machines that have no other off" 
 test "a machine doesn't restart while one that stayed on is short of charge" {
   var closet = all_off(Controller(closet_of([machine(10, 1s, [0]), machine(10, 1s, [0, 1])])))
   _ = closet.at(0s, mains(0), mains(100))
-  closet.situation.statuses[0].phase = :running
+  closet.situation.statuses[0] = Status { phase: :running }
   for second in 1..100 { expect closet.at(second * 1s, mains(0), mains(100)) == [] }
   expect closet.at(100s, mains(1), mains(100)) == [send(:start, 1)]
 }
@@ -363,12 +363,12 @@ test "one in doubt counts as stopped once its batteries are empty, so that a dea
 }
 
 // An earlier run saw web off, and told nas to stop.
-fn resumed(ends_at: Duration) -> Controller {
+fn inherited(ends_at: Duration) -> Controller {
   after(Handover { stopped: ["nas", "web"], graces: [Grace { machine: "nas", ends_at }] })
 }
 
 test "storage's stop is sent again as soon as its user is off again, however much charge there is" {
-  var closet = resumed(0.9s)
+  var closet = inherited(0.9s)
   expect closet.act() == []
   expect closet.at(0.1s, battery(100), mains(100)) == [send(:stop, 1)]
   closet.finish(1, :stop, true)
@@ -378,7 +378,7 @@ test "storage's stop is sent again as soon as its user is off again, however muc
 }
 
 test "a grace period outlasts a silent battery only until the margin after its end" {
-  var closet = resumed(0.9s)
+  var closet = inherited(0.9s)
   expect closet.without_left_until(10s) == []
   if each(true, false) {
     expect closet.at(10.8s, battery(100), mains(100)) == [send(:force_off, 0)]
@@ -388,8 +388,8 @@ test "a grace period outlasts a silent battery only until the margin after its e
 }
 
 test "a grace period that ended just the margin ago is kept, and no earlier one" {
-  expect resumed(-10s).situation.statuses[0].phase == :stopping(-10s)
-  expect resumed(-10s - 1us).situation.statuses[0].phase == :unsure
+  expect inherited(-10s).situation.statuses[0].phase == :stopping(-10s)
+  expect inherited(-10s - 1us).situation.statuses[0].phase == :in_doubt(none)
 }
 
 // One machine draws 360 W from left, which is a watt-hour in ten seconds. Left is listed at 100 Wh.

@@ -2,7 +2,7 @@
 import random
 import ./closet { Percent }
 import ./handover { Handover }
-import ./rules { Command }
+import ./status { Command }
 import ./world {
   Box, Boxes, Design, Overstatement, Seconds, Wiring, World, crowded, left, recovery_seconds,
   silence_seconds,

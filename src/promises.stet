@@ -1,8 +1,9 @@
 // The terms in which the controller's claims are stated. They're written from SPEC.md, and share
-// no code with src/rules.stet, so that one slip can't change both.
+// no code with src/rules.stet or src/status.stet, so that one slip can't change both.
 import ./closet { Closet, Importance, Machine }
-import ./rules { Phase, Situation }
+import ./rules { Situation }
 import ./shutdown_cost { shutdown_energy }
+import ./status { Phase }
 
 pub spec fn phase_of(situation: Situation, machine: Int) -> Phase? {
   situation.statuses.get(machine)?.phase
@@ -26,12 +27,12 @@ pub spec fn batteries_of(closet: Closet, machine: Int) -> [Size] {
 }
 
 pub spec fn is_up(situation: Situation, machine: Int) -> Bool {
-  phase_of(situation, machine) is some(:running | :starting | :unsure | :unwatched)
+  phase_of(situation, machine) is some(:running | :starting | :in_doubt(none))
 }
 
 pub spec fn grace_end(situation: Situation, machine: Int) -> Duration? {
   match phase_of(situation, machine) {
-    some(:stopping(end) | :forcing(end) | :spared(end)) => end
+    some(:stopping(end) | :forcing(end) | :in_doubt(some(end))) => end
     else => none
   }
 }
@@ -70,7 +71,7 @@ spec fn has_lost_mains(closet: Closet, situation: Situation, machine: Int) -> Bo
 
 // It was spared, and now it or something that it needs has lost mains again.
 pub spec fn is_back_in_an_outage(closet: Closet, situation: Situation, machine: Int) -> Bool {
-  phase_of(situation, machine) is some(:spared(_))
+  phase_of(situation, machine) is some(:in_doubt(some(_)))
     and (has_lost_mains(closet, situation, machine)
       or any need in needs_of(closet, machine) { has_lost_mains(closet, situation, need) })
 }
@@ -89,7 +90,7 @@ pub spec fn is_owed_a_stop(
 ) -> Bool {
   is_wanted = match phase_of(situation, machine) {
     some(:stopping(end)) => situation.statuses[machine].retry_at <= situation.now < end
-    some(:spared(end)) => is_due and situation.now < end
+    some(:in_doubt(some(end))) => is_due and situation.now < end
     else => is_due and is_up(situation, machine)
   }
 
@@ -110,7 +111,7 @@ pub spec fn is_owed_a_force(
     and not must_stay_on(closet, situation, machine)
     and match phase_of(situation, machine) {
       some(:stopping(_)) => true
-      some(:spared(_)) => is_due and has_no_users_left(closet, situation, machine)
+      some(:in_doubt(some(_))) => is_due and has_no_users_left(closet, situation, machine)
       else => situation.statuses[machine].retry_at <= situation.now
     }
 }
@@ -139,21 +140,24 @@ pub spec fn planner_could_finish(closet: Closet, situation: Situation) -> Bool {
 
 // An earlier run stopped it, and none of its batteries has answered since.
 pub spec fn is_unheard_of(closet: Closet, situation: Situation, machine: Int) -> Bool {
-  situation.was_left_off.get(machine) == true and every battery in batteries_of(closet, machine) {
-    situation.has_answered.get(battery) == false
-  }
+  situation.statuses.get(machine)?.history is some(:left_off)
+    and every battery in batteries_of(closet, machine) {
+      situation.has_answered.get(battery) == false
+    }
 }
 
 // It was told to stop, by this run or an earlier one, and its latest `is_on` said that it's off.
 spec fn is_shown_to_be_off(situation: Situation, machine: Int) -> Bool {
-  situation.statuses.get(machine) is some(status) and status.was_told_to_stop and status.is_seen_off
+  situation.statuses.get(machine) is some(status)
+    and status.history is :told_to_stop | :left_off
+    and status.is_seen_off
 }
 
 // A machine that's being forced off isn't waited for, since on a dead battery that may never work.
 spec fn is_short_of_charge(closet: Closet, situation: Situation, machine: Int) -> Bool {
   not could_shut_down(closet, situation, machine) and match phase_of(situation, machine) {
-    some(:running | :starting | :unwatched) => true
-    some(:unsure | :spared(_) | :stopping(_)) =>
+    some(:running | :starting) => true
+    some(:in_doubt(_) | :stopping(_)) =>
       not is_unheard_of(closet, situation, machine) and not is_shown_to_be_off(situation, machine)
     some(:off | :forcing(_)) | none => false
   }
@@ -164,7 +168,7 @@ pub spec fn holds_up_restarts(closet: Closet, situation: Situation, machine: Int
 }
 
 pub spec fn is_ready(closet: Closet, situation: Situation, machine: Int) -> Bool {
-  phase_of(situation, machine) is some(:off | :unsure | :unwatched | :spared(_))
+  phase_of(situation, machine) is some(:off | :in_doubt(_))
     and situation.statuses[machine].retry_at <= situation.now
     and could_shut_down(closet, situation, machine)
     and not is_unheard_of(closet, situation, machine)

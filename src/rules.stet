@@ -8,32 +8,9 @@ import ./promises {
   reserves_are_right,
 }
 import ./reserve { Reserve }
+import ./status { Move, Status }
 
 // Times count from when the watch began.
-pub type Phase =
-  | running
-  | stopping(deadline: Duration)  // told to stop, and its grace period ends at the deadline
-  | forcing(deadline: Duration)   // past that deadline, and not yet known to be off
-  | off
-  | starting
-  | unsure  // It may be on or off, so it's stopped as if it were on, and started as if it were off.
-  | unwatched  // The same, but no run has stopped it. It may have lost power between two runs.
-  // The same, since its shutdown was given up. Its grace period counts until it's started again.
-  | spared(deadline: Duration)
-
-pub data Status {
-  phase: Phase,
-  // When its next command may be sent, which is `forever` while one is under way.
-  retry_at: Duration = 0s,
-  has_failed_to_start: Bool = false,
-  // By this run or an earlier one, and no start has worked since.
-  was_told_to_stop: Bool = false,
-  // Its latest `is_on` said that it's off, and it has had no start since.
-  is_seen_off: Bool = false,
-  // Its grace period began in an earlier run, and this one hasn't given it an order yet.
-  is_resumed: Bool = false,
-}
-
 pub data Situation {
   now: Duration,
   statuses: List<Status>,
@@ -44,15 +21,8 @@ pub data Situation {
   reserves: List<Reserve>,
   // For each battery, whether it has given a reading since the watch began.
   has_answered: List<Bool>,
-  // For each machine, whether an earlier run stopped it and didn't bring it back.
-  was_left_off: List<Bool>,
   began_in_outage: Bool,  // which is how the last run ended
 }
-
-pub type Command = stop | force_off | start
-
-// To spare a machine is to give up its shutdown, because it has power again.
-pub type Move = send(Command) | spare
 
 // A machine is out of danger if it and all that it needs have a healthy supply.
 fn is_out_of_danger(closet: Closet, situation: Situation, machine: Size) -> Bool {
@@ -64,12 +34,8 @@ fn is_out_of_danger(closet: Closet, situation: Situation, machine: Size) -> Bool
 
 fn users_are_done(closet: Closet, situation: Situation, machine: Size) -> Bool {
   for index, user in closet.machines {
-    is_done = match situation.statuses[index].phase {
-      :off => true
-      :stopping(deadline) | :forcing(deadline) | :spared(deadline) => deadline <= situation.now
-      :running | :starting | :unsure | :unwatched => false
-    }
-
+    status = situation.statuses[index]
+    is_done = status.phase is :off or status.is_past_its_grace(situation.now)
     if not is_done and user.needs.has(machine) { return false }
   }
 
@@ -78,19 +44,20 @@ fn users_are_done(closet: Closet, situation: Situation, machine: Size) -> Bool {
 
 // A new run doubts the users that the last one saw off. They have to be stopped again at once, or
 // their storage's stop couldn't be sent again before its grace period ends.
-pub fn delays_a_resumed_stop(closet: Closet, situation: Situation, user: Size) -> Bool {
+pub fn delays_an_inherited_stop(closet: Closet, situation: Situation, user: Size) -> Bool {
   closet.machines[user].needs.any(need => {
-    situation.statuses[need] is Status { phase: :stopping(deadline), is_resumed: true, .. }
-      and situation.now < deadline
+    situation.statuses[need] is Status { phase: :stopping(end), is_grace_inherited: true, .. }
+      and situation.now < end
       and not is_out_of_danger(closet, situation, need)
   })
 }
 
-// A battery passes for being on mains until it has answered, which is no reason to give up a
-// resumed grace period. But one that's kept for too long could force off a machine that came back.
+// A battery passes for being on mains until it has answered, which is no reason to give up an
+// inherited grace period. But one that's kept for too long could force off a machine that came
+// back.
 fn awaits_an_answer(closet: Closet, situation: Situation, machine: Size) -> Bool {
-  situation.statuses[machine] is Status { phase: :stopping(deadline), is_resumed: true, .. }
-    and situation.now < max(deadline, 0s) + closet.margin
+  situation.statuses[machine] is Status { phase: :stopping(end), is_grace_inherited: true, .. }
+    and situation.now < max(end, 0s) + closet.margin
     and not ([machine] + closet.machines[machine].needs).all(each => {
       closet.machines[each].batteries.any(battery => {
         situation.supplies[battery].is_on_mains and situation.has_answered[battery]
@@ -110,7 +77,7 @@ pub fn is_down_to_its_level(closet: Closet, situation: Situation, machine: Size)
 // A shutdown that was given up goes on once a battery says that the power is out again. Silence
 // isn't enough to force off a machine that has charge to spare.
 pub fn resumes_its_shutdown(closet: Closet, situation: Situation, machine: Size) -> Bool {
-  situation.statuses[machine].phase is :spared(_)
+  situation.statuses[machine].phase is :in_doubt(some(_))
     and users_are_done(closet, situation, machine)
     and (reports_an_outage(closet.machines[machine], situation.supplies)
       or closet.machines[machine].needs.any(need => {
@@ -141,28 +108,26 @@ pub fn shutdown_move(closet: Closet, situation: Situation, machine: Size, is_due
     not is_in_danger and grace_end(situation, machine) is not none
   }
 
-  Status { phase, retry_at, .. } = situation.statuses[machine]
-  can_retry = retry_at <= situation.now
-  wanted: Command = match phase {
-    :running | :starting | :unsure | :unwatched if is_due => :stop
-    :spared(deadline) if is_due => if deadline <= situation.now { :force_off } else { :stop }
-    :stopping(deadline) if deadline <= situation.now => :force_off
-    :stopping(_) if can_retry => :stop
-    :forcing(deadline) if can_retry and deadline <= situation.now => :force_off
-    else => return none
+  status = situation.statuses[machine]
+  is_overdue = status.is_past_its_grace(situation.now)
+  can_retry = status.retry_at <= situation.now
+  needs_a_command = match status.phase {
+    :running | :starting | :in_doubt(_) => is_due
+    :stopping(_) => is_overdue or can_retry
+    :forcing(_) => is_overdue and can_retry
+    :off => false
   }
 
+  if not needs_a_command { return none }
   if is_out_of_danger(closet, situation, machine) {
-    if awaits_an_answer(closet, situation, machine) { return none }
-    return if phase is :stopping(_) | :forcing(_) { :spare } else { none }
+    is_spared = status.is_going_down() and not awaits_an_answer(closet, situation, machine)
+    return if is_spared { :spare } else { none }
   }
 
-  // A user may have come on since its storage was spared.
-  if (wanted is :stop or phase is :spared(_)) and not users_are_done(closet, situation, machine) {
-    return none
-  }
-
-  :send(wanted)
+  // Only a straggler doesn't wait for its users, since they were done when it was told to stop.
+  is_straggler = status.is_going_down() and is_overdue
+  if not is_straggler and not users_are_done(closet, situation, machine) { return none }
+  :send(if is_overdue { :force_off } else { :stop })
 }
 
 pub fn is_settled(closet: Closet, situation: Situation, battery: Size) -> Bool {
@@ -185,7 +150,7 @@ fn is_covered(closet: Closet, situation: Situation, batteries: [Size]) -> Bool {
 fn is_stranded(closet: Closet, situation: Situation, machine: Size) -> Bool {
   claim result == is_unheard_of(closet, situation, machine)
 
-  situation.was_left_off[machine]
+  situation.statuses[machine].history is :left_off
     and not closet.machines[machine].batteries.any(battery => situation.has_answered[battery])
 }
 
@@ -194,9 +159,9 @@ pub fn needs_cover(closet: Closet, situation: Situation, machine: Size) -> Bool 
   status = situation.statuses[machine]
   match status.phase {
     // A start can add to any running machine's shutdown, by its load or by being its user.
-    :running | :starting | :unwatched => true
-    :unsure | :spared(_) | :stopping(_) => not is_stranded(closet, situation, machine)
-      and not (status.was_told_to_stop and status.is_seen_off)
+    :running | :starting => true
+    :in_doubt(_) | :stopping(_) => not is_stranded(closet, situation, machine)
+      and not (status.was_told_to_stop() and status.is_seen_off)
     :off | :forcing(_) => false
   }
 }
@@ -205,9 +170,9 @@ fn is_ready_to_start(closet: Closet, situation: Situation, machine: Size) -> Boo
   proved require reserves_are_right(closet, situation.reserves)
   claim result == is_ready(closet, situation, machine)
 
-  Status { phase, retry_at, .. } = situation.statuses[machine]
-  phase is :off | :unsure | :unwatched | :spared(_)
-    and retry_at <= situation.now
+  status = situation.statuses[machine]
+  status.is_owed_a_start()
+    and status.retry_at <= situation.now
     and is_covered(closet, situation, closet.machines[machine].batteries)
     and not is_stranded(closet, situation, machine)
     and closet.machines[machine].needs.all(need => situation.statuses[need].phase is :running)

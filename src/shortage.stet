@@ -10,8 +10,7 @@ pub fn find_all(closet: Closet, situation: Situation) -> List<Shortage> {
   var found = List<Shortage>()
   if not is_power_back(closet, situation) { return found }
 
-  is_waiting =
-    situation.statuses.map(status => status.phase is :off | :unsure | :unwatched | :spared(_))
+  is_waiting = situation.statuses.map(status => status.is_owed_a_start())
   waiting = is_waiting.count(waits => waits)
   if waiting > 0 and is_short(situation, closet.planner_batteries) {
     found.push(Shortage { machine: none, holds_up_all: true })
@@ -30,7 +29,8 @@ pub fn find_all(closet: Closet, situation: Situation) -> List<Shortage> {
 // Until some machine that's owed a start has steady mains, restarts are waiting for that instead.
 fn is_power_back(closet: Closet, situation: Situation) -> Bool {
   for index, machine in closet.machines {
-    if situation.statuses[index].phase is :off | :unsure | :unwatched | :spared(_) | :starting
+    status = situation.statuses[index]
+    if (status.is_owed_a_start() or status.phase is :starting)
         and machine.batteries.any(battery => rules.is_settled(closet, situation, battery)) {
       return true
     }

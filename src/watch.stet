@@ -7,16 +7,16 @@ import printf
 import tasks
 import ./beliefs { battery_names_differ }
 import ./closet { Closet }
-import ./controller { Controller, Order, Sighting }
+import ./controller { Controller, Order }
 import ./gauge
 import ./handover { Handover }
 import ./logbook { log }
 import ./promises { needs_are_complete }
 import ./record { Record }
 import ./report
-import ./rules { Command }
 import ./shell
 import ./shortage { Shortage }
+import ./status { Command, Sighting }
 
 // The ticket tells a machine's latest command or probe from an earlier one that's still being
 // stopped.
@@ -285,7 +285,8 @@ fn Watch.log_unknown_charges(self, failed: Size) {
     })
 
     if is_unknown and machine.batteries.has(failed) {
-      effect = if situation.was_left_off[index] { "it and its users" } else { "all restarts" }
+      was_left_off = situation.statuses[index].history is :left_off
+      effect = if was_left_off { "it and its users" } else { "all restarts" }
       log("{machine.name}: its charge is unknown, so {effect} wait for its battery to answer")
     }
   }

@@ -5,7 +5,7 @@ import ./closet { Battery, Closet, Figure, Importance, Machine, Percent }
 import ./controller { Controller, Order }
 import ./gauge { Reading }
 import ./handover { Handover }
-import ./rules { Command }
+import ./status { Command }
 
 // Some of up to four batteries, with a bit for each.
 pub type Wiring = Int where 1 <= it <= 15
