@@ -20,10 +20,6 @@ import ./reserve
 import ./rules { Situation }
 import ./status { Command, History, Move, Phase, Sighting, Status }
 
-// A stop that's this close is sent now. Each new plan may put it off by a sliver, and without this
-// the caller would be woken for every one.
-const close_enough = 10ms
-
 // An order replaces any command that's under way for its machine.
 pub data Order { machine: Size, move: Move }
 
@@ -431,9 +427,6 @@ fn Controller.replan(edit self) {
   for machine, edit time in @stop_times {
     is_binding = not plan.is_safe and standings[machine] is :up
     time = if is_binding { min(time, plan.stop_times[machine]) } else { plan.stop_times[machine] }
-    if standings[machine] is :up and rules.delays_an_inherited_stop(@closet, @situation, machine) {
-      time = 0s
-    }
   }
 }
 
@@ -531,11 +524,12 @@ pub fn Controller.decide(edit self) -> List<Order> {
   @replan()
 
   var orders = List<Order>()
-  for machine, time in @stop_times {
-    is_due = time <= close_enough
-      or rules.is_down_to_its_level(@closet, @situation, machine)
-      or rules.resumes_its_shutdown(@closet, @situation, machine)
-    if rules.shutdown_move(@closet, @situation, machine, is_due) is some(move) {
+  for machine, edit time in @stop_times {
+    reason = rules.why_due(@closet, @situation, machine, time)
+
+    // The plan knows nothing of this reason, so the log and the next plan are told of it here.
+    if reason is some(:delays_an_inherited_stop) { time = 0s }
+    if rules.shutdown_move(@closet, @situation, machine, is_due: reason is not none) is some(move) {
       orders.push(Order { machine, move })
     }
   }

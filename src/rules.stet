@@ -10,6 +10,10 @@ import ./promises {
 import ./reserve { Reserve }
 import ./status { Move, Status }
 
+// A stop that's this close is sent now. Each new plan may put it off by a sliver, and without this
+// the caller would be woken for every one.
+const close_enough = 10ms
+
 // Times count from when the watch began.
 pub data Situation {
   now: Duration,
@@ -42,9 +46,29 @@ fn users_are_done(closet: Closet, situation: Situation, machine: Size) -> Bool {
   true
 }
 
+pub type Reason = resumes_its_shutdown | delays_an_inherited_stop | planned | down_to_its_level
+
+// Why a machine is due to be stopped now, if it is. The plan has its stop `planned_in` from now.
+pub fn why_due(
+  closet: Closet,
+  situation: Situation,
+  machine: Size,
+  planned_in: Duration,
+) -> Reason? {
+  if resumes_its_shutdown(closet, situation, machine) { return :resumes_its_shutdown }
+  if delays_an_inherited_stop(closet, situation, machine) { return :delays_an_inherited_stop }
+  if planned_in <= close_enough { return :planned }
+  if is_down_to_its_level(closet, situation, machine) { return :down_to_its_level }
+  none
+}
+
 // A new run doubts the users that the last one saw off. They have to be stopped again at once, or
 // their storage's stop couldn't be sent again before its grace period ends.
-pub fn delays_an_inherited_stop(closet: Closet, situation: Situation, user: Size) -> Bool {
+fn delays_an_inherited_stop(closet: Closet, situation: Situation, user: Size) -> Bool {
+  if situation.statuses[user].is_going_down() or situation.statuses[user].phase is :off {
+    return false
+  }
+
   closet.machines[user].needs.any(need => {
     situation.statuses[need] is Status { phase: :stopping(end), is_grace_inherited: true, .. }
       and situation.now < end
@@ -52,21 +76,8 @@ pub fn delays_an_inherited_stop(closet: Closet, situation: Situation, user: Size
   })
 }
 
-// A battery passes for being on mains until it has answered, which is no reason to give up an
-// inherited grace period. But one that's kept for too long could force off a machine that came
-// back.
-fn awaits_an_answer(closet: Closet, situation: Situation, machine: Size) -> Bool {
-  situation.statuses[machine] is Status { phase: :stopping(end), is_grace_inherited: true, .. }
-    and situation.now < max(end, 0s) + closet.margin
-    and not ([machine] + closet.machines[machine].needs).all(each => {
-      closet.machines[each].batteries.any(battery => {
-        situation.supplies[battery].is_on_mains and situation.has_answered[battery]
-      })
-    })
-}
-
 // A machine that's already down to its level is due, whatever the plan says.
-pub fn is_down_to_its_level(closet: Closet, situation: Situation, machine: Size) -> Bool {
+fn is_down_to_its_level(closet: Closet, situation: Situation, machine: Size) -> Bool {
   level = closet.machines[machine].level else return false
   closet.machines[machine].batteries.any(battery => {
     supply = situation.supplies[battery]
@@ -90,7 +101,20 @@ fn reports_an_outage(machine: Machine, supplies: [Supply]) -> Bool {
     and machine.batteries.any(battery => not supplies[battery].is_silent)
 }
 
-// `is_due` says that the plan, its level or an earlier shutdown wants this machine stopped now.
+// A battery passes for being on mains until it has answered, which is no reason to give up an
+// inherited grace period. But one that's kept for too long could force off a machine that came
+// back.
+fn awaits_an_answer(closet: Closet, situation: Situation, machine: Size) -> Bool {
+  situation.statuses[machine] is Status { phase: :stopping(end), is_grace_inherited: true, .. }
+    and situation.now < max(end, 0s) + closet.margin
+    and not ([machine] + closet.machines[machine].needs).all(each => {
+      closet.machines[each].batteries.any(battery => {
+        situation.supplies[battery].is_on_mains and situation.has_answered[battery]
+      })
+    })
+}
+
+// `is_due` says that `why_due` has found a reason to stop this machine now.
 pub fn shutdown_move(closet: Closet, situation: Situation, machine: Size, is_due: Bool) -> Move? {
   spec is_in_danger = not must_stay_on(closet, situation, machine)
   spec is_unused = has_no_users_left(closet, situation, machine)
