@@ -87,7 +87,7 @@ fn Planner.next_at_level(self, waiting: [Size], deadlines: [Duration]) -> (Size,
   })
 
   var next: (Size, Duration)? = none
-  for battery, time in energy.times_to_fall(@closet, @supplies, @draw_times(deadlines), marks) {
+  for battery, time in @fall_times(@draw_times(deadlines), marks) {
     if firsts[battery] is some(machine) and time < (next?.1 else forever) { next = (machine, time) }
   }
 

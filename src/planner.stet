@@ -4,6 +4,7 @@ part levels, rescue, returns
 
 import ./closet { Closet, Importance, Percent }
 import ./energy { Energy, Supply }
+import ./forecast { MainsReturn }
 import ./shutdown_cost { off_by, wait_for_users }
 
 // A machine that's `leaving` has been told to stop. Its grace left is negative once it's overdue.
@@ -11,7 +12,9 @@ pub type Standing = up | leaving(grace_left: Duration) | off
 
 type Planner {
   closet: read Closet,
-  supplies: List<Supply>,
+  supplies_now: List<Supply>,
+  mains_return: MainsReturn?,
+  supplies: List<Supply>,  // which count as on mains already, if that return is to reach them
   standings: List<Standing>,
   soonest: List<Duration>,
   stays_on: List<Bool>,
@@ -61,12 +64,16 @@ pub fn plan(
 
 fn Planner.new(
   closet: Closet,
-  take supplies: List<Supply>,
+  take supplies_now: List<Supply>,
   take standings: List<Standing>,
   margin: Duration,
+  take mains_return: MainsReturn? = none,
 ) -> Planner {
+  supplies = with_mains_for(mains_return?.batteries else [], supplies_now)
   Planner {
     closet,
+    supplies_now,
+    mains_return,
     soonest: soonest_off(closet, standings),
     stays_on: staying_on(closet, supplies),
     own_batteries: closet.machines.map(machine => energy.dependable(machine.batteries, supplies)),
@@ -75,6 +82,11 @@ fn Planner.new(
     standings,
     margin,
   }
+}
+
+fn with_mains_for(batteries: [Size], take supplies: List<Supply>) -> List<Supply> {
+  for battery in batteries { supplies[battery] = supplies[battery].back_on_mains() }
+  supplies
 }
 
 // For each machine, whether it and all that it needs have a healthy supply.
@@ -222,6 +234,14 @@ fn Planner.draw_times(self, deadlines: [Duration]) -> List<Duration> {
   })
 }
 
+fn Planner.fall_times(self, draw_times: [Duration], marks: [Energy]) -> List<Duration> {
+  forecast.times_to_fall(@closet, @supplies_now, draw_times, marks, @mains_return)
+}
+
+fn Planner.empty_times(self, draw_times: [Duration]) -> List<Duration> {
+  forecast.times_to_empty(@closet, @supplies_now, draw_times, @mains_return)
+}
+
 // Has the machines of one rank stop once all their batteries are down to `percent`, wherever that
 // saves charge for a more important machine.
 fn Planner.shed(self, edit deadlines: List<Duration>, rank: Importance, percent: Percent) {
@@ -244,7 +264,7 @@ fn Planner.shed(self, edit deadlines: List<Duration>, rank: Importance, percent:
   }
 
   marks = List.filled_by(@supplies.size, battery => energy.charge_at(@closet, battery, percent))
-  fall_times = energy.times_to_fall(@closet, @supplies, @draw_times(deadlines), marks)
+  fall_times = @fall_times(@draw_times(deadlines), marks)
   for index, machine in @closet.machines {
     if ranks[index] != rank or has_healthy_user[index] { continue }
     if machine.batteries.any(battery => is_contested[battery]) {
@@ -274,7 +294,7 @@ data Group { machines: List<Size>, blackout: Duration }
 // Finds the first battery whose running out would cost an unsettled machine its power.
 fn Planner.next_to_lose_power(self, deadlines: [Duration], is_settled: [Bool]) -> Group? {
   draw_times = @draw_times(deadlines)
-  empty_times = energy.times_to_empty(@closet, @supplies, draw_times)
+  empty_times = @empty_times(draw_times)
   limits = List.filled_by(draw_times.size, machine => @limiting_battery(machine, empty_times))
   first = try @to_save()
     .filter(machine => not is_settled[machine])
@@ -312,7 +332,7 @@ fn latest_safe(limit: Duration, is_safe: fn(Duration) -> Bool) -> Duration {
 // Those of these machines that would lose power before they're off, or within their margin.
 fn Planner.losing_power(self, machines: [Size], deadlines: [Duration]) -> List<Size> {
   draw_times = @draw_times(deadlines)
-  empty_times = energy.times_to_empty(@closet, @supplies, draw_times)
+  empty_times = @empty_times(draw_times)
   machines.filter(machine => {
     empty_times[@limiting_battery(machine, empty_times)] < draw_times[machine]
   })

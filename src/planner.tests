@@ -500,7 +500,7 @@ fn lost(closet: Closet, supplies: [Supply], stop_times: [Duration], margin: Dura
     min(stop_times[index] + closet.machines[index].stop_time + margin, forever)
   })
 
-  empty_times = energy.times_to_empty(closet, supplies, draw_times)
+  empty_times = forecast.times_to_empty(closet, supplies, draw_times)
   List.filled_by(stop_times.size, index => index).filter(index => {
     is_too_late = empty_times.map(time => time < draw_times[index])
     outlasts_planner = closet.planner_batteries.size > 0
@@ -612,7 +612,7 @@ fn expect_no_stop_past_a_level(seed: u64) {
     }
 
     marks = supplies.map(_ => draining(level * 10_800).charge)
-    fall_times = energy.times_to_fall(closet, with_slack, draw_times, marks)
+    fall_times = forecast.times_to_fall(closet, with_slack, draw_times, marks)
     for battery in machine.batteries { expect stop_times[index] <= fall_times[battery] }
   }
 }
@@ -639,7 +639,7 @@ fn supplies_at(
 ) -> List<Supply> {
   var left = copy supplies, elapsed = 0s
   for change in (
-    draw_times + energy.times_to_empty(closet, supplies, draw_times) + [time]
+    draw_times + forecast.times_to_empty(closet, supplies, draw_times) + [time]
   ).sorted() {
     if change > time { break }
     watts = energy.loads(closet, left, machine => draw_times[machine] > elapsed)

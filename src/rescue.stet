@@ -52,7 +52,7 @@ fn Planner.weak_batteries(self, machine: Size, deadlines: [Duration]) -> Set<Siz
   if not @needs_planner(machine) { return Set.of(own) }
 
   draw_times = @draw_times(deadlines)
-  empty_times = energy.times_to_empty(@closet, @supplies, draw_times)
+  empty_times = @empty_times(draw_times)
   var weak = Set<Size>()
   for batteries in [own[..], @planner_batteries[..]] {
     if batteries.all(battery => empty_times[battery] < draw_times[machine]) {
@@ -73,7 +73,7 @@ fn Planner.drainers(self, machine: Size, candidates: [Size], deadlines: [Duratio
     if @keep_power([machine], trial) { return drainers }
 
     draw_times = @draw_times(trial)
-    empty_times = energy.times_to_empty(@closet, @supplies, draw_times)
+    empty_times = @empty_times(draw_times)
     var wider = copy batteries
     for index, other in @closet.machines {
       if not @drains(index, batteries) { continue }

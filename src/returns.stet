@@ -59,18 +59,16 @@ fn Planner.dark_choices(self) -> List<List<Size>> {
   choices.keys()
 }
 
-// The supplies if all but the `dark` batteries get mains back at `time`.
-fn Planner.lit_but(self, dark: [Size], time: Duration) -> List<Supply> {
-  List.filled_by(@supplies.size, battery => {
-    supply = @supplies[battery]
-    if supply.is_on_mains or dark.has(battery) { supply } else { supply.regaining_mains(time) }
-  })
+// The batteries that get mains back, if all but the `dark` ones do.
+fn Planner.lit_but(self, dark: [Size]) -> List<Size> {
+  batteries: List<Size> = List.filled_by(@supplies.size, battery => battery)
+  batteries.filter(battery => not @supplies[battery].is_on_mains and not dark.has(battery))
 }
 
 // The worst times for that return, in order. They're just before a machine would be off that the
 // return keeps on, and that drains a dark battery.
 fn Planner.return_times(self, dark: [Size], deadlines: [Duration]) -> List<Duration> {
-  is_kept = staying_on(@closet, @lit_but(dark, 0s))
+  is_kept = staying_on(@closet, with_mains_for(@lit_but(dark), @supplies))
   dark_set = Set.of(dark)
   var times = List<Duration>()
   for machine, time in @off_times(deadlines) {
@@ -143,8 +141,8 @@ fn Planner.after_return(
   last: Duration,
   deadlines: [Duration],
 ) -> (Planner, List<Duration>) {
-  supplies = @lit_but(dark, last)
-  stays_on = staying_on(@closet, supplies)
+  lit = @lit_but(dark)
+  stays_on = staying_on(@closet, with_mains_for(lit, @supplies))
   var standings = copy @standings, fixed = @off_times(deadlines)
   for machine, edit off_time in fixed {
     // Even one that has been told to stop may hang, and then isn't forced.
@@ -156,7 +154,13 @@ fn Planner.after_return(
     }
   }
 
-  (Planner(@closet, supplies, standings, @margin), fixed)
+  mains_return = if lit.is_empty() {
+    none
+  } else {
+    some(MainsReturn { batteries: lit, time: last })
+  }
+
+  (Planner(@closet, @supplies, standings, @margin, mains_return), fixed)
 }
 
 // Whether the machines that have no deadline yet could share one that stops none before `time`.
