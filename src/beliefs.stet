@@ -52,8 +52,8 @@ pub spec fn are_possible(closet: Closet, supplies: [Supply]) -> Bool {
 
 // A battery that has answered is on mains only if it said so within three polls' time, and its
 // charge is then what it said, less what counts as empty. Otherwise it's no more than that. One
-// that hasn't answered has no charge. One that's off mains with no recent answer is silent, and its
-// outage is only assumed unless its last answer showed it.
+// that hasn't answered has no charge. One with no recent answer is silent, after whatever its last
+// one showed.
 pub spec fn follows_answer(
   closet: Closet,
   battery: Int,
@@ -61,30 +61,26 @@ pub spec fn follows_answer(
   now: Duration,
   supply: Supply,
 ) -> Bool {
-  known = gauge
-    else return supply.charge == 0
-      and supply.is_silent == not supply.is_on_mains
-      and supply.is_outage_assumed == not supply.is_on_mains
+  known = gauge else return supply.charge == 0 and supply.state is :awaited | :presumed_dead
   is_recent = now - known.heard_at < closet.poll_interval * 3
   usable_percent = max(known.reading.percent - closet.empty_at, 0)
-  supply.is_on_mains == (known.reading.is_on_mains and is_recent)
-    and supply.is_silent == not is_recent
-    and supply.is_outage_assumed == (known.reading.is_on_mains and not is_recent)
+  (supply.state is :on_mains) == (known.reading.is_on_mains and is_recent)
+    and (supply.state is :on_battery) == (not known.reading.is_on_mains and is_recent)
+    and (supply.state is :silent_after_mains) == (known.reading.is_on_mains and not is_recent)
+    and (supply.state is :silent_after_outage) == (not known.reading.is_on_mains and not is_recent)
     and is_within(closet, battery, supply.charge, known.reading.percent)
     and is_within(closet, battery, known.reckoned, known.reading.percent)
     and is_within(closet, battery, known.smoothed, 100)
-    and if supply.is_on_mains {
+    and if supply.state is :on_mains {
       supply.charge * 100 == microjoules_when_full(closet, battery) * usable_percent
     }
 }
 
 pub spec fn follows_answers(closet: Closet, gauges: [Gauge?], situation: Situation) -> Bool {
   situation.supplies.size == gauges.size
-    and situation.has_answered.size == gauges.size
     and situation.last_outages.size == gauges.size
     and every battery in 0..gauges.size {
       follows_answer(closet, battery, gauges[battery], situation.now, situation.supplies[battery])
-        and situation.has_answered[battery] == (gauges[battery] is not none)
     }
 }
 
@@ -101,7 +97,7 @@ pub spec fn shows_its_level(closet: Closet, gauges: [Gauge?], machine: Machine) 
 // The settling time begins again for each battery that wasn't known to be on mains, and no other.
 pub spec fn tracks_outages(before: Situation, after: Situation) -> Bool {
   every battery, supply in before.supplies {
-    if supply.is_on_mains and before.has_answered.get(battery) == true {
+    if supply.state is :on_mains {
       after.last_outages.get(battery) == before.last_outages.get(battery)
     } else {
       after.last_outages.get(battery) == after.now

@@ -53,7 +53,7 @@ pub type Controller {
   // After an outage that the last run saw, three polls' silence makes a battery count as empty.
   claim if @situation.began_in_outage and @situation.now >= @closet.poll_interval * 3 {
     every battery, known in @gauges {
-      if known is none { not @situation.supplies[battery].is_on_mains }
+      if known is none { @situation.supplies[battery].state is :presumed_dead }
     }
   }
 
@@ -133,7 +133,7 @@ pub fn Controller.new(take described: Closet, earlier: Handover = Handover {}) -
   claim differs_only_in_figures(old described, result.closet)
   claim identical(result.figures, earlier.figures)
   claim every known in result.meters { known is none }
-  claim not result.situation.has_answered.has(true)
+  claim every known in result.gauges { known is none }
   claim result.situation.began_in_outage == earlier.saw_outage
   claim every index, status in result.situation.statuses {
     machine = result.closet.machines[index]
@@ -163,7 +163,6 @@ pub fn Controller.new(take described: Closet, earlier: Handover = Handover {}) -
     supplies: gauge.supplies(closet, gauges, 0s, earlier.saw_outage),
     last_outages: List.filled(closet.batteries.size, 0s),
     reserves: reserve.for_shutdown(closet),
-    has_answered: List.filled(closet.batteries.size, false),
     began_in_outage: earlier.saw_outage,
   }
 
@@ -311,16 +310,12 @@ pub fn Controller.hear(edit self, battery: Size, reading: Reading) {
   var latest = Gauge(@closet, battery, reading, now)
   if @gauges[battery] is some(earlier) { latest.carry_on_from(earlier, held, @closet, battery) }
   @gauges[battery] = latest
-  @situation.has_answered[battery] = true
   update_supplies(edit @situation, @closet, @gauges)
 }
 
 fn update_supplies(edit situation: Situation, closet: Closet, gauges: [Gauge?]) {
   for battery, supply in situation.supplies {
-    // One that has never answered may pass for being on mains, but that isn't steady power.
-    if not supply.is_on_mains or not situation.has_answered[battery] {
-      situation.last_outages[battery] = situation.now
-    }
+    if supply.state is not :on_mains { situation.last_outages[battery] = situation.now }
   }
 
   situation.supplies = gauge.supplies(closet, gauges, situation.now, situation.began_in_outage)

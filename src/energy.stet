@@ -6,28 +6,38 @@ pub type Energy = Int where it >= 0
 
 pub const tenth_of_a_watt_hour = 360_000_000
 
-// A battery's state. Its charge is only what lies above the level that counts as empty.
-pub data Supply {
-  is_on_mains: Bool,
-  charge: Energy,
-  is_silent: Bool = false,          // so it may be dead, whatever it's reckoned to have left
-  is_outage_assumed: Bool = false,  // from that silence, since its last answer didn't show one
+// What's known of a battery. One that's healthy keeps its machines on. One that's silent hasn't
+// answered for three polls' time, so it may be dead, whatever it's reckoned to have left.
+pub table State       | is_healthy: Bool | is_silent: Bool | has_answered: Bool {
+  on_mains            | true             | false           | true
+  on_battery          | false            | false           | true
+  // Its last answer showed mains, so its outage is only assumed.
+  silent_after_mains  | false            | true            | true
+  silent_after_outage | false            | true            | true
+  // It has never answered. That may be a mistake in its command, which shouldn't stop anything.
+  awaited             | true             | false           | false
+  // It has never answered, though it has had time to, and there's an outage.
+  presumed_dead       | false            | true            | false
 }
 
-pub fn Supply.back_on_mains(self) -> Supply { Supply { is_on_mains: true, charge: @charge } }
+// Its charge is only what lies above the level that counts as empty.
+pub data Supply { state: State, charge: Energy }
 
-pub fn Supply.is_live(self) -> Bool { @is_on_mains or @charge > 0 }
+pub fn Supply.is_healthy(self) -> Bool { @state.is_healthy }
 
-pub fn Supply.has_shown_outage(self) -> Bool { not @is_on_mains and not @is_outage_assumed }
+pub fn Supply.is_silent(self) -> Bool { @state.is_silent }
+
+pub fn Supply.is_live(self) -> Bool { @is_healthy() or @charge > 0 }
+
+pub fn Supply.has_shown_outage(self) -> Bool { @state is :on_battery | :silent_after_outage }
 
 pub fn has_healthy_supply(machine: Machine, supplies: [Supply]) -> Bool {
-  machine.batteries.any(battery => supplies[battery].is_on_mains)
+  machine.batteries.any(battery => supplies[battery].is_healthy())
 }
 
 // Those of these batteries that answer, or all of them if none does.
 pub fn dependable(batteries: [Size], supplies: [Supply]) -> List<Size> {
-  answering =
-    batteries.filter(battery => supplies[battery].is_on_mains or not supplies[battery].is_silent)
+  answering = batteries.filter(battery => not supplies[battery].is_silent())
   if answering.is_empty() { copy batteries } else { answering }
 }
 
@@ -54,12 +64,12 @@ pub fn loads(closet: Closet, supplies: [Supply], is_drawing: fn(Int) -> Bool) ->
 pub fn for_each_share(machine: Machine, supplies: [Supply], handle: fn(Size, Int)) {
   live_count = machine.batteries.count(battery => supplies[battery].is_live())
   answering_count = machine.batteries.count(battery => {
-    supplies[battery].is_live() and not supplies[battery].is_silent
+    supplies[battery].is_live() and not supplies[battery].is_silent()
   })
 
   for battery in machine.batteries {
     if not supplies[battery].is_live() { continue }
-    sharers = if supplies[battery].is_silent { live_count } else { answering_count }
+    sharers = if supplies[battery].is_silent() { live_count } else { answering_count }
     handle(battery, machine.watts.ceil_div(sharers))
   }
 }

@@ -18,7 +18,7 @@ pub fn times_to_fall(
   var times = List.filled(marks.size, forever)
   loop {
     for battery, supply in forecast.supplies {
-      if supply.is_on_mains {
+      if supply.is_healthy() {
         times[battery] = forever
       } else if supply.charge <= marks[battery] {
         times[battery] = min(times[battery], forecast.elapsed)
@@ -69,7 +69,7 @@ fn Forecast.new(
 fn Forecast.longest_step(self, marks: [Energy]) -> Duration {
   var step = if @mains_return is some(coming) { coming.time - @elapsed } else { forever }
   for battery, supply in @supplies {
-    if supply.is_on_mains or supply.charge == 0 { continue }
+    if supply.is_healthy() or supply.charge == 0 { continue }
     next_stop = if supply.charge > marks[battery] { marks[battery] } else { 0 }
     step = min(step, time_to_use(supply.charge - next_stop, @watts[battery]))
   }
@@ -103,7 +103,7 @@ fn Forecast.switch_off_machines(edit self, step: Duration, before: [Supply]) {
 fn Forecast.drain_batteries(edit self, step: Duration, before: [Supply]) -> List<Size> {
   var emptied = List<Size>()
   for battery, edit supply in @supplies {
-    if supply.is_on_mains or before[battery].charge == 0 { continue }
+    if supply.is_healthy() or before[battery].charge == 0 { continue }
     supply.charge = left_after(supply.charge, @watts[battery], step)
     if supply.charge == 0 { emptied.push(battery) }
   }
@@ -115,7 +115,7 @@ fn Forecast.drain_batteries(edit self, step: Duration, before: [Supply]) -> List
 fn Forecast.restore_mains(edit self) -> List<Size> {
   if @mains_return?.time != @elapsed { return [] }
   batteries = @mains_return.take()?.batteries else []
-  for battery in batteries { @supplies[battery] = @supplies[battery].back_on_mains() }
+  for battery in batteries { @supplies[battery].state = :on_mains }
   batteries
 }
 

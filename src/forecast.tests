@@ -1,4 +1,5 @@
 import random
+import ./energy { State }
 import ./samples { closet_of, draining, machine, on_mains, silent }
 
 test "a shutdown stretches the charge" {
@@ -60,7 +61,7 @@ fn plain_times_to_fall(
     }
 
     for battery, supply in supplies {
-      if supply.is_on_mains { continue }
+      if supply.state is :on_mains | :awaited { continue }
       if supply.charge > marks[battery] {
         steady_for = min(steady_for, time_to_use(supply.charge - marks[battery], watts[battery]))
       } else {
@@ -74,7 +75,7 @@ fn plain_times_to_fall(
     if steady_for == forever { return times }
     elapsed += steady_for
     for battery, edit supply in supplies {
-      if not supply.is_on_mains {
+      if supply.state is not :on_mains | :awaited {
         supply.charge = left_after(supply.charge, watts[battery], steady_for)
       }
     }
@@ -92,8 +93,7 @@ test "the forecast is the same as a plain one's" (seed: u64) {
     closet.machines.map(_ => if rng.below(5) == 0 { forever } else { (rng.below(12) - 1) * 20s })
   supplies = closet.batteries.map(_ => Supply {
     ..draining(rng.below(20) * 18_000),
-    is_on_mains: rng.below(5) == 0,
-    is_silent: rng.below(5) == 0,
+    state: if rng.below(2) == 0 { :on_battery } else { State.all[rng.below(State.all.size)] },
   })
 
   marks = closet.batteries.map(_ => draining(rng.below(4) * 36_000).charge)

@@ -1,8 +1,12 @@
 // What a battery has said, and what to believe about it between its answers.
 import ./closet { Closet, Figure, Percent }
-import ./energy { Energy, Supply }
+import ./energy { Energy, State, Supply }
 
 pub data Reading { is_on_mains: Bool, percent: Percent }
+
+pub fn Reading.shows_empty(self, empty_at: Percent) -> Bool {
+  not @is_on_mains and @percent <= empty_at
+}
 
 // Reads what Network UPS Tools' `upsc` prints, or returns none if that doesn't show the state.
 pub fn parse(output: Str) -> Reading? {
@@ -43,6 +47,10 @@ pub fn Gauge.new(closet: Closet, battery: Size, reading: Reading, now: Duration)
   Gauge { reading, heard_at: now, reckoned: charge, smoothed: charge }
 }
 
+pub fn Gauge.is_silent(self, closet: Closet, now: Duration) -> Bool {
+  now - @heard_at >= closet.silence_limit()
+}
+
 // The `earlier` gauge took the battery to hold `held`, which a measurement may have changed since.
 pub fn Gauge.carry_on_from(edit self, earlier: Gauge, held: Figure, closet: Closet, battery: Size) {
   carried = i128(earlier.smoothed) * closet.batteries[battery].capacity().units / held.units
@@ -69,26 +77,22 @@ pub fn supplies(
 ) -> List<Supply> {
   is_outage = has_outage(gauges, began_in_outage)
   List.filled_by(gauges.size, battery => {
-    // This may be a mistake in its command, which shouldn't stop anything. But in an outage, it
-    // may just as well be dead, once it has had time to answer.
     gauge = gauges[battery] else {
-      is_silent = is_outage and now >= closet.silence_limit()
-      return Supply {
-        is_on_mains: not is_silent,
-        charge: 0,
-        is_silent,
-        is_outage_assumed: is_silent,
-      }
+      is_overdue = is_outage and now >= closet.silence_limit()
+      return Supply { state: if is_overdue { :presumed_dead } else { :awaited }, charge: 0 }
     }
 
-    is_silent = now - gauge.heard_at >= closet.silence_limit()
-    if gauge.reading.is_on_mains and not is_silent {
-      Supply { is_on_mains: true, charge: energy.charge_at(closet, battery, gauge.reading.percent) }
-    } else {
-      is_outage_assumed = gauge.reading.is_on_mains
-      Supply { is_on_mains: false, charge: gauge.reckoned, is_silent, is_outage_assumed }
-    }
+    state = answered_state(gauge.reading.is_on_mains, gauge.is_silent(closet, now))
+    shown = energy.charge_at(closet, battery, gauge.reading.percent)
+    Supply { state, charge: if state is :on_mains { shown } else { gauge.reckoned } }
   })
+}
+
+table answered_state(said_mains: Bool, is_silent: Bool) -> State {
+  true  | false => :on_mains
+  false | false => :on_battery
+  true  | true  => :silent_after_mains
+  false | true  => :silent_after_outage
 }
 
 // These supplies, with the smoothed charge for each battery that has answered.

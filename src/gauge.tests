@@ -23,7 +23,10 @@ test says {
 expect parse("") is none
 expect parse("ups.status: OL") is none
 
-fn assumed(joules: Size) -> Supply { Supply { ..silent(joules), is_outage_assumed: true } }
+fn assumed(joules: Size) -> Supply { Supply { ..silent(joules), state: :silent_after_mains } }
+
+const awaited = Supply { state: :awaited, charge: 0 }
+const presumed_dead = Supply { state: :presumed_dead, charge: 0 }
 
 fn half_full(is_on_mains: Bool) -> Gauge? {
   gauge = Gauge(closet_of([]), 0, Reading { is_on_mains, percent: 50 }, 10s)
@@ -37,15 +40,15 @@ test "a battery that falls silent is taken to have been draining since it last a
 }
 
 test "a battery that has never answered is empty, which matters once another reports an outage" {
-  expect supplies(closet_of([]), [none, half_full(true)], 10s, false)[0] == on_mains(0)
-  expect supplies(closet_of([]), [none, half_full(false)], 10s, false)[0] == assumed(0)
-  expect supplies(closet_of([]), [none, half_full(false)], 2s, false)[0] == on_mains(0)
+  expect supplies(closet_of([]), [none, half_full(true)], 10s, false)[0] == awaited
+  expect supplies(closet_of([]), [none, half_full(false)], 10s, false)[0] == presumed_dead
+  expect supplies(closet_of([]), [none, half_full(false)], 2s, false)[0] == awaited
 }
 
 test "so it does after three polls if the last run ended in an outage, whatever the others say" {
   gauges = [none, each(none, half_full(true))]
-  expect supplies(closet_of([]), gauges, 2.9s, true)[0] == on_mains(0)
-  expect supplies(closet_of([]), gauges, 3s, true)[0] == assumed(0)
+  expect supplies(closet_of([]), gauges, 2.9s, true)[0] == awaited
+  expect supplies(closet_of([]), gauges, 3s, true)[0] == presumed_dead
 }
 
 test "the smoothed charge is carried on only while it lies within what the gauge shows" {

@@ -78,10 +78,10 @@ fn parse_percent(digits: Str?) -> Percent? { Percent.of(try (try digits).to_int(
 
 fn Outage.supplies(self, closet: Closet) -> List<Supply> {
   var supplies = List.filled_by(closet.batteries.size, battery => {
-    Supply { is_on_mains: false, charge: energy.charge_at(closet, battery, 100) }
+    Supply { state: :on_battery, charge: energy.charge_at(closet, battery, 100) }
   })
 
-  for name in @mains { supplies[find_battery(closet, name)].is_on_mains = true }
+  for name in @mains { supplies[find_battery(closet, name)].state = :on_mains }
   for setting in @charge {
     (name, digits) = setting.cut_last('=')
     percent = parse_percent(digits) else fail config.Invalid {

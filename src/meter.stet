@@ -25,8 +25,7 @@ pub fn load_known_until(
   for machine in closet.machines {
     if not machine.batteries.has(battery) { continue }
     for partner in machine.batteries {
-      is_empty = gauges[partner] is some(known) and shows_empty(known.reading, closet.empty_at)
-      if partner != battery and not is_empty {
+      if partner != battery and not is_shown_empty(closet, gauges[partner]) {
         until = min(until, gauges[partner]?.heard_at else 0s)
       }
     }
@@ -35,8 +34,8 @@ pub fn load_known_until(
   until
 }
 
-fn shows_empty(reading: Reading, empty_at: Percent) -> Bool {
-  not reading.is_on_mains and reading.percent <= empty_at
+fn is_shown_empty(closet: Closet, gauge: Gauge?) -> Bool {
+  gauge is some(known) and known.reading.shows_empty(closet.empty_at)
 }
 
 // Takes a battery's answer, and returns its new figure if that gives or confirms a measurement.
@@ -48,7 +47,7 @@ pub fn hear(
   now: Duration,
   known_until: Duration,
 ) -> Figure? {
-  if not battery.may_measure or reading.is_on_mains or reading.percent <= empty_at {
+  if not battery.may_measure or reading.is_on_mains or reading.shows_empty(empty_at) {
     meter = none
     return none
   }
@@ -84,24 +83,19 @@ pub fn advance(
   may_be_on: fn(Int) -> Bool,
 ) {
   if meters.all(meter => meter is none) { return }
-  recent = gauges.map(gauge => recent_reading(closet, gauge, now))
+  is_answering = gauges.map(gauge => gauge?.is_silent(closet, now) == false)
 
   // A figure that's too low can have a battery reckoned empty between its answers. If that took
   // away its load, the next measurement would be too low as well.
   is_live = List.filled_by(supplies.size, battery => {
     supplies[battery].is_live()
-      or (recent[battery] is some(said) and said.percent > closet.empty_at)
+      or (is_answering[battery] and not is_shown_empty(closet, gauges[battery]))
   })
 
   loads = discharge.loads(closet, is_live, may_be_on)
   for battery, edit meter in meters {
     is_load_unknown = now - load_known_until(closet, gauges, battery, now) >= closet.silence_limit()
-    if recent[battery] is none or loads[battery] == 0 or is_load_unknown { meter = none }
+    if not is_answering[battery] or loads[battery] == 0 or is_load_unknown { meter = none }
     if edit meter is some(running) { running.discharge.supply(loads[battery], elapsed) }
   }
-}
-
-fn recent_reading(closet: Closet, gauge: Gauge?, now: Duration) -> Reading? {
-  known = try gauge
-  if now - known.heard_at < closet.silence_limit() { known.reading } else { none }
 }

@@ -85,7 +85,7 @@ fn Planner.new(
 }
 
 fn with_mains_for(batteries: [Size], take supplies: List<Supply>) -> List<Supply> {
-  for battery in batteries { supplies[battery] = supplies[battery].back_on_mains() }
+  for battery in batteries { supplies[battery].state = :on_mains }
   supplies
 }
 
@@ -248,7 +248,8 @@ fn Planner.shed(self, edit deadlines: List<Duration>, rank: Importance, percent:
   ranks = @closet.ranks(machine => @standings[machine] is :up)
   var is_contested = List.filled(@supplies.size, false)
   var has_healthy_user = List.filled(ranks.size, false)
-  is_planner_draining = @closet.planner_batteries.all(battery => not @supplies[battery].is_on_mains)
+  is_planner_draining =
+    @closet.planner_batteries.all(battery => not @supplies[battery].is_healthy())
   for index, machine in @closet.machines {
     if @standings[index] is not :up { continue }
     if energy.has_healthy_supply(machine, @supplies) {

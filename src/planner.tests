@@ -664,7 +664,7 @@ fn lost_after_return(
 ) -> List<Int> {
   off_times = List.filled_by(stop_times.size, at => stop_times[at] + closet.machines[at].stop_time)
   var later = supplies_at(closet, supplies, off_times.map(off => off + closet.margin), time)
-  for battery in lit { later[battery].is_on_mains = true }
+  for battery in lit { later[battery].state = :on_mains }
   standings = List.filled_by(stop_times.size, at => {
     if off_times[at] < time {
       Standing.off

@@ -1,5 +1,6 @@
 // The terms in which the controller's claims are stated. They're written from SPEC.md, and share
-// no code with src/rules.stet or src/status.stet, so that one slip can't change both.
+// no code with src/rules.stet, src/status.stet or the columns of energy.State, so that one slip
+// can't change both.
 import ./closet { Closet, Importance, Machine }
 import ./rules { Situation }
 import ./shutdown_cost { shutdown_energy }
@@ -50,7 +51,8 @@ pub spec fn has_no_users_left(closet: Closet, situation: Situation, storage: Int
 }
 
 spec fn is_healthy(situation: Situation, battery: Int) -> Bool {
-  0 <= battery < situation.supplies.size and situation.supplies[battery].is_on_mains
+  0 <= battery < situation.supplies.size
+    and situation.supplies[battery].state is :on_mains | :awaited
 }
 
 spec fn is_fed(closet: Closet, situation: Situation, machine: Int) -> Bool {
@@ -65,7 +67,7 @@ pub spec fn must_stay_on(closet: Closet, situation: Situation, machine: Int) -> 
 // It has no healthy supply, and it's not just that its batteries are silent.
 spec fn has_lost_mains(closet: Closet, situation: Situation, machine: Int) -> Bool {
   not is_fed(closet, situation, machine) and any battery in batteries_of(closet, machine) {
-    situation.supplies.get(battery)?.is_silent == false
+    situation.supplies.get(battery)?.state is some(:on_battery)
   }
 }
 
@@ -142,7 +144,7 @@ pub spec fn planner_could_finish(closet: Closet, situation: Situation) -> Bool {
 pub spec fn is_unheard_of(closet: Closet, situation: Situation, machine: Int) -> Bool {
   situation.statuses.get(machine)?.history is some(:left_off)
     and every battery in batteries_of(closet, machine) {
-      situation.has_answered.get(battery) == false
+      situation.supplies.get(battery)?.state is some(:awaited | :presumed_dead)
     }
 }
 

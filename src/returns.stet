@@ -41,7 +41,7 @@ fn Planner.settle_for_returns(self, judge: Planner) -> List<Duration> {
 // The sets of batteries that might stay off mains while the others get it back.
 fn Planner.dark_choices(self) -> List<List<Size>> {
   batteries: List<Size> = List.filled_by(@supplies.size, battery => battery)
-  dark = batteries.filter(battery => not @supplies[battery].is_on_mains)
+  dark = batteries.filter(battery => not @supplies[battery].is_healthy())
   if dark.size <= most_to_combine {
     var subsets: List<List<Size>> = [[]]
     for battery in dark { subsets += subsets.map(subset => subset + [battery]) }
@@ -62,7 +62,7 @@ fn Planner.dark_choices(self) -> List<List<Size>> {
 // The batteries that get mains back, if all but the `dark` ones do.
 fn Planner.lit_but(self, dark: [Size]) -> List<Size> {
   batteries: List<Size> = List.filled_by(@supplies.size, battery => battery)
-  batteries.filter(battery => not @supplies[battery].is_on_mains and not dark.has(battery))
+  batteries.filter(battery => not @supplies[battery].is_healthy() and not dark.has(battery))
 }
 
 // The worst times for that return, in order. They're just before a machine would be off that the

@@ -23,8 +23,6 @@ pub data Situation {
   last_outages: List<Duration>,
   // For each battery, what a complete shutdown needs.
   reserves: List<Reserve>,
-  // For each battery, whether it has given a reading since the watch began.
-  has_answered: List<Bool>,
   began_in_outage: Bool,  // which is how the last run ended
 }
 
@@ -98,7 +96,7 @@ pub fn resumes_its_shutdown(closet: Closet, situation: Situation, machine: Size)
 
 fn reports_an_outage(machine: Machine, supplies: [Supply]) -> Bool {
   not energy.has_healthy_supply(machine, supplies)
-    and machine.batteries.any(battery => not supplies[battery].is_silent)
+    and machine.batteries.any(battery => not supplies[battery].is_silent())
 }
 
 // A battery passes for being on mains until it has answered, which is no reason to give up an
@@ -109,7 +107,7 @@ fn awaits_an_answer(closet: Closet, situation: Situation, machine: Size) -> Bool
     and situation.now < max(end, 0s) + closet.margin
     and not ([machine] + closet.machines[machine].needs).all(each => {
       closet.machines[each].batteries.any(battery => {
-        situation.supplies[battery].is_on_mains and situation.has_answered[battery]
+        situation.supplies[battery].state is :on_mains
       })
     })
 }
@@ -155,7 +153,7 @@ pub fn shutdown_move(closet: Closet, situation: Situation, machine: Size, is_due
 }
 
 pub fn is_settled(closet: Closet, situation: Situation, battery: Size) -> Bool {
-  situation.supplies[battery].is_on_mains
+  situation.supplies[battery].is_healthy()
     and situation.now - situation.last_outages[battery] >= closet.settle_time
 }
 
@@ -175,7 +173,9 @@ fn is_stranded(closet: Closet, situation: Situation, machine: Size) -> Bool {
   claim result == is_unheard_of(closet, situation, machine)
 
   situation.statuses[machine].history is :left_off
-    and not closet.machines[machine].batteries.any(battery => situation.has_answered[battery])
+    and not closet.machines[machine].batteries.any(
+      battery => situation.supplies[battery].state.has_answered
+    )
 }
 
 // Whether nothing may restart unless this machine has the charge for a shutdown.

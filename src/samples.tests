@@ -28,9 +28,9 @@ pub fn machine(
 }
 
 pub fn draining(joules: Size) -> Supply {
-  Supply { is_on_mains: false, charge: joules * 1_000_000 }
+  Supply { state: :on_battery, charge: joules * 1_000_000 }
 }
 
-pub fn silent(joules: Size) -> Supply { Supply { ..draining(joules), is_silent: true } }
+pub fn silent(joules: Size) -> Supply { Supply { ..draining(joules), state: :silent_after_outage } }
 
-pub fn on_mains(joules: Size) -> Supply { Supply { is_on_mains: true, charge: joules * 1_000_000 } }
+pub fn on_mains(joules: Size) -> Supply { Supply { state: :on_mains, charge: joules * 1_000_000 } }

@@ -42,8 +42,7 @@ fn is_power_back(closet: Closet, situation: Situation) -> Bool {
 // A battery that has the charge, and only has to settle, isn't short.
 fn is_short(situation: Situation, batteries: [Size]) -> Bool {
   not batteries.is_empty() and not batteries.any(battery => {
-    situation.has_answered[battery]
-      and situation.supplies[battery].is_on_mains
+    situation.supplies[battery].state is :on_mains
       and situation.supplies[battery].charge >= situation.reserves[battery]
   })
 }

@@ -281,7 +281,7 @@ fn Watch.log_unknown_charges(self, failed: Size) {
   if @handover.stopped.is_empty() and @handover.in_doubt.is_empty() { return }
   for index, machine in @controller.closet.machines {
     is_unknown = machine.batteries.all(battery => {
-      @pollers[battery].has_failed and not situation.has_answered[battery]
+      @pollers[battery].has_failed and not situation.supplies[battery].state.has_answered
     })
 
     if is_unknown and machine.batteries.has(failed) {
@@ -334,7 +334,7 @@ fn Watch.log_figures(edit self, is_ending: Bool = false) {
 
 // The plan shifts a little with every reading, so it's logged only when its basis changes.
 fn Watch.log_new_plan(edit self) {
-  basis = @controller.situation.supplies.map(supply => supply.is_on_mains)
+  basis = @controller.situation.supplies.map(supply => supply.is_healthy())
     + @controller.situation.statuses.map(status => status.phase is :off)
   if basis == @logged_basis { return }
   @logged_basis = basis
