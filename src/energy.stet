@@ -6,26 +6,27 @@ pub type Energy = Int where it >= 0
 
 pub const tenth_of_a_watt_hour = 360_000_000
 
-// What's known of a battery. One that's healthy keeps its machines on. One that's silent hasn't
-// answered for three polls' time, so it may be dead, whatever it's reckoned to have left.
-pub table State       | is_healthy: Bool | is_silent: Bool | has_answered: Bool {
-  on_mains            | true             | false           | true
-  on_battery          | false            | false           | true
-  // Its last answer showed mains, so its outage is only assumed.
-  silent_after_mains  | false            | true            | true
-  silent_after_outage | false            | true            | true
-  // It has never answered. That may be a mistake in its command, which shouldn't stop anything.
-  awaited             | true             | false           | false
-  // It has never answered, though it has had time to, and there's an outage.
-  presumed_dead       | false            | true            | false
-}
+// What's known of a battery.
+pub type State =
+  | on_mains
+  | awaited  // It has never answered, which may only be a mistake in its command.
+  | on_battery
+  | silent_after_outage
+  | silent_after_mains  // So its outage is only assumed.
+  | presumed_dead       // It has never answered, though it has had time to, and there's an outage.
 
 // Its charge is only what lies above the level that counts as empty.
 pub data Supply { state: State, charge: Energy }
 
-pub fn Supply.is_healthy(self) -> Bool { @state.is_healthy }
+// Whether it keeps its machines on. A mistake in a poll's command shouldn't stop anything.
+pub fn Supply.is_healthy(self) -> Bool { @state is :on_mains | :awaited }
 
-pub fn Supply.is_silent(self) -> Bool { @state.is_silent }
+// It hasn't answered for three polls' time, so it may be dead, whatever it's reckoned to have left.
+pub fn Supply.is_silent(self) -> Bool {
+  @state is :silent_after_outage | :silent_after_mains | :presumed_dead
+}
+
+pub fn Supply.has_answered(self) -> Bool { @state is not :awaited | :presumed_dead }
 
 pub fn Supply.is_live(self) -> Bool { @is_healthy() or @charge > 0 }
 
@@ -62,10 +63,12 @@ pub fn loads(closet: Closet, supplies: [Supply], is_drawing: fn(Int) -> Bool) ->
 }
 
 pub fn for_each_share(machine: Machine, supplies: [Supply], handle: fn(Size, Int)) {
-  live_count = machine.batteries.count(battery => supplies[battery].is_live())
-  answering_count = machine.batteries.count(battery => {
-    supplies[battery].is_live() and not supplies[battery].is_silent()
-  })
+  var live_count = 0, answering_count = 0
+  for battery in machine.batteries {
+    if not supplies[battery].is_live() { continue }
+    live_count += 1
+    if not supplies[battery].is_silent() { answering_count += 1 }
+  }
 
   for battery in machine.batteries {
     if not supplies[battery].is_live() { continue }

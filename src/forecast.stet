@@ -46,6 +46,7 @@ type Forecast {
   draw_times: [Duration],
   elapsed: Duration = 0s,
   supplies: List<Supply>,
+  before: List<Supply> = [],   // the supplies as the latest step began
   watts: List<Int>,            // that each battery delivers
   going_off: List<Size>,       // The next machine to go is last.
   mains_return: MainsReturn?,  // if it's still to come
@@ -70,27 +71,28 @@ fn Forecast.longest_step(self, marks: [Energy]) -> Duration {
   var step = if @mains_return is some(coming) { coming.time - @elapsed } else { forever }
   for battery, supply in @supplies {
     if supply.is_healthy() or supply.charge == 0 { continue }
-    next_stop = if supply.charge > marks[battery] { marks[battery] } else { 0 }
-    step = min(step, time_to_use(supply.charge - next_stop, @watts[battery]))
+    target = if supply.charge > marks[battery] { marks[battery] } else { 0 }
+    step = min(step, time_to_use(supply.charge - target, @watts[battery]))
   }
 
   step
 }
 
 fn Forecast.advance(edit self, step: Duration) {
-  before = copy @supplies
-  @switch_off_machines(step, before)
-  var changed = @drain_batteries(step, before)
+  @before.clear()
+  @before.extend(@supplies)
+  @switch_off_machines(step)
+  var changed = @drain_batteries(step)
   @elapsed += step
-  changed.append(@restore_mains())
-  if not changed.is_empty() { @share_loads_afresh(changed, before) }
+  if @mains_return?.time == @elapsed { changed.append(@restore_mains()) }
+  if not changed.is_empty() { @share_loads_afresh(changed) }
 }
 
 // Each machine that goes off within this step takes the last of its energy, and leaves the loads.
-fn Forecast.switch_off_machines(edit self, step: Duration, before: [Supply]) {
+fn Forecast.switch_off_machines(edit self, step: Duration) {
   while @going_off.last() is some(next) and @draw_times[next] <= @elapsed + step {
     time_left = @draw_times[next] - @elapsed
-    for_each_share(@closet.machines[next], before, (battery, share) => {
+    for_each_share(@closet.machines[next], @before, (battery, share) => {
       @watts[battery] -= share
       @supplies[battery].charge = left_after(@supplies[battery].charge, share, time_left)
     })
@@ -100,10 +102,10 @@ fn Forecast.switch_off_machines(edit self, step: Duration, before: [Supply]) {
 }
 
 // Takes the loads that last the whole step, and returns the batteries that have run out in it.
-fn Forecast.drain_batteries(edit self, step: Duration, before: [Supply]) -> List<Size> {
+fn Forecast.drain_batteries(edit self, step: Duration) -> List<Size> {
   var emptied = List<Size>()
   for battery, edit supply in @supplies {
-    if supply.is_healthy() or before[battery].charge == 0 { continue }
+    if supply.is_healthy() or @before[battery].charge == 0 { continue }
     supply.charge = left_after(supply.charge, @watts[battery], step)
     if supply.charge == 0 { emptied.push(battery) }
   }
@@ -113,16 +115,15 @@ fn Forecast.drain_batteries(edit self, step: Duration, before: [Supply]) -> List
 
 // Returns the batteries that get mains back now.
 fn Forecast.restore_mains(edit self) -> List<Size> {
-  if @mains_return?.time != @elapsed { return [] }
-  batteries = @mains_return.take()?.batteries else []
+  MainsReturn { batteries, .. } = @mains_return.take() else panic("mains is still to return")
   for battery in batteries { @supplies[battery].state = :on_mains }
   batteries
 }
 
-fn Forecast.share_loads_afresh(edit self, changed: [Size], before: [Supply]) {
+fn Forecast.share_loads_afresh(edit self, changed: [Size]) {
   for index, machine in @closet.machines {
     if @draw_times[index] > @elapsed and machine.batteries.any(battery => changed.has(battery)) {
-      for_each_share(machine, before, (battery, share) => @watts[battery] -= share)
+      for_each_share(machine, @before, (battery, share) => @watts[battery] -= share)
       for_each_share(machine, @supplies, (battery, share) => @watts[battery] += share)
     }
   }

@@ -1,6 +1,5 @@
 // The terms in which the controller's claims are stated. They're written from SPEC.md, and share
-// no code with src/rules.stet, src/status.stet or the columns of energy.State, so that one slip
-// can't change both.
+// no code with what they check, so that one slip can't change both.
 import ./closet { Closet, Importance, Machine }
 import ./rules { Situation }
 import ./shutdown_cost { shutdown_energy }

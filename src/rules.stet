@@ -174,7 +174,7 @@ fn is_stranded(closet: Closet, situation: Situation, machine: Size) -> Bool {
 
   situation.statuses[machine].history is :left_off
     and not closet.machines[machine].batteries.any(
-      battery => situation.supplies[battery].state.has_answered
+      battery => situation.supplies[battery].has_answered()
     )
 }
 

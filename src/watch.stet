@@ -281,7 +281,7 @@ fn Watch.log_unknown_charges(self, failed: Size) {
   if @handover.stopped.is_empty() and @handover.in_doubt.is_empty() { return }
   for index, machine in @controller.closet.machines {
     is_unknown = machine.batteries.all(battery => {
-      @pollers[battery].has_failed and not situation.supplies[battery].state.has_answered
+      @pollers[battery].has_failed and not situation.supplies[battery].has_answered()
     })
 
     if is_unknown and machine.batteries.has(failed) {
