@@ -521,6 +521,7 @@ pub fn Controller.decide(edit self) -> List<Order> {
   var orders = List<Order>()
   for machine, edit time in @stop_times {
     reason = rules.why_due(@closet, @situation, machine, time)
+    prove if shows_its_level(@closet, @gauges, @closet.machines[machine]) { reason is not none }
 
     // The plan knows nothing of this reason, so the log and the next plan are told of it here.
     if reason is some(:delays_an_inherited_stop) { time = 0s }

@@ -3,9 +3,9 @@
 import ./closet { Closet, Importance, Machine }
 import ./energy { Supply }
 import ./promises {
-  grace_end, has_no_users_left, has_reserve, has_used_its_grace, holds_up_restarts, is_owed_a_force,
-  is_owed_a_stop, is_ready, is_unheard_of, may_go_before, may_start, must_stay_on, rank_of,
-  reserves_are_right,
+  grace_end, has_no_users_left, has_reserve, has_used_its_grace, holds_up_restarts,
+  is_back_in_an_outage, is_owed_a_force, is_owed_a_stop, is_ready, is_unheard_of, may_go_before,
+  may_start, must_stay_on, rank_of, reserves_are_right,
 }
 import ./reserve { Reserve }
 import ./status { Move, Status }
@@ -53,6 +53,12 @@ pub fn why_due(
   machine: Size,
   planned_in: Duration,
 ) -> Reason? {
+  claim if planned_in <= 0s { result is not none }
+  claim if is_back_in_an_outage(closet, situation, machine)
+      and has_no_users_left(closet, situation, machine) {
+    result is not none
+  }
+
   if resumes_its_shutdown(closet, situation, machine) { return :resumes_its_shutdown }
   if delays_an_inherited_stop(closet, situation, machine) { return :delays_an_inherited_stop }
   if planned_in <= close_enough { return :planned }
