@@ -12,25 +12,26 @@ const most_to_time_exactly = 50
 
 // Every machine's deadline. Each round finds the stops that have to come forward, and the next
 // plans the others afresh around them. The finding comes last, so every round's plan is safe.
-fn Planner.settle_for_returns(self, judge: Planner) -> List<Duration> {
-  var limits = List.filled(@standings.size, forever), deadlines = copy limits
-  is_exact = @standings.size <= most_to_time_exactly
+fn Planner.settle_for_returns(self) -> List<Duration> {
+  var limits = List.filled(@strict.standings.size, forever), deadlines = copy limits
+  is_exact = @strict.standings.size <= most_to_time_exactly
   rounds = if is_exact { 8 } else { 2 }
   for _ in 0..rounds {
-    planned = @settle_with_levels(limits, judge)
+    planned = @settle_with_levels(limits)
     deadlines = copy planned
-    lost = judge.losing_power(@to_save(), planned)
-    for dark in @dark_choices() {
-      var times = @return_times(dark, deadlines)
-      while judge.first_in_doubt(dark, times, deadlines, lost) is some(first) {
+    lost = @lenient.losing_power(@strict.to_save(), planned)
+    for dark in @strict.dark_choices() {
+      var times = @strict.return_times(dark, deadlines)
+      while @lenient.first_in_doubt(dark, times, deadlines, lost) is some(first) {
         last = if is_exact { first } else { times[times.size - 1] }
-        @allow_for(dark, first, last, edit deadlines, judge)
+        @allow_for(dark, first, last, edit deadlines)
         times.retain(time => time > last)
       }
     }
 
-    off_times = @off_times(planned)
-    moved = @to_save().filter(machine => deadlines[machine] + settled_within < off_times[machine])
+    off_times = @strict.off_times(planned)
+    moved =
+      @strict.to_save().filter(machine => deadlines[machine] + settled_within < off_times[machine])
     if moved.is_empty() { break }
     for machine in moved { limits[machine] = deadlines[machine] }
   }
@@ -39,7 +40,7 @@ fn Planner.settle_for_returns(self, judge: Planner) -> List<Duration> {
 }
 
 // The sets of batteries that might stay off mains while the others get it back.
-fn Planner.dark_choices(self) -> List<List<Size>> {
+fn Outlook.dark_choices(self) -> List<List<Size>> {
   batteries: List<Size> = List.filled_by(@supplies.size, battery => battery)
   dark = batteries.filter(battery => not @supplies[battery].is_healthy())
   if dark.size <= most_to_combine {
@@ -60,14 +61,14 @@ fn Planner.dark_choices(self) -> List<List<Size>> {
 }
 
 // The batteries that get mains back, if all but the `dark` ones do.
-fn Planner.lit_but(self, dark: [Size]) -> List<Size> {
+fn Outlook.lit_but(self, dark: [Size]) -> List<Size> {
   batteries: List<Size> = List.filled_by(@supplies.size, battery => battery)
   batteries.filter(battery => not @supplies[battery].is_healthy() and not dark.has(battery))
 }
 
 // The worst times for that return, in order. They're just before a machine would be off that the
 // return keeps on, and that drains a dark battery.
-fn Planner.return_times(self, dark: [Size], deadlines: [Duration]) -> List<Duration> {
+fn Outlook.return_times(self, dark: [Size], deadlines: [Duration]) -> List<Duration> {
   is_kept = staying_on(@closet, with_mains_for(@lit_but(dark), @supplies))
   dark_set = Set.of(dark)
   var times = List<Duration>()
@@ -80,9 +81,9 @@ fn Planner.return_times(self, dark: [Size], deadlines: [Duration]) -> List<Durat
   times
 }
 
-// The first of these times at which that return might need a stop before it. Like a rescue, this
-// leaves it to a judge's leeway. Most returns are harmless, so it rules out many times at once.
-fn Planner.first_in_doubt(
+// The first of these times at which that return might need a stop before it. Most returns are
+// harmless, so it rules out many times at once.
+fn Outlook.first_in_doubt(
   self,
   dark: [Size],
   times: [Duration],
@@ -106,41 +107,41 @@ fn Planner.allow_for(
   first: Duration,
   last: Duration,
   edit deadlines: List<Duration>,
-  judge: Planner,
 ) {
-  (relieved, fixed) = @after_return(dark, first, last, deadlines)
-  (its_judge, _) = judge.after_return(dark, first, last, deadlines)
+  (relieved, fixed) = @strict.after_return(dark, first, last, deadlines)
+  (lenient, _) = @lenient.after_return(dark, first, last, deadlines)
   waiting = relieved.with_levels().filter(machine => fixed[machine] == forever)
   at_levels = relieved.level_deadlines(waiting, fixed)
   shed = relieved.with_shedding(earliest(fixed, at_levels))
-  calls_off_a_level = @with_levels().any(machine => {
-    relieved.stays_on[machine] and fixed[machine] == forever and @drains(machine, Set.of(dark))
+  calls_off_a_level = @strict.with_levels().any(machine => {
+    relieved.stays_on[machine]
+      and fixed[machine] == forever
+      and @strict.drains(machine, Set.of(dark))
   })
 
+  planner = Planner { strict: relieved, lenient }
   settled = if calls_off_a_level {
-    relieved.settle_and_rescue(shed, its_judge)
+    planner.settle_and_rescue(shed)
   } else {
-    relieved.settle(shed)
+    planner.strict.settle(shed)
   }
 
-  for machine, off_time in relieved.off_times(
-    relieved.sparing_bystanders(shed, settled, its_judge)
-  ) {
-    if off_time + settled_within < last + @closet.machines[machine].stop_time {
+  for machine, off_time in planner.strict.off_times(planner.sparing_bystanders(shed, settled)) {
+    if off_time + settled_within < last + @strict.closet.machines[machine].stop_time {
       deadlines[machine] = min(deadlines[machine], off_time)
     }
   }
 }
 
-// A planner for a return between these two times, and the deadlines of the stops that come before
+// The outlook for a return between these two times, and the deadlines of the stops that come before
 // it. It keeps on the machines that the first time would, and drains the batteries until the last.
-fn Planner.after_return(
+fn Outlook.after_return(
   self,
   dark: [Size],
   first: Duration,
   last: Duration,
   deadlines: [Duration],
-) -> (Planner, List<Duration>) {
+) -> (Outlook, List<Duration>) {
   lit = @lit_but(dark)
   stays_on = staying_on(@closet, with_mains_for(lit, @supplies))
   var standings = copy @standings, fixed = @off_times(deadlines)
@@ -160,11 +161,11 @@ fn Planner.after_return(
     some(MainsReturn { batteries: lit, time: last })
   }
 
-  (Planner(@closet, @supplies, standings, @margin, mains_return), fixed)
+  (Outlook(@closet, @supplies, standings, @margin, mains_return), fixed)
 }
 
 // Whether the machines that have no deadline yet could share one that stops none before `time`.
-fn Planner.can_wait_until(self, time: Duration, deadlines: [Duration], lost: [Size]) -> Bool {
+fn Outlook.can_wait_until(self, time: Duration, deadlines: [Duration], lost: [Size]) -> Bool {
   waiting = @to_save().filter(machine => deadlines[machine] == forever and not @stays_on[machine])
   longest = waiting.map(machine => @soonest[machine]).max() else 0s
   trial = with_deadline(copy deadlines, waiting, time + longest)

@@ -9,19 +9,19 @@ const settled_within = 10ms
 // rescues come last in each round, so every round's plan is safe. A rescue can make the rounds go
 // in a circle, and then this returns the last plan with no stop past its level. The first is always
 // one.
-fn Planner.settle_with_levels(self, limits: [Duration], judge: Planner) -> List<Duration> {
-  with_levels = @with_levels()
-  var at_levels = @level_deadlines(with_levels, limits)
-  var deadlines = @shed_and_settle(earliest(limits, at_levels), judge)
+fn Planner.settle_with_levels(self, limits: [Duration]) -> List<Duration> {
+  with_levels = @strict.with_levels()
+  var at_levels = @strict.level_deadlines(with_levels, limits)
+  var deadlines = @shed_and_settle(earliest(limits, at_levels))
   var in_time = copy deadlines
   for _ in 0..max_rounds {
-    off_times = @off_times(deadlines)
+    off_times = @strict.off_times(deadlines)
     others = List.filled_by(off_times.size, machine => {
       if off_times[machine] < at_levels[machine] { off_times[machine] } else { forever }
     })
 
     // A level that comes after its machine's stop is left out, or it could put that stop off.
-    var revised = @level_deadlines(with_levels, others)
+    var revised = @strict.level_deadlines(with_levels, others)
     for machine, edit deadline in revised {
       if others[machine] < deadline { deadline = forever }
     }
@@ -33,14 +33,14 @@ fn Planner.settle_with_levels(self, limits: [Duration], judge: Planner) -> List<
     }
 
     at_levels = revised
-    deadlines = @shed_and_settle(earliest(limits, at_levels), judge)
+    deadlines = @shed_and_settle(earliest(limits, at_levels))
   }
 
   in_time
 }
 
 // A level gives way to a healthy supply, so no plan may count on that machine's stop.
-fn Planner.with_levels(self) -> List<Size> {
+fn Outlook.with_levels(self) -> List<Size> {
   @to_save().filter(machine => {
     @closet.machines[machine].level is not none
       and @standings[machine] is :up
@@ -48,13 +48,13 @@ fn Planner.with_levels(self) -> List<Size> {
   })
 }
 
-fn Planner.level_of(self, machine: Size) -> Percent {
+fn Outlook.level_of(self, machine: Size) -> Percent {
   @closet.machines[machine].level else panic("only machines with levels wait for one")
 }
 
 // The deadline that each of the `waiting` machines gets from its level, if all machines are also to
 // be off by `others`. They're taken in turn, since each stop puts off the later levels.
-fn Planner.level_deadlines(self, take waiting: List<Size>, others: [Duration]) -> List<Duration> {
+fn Outlook.level_deadlines(self, take waiting: List<Size>, others: [Duration]) -> List<Duration> {
   var deadlines = copy others, at_levels = List.filled(others.size, forever)
   while @next_at_level(waiting, deadlines) is some((first, soonest)) {
     is_alike = @closet.machines.map(machine => {
@@ -72,7 +72,7 @@ fn Planner.level_deadlines(self, take waiting: List<Size>, others: [Duration]) -
 }
 
 // Which of these machines comes to its level first, and when.
-fn Planner.next_at_level(self, waiting: [Size], deadlines: [Duration]) -> (Size, Duration)? {
+fn Outlook.next_at_level(self, waiting: [Size], deadlines: [Duration]) -> (Size, Duration)? {
   if waiting.is_empty() { return none }
   firsts = List.filled_by(@supplies.size, battery => {
     if not @supplies[battery].has_shown_outage() { return none }
@@ -96,7 +96,7 @@ fn Planner.next_at_level(self, waiting: [Size], deadlines: [Duration]) -> (Size,
 
 // When to stop machines that have the same batteries and level, which is at `soonest` if nothing
 // else changes. But their users have to go before them, and that can put the level off.
-fn Planner.stop_time_at_level(
+fn Outlook.stop_time_at_level(
   self,
   alike: [Size],
   soonest: Duration,
@@ -115,12 +115,12 @@ fn Planner.stop_time_at_level(
 }
 
 // Whether they would be down to their level at `time`, if that's when they're told to stop.
-fn Planner.is_at_level_by(self, alike: [Size], time: Duration, deadlines: [Duration]) -> Bool {
+fn Outlook.is_at_level_by(self, alike: [Size], time: Duration, deadlines: [Duration]) -> Bool {
   stopped = @with_stops_at(copy deadlines, alike, time)
   @next_at_level(alike, stopped) is some((_, reached)) and reached <= time
 }
 
-fn Planner.with_stops_at(
+fn Outlook.with_stops_at(
   self,
   take deadlines: List<Duration>,
   machines: [Size],

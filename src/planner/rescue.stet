@@ -2,41 +2,41 @@
 part of planner
 
 // Only brings forward stops that are in the `usual` plan, so a machine that was to stay on does.
-// The `judge` has the leeway, and decides who's in danger and who goes early, but not when.
-fn Planner.settle_and_rescue(self, shed_deadlines: [Duration], judge: Planner) -> List<Duration> {
-  usual = @settle(shed_deadlines)
-  in_danger = judge.losing_power(@to_save(), usual)
+fn Planner.settle_and_rescue(self, shed_deadlines: [Duration]) -> List<Duration> {
+  usual = @strict.settle(shed_deadlines)
+  in_danger = @lenient.losing_power(@strict.to_save(), usual)
   if in_danger.is_empty() { return usual }
 
-  off_times = @off_times(usual)
-  stoppable = @to_save().filter(other => @standings[other] is :up and off_times[other] < forever)
+  off_times = @strict.off_times(usual)
+  stoppable = @strict.to_save()
+    .filter(other => @strict.standings[other] is :up and off_times[other] < forever)
   at_once = with_deadline(copy usual, stoppable, 0s)
-  short_of_margin = judge.losing_power(in_danger, at_once)
-  hopeless = Planner { ..judge, margin: 0s }.losing_power(short_of_margin, at_once)
+  short_of_margin = @lenient.losing_power(in_danger, at_once)
+  hopeless = Outlook { ..@lenient, margin: 0s }.losing_power(short_of_margin, at_once)
 
   var urgent = copy usual
   barely_savable = short_of_margin.filter(machine => not hopeless.has(machine))
-  for machine in @last_on_each_wiring(barely_savable, usual) {
-    urgent = with_deadline(urgent, judge.drainers(machine, stoppable, urgent), 0s)
+  for machine in @strict.last_on_each_wiring(barely_savable, usual) {
+    urgent = with_deadline(urgent, @lenient.drainers(machine, stoppable, urgent), 0s)
   }
 
   var deadlines = copy urgent
   savable = in_danger.filter(machine => not short_of_margin.has(machine))
-  for machine in @last_on_each_wiring(savable, usual) {
-    if judge.keep_power([machine], deadlines) { continue }
-    drainers = judge.least_important_drainers(machine, stoppable, deadlines)
-    group = Group { machines: [machine], blackout: @draw_times(deadlines)[machine] }
-    deadlines = with_deadline(deadlines, drainers, @last_safe(deadlines, drainers, group))
+  for machine in @strict.last_on_each_wiring(savable, usual) {
+    if @lenient.keep_power([machine], deadlines) { continue }
+    drainers = @lenient.least_important_drainers(machine, stoppable, deadlines)
+    group = Group { machines: [machine], blackout: @strict.draw_times(deadlines)[machine] }
+    deadlines = with_deadline(deadlines, drainers, @strict.last_safe(deadlines, drainers, group))
   }
 
-  strictest = if @keep_power(savable, deadlines) { self } else { judge }
+  strictest = if @strict.keep_power(savable, deadlines) { @strict } else { @lenient }
   deadlines = strictest.without_needless_stops(urgent, deadlines, savable)
-  @settle_the_rest(shed_deadlines, usual, deadlines, savable + barely_savable)
+  @strict.settle_the_rest(shed_deadlines, usual, deadlines, savable + barely_savable)
 }
 
 // Of machines that have the same batteries, saving the last to go off saves them all. This returns
 // those, the latest first.
-fn Planner.last_on_each_wiring(self, machines: [Size], deadlines: [Duration]) -> List<Size> {
+fn Outlook.last_on_each_wiring(self, machines: [Size], deadlines: [Duration]) -> List<Size> {
   draw_times = @draw_times(deadlines)
   var wirings = Set<List<Size>>(), found = List<Size>()
   for machine in machines.sorted_by(machine => -draw_times[machine]) {
@@ -47,7 +47,7 @@ fn Planner.last_on_each_wiring(self, machines: [Size], deadlines: [Duration]) ->
 }
 
 // The batteries that are too low for a machine in danger: its own, the planner's or both.
-fn Planner.weak_batteries(self, machine: Size, deadlines: [Duration]) -> Set<Size> {
+fn Outlook.weak_batteries(self, machine: Size, deadlines: [Duration]) -> Set<Size> {
   own = @own_batteries[machine]
   if not @needs_planner(machine) { return Set.of(own) }
 
@@ -65,7 +65,7 @@ fn Planner.weak_batteries(self, machine: Size, deadlines: [Duration]) -> Set<Siz
 
 // The candidates that drain a machine's weak batteries. If stopping those at once isn't enough, it
 // adds those that drain a battery whose running out would move more load onto the weak ones.
-fn Planner.drainers(self, machine: Size, candidates: [Size], deadlines: [Duration]) -> List<Size> {
+fn Outlook.drainers(self, machine: Size, candidates: [Size], deadlines: [Duration]) -> List<Size> {
   var batteries = @weak_batteries(machine, deadlines)
   loop {
     drainers = candidates.filter(other => @drains(other, batteries))
@@ -86,14 +86,8 @@ fn Planner.drainers(self, machine: Size, candidates: [Size], deadlines: [Duratio
   }
 }
 
-fn Planner.drains(self, machine: Size, batteries: Set<Size>) -> Bool {
-  @closet.machines[machine].watts > 0 and @closet.machines[machine].batteries.any(battery => {
-    batteries.has(battery) and @supplies[battery].is_live()
-  })
-}
-
 // The drainers up to the lowest rank that's enough to save the machine.
-fn Planner.least_important_drainers(
+fn Outlook.least_important_drainers(
   self,
   machine: Size,
   candidates: [Size],
@@ -111,7 +105,7 @@ fn Planner.least_important_drainers(
 
 // Gives each machine its `usual` deadline back if the saved ones can do without its early stop. It
 // may be too slow to help them, or a stop that was made for one may be enough for another.
-fn Planner.without_needless_stops(
+fn Outlook.without_needless_stops(
   self,
   usual: [Duration],
   rescued: [Duration],
@@ -133,7 +127,7 @@ fn Planner.without_needless_stops(
 
 // Early stops stretch the charge for the other machines. This plans afresh those that outlast the
 // saved ones, unless that would put one in danger.
-fn Planner.settle_the_rest(
+fn Outlook.settle_the_rest(
   self,
   shed_deadlines: [Duration],
   usual: [Duration],
