@@ -1,46 +1,8 @@
 // Stops a machine that has a level once any one of its batteries is down to it.
 part of planner
 
-const max_rounds = 30
-const settled_within = 10ms
-
-// Every machine's deadline, within its limit. A stop at a level puts off the other stops, and those
-// put off the levels, so each is planned from the other until they agree. Last safe moments and
-// rescues come last in each round, so every round's plan is safe. A rescue can make the rounds go
-// in a circle, and then this returns the last plan with no stop past its level. The first is always
-// one.
-fn Planner.settle_with_levels(self, limits: [Duration]) -> List<Duration> {
-  with_levels = @strict.with_levels()
-  var at_levels = @strict.level_deadlines(with_levels, limits)
-  var deadlines = @shed_and_settle(earliest(limits, at_levels))
-  var in_time = copy deadlines
-  for _ in 0..max_rounds {
-    off_times = @strict.off_times(deadlines)
-    others = List.filled_by(off_times.size, machine => {
-      if off_times[machine] < at_levels[machine] { off_times[machine] } else { forever }
-    })
-
-    // A level that comes after its machine's stop is left out, or it could put that stop off.
-    var revised = @strict.level_deadlines(with_levels, others)
-    for machine, edit deadline in revised {
-      if others[machine] < deadline { deadline = forever }
-    }
-
-    delays = with_levels.map(machine => revised[machine] - at_levels[machine])
-    if delays.all(delay => delay >= -settled_within) {
-      in_time = deadlines
-      if delays.all(delay => delay <= settled_within) { break }
-    }
-
-    at_levels = revised
-    deadlines = @shed_and_settle(earliest(limits, at_levels))
-  }
-
-  in_time
-}
-
 // A level gives way to a healthy supply, so no plan may count on that machine's stop.
-fn Outlook.with_levels(self) -> List<Size> {
+fn Outlook.machines_with_levels(self) -> List<Size> {
   @to_save().filter(machine => {
     @closet.machines[machine].level is not none
       and @standings[machine] is :up
@@ -69,6 +31,27 @@ fn Outlook.level_deadlines(self, take waiting: List<Size>, others: [Duration]) -
   }
 
   at_levels
+}
+
+// The same, once the passes have made these `deadlines` from the `earlier` ones at levels.
+fn Outlook.revised_level_deadlines(
+  self,
+  machines: [Size],
+  earlier: [Duration],
+  deadlines: [Duration],
+) -> List<Duration> {
+  off_times = @off_times(deadlines)
+  others = List.filled_by(off_times.size, machine => {
+    if off_times[machine] < earlier[machine] { off_times[machine] } else { forever }
+  })
+
+  // A level that comes after its machine's stop is left out, or it could put that stop off.
+  var revised = @level_deadlines(machines, others)
+  for machine, edit deadline in revised {
+    if others[machine] < deadline { deadline = forever }
+  }
+
+  revised
 }
 
 // Which of these machines comes to its level first, and when.

@@ -2,8 +2,8 @@
 part of planner
 
 // Only brings forward stops that are in the `usual` plan, so a machine that was to stay on does.
-fn Planner.settle_and_rescue(self, shed_deadlines: [Duration]) -> List<Duration> {
-  usual = @strict.settle(shed_deadlines)
+// The charge that this saves lets others run on, up to their limits.
+fn Planner.rescue(self, take usual: List<Duration>, limits: [Duration]) -> List<Duration> {
   in_danger = @lenient.losing_power(@strict.to_save(), usual)
   if in_danger.is_empty() { return usual }
 
@@ -31,7 +31,7 @@ fn Planner.settle_and_rescue(self, shed_deadlines: [Duration]) -> List<Duration>
 
   strictest = if @strict.keep_power(savable, deadlines) { @strict } else { @lenient }
   deadlines = strictest.without_needless_stops(urgent, deadlines, savable)
-  @strict.settle_the_rest(shed_deadlines, usual, deadlines, savable + barely_savable)
+  @strict.replan_the_rest(limits, usual, deadlines, savable + barely_savable)
 }
 
 // Of machines that have the same batteries, saving the last to go off saves them all. This returns
@@ -127,9 +127,9 @@ fn Outlook.without_needless_stops(
 
 // Early stops stretch the charge for the other machines. This plans afresh those that outlast the
 // saved ones, unless that would put one in danger.
-fn Outlook.settle_the_rest(
+fn Outlook.replan_the_rest(
   self,
-  shed_deadlines: [Duration],
+  limits: [Duration],
   usual: [Duration],
   rescued: [Duration],
   saved: [Size],
@@ -139,12 +139,12 @@ fn Outlook.settle_the_rest(
   if off_times == usual_off_times { return usual }
 
   last_saved = saved.map(machine => off_times[machine]).max() else panic("a stop saves a machine")
-  settled = @settle(List.filled_by(off_times.size, machine => {
+  replanned = @stop_in_time(List.filled_by(off_times.size, machine => {
     is_free = last_saved < off_times[machine] and off_times[machine] == usual_off_times[machine]
-    if is_free { shed_deadlines[machine] } else { off_times[machine] }
+    if is_free { limits[machine] } else { off_times[machine] }
   }))
 
   in_danger = @losing_power(@to_save(), rescued)
-  is_no_worse = @losing_power(@to_save(), settled).all(machine => in_danger.has(machine))
-  if is_no_worse { settled } else { rescued }
+  is_no_worse = @losing_power(@to_save(), replanned).all(machine => in_danger.has(machine))
+  if is_no_worse { replanned } else { rescued }
 }

@@ -7,33 +7,21 @@ part of planner
 const most_to_combine = 6
 
 // With more machines than this, it takes too long to plan for a return before each one's stop. The
-// first return that's in doubt is then taken together with all the later ones.
+// first return that may do harm is then taken together with all the later ones.
 const most_to_time_exactly = 50
 
-// Every machine's deadline. Each round finds the stops that have to come forward, and the next
-// plans the others afresh around them. The finding comes last, so every round's plan is safe.
-fn Planner.settle_for_returns(self) -> List<Duration> {
-  var limits = List.filled(@strict.standings.size, forever), deadlines = copy limits
-  is_exact = @strict.standings.size <= most_to_time_exactly
-  rounds = if is_exact { 8 } else { 2 }
-  for _ in 0..rounds {
-    planned = @settle_with_levels(limits)
-    deadlines = copy planned
-    lost = @lenient.losing_power(@strict.to_save(), planned)
-    for dark in @strict.dark_choices() {
-      var times = @strict.return_times(dark, deadlines)
-      while @lenient.first_in_doubt(dark, times, deadlines, lost) is some(first) {
-        last = if is_exact { first } else { times[times.size - 1] }
-        @allow_for(dark, first, last, edit deadlines)
-        times.retain(time => time > last)
-      }
-    }
+fn Outlook.is_large(self) -> Bool { @standings.size > most_to_time_exactly }
 
-    off_times = @strict.off_times(planned)
-    moved =
-      @strict.to_save().filter(machine => deadlines[machine] + settled_within < off_times[machine])
-    if moved.is_empty() { break }
-    for machine in moved { limits[machine] = deadlines[machine] }
+fn Planner.allow_for_returns(self, planned: [Duration]) -> List<Duration> {
+  var deadlines = copy planned
+  lost = @lenient.losing_power(@strict.to_save(), planned)
+  for dark in @strict.dark_choices() {
+    var times = @strict.return_times(dark, deadlines)
+    while @lenient.first_harmful(dark, times, deadlines, lost) is some(first) {
+      last = if @strict.is_large() { times[times.size - 1] } else { first }
+      @allow_for_return(dark, first, last, edit deadlines)
+      times.retain(time => time > last)
+    }
   }
 
   deadlines
@@ -83,7 +71,7 @@ fn Outlook.return_times(self, dark: [Size], deadlines: [Duration]) -> List<Durat
 
 // The first of these times at which that return might need a stop before it. Most returns are
 // harmless, so it rules out many times at once.
-fn Outlook.first_in_doubt(
+fn Outlook.first_harmful(
   self,
   dark: [Size],
   times: [Duration],
@@ -94,40 +82,34 @@ fn Outlook.first_in_doubt(
   (relieved, fixed) = @after_return(dark, times[0], last, deadlines)
   if relieved.can_wait_until(last, fixed, lost) { return none }
   if times.size == 1 { return last }
-  @first_in_doubt(dark, times[..times.size / 2], deadlines, lost)
-    else @first_in_doubt(dark, times[times.size / 2..], deadlines, lost)
+  @first_harmful(dark, times[..times.size / 2], deadlines, lost)
+    else @first_harmful(dark, times[times.size / 2..], deadlines, lost)
 }
 
 // Plans for a return between these two times, and brings forward each stop that would have to come
-// before it. A rescue isn't doubled in case it's called off. But a level mustn't cost any machine
-// its power, so the rescue that would make up for one is planned.
-fn Planner.allow_for(
+// before it.
+fn Planner.allow_for_return(
   self,
   dark: [Size],
   first: Duration,
   last: Duration,
   edit deadlines: List<Duration>,
 ) {
-  (relieved, fixed) = @strict.after_return(dark, first, last, deadlines)
+  (strict, fixed) = @strict.after_return(dark, first, last, deadlines)
   (lenient, _) = @lenient.after_return(dark, first, last, deadlines)
-  waiting = relieved.with_levels().filter(machine => fixed[machine] == forever)
-  at_levels = relieved.level_deadlines(waiting, fixed)
-  shed = relieved.with_shedding(earliest(fixed, at_levels))
-  calls_off_a_level = @strict.with_levels().any(machine => {
-    relieved.stays_on[machine]
-      and fixed[machine] == forever
-      and @strict.drains(machine, Set.of(dark))
+  waiting = strict.machines_with_levels().filter(machine => fixed[machine] == forever)
+  limits = earliest(fixed, strict.level_deadlines(waiting, fixed))
+
+  // A rescue isn't doubled in case it's called off. But a level mustn't cost any machine its power,
+  // so the rescue that would make up for one is planned.
+  calls_off_a_level = @strict.machines_with_levels().any(machine => {
+    strict.stays_on[machine] and fixed[machine] == forever and @strict.drains(machine, Set.of(dark))
   })
 
-  planner = Planner { strict: relieved, lenient }
-  settled = if calls_off_a_level {
-    planner.settle_and_rescue(shed)
-  } else {
-    planner.strict.settle(shed)
-  }
-
-  for machine, off_time in planner.strict.off_times(planner.sparing_bystanders(shed, settled)) {
-    if off_time + settled_within < last + @strict.closet.machines[machine].stop_time {
+  relieved = Planner { strict, lenient }
+  planned = relieved.run_passes(limits, may_rescue: calls_off_a_level)
+  for machine, off_time in relieved.strict.off_times(planned) {
+    if off_time + tolerance < last + @strict.closet.machines[machine].stop_time {
       deadlines[machine] = min(deadlines[machine], off_time)
     }
   }
