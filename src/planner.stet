@@ -25,6 +25,20 @@ import ./shutdown_cost { off_by, wait_for_users }
 // Two rounds agree if no stop has moved by more than this.
 const tolerance = 10ms
 
+// Some plans' rounds never agree, so these bound the time that planning takes. Stopping sooner is
+// safe, but leaves some stops earlier than they have to be.
+//
+// In small random closets, returns that agree at all do so within four rounds, and this is twice
+// that.
+const max_return_rounds = 8
+
+// A large closet's rounds are slow, and two are the fewest that plan afresh around the early stops.
+const max_return_rounds_if_large = 2
+
+// In those closets, levels that agree at all do so within seven. But a round may close only part of
+// the gap, and few plans go in a circle, so it costs little to allow many more.
+const max_level_rounds = 30
+
 // A machine that's `leaving` has been told to stop. Its grace left is negative once it's overdue.
 pub type Standing = up | leaving(grace_left: Duration) | off
 
@@ -74,7 +88,7 @@ pub fn plan(
 // afresh around them. The finding comes last, so every round's plan is safe.
 fn Planner.plan_for_returns(self) -> List<Duration> {
   var limits = List.filled(@strict.standings.size, forever), deadlines = copy limits
-  rounds = if @strict.is_large() { 2 } else { 8 }
+  rounds = if @strict.is_large() { max_return_rounds_if_large } else { max_return_rounds }
   for _ in 0..rounds {
     planned = @plan_for_levels(limits)
     deadlines = @allow_for_returns(planned)
@@ -96,7 +110,7 @@ fn Planner.plan_for_levels(self, limits: [Duration]) -> List<Duration> {
   var at_levels = @strict.level_deadlines(machines, limits)
   var deadlines = @run_passes(earliest(limits, at_levels), may_rescue: true)
   var in_time = copy deadlines
-  for _ in 0..30 {
+  for _ in 0..max_level_rounds {
     revised = @strict.revised_level_deadlines(machines, at_levels, deadlines)
     delays = machines.map(machine => revised[machine] - at_levels[machine])
     if delays.all(delay => delay >= -tolerance) {
@@ -120,15 +134,22 @@ fn Planner.run_passes(self, take limits: List<Duration>, may_rescue: Bool) -> Li
   @keep_bystanders_on(deadlines, shed)
 }
 
-// The latest safe time before this limit, to within a millisecond, or 0s if there's none.
-fn latest_safe(limit: Duration, is_safe: fn(Duration) -> Bool) -> Duration {
-  var safe = 0s, too_late = limit
-  while too_late - safe > 1ms {
-    middle = safe + (too_late - safe) / 2
-    if is_safe(middle) { safe = middle } else { too_late = middle }
+// Narrows down when `holds` stops being true, to within a millisecond. It's taken to hold at
+// `from`, and not at `to`. This returns the last time that it's known to, and the first that it's
+// known not to.
+fn bisect(from: Duration, to: Duration, holds: fn(Duration) -> Bool) -> (Duration, Duration) {
+  var early = from, late = to
+  while late - early > 1ms {
+    middle = early + (late - early) / 2
+    if holds(middle) { early = middle } else { late = middle }
   }
 
-  safe
+  (early, late)
+}
+
+// The latest safe time before this limit, or 0s if there's none.
+fn latest_safe(limit: Duration, is_safe: fn(Duration) -> Bool) -> Duration {
+  bisect(0s, limit, is_safe).0
 }
 
 fn with_deadline(take deadlines: List<Duration>, machines: [Size], by: Duration) -> List<Duration> {

@@ -88,13 +88,9 @@ fn Outlook.stop_time_at_level(
   if @is_at_level_by(alike, soonest, deadlines) { return soonest }
 
   // With this stop, no user would be off any sooner until after the level.
-  var too_soon = soonest, in_time = soonest + (@soonest.max() else 0s)
-  while in_time - too_soon > 1ms {
-    middle = too_soon + (in_time - too_soon) / 2
-    if @is_at_level_by(alike, middle, deadlines) { in_time = middle } else { too_soon = middle }
-  }
-
-  in_time
+  latest = soonest + (@soonest.max() else 0s)
+  (_, at_level) = bisect(soonest, latest, time => not @is_at_level_by(alike, time, deadlines))
+  at_level
 }
 
 // Whether they would be down to their level at `time`, if that's when they're told to stop.
