@@ -5,6 +5,7 @@ import server/scenarios {
   read_file, remove_file, run_command, set_disk_fault, start_command, wait, write_file,
 }
 import ./closet { Closet }
+import ./commands/closets { ClosetFile, MachineEntry, battery, machine, slow_nas, write_closet }
 import ./samples { closet_json }
 
 with scenarios
@@ -28,14 +29,18 @@ test "check accepts a sound closet" {
 
 test "check points out a battery that's too small" {
   with_tool(() => {
-    write_file("closet.json", closet_json.replace(`"other_watts": 20`, `"other_watts": 2000`))
+    var closet = closets.sample()
+    closet.batteries[1].other_watts = 2000
+    write_closet(closet)
     expect run_command("check closet.json").stdout.contains("right: too small")
   })
 }
 
 test "check warns of a machine whose supply can outlast its storage's" {
   with_tool(() => {
-    write_file("closet.json", closet_json.replace(`["db"]`, `["build"]`))
+    var closet = closets.sample()
+    closet.machine("web").needs = ["build"]
+    write_closet(closet)
     result = run_command("check closet.json")
     expect result.exit_code == 0
     expect result.stderr
@@ -48,7 +53,9 @@ test "a missing or mistaken description exits with 2" {
   with_tool(() => {
     expect run_command("check x")
       == CommandResult { exit_code: 2, stderr: "powercut: \"x\": no such file or folder\n" }
-    write_file("x", closet_json.replace(`["db"]`, `["bd"]`))
+    var closet = closets.sample()
+    closet.machine("web").needs = ["bd"]
+    write_closet(closet, "x")
     expect run_command("check x") == CommandResult {
       exit_code: 2,
       stderr: "powercut: x: web: there's no machine named \"bd\"\n",
@@ -79,42 +86,9 @@ test "plan shows when each machine would be stopped" {
   })
 }
 
-// A description in which left is a small battery and right a large one. Each machine is given as
-// its name and its other fields, and has commands like those in test/closet.json.
-fn write_uneven_closet(machines: [(Str, Str)]) {
-  write_closet(
-    """
-      "batteries": [\{"name": "left", "watt_hours": 100, "poll": "poll-left"},
-                    \{"name": "right", "watt_hours": 900, "poll": "poll-right"}]
-      """,
-    machines,
-  )
-}
-
-fn write_closet(settings: Str, machines: [(Str, Str)]) {
-  entries = machines.map(((name, fields)) => {
-    """
-      \{"name": "{name}", {fields},
-       "stop": "stop-{name}", "force_off": "force-{name}", "start": "start-{name}"}
-      """
-  })
-
-  write_file("closet.json", "\{{settings}, \"machines\": [{entries.join(", ")}]}")
-}
-
-fn write_nas_and_build() {
-  write_uneven_closet([
-    ("nas", `"watts": 120, "importance": "vital", "stop_seconds": 300, "batteries": ["left"]`),
-    (
-      "build",
-      `"watts": 800, "importance": "minor", "stop_seconds": 20, "batteries": ["left", "right"]`,
-    ),
-  ])
-}
-
 test "plan stops a neighbor at the last moment that saves a machine on a weak battery" {
   with_tool(() => {
-    write_nas_and_build()
+    write_closet(closets.nas_and_build())
     expect run_command("plan closet.json --charge left=40").stdout == """
       machine  importance  stop at  off by
       nas      vital          0:00    5:00
@@ -126,7 +100,7 @@ test "plan stops a neighbor at the last moment that saves a machine on a weak ba
 
 test "plan stops the neighbor at once, and warns, if some of the margin has to go" {
   with_tool(() => {
-    write_nas_and_build()
+    write_closet(closets.nas_and_build())
     expect run_command("plan closet.json --charge left=21").stdout == """
       machine  importance  stop at  off by
       nas      vital          0:00    5:00
@@ -139,14 +113,11 @@ test "plan stops the neighbor at once, and warns, if some of the margin has to g
 
 test "plan takes even a vital neighbor for a minor machine, and its user first" {
   with_tool(() => {
-    write_uneven_closet([
-      ("nas", `"watts": 120, "importance": "minor", "stop_seconds": 300, "batteries": ["left"]`),
-      (
-        "db",
-        `"watts": 800, "importance": "vital", "stop_seconds": 20, "batteries": ["left", "right"]`,
-      ),
-      ("web", `"watts": 50, "stop_seconds": 40, "batteries": ["right"], "needs": ["db"]`),
-    ])
+    write_closet(closets.uneven([
+      machine("nas", ["left"], watts: 120, stop_seconds: 300, importance: :minor),
+      machine("db", ["left", "right"], watts: 800, stop_seconds: 20, importance: :vital),
+      machine("web", ["right"], watts: 50, stop_seconds: 40, needs: ["db"]),
+    ]))
 
     expect run_command("plan closet.json --charge left=40").stdout == """
       machine  importance  stop at  off by
@@ -160,7 +131,7 @@ test "plan takes even a vital neighbor for a minor machine, and its user first" 
 
 test "plan leaves a neighbor alone if it's too late, it has mains power or there's no need" {
   with_tool(() => {
-    write_nas_and_build()
+    write_closet(closets.nas_and_build())
     expect run_command("plan closet.json --charge left=15").stdout == """
       machine  importance  stop at  off by
       nas      vital          0:00    5:00
@@ -315,10 +286,9 @@ test "a force_off that hangs is ended after the margin, and sent again until it 
 
 test "a start that hangs holds up later stages only for its time limit, and is tried again" {
   with_closet(() => {
-    write_file(
-      "closet.json",
-      closet_json.replace(`"start-nas"`, `"start-nas", "start_seconds": 20`),
-    )
+    var closet = closets.sample()
+    closet.machine("nas").start_seconds = 20
+    write_closet(closet)
     write_file("state/stopped.json", `{"stopped":["nas","db","build"]}`)
     script("start-nas", Script { steps: [:sleep(24h)] })
     _ = start_watch()
@@ -335,12 +305,11 @@ test "a start that hangs holds up later stages only for its time limit, and is t
 
 test "two machines whose starts keep hanging don't keep a less important one off" {
   with_closet(() => {
-    rest = `"watts": 50, "stop_seconds": 10, "batteries": ["right"]`
-    write_uneven_closet([
-      ("db", `"importance": "vital", ` + rest),
-      ("web", rest),
-      ("build", `"importance": "minor", ` + rest),
-    ])
+    write_closet(closets.uneven([
+      machine("db", ["right"], watts: 50, stop_seconds: 10, importance: :vital),
+      machine("web", ["right"], watts: 50, stop_seconds: 10),
+      machine("build", ["right"], watts: 50, stop_seconds: 10, importance: :minor),
+    ]))
 
     write_file("state/stopped.json", `{"stopped":["db","web","build"]}`)
     for line in ["start-db", "start-web"] { script(line, Script { steps: [:sleep(24h)] }) }
@@ -549,10 +518,9 @@ test "a slow save takes nothing from a grace period" {
 
 test "a machine that comes on by itself is stopped again before its storage" {
   with_closet(() => {
-    write_file(
-      "closet.json",
-      closet_json.replace(`"start-web"`, `"start-web", "is_on": "poll-web"`),
-    )
+    var closet = closets.sample()
+    closet.machine("web").is_on = "poll-web"
+    write_closet(closet)
     script("poll-web", Script { code: 1 })
     set_battery("left", "OB LB", 9)
     watch = start_watch()
@@ -573,7 +541,7 @@ test "a machine that comes on by itself is stopped again before its storage" {
 
 test "watch stops a neighbor in time for a machine on a weak battery" {
   with_closet(() => {
-    write_nas_and_build()
+    write_closet(closets.nas_and_build())
     script("stop-nas", Script { steps: [:sleep(299s)] })
     set_battery("left", "OB", 40)
     set_battery("right", "OB", 100)
@@ -597,14 +565,11 @@ test "watch stops a neighbor in time for a machine on a weak battery" {
 
 // Stops nas and printer in an outage that takes the planner's computer down too. Then the power
 // returns, but left's poll fails.
-fn lose_left_in_an_outage(printer_needs: Str = "[]") {
-  write_uneven_closet([
-    ("nas", `"watts": 120, "stop_seconds": 30, "batteries": ["right"]`),
-    (
-      "printer",
-      `"watts": 50, "stop_seconds": 10, "batteries": ["left"], "needs": ` + printer_needs,
-    ),
-  ])
+fn lose_left_in_an_outage(printer_needs: [Str] = []) {
+  write_closet(closets.uneven([
+    machine("nas", ["right"], watts: 120, stop_seconds: 30),
+    machine("printer", ["left"], watts: 50, stop_seconds: 10, needs: printer_needs),
+  ]))
 
   set_both("OB LB", 9)
   _ = start_watch()
@@ -637,7 +602,7 @@ test "a battery that died while the planner was down keeps only its own machine 
 
 test "another outage still stops a dead battery's machine before its storage" {
   with_closet(() => {
-    lose_left_in_an_outage(printer_needs: `["nas"]`)
+    lose_left_in_an_outage(printer_needs: ["nas"])
 
     // As if the last run had seen the power return. Otherwise this one would stop printer at once.
     write_file("state/stopped.json", `{"stopped":["nas","printer"]}`)
@@ -679,37 +644,18 @@ test "a machine that was never stopped holds up restarts while its charge is unk
   })
 }
 
-// The same uneven batteries, but the planner draws 30 W from left.
-fn write_planner_on_left(machines: [(Str, Str)]) {
-  write_closet(
-    """
-      "planner_batteries": ["left"],
-      "batteries": [\{"name": "left", "watt_hours": 100, "other_watts": 30, "poll": "poll-left"},
-                    \{"name": "right", "watt_hours": 900, "poll": "poll-right"}]
-      """,
-    machines,
-  )
-}
-
-const slow_nas = `"watts": 120, "importance": "vital", "stop_seconds": 300, "batteries": ["right"]`
-
 test "plan has README's storage off before the planner's battery is empty" {
   with_tool(() => {
-    write_closet(
-      """
-        "planner_batteries": ["left"],
-        "batteries": [\{"name": "left", "watt_hours": 400, "other_watts": 25, "poll": "true"},
-                      \{"name": "right", "watt_hours": 400, "poll": "true"}]
-        """,
-      [
-        ("nas", `"watts": 120, "stop_seconds": 90, "batteries": ["left", "right"]`),
-        (
-          "build",
-          `"watts": 300, "importance": "minor", "stop_seconds": 30, "batteries": ["right"], `
-            + `"needs": ["nas"]`,
-        ),
+    write_closet(ClosetFile {
+      planner_batteries: ["left"],
+      batteries: [battery("left", 400, other_watts: 25), battery("right", 400)],
+      machines: [
+        machine("nas", ["left", "right"], watts: 120, stop_seconds: 90),
+        machine("build", ["right"], watts: 300, stop_seconds: 30, importance: :minor, needs: [
+          "nas",
+        ]),
       ],
-    )
+    })
 
     expect run_command("plan closet.json").stdout == """
       machine  importance  stop at  off by
@@ -722,15 +668,15 @@ test "plan has README's storage off before the planner's battery is empty" {
 
 test "the planner lasts until the last of its batteries is empty" {
   with_tool(() => {
-    write_closet(
-      """
-        "planner_batteries": ["left", "spare"],
-        "batteries": [\{"name": "left", "watt_hours": 100, "other_watts": 30, "poll": "true"},
-                      \{"name": "spare", "watt_hours": 200, "other_watts": 30, "poll": "true"},
-                      \{"name": "right", "watt_hours": 900, "poll": "true"}]
-        """,
-      [("nas", slow_nas)],
-    )
+    write_closet(ClosetFile {
+      planner_batteries: ["left", "spare"],
+      batteries: [
+        battery("left", 100, other_watts: 30),
+        battery("spare", 200, other_watts: 30),
+        battery("right", 900),
+      ],
+      machines: [slow_nas()],
+    })
 
     expect run_command("plan closet.json").stdout == """
       machine  importance  stop at  off by
@@ -742,10 +688,10 @@ test "the planner lasts until the last of its batteries is empty" {
 
 test "plan sheds a minor machine from the planner's battery, for a vital one on another" {
   with_tool(() => {
-    write_planner_on_left([
-      ("nas", slow_nas),
-      ("build", `"watts": 150, "importance": "minor", "stop_seconds": 20, "batteries": ["left"]`),
-    ])
+    write_closet(closets.planner_on_left([
+      slow_nas(),
+      machine("build", ["left"], watts: 150, stop_seconds: 20, importance: :minor),
+    ]))
 
     expect run_command("plan closet.json").stdout == """
       machine  importance  stop at  off by
@@ -758,10 +704,10 @@ test "plan sheds a minor machine from the planner's battery, for a vital one on 
 
 test "plan leaves the planner enough to see a slow machine off" {
   with_tool(() => {
-    write_planner_on_left([
-      ("nas", slow_nas),
-      ("db", `"watts": 150, "importance": "vital", "stop_seconds": 20, "batteries": ["left"]`),
-    ])
+    write_closet(closets.planner_on_left([
+      slow_nas(),
+      machine("db", ["left"], watts: 150, stop_seconds: 20, importance: :vital),
+    ]))
 
     expect run_command("plan closet.json --charge left=20").stdout == """
       machine  importance  stop at  off by
@@ -774,10 +720,10 @@ test "plan leaves the planner enough to see a slow machine off" {
 
 test "plan warns if the planner can't last, but not for a machine that has mains power" {
   with_tool(() => {
-    write_planner_on_left([
-      ("nas", slow_nas),
-      ("web", `"watts": 50, "stop_seconds": 40, "batteries": ["right"], "needs": ["nas"]`),
-    ])
+    write_closet(closets.planner_on_left([
+      slow_nas(),
+      machine("web", ["right"], watts: 50, stop_seconds: 40, needs: ["nas"]),
+    ]))
 
     expect run_command("plan closet.json --charge left=6").stdout == """
       machine  importance  stop at  off by
@@ -786,7 +732,7 @@ test "plan warns if the planner can't last, but not for a machine that has mains
       The charge may run out before every machine is off.
 
       """
-    write_planner_on_left([("nas", slow_nas)])
+    write_closet(closets.planner_on_left([slow_nas()]))
     expect run_command("plan closet.json --charge left=6 --mains right").stdout == """
       machine  importance   stop at  off by
       nas      vital       stays on       -
@@ -797,10 +743,10 @@ test "plan warns if the planner can't last, but not for a machine that has mains
 
 test "check has the planner's reserve last until the closet's last machine is off" {
   with_tool(() => {
-    write_planner_on_left([
-      ("nas", slow_nas),
-      ("web", `"watts": 50, "stop_seconds": 40, "batteries": ["left", "right"], "needs": ["nas"]`),
-    ])
+    write_closet(closets.planner_on_left([
+      slow_nas(),
+      machine("web", ["left", "right"], watts: 50, stop_seconds: 40, needs: ["nas"]),
+    ]))
 
     expect run_command("check closet.json").stdout == """
       2 batteries and 2 machines
@@ -813,10 +759,7 @@ test "check has the planner's reserve last until the closet's last machine is of
 
 test "check refuses a planner's battery that has no other_watts" {
   with_tool(() => {
-    write_file(
-      "closet.json",
-      closet_json.replace(`"machines"`, `"planner_batteries": ["left"], "machines"`),
-    )
+    write_closet(ClosetFile { ..closets.sample(), planner_batteries: ["left"] })
     expect run_command("check closet.json") == CommandResult {
       exit_code: 2,
       stderr: "powercut: closet.json: planner_batteries: left feeds the planner, "
@@ -827,7 +770,7 @@ test "check refuses a planner's battery that has no other_watts" {
 
 test "watch stops a machine for the planner's sake, and waits for its charge to start it" {
   with_closet(() => {
-    write_planner_on_left([("nas", slow_nas)])
+    write_closet(closets.planner_on_left([slow_nas()]))
     set_battery("left", "OB", 7)
     set_battery("right", "OB", 100)
     _ = start_watch()
@@ -850,12 +793,11 @@ test "watch stops a machine for the planner's sake, and waits for its charge to 
 
 // An outage that sheds build. Then right fails early, and takes the planner and dns with it.
 fn crash_unseen_after_shedding() {
-  on_right = `"watts": 50, "stop_seconds": 10, "batteries": ["right"]`
-  write_uneven_closet([
-    ("nas", on_right),
-    ("dns", `"importance": "vital", ` + on_right),
-    ("build", `"importance": "minor", "needs": ["nas"], ` + on_right),
-  ])
+  write_closet(closets.uneven([
+    machine("nas", ["right"], watts: 50, stop_seconds: 10),
+    machine("dns", ["right"], watts: 50, stop_seconds: 10, importance: :vital),
+    machine("build", ["right"], watts: 50, stop_seconds: 10, importance: :minor, needs: ["nas"]),
+  ]))
 
   set_both("OB", 70)
   _ = start_watch()
@@ -918,7 +860,7 @@ fn set_boot(id: Str) { write_file("/proc/sys/kernel/random/boot_id", "{id}\n") }
 
 // nas is told to stop at once, and hangs. It has 8 seconds, and the margin is 30.
 fn begin_hanging_stop() -> HostProcess {
-  write_uneven_closet([("nas", `"watts": 120, "stop_seconds": 8, "batteries": ["left"]`)])
+  write_closet(closets.uneven([machine("nas", ["left"], watts: 120, stop_seconds: 8)]))
   script("stop-nas", Script { steps: [:sleep(24h)] })
   set_boot("first")
   set_both("OB LB", 9)
@@ -1002,16 +944,17 @@ test "a straggler isn't forced off by a new run if the power is back" {
   })
 }
 
-fn write_nas_and_printer() {
-  write_uneven_closet([
-    ("nas", `"watts": 120, "stop_seconds": 30, "batteries": ["right"]`),
-    ("printer", `"watts": 50, "stop_seconds": 10, "batteries": ["left"], "is_on": "poll-printer"`),
+fn nas_and_printer() -> ClosetFile {
+  printer = machine("printer", ["left"], watts: 50, stop_seconds: 10)
+  closets.uneven([
+    machine("nas", ["right"], watts: 120, stop_seconds: 30),
+    MachineEntry { ..printer, is_on: "poll-printer" },
   ])
 }
 
 // An earlier run stopped these machines. Now left is on mains, but never charges.
 fn watch_worn_left(stopped: Str, is_on: Script) -> HostProcess {
-  write_nas_and_printer()
+  write_closet(nas_and_printer())
   write_file("state/stopped.json", "\{\"stopped\": {stopped}}")
   set_battery("left", "OL RB", 0)
   script("poll-printer", is_on)
@@ -1060,11 +1003,9 @@ test "a machine that was never told to stop holds up restarts, whatever is_on sa
 
 test "one that this run told to stop holds up nothing once it's off, though its stop hangs" {
   with_closet(() => {
-    write_nas_and_printer()
-    write_file(
-      "closet.json",
-      (read_file("closet.json") else "").replace(`"stop_seconds": 10`, `"stop_seconds": 600`),
-    )
+    var closet = nas_and_printer()
+    closet.machine("printer").stop_seconds = 600
+    write_closet(closet)
     script("stop-printer", Script { steps: [:sleep(24h)] })
     script("poll-printer", Script {})
     set_both("OB LB", 9)
@@ -1083,7 +1024,7 @@ test "one that this run told to stop holds up nothing once it's off, though its 
 
 test "an is_on that was asked before a stop finished doesn't pass for the machine coming back" {
   with_closet(() => {
-    write_nas_and_printer()
+    write_closet(nas_and_printer())
     script("stop-printer", Script { steps: [:sleep(7s)] })
     script("poll-printer", Script { steps: [:sleep(8s)] })
     set_both("OB LB", 9)
@@ -1125,7 +1066,7 @@ test "the log says once whose charge the restarts wait for, and again for the ne
 
 test "the log names the planner if it's short, whatever its battery says" {
   with_closet(() => {
-    write_planner_on_left([("nas", slow_nas)])
+    write_closet(closets.planner_on_left([slow_nas()]))
     write_file("state/stopped.json", `{"stopped":["nas"]}`)
     match each("worn", "dead", "silent") {
       "worn" => set_battery("left", "OL RB", 0)
@@ -1159,26 +1100,6 @@ test "nor does it if no machine is owed a start" {
   })
 }
 
-// The closet of the ticket that asked for measuring. With all on, left supplies 180 W.
-fn write_worn_closet(left: Str = `"watt_hours": 400`) {
-  write_closet(
-    """
-      "batteries": [\{"name": "left", {left}, "other_watts": 20, "poll": "poll-left"},
-                    \{"name": "right", "watt_hours": 400, "poll": "poll-right"}]
-      """,
-    [
-      ("nas", `"watts": 100, "importance": "vital", "stop_seconds": 300, "batteries": ["left"]`),
-      (
-        "build",
-        `"watts": 120, "importance": "minor", "stop_seconds": 30, "batteries": ["left", "right"], `
-          + `"needs": ["nas"]`,
-      ),
-    ],
-  )
-}
-
-const unmeasured = `"watt_hours": 400, "measure": false`
-
 fn write_figure(figure: Str, stopped: Str = "[]") {
   write_file("state/stopped.json", "\{\"stopped\":{stopped},\"figures\":\{\"left\":{figure}}}")
 }
@@ -1196,9 +1117,9 @@ fn refusal(message: Str) -> CommandResult {
 
 test "check and plan use the lesser of a battery's figure and its watt_hours, given --state" {
   with_tool(() => {
-    write_worn_closet(`"watt_hours": 200`)
+    write_closet(closets.worn(watt_hours: 200))
     if_listed_right = run_command("plan closet.json --charge left=50")
-    write_worn_closet()
+    write_closet(closets.worn())
     as_listed = run_command("plan closet.json --charge left=50")
     expect as_listed != if_listed_right
 
@@ -1220,11 +1141,11 @@ test "check and plan use the lesser of a battery's figure and its watt_hours, gi
 
 test "a battery that's never measured is taken at its word, and so is one in an old state folder" {
   with_tool(() => {
-    write_worn_closet(unmeasured)
+    write_closet(closets.worn(measure: false))
     write_figure("200.0")
     expect left_needs() == "11%"
 
-    write_worn_closet()
+    write_closet(closets.worn())
     write_file("state/stopped.json", `{"stopped":["nas"]}`)
     expect left_needs() == "11%"
   })
@@ -1244,7 +1165,7 @@ test "check and plan refuse a state folder that's missing or damaged" {
 
 test "a restart waits for the reserve by the saved figure, which check can read meanwhile" {
   with_closet(() => {
-    write_worn_closet()
+    write_closet(closets.worn())
     write_figure("200.0", stopped: `["nas"]`)
     set_battery("left", "OL", 16)
     watch = start_watch()
@@ -1261,13 +1182,13 @@ test "a restart waits for the reserve by the saved figure, which check can read 
 
 test "a silent battery is reckoned by its saved figure" {
   with_closet(() => {
-    write_worn_closet()
+    write_closet(closets.worn())
     write_figure("200.0")
     _ = start_watch()
     wait(1s)
     script("poll-left", Script { code: 1 })
 
-    // The ticket's plan has build go at 59:00.
+    // With 200 Wh, the plan has build go at 59:00.
     wait(58m + 58s)
     expect commands() == ""
     wait(2s)
@@ -1277,7 +1198,7 @@ test "a silent battery is reckoned by its saved figure" {
 
 test "watch keeps the figures that it has no use for" {
   with_closet(() => {
-    write_worn_closet(unmeasured)
+    write_closet(closets.worn(measure: false))
     figures = `"figures":{"left":1.0,"gone":55.5}}`
     write_file("state/stopped.json", `{"stopped":["nas"],` + figures)
     _ = start_watch()
@@ -1289,16 +1210,17 @@ test "watch keeps the figures that it has no use for" {
 
 const worn_test = "0 100\n5 92\n200 87\n205 88\n\n400 82\n805 72\n900 72\n960 73\n"
 const better_test = "0 40\n30 40\n60 39\n1060 28\n2560 6\n2600 5\n2700 6\n2800 3\n"
-const measure_left = "measure closet.json left test.txt --state state"
+
+fn measuring(name: Str) -> Text { "measure closet.json {name} test.txt --state state" }
 
 fn measure_from(readings: [u8]) -> CommandResult {
   write_file("test.txt", readings)
-  run_command(measure_left)
+  run_command(measuring("left"))
 }
 
 test "measure replaces a figure, even upward, and leaves it if the test is too short" {
   with_tool(() => {
-    write_worn_closet()
+    write_closet(closets.worn())
     expect measure_from(worn_test) == CommandResult { stdout: "left: measured at 200.0 Wh\n" }
     expect run_command("check closet.json --state state").stdout == """
       2 batteries and 2 machines
@@ -1322,7 +1244,7 @@ test "measure replaces a figure, even upward, and leaves it if the test is too s
 
 test "measure takes a test from another system's editor, timed by the clock" {
   with_tool(() => {
-    write_worn_closet()
+    write_closet(closets.worn())
     expect measure_from("\u{feff}1800000000 100\r\n \r\n1800000005\t92\r\n1800000805 72").stdout
       == "left: measured at 200.0 Wh\n"
   })
@@ -1330,7 +1252,7 @@ test "measure takes a test from another system's editor, timed by the clock" {
 
 test "measure names a bad line, even after the battery is empty, and makes no folder" {
   with_tool(() => {
-    write_worn_closet()
+    write_closet(closets.worn())
     expect measure_from(worn_test + "970 0\n980 x\n")
       == refusal("test.txt: line 11: expected whole seconds, and a charge from 0 to 100")
     expect measure_from(concat(["0 100\n", [0xff]]))
@@ -1350,11 +1272,10 @@ test "measure names a bad line, even after the battery is empty, and makes no fo
 
 test "measure refuses a battery that's unknown, never measured or feeds nothing" {
   with_tool(() => {
-    write_worn_closet(unmeasured)
+    write_closet(closets.worn(measure: false))
     expect measure_from(worn_test) == refusal("left is never measured, since its measure is false")
-    expect run_command(measure_left.replace("left", "top"))
-      == refusal("there's no battery named top")
-    write_uneven_closet([("nas", slow_nas)])
+    expect run_command(measuring("top")) == refusal("there's no battery named top")
+    write_closet(closets.uneven([slow_nas()]))
     expect measure_from(worn_test).stderr.contains("yields no measurement")
     expect run_command("check closet.json --state state") == refusal("there's no folder state")
   })
@@ -1362,7 +1283,7 @@ test "measure refuses a battery that's unknown, never measured or feeds nothing"
 
 test "measure leaves alone a folder that's damaged, or that watch is using" {
   with_closet(() => {
-    write_worn_closet()
+    write_closet(closets.worn())
     write_file("state/stopped.json", "[")
     expect measure_from(worn_test).exit_code == 2
     expect read_file("state/stopped.json") == "[" and read_file("state/lock") is none
@@ -1377,45 +1298,43 @@ test "measure leaves alone a folder that's damaged, or that watch is using" {
 
 // A state file with one of everything, and these figures.
 fn full_state(figures: Str) -> Text {
-  `{"stopped":["nas"],"in_doubt":["build"],"saw_outage":true,`
-    + `"graces":{"boot_id":"first","ends":[{"machine":"nas","since_boot":81.000123}]},`
-    + `"figures":{`
+  `{"stopped":["nas"],"in_doubt":["build"],"saw_outage":true,"graces":{"boot_id":"first","ends":[{"machine":"nas","since_boot":81.000123}]},"figures":{`
     + figures
     + `}}`
 }
 
 test "measure keeps all else that the folder remembers, whatever fails" {
   with_tool(() => {
-    write_worn_closet()
+    write_closet(closets.worn())
     write_file("state/stopped.json", full_state(`"gone":1.5,"left":3.0`))
     write_file("state/lock", "")
     write_file("test.txt", worn_test)
-    check_all_or_nothing(measure_left)
+    check_all_or_nothing(measuring("left"))
     expect read_file("state/stopped.json") == full_state(`"gone":1.5,"left":200.0`)
   })
 }
 
 test "two batteries that are measured at once both get their figures" {
   with_tool(() => {
-    write_worn_closet()
+    write_closet(closets.worn())
     write_file("test.txt", worn_test)
     check_concurrent(
-      measure_left,
-      measure_left.replace("left", "right"),
+      measuring("left"),
+      measuring("right"),
       reads: ["check closet.json --state state"],
       busy: ["another powercut"],
     )
   })
 }
 
-const forget_left = "forget closet.json left --state state"
+fn forgetting(name: Str) -> Text { "forget closet.json {name} --state state" }
 
 test "forget drops a figure, if there is one, and prints nothing" {
   with_tool(() => {
-    write_worn_closet()
+    write_closet(closets.worn())
     expect measure_from(better_test).exit_code == 0
     for _ in 0..2 {
-      expect run_command(forget_left) == CommandResult {}
+      expect run_command(forgetting("left")) == CommandResult {}
       expect run_command("check closet.json --state state").stdout == """
         2 batteries and 2 machines
         left: a complete shutdown needs 11%
@@ -1428,42 +1347,41 @@ test "forget drops a figure, if there is one, and prints nothing" {
 
 test "forget keeps all else that the folder remembers, whatever fails" {
   with_tool(() => {
-    write_worn_closet(unmeasured)
+    write_closet(closets.worn(measure: false))
     write_file("state/stopped.json", full_state(`"left":3.0,"gone":1.5,"right":7.0`))
     write_file("state/lock", "")
-    check_all_or_nothing(forget_left)
+    check_all_or_nothing(forgetting("left"))
     expect read_file("state/stopped.json") == full_state(`"gone":1.5,"right":7.0`)
   })
 }
 
 test "forget refuses an unknown battery, and a folder that's missing, damaged or in use" {
   with_closet(() => {
-    write_worn_closet()
+    write_closet(closets.worn())
     for _ in 0..2 {
-      expect run_command(forget_left) == refusal("there's no folder state")
+      expect run_command(forgetting("left")) == refusal("there's no folder state")
     }
 
     write_file("state/stopped.json", "[")
-    expect run_command(forget_left).exit_code == 2 and read_file("state/stopped.json") == "["
+    expect run_command(forgetting("left")).exit_code == 2 and read_file("state/stopped.json") == "["
 
     write_figure("300.0")
-    expect run_command(forget_left.replace("left", "top"))
-      == refusal("there's no battery named top")
+    expect run_command(forgetting("top")) == refusal("there's no battery named top")
     _ = start_watch()
     wait(1s)
-    expect run_command(forget_left) == refusal("another powercut is using state")
+    expect run_command(forgetting("left")) == refusal("another powercut is using state")
     expect left_needs().ends_with("(measured at 300.0 Wh)")
   })
 }
 
 test "a figure that's dropped while another is measured stays dropped" {
   with_tool(() => {
-    write_worn_closet()
+    write_closet(closets.worn())
     write_figure("300.0")
     write_file("test.txt", worn_test)
     check_concurrent(
-      measure_left.replace("left", "right"),
-      forget_left,
+      measuring("right"),
+      forgetting("left"),
       reads: ["check closet.json --state state"],
       busy: ["another powercut"],
     )
@@ -1480,7 +1398,7 @@ fn drain_left(from: Int, to: Int) {
 
 test "watch measures a worn battery, and stops its machines in time even if it restarts" {
   with_closet(() => {
-    write_worn_closet()
+    write_closet(closets.worn())
     _ = start_watch()
     wait(2s)
     drain_left(100, 89)
@@ -1507,7 +1425,7 @@ fn figures_in(watch: HostProcess) -> List<Text> {
 
 test "the log gives a figure when a discharge first lowers it, and however that discharge ends" {
   with_closet(() => {
-    write_worn_closet()
+    write_closet(closets.worn())
     watch = start_watch()
     wait(2s)
     drain_left(100, 89)
@@ -1535,9 +1453,9 @@ test "the log gives a figure when a discharge first lowers it, and however that 
 test "a measurement that lowers nothing is saved, but not logged" {
   with_closet(() => {
     if each(true, false) {
-      write_worn_closet(`"watt_hours": 200`)
+      write_closet(closets.worn(watt_hours: 200))
     } else {
-      write_worn_closet()
+      write_closet(closets.worn())
       write_figure("200.0")
     }
 
@@ -1552,7 +1470,7 @@ test "a measurement that lowers nothing is saved, but not logged" {
 
 test "a disk that hangs as a figure is saved holds up nothing, and the figure catches up" {
   with_closet(() => {
-    write_worn_closet()
+    write_closet(closets.worn())
     watch = start_watch()
     wait(2s)
     drain_left(100, 90)
@@ -1569,22 +1487,9 @@ test "a disk that hangs as a figure is saved holds up nothing, and the figure ca
   })
 }
 
-// The closet of the ticket that asked for levels. Without one, build runs to 19:12, and nas to
-// 5:54.
-fn write_build_with_level(level: Int) {
-  write_uneven_closet([
-    ("nas", `"watts": 100, "importance": "vital", "stop_seconds": 300, "batteries": ["left"]`),
-    (
-      "build",
-      `"watts": 800, "importance": "minor", "stop_seconds": 20, "batteries": ["left", "right"], `
-        + "\"stop_at_percent\": {level}",
-    ),
-  ])
-}
-
 test "a level changes nothing that check prints, unless it's out of range" {
   with_tool(() => {
-    write_build_with_level(80)
+    write_closet(closets.build_with_level(80))
     expect run_command("check closet.json") == CommandResult {
       stdout: """
         2 batteries and 2 machines
@@ -1594,7 +1499,7 @@ test "a level changes nothing that check prints, unless it's out of range" {
         """,
     }
 
-    write_build_with_level(101)
+    write_closet(closets.build_with_level(101))
     expect run_command("check closet.json")
       == refusal(`closet.json: "machines[1].stop_at_percent": must be 0 to 100`)
   })
@@ -1602,7 +1507,7 @@ test "a level changes nothing that check prints, unless it's out of range" {
 
 test "plan stops a machine at its level, which leaves the charge to its neighbor" {
   with_tool(() => {
-    write_build_with_level(80)
+    write_closet(closets.build_with_level(80))
     expect run_command("plan closet.json").stdout == """
       machine  importance  stop at  off by
       build    minor          2:24    2:44
@@ -1618,46 +1523,42 @@ test "plan stops a machine at its level, which leaves the charge to its neighbor
   })
 }
 
-// The rows of the plan for these machines, on one battery of 400 Wh.
-fn plan_on_left(other_watts: Int, machines: [(Str, Str)], options: Str = "") -> List<Text> {
-  write_closet(
-    """
-      "batteries": [\{"name": "left", "watt_hours": 400, "other_watts": {other_watts}, "poll": "x"}]
-      """,
-    machines,
-  )
-
-  run_command("plan closet.json {options}").stdout.lines()[1..].map(row => copy row)
+fn only_left(other_watts: Int, machines: [MachineEntry]) -> ClosetFile {
+  ClosetFile { batteries: [battery("left", 400, other_watts)], machines }
 }
 
-const lone_nas = `"watts": 95, "importance": "vital", "stop_seconds": 300, "batteries": ["left"]`
+fn lone_nas(level: Int) -> ClosetFile {
+  only_left(25, [
+    machine("nas", ["left"], watts: 95, stop_seconds: 300, importance: :vital, level: level),
+  ])
+}
 
 test "plan stops a lone vital machine at its level, unless its last safe moment comes sooner" {
   with_tool(() => {
-    expect plan_on_left(25, [("nas", `"stop_at_percent": 50, ` + lone_nas)])
-      == ["nas      vital        100:00  105:00"]
-    expect plan_on_left(25, [("nas", `"stop_at_percent": 6, ` + lone_nas)])
-      == ["nas      vital        184:30  189:30"]
+    write_closet(lone_nas(50))
+    expect planned_rows() == ["nas      vital        100:00  105:00"]
+    write_closet(lone_nas(6))
+    expect planned_rows() == ["nas      vital        184:30  189:30"]
   })
 }
 
 test "a level is a share of what the battery was measured to hold" {
   with_tool(() => {
     write_figure("200.0")
-    expect plan_on_left(25, [("nas", `"stop_at_percent": 50, ` + lone_nas)], "--state state")
-      == ["nas      vital         50:00   55:00"]
+    write_closet(lone_nas(50))
+    expect planned_rows("--state state") == ["nas      vital         50:00   55:00"]
   })
 }
 
 test "plan has one level put off the next" {
   with_tool(() => {
-    rows = plan_on_left(0, [
-      ("web", `"watts": 60, "stop_seconds": 30, "batteries": ["left"], "stop_at_percent": 50`),
-      ("dns", `"watts": 20, "stop_seconds": 10, "batteries": ["left"]`),
-      ("build", `"watts": 240, "stop_seconds": 30, "batteries": ["left"], "stop_at_percent": 75`),
-    ])
+    write_closet(only_left(0, [
+      machine("web", ["left"], watts: 60, stop_seconds: 30, level: 50),
+      machine("dns", ["left"], watts: 20, stop_seconds: 10),
+      machine("build", ["left"], watts: 240, stop_seconds: 30, level: 75),
+    ]))
 
-    expect rows == [
+    expect planned_rows() == [
       "build    normal        18:45   19:15",
       "web      normal        90:45   91:15",
       "dns      normal       627:05  627:15",
@@ -1667,22 +1568,19 @@ test "plan has one level put off the next" {
 
 test "plan sheds a machine before its level, if that comes sooner" {
   with_tool(() => {
-    rows = plan_on_left(0, [
-      ("nas", `"watts": 100, "importance": "vital", "stop_seconds": 300, "batteries": ["left"]`),
-      (
-        "build",
-        `"watts": 300, "importance": "minor", "stop_seconds": 20, "batteries": ["left"], `
-          + `"stop_at_percent": 40`,
-      ),
-    ])
+    write_closet(only_left(0, [
+      machine("nas", ["left"], watts: 100, stop_seconds: 300, importance: :vital),
+      machine("build", ["left"], watts: 300, stop_seconds: 20, importance: :minor, level: 40),
+    ]))
 
-    expect rows == ["build    minor         12:00   12:20", "nas      vital        184:00  189:00"]
+    expect planned_rows()
+      == ["build    minor         12:00   12:20", "nas      vital        184:00  189:00"]
   })
 }
 
 test "watch stops a machine at its level, forces it off, and starts it while still below that level" {
   with_closet(() => {
-    write_build_with_level(95)
+    write_closet(closets.build_with_level(95))
     script("stop-build", Script { steps: [:sleep(24h)] })
     watch = start_watch()
 
@@ -1712,7 +1610,7 @@ test "watch stops a machine at its level, forces it off, and starts it while sti
 
 test "watch keeps a machine on below its level while its other battery is on mains" {
   with_closet(() => {
-    write_build_with_level(95)
+    write_closet(closets.build_with_level(95))
     set_battery("left", "OB", 90)
     watch = start_watch()
     wait(1m)
@@ -1816,17 +1714,15 @@ fn Rig.drain(edit self, seconds: F64) {
 // At ten times the usual speed, app and nas draw 400 W from these batteries of 5 Wh. Mains fails
 // after a second.
 fn small_outage(batteries: [Str]) -> (Rig, HostProcess) {
-  entries =
-    batteries.map(name => "\{\"name\": \"{name}\", \"watt_hours\": 5, \"poll\": \"poll-{name}\"}")
-  names = batteries.map(name => "\"{name}\"").join(", ")
-  both = "\"importance\": \"vital\", \"batteries\": [{names}], "
-  write_closet(
-    "\"poll_seconds\": 0.5, \"margin_seconds\": 3, \"batteries\": [{entries.join(", ")}]",
-    [
-      ("nas", both + `"watts": 100, "stop_seconds": 9`),
-      ("app", both + `"watts": 300, "stop_seconds": 12, "needs": ["nas"]`),
+  write_closet(ClosetFile {
+    poll_seconds: 0.5,
+    margin_seconds: 3,
+    batteries: batteries.map(name => battery(name, 5)),
+    machines: [
+      machine("nas", batteries, watts: 100, stop_seconds: 9, importance: :vital),
+      machine("app", batteries, watts: 300, stop_seconds: 12, importance: :vital, needs: ["nas"]),
     ],
-  )
+  })
 
   var rig = Rig()
   watch = start_watch()
@@ -1887,23 +1783,6 @@ test "nor one that keeps failing" {
   })
 }
 
-// nas has only left. build is shed from both batteries when right, of this size, is down to 80%.
-fn write_shed_build(right_watt_hours: Int) {
-  write_closet(
-    """
-      "batteries": [\{"name": "left", "watt_hours": 40, "poll": "poll-left"},
-                    \{"name": "right", "watt_hours": {right_watt_hours}, "poll": "poll-right"}]
-      """,
-    [
-      ("nas", `"watts": 50, "importance": "vital", "stop_seconds": 240, "batteries": ["left"]`),
-      (
-        "build",
-        `"watts": 400, "importance": "minor", "stop_seconds": 30, "batteries": ["left", "right"]`,
-      ),
-    ],
-  )
-}
-
 fn planned_rows(options: Str = "") -> List<Text> {
   result = run_command("plan closet.json {options}")
   expect result.exit_code == 0 and result.stdout.starts_with("machine  importance  stop at  off by")
@@ -1912,10 +1791,10 @@ fn planned_rows(options: Str = "") -> List<Text> {
 
 test "plan waits for shedding that mains could call off only if that's over in time" {
   with_tool(() => {
-    write_shed_build(120)
+    write_closet(closets.shed_build(120))
     expect planned_rows()
       == ["nas      vital          4:37    8:37", "build    minor          7:12    7:42"]
-    write_shed_build(50)
+    write_closet(closets.shed_build(50))
     expect planned_rows()
       == ["build    minor          3:00    3:30", "nas      vital         25:06   29:06"]
   })
@@ -1923,13 +1802,13 @@ test "plan waits for shedding that mains could call off only if that's over in t
 
 test "so it does for a level" {
   with_tool(() => {
-    write_build_with_level(30)
+    write_closet(closets.build_with_level(30))
     expect planned_rows()
       == ["nas      vital          5:54   10:54", "build    minor          8:24    8:44"]
-    write_build_with_level(45)
+    write_closet(closets.build_with_level(45))
     expect planned_rows()
       == ["nas      vital          5:54   10:54", "build    minor          6:36    6:56"]
-    write_build_with_level(60)
+    write_closet(closets.build_with_level(60))
     expect planned_rows()
       == ["build    minor          4:48    5:08", "nas      vital         28:58   33:58"]
   })
@@ -1937,11 +1816,10 @@ test "so it does for a level" {
 
 test "plan always waits for a level that no return of mains could call off" {
   with_tool(() => {
-    vital_on_left = `"importance": "vital", "batteries": ["left"], `
-    write_uneven_closet([
-      ("nas", vital_on_left + `"watts": 100, "stop_seconds": 300`),
-      ("build", vital_on_left + `"watts": 400, "stop_seconds": 20, "stop_at_percent": 30`),
-    ])
+    write_closet(closets.uneven([
+      machine("nas", ["left"], watts: 100, stop_seconds: 300, importance: :vital),
+      machine("build", ["left"], watts: 400, stop_seconds: 20, importance: :vital, level: 30),
+    ]))
 
     expect planned_rows()
       == ["build    vital          8:24    8:44", "nas      vital         14:34   19:34"]
@@ -1951,11 +1829,11 @@ test "plan always waits for a level that no return of mains could call off" {
 test "nas is off in time though mains returns to just right, and keeps build on" {
   with_closet(() => {
     is_shed = each(true, false)
-    if is_shed { write_shed_build(120) } else { write_build_with_level(30) }
+    var closet = if is_shed { closets.shed_build(120) } else { closets.build_with_level(30) }
 
     // A coarse measurement would move the stop by a few seconds more.
-    described = read_file("closet.json") else ""
-    write_file("closet.json", described.replace(`"poll":`, `"measure": false, "poll":`))
+    for edit entry in closet.batteries { entry.measure = false }
+    write_closet(closet)
     var rig = Rig()
     rig.has_mains = [false, false]
     rig.show_batteries()
@@ -1998,9 +1876,9 @@ test "a run that begins in an outage stops the machines of a battery that stays 
 
 test "two failed polls don't bring a battery that's on mains down to a machine's level" {
   with_closet(() => {
-    write_uneven_closet([
-      ("nas", `"watts": 100, "stop_seconds": 30, "batteries": ["left"], "stop_at_percent": 80`),
-    ])
+    write_closet(closets.uneven([
+      machine("nas", ["left"], watts: 100, stop_seconds: 30, level: 80),
+    ]))
 
     set_battery("left", "OL", 50)
     _ = start_watch()
@@ -2020,27 +1898,9 @@ test "two failed polls don't bring a battery that's on mains down to a machine's
   })
 }
 
-// build has to go early if the planner, on left, is to see nas off.
-fn write_planner_and_dns() {
-  vital = `"importance": "vital", `
-  write_closet(
-    """
-      "planner_batteries": ["left"],
-      "batteries": [\{"name": "left", "watt_hours": 100, "other_watts": 25, "poll": "poll-left",
-                     "measure": false},
-                    \{"name": "right", "watt_hours": 900, "poll": "poll-right"}]
-      """,
-    [
-      ("nas", vital + `"watts": 100, "stop_seconds": 600, "batteries": ["right"]`),
-      ("dns", vital + `"watts": 10, "stop_seconds": 10, "batteries": ["right"]`),
-      ("build", vital + `"watts": 375, "stop_seconds": 10, "batteries": ["left"]`),
-    ],
-  )
-}
-
 test "plan doesn't stop a machine early for the planner's battery if it draws nothing from that" {
   with_tool(() => {
-    write_planner_and_dns()
+    write_closet(closets.planner_and_dns())
     expect planned_rows("--charge left=20") == [
       "nas      vital          0:00   10:00",
       "build    vital          1:02    1:12",
@@ -2051,7 +1911,7 @@ test "plan doesn't stop a machine early for the planner's battery if it draws no
 
 test "nor does watch, though a reading that's rounded down makes nas look short" {
   with_closet(() => {
-    write_planner_and_dns()
+    write_closet(closets.planner_and_dns())
     var rig = Rig()
     rig.joules[0] = F64(20 * 3600 + 900 * each(0..4))
     rig.has_mains = [false, false]
