@@ -1,16 +1,20 @@
-// These tests run the real main on a simulated machine.
+// These tests run the real main on a simulated computer.
 import exec { Script }
 import server/scenarios {
   CommandResult, HostProcess, check_all_or_nothing, check_concurrent, move_clock, power_loss,
-  read_file, remove_file, run_command, set_disk_fault, start_command, wait, write_file,
+  read_file, remove_file, run_command, set_disk_fault, wait, write_file,
 }
-import ./closet { Closet }
 import ./commands/closets { ClosetFile, MachineEntry, battery, machine, slow_nas, write_closet }
+import ./commands/rig { Rig }
+import ./commands/scene {
+  commands, left_needs, log_of, refusal, script, set_battery, set_both, start_watch, with_closet,
+  write_figure,
+}
 import ./samples { closet_json }
 
 with scenarios
 
-fn with_tool(scene: fn()) {
+pub fn with_tool(scene: fn()) {
   scenarios.run(main, autostart: false, files: [("closet.json", closet_json)], scene)
 }
 
@@ -166,39 +170,6 @@ test "plan refuses a battery or a charge that can't be" {
       }
     }
   })
-}
-
-fn script(line: Str, behavior: Script) { Exec.register("sh", behavior, [line]) }
-
-fn set_battery(name: Str, status: Str, percent: Int) {
-  script("poll-{name}", Script {
-    steps: [:stdout("ups.status: {status}\nbattery.charge: {percent}\n")],
-  })
-}
-
-fn set_both(status: Str, percent: Int) {
-  for name in ["left", "right"] { set_battery(name, status, percent) }
-}
-
-// Runs a scene in which the power is on, and each command takes three seconds.
-fn with_closet(scene: fn()) {
-  with_tool(() => {
-    Exec.register("sh", Script { steps: [:sleep(3s)] })
-    set_both("OL", 100)
-    scene()
-  })
-}
-
-fn start_watch() -> HostProcess { start_command("watch closet.json --state state") }
-
-// The commands that have been sent to machines, in order.
-fn commands() -> Text {
-  Exec.calls.map(words => words[2]).filter(line => not line.starts_with("poll-")).join(" ")
-}
-
-// The log, without its times.
-fn log_of(watch: HostProcess) -> List<Text> {
-  watch.stdout().lines().map(line => copy (line.cut(' ').1 else ""))
 }
 
 test "an outage, from the first reading to the last restart" {
@@ -1100,21 +1071,6 @@ test "nor does it if no machine is owed a start" {
   })
 }
 
-fn write_figure(figure: Str, stopped: Str = "[]") {
-  write_file("state/stopped.json", "\{\"stopped\":{stopped},\"figures\":\{\"left\":{figure}}}")
-}
-
-// What `check --state` says of left.
-fn left_needs() -> Text {
-  result = run_command("check closet.json --state state")
-  expect result.exit_code == 0
-  copy result.stdout.lines()[1].trim_prefix("left: ").trim_prefix("a complete shutdown needs ")
-}
-
-fn refusal(message: Str) -> CommandResult {
-  CommandResult { exit_code: 2, stderr: "powercut: {message}\n" }
-}
-
 test "check and plan use the lesser of a battery's figure and its watt_hours, given --state" {
   with_tool(() => {
     write_closet(closets.worn(watt_hours: 200))
@@ -1626,89 +1582,6 @@ test "watch keeps a machine on below its level while its other battery is on mai
     wait(5m)
     expect commands() == "stop-build stop-nas start-build"
   })
-}
-
-// Drains the batteries of closet.json by its own figures, from full, and shows that to the polls.
-// Its machines are off once they're forced, or 90% of their stopping time after they're told.
-data Rig {
-  closet: Closet,
-  joules: List<F64>,
-  has_mains: List<Bool>,
-  is_silent: List<Bool>,
-  ignore_stops: List<Text> = [],
-  told_at: Map<Text, Duration> = Map(),
-  off: List<Text> = [],
-  crashed: List<Text> = [],
-  now: Duration = 0s,
-}
-
-fn Rig.new() -> Rig {
-  closet = config.parse((read_file("closet.json") else "").bytes)
-  for machine in closet.machines {
-    script("stop-{machine.name}", Script { steps: [:sleep(machine.stop_time * 9 / 10)] })
-    script("force-{machine.name}", Script {})
-  }
-
-  rig = Rig {
-    closet,
-    joules: closet.batteries.map(battery => F64(battery.watt_hours * 3600)),
-    has_mains: closet.batteries.map(_ => true),
-    is_silent: closet.batteries.map(_ => false),
-  }
-
-  rig.show_batteries()
-  rig
-}
-
-fn Rig.show_batteries(self) {
-  for index, battery in @closet.batteries {
-    if @is_silent[index] {
-      script("poll-{battery.name}", Script {})
-    } else {
-      percent = (@joules[index] / F64(battery.watt_hours * 36)).floor().to_int_clamped(0, 100)
-      set_battery(battery.name, if @has_mains[index] { "OL" } else { "OB" }, percent)
-    }
-  }
-}
-
-fn Rig.run_until(edit self, end: Duration) {
-  step = @closet.poll_interval / 5
-  while @now < end {
-    @show_batteries()
-    wait(step)
-    @now += step
-    @obey()
-    @drain(step.float_seconds())
-  }
-}
-
-fn Rig.obey(edit self) {
-  sent = commands()
-  for machine in @closet.machines {
-    name = machine.name
-    if sent.contains("stop-{name}") and not @told_at.has(name) { @told_at[name] = @now }
-    has_stopped = not @ignore_stops.has(name)
-      and @told_at.get(name) is some(time)
-      and time + machine.stop_time * 9 / 10 <= @now
-    if has_stopped or sent.contains("force-{name}") { @off.push_unique(name) }
-  }
-}
-
-fn Rig.drain(edit self, seconds: F64) {
-  for index, battery in @closet.batteries {
-    if not @has_mains[index] { @joules[index] -= F64(battery.other_watts) * seconds }
-  }
-
-  for machine in @closet.machines {
-    if @off.has(machine.name) or @crashed.has(machine.name) { continue }
-    live = machine.batteries.filter(battery => @has_mains[battery] or @joules[battery] > 0.0)
-    if live.is_empty() { @crashed.push(machine.name) }
-    for battery in live {
-      if not @has_mains[battery] {
-        @joules[battery] -= F64(machine.watts) * seconds / F64(live.size)
-      }
-    }
-  }
 }
 
 // At ten times the usual speed, app and nas draw 400 W from these batteries of 5 Wh. Mains fails
