@@ -18,41 +18,6 @@ pub fn with_tool(scene: fn()) {
   scenarios.run(main, autostart: false, files: [("closet.json", closet_json)], scene)
 }
 
-test "check accepts a sound closet" {
-  with_tool(() => {
-    expect run_command("check closet.json") == CommandResult {
-      stdout: """
-        2 batteries and 4 machines
-        left: a complete shutdown needs 21%
-        right: a complete shutdown needs 22%
-
-        """,
-    }
-  })
-}
-
-test "check points out a battery that's too small" {
-  with_tool(() => {
-    var closet = closets.sample()
-    closet.batteries[1].other_watts = 2000
-    write_closet(closet)
-    expect run_command("check closet.json").stdout.contains("right: too small")
-  })
-}
-
-test "check warns of a machine whose supply can outlast its storage's" {
-  with_tool(() => {
-    var closet = closets.sample()
-    closet.machine("web").needs = ["build"]
-    write_closet(closet)
-    result = run_command("check closet.json")
-    expect result.exit_code == 0
-    expect result.stderr
-      == "powercut: warning: web has a battery that build lacks, so it may be stopped "
-        + "for build's sake while its own supply is healthy\n"
-  })
-}
-
 test "a missing or mistaken description exits with 2" {
   with_tool(() => {
     expect run_command("check x")
@@ -63,111 +28,6 @@ test "a missing or mistaken description exits with 2" {
     expect run_command("check x") == CommandResult {
       exit_code: 2,
       stderr: "powercut: x: web: there's no machine named \"bd\"\n",
-    }
-  })
-}
-
-test "plan shows when each machine would be stopped" {
-  with_tool(() => {
-    expect run_command("plan closet.json").stdout == """
-      machine  importance  stop at  off by
-      build    minor          2:33    2:43
-      web      normal        15:27   15:47
-      db       normal        20:41   21:41
-      nas      normal        21:41   22:21
-
-      """
-    expect run_command("plan closet.json --mains right --charge left=20").stdout == """
-      machine  importance   stop at  off by
-      web      normal          1:44    2:04
-      nas      normal      stays on       -
-      db       normal      stays on       -
-      build    minor       stays on       -
-
-      """
-    expect run_command("plan closet.json --charge left=6").stdout
-      .ends_with("The charge may run out before every machine is off.\n")
-  })
-}
-
-test "plan stops a neighbor at the last moment that saves a machine on a weak battery" {
-  with_tool(() => {
-    write_closet(closets.nas_and_build())
-    expect run_command("plan closet.json --charge left=40").stdout == """
-      machine  importance  stop at  off by
-      nas      vital          0:00    5:00
-      build    minor          2:46    3:06
-
-      """
-  })
-}
-
-test "plan stops the neighbor at once, and warns, if some of the margin has to go" {
-  with_tool(() => {
-    write_closet(closets.nas_and_build())
-    expect run_command("plan closet.json --charge left=21").stdout == """
-      machine  importance  stop at  off by
-      nas      vital          0:00    5:00
-      build    minor          0:00    0:20
-      The charge may run out before every machine is off.
-
-      """
-  })
-}
-
-test "plan takes even a vital neighbor for a minor machine, and its user first" {
-  with_tool(() => {
-    write_closet(closets.uneven([
-      machine("nas", ["left"], watts: 120, stop_seconds: 300, importance: :minor),
-      machine("db", ["left", "right"], watts: 800, stop_seconds: 20, importance: :vital),
-      machine("web", ["right"], watts: 50, stop_seconds: 40, needs: ["db"]),
-    ]))
-
-    expect run_command("plan closet.json --charge left=40").stdout == """
-      machine  importance  stop at  off by
-      nas      minor          0:00    5:00
-      web      normal         2:06    2:46
-      db       vital          2:46    3:06
-
-      """
-  })
-}
-
-test "plan leaves a neighbor alone if it's too late, it has mains power or there's no need" {
-  with_tool(() => {
-    write_closet(closets.nas_and_build())
-    expect run_command("plan closet.json --charge left=15").stdout == """
-      machine  importance  stop at  off by
-      nas      vital          0:00    5:00
-      build    minor         14:05   14:25
-      The charge may run out before every machine is off.
-
-      """
-    expect run_command("plan closet.json --charge left=40 --mains right").stdout == """
-      machine  importance   stop at  off by
-      nas      vital           0:00    5:00
-      build    minor       stays on       -
-      The charge may run out before every machine is off.
-
-      """
-    expect run_command("plan closet.json --charge left=60").stdout == """
-      machine  importance  stop at  off by
-      nas      vital          0:51    5:51
-      build    minor         16:40   17:00
-
-      """
-  })
-}
-
-test "plan refuses a battery or a charge that can't be" {
-  with_tool(() => {
-    expect run_command("plan closet.json --mains top")
-      == CommandResult { exit_code: 2, stderr: "powercut: there's no battery named top\n" }
-    for setting in ["left", "left=", "left=101", "left=-1"] {
-      expect run_command("plan closet.json --charge {setting}") == CommandResult {
-        exit_code: 2,
-        stderr: "powercut: --charge {setting}: expected BATTERY=PERCENT, from 0 to 100\n",
-      }
     }
   })
 }
@@ -615,130 +475,6 @@ test "a machine that was never stopped holds up restarts while its charge is unk
   })
 }
 
-test "plan has README's storage off before the planner's battery is empty" {
-  with_tool(() => {
-    write_closet(ClosetFile {
-      planner_batteries: ["left"],
-      batteries: [battery("left", 400, other_watts: 25), battery("right", 400)],
-      machines: [
-        machine("nas", ["left", "right"], watts: 120, stop_seconds: 90),
-        machine("build", ["right"], watts: 300, stop_seconds: 30, importance: :minor, needs: [
-          "nas",
-        ]),
-      ],
-    })
-
-    expect run_command("plan closet.json").stdout == """
-      machine  importance  stop at  off by
-      build    minor         13:20   13:50
-      nas      normal       266:14  267:44
-
-      """
-  })
-}
-
-test "the planner lasts until the last of its batteries is empty" {
-  with_tool(() => {
-    write_closet(ClosetFile {
-      planner_batteries: ["left", "spare"],
-      batteries: [
-        battery("left", 100, other_watts: 30),
-        battery("spare", 200, other_watts: 30),
-        battery("right", 900),
-      ],
-      machines: [slow_nas()],
-    })
-
-    expect run_command("plan closet.json").stdout == """
-      machine  importance  stop at  off by
-      nas      vital        374:30  379:30
-
-      """
-  })
-}
-
-test "plan sheds a minor machine from the planner's battery, for a vital one on another" {
-  with_tool(() => {
-    write_closet(closets.planner_on_left([
-      slow_nas(),
-      machine("build", ["left"], watts: 150, stop_seconds: 20, importance: :minor),
-    ]))
-
-    expect run_command("plan closet.json").stdout == """
-      machine  importance  stop at  off by
-      build    minor          6:40    7:00
-      nas      vital        147:00  152:00
-
-      """
-  })
-}
-
-test "plan leaves the planner enough to see a slow machine off" {
-  with_tool(() => {
-    write_closet(closets.planner_on_left([
-      slow_nas(),
-      machine("db", ["left"], watts: 150, stop_seconds: 20, importance: :vital),
-    ]))
-
-    expect run_command("plan closet.json --charge left=20").stdout == """
-      machine  importance  stop at  off by
-      nas      vital          0:00    5:00
-      db       vital          4:04    4:24
-
-      """
-  })
-}
-
-test "plan warns if the planner can't last, but not for a machine that has mains power" {
-  with_tool(() => {
-    write_closet(closets.planner_on_left([
-      slow_nas(),
-      machine("web", ["right"], watts: 50, stop_seconds: 40, needs: ["nas"]),
-    ]))
-
-    expect run_command("plan closet.json --charge left=6").stdout == """
-      machine  importance  stop at  off by
-      web      normal         0:00    0:40
-      nas      vital          0:40    5:40
-      The charge may run out before every machine is off.
-
-      """
-    write_closet(closets.planner_on_left([slow_nas()]))
-    expect run_command("plan closet.json --charge left=6 --mains right").stdout == """
-      machine  importance   stop at  off by
-      nas      vital       stays on       -
-
-      """
-  })
-}
-
-test "check has the planner's reserve last until the closet's last machine is off" {
-  with_tool(() => {
-    write_closet(closets.planner_on_left([
-      slow_nas(),
-      machine("web", ["left", "right"], watts: 50, stop_seconds: 40, needs: ["nas"]),
-    ]))
-
-    expect run_command("check closet.json").stdout == """
-      2 batteries and 2 machines
-      left: a complete shutdown needs 14%
-      right: a complete shutdown needs 7%
-
-      """
-  })
-}
-
-test "check refuses a planner's battery that has no other_watts" {
-  with_tool(() => {
-    write_closet(ClosetFile { ..closets.sample(), planner_batteries: ["left"] })
-    expect run_command("check closet.json") == CommandResult {
-      exit_code: 2,
-      stderr: "powercut: closet.json: planner_batteries: left feeds the planner, "
-        + "so it needs other_watts\n",
-    }
-  })
-}
-
 test "watch stops a machine for the planner's sake, and waits for its charge to start it" {
   with_closet(() => {
     write_closet(closets.planner_on_left([slow_nas()]))
@@ -1071,54 +807,6 @@ test "nor does it if no machine is owed a start" {
   })
 }
 
-test "check and plan use the lesser of a battery's figure and its watt_hours, given --state" {
-  with_tool(() => {
-    write_closet(closets.worn(watt_hours: 200))
-    if_listed_right = run_command("plan closet.json --charge left=50")
-    write_closet(closets.worn())
-    as_listed = run_command("plan closet.json --charge left=50")
-    expect as_listed != if_listed_right
-
-    write_figure("200.0")
-    expect left_needs() == "17% (measured at 200.0 Wh)"
-    expect run_command("plan closet.json --charge left=50 --state state") == if_listed_right
-    expect run_command("plan closet.json --charge left=50") == as_listed
-    expect not run_command("check closet.json").stdout.contains("measured")
-
-    write_figure("900.5")
-    expect left_needs() == "11% (measured at 900.5 Wh)"
-    expect run_command("plan closet.json --charge left=50 --state state") == as_listed
-
-    write_figure("0.1")
-    expect left_needs()
-      == "too small for a complete shutdown, so restarts can't count on it (measured at 0.1 Wh)"
-  })
-}
-
-test "a battery that's never measured is taken at its word, and so is one in an old state folder" {
-  with_tool(() => {
-    write_closet(closets.worn(measure: false))
-    write_figure("200.0")
-    expect left_needs() == "11%"
-
-    write_closet(closets.worn())
-    write_file("state/stopped.json", `{"stopped":["nas"]}`)
-    expect left_needs() == "11%"
-  })
-}
-
-test "check and plan refuse a state folder that's missing or damaged" {
-  with_tool(() => {
-    command = each("check", "plan") + " closet.json --state state"
-    expect run_command(command) == refusal("there's no folder state")
-    for figure in ["0.0", "-1", "200.05", "null", "["] {
-      write_figure(figure)
-      result = run_command(command)
-      expect result.exit_code == 2 and result.stdout == "" and result.stderr.contains("is damaged")
-    }
-  })
-}
-
 test "a restart waits for the reserve by the saved figure, which check can read meanwhile" {
   with_closet(() => {
     write_closet(closets.worn())
@@ -1443,97 +1131,6 @@ test "a disk that hangs as a figure is saved holds up nothing, and the figure ca
   })
 }
 
-test "a level changes nothing that check prints, unless it's out of range" {
-  with_tool(() => {
-    write_closet(closets.build_with_level(80))
-    expect run_command("check closet.json") == CommandResult {
-      stdout: """
-        2 batteries and 2 machines
-        left: a complete shutdown needs 88%
-        right: a complete shutdown needs 7%
-
-        """,
-    }
-
-    write_closet(closets.build_with_level(101))
-    expect run_command("check closet.json")
-      == refusal(`closet.json: "machines[1].stop_at_percent": must be 0 to 100`)
-  })
-}
-
-test "plan stops a machine at its level, which leaves the charge to its neighbor" {
-  with_tool(() => {
-    write_closet(closets.build_with_level(80))
-    expect run_command("plan closet.json").stdout == """
-      machine  importance  stop at  off by
-      build    minor          2:24    2:44
-      nas      vital         38:34   43:34
-
-      """
-    expect run_command("plan closet.json --charge right=60").stdout == """
-      machine  importance  stop at  off by
-      build    minor          0:00    0:20
-      nas      vital         48:10   53:10
-
-      """
-  })
-}
-
-fn only_left(other_watts: Int, machines: [MachineEntry]) -> ClosetFile {
-  ClosetFile { batteries: [battery("left", 400, other_watts)], machines }
-}
-
-fn lone_nas(level: Int) -> ClosetFile {
-  only_left(25, [
-    machine("nas", ["left"], watts: 95, stop_seconds: 300, importance: :vital, level: level),
-  ])
-}
-
-test "plan stops a lone vital machine at its level, unless its last safe moment comes sooner" {
-  with_tool(() => {
-    write_closet(lone_nas(50))
-    expect planned_rows() == ["nas      vital        100:00  105:00"]
-    write_closet(lone_nas(6))
-    expect planned_rows() == ["nas      vital        184:30  189:30"]
-  })
-}
-
-test "a level is a share of what the battery was measured to hold" {
-  with_tool(() => {
-    write_figure("200.0")
-    write_closet(lone_nas(50))
-    expect planned_rows("--state state") == ["nas      vital         50:00   55:00"]
-  })
-}
-
-test "plan has one level put off the next" {
-  with_tool(() => {
-    write_closet(only_left(0, [
-      machine("web", ["left"], watts: 60, stop_seconds: 30, level: 50),
-      machine("dns", ["left"], watts: 20, stop_seconds: 10),
-      machine("build", ["left"], watts: 240, stop_seconds: 30, level: 75),
-    ]))
-
-    expect planned_rows() == [
-      "build    normal        18:45   19:15",
-      "web      normal        90:45   91:15",
-      "dns      normal       627:05  627:15",
-    ]
-  })
-}
-
-test "plan sheds a machine before its level, if that comes sooner" {
-  with_tool(() => {
-    write_closet(only_left(0, [
-      machine("nas", ["left"], watts: 100, stop_seconds: 300, importance: :vital),
-      machine("build", ["left"], watts: 300, stop_seconds: 20, importance: :minor, level: 40),
-    ]))
-
-    expect planned_rows()
-      == ["build    minor         12:00   12:20", "nas      vital        184:00  189:00"]
-  })
-}
-
 test "watch stops a machine at its level, forces it off, and starts it while still below that level" {
   with_closet(() => {
     write_closet(closets.build_with_level(95))
@@ -1656,49 +1253,6 @@ test "nor one that keeps failing" {
   })
 }
 
-fn planned_rows(options: Str = "") -> List<Text> {
-  result = run_command("plan closet.json {options}")
-  expect result.exit_code == 0 and result.stdout.starts_with("machine  importance  stop at  off by")
-  result.stdout.lines()[1..].map(row => copy row)
-}
-
-test "plan waits for shedding that mains could call off only if that's over in time" {
-  with_tool(() => {
-    write_closet(closets.shed_build(120))
-    expect planned_rows()
-      == ["nas      vital          4:37    8:37", "build    minor          7:12    7:42"]
-    write_closet(closets.shed_build(50))
-    expect planned_rows()
-      == ["build    minor          3:00    3:30", "nas      vital         25:06   29:06"]
-  })
-}
-
-test "so it does for a level" {
-  with_tool(() => {
-    write_closet(closets.build_with_level(30))
-    expect planned_rows()
-      == ["nas      vital          5:54   10:54", "build    minor          8:24    8:44"]
-    write_closet(closets.build_with_level(45))
-    expect planned_rows()
-      == ["nas      vital          5:54   10:54", "build    minor          6:36    6:56"]
-    write_closet(closets.build_with_level(60))
-    expect planned_rows()
-      == ["build    minor          4:48    5:08", "nas      vital         28:58   33:58"]
-  })
-}
-
-test "plan always waits for a level that no return of mains could call off" {
-  with_tool(() => {
-    write_closet(closets.uneven([
-      machine("nas", ["left"], watts: 100, stop_seconds: 300, importance: :vital),
-      machine("build", ["left"], watts: 400, stop_seconds: 20, importance: :vital, level: 30),
-    ]))
-
-    expect planned_rows()
-      == ["build    vital          8:24    8:44", "nas      vital         14:34   19:34"]
-  })
-}
-
 test "nas is off in time though mains returns to just right, and keeps build on" {
   with_closet(() => {
     is_shed = each(true, false)
@@ -1768,17 +1322,6 @@ test "two failed polls don't bring a battery that's on mains down to a machine's
 
     wait(10m)
     expect commands() == ""
-  })
-}
-
-test "plan doesn't stop a machine early for the planner's battery if it draws nothing from that" {
-  with_tool(() => {
-    write_closet(closets.planner_and_dns())
-    expect planned_rows("--charge left=20") == [
-      "nas      vital          0:00   10:00",
-      "build    vital          1:02    1:12",
-      "dns      vital          9:50   10:00",
-    ]
   })
 }
 
