@@ -76,7 +76,7 @@ test "a machine's level is a whole number from 0 to 100, if it has one" {
   expect closet.machines.map(machine => machine.level) == [none, none, none, level]
 }
 
-test "any other level is refused by its field's name" {
+test "a level that isn't a whole number from 0 to 100 is refused by its field's name" {
   level = each("-1", "101", "50.5", "1e99", `"50"`, "true", "null", "[50]")
   expect refusal(`"watts": 300`, "\"watts\": 300, \"stop_at_percent\": {level}")
     .contains("stop_at_percent")

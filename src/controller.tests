@@ -243,7 +243,7 @@ test "storage that may have lost power before its turn is started before its use
   expect closet.on_mains_until(61s, 100) == [send(:start, storage)]
 }
 
-test "so is storage that may have had only a silent battery left" {
+test "storage that may have had only a silent battery left is started before its user" {
   var closet = pair()
   _ = closet.at(0s, battery(100), battery(100))
   closet.advance_to(3s)
@@ -280,7 +280,7 @@ test "a machine whose battery hasn't answered isn't started, even if it needs no
   expect closet.without_left_until(200s) == []
 }
 
-test "such a machine holds up nothing while another outage's stop is under way, or given up" {
+test "a left-off machine whose battery hasn't answered holds up nothing, even while it's stopping" {
   var closet = restarted(10)
   closet.advance_to(10s)
   closet.hear(1, battery(100))
@@ -291,7 +291,7 @@ test "such a machine holds up nothing while another outage's stop is under way, 
   expect closet.without_left_until(140s) == [send(:start, 1)]
 }
 
-test "once its battery has answered, restarts wait for its charge as usual" {
+test "restarts wait for a left-off machine's charge once its battery has answered" {
   var closet = restarted(10)
   for second in 1..200 { expect closet.at(second * 1s, mains(0), mains(100)) == [] }
   expect closet.at(200s, mains(1), mains(100)) == [send(:start, 0), send(:start, 1)]
@@ -347,7 +347,7 @@ test "a machine in doubt counts as never stopped until its start works, and then
   expect next.on_mains_until(61s, 100) == [send(:start, 0)]
 }
 
-test "one in doubt counts as stopped once its batteries are empty, so that a dead one isn't awaited" {
+test "a machine in doubt counts as stopped once its batteries are empty, so no run waits for them" {
   var closet = after(Handover { saw_outage: true })
   expect closet.at(0s, battery(0), mains(100)) == [send(:stop, 1)]
   expect closet.handover() == Handover {
@@ -367,7 +367,7 @@ fn inherited(ends_at: Duration) -> Controller {
   after(Handover { stopped: ["nas", "web"], graces: [Grace { machine: "nas", ends_at }] })
 }
 
-test "storage's stop is sent again as soon as its user is off again, however much charge there is" {
+test "a new run repeats storage's stop once its user is off again, however much charge there is" {
   var closet = inherited(0.9s)
   expect closet.act() == []
   expect closet.at(0.1s, battery(100), mains(100)) == [send(:stop, 1)]
@@ -473,7 +473,7 @@ test "a discharge is broken by mains, an empty reading, silence, a restart or fe
   expect closet.figure() == if interruption == "brief silence" { some(51.9) } else { none }
 }
 
-test "the energy is other_watts, and an exact share of each machine until it's known to be off" {
+test "a measurement counts other_watts, and an exact share of each machine until it's off" {
   var described = closet_of([machine(101, 100s, [0, 1]), machine(500, 1s, [1])])
   described.batteries[0].other_watts = 10
   var closet = Controller(described)

@@ -82,7 +82,7 @@ fn plain_times_to_fall(
   }
 }
 
-test "the forecast is the same as a plain one's" (seed: u64) {
+test "the forecast is the same as one that works out every load afresh" (seed: u64) {
   var rng = random.new(seed)
   wirings: List<List<Size>> = [[0], [1], [0, 1]]
   var closet = closet_of(

@@ -45,7 +45,7 @@ test "a battery that has never answered is empty, which matters once another rep
   expect supplies(closet_of([]), [none, half_full(false)], 2s, false)[0] == awaited
 }
 
-test "so it does after three polls if the last run ended in an outage, whatever the others say" {
+test "a battery that hasn't answered in three polls is empty if the last run ended in an outage" {
   gauges = [none, each(none, half_full(true))]
   expect supplies(closet_of([]), gauges, 2.9s, true)[0] == awaited
   expect supplies(closet_of([]), gauges, 3s, true)[0] == presumed_dead

@@ -187,7 +187,10 @@ test "batteries that are silent to new runs in an outage have their machines sto
   }
 }
 
-test "one whose computer reboots during a shutdown saves what it can" (seed: u64, midway: Midway) {
+test "a planner whose computer reboots during a shutdown saves what it can" (
+  seed: u64,
+  midway: Midway,
+) {
   var world = World(crowded(seed))
   world.answers_at_once_if_off = true
   world.into_shutdown(midway)
@@ -264,7 +267,7 @@ test "whatever is lost while the planner is down comes back, and not before what
   world.expect_all_back()
 }
 
-test "it does if the planner only saw the outage begin, however often it's then restarted" (
+test "all come back if the planner only saw the outage begin, however often it's then restarted" (
   seed: u64,
   failed: Wiring,
   watched: Lag,
@@ -327,7 +330,7 @@ test "batteries that fall silent during a shutdown cost no machine its power" (
   expect world.crashed == []
 }
 
-test "nor do batteries that fall silent during a restart, even if the power then fails unseen" (
+test "batteries that fall silent during a restart crash nothing, even if mains then fails unseen" (
   seed: u64,
   midway: Midway,
   silent: Wiring,
@@ -537,11 +540,17 @@ test "orders follow the rules through any run of mishaps, and all come back" (se
   go_through_mishaps(crowded(seed), seed, none)
 }
 
-test "so they do if the planner goes down with its own batteries" (seed: u64, planner: Wiring) {
+test "orders follow the rules through any mishaps, if the planner goes down with its batteries" (
+  seed: u64,
+  planner: Wiring,
+) {
   go_through_mishaps(crowded(seed), seed, planner)
 }
 
-test "and if machines have levels" (seed: u64, planner: Wiring?) {
+test "orders follow the rules through any mishaps, if machines have levels" (
+  seed: u64,
+  planner: Wiring?,
+) {
   go_through_mishaps(crowded(seed).with_levels(seed), seed, planner)
 }
 

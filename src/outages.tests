@@ -81,7 +81,7 @@ test "the power can fail again just after any restart" (design: Design, starts: 
   expect_to_survive_a_second_outage(World(design), starts)
 }
 
-test "the planner's own batteries can see that second shutdown through" (
+test "the planner's own batteries can see a second shutdown through, just after any restart" (
   seed: u64,
   planner: Wiring,
   starts: u8,
@@ -166,7 +166,10 @@ test "no machine loses power that stopping everything at once would save" (seed:
   expect_no_needless_losses(crowded(seed), seed, none)
 }
 
-test "nor is one left running when the planner's batteries give out" (seed: u64, planner: Wiring) {
+test "no machine outlasts the planner that stopping everything at once would save" (
+  seed: u64,
+  planner: Wiring,
+) {
   set_time_limit(120s)
   expect_no_needless_losses(crowded(seed), seed, planner)
 }
@@ -210,7 +213,7 @@ test "a coarse gauge or a late stop doesn't take a vital neighbor that the plan 
   expect world.crashed == []
 }
 
-test "nor one that waits for a saving, while a slow machine has had to go without it" {
+test "a coarse gauge doesn't take a neighbor that waits for a saving which a slow machine can't" {
   boxes: Boxes = [
     Box { watts: 100, stop_seconds: 100, wiring: left },
     Box { watts: 4, stop_seconds: 2, wiring: left },
@@ -315,7 +318,7 @@ test "no level costs a machine its power or its planner, and all come back" (
   expect world.has_proved_too_small() or world.hardware.all(machine => machine.is_on)
 }
 
-test "nor does one from a low charge, if stopping everything at once would save the machine" (
+test "no level costs a machine its power that stopping everything at once would save" (
   seed: u64,
   planner: Wiring?,
 ) {
@@ -323,6 +326,9 @@ test "nor does one from a low charge, if stopping everything at once would save 
   expect_no_needless_losses(crowded(seed).with_levels(seed), seed, planner)
 }
 
-test "nor in a second outage, which begins below the levels" (seed: u64, starts: u8) {
+test "no level costs a machine its power in a second outage, which begins below the levels" (
+  seed: u64,
+  starts: u8,
+) {
   expect_to_survive_a_second_outage(World(crowded(seed).with_levels(seed)), starts)
 }

@@ -39,7 +39,7 @@ test "a machine with two batteries runs until the second is nearly empty" {
   expect seconds(machines, [draining(0), draining(300_000)]) == [1430, 0]
 }
 
-test "it counts in full on the one that answers, and still drains a silent one for its neighbors" {
+test "a machine counts in full on its battery that answers, and still drains a silent one" {
   machines = [machine(200, 60s, [0, 1]), machine(100, 60s, [0])]
   expect seconds(machines, [silent(100_000), draining(300_000)]) == [1430, 430]
   expect seconds(machines[..1], [silent(300_000), draining(0)]) == [0]
@@ -249,7 +249,7 @@ test "machines that aren't on the planner's battery each last as long as their o
   expect with_planner(machines, [draining(40_000), full, full]) == [0, 0, 0, 0]
 }
 
-test "so does storage whose user has to go early" {
+test "storage that isn't on the planner's battery runs on, though its user has to go early" {
   machines = [machine(100, 300s, [1]), machine(10, 20s, [2]), machine(400, 20s, [0], needs: [1])]
   full = draining(360_000)
   expect with_planner(machines, [draining(71_000), full, full]) == [0, 280, 70]
@@ -279,7 +279,7 @@ test "a level gives way to a healthy supply, and no neighbor counts on that stop
   expect seconds(machines, [on_mains(0), on_mains(0)]) == [none, none]
 }
 
-test "it doesn't if the machine's storage has none, though a battery on mains is down to no level" {
+test "a level outranks a healthy supply if storage has none, but ignores a battery on mains" {
   storage = machine(100, 60s, [0])
   supplies = [draining(200_000), on_mains(0)]
   expect seconds([storage, machine(200, 20s, [0, 1], [0]).at_level(50)], supplies) == [1800, 100]
@@ -293,7 +293,7 @@ test "storage is told to stop at its level, so its users go before that, even on
   expect seconds(machines, [draining(100_000), on_mains(0)], [:up, :leaving(5s)]) == [5, none]
 }
 
-test "the charge that those users save puts the level off" {
+test "the charge that's saved by stopping its users puts off storage's level" {
   // The last one draws until 90 s before the level, so 500 W for 432 s is 36,000 J too much.
   machines = [
     machine(100, 60s, [0]).at_level(50),
@@ -336,7 +336,7 @@ test "shedding puts off a level, which puts off the next shedding" {
   expect seconds(machines, [draining(360_000), on_mains(0)])[1..] == [some(627), 297, 72]
 }
 
-test "so does another machine's last safe moment, or a stop for its rescue" {
+test "another machine's last safe moment, or a stop for its rescue, puts off a level" {
   // The user draws 400 W of right until 940 s, and the last machine has the other 164,000 J.
   batteries = ["left", "right"].map(name => Battery { name, watt_hours: 300 })
   machines = [
@@ -398,7 +398,7 @@ test "a neighbor waits for a stop that mains could call off only if that's over 
   }
 }
 
-test "that goes for a machine that's already stopping, since it may hang and then be spared" {
+test "a neighbor doesn't count on a stop that's under way, if mains could still call it off" {
   machines = [slow_on_left(), on_both(:normal)]
   for right in [draining(360_000), on_mains(0)] {
     expect seconds(machines, [draining(99_000), right], [:up, :leaving(20s)]) == [620, none]
@@ -411,13 +411,13 @@ test "a stop can't be called off if the machine's storage has only the neighbor'
   expect seconds(machines, [draining(360_000), draining(360_000)])[1..] == [some(1310), 960]
 }
 
-test "a quick neighbor still waits, and gains by a slow one that can't" {
+test "a quick neighbor waits for a stop that mains could call off, though a slow one can't" {
   // Left would last 1,000 s. The others then take 100,000 J and 156,000 J of it.
   machines = [slow_on_left(), machine(60, 10s, [0]), on_both(:normal).at_level(25)]
   expect seconds(machines, [draining(360_000), draining(360_000)]) == [690, 1713, 750]
 }
 
-test "a machine doesn't wait for a stop that would spare the planner's battery either" {
+test "a machine doesn't count on a stop on the planner's battery that mains could call off" {
   // The planner's battery lasts 1,200 s with the other left on.
   machines = [machine(100, 300s, [1]), machine(400, 20s, [0, 2]).at_level(20)]
   full = draining(360_000)
@@ -442,7 +442,7 @@ test "a closet with too many batteries to combine still allows for mains returni
   expect in_seconds(plan(closet, batteries.map(_ => draining(360_000)), [:up, :up])) == [890, 960]
 }
 
-test "so does one with too many machines to take their stops one by one" {
+test "a closet with too many machines to time one by one still allows for a return of mains" {
   machines = [slow_on_left()]
     + List.filled(each(40, 80), machine(0, 20s, [0, 1]))
     + [machine(200, 20s, [0, 1]).at_level(20), machine(200, 20s, [0, 1]).at_level(15)]
@@ -520,14 +520,14 @@ test "a plan saves just the machines that stopping everything at once would" (se
   expect_to_save_all_it_can(seed, [], uneven_closet)
 }
 
-test "it does so whichever batteries feed the planner" (seed: u64) {
+test "a plan saves all that it can, whichever batteries feed the planner" (seed: u64) {
   batteries: List<Size> = [0, 1, 2]
   wiring = 1 + Int(seed % 7)
   planner_batteries = batteries.filter(battery => (wiring >> battery) % 2 == 1)
   expect_to_save_all_it_can(seed, planner_batteries, uneven_closet)
 }
 
-test "it does so whatever levels the machines have" (seed: u64) {
+test "a plan saves all that it can, whatever levels the machines have" (seed: u64) {
   batteries: List<Size> = [0, 1, 2]
   wiring = Int(seed % 8)
   planner_batteries = batteries.filter(battery => (wiring >> battery) % 2 == 1)
@@ -691,7 +691,9 @@ test "a plan leaves time to save every machine, wherever mains returns just befo
   expect_time_after_returns(seed)
 }
 
-test "so does one that has too many machines or batteries to try every return" (seed: u64) {
+test "a plan leaves time to save every machine, in a closet too large to try every return" (
+  seed: u64,
+) {
   set_time_limit(120s)
   (small, supplies) = closet_with_enough(seed)
   var closet = copy small

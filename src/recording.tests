@@ -2,7 +2,8 @@ import random
 import ./closet { Watts }
 import ./samples { closet_of, machine }
 
-// The tenths of a watt-hour that a test gives, in the ticket's words, with none of the real code.
+// The tenths of a watt-hour that a test gives, by the rule in README.md, with none of the real
+// code.
 fn model(samples: [Sample], watts: Int, shared_by: Int, empty_at: Int) -> Int? {
   run = samples[..samples.find_where(sample => sample.percent <= empty_at) else samples.size]
   began = try run.find_where(sample => sample.percent < run[0].percent)
@@ -20,7 +21,7 @@ fn model(samples: [Sample], watts: Int, shared_by: Int, empty_at: Int) -> Int? {
 
 type Supplies = Int where 1 <= it <= 16
 
-test "a test is measured as the ticket says, however its gauge wanders" (
+test "a recorded test is measured as a plain model does it, however its gauge wanders" (
   seed: u64,
   watts: Watts,
   supplies: Supplies,

@@ -13,7 +13,7 @@ test "a machine with two supplies counts in full on each, until that battery's l
   expect joules(closet) == [(100 + 200 + 10) * 50, 200 * 30]
 }
 
-test "a percentage is rounded up, and lies above the empty level" {
+test "a reserve's percentage is rounded up, and lies above the empty level" {
   closet = Closet { ..closet_of([]), empty_at: 5 }
   one_percent = 3_600_000_000
   expect as_percent(closet, 0, one_percent) == 6

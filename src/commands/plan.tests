@@ -60,7 +60,7 @@ test "plan stops a neighbor at the last moment that saves a machine on a weak ba
   })
 }
 
-test "plan stops the neighbor at once, and warns, if some of the margin has to go" {
+test "plan stops a neighbor at once, and warns, if some of a machine's margin has to go" {
   with_tool(() => {
     write_closet(closets.nas_and_build())
     expect run_command("plan closet.json --charge left=21").stdout == """
@@ -309,7 +309,7 @@ test "plan waits for shedding that mains could call off only if that's over in t
   })
 }
 
-test "so it does for a level" {
+test "plan waits for a level that mains could call off only if that stop is over in time" {
   with_tool(() => {
     write_closet(closets.build_with_level(30))
     expect planned_rows()

@@ -23,7 +23,7 @@ test "a full disk doesn't stop a shutdown, and the record catches up" {
   })
 }
 
-test "a disk that hangs doesn't stop a shutdown either, and the record catches up" {
+test "a disk that hangs doesn't stop a shutdown, and the record catches up" {
   with_closet(() => {
     _ = start_watch()
     wait(1s)
@@ -87,7 +87,7 @@ test "a stop waits until a disk that's briefly busy has saved it" {
   })
 }
 
-test "a second copy refuses to start" {
+test "a second copy of watch refuses to start" {
   with_closet(() => {
     _ = start_watch()
     wait(1s)

@@ -235,7 +235,7 @@ test "a restart doesn't give a second grace period, whatever the clock is set to
   })
 }
 
-test "nor do several restarts" {
+test "several restarts of watch don't give a second grace period" {
   with_closet(() => {
     var watch = begin_hanging_stop()
     for _ in 0..2 {

@@ -74,7 +74,7 @@ test "a worn battery keeps off just its own machine, if is_on says that it's off
   })
 }
 
-test "with any other answer the reserve still wins, and only the latest answer counts" {
+test "a worn battery holds up restarts unless its machine's latest is_on exited with 1" {
   with_closet(() => {
     _ = watch_worn_left(`["nas", "printer"]`, Script { code: 1 })
     wait(30s)
@@ -99,7 +99,7 @@ test "a machine that was never told to stop holds up restarts, whatever is_on sa
   })
 }
 
-test "one that this run told to stop holds up nothing once it's off, though its stop hangs" {
+test "a machine whose stop hangs holds up no restart once is_on says that it's off" {
   with_closet(() => {
     var closet = nas_and_printer()
     closet.machine("printer").stop_seconds = 600
@@ -190,7 +190,7 @@ test "the log names no wait for a battery that only has to settle" {
   })
 }
 
-test "nor does it if no machine is owed a start" {
+test "the log names no wait for charge if no machine is owed a start" {
   with_closet(() => {
     watch = watch_worn_left("[]", Script { code: 2 })
     wait(10m)

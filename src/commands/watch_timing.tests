@@ -44,7 +44,7 @@ test "machines whose other battery fails silently are off before the one that an
   })
 }
 
-test "the battery that answers isn't measured by a load that the silent one may not share" {
+test "a battery isn't measured by a load that its silent partner may not share" {
   with_closet(() => {
     _ = outage_without_left()
     expect not run_command("check closet.json --state state").stdout.contains("measured")
@@ -72,14 +72,14 @@ test "a flicker of mains doesn't give a stop that hangs a second grace period" {
   })
 }
 
-test "nor one that keeps failing" {
+test "a flicker of mains doesn't give a stop that keeps failing a second grace period" {
   with_closet(() => {
     rig = flicker(Script { code: 255 }, 35.5s, 36.7s)
     expect rig.crashed == [] and commands().ends_with("stop-app force-app stop-nas")
   })
 }
 
-test "nas is off in time though mains returns to just right, and keeps build on" {
+test "a machine is off in time though mains returns to one battery, and keeps its neighbor on" {
   with_closet(() => {
     is_shed = each(true, false)
     var closet = if is_shed { closets.shed_build(120) } else { closets.build_with_level(30) }
@@ -127,7 +127,7 @@ test "a run that begins in an outage stops the machines of a battery that stays 
   })
 }
 
-test "nor does watch, though a reading that's rounded down makes nas look short" {
+test "watch stops no machine early for a planner's battery that it doesn't draw on" {
   with_closet(() => {
     write_closet(closets.planner_and_dns())
     var rig = Rig()
