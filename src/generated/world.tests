@@ -1,149 +1,12 @@
-// Runs the controller against generated closets, a second at a time. The closet has its own
-// physics, and judges each order by what's really on, and not by what the controller believes.
-import random
-import ./closet { Battery, Closet, Figure, Importance, Machine, Percent }
-import ./controller { Controller, Order }
-import ./gauge { Reading }
-import ./handover { Handover }
-import ./status { Command }
-
-// Some of up to four batteries, with a bit for each.
-pub type Wiring = Int where 1 <= it <= 15
-
-pub const left = 1
-pub const right = 2
-pub const both = 3
-
-// Which batteries these are in a closet of `count`. A wiring that's too large wraps around.
-fn picked(wiring: Wiring, count: Int) -> List<Size> {
-  bits = (wiring - 1) % ((1 << count) - 1) + 1
-  batteries: List<Size> = List.filled_by(count, battery => battery)
-  batteries.filter(battery => (bits >> battery) % 2 == 1)
-}
-
-pub type Temper = prompt | last_second | hangs | refuses
-pub type Load = Int where 0 <= it <= 900
-pub type StopSeconds = Int where 2 <= it <= 100
-pub type Seconds = Int where 0 <= it <= 120
-pub type SpareWattHours = Int where 0 <= it <= 20
-
-// Bit n of `needs` says that it needs machine n, if that's an earlier one.
-pub data Box {
-  watts: Load,
-  stop_seconds: StopSeconds,
-  wiring: Wiring,
-  importance: Importance = :normal,
-  needs: u8 = 0,
-  temper: Temper = :last_second,
-  level: Percent? = none,
-}
-
-pub type Boxes = List<Box> where 1 <= it.size <= 6
-
-pub type Spares = List<SpareWattHours> where 1 <= it.size <= 4
-
-// There's a battery for each spare, which is just large enough for a shutdown, plus that spare.
-pub data Design { boxes: Boxes, spares: Spares, is_measured: Bool = true }
-
-// Generated values lean toward small ones, so this draws crowded closets with uneven loads.
-pub fn crowded(seed: u64) -> Design {
-  var rng = random.new(seed), boxes = List<Box>()
-  battery_count = [1, 2, 2, 2, 3, 4][rng.below(6)]
-  for _ in 0..3 + rng.below(4) {
-    boxes.push(Box {
-      watts: 1 + rng.below(if rng.below(2) == 0 { 30 } else { 900 }),
-      stop_seconds: 2 + rng.below(99),
-      wiring: 1 + rng.below((1 << battery_count) - 1),
-      importance: Importance.all[rng.below(3)],
-      needs: u8(rng.below(256) & rng.below(256)),
-      temper: Temper.all[rng.below(4)],
-    })
-  }
-
-  spares = List.filled_by(battery_count, _ => SpareWattHours(rng.below(21)))
-  Design { boxes, spares, is_measured: rng.below(2) == 0 }
-}
-
-// Gives about half of the machines a level.
-pub fn Design.with_levels(take self, seed: u64) -> Design {
-  var rng = random.new(seed +% 1)
-  for edit box in @boxes {
-    if rng.below(2) == 0 { box.level = rng.below(101) }
-  }
-
-  self
-}
-
-fn Design.closet(self, planner: Wiring?) -> Closet {
-  var machines = List<Machine>()
-  for index, box in @boxes {
-    var needs = Set<Size>()
-    for need in 0..index {
-      if (box.needs >> need) % 2 == 1 { needs.extend([Size(need)] + machines[need].needs) }
-    }
-
-    machines.push(Machine {
-      name: "{index}",
-      watts: box.watts,
-      importance: box.importance,
-      stop_time: box.stop_seconds * 1s,
-      batteries: picked(box.wiring, @spares.size),
-      needs: needs.keys(),
-      level: box.level,
-    })
-  }
-
-  var closet = Closet {
-    batteries: List.filled_by(@spares.size, battery => {
-      Battery { name: "{battery}", watt_hours: 1, other_watts: 5, may_measure: @is_measured }
-    }),
-    machines,
-    planner_batteries: if planner is some(wiring) { picked(wiring, @spares.size) } else { [] },
-    poll_interval: 2s,
-    margin: 7s,
-    empty_at: 0,
-    settle_time: 4s,
-  }
-
-  for battery, spare in @spares {
-    closet.batteries[battery].watt_hours = reserve_joules(closet, battery) / 3600 + 1 + spare
-  }
-
-  closet
-}
-
-// The second at which each grace period would end if everything were stopped now, users first.
-fn grace_ends(machines: [Machine]) -> List<Int> {
-  var ends = List.filled(machines.size, 0)
-  for index in reverse 0..machines.size {
-    for user in index + 1..machines.size {
-      if machines[user].needs.has(index) { ends[index] = max(ends[index], ends[user]) }
-    }
-
-    ends[index] += machines[index].stop_time.seconds()
-  }
-
-  ends
-}
-
-// What NOTES.md says that a battery must hold for a restart, with none of the planner's code.
-fn reserve_joules(closet: Closet, battery: Size) -> Int {
-  ends = grace_ends(closet.machines).map(end => end + closet.margin.seconds())
-  var joules = 0, second = 0
-  loop {
-    var watts = Int(closet.batteries[battery].other_watts), is_over = true
-    for index, machine in closet.machines {
-      if second < ends[index] and closet.planner_batteries.has(battery) { is_over = false }
-      if not machine.batteries.has(battery) { continue }
-      if second < ends[index] { is_over = false }
-      if second < ends[index] or machine.batteries.size > 1 { watts += machine.watts }
-    }
-
-    if is_over { return joules }
-    joules += watts
-    second += 1
-  }
-}
+// Runs the controller against a generated closet that has its own physics, a second at a time. The
+// referee judges each order along the way.
+import /src/closet { Closet, Figure, Percent }
+import /src/controller { Controller, Order }
+import /src/gauge { Reading }
+import /src/handover { Handover }
+import /src/status { Command }
+import ./designs { Box, Design, Wiring, picked }
+import ./referee
 
 // How a battery really was when it last answered this run of the planner. It has said the same of
 // its mains power, with no long silence, ever since `steady_since`.
@@ -211,7 +74,7 @@ pub fn World.new(design: Design, planner: Wiring? = none) -> World {
   world
 }
 
-fn World.batteries(self) -> List<Size> { List.filled_by(@joules.size, battery => battery) }
+pub fn World.batteries(self) -> List<Size> { List.filled_by(@joules.size, battery => battery) }
 
 fn World.capacity(self, battery: Size) -> F64 { F64(@closet.batteries[battery].watt_hours * 3600) }
 
@@ -221,13 +84,13 @@ fn World.live_supplies(self, machine: Size) -> List<Size> {
   @batteries_of(machine).filter(battery => @has_mains[battery] or @joules[battery] > 0.0)
 }
 
-fn World.may_stay_on(self, machine: Size, has_mains: [Bool]) -> Bool {
+pub fn World.may_stay_on(self, machine: Size, has_mains: [Bool]) -> Bool {
   ([machine] + @closet.machines[machine].needs).all(each => {
     @batteries_of(each).any(battery => has_mains[battery])
   })
 }
 
-fn World.feeds_planner(self, is_live: fn(Size) -> Bool) -> Bool {
+pub fn World.feeds_planner(self, is_live: fn(Size) -> Bool) -> Bool {
   @closet.planner_batteries.is_empty() or @closet.planner_batteries.any(is_live)
 }
 
@@ -280,27 +143,9 @@ fn World.tick_with_planner(edit self) {
     has_news = @finish_jobs()
   }
 
-  for machine in 0..@boxes.size { expect not @outstays_its_level(machine) }
+  referee.judge_levels(self)
   @flow()
   @now += 1
-}
-
-// Its level has been seen, and nothing excuses it, but neither it nor a user is on its way down.
-fn World.outstays_its_level(self, machine: Size) -> Bool {
-  level = @boxes[machine].level else return false
-  is_low = @batteries_of(machine).any(battery => {
-    @recent_answer(battery) is some(answer) and not answer.has_mains and answer.percent <= level
-  })
-
-  is_fed = ([machine] + @closet.machines[machine].needs).all(each => {
-    @looks_healthy(each) or @is_unwatched(each)
-  })
-
-  is_under_way = @hardware[machine].told_at is not none or any user in 0..@boxes.size {
-    @closet.machines[user].needs.has(machine) and @hardware[user].told_at is not none
-  }
-
-  is_low and not is_fed and @is_plainly_on(machine) and not is_under_way
 }
 
 fn World.finish_stopping(edit self) {
@@ -346,12 +191,7 @@ pub fn World.boot(edit self, machine: Size) {
   @hardware[machine].booted_at = @now
 }
 
-// It's on, and a probe has had time to find that out.
-fn World.is_plainly_on(self, machine: Size) -> Bool {
-  @hardware[machine].is_on and not (@hardware[machine].booted_at is some(time) and @now < time + 2)
-}
-
-fn World.recent_answer(self, battery: Size) -> Answer? {
+pub fn World.recent_answer(self, battery: Size) -> Answer? {
   answer = try @last_answers[battery]
   if @now - answer.at < silence_seconds { answer } else { none }
 }
@@ -365,7 +205,7 @@ fn World.finish_jobs(edit self) -> Bool {
   has_finished
 }
 
-fn World.is_plainly_off(self, machine: Size) -> Bool {
+pub fn World.is_plainly_off(self, machine: Size) -> Bool {
   @answers_at_once_if_off and not @hardware[machine].is_on
 }
 
@@ -397,7 +237,7 @@ fn World.flow(edit self) {
     if live.is_empty() {
       @hardware[machine].is_on = false
       @crashed.push(machine)
-      if @looks_healthy(machine) or @is_unwatched(machine) { @has_unseen_crash = true }
+      if referee.passes_for_healthy(self, machine) { @has_unseen_crash = true }
     }
   }
 
@@ -408,77 +248,21 @@ fn World.flow(edit self) {
   }
 }
 
-pub fn World.grace_is_over(self, machine: Size) -> Bool {
-  @hardware[machine].told_at is some(time) and time + @boxes[machine].stop_seconds <= @now
-}
-
-// It has had a whole grace period since it was last started, even if it was then spared.
-fn World.has_had_its_grace(self, machine: Size) -> Bool {
-  @hardware[machine].first_told_at() is some(time) and time + @boxes[machine].stop_seconds <= @now
-}
-
-fn Hardware.first_told_at(self) -> Int? { @told_at else @spared_told_at }
-
-fn World.looks_healthy(self, machine: Size) -> Bool {
-  @batteries_of(machine).any(battery => @recent_answer(battery)?.has_mains == true)
-}
-
-// One of its batteries has never answered, and the planner has no reason yet to think it's empty.
-fn World.is_unwatched(self, machine: Size) -> Bool {
-  @batteries_of(machine).any(battery => @last_answers[battery] is none)
-    and (@now - @began < silence_seconds or @last_answers.all(answer => answer?.has_mains != false))
-}
-
-fn World.is_unheard_of(self, machine: Size) -> Bool {
-  @left_off.has(@closet.machines[machine].name)
-    and @batteries_of(machine).all(battery => @last_answers[battery] is none)
-}
-
-// Whether this much of a battery's figure, if it has one, would fall short of its reserve.
-fn World.is_short_by_its_figure(self, battery: Size, percent: Percent) -> Bool {
-  @controller.figures.get("{battery}") is some(figure)
-    and figure.units * 360 * percent < reserve_joules(@closet, battery) * 100
-}
-
-// A coarse gauge can measure a battery a little low, and these have little to spare. Restarts can't
-// count on it then.
-pub fn World.has_proved_too_small(self) -> Bool {
-  @batteries().any(battery => @is_short_by_its_figure(battery, 100))
-}
-
-fn World.holds_reserve(self, battery: Size) -> Bool {
-  @recent_answer(battery) is some(answer)
-    and answer.has_mains
-    and @now - answer.steady_since >= @closet.settle_time.seconds()
-    and answer.joules >= F64(reserve_joules(@closet, battery))
-    and not @is_short_by_its_figure(battery, answer.percent)
-}
-
-fn World.holds_reserve_for(self, machine: Size) -> Bool {
-  @batteries_of(machine).any(battery => @holds_reserve(battery))
-}
+pub fn Hardware.first_told_at(self) -> Int? { @told_at else @spared_told_at }
 
 fn World.obey(edit self, order: Order) {
   @controller.begin(order)
   machine = order.machine
-  needs = @closet.machines[machine].needs
   :send(command) = order.move else {
     spared_told_at = @hardware[machine].first_told_at()
     @hardware[machine] = Hardware { ..@hardware[machine], told_at: none, spared_told_at, job: none }
     return
   }
 
-  if command is not :start {
-    expect not @looks_healthy(machine) or needs.any(need => not @looks_healthy(need))
-  }
-
+  referee.judge_command(self, machine, command)
   var seconds = 1
   match command {
     :stop => {
-      for user, its in @closet.machines {
-        if its.needs.has(machine) { expect not @is_plainly_on(user) or @has_had_its_grace(user) }
-      }
-
       @hardware[machine].told_at = @hardware[machine].first_told_at() else @now
       seconds = match @boxes[machine].temper {
         :prompt | :refuses => 1
@@ -495,20 +279,8 @@ fn World.obey(edit self, order: Order) {
         seconds = off_at - @now
       }
     }
-    :force_off => {
-      expect @has_had_its_grace(machine)
-      @hardware[machine].told_at = @hardware[machine].first_told_at()
-    }
+    :force_off => @hardware[machine].told_at = @hardware[machine].first_told_at()
     :start => {
-      expect @has_unseen_crash or needs.all(need => @hardware[need].is_on)
-      expect @hardware[machine].off_at is none  // It would miss the start.
-      expect @holds_reserve_for(machine) and @feeds_planner(battery => @holds_reserve(battery))
-      for other in 0..@boxes.size {
-        if @is_plainly_on(other) and not @grace_is_over(other) {
-          expect @holds_reserve_for(other) or @is_unheard_of(other)
-        }
-      }
-
       if not @broken.has((machine, :start)) { @hardware[machine].is_on = true }
       @hardware[machine].spared_told_at = none
       @starts += 1
@@ -557,50 +329,6 @@ pub fn World.at_charge(design: Design, percents: [Percent], planner: Wiring? = n
   }
 
   world
-}
-
-// The second at which each machine would be off if all that may be stopped were stopped now, users
-// first, and each hung until it was forced off. It's none for one that has to stay on.
-pub fn World.off_seconds(self, has_mains: [Bool]) -> List<Int?> {
-  var machines = copy @closet.machines
-  for index, edit machine in machines {
-    if @is_plainly_off(index) { machine.stop_time = 0s }
-  }
-
-  ends = grace_ends(machines)
-  List.filled_by(machines.size, index => {
-    if @may_stay_on(index, has_mains) { none } else { some(ends[index] + 1) }
-  })
-}
-
-// Which machines that would save, worked out with none of the planner's code. So that it never
-// counts on a fraction, shares are rounded up, and a battery that can't last a second is empty.
-pub fn World.saved_by_stopping_now(self, has_mains: [Bool]) -> List<Bool> {
-  off_seconds = @off_seconds(has_mains)
-  var joules = copy @joules, is_live = @lit(), is_saved = @boxes.map(_ => true), second = 0
-  while off_seconds.any(end => end is some(time) and second < time) {
-    var watts = joules.map(_ => 5.0)
-    for index, box in @boxes {
-      if off_seconds[index] is some(end) and end <= second { continue }
-      live = @batteries_of(index).filter(battery => is_live[battery])
-      is_abandoned = off_seconds[index] is not none and not @feeds_planner(each => is_live[each])
-      if live.is_empty() or is_abandoned { is_saved[index] = false }
-      for battery in live { watts[battery] += F64(box.watts.ceil_div(live.size)) }
-    }
-
-    spent = @batteries().first_where(battery => {
-      is_live[battery] and not has_mains[battery] and joules[battery] < watts[battery]
-    })
-
-    if spent is some(battery) {
-      is_live[battery] = false
-    } else {
-      for battery in 0..joules.size { joules[battery] -= watts[battery] }
-      second += 1
-    }
-  }
-
-  is_saved
 }
 
 // The new planner knows only what the old one saved.

@@ -1,10 +1,10 @@
-// Takes generated closets through outages. src/world.tests judges each order along the way.
+// Takes generated closets through outages. The referee judges each order along the way.
 import random
-import ./closet { Percent }
-import ./world {
-  Box, Boxes, Design, Overstatement, Seconds, Wiring, World, both, crowded, left, recovery_seconds,
-  right,
-}
+import /src/closet { Percent }
+import ./designs { Box, Boxes, Design, Seconds, Wiring, both, crowded, left, right }
+import ./models
+import ./referee { has_proved_too_small }
+import ./world { Overstatement, World, recovery_seconds }
 
 test "no machine loses power while it's on, and all come back" (
   design: Design,
@@ -16,7 +16,7 @@ test "no machine loses power while it's on, and all come back" (
   world.run_until_empty(world.dark())
   world.run(world.lit(), recovery_seconds)
   expect world.crashed == []
-  expect world.has_proved_too_small() or world.hardware.all(machine => machine.is_on)
+  expect has_proved_too_small(world) or world.hardware.all(machine => machine.is_on)
 }
 
 test "no machine loses power when only some batteries run out" (design: Design, failed: Wiring) {
@@ -74,7 +74,7 @@ test "all that must stop are off before the planner's own batteries run out, and
   world.run_until_empty(if failed is some(wiring) { world.lit_but(wiring) } else { world.dark() })
   world.run(world.lit(), recovery_seconds)
   expect world.abandoned == [] and world.crashed == []
-  expect world.has_proved_too_small() or world.hardware.all(machine => machine.is_on)
+  expect has_proved_too_small(world) or world.hardware.all(machine => machine.is_on)
 }
 
 test "the power can fail again just after any restart" (design: Design, starts: u8) {
@@ -111,7 +111,7 @@ test "orders follow the rules however the power comes and goes" (design: Design,
   }
 
   world.run(world.lit(), recovery_seconds)
-  if world.has_proved_too_small() { return }
+  if has_proved_too_small(world) { return }
   expect world.has_unseen_crash or world.hardware.all(machine => machine.is_on)
 }
 
@@ -156,7 +156,7 @@ test "a new plan doesn't let a machine with two supplies drain one that another 
 // once would save them.
 fn needless_losses(take world: World, failed: Wiring) -> List<Size> {
   has_mains = world.lit_but(failed)
-  is_savable = world.saved_by_stopping_now(has_mains)
+  is_savable = models.saved_by_stopping_now(world, has_mains)
   world.run_until_empty(has_mains)
   (world.crashed + world.abandoned).filter(machine => is_savable[machine])
 }
@@ -255,7 +255,7 @@ test "a battery that stays dead keeps off just the machines that have no other, 
   for outage in [0, death.later_outage] {
     world.run(world.dark(), outage)
     world.run(world.lit_but(left), patience)
-    if world.has_proved_too_small() { return }
+    if has_proved_too_small(world) { return }
     expect world.hardware.map(machine => machine.is_on) == should_run
   }
 }
@@ -315,7 +315,7 @@ test "no level costs a machine its power or its planner, and all come back" (
   world.run_until_empty(if failed is some(wiring) { world.lit_but(wiring) } else { world.dark() })
   world.run(world.lit(), recovery_seconds)
   expect world.abandoned == [] and world.crashed == []
-  expect world.has_proved_too_small() or world.hardware.all(machine => machine.is_on)
+  expect has_proved_too_small(world) or world.hardware.all(machine => machine.is_on)
 }
 
 test "no level costs a machine its power that stopping everything at once would save" (

@@ -1,12 +1,12 @@
 // Has things go wrong midway through a shutdown or a restart that could still go well.
 import random
-import ./closet { Percent }
-import ./handover { Handover }
-import ./status { Command }
-import ./world {
-  Box, Boxes, Design, Overstatement, Seconds, Wiring, World, crowded, left, recovery_seconds,
-  silence_seconds,
-}
+import /src/closet { Percent }
+import /src/handover { Handover }
+import /src/status { Command }
+import ./designs { Box, Boxes, Design, Seconds, Wiring, crowded, left }
+import ./models
+import ./referee { has_proved_too_small }
+import ./world { Overstatement, World, recovery_seconds, silence_seconds }
 
 type Count = Int where 1 <= it <= 6
 type Pick = Int where 0 <= it <= 5
@@ -32,7 +32,7 @@ fn World.into_restart(edit self, midway: Midway) {
     if @starts < wanted { @run(@lit(), 1) }
   }
 
-  expect @starts >= wanted or @has_proved_too_small()
+  expect @starts >= wanted or has_proved_too_small(self)
   @run(@lit(), midway.lag % 5)  // A start takes only three seconds.
 }
 
@@ -43,7 +43,7 @@ fn World.has_nothing_to_hand_over(self) -> Bool {
 
 fn World.expect_all_back(edit self) {
   @run(@lit(), recovery_seconds)
-  if @has_proved_too_small() { return }
+  if has_proved_too_small(self) { return }
   expect @hardware.all(its => its.is_on) and @has_nothing_to_hand_over()
 }
 
@@ -129,7 +129,7 @@ test "levels change nothing while no battery has shown an outage, whichever fall
   }
 }
 
-// The world judges that no force comes early.
+// The referee judges that no force comes early.
 test "no restart puts off a force, though the batteries are slow to answer the new run" (
   seed: u64,
   midway: Midway,
@@ -171,8 +171,8 @@ test "batteries that are silent to new runs in an outage have their machines sto
 
   if seed % 2 == 0 { world.restart_planner() } else { world.reboot_planner() }
   world.run(world.dark(), silence_seconds)
-  must_be_saved = world.saved_by_stopping_now(world.dark())
-  off_seconds = world.off_seconds(world.dark())
+  must_be_saved = models.saved_by_stopping_now(world, world.dark())
+  off_seconds = models.off_seconds(world, world.dark())
   lost = copy world.crashed
   for second in 1..=world.boxes.sum(box => box.stop_seconds) + 2 {
     world.run(world.dark(), 1)
@@ -197,7 +197,7 @@ test "a planner whose computer reboots during a shutdown saves what it can" (
 
   // The charge may not cover a straggler's second grace period, which the next test shows.
   must_be_saved = if world.has_straggler() {
-    world.saved_by_stopping_now(world.dark())
+    models.saved_by_stopping_now(world, world.dark())
   } else {
     world.boxes.map(_ => true)
   }
@@ -286,7 +286,7 @@ test "all come back if the planner only saw the outage begin, however often it's
   world.expect_all_back()
 
   // Then the doubt is over.
-  if world.has_proved_too_small() { return }
+  if has_proved_too_small(world) { return }
   starts = world.starts
   world.restart_planner()
   world.run(world.lit(), recovery_seconds)
@@ -362,7 +362,7 @@ test "a battery that fails silently costs no machine its power, if the others co
   // That's as soon as the silence can be noticed.
   world.run(world.dark(), silence_seconds)
   lost = world.crashed + world.abandoned
-  is_savable = world.saved_by_stopping_now(world.dark())
+  is_savable = models.saved_by_stopping_now(world, world.dark())
   world.run_until_empty(world.dark())
   expect (world.crashed + world.abandoned).all(each => lost.has(each) or not is_savable[each])
 }
@@ -554,7 +554,7 @@ test "orders follow the rules through any mishaps, if machines have levels" (
   go_through_mishaps(crowded(seed).with_levels(seed), seed, planner)
 }
 
-// Machines may crash here, but the world still judges every order.
+// Machines may crash here, but the referee still judges every order.
 fn go_through_mishaps(design: Design, seed: u64, planner: Wiring?) {
   var world = World(design, planner), rng = random.new(~seed)
   world.answers_at_once_if_off = rng.below(2) == 0
@@ -567,7 +567,7 @@ fn go_through_mishaps(design: Design, seed: u64, planner: Wiring?) {
   world.broken = []
   world.worn = []
   world.run(world.lit(), recovery_seconds)
-  if world.has_proved_too_small() { return }
+  if has_proved_too_small(world) { return }
   expect world.has_nothing_to_hand_over()
   expect world.has_unseen_crash or world.hardware.all(its => its.is_on)
 }
