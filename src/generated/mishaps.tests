@@ -1,10 +1,13 @@
 // Has things go wrong midway through a shutdown or a restart that could still go well.
 import random
 import /src/closet { Percent }
-import /src/handover { Handover }
 import /src/status { Command }
 import ./designs { Box, Boxes, Design, Seconds, Wiring, crowded, left }
 import ./models
+import ./outcomes {
+  expect_all_back, expect_no_losses, expect_on_if_able, expect_on_unless_only_on_left,
+  expect_true_figures,
+}
 import ./referee { has_proved_too_small }
 import ./world { Overstatement, World, recovery_seconds, silence_seconds }
 
@@ -34,17 +37,6 @@ fn World.into_restart(edit self, midway: Midway) {
 
   expect @starts >= wanted or has_proved_too_small(self)
   @run(@lit(), midway.lag % 5)  // A start takes only three seconds.
-}
-
-// Apart from what the batteries were measured to hold.
-fn World.has_nothing_to_hand_over(self) -> Bool {
-  Handover { ..@controller.handover(), figures: Map() } == Handover {}
-}
-
-fn World.expect_all_back(edit self) {
-  @run(@lit(), recovery_seconds)
-  if has_proved_too_small(self) { return }
-  expect @hardware.all(its => its.is_on) and @has_nothing_to_hand_over()
 }
 
 // Whether a machine has been told to stop, and will have to be forced off.
@@ -80,7 +72,7 @@ fn restart_during_shutdown(seed: u64, midway: Midway, runs: [Lag]) -> List<Size>
   world.run_until_empty(world.dark())
   expect has_cut_a_last_force or world.crashed == []
   crashed = world.crashed
-  world.expect_all_back()
+  expect_all_back(edit world)
   crashed
 }
 
@@ -104,7 +96,7 @@ test "no level costs a machine its power if the planner is restarted, or batteri
   world.silence(silent)
   world.run_until_empty(world.dark())
   world.silence(none)
-  world.expect_all_back()
+  expect_all_back(edit world)
   expect world.crashed == []
 }
 
@@ -205,7 +197,7 @@ test "a planner whose computer reboots during a shutdown saves what it can" (
   world.reboot_planner()
   world.run_until_empty(world.dark())
   expect world.crashed.filter(machine => must_be_saved[machine]) == []
-  world.expect_all_back()
+  expect_all_back(edit world)
 }
 
 // Rule 5 gives way to rules 1 and 4 here, as README.md says.
@@ -230,7 +222,7 @@ test "a planner that's restarted as the power returns brings back what's still s
   var world = World(crowded(seed))
   world.into_shutdown(midway)
   world.restart_planner()
-  world.expect_all_back()
+  expect_all_back(edit world)
   expect world.crashed == []
 }
 
@@ -247,7 +239,7 @@ test "a planner that's restarted during a restart finishes it, or copes with ano
     world.run_until_empty(world.dark())
   }
 
-  world.expect_all_back()
+  expect_all_back(edit world)
   expect world.crashed == []
 }
 
@@ -264,7 +256,7 @@ test "whatever is lost while the planner is down comes back, and not before what
     world.restart_planner()
   }
 
-  world.expect_all_back()
+  expect_all_back(edit world)
 }
 
 test "all come back if the planner only saw the outage begin, however often it's then restarted" (
@@ -283,7 +275,7 @@ test "all come back if the planner only saw the outage begin, however often it's
     world.restart_planner()
   }
 
-  world.expect_all_back()
+  expect_all_back(edit world)
 
   // Then the doubt is over.
   if has_proved_too_small(world) { return }
@@ -311,9 +303,9 @@ test "no machine loses power however mains flickers during a shutdown" (
   }
 
   world.run_until_empty(world.dark())
-  expect world.crashed == [] and world.abandoned == []
+  expect_no_losses(world)
   world.worn = []
-  world.expect_all_back()
+  expect_all_back(edit world)
 }
 
 test "batteries that fall silent during a shutdown cost no machine its power" (
@@ -326,7 +318,7 @@ test "batteries that fall silent during a shutdown cost no machine its power" (
   world.silence(silent)
   world.run_until_empty(world.dark())
   world.silence(none)
-  world.expect_all_back()
+  expect_all_back(edit world)
   expect world.crashed == []
 }
 
@@ -342,7 +334,7 @@ test "batteries that fall silent during a restart crash nothing, even if mains t
   world.run(world.lit(), next_outage)
   world.run_until_empty(world.dark())
   world.silence(none)
-  world.expect_all_back()
+  expect_all_back(edit world)
   expect world.crashed == []
 }
 
@@ -382,13 +374,7 @@ test "a battery whose partner falls silent gets a true figure or none" (
   world.silence(left)
   if is_dead { world.joules[0] = 0.0 }
   if restarts_planner { world.restart_planner() }
-  tenths = world.closet.batteries[1].watt_hours * 10
-  while world.joules[1] > 0.0 and world.now < 2000 {
-    world.run(world.dark(), 1)
-    if world.controller.figures.get("1") is some(figure) {
-      expect tenths * 9 / 10 <= figure.units <= tenths * 11 / 10
-    }
-  }
+  expect_true_figures(edit world, battery: 1)
 }
 
 test "machines that boot by themselves are stopped again in time, users first" (
@@ -406,7 +392,7 @@ test "machines that boot by themselves are stopped again in time, users first" (
 
   world.run_until_empty(world.dark())
   world.broken = []
-  world.expect_all_back()
+  expect_all_back(edit world)
   expect world.crashed == []
 }
 
@@ -415,7 +401,7 @@ test "a force_off that fails once is sent again, within the margin" (seed: u64) 
   for machine in 0..world.boxes.size { world.broken.push((machine, :force_off)) }
   world.mends_after_a_failure = true
   world.run_until_empty(world.dark())
-  world.expect_all_back()
+  expect_all_back(edit world)
   expect world.crashed == []
 }
 
@@ -431,7 +417,7 @@ test "a machine that can't be forced off doesn't keep its storage from stopping"
   var world = World(design)
   world.broken = [(stuck, :force_off)]
   world.run_until_empty(world.dark())
-  world.expect_all_back()
+  expect_all_back(edit world)
   expect world.crashed.filter(machine => machine != stuck) == []
 }
 
@@ -463,10 +449,7 @@ test "starts that fail, however slowly, keep off just their own machines and the
 
   // That's time for the stage that's under way, the wait for a retry, and a stage for each machine.
   world.run(world.lit(), 90 + 30 + 90 * world.boxes.size)
-  for index, machine in world.closet.machines {
-    should_run = is_sound[index] and machine.needs.all(need => is_sound[need])
-    expect world.hardware[index].is_on == should_run
-  }
+  expect_on_if_able(world, is_sound)
 }
 
 test "a battery that never charges keeps off just the machines that have no other, and their users" (
@@ -493,11 +476,7 @@ test "a battery that never charges keeps off just the machines that have no othe
   }
 
   world.run(world.lit(), recovery_seconds)
-  has_another = world.boxes.map(box => box.wiring != left)
-  for index, machine in world.closet.machines {
-    should_run = has_another[index] and machine.needs.all(need => has_another[need])
-    expect world.hardware[index].is_on == should_run
-  }
+  expect_on_unless_only_on_left(world)
 }
 
 type Mishap =
@@ -566,10 +545,7 @@ fn go_through_mishaps(design: Design, seed: u64, planner: Wiring?) {
   world.silence(none)
   world.broken = []
   world.worn = []
-  world.run(world.lit(), recovery_seconds)
-  if has_proved_too_small(world) { return }
-  expect world.has_nothing_to_hand_over()
-  expect world.has_unseen_crash or world.hardware.all(its => its.is_on)
+  expect_all_back(edit world, excuses_unseen_crashes: true)
 }
 
 test "worn batteries with true figures fare just as if they were listed right, through any mishaps" (

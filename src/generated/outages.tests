@@ -3,6 +3,9 @@ import random
 import /src/closet { Percent }
 import ./designs { Box, Boxes, Design, Seconds, Wiring, both, crowded, left, right }
 import ./models
+import ./outcomes {
+  expect_all_back, expect_no_losses, expect_on_unless_only_on_left, expect_true_figures,
+}
 import ./referee { has_proved_too_small }
 import ./world { Overstatement, World, recovery_seconds }
 
@@ -14,9 +17,8 @@ test "no machine loses power while it's on, and all come back" (
   var world = World(design)
   world.run(world.lit_but(first_to_fail), head_start)
   world.run_until_empty(world.dark())
-  world.run(world.lit(), recovery_seconds)
-  expect world.crashed == []
-  expect has_proved_too_small(world) or world.hardware.all(machine => machine.is_on)
+  expect_all_back(edit world)
+  expect_no_losses(world)
 }
 
 test "no machine loses power when only some batteries run out" (design: Design, failed: Wiring) {
@@ -55,7 +57,7 @@ test "no machine loses power or its planner, whenever mains returns to just some
     if world.is_further_than(before) {
       var relieved = copy before
       relieved.run_until_empty(relieved.lit_but(1 + rng.below((1 << design.spares.size) - 2)))
-      expect relieved.crashed == [] and relieved.abandoned == []
+      expect_no_losses(relieved)
     }
   }
 }
@@ -70,11 +72,13 @@ test "all that must stop are off before the planner's own batteries run out, and
   planner: Wiring,
   failed: Wiring?,
 ) {
-  var world = World(crowded(seed), planner)
+  expect_to_survive_an_outage(World(crowded(seed), planner), failed)
+}
+
+fn expect_to_survive_an_outage(take world: World, failed: Wiring?) {
   world.run_until_empty(if failed is some(wiring) { world.lit_but(wiring) } else { world.dark() })
-  world.run(world.lit(), recovery_seconds)
-  expect world.abandoned == [] and world.crashed == []
-  expect has_proved_too_small(world) or world.hardware.all(machine => machine.is_on)
+  expect_all_back(edit world)
+  expect_no_losses(world)
 }
 
 test "the power can fail again just after any restart" (design: Design, starts: u8) {
@@ -97,7 +101,7 @@ fn expect_to_survive_a_second_outage(take world: World, starts: u8) {
   }
 
   world.run_until_empty(world.dark())
-  expect world.abandoned == [] and world.crashed == []
+  expect_no_losses(world)
 }
 
 data Spell { has_mains: [Bool; 4], seconds: Seconds }
@@ -110,9 +114,7 @@ test "orders follow the rules however the power comes and goes" (design: Design,
     world.run(spell.has_mains[..design.spares.size], spell.seconds)
   }
 
-  world.run(world.lit(), recovery_seconds)
-  if has_proved_too_small(world) { return }
-  expect world.has_unseen_crash or world.hardware.all(machine => machine.is_on)
+  expect_all_back(edit world, excuses_unseen_crashes: true)
 }
 
 fn crashes_in_outage(design: Design) -> Int {
@@ -245,18 +247,13 @@ test "a battery that stays dead keeps off just the machines that have no other, 
   world.answers[0] = death.still_answers
   if death.restarts_planner { world.restart_planner() }
 
-  has_another = world.boxes.map(box => box.wiring != left)
-  should_run = List.filled_by(has_another.size, machine => {
-    has_another[machine] and world.closet.machines[machine].needs.all(need => has_another[need])
-  })
-
   // Left's machines may first be stopped once more, one after another.
   patience = recovery_seconds + world.boxes.sum(box => box.stop_seconds)
   for outage in [0, death.later_outage] {
     world.run(world.dark(), outage)
     world.run(world.lit_but(left), patience)
     if has_proved_too_small(world) { return }
-    expect world.hardware.map(machine => machine.is_on) == should_run
+    expect_on_unless_only_on_left(world)
   }
 }
 
@@ -277,7 +274,6 @@ test "a worn battery whose figure is true crashes nothing that's saved with no m
   expect worn.crashed.filter(machine => not listed_right.crashed.has(machine)) == []
 }
 
-// Each end of a fall of ten points or more is read to within one.
 test "a battery's figure is within a tenth of what it really holds" (
   seed: u64,
   listed: Overstatement,
@@ -285,15 +281,7 @@ test "a battery's figure is within a tenth of what it really holds" (
   design = crowded(seed)
   var world = World(Design { boxes: design.boxes, spares: design.spares[..1] })
   world.overstate(listed, has_true_figures: false)
-  world.has_mains = world.dark()
-  tenths = world.closet.batteries[0].watt_hours * 10
-  while world.joules[0] > 0.0 and world.now < 2000 {
-    world.tick()
-    if world.controller.figures.get("0") is some(figure) {
-      expect tenths * 9 / 10 <= figure.units <= tenths * 11 / 10
-    }
-  }
-
+  expect_true_figures(edit world, battery: 0)
   expect world.joules[0] > 0.0 or world.controller.figures.has("0")
 }
 
@@ -311,11 +299,7 @@ test "no level costs a machine its power or its planner, and all come back" (
   planner: Wiring?,
   failed: Wiring?,
 ) {
-  var world = World(crowded(seed).with_levels(seed), planner)
-  world.run_until_empty(if failed is some(wiring) { world.lit_but(wiring) } else { world.dark() })
-  world.run(world.lit(), recovery_seconds)
-  expect world.abandoned == [] and world.crashed == []
-  expect has_proved_too_small(world) or world.hardware.all(machine => machine.is_on)
+  expect_to_survive_an_outage(World(crowded(seed).with_levels(seed), planner), failed)
 }
 
 test "no level costs a machine its power that stopping everything at once would save" (
