@@ -104,6 +104,18 @@ test "levels change nothing while no battery has shown an outage, whichever fall
   seed: u64,
   silent: Wiring,
 ) {
+  expect first_change_by_levels(seed, silent) is none
+}
+
+// README.md gives this as a limit. The plan for a return of mains includes a rescue if that return
+// keeps on a machine that has a level, even a level that doesn't count yet.
+test "a level can bring a rescue forward while batteries that were on mains are silent" {
+  expect first_change_by_levels(704482308055257435, 14) == 19
+}
+
+// The first second at which a closet on mains fares differently for having levels, while these
+// batteries keep falling silent.
+fn first_change_by_levels(seed: u64, silent: Wiring) -> Int? {
   var rng = random.new(~seed)
   design = crowded(seed)
   percents = design.spares.map(_ => Percent(rng.below(101)))
@@ -116,9 +128,11 @@ test "levels change nothing while no battery has shown an outage, whichever fall
     for _ in 0..rng.below(30) {
       plain.tick()
       with_levels.tick()
-      expect with_levels.hardware == plain.hardware
+      if with_levels.hardware != plain.hardware { return plain.now }
     }
   }
+
+  none
 }
 
 // The referee judges that no force comes early.
