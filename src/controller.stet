@@ -41,6 +41,7 @@ pub type Controller {
   claim battery_names_differ(@closet.batteries) and has_its_figures(@closet, @figures)
   claim @gauges.size == @closet.batteries.size and @meters.size == @gauges.size
 
+  // A machine's history ends when it's running again.
   claim every status in @situation.statuses {
     if status.phase is :running { status.history is :untouched }
   }

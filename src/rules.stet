@@ -69,10 +69,8 @@ pub fn why_due(
 // A new run doubts the users that the last one saw off. They have to be stopped again at once, or
 // their storage's stop couldn't be sent again before its grace period ends.
 fn delays_an_inherited_stop(closet: Closet, situation: Situation, user: Size) -> Bool {
-  if situation.statuses[user].is_going_down() or situation.statuses[user].phase is :off {
-    return false
-  }
-
+  status = situation.statuses[user]
+  if status.is_going_down() or status.phase is :off { return false }
   closet.machines[user].needs.any(need => {
     situation.statuses[need] is Status { phase: :stopping(end), is_grace_inherited: true, .. }
       and situation.now < end
